@@ -1,0 +1,92 @@
+// What each entry of a diary says about the comet, by the stars' present magnitudes. Measurements
+// and limits have different types, so nothing that fits or plots the one can be handed the other.
+import ./diary { Diary, Entry, EntryId, Refusal, Sighting, Star, StarId }
+import ./magnitude { Magnitude, between }
+
+pub type Reading = measured(Magnitude) | fainter_than(Magnitude)
+
+pub data Measurement { id: EntryId, entry: Entry, magnitude: Magnitude }
+pub data Limit { id: EntryId, entry: Entry, fainter_than: Magnitude }
+
+pub fn reading(sighting: Sighting, stars: Map<StarId, Star>) -> Reading {
+  match sighting {
+    :seen(brighter, fainter, tenths) =>
+      :measured(between(stars[brighter].magnitude, stars[fainter].magnitude, tenths))
+    :missed(faintest) => :fainter_than(stars[faintest].magnitude)
+  }
+}
+
+pub fn measurements(diary: Diary) -> List<Measurement> {
+  // Only a night when the comet was seen gives a measurement, and every such night does.
+  claim every found in result {
+    diary.entries.get(found.id) == found.entry
+      and found.entry.sighting is :seen(brighter, fainter, tenths)
+      and found.magnitude
+        == between(diary.stars[brighter].magnitude, diary.stars[fainter].magnitude, tenths)
+  }
+
+  claim every id, entry in diary.entries {
+    entry.sighting is :missed(_) or any found in result { found.id == id }
+  }
+
+  var all = List<Measurement>()
+  for id, entry in diary.entries {
+    if reading(entry.sighting, diary.stars) is :measured(magnitude) {
+      all.push(Measurement { id, entry, magnitude })
+    }
+  }
+
+  all
+}
+
+pub fn limits(diary: Diary) -> List<Limit> {
+  // Only a night when the comet was missed gives a limit, and every such night does.
+  claim every found in result {
+    diary.entries.get(found.id) == found.entry
+      and found.entry.sighting is :missed(faintest)
+      and found.fainter_than == diary.stars[faintest].magnitude
+  }
+
+  claim every id, entry in diary.entries {
+    entry.sighting is :seen(_, _, _) or any found in result { found.id == id }
+  }
+
+  var all = List<Limit>()
+  for id, entry in diary.entries {
+    if reading(entry.sighting, diary.stars) is :fainter_than(fainter_than) {
+      all.push(Limit { id, entry, fainter_than })
+    }
+  }
+
+  all
+}
+
+// One entry's reading, on each side of a star's correction.
+pub data Revision { id: EntryId, entry: Entry, before: Reading, after: Reading }
+
+// Returns what would become of each entry that used the star, if it had another magnitude.
+pub fn revisions(diary: Diary, star: StarId, magnitude: Magnitude) -> List<Revision> {
+  var corrected = copy diary.stars
+  if edit corrected.get(star) is some(found) { found.magnitude = magnitude }
+
+  var all = List<Revision>()
+  for id, entry in diary.entries {
+    if not entry.sighting.uses(star) { continue }
+    before = reading(entry.sighting, diary.stars)
+    all.push(Revision { id, entry, before, after: reading(entry.sighting, corrected) })
+  }
+
+  all.sorted_by(revision => revision.entry.night)
+}
+
+// A correction reaches no entry that didn't use the star.
+pub proof fn correction_spares_others(before: Diary, after: Diary, star: StarId, id: EntryId) {
+  require every other: StarId {
+    other == star or after.stars.get(other) == before.stars.get(other)
+  }
+
+  require before.entries.has(id) and not before.entries[id].sighting.uses(star)
+
+  claim reading(before.entries[id].sighting, after.stars)
+    == reading(before.entries[id].sighting, before.stars)
+}

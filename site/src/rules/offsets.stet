@@ -1,0 +1,77 @@
+// Learns how much fainter each instrument makes the comet look than the reference instrument does.
+// It compares only looks that were close in time, so that a real change in the comet isn't taken
+// for a difference between instruments.
+import ./averages { median }
+import ./diary { InstrumentId }
+
+pub const max_days_apart = 3
+
+// Three is the fewest whose median can ignore one bad night.
+pub const pairs_needed = 3
+
+// `level` is an estimate with the effect of distance taken out.
+pub data Look { day: Int, instrument: InstrumentId, level: F64 }
+
+pub type Offset = reference | learned(fainter_by: F64, pairs: Int) | unknown(pairs: Int)
+
+pub fn Offset.fainter_by(self) -> F64 {
+  if self is :learned(amount, _) { amount } else { 0.0 }
+}
+
+pub fn Offset.is_known(self) -> Bool { self is not :unknown(_) }
+
+fn Look.matched(self, offset: Offset) -> Look {
+  Look { ..self, level: @level - offset.fainter_by() }
+}
+
+// An instrument that was never used near the reference can be tied to it through another.
+pub fn learn(
+  looks: [Look],
+  instruments: [InstrumentId],
+  reference: InstrumentId,
+) -> Map<InstrumentId, Offset> {
+  var offsets = Map.of(instruments, id => (id, Offset.unknown(0)))
+  offsets[reference] = :reference
+
+  // Each round settles the instrument that has the most evidence.
+  loop {
+    settled = looks.filter(look => offsets[look.instrument].is_known())
+    standard = nightly_levels(settled.map(look => look.matched(offsets[look.instrument])))
+    candidates = instruments.filter(id => not offsets[id].is_known()).map(id => {
+      (id, differences(nightly_levels(looks.filter(look => look.instrument == id)), standard))
+    })
+
+    for (id, found) in candidates { offsets[id] = :unknown(found.size) }
+
+    (best, found) = candidates.max_by(candidate => candidate.1.size) else break
+    if found.size < pairs_needed { break }
+    offsets[best] = :learned(median(found), found.size)
+  }
+
+  offsets
+}
+
+// Several looks on one day count as one.
+fn nightly_levels(looks: [Look]) -> Map<Int, F64> {
+  var levels = Map<Int, List<F64>>()
+  for look in looks.sorted_by(look => look.day) {
+    levels.get_or_insert(look.day, []).push(look.level)
+  }
+
+  Map.of(levels.keys(), day => (day, median(levels[day])))
+}
+
+// Pairs off the nights, closest first. None is used twice, so one bad night spoils only one pair.
+fn differences(take own: Map<Int, F64>, take standard: Map<Int, F64>) -> List<F64> {
+  var found = List<F64>()
+  for gap in 0..=max_days_apart {
+    for day in own.keys() {
+      partner = [day - gap, day + gap].first_where(other => standard.has(other)) else continue
+      found.push(own[day] - standard[partner])
+      _ = own.swap_remove(day)
+      _ = standard.swap_remove(partner)
+    }
+  }
+
+  found
+}

@@ -1,0 +1,41 @@
+const binoculars = InstrumentId(1)
+const reflector = InstrumentId(2)
+const camera = InstrumentId(3)
+
+fn looks(instrument: InstrumentId, nights: [(Int, F64)]) -> List<Look> {
+  nights.map(((day, level)) => Look { day, instrument, level })
+}
+
+fn offsets_of(all: [Look]) -> List<Offset> {
+  learn(all, [binoculars, reflector, camera], binoculars).values()
+}
+
+test "an offset is the usual difference on shared nights, whatever the comet is doing" {
+  all = looks(binoculars, [(0, 7.0), (10, 5.0), (20, 6.0)])
+    + looks(reflector, [(0, 7.5), (10, 5.5), (20, 6.5), (40, 2.0)])
+  expect offsets_of(all) == [:reference, :learned(0.5, 3), :unknown(0)]
+}
+
+test "one bad night doesn't move an offset" {
+  all = looks(binoculars, [(0, 7.0), (10, 7.0), (20, 7.0)])
+    + looks(reflector, [(0, 7.5), (10, 3.0), (10, 3.0), (10, 3.0), (20, 7.5)])
+  expect offsets_of(all)[1] == :learned(0.5, 3)
+}
+
+test "nights pair up to three days apart, and no further" {
+  all = looks(binoculars, [(0, 7.0), (10, 7.0), (20, 7.0)])
+    + looks(reflector, [(-3, 7.5), (13, 7.5), (24, 7.5)])
+  expect offsets_of(all)[1] == :unknown(2)
+}
+
+test "an outburst on changing instruments isn't learned as an offset" {
+  all = looks(binoculars, [(0, 7.0)]) + looks(reflector, [(1, 5.0), (2, 5.0), (3, 5.0)])
+  expect offsets_of(all)[1] == :unknown(1)
+}
+
+test "an instrument is tied to the reference through another" {
+  all = looks(binoculars, [(0, 7.0), (10, 7.0), (20, 7.0)])
+    + looks(reflector, [(0, 7.5), (10, 7.5), (20, 7.5), (50, 8.5), (60, 8.5), (70, 8.5)])
+    + looks(camera, [(50, 8.75), (60, 8.75), (70, 8.75)])
+  expect offsets_of(all) == [:reference, :learned(0.5, 3), :learned(0.75, 3)]
+}

@@ -1,0 +1,112 @@
+// The comet's underlying curve, which is the usual law for comets:
+//
+//     magnitude = H + 5 log(distance from Earth) + 2.5 n log(distance from the Sun)
+//
+// Earth's term is plain geometry. H and n belong to the comet, and are fitted to its quiet nights.
+import ./averages { weighted_mean }
+import ./distances { Row }
+
+pub const nights_needed = 3
+
+// Most comets have an n near 4. The fit starts there, and moves as far as the nights can show.
+pub const usual_activity = 4.0
+const usual_activity_spread = 2.0
+
+// No visual estimate is better than this, however well a few of them happen to agree.
+const least_scatter = 0.1
+
+// A smaller departure from the curve is never called unusual.
+const least_threshold = 0.5
+
+// `absolute` is H, the magnitude at 1 au from both Earth and the Sun, and `activity` is n.
+pub data Law { absolute: F64, activity: F64 }
+
+// One night. `level` is its magnitude as seen from 1 au, and `sun_term` is what n multiplies.
+pub data Point { sun_term: F64, level: F64, weight: F64 }
+
+// The curve is surest at the `pivot`, which is the mean sun term of the nights that shaped it.
+pub data Curve { law: Law, scatter: F64, pivot: F64, level_error: F64, activity_error: F64 }
+
+pub fn earth_term(row: Row) -> F64 { 5.0 * F64(row.earth).log10() }
+
+pub fn sun_term(row: Row) -> F64 { 2.5 * F64(row.sun).log10() }
+
+pub fn Law.sun_effect(self, row: Row) -> F64 { @activity * sun_term(row) }
+
+pub fn Law.magnitude(self, row: Row) -> F64 { @absolute + earth_term(row) + @sun_effect(row) }
+
+// How much brighter than the law a night was.
+pub fn Law.excess(self, point: Point) -> F64 {
+  @absolute + @activity * point.sun_term - point.level
+}
+
+// A night is unusual if it stands this far from the curve.
+pub fn Curve.threshold(self) -> F64 { max(least_threshold, 3.0 * @scatter) }
+
+// Returns twice the standard error of the curve itself, which grows away from the logged nights.
+pub fn Curve.margin(self, row: Row) -> F64 {
+  2.0 * @level_error.hypot(@activity_error * (sun_term(row) - @pivot))
+}
+
+// Until the comet has been followed over a range of distances, n is mostly the usual value.
+pub fn Curve.is_activity_measured(self) -> Bool { @activity_error < usual_activity_spread / 2.0 }
+
+// Returns none if there are too few nights.
+pub fn fit(points: [Point]) -> Curve? {
+  if points.size < nights_needed { return none }
+
+  rough = rough_law(points)
+  var curve = least_squares(quiet_points(points, rough, least_threshold))
+
+  // The curve and the choice of quiet nights depend on each other, and settle within a few rounds.
+  for _ in 0..4 {
+    curve = least_squares(quiet_points(points, curve.law, curve.threshold()))
+  }
+
+  curve
+}
+
+// The nearest night always counts as quiet, so that there's something to fit.
+fn quiet_points(points: [Point], law: Law, threshold: F64) -> List<Point> {
+  nearest = points.map(point => law.excess(point).abs()).min() else panic("there are no nights")
+  points.filter(point => law.excess(point).abs() <= max(threshold, nearest))
+}
+
+// Least squares would lean toward an outburst, so this first searches for the law that the most
+// nights agree with.
+fn rough_law(points: [Point]) -> Law {
+  var candidates = List<Law>()
+  for halves in 0..=24 {
+    activity = F64(halves) / 2.0
+    levels = points.map(point => point.level - activity * point.sun_term).sorted()
+    for tenth in 1..10 {
+      candidates.push(Law { absolute: levels[levels.size * tenth / 10], activity })
+    }
+  }
+
+  candidates.min_by(law => misfit(law, points)) else panic("there are always candidates")
+}
+
+// A night that's far off costs no more than one that's just unusual. A faint one may cost more than
+// a bright one, since outbursts only brighten and so the quiet level is the fainter.
+fn misfit(law: Law, points: [Point]) -> F64 {
+  oddness = 0.1 * (law.activity - usual_activity).abs()
+  oddness + points.sum(point => point.weight * law.excess(point).clamp(-0.9, least_threshold).abs())
+}
+
+fn least_squares(points: [Point]) -> Curve {
+  pivot = weighted_mean(points, point => point.sun_term, point => point.weight)
+  level = weighted_mean(points, point => point.level, point => point.weight)
+  spread = points.sum(point => point.weight * (point.sun_term - pivot).powi(2))
+  trend = points.sum(point => point.weight * (point.sun_term - pivot) * (point.level - level))
+
+  // The usual value of n counts as one more piece of evidence.
+  pull = (least_scatter / usual_activity_spread).powi(2)
+  activity = (trend + pull * usual_activity) / (spread + pull)
+  law = Law { absolute: level - activity * pivot, activity }
+
+  variance = weighted_mean(points, point => law.excess(point).powi(2), point => point.weight)
+  scatter = max(least_scatter, variance.sqrt())
+  level_error = scatter / points.sum(point => point.weight).sqrt()
+  Curve { law, scatter, pivot, level_error, activity_error: scatter / (spread + pull).sqrt() }
+}

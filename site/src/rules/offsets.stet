@@ -38,7 +38,7 @@ pub fn learn(
     settled = looks.filter(look => offsets[look.instrument].is_known())
     standard = nightly_levels(settled.map(look => look.matched(offsets[look.instrument])))
     candidates = instruments.filter(id => not offsets[id].is_known()).map(id => {
-      (id, differences(nightly_levels(looks.filter(look => look.instrument == id)), standard))
+      (id, differences(nightly_levels(looks.filter(look => look.instrument == id)), copy standard))
     })
 
     for (id, found) in candidates { offsets[id] = :unknown(found.size) }

@@ -1,0 +1,47 @@
+import ./fixtures
+
+fn good(number: Int, excess: Hundredths) -> Night {
+  Night { date: fixtures.night(number), excess, is_dependable: true }
+}
+
+fn hazy(number: Int, excess: Hundredths) -> Night {
+  Night { ..good(number, excess), is_dependable: false }
+}
+
+// Returns each episode's size and whether it's confirmed, when the nights follow three quiet ones.
+fn verdicts(later: [Night]) -> List<(Int, Bool)> {
+  nights = graded([good(-3, 0.0), good(-2, 0.0), good(-1, 0.0)] + later, 0.5)
+  episodes(nights).map(episode => (Int(episode.nights.size), episode.is_confirmed()))
+}
+
+expect verdicts([]) == []
+expect verdicts([good(0, 0.49), good(1, 0.49)]) == []
+expect verdicts([good(0, -3.0), good(1, -3.0)]) == []
+expect verdicts([good(0, 9.0)]) == [(1, false)]
+expect verdicts([good(0, 0.5), good(1, 0.5)]) == [(2, true)]
+
+test "a quiet night or a long gap parts two bright ones" {
+  expect verdicts([good(0, 2.0), good(1, 0.0), good(2, 2.0)]) == [(1, false), (1, false)]
+  expect verdicts([good(0, 2.0), good(10, 2.0)]) == [(2, true)]
+  expect verdicts([good(0, 2.0), good(11, 2.0)]) == [(1, false), (1, false)]
+}
+
+test "a hazy night neither confirms an outburst nor ends one" {
+  expect verdicts([good(0, 2.0), hazy(1, 2.0)]) == [(2, false)]
+  expect verdicts([good(0, 2.0), hazy(1, 0.0), good(2, 2.0)]) == [(2, true)]
+  expect verdicts([good(0, 2.0), hazy(8, 2.0), good(16, 2.0)]) == [(3, false)]
+}
+
+test "a slow drift above the curve isn't an outburst, but a jump from it is" {
+  drift = List.filled_by(30, i => good(i, Hundredths.units(5 * i)))
+  expect verdicts(drift) == []
+  expect verdicts(drift + [good(30, 2.5), good(31, 2.5)]) == [(2, true)]
+}
+
+test "coming back from a faint spell isn't an outburst" {
+  expect verdicts(List.filled_by(6, i => good(i, -1.0)) + [good(6, 0.0), good(7, 0.0)]) == []
+}
+
+test "the first nights have nothing to rise from" {
+  expect episodes(graded([good(0, 2.0), good(1, 2.0), good(2, 0.0)], 0.5)).is_empty()
+}

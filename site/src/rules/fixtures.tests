@@ -1,6 +1,8 @@
 // Helpers that the tests share.
 import time { Date }
-import ./diary { Diary, Entry, EntryId, Instrument, InstrumentId, Sighting, Star, StarId }
+import ./diary { Diary, Entry, EntryId, Instrument, InstrumentId, Sighting, Sky, Star, StarId }
+import ./distances { Au, Row, Table }
+import ./magnitude { Magnitude, to_hundredths }
 
 // Returns the night that's `number` days after 1 January 2020.
 pub fn night(number: Int) -> Date {
@@ -21,4 +23,39 @@ pub fn Desk.new() -> Desk {
 
 pub fn Desk.log(edit self, number: Int, sighting: Sighting) -> ignorable EntryId {
   @diary.add_entry(Entry { night: night(number), instrument: @binoculars, sky: :clear, sighting })
+}
+
+// Logs an estimate of exactly this magnitude, against a star that's made for it.
+pub fn Desk.judge(
+  edit self,
+  number: Int,
+  magnitude: F64,
+  instrument: InstrumentId? = none,
+  sky: Sky = :clear,
+) {
+  exact = Magnitude.of(to_hundredths(magnitude)) else panic("that's out of range")
+  star = @diary.add_star(Star { name: "Star {@diary.stars.size}", magnitude: exact })
+  sighting = Sighting.seen(star, @c, 0)
+  _ = @diary.add_entry(Entry {
+    night: night(number),
+    instrument: instrument else @binoculars,
+    sky,
+    sighting,
+  })
+}
+
+// Gives the diary a comet that leaves Earth and the Sun at a steady rate for 200 days.
+pub fn Desk.receding() -> Desk {
+  var desk = Desk()
+  desk.diary.distances = Table.of([
+    Row { date: night(0), earth: 0.5, sun: 1 },
+    Row { date: night(200), earth: 2.5, sun: 3 },
+  ])
+  desk
+}
+
+// That comet's magnitude, if H is 7 and n is 3.
+pub fn receding_magnitude(number: Int) -> F64 {
+  traveled = F64(number) / 100.0
+  7.0 + 5.0 * (0.5 + traveled).log10() + 7.5 * (1.0 + traveled).log10()
 }

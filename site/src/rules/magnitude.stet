@@ -22,6 +22,10 @@ pub fn between(brighter: Magnitude, fainter: Magnitude, tenths: Tenths) -> Magni
   Hundredths.units((thousandths + 5).floor_div(10))
 }
 
+pub fn to_hundredths(value: F64) -> Hundredths {
+  Hundredths.from_float(value, :half_up) else panic("a magnitude is finite")
+}
+
 expect between(7.2, 8.2, 3) == 7.5
 expect between(7.2, 8.2, 0) == 7.2
 expect between(7.2, 8.2, 10) == 8.2

@@ -1,0 +1,158 @@
+// Puts the steps together: from a diary to its offsets, its curve and its outbursts.
+import time { Date }
+import ./averages { weighted_mean }
+import ./curve { Curve, Point, earth_term, sun_term, usual_activity }
+import ./diary { Diary, Entry, InstrumentId }
+import ./distances { Row, Table }
+import ./magnitude { Magnitude, to_hundredths }
+import ./offsets { Look, Offset }
+import ./outbursts { Episode, Night }
+import ./readings { Measurement }
+
+// Each stage takes one more effect out of an estimate.
+pub type Stage = as_judged | matched | without_earth | without_sun
+
+// How an estimate counts.
+pub type Standing = ordinary | outburst | unconfirmed | hazy | unmatched | no_distances
+
+pub data Analysis {
+  distances: Table,
+  offsets: Map<InstrumentId, Offset>,
+  curve: Curve? = none,
+  nights: List<Night> = [],
+  episodes: List<Episode> = [],
+}
+
+// A measurement that the table has distances for.
+data Placed { entry: Entry, magnitude: F64, row: Row }
+
+pub fn Analysis.of(diary: Diary) -> Analysis {
+  analyse(readings.measurements(diary), diary.distances, diary.instruments.keys(), diary.reference)
+}
+
+// This is never given the limits, so they can't move an offset, the curve or an outburst.
+fn analyse(
+  measurements: [Measurement],
+  distances: Table,
+  instruments: [InstrumentId],
+  chosen: InstrumentId?,
+) -> Analysis {
+  placed = measurements.filter_map(it => {
+    Placed { entry: it.entry, magnitude: F64(it.magnitude), row: try distances.at(it.entry.night) }
+  })
+
+  var analysis = Analysis { distances, offsets: learn_offsets(placed, instruments, chosen) }
+
+  by_night = group_by_night(placed)
+  dependable = by_night.filter(night => analysis.has_dependable(night))
+  fitted = curve.fit(dependable.map(night => analysis.point(night))) else return analysis
+
+  nights = by_night.map(night => Night {
+    date: night[0].entry.night,
+    excess: to_hundredths(fitted.law.excess(analysis.point(night))),
+    is_dependable: analysis.has_dependable(night),
+  })
+
+  analysis.curve = fitted
+  analysis.nights = outbursts.graded(nights, to_hundredths(fitted.threshold()))
+  analysis.episodes = outbursts.episodes(analysis.nights)
+  analysis
+}
+
+// Over the few days that part two paired looks, the usual n removes distance well enough.
+fn learn_offsets(
+  placed: [Placed],
+  instruments: [InstrumentId],
+  chosen: InstrumentId?,
+) -> Map<InstrumentId, Offset> {
+  looks = placed.filter(it => it.entry.sky != :hazy).map(it => Look {
+    day: it.entry.night.day_number(),
+    instrument: it.entry.instrument,
+    level: it.magnitude - earth_term(it.row) - usual_activity * sun_term(it.row),
+  })
+
+  // The reference is the chosen instrument if it has been used, and otherwise the most used.
+  reference = instruments.min_by(id => {
+    uses = looks.count(look => look.instrument == id)
+    (not (id == chosen and uses > 0), -uses)
+  })
+
+  offsets.learn(looks, instruments, reference else return Map())
+}
+
+fn group_by_night(placed: [Placed]) -> List<List<Placed>> {
+  var groups = Map<Date, List<Placed>>()
+  for it in placed.sorted_by(it => it.entry.night) {
+    groups.get_or_insert(it.entry.night, []).push(it)
+  }
+
+  groups.values()
+}
+
+fn Analysis.is_dependable(self, entry: Entry) -> Bool {
+  entry.sky != :hazy and @offsets[entry.instrument].is_known()
+}
+
+fn Analysis.has_dependable(self, night: [Placed]) -> Bool {
+  night.any(it => @is_dependable(it.entry))
+}
+
+// A night is one point however many estimates it has, and its doubtful ones only count if it has no
+// others.
+fn Analysis.point(self, night: [Placed]) -> Point {
+  is_choosy = @has_dependable(night)
+  counted = night.filter(it => not is_choosy or @is_dependable(it.entry))
+  matched = weighted_mean(
+    counted,
+    it => it.magnitude - @offset(it.entry.instrument),
+    it => it.entry.sky.weight,
+  )
+  weight = counted.map(it => it.entry.sky.weight).max() else panic("a night has an estimate")
+  Point { sun_term: sun_term(night[0].row), level: matched - earth_term(night[0].row), weight }
+}
+
+pub fn Analysis.offset(self, instrument: InstrumentId) -> F64 { @offsets[instrument].fainter_by() }
+
+pub fn Analysis.activity(self) -> F64 { @curve?.law.activity else usual_activity }
+
+// Returns how much of a magnitude a stage puts down to distance.
+pub fn Analysis.distance_effect(self, row: Row, stage: Stage) -> F64 {
+  match stage {
+    :as_judged | :matched => 0.0
+    :without_earth => earth_term(row)
+    :without_sun => earth_term(row) + @activity() * sun_term(row)
+  }
+}
+
+// Returns an entry's magnitude at a stage, or none if that needs distances that the table lacks.
+pub fn Analysis.reduce(self, entry: Entry, magnitude: Magnitude, stage: Stage) -> F64? {
+  if stage == :as_judged { return F64(magnitude) }
+  matched = F64(magnitude) - @offset(entry.instrument)
+  if stage == :matched { return matched }
+  matched - @distance_effect(try @distances.at(entry.night), stage)
+}
+
+// How much brighter than the curve an estimate was.
+pub fn Analysis.excess(self, measurement: Measurement) -> F64? {
+  (try @curve).law.absolute - try @reduce(measurement.entry, measurement.magnitude, :without_sun)
+}
+
+pub fn Analysis.standing(self, measurement: Measurement) -> Standing {
+  entry = measurement.entry
+  if @distances.at(entry.night) is none { return :no_distances }
+  if entry.sky == :hazy { return :hazy }
+  if not @is_dependable(entry) { return :unmatched }
+
+  episode = @episodes.first_where(it => it.nights.any(night => night.date == entry.night))
+    else return :ordinary
+  if episode.is_confirmed() { :outburst } else { :unconfirmed }
+}
+
+// Whether nothing has yet shown that the comet settled after this episode.
+pub fn Analysis.is_open(self, episode: Episode) -> Bool {
+  last = episode.last().date
+  @nights.all(night => {
+    night.date <= last
+      or (not night.is_quiet() and time.days_between(last, night.date) <= outbursts.max_days_apart)
+  })
+}

@@ -1,0 +1,115 @@
+import ./diary { Instrument, Sky }
+import ./fixtures { Desk, night, receding_magnitude }
+
+// Binoculars every fourth night for 80 days, and every other time a reflector that reads 0.6
+// fainter.
+fn quiet_season() -> (Desk, InstrumentId) {
+  var desk = Desk.receding()
+  reflector = desk.diary.add_instrument(Instrument { name: "Reflector", reach: 12 })
+  for number in 0..=80 by 4 {
+    desk.judge(number, receding_magnitude(number))
+    if number % 8 == 0 {
+      desk.judge(number, receding_magnitude(number) + 0.6, instrument: reflector)
+    }
+  }
+
+  (desk, reflector)
+}
+
+fn confirmed(desk: Desk) -> List<List<Date>> {
+  found = Analysis.of(desk.diary).episodes.filter(episode => episode.is_confirmed())
+  found.map(episode => episode.nights.map(it => it.date))
+}
+
+test "a quiet comet gives up its law and its offset, and has no outburst" {
+  (desk, reflector) = quiet_season()
+  analysis = Analysis.of(desk.diary)
+  law = analysis.curve?.law else panic("no curve")
+  expect law.absolute.is_near(7.0, 0.01) and law.activity.is_near(3.0, 0.02)
+  expect analysis.offset(reflector).is_near(0.6, 0.005)
+  expect analysis.episodes.is_empty()
+  for measurement in readings.measurements(desk.diary) {
+    expect analysis.excess(measurement)?.abs().is_near(0.0, 0.015) == true
+  }
+}
+
+test "choosing another reference moves the whole curve to its scale" {
+  var (desk, reflector) = quiet_season()
+  desk.diary.reference = reflector
+  analysis = Analysis.of(desk.diary)
+  expect analysis.curve?.law.absolute.is_near(7.6, 0.01) == true
+  expect analysis.offset(desk.binoculars).is_near(-0.6, 0.005)
+}
+
+test "an outburst is found though the comet looks fainter than it once did" {
+  var (desk, reflector) = quiet_season()
+  desk.judge(73, receding_magnitude(73) - 0.8)
+  desk.judge(74, receding_magnitude(74) - 0.8 + 0.6, instrument: reflector)
+  expect confirmed(desk) == [[night(73), night(74)]]
+}
+
+test "a sudden pass close to Earth isn't an outburst" {
+  var desk = Desk()
+  rows = [(0, 1.0), (10, 1.0), (11, 0.1), (12, 0.1)]
+  desk.diary.distances = Table.of(rows.map(((number, earth)) => Row {
+    date: night(number),
+    earth: distances.Au.from_float(earth, :half_up) else panic("finite"),
+    sun: 1,
+  }))
+
+  for number in 0..=12 {
+    desk.judge(number, if number > 10 { 4.0 } else { 9.0 })
+  }
+
+  expect Analysis.of(desk.diary).episodes.is_empty()
+}
+
+test "a new instrument can't confirm an outburst before its offset is known" {
+  var (desk, _) = quiet_season()
+  eye = desk.diary.add_instrument(Instrument { name: "Eye", reach: 6 })
+  for number in 84..90 {
+    desk.judge(number, receding_magnitude(number) - 1.0, instrument: eye)
+  }
+
+  expect confirmed(desk).is_empty()
+  expect Analysis.of(desk.diary).episodes.size == 1
+}
+
+test "no estimates of a single night make a confirmed outburst" (
+  when: u8,
+  estimates: List<(i8, Bool, Sky)>,
+) {
+  var (desk, reflector) = quiet_season()
+  number = Int(when) % 100
+  for (error, is_reflector, sky) in estimates {
+    instrument = if is_reflector { reflector } else { desk.binoculars }
+    desk.judge(
+      number,
+      receding_magnitude(number) + F64(error) / 20.0,
+      instrument: instrument,
+      sky: sky,
+    )
+  }
+
+  expect confirmed(desk).is_empty()
+}
+
+test "missed nights change nothing in the analysis" (missed: List<u8>) {
+  var (desk, _) = quiet_season()
+  before = Analysis.of(desk.diary)
+  for number in missed { desk.log(number, :missed(desk.a)) }
+  expect Analysis.of(desk.diary) == before
+}
+
+test "a bright night stays open until a quiet one or a long gap follows it" {
+  (later, is_open) = each<(Int?, Bool)>((none, true), (some(82), false), (some(95), false))
+  var (desk, _) = quiet_season()
+  desk.judge(81, receding_magnitude(81) - 1.0)
+  if later is some(number) { desk.judge(number, receding_magnitude(number)) }
+  analysis = Analysis.of(desk.diary)
+  expect analysis.episodes.map(episode => analysis.is_open(episode)) == [is_open]
+}
+
+test "an empty diary has nothing to say" {
+  expect Analysis.of(Diary("New")) == Analysis { distances: Table.empty(), offsets: Map() }
+}

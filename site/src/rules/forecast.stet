@@ -1,0 +1,130 @@
+// Follows the underlying curve forward, to say when each instrument will show the comet.
+import time { Date }
+import ./analysis { Analysis }
+import ./curve { Curve }
+import ./diary { Diary, InstrumentId }
+import ./distances { Row, Table }
+import ./readings { Limit }
+
+// Nearer the Sun than this many degrees, a comet is lost in twilight.
+pub const least_elongation = 20.0
+
+// No comet keeps to its law for longer than this.
+const horizon_days = 730
+
+// `likely` and `unlikely` are within the curve's uncertainty of the instrument's reach.
+pub type Chance = sure | likely | unlikely | too_faint | near_sun
+
+pub data Day { date: Date, chance: Chance }
+
+// Days in a row that have the same chance.
+pub data Band { first: Date, last: Date, chance: Chance }
+
+// A comet that `fades` may really do so on any day from `earliest` to `latest`.
+pub type Ending = fades(earliest: Date, latest: Date) | nears_sun | forecast_ends
+
+// Days in a row when the comet should be visible.
+pub data Window { first: Date, last: Date, ending: Ending }
+
+pub data Outlook { instrument: InstrumentId, bands: List<Band>, windows: List<Window> }
+
+// The forecast runs from the diary's latest night to `last`.
+pub data Forecast { first: Date, last: Date, outlooks: List<Outlook> }
+
+fn Chance.is_visible(self) -> Bool { self is :sure | :likely }
+
+// Returns none if there's no curve, or the table has nothing after the latest night.
+pub fn Forecast.of(diary: Diary, analysis: Analysis) -> Forecast? {
+  fitted = try analysis.curve
+  rows = days_ahead(diary.distances, try diary.entries.values().map(entry => entry.night).max())
+  if rows.size < 2 { return none }
+
+  outlooks = diary.instruments.map((id, instrument) => {
+    reach = F64(instrument.reach) - analysis.offset(id)
+    days = rows.map(row => Day { date: row.date, chance: chance(fitted, row, reach) })
+    Outlook { instrument: id, bands: bands(days), windows: windows(days) }
+  })
+
+  Forecast { first: rows[0].date, last: rows[rows.size - 1].date, outlooks }
+}
+
+fn days_ahead(distances: Table, from: Date) -> List<Row> {
+  var rows = List<Row>()
+  for ahead in 0..=horizon_days {
+    date = from.plus_days(ahead) else break
+    rows.push(distances.at(date) else break)
+  }
+
+  rows
+}
+
+// How far the comet may well be from its curve, which allows for a night's own scatter too.
+pub fn uncertainty(fitted: Curve, row: Row) -> F64 {
+  fitted.margin(row).hypot(2.0 * fitted.scatter)
+}
+
+// `reach` is on the reference instrument's scale, as the curve is.
+fn chance(fitted: Curve, row: Row, reach: F64) -> Chance {
+  to_spare = reach - fitted.law.magnitude(row)
+  doubt = uncertainty(fitted, row)
+  if to_spare < -doubt { return :too_faint }
+  if row.elongation() is some(angle) and angle < least_elongation { return :near_sun }
+  if to_spare >= doubt { :sure } else if to_spare >= 0.0 { :likely } else { :unlikely }
+}
+
+fn bands(days: [Day]) -> List<Band> {
+  var found = List<Band>()
+  for i, day in days {
+    if i > 0 and days[i - 1].chance == day.chance {
+      found[found.size - 1].last = day.date
+    } else {
+      found.push(Band { first: day.date, last: day.date, chance: day.chance })
+    }
+  }
+
+  found
+}
+
+fn windows(days: [Day]) -> List<Window> {
+  var found = List<Window>(), start = 0
+  for i, day in days {
+    if not day.chance.is_visible() {
+      start = i + 1
+    } else if i + 1 == days.size or not days[i + 1].chance.is_visible() {
+      found.push(Window {
+        first: days[start].date,
+        last: day.date,
+        ending: ending(days[start..=i], days[i + 1..]),
+      })
+    }
+  }
+
+  found
+}
+
+fn ending(visible: [Day], after: [Day]) -> Ending {
+  next = after.first() else return :forecast_ends
+  if next.chance == :near_sun { return :nears_sun }
+
+  earliest = visible.last_where(day => day.chance == :sure) else visible[0]
+  doubtful = after.find_where(day => day.chance != :unlikely) else after.size
+  latest = if doubtful == 0 { visible[visible.size - 1] } else { after[doubtful - 1] }
+  :fades(earliest.date, latest.date)
+}
+
+// Returns the latest miss since the comet was last seen, in a clear sky, that the curve can't
+// explain. A limit never bends the curve, but this one is a reason to doubt the forecast.
+pub fn surprising_miss(diary: Diary, analysis: Analysis) -> Limit? {
+  fitted = try analysis.curve
+  last_seen = try readings.measurements(diary).map(it => it.entry.night).max()
+  surprises = readings.limits(diary).filter(limit => {
+    entry = limit.entry
+    row = diary.distances.at(entry.night) else return false
+    reach = min(limit.fainter_than, diary.instruments[entry.instrument].reach)
+    entry.night > last_seen
+      and entry.sky == :clear
+      and chance(fitted, row, F64(reach) - analysis.offset(entry.instrument)) == :sure
+  })
+
+  surprises.max_by(limit => limit.entry.night)
+}

@@ -1,0 +1,38 @@
+import ./fixtures { Desk, night, receding_magnitude }
+
+fn plot(desk: Desk, stage: Stage) -> Plot {
+  analysis = Analysis.of(desk.diary)
+  Plot.of(desk.diary, analysis, Forecast.of(desk.diary, analysis), stage) else panic("no plot")
+}
+
+fn followed() -> Desk {
+  var desk = Desk.receding()
+  for number in 0..=50 by 10 { desk.judge(number, receding_magnitude(number)) }
+  desk
+}
+
+test "at every stage, a quiet comet's dots lie on its curve" {
+  drawn = plot(followed(), each(Stage.as_judged, :matched, :without_earth, :without_sun))
+  expect drawn.dots.size == 6
+  for dot in drawn.dots {
+    sample =
+      drawn.curve.first_where(it => it.date == dot.measurement.entry.night) else panic("a gap")
+    expect sample.magnitude.is_near(dot.magnitude, 0.02)
+  }
+}
+
+test "the forecast carries on from the last night, until distance is taken out" {
+  ahead = plot(followed(), :matched).ahead
+  expect (ahead[0].date, ahead[ahead.size - 1].date) == (night(50), night(110))
+  expect ahead[ahead.size - 1].magnitude.is_near(receding_magnitude(110), 0.03)
+  expect plot(followed(), :without_earth).ahead.is_empty()
+}
+
+test "a night outside the table is drawn only where distance isn't needed" {
+  var desk = followed()
+  desk.judge(-5, 6.0)
+  desk.log(300, :missed(desk.a))
+  (before, after) = (plot(desk, :matched), plot(desk, :without_sun))
+  expect (before.dots.size, before.arrows.size) == (7, 1)
+  expect (after.dots.size, after.arrows.size) == (6, 0)
+}

@@ -1,0 +1,27 @@
+// Helpers for the page tests.
+import json
+import test_tabs { BrowserTab, open_blank_tab }
+import ./rules/diary { Diary, Instrument }
+import ./rules/fixtures { Desk, receding_magnitude }
+
+pub fn open_with(diary: Diary) -> BrowserTab {
+  tab = open_blank_tab()
+  tab.store(:local, "comet-diaries", `{"last_opened":1,"diaries":[[1,` + json.encode(diary) + "]]}")
+  tab.visit("/")
+  tab
+}
+
+// A quiet comet with H = 7 and n = 3, seen every fifth night from 1 January to 10 February 2020. On
+// three of those nights it's also seen in a reflector, which reads 0.5 fainter.
+pub fn quiet_comet() -> Desk {
+  var desk = Desk.receding()
+  reflector = desk.diary.add_instrument(Instrument { name: "Reflector", reach: 12 })
+  for number in 0..=40 by 5 {
+    desk.judge(number, receding_magnitude(number))
+    if number % 20 == 0 {
+      desk.judge(number, receding_magnitude(number) + 0.5, instrument: reflector)
+    }
+  }
+
+  desk
+}

@@ -1,0 +1,178 @@
+// The brightness curve. Lines are drawn in an SVG that stretches, and marks and labels are placed
+// over it, so that they keep their size on any screen.
+import locale
+import ../rules/analysis { Stage }
+import ../rules/frame { Frame }
+import ../rules/outbursts { Episode }
+import ../rules/plot { Arrow, Dot, Plot, Sample }
+import ../shelf
+import ./swatch { InstrumentLabel, Swatch, instrument_name, tone }
+import ./words
+
+table title(stage: Stage) -> Str {
+  :as_judged     => "As judged"
+  :matched       => "Instruments matched"
+  :without_earth => "Earth’s distance out"
+  :without_sun   => "Sun’s distance out"
+}
+
+table caption(stage: Stage) -> Str {
+  :as_judged     => "Each estimate as it was made at the eyepiece. Every instrument sees a comet a little differently."
+  :matched       => "Every estimate on one instrument’s scale. The line is what distance alone would do."
+  :without_earth => "The comet as it would look from a steady 1 au away. Any rise that came from nearing Earth is gone."
+  :without_sun   => "The comet held at 1 au from both Earth and the Sun. Whatever still stands out is its own doing."
+}
+
+pub view Chart() {
+  var stage = Stage.matched
+  live drawn = Plot.of(shelf.diary, shelf.analysis, shelf.outlook, @stage)
+
+  <section class="panel" aria-label="Brightness curve">
+    <div class="stages" role="group" aria-label="Corrections">
+      for choice in Stage.all {
+        <button
+          class="plain"
+          class.done={Int(choice) < Int(@stage)}
+          aria-pressed={choice == @stage}
+          on.click={@stage = choice}
+        >
+          {title(choice)}
+        </button>
+      }
+    </div>
+    <p class="muted">{caption(@stage)}</p>
+    if @drawn is some(plot) {
+      <Drawing plot={plot}/>
+      <Legend plot={plot}/>
+    }
+  </section>
+}
+
+view Drawing(plot: Plot) {
+  <div class="chart" role="img" aria-label={summary(plot)}>
+    <Axes frame={plot.frame}/>
+    if plot.ahead.first() is some(start) {
+      <div class="future" style.left="{plot.frame.x(start.date)}%"><span>"Forecast"</span></div>
+    }
+    for episode in shelf.analysis.episodes key episode.first().date {
+      <Highlight episode={episode} frame={plot.frame}/>
+    }
+    for reach in plot.reaches key reach.instrument {
+      <div class="reach tone-{tone(reach.instrument)}" style.top="{plot.frame.y(reach.magnitude)}%">
+        <span>"Reach of {instrument_name(reach.instrument)}"</span>
+      </div>
+    }
+    <Lines plot={plot}/>
+    for arrow in plot.arrows key arrow.limit.id { <LimitMark arrow={arrow} frame={plot.frame}/> }
+    for dot in plot.dots key dot.measurement.id { <EstimateMark dot={dot} frame={plot.frame}/> }
+    if plot.dots.is_empty() and plot.arrows.is_empty() {
+      <p class="nothing">"This step needs the comet’s distances on the nights that you logged."</p>
+    }
+  </div>
+}
+
+fn summary(plot: Plot) -> Text {
+  estimates = plot.dots.size.with_noun("estimate", "estimates")
+  "A chart of {estimates} and {plot.arrows.size.with_noun("limit", "limits")}, which the log below lists."
+}
+
+view Axes(frame: Frame) {
+  <span class="axis-title">"Magnitude, brighter upward"</span>
+  for magnitude in frame.magnitude_ticks() key magnitude.to_fixed(1) {
+    <div class="y-tick" style.top="{frame.y(magnitude)}%"><span>{magnitude.to_fixed(1)}</span></div>
+  }
+  for date in frame.date_ticks() key date {
+    <div class="x-tick" style.left="{frame.x(date)}%">
+      <span>
+        if date.day_of_year() == 1 { "{date.year}" } else { {words.day(date)} }
+      </span>
+    </div>
+  }
+}
+
+view Lines(plot: Plot) {
+  <svg viewBox="0 0 100 100" preserveAspectRatio="none">
+    if not plot.curve.is_empty() {
+      <path class="curve" d="M{points(plot.curve, plot.frame, 0.0)}"/>
+    }
+    if not plot.ahead.is_empty() {
+      <path
+        class="doubt"
+        d="M{points(plot.ahead, plot.frame, -1.0)} {points(plot.ahead.reversed(), plot.frame, 1.0)}Z"
+      />
+      <path class="ahead" d="M{points(plot.ahead, plot.frame, 0.0)}"/>
+    }
+  </svg>
+}
+
+// `side` picks the line itself, at 0, or an edge of its uncertainty, at -1 or 1.
+fn points(samples: [Sample], frame: Frame, side: F64) -> Text {
+  samples
+    .map(sample => {
+      y = frame.y(sample.magnitude + side * sample.uncertainty)
+      "{frame.x(sample.date).to_fixed(2)},{y.to_fixed(2)}"
+    })
+    .join(" ")
+}
+
+view Highlight(episode: Episode, frame: Frame) {
+  live left = frame.x(episode.first().date)
+  live width = frame.x(episode.last().date) - @left
+
+  <div
+    class="episode"
+    class.confirmed={episode.is_confirmed()}
+    style.left="{@left}%"
+    style.width="{@width}%"
+  >
+    <span>
+      if episode.is_confirmed() { "Outburst" } else { "?" }
+    </span>
+  </div>
+}
+
+view EstimateMark(dot: Dot, frame: Frame) {
+  live entry = dot.measurement.entry
+  live standing = shelf.analysis.standing(dot.measurement)
+
+  <span
+    class="mark estimate"
+    class.bursting={@standing == :outburst}
+    style.left="{frame.x(@entry.night)}%"
+    style.top="{frame.y(dot.magnitude)}%"
+    data-tip="{locale.date(@entry.night)}: {dot.magnitude.to_fixed(2)} in {instrument_name(@entry.instrument)}"
+  >
+    <Swatch
+      instrument={@entry.instrument}
+      is_hollow={@standing is :hazy | :unmatched | :no_distances}
+    />
+  </span>
+}
+
+view LimitMark(arrow: Arrow, frame: Frame) {
+  live entry = arrow.limit.entry
+
+  <span
+    class="mark limit tone-{tone(@entry.instrument)}"
+    style.left="{frame.x(@entry.night)}%"
+    style.top="{frame.y(arrow.magnitude)}%"
+    data-tip="{locale.date(@entry.night)}: not seen, so fainter than {arrow.magnitude.to_fixed(2)}"
+  >
+    <DownArrow/>
+  </span>
+}
+
+view DownArrow() {
+  <svg class="arrow" viewBox="0 0 12 16" aria-hidden="true">
+    <path d="M1 1h10M6 1v14M2.5 11 6 15l3.5-4"/>
+  </svg>
+}
+
+view Legend(plot: Plot) {
+  <ul class="legend">
+    for id in shelf.diary.instruments.keys() key id { <li><InstrumentLabel instrument={id}/></li> }
+    <li><span class="swatch hollow tone-0"></span>"Set aside"</li>
+    <li><DownArrow/>"Not seen: fainter than this"</li>
+    if not plot.curve.is_empty() { <li><span class="line"></span>"Underlying curve"</li> }
+  </ul>
+}

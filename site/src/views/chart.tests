@@ -1,0 +1,79 @@
+import test_tabs { BrowserTab, css }
+import ../pages { open_with, quiet_comet }
+import ../rules/fixtures { Desk, receding_magnitude }
+
+with test_tabs
+
+fn percent(tab: BrowserTab, target: Str, side: Str) -> F64 {
+  style = tab.attribute(target, "style") else panic("it has no style")
+  rest = style.cut_text("{side}:").1 else panic("it has no {side}")
+  rest.cut('%').0.trim().to_float() else panic("that's not a number")
+}
+
+// Reads a height off the chart as a person would, by the labels on its axis.
+fn magnitude_at(tab: BrowserTab, top: F64) -> F64 {
+  labels = tab.texts(css(".y-tick"))[..2]
+  values = labels.map(label => label.to_float() else panic("that's not a number"))
+  tops = labels.map(label => percent(tab, css(".y-tick", text: label), "top"))
+  values[0] + (top - tops[0]) * (values[1] - values[0]) / (tops[1] - tops[0])
+}
+
+fn height_of(tab: BrowserTab, target: Str) -> F64 { magnitude_at(tab, percent(tab, target, "top")) }
+
+fn last_point(tab: BrowserTab, line: Str) -> (F64, F64) {
+  path = tab.attribute(css(line), "d") else panic("it has no path")
+  numbers = (path.cut_last(' ').1 else "").split(',').list().filter_map(it => it.to_float())
+  (numbers[0], numbers[1])
+}
+
+test "each stage takes its own effect out of an estimate, and out of the curve" {
+  tab = open_with(quiet_comet().diary)
+  dot = css(`.estimate[data-tip^="Feb 10"][data-tip$="Reflector"]`)
+
+  // On that night the comet is 0.9 au from Earth and 1.4 from the Sun.
+  for (stage, estimate, curve) in [
+    ("As judged", 8.37, 7.87), ("Instruments matched", 7.87, 7.87),
+    ("Earth’s distance out", 8.10, 8.10), ("Sun’s distance out", 7.0, 7.0),
+  ] {
+    tab.click(stage)
+    (x, y) = last_point(tab, ".curve")
+    expect height_of(tab, dot).is_near(estimate, 0.02)
+    expect magnitude_at(tab, y).is_near(curve, 0.02) and x.is_near(percent(tab, dot, "left"), 0.01)
+  }
+}
+
+test "a missed night is an arrow at its star's magnitude, and never a dot" {
+  var desk = quiet_comet()
+  desk.log(27, :missed(desk.a))
+  tab = open_with(desk.diary)
+  expect (tab.count(css(".estimate")), tab.count(css(".limit"))) == (12, 1)
+  expect height_of(tab, css(".limit")).is_near(7.0, 0.01)
+  expect percent(tab, css(".limit"), "left") == percent(tab, css(".x-tick", text: "Jan 28"), "left")
+}
+
+test "the forecast line follows the law for another 48 nights" {
+  tab = open_with(quiet_comet().diary)
+  expect magnitude_at(tab, last_point(tab, ".ahead").1).is_near(9.76, 0.03)
+  expect height_of(tab, css(".reach")).is_near(10.0, 0.01)
+}
+
+test "an outburst's band covers just its nights, and a hazy estimate is hollow" {
+  var desk = quiet_comet()
+  for number in [31, 33] { desk.judge(number, receding_magnitude(number) - 1.0) }
+  desk.judge(38, 8.5, sky: :hazy)
+  tab = open_with(desk.diary)
+  left = percent(tab, css(".episode.confirmed"), "left")
+  right = left + percent(tab, css(".episode.confirmed"), "width")
+  expect left == percent(tab, css(`.bursting[data-tip^="Feb 1,"]`), "left")
+  expect right.is_near(percent(tab, css(`.bursting[data-tip^="Feb 3,"]`), "left"), 0.01)
+  expect tab.count(css(".estimate .hollow")) == 1
+}
+
+test "without distances, the later stages say what they need" {
+  var desk = Desk()
+  desk.judge(0, 8.0)
+  tab = open_with(desk.diary)
+  expect tab.count(css(".estimate")) == 1
+  tab.click("Sun’s distance out")
+  expect tab.is_visible("This step needs the comet’s distances on the nights that you logged.")
+}

@@ -1,0 +1,1 @@
+.label { display: inline-flex; align-items: center; gap: 0.55em; }

@@ -3,6 +3,9 @@
 import widgets/tooltips
 import ./shelf
 import ./views/chart { Chart }
+import ./views/episodes { Episodes }
+import ./views/figures { Figures }
+import ./views/visibility { Visibility }
 import ./views/words
 
 view Page() {
@@ -12,7 +15,9 @@ view Page() {
     </header>
     <main>
       <Heading/>
+      <Figures/>
       <Chart/>
+      <div class="findings"><Episodes/><Visibility/></div>
     </main>
     <tooltips.Tooltips delay={50ms}/>
   </div>

@@ -48,6 +48,11 @@ pub fn Forecast.of(diary: Diary, analysis: Analysis) -> Forecast? {
   Forecast { first: rows[0].date, last: rows[rows.size - 1].date, outlooks }
 }
 
+// Returns the last spell when any instrument shows the comet.
+pub fn Forecast.last_window(self) -> (InstrumentId, Window)? {
+  @outlooks.filter_map(it => (it.instrument, try it.windows.last())).max_by(it => it.1.last)
+}
+
 fn days_ahead(distances: Table, from: Date) -> List<Row> {
   var rows = List<Row>()
   for ahead in 0..=horizon_days {

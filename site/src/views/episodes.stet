@@ -1,0 +1,78 @@
+// The list of outbursts, and of the bright nights that fell short of being one.
+import locale
+import ../rules/outbursts { Episode }
+import ../shelf
+import ./words
+
+type Verdict = confirmed | awaiting | unconfirmed
+
+pub view Episodes() {
+  <section class="panel">
+    <h2>"Outbursts"</h2>
+    if not shelf.analysis.episodes.is_empty() {
+      <ul class="episodes">
+        for episode in shelf.analysis.episodes.reversed() key episode.first().date {
+          <EpisodeItem episode={episode}/>
+        }
+      </ul>
+    }
+    <p class="muted rule">{rule()}</p>
+  </section>
+}
+
+fn rule() -> Text {
+  good_nights = shelf.analysis.nights.count(night => night.is_dependable)
+  if shelf.analysis.curve is some(fitted) and good_nights >= outbursts.quiet_nights_needed {
+    opening = if shelf.analysis.episodes.is_empty() { "None so far. " } else { "" }
+    "{opening}A night is unusual if it jumps {fitted.threshold().to_fixed(1)} magnitudes above the curve. It takes two good nights to confirm an outburst."
+  } else {
+    "Outbursts can be told from ordinary nights once there’s a curve."
+  }
+}
+
+fn verdict_on(episode: Episode) -> Verdict {
+  if episode.is_confirmed() {
+    :confirmed
+  } else if shelf.analysis.is_open(episode) {
+    :awaiting
+  } else {
+    :unconfirmed
+  }
+}
+
+view EpisodeItem(episode: Episode) {
+  live verdict = verdict_on(episode)
+  live excess = F64(episode.peak().excess)
+
+  <li>
+    <div class="row">
+      <strong>{words.span(episode.first().date, episode.last().date)}</strong>
+      match @verdict {
+        :confirmed => <span class="badge warning">"Confirmed outburst"</span>
+        :awaiting => <span class="badge primary">"Needs another night"</span>
+        :unconfirmed => <span class="badge">"Unconfirmed"</span>
+      }
+    </div>
+    <p>
+      "Up to {@excess.to_fixed(1)} magnitudes above the curve, or "
+      "{10.0.pow(0.4 * @excess).to_fixed(1)} times as bright. "
+      {evidence(episode, @verdict)}
+    </p>
+  </li>
+}
+
+fn evidence(episode: Episode, verdict: Verdict) -> Text {
+  good_nights = episode.nights.filter(night => night.is_dependable)
+  if verdict == :confirmed {
+    ending = if shelf.analysis.is_open(episode) { ", and not yet seen to end" } else { "" }
+    return "Seen on {good_nights.size} good nights{ending}."
+  }
+
+  latest = good_nights.last()
+    else return "The sky was hazy or the instrument isn’t matched yet, so this confirms nothing."
+  if verdict == :awaiting and latest.date.plus_days(outbursts.max_days_apart) is some(deadline) {
+    return "Look again by {locale.date(deadline)} to confirm it."
+  }
+
+  "No second good night backed it up."
+}

@@ -1,0 +1,45 @@
+import test_tabs { css }
+import ../pages { open_with, quiet_comet }
+import ../rules/diary { Sky }
+import ../rules/fixtures { receding_magnitude }
+
+with test_tabs
+
+// Returns the list after some more nights, each with how much too bright it was.
+fn listed_after(nights: [(Int, F64, Sky)]) -> List<Text> {
+  var desk = quiet_comet()
+  for (number, excess, sky) in nights {
+    desk.judge(number, receding_magnitude(number) - excess, sky: sky)
+  }
+
+  open_with(desk.diary).texts(css(".episodes strong, .episodes .badge, .episodes p"))
+}
+
+const one_magnitude = "Up to 1.0 magnitudes above the curve, or 2.5 times as bright."
+
+test "a quiet comet has none" { expect listed_after([]) == [] }
+
+test "several estimates on the latest night only ask for another look" {
+  expect listed_after([(42, 1.0, :clear), (42, 1.0, :clear)]) == [
+    "Feb 12, 2020",
+    "Needs another night",
+    "{one_magnitude} Look again by Feb 22, 2020 to confirm it.",
+  ]
+}
+
+test "a second night confirms it" {
+  expect listed_after([(42, 0.7, :clear), (44, 1.0, :moonlit)]) == [
+    "Feb 12 – Feb 14, 2020",
+    "Confirmed outburst",
+    "{one_magnitude} Seen on 2 good nights, and not yet seen to end.",
+  ]
+}
+
+test "a quiet night after it leaves it unconfirmed" {
+  expect listed_after([(42, 1.0, :clear), (43, 0.0, :clear)])
+    == ["Feb 12, 2020", "Unconfirmed", "{one_magnitude} No second good night backed it up."]
+}
+
+test "two hazy nights confirm nothing" {
+  expect listed_after([(41, 1.0, :hazy), (42, 1.0, :hazy), (43, 0.0, :clear)])[1] == "Unconfirmed"
+}

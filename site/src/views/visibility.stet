@@ -1,0 +1,79 @@
+// How long each instrument should go on showing the comet.
+import locale
+import time { Date }
+import ../rules/forecast { Forecast, Outlook, Window }
+import ../shelf
+import ./swatch { InstrumentLabel, instrument_name, tone }
+import ./words
+
+pub view Visibility() {
+  <section class="panel">
+    <h2>"How long it will stay visible"</h2>
+    if forecast.surprising_miss(shelf.diary, shelf.analysis) is some(miss) {
+      <p class="alert warning">
+        "It wasn’t seen on {locale.date(miss.entry.night)}, when the curve says that it should have been. It may be fading faster than this."
+      </p>
+    }
+    if shelf.outlook is some(ahead) {
+      <ul class="outlooks">
+        for outlook in ahead.outlooks key outlook.instrument { <OutlookItem outlook={outlook}/> }
+      </ul>
+      <div class="ends muted">
+        <span>{locale.date(ahead.first)}</span><span>{locale.date(ahead.last)}</span>
+      </div>
+      <p class="muted rule">
+        "This follows the underlying curve from the latest night, with no outbursts. Comets often depart from it."
+      </p>
+    } else if shelf.analysis.curve is none {
+      <p class="muted rule">"A forecast follows from the curve, once there is one."</p>
+    } else {
+      <p class="muted rule">
+        "Extend the table of distances past the latest night to get a forecast."
+      </p>
+    }
+  </section>
+}
+
+view OutlookItem(outlook: Outlook) {
+  <li>
+    <strong><InstrumentLabel instrument={outlook.instrument}/></strong>
+    <span class="verdict">{describe(outlook)}</span>
+    <div class="bands tone-{tone(outlook.instrument)}" aria-hidden="true">
+      for band in outlook.bands key band.first {
+        <span
+          data-chance={band.chance}
+          style.flex-grow={time.days_between(band.first, band.last) + 1}
+        ></span>
+      }
+    </div>
+  </li>
+}
+
+fn describe(outlook: Outlook) -> Text {
+  sentences = outlook.windows.map(window => {
+    is_now = window.first == outlook.bands[0].first
+    opening = if is_now { "Until" } else { "From {locale.date(window.first)} until" }
+    "{opening} {describe_end(window)}."
+  })
+
+  verdict = if sentences.is_empty() { describe_absence(outlook) } else { sentences.join(" ") }
+  is_matched = shelf.analysis.offsets.get(outlook.instrument)?.is_known() else false
+  if is_matched { verdict } else { "{verdict} Its offset isn’t known, so this is rough." }
+}
+
+fn describe_absence(outlook: Outlook) -> Text {
+  if outlook.bands.any(band => band.chance == :near_sun) {
+    "Too near the Sun, or too faint."
+  } else {
+    "Too faint."
+  }
+}
+
+fn describe_end(window: Window) -> Text {
+  last = locale.date(window.last)
+  match window.ending {
+    :fades(earliest, latest) => "about {last} ({words.day(earliest)} to {words.day(latest)})"
+    :nears_sun => "{last}, when it gets too near the Sun"
+    :forecast_ends => "at least {last}, where the forecast ends"
+  }
+}

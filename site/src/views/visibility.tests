@@ -1,0 +1,35 @@
+import test_tabs { css }
+import ../pages { open_with, quiet_comet }
+import ../rules/diary { Instrument, Star }
+import ../rules/fixtures { receding_magnitude }
+
+with test_tabs
+
+test "each instrument gets its own date" {
+  var desk = quiet_comet()
+  _ = desk.diary.add_instrument(Instrument { name: "Observatory", reach: 18 })
+  _ = desk.diary.add_instrument(Instrument { name: "Eye", reach: 5 })
+  tab = open_with(desk.diary)
+  expect tab.texts(css(".verdict")) == [
+    "Until about Apr 5, 2020 (Mar 25 to Apr 18).",
+    "Until about May 29, 2020 (May 11 to Jun 22).",
+    "Until at least Jul 19, 2020, where the forecast ends. Its offset isn’t known, so this is rough.",
+    "Too faint. Its offset isn’t known, so this is rough.",
+  ]
+  expect tab.texts(css(".ends span")) == ["Feb 10, 2020", "Jul 19, 2020"]
+}
+
+test "a miss that the curve can't explain puts a warning on the forecast" {
+  var desk = quiet_comet()
+  expect open_with(desk.diary).count(css(".alert.warning")) == 0
+  faint = desk.diary.add_star(Star { name: "Faint", magnitude: 11 })
+  desk.log(45, :missed(faint))
+  expect open_with(desk.diary).has_text(css(".alert.warning"), "It wasn’t seen on Feb 15, 2020")
+}
+
+test "there's no forecast past the table" {
+  var desk = quiet_comet()
+  desk.judge(200, receding_magnitude(200))
+  expect open_with(desk.diary)
+    .is_visible("Extend the table of distances past the latest night to get a forecast.")
+}

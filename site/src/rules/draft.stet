@@ -1,0 +1,101 @@
+// An entry as it's being filled in. Its stars go by name, since they may be new to the diary.
+import time { Date }
+import unicode
+import ./diary { Diary, Entry, EntryId, InstrumentId, Sighting, Sky, Star, StarId }
+import ./magnitude { Magnitude, Tenths }
+import ./readings { Reading }
+
+// `magnitude` only counts if the diary has no star of this name.
+pub data StarDraft { name: Text = "", magnitude: Magnitude? = none }
+
+pub data Draft {
+  night: Date?,
+  instrument: InstrumentId?,
+  sky: Sky = :clear,
+  is_seen: Bool = true,
+  brighter: StarDraft = StarDraft {},
+  fainter: StarDraft = StarDraft {},
+  tenths: Tenths = 5,
+  faintest: StarDraft = StarDraft {},
+  note: Text = "",
+}
+
+pub type Gap = no_night | future_night | no_instrument | no_star | no_magnitude(star: Text)
+
+// A new entry starts with the instrument that was used last.
+pub fn Draft.blank(diary: Diary, tonight: Date) -> Draft {
+  instrument = diary.entries.values().last()?.instrument else diary.instruments.keys().first()
+  Draft { night: tonight, instrument }
+}
+
+pub fn Draft.of(diary: Diary, entry: Entry) -> Draft {
+  draft = Draft {
+    night: entry.night,
+    instrument: entry.instrument,
+    sky: entry.sky,
+    note: entry.note,
+  }
+
+  match entry.sighting {
+    :seen(brighter, fainter, tenths) => Draft {
+      ..draft,
+      brighter: named(diary, brighter),
+      fainter: named(diary, fainter),
+      tenths,
+    }
+    :missed(faintest) => Draft { ..draft, is_seen: false, faintest: named(diary, faintest) }
+  }
+}
+
+fn named(diary: Diary, star: StarId) -> StarDraft { StarDraft { name: diary.stars[star].name } }
+
+pub fn StarDraft.magnitude_in(self, diary: Diary) -> Magnitude? {
+  if diary.star_named(@name) is some(id) { diary.stars[id].magnitude } else { @magnitude }
+}
+
+// Returns what the entry would say, once it has its stars.
+pub fn Draft.reading(self, diary: Diary) -> Reading? {
+  if not @is_seen { return :fainter_than(try @faintest.magnitude_in(diary)) }
+  :measured(
+    magnitude.between(try @brighter.magnitude_in(diary), try @fainter.magnitude_in(diary), @tenths)
+  )
+}
+
+// Adds the entry and its new stars, or with an `id`, corrects that entry.
+pub fn Draft.save(self, edit diary: Diary, id: EntryId?, today: Date) {
+  claim succeeds or identical(diary, old diary)
+
+  night = @night else fail Gap.no_night
+  if night > today { fail Gap.future_night }
+  instrument = @instrument else fail Gap.no_instrument
+
+  // The work is done on a copy, so that a refused entry leaves no new stars behind.
+  var changed = copy diary
+  sighting = @sighting(edit changed)
+  entry = Entry { night, instrument, sky: @sky, sighting, note: unicode.trim(@note) }
+  if id is some(known) { changed.correct_entry(known, entry) } else { _ = changed.add_entry(entry) }
+  diary = changed
+}
+
+fn Draft.sighting(self, edit diary: Diary) -> Sighting {
+  if not @is_seen { return :missed(@faintest.find_or_add(edit diary)) }
+  brighter = @brighter.find_or_add(edit diary)
+  :seen(brighter, @fainter.find_or_add(edit diary), @tenths)
+}
+
+fn StarDraft.find_or_add(self, edit diary: Diary) -> StarId {
+  name = unicode.trim(@name)
+  if name.is_empty() { fail Gap.no_star }
+  if diary.star_named(name) is some(id) { return id }
+  diary.add_star(Star { name, magnitude: @magnitude else fail Gap.no_magnitude(name) })
+}
+
+// Returns the stars whose names have this text in them, with those that were used last first.
+pub fn suggested_stars(diary: Diary, typed: Str) -> List<Star> {
+  entries = diary.entries.values()
+  ids = diary.stars.keys()
+    .filter(id => unicode.name_key(diary.stars[id].name).contains(unicode.name_key(typed)))
+  by_use =
+    ids.sorted_by(id => entries.find_last_where(entry => entry.sighting.uses(id)) else entries.size)
+  by_use.reversed().map(id => diary.stars[id])
+}

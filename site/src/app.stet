@@ -5,6 +5,7 @@ import ./shelf
 import ./views/chart { Chart }
 import ./views/episodes { Episodes }
 import ./views/figures { Figures }
+import ./views/log { Log }
 import ./views/visibility { Visibility }
 import ./views/words
 
@@ -18,6 +19,7 @@ view Page() {
       <Figures/>
       <Chart/>
       <div class="findings"><Episodes/><Visibility/></div>
+      <section class="panel"><Log/></section>
     </main>
     <tooltips.Tooltips delay={50ms}/>
   </div>

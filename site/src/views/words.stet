@@ -1,7 +1,10 @@
 // How numbers, dates and verdicts are written on the page.
 import locale
 import time { Date }
+import ../rules/analysis { Standing }
+import ../rules/diary { Diary, Sighting }
 import ../rules/magnitude { to_hundredths }
+import ../rules/readings { Reading }
 
 pub fn day(date: Date) -> Text { locale.date(date, :month_and_day) }
 
@@ -14,6 +17,31 @@ pub fn span(first: Date, last: Date) -> Text {
 pub fn signed(value: F64) -> Text {
   rounded = to_hundredths(value)
   if rounded == 0 { "0.00" } else if rounded > 0 { "+{rounded}" } else { "−{rounded.abs()}" }
+}
+
+pub fn reading(it: Reading) -> Text {
+  match it {
+    :measured(magnitude) => "{magnitude}"
+    :fainter_than(limit) => "fainter than {limit}"
+  }
+}
+
+// A comparison is written as observers do, with the tenths on each side of the comet.
+pub fn comparison(diary: Diary, sighting: Sighting) -> Text {
+  match sighting {
+    :seen(brighter, fainter, tenths) =>
+      "{diary.stars[brighter].name} ({tenths}) comet ({10 - tenths}) {diary.stars[fainter].name}"
+    :missed(faintest) => "Not seen, though {diary.stars[faintest].name} was"
+  }
+}
+
+pub table standing(it: Standing) -> Str {
+  :ordinary     => "Ordinary"
+  :outburst     => "Outburst"
+  :unconfirmed  => "Unconfirmed"
+  :hazy         => "Set aside: haze"
+  :unmatched    => "Set aside: no offset"
+  :no_distances => "Set aside: no distances"
 }
 
 expect signed(0.126) == "+0.13"

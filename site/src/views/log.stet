@@ -1,0 +1,97 @@
+// Every entry of the diary, to sort, search and filter.
+import fields
+import time { Date }
+import extra/data_table { DataTable, Query }
+import ../rules/diary { Diary, EntryId, InstrumentId }
+import ../rules/log_lines { Line }
+import ../rules/magnitude { Hundredths, to_hundredths }
+import ../shelf
+import ./swatch { InstrumentLabel }
+import ./words
+
+// A limit leaves `magnitude` blank, so that it's never sorted among the measurements.
+pub data Row {
+  id: EntryId,
+  night: Date,
+  magnitude: Hundredths?,
+  reading: Text,
+  comparison: Text,
+  warning: Text,
+  note: Text,
+  instrument_id: InstrumentId,
+  instrument: Text,
+  sky: Text,
+  excess: Hundredths?,
+  standing: Text,
+}
+
+pub Row is fields.Fields
+
+fn Row.of(diary: Diary, line: Line) -> Row {
+  entry = line.entry
+  is_out_of_order = entry.sighting is :seen(brighter, fainter, _)
+    and diary.stars[brighter].magnitude > diary.stars[fainter].magnitude
+  Row {
+    id: line.id,
+    night: entry.night,
+    magnitude: if line.reading is :measured(magnitude) { magnitude } else { none },
+    reading: words.reading(line.reading),
+    comparison: words.comparison(diary, entry.sighting),
+    warning: if is_out_of_order { "The brighter star is listed as the fainter." } else { "" },
+    note: entry.note,
+    instrument_id: entry.instrument,
+    instrument: diary.instruments[entry.instrument].name,
+    sky: entry.sky.label,
+    excess: line.excess.map(excess => to_hundredths(excess)),
+    standing: if line.standing is some(standing) { words.standing(standing) } else { "Limit" },
+  }
+}
+
+pub view Log() {
+  var query = Query { page_size: 10 }
+  live rows = log_lines.lines(shelf.diary, shelf.analysis).map(line => Row.of(shelf.diary, line))
+  live columns = [
+    data_table.column("night", "Night"),
+    data_table.column("magnitude", "Magnitude"),
+    data_table.column("comparison", "Comparison", sortable: false, cell_class: "wrap", also_shows: [
+      "note",
+    ]),
+    data_table.column("instrument", "Instrument", filter: true),
+    data_table.column("sky", "Sky", filter: true),
+    data_table.column("excess", "Above curve"),
+    data_table.column("standing", "Counts as", filter: true),
+  ]
+  live table = data_table.table(
+    @rows,
+    row => "{row.id}",
+    @columns,
+    @query,
+    default_sort: "-night",
+    on.query: @query = value,
+  )
+
+  <DataTable table={@table} label="Log" empty="Nothing is logged yet.">
+    view cell(row, field) {
+      match field {
+        "magnitude" => <span class="reading" class.muted={row.magnitude is none}>
+          {row.reading}
+        </span>
+        "comparison" => <Comparison row={row}/>
+        "instrument" => <InstrumentLabel instrument={row.instrument_id}/>
+        "excess" => if row.excess is some(excess) {
+          <span class="excess">{words.signed(F64(excess))}</span>
+        }
+        "standing" => <span class="standing" data-standing={row.standing}>{row.standing}</span>
+        else => "{@table.cell_text(row, field)}"
+      }
+    }
+  </DataTable>
+}
+
+view Comparison(row: Row) {
+  <div class="comparison">
+    <span>{row.comparison}</span>
+    if not row.warning.is_empty() { <small class="warning">{row.warning}</small> }
+    if not row.note.is_empty() { <small class="note">{row.note}</small> }
+  </div>
+}

@@ -1,0 +1,35 @@
+import test_tabs { css }
+import ../pages { open_with, quiet_comet }
+import ../rules/diary { Instrument }
+import ../rules/fixtures { receding_magnitude }
+
+with test_tabs
+
+test "the log lists the latest night first, and says how each entry counts" {
+  var desk = quiet_comet()
+  eye = desk.diary.add_instrument(Instrument { name: "Eye", reach: 6 })
+  desk.log(300, :seen(desk.c, desk.a, 3))
+  desk.log(48, :missed(desk.b))
+  desk.judge(47, receding_magnitude(47), instrument: eye)
+  desk.judge(46, receding_magnitude(46) + 0.4, sky: :hazy)
+  for number in [43, 42] { desk.judge(number, receding_magnitude(number) - 1.0) }
+  tab = open_with(desk.diary)
+
+  expect tab.texts(css(".reading"))[..7]
+    == ["8.40", "fainter than 8.00", "8.19", "8.54", "7.01", "6.96", "8.37"]
+  expect tab.texts(css(".standing"))[..7] == [
+    "Set aside: no distances",
+    "Limit",
+    "Set aside: no offset",
+    "Set aside: haze",
+    "Outburst",
+    "Outburst",
+    "Ordinary",
+  ]
+  expect tab.texts(css(".excess"))[1..4] == ["−0.39", "+1.00", "+1.01"]
+  expect tab.texts(css(".comparison > *"))[..3] == [
+    "C (3) comet (7) A",
+    "The brighter star is listed as the fainter.",
+    "Not seen, though B was",
+  ]
+}

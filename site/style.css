@@ -24,10 +24,11 @@ body {
   background: radial-gradient(70rem 26rem at 75% -6rem, #1b2c55, transparent) no-repeat var(--background);
 }
 
-h1, h2 { font-weight: 500; letter-spacing: 0; }
+h1, h2 { font-family: var(--font-heading); font-weight: 500; letter-spacing: 0; }
 h2 { font-size: 1.3rem; }
 
 .panel {
+  --background: var(--card);
   display: grid;
   grid-template-columns: minmax(0, 1fr);
   align-content: start;

@@ -1,8 +1,11 @@
 // A diary of a comet's brightness. The rules are in rules/, what's saved is in shelf.stet, and the
 // parts of the page are in views/.
+import icons { Icon }
+import widgets/toasts
 import widgets/tooltips
 import ./shelf
 import ./views/chart { Chart }
+import ./views/editors { OpenEditor }
 import ./views/episodes { Episodes }
 import ./views/figures { Figures }
 import ./views/log { Log }
@@ -13,6 +16,24 @@ view Page() {
   <div class="page">
     <header class="bar">
       <span class="title"><img src="/comet.svg" alt=""/>"Comet Brightness Diary"</span>
+      <button
+        class="ghost icon"
+        aria-label="Undo"
+        data-tip="Undo"
+        disabled={not shelf.can_undo}
+        on.click={shelf.undo_change()}
+      >
+        <Icon name={icons.undo_2}/>
+      </button>
+      <button
+        class="ghost icon"
+        aria-label="Redo"
+        data-tip="Redo"
+        disabled={not shelf.can_redo}
+        on.click={shelf.redo_change()}
+      >
+        <Icon name={icons.redo_2}/>
+      </button>
     </header>
     <main>
       <Heading/>
@@ -21,6 +42,8 @@ view Page() {
       <div class="findings"><Episodes/><Visibility/></div>
       <section class="panel"><Log/></section>
     </main>
+    <OpenEditor/>
+    <toasts.ToastList/>
     <tooltips.Tooltips delay={50ms}/>
   </div>
 }
@@ -35,5 +58,8 @@ view Heading() {
         <p>"{@nights.size.with_noun("night", "nights")} logged, {words.span(first, last)}"</p>
       }
     </hgroup>
+    <button class="primary" on.click={editors.open(:new_entry)}>
+      <Icon name={icons.telescope}/>"Log a night"
+    </button>
   </header>
 }

@@ -3,6 +3,7 @@ import json { Json }
 import locale
 import storage
 import time { Date }
+import extra/undo
 import ./rules/analysis { Analysis }
 import ./rules/diary { Diary }
 import ./rules/example
@@ -13,7 +14,10 @@ const example_id = 0
 
 data Shelf is Json { diaries: Map<Int, Diary> = Map(), last_opened: Int = example_id }
 
-live store = storage.slot("comet-diaries", Shelf {})
+// Undo would otherwise erase what another tab has just saved.
+live store = storage.slot("comet-diaries", Shelf {}, on.outside_change: @history.clear())
+
+var history = undo.History<Diary>.new(max_steps: 100)
 
 var fresh_example = example.diary_until(tonight()) catch _ { panic("the example breaks a rule") }
 var chosen = @store.value.last_opened
@@ -23,8 +27,36 @@ pub live is_example = @open_id == example_id
 pub live diary: Diary = @store.value.diaries.get(@open_id) else @fresh_example
 pub live analysis = Analysis.of(@diary)
 pub live outlook = Forecast.of(@diary, @analysis)
+pub live can_undo = @history.can_undo()
+pub live can_redo = @history.can_redo()
+
+// Changes the open diary, as one step that can be undone.
+pub fn change<E>(make_change: pure fn(edit Diary) fails E) fails E {
+  (id, before) = (@open_id, copy @diary)
+  @store.change(shelf => make_change(edit shelf.diaries.get_or_insert(id, before)))
+  if @diary != before { @history.record(before) }
+}
+
+pub fn undo_change() {
+  var restored = copy @diary
+  if @history.undo(edit restored) { overwrite(restored) }
+}
+
+pub fn redo_change() {
+  var restored = copy @diary
+  if @history.redo(edit restored) { overwrite(restored) }
+}
+
+fn overwrite(restored: Diary) {
+  id = @open_id
+  @store.change(shelf => shelf.diaries[id] = restored)
+}
+
+pub fn today() -> Date { local_date(Clock.now()) }
 
 // A night keeps its evening's date until the next noon.
-pub fn tonight() -> Date {
-  locale.local_date(Clock.now() - 12h) else panic("the clock is out of range")
+pub fn tonight() -> Date { local_date(Clock.now() - 12h) }
+
+fn local_date(moment: Moment) -> Date {
+  locale.local_date(moment) else panic("the clock is out of range")
 }

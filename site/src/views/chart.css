@@ -54,7 +54,7 @@ path { fill: none; stroke-linejoin: round; stroke-linecap: round; vector-effect:
 .episode.confirmed { background: linear-gradient(#ffb45438, #ffb45405); color: var(--outburst); }
 
 .mark { display: grid; place-items: center; width: 18px; height: 18px; margin: -9px; border-radius: 50%; }
-.mark:hover { scale: 1.5; }
+.mark:hover { scale: 1.5; cursor: pointer; }
 .bursting { background: radial-gradient(closest-side, var(--outburst) 45%, transparent); }
 /* It's the arrow's bar, and not its middle, that marks the limit. */
 .limit { margin-top: -2px; color: var(--tone); }

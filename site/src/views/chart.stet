@@ -6,6 +6,7 @@ import ../rules/frame { Frame }
 import ../rules/outbursts { Episode }
 import ../rules/plot { Arrow, Dot, Plot, Sample }
 import ../shelf
+import ./editors
 import ./swatch { InstrumentLabel, Swatch, instrument_name, tone }
 import ./words
 
@@ -141,6 +142,7 @@ view EstimateMark(dot: Dot, frame: Frame) {
     style.left="{frame.x(@entry.night)}%"
     style.top="{frame.y(dot.magnitude)}%"
     data-tip="{locale.date(@entry.night)}: {dot.magnitude.to_fixed(2)} in {instrument_name(@entry.instrument)}"
+    on.click={editors.open(:entry(dot.measurement.id))}
   >
     <Swatch
       instrument={@entry.instrument}
@@ -157,6 +159,7 @@ view LimitMark(arrow: Arrow, frame: Frame) {
     style.left="{frame.x(@entry.night)}%"
     style.top="{frame.y(arrow.magnitude)}%"
     data-tip="{locale.date(@entry.night)}: not seen, so fainter than {arrow.magnitude.to_fixed(2)}"
+    on.click={editors.open(:entry(arrow.limit.id))}
   >
     <DownArrow/>
   </span>

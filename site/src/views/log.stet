@@ -1,11 +1,14 @@
 // Every entry of the diary, to sort, search and filter.
 import fields
+import icons { Icon }
+import locale
 import time { Date }
 import extra/data_table { DataTable, Query }
 import ../rules/diary { Diary, EntryId, InstrumentId }
 import ../rules/log_lines { Line }
 import ../rules/magnitude { Hundredths, to_hundredths }
 import ../shelf
+import ./editors
 import ./swatch { InstrumentLabel }
 import ./words
 
@@ -60,6 +63,7 @@ pub view Log() {
     data_table.column("sky", "Sky", filter: true),
     data_table.column("excess", "Above curve"),
     data_table.column("standing", "Counts as", filter: true),
+    data_table.actions_column("Edit"),
   ]
   live table = data_table.table(
     @rows,
@@ -73,6 +77,7 @@ pub view Log() {
   <DataTable table={@table} label="Log" empty="Nothing is logged yet.">
     view cell(row, field) {
       match field {
+        "night" => "{locale.date(row.night)}"
         "magnitude" => <span class="reading" class.muted={row.magnitude is none}>
           {row.reading}
         </span>
@@ -82,6 +87,13 @@ pub view Log() {
           <span class="excess">{words.signed(F64(excess))}</span>
         }
         "standing" => <span class="standing" data-standing={row.standing}>{row.standing}</span>
+        "actions" => <button
+          class="ghost icon small"
+          aria-label="Edit {locale.date(row.night)}, {row.instrument}"
+          on.click={editors.open(:entry(row.id))}
+        >
+          <Icon name={icons.pencil}/>
+        </button>
         else => "{@table.cell_text(row, field)}"
       }
     }

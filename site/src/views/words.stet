@@ -2,7 +2,7 @@
 import locale
 import time { Date }
 import ../rules/analysis { Standing }
-import ../rules/diary { Diary, Sighting }
+import ../rules/diary { Diary, Refusal, Sighting }
 import ../rules/magnitude { to_hundredths }
 import ../rules/readings { Reading }
 
@@ -42,6 +42,14 @@ pub table standing(it: Standing) -> Str {
   :hazy         => "Set aside: haze"
   :unmatched    => "Set aside: no offset"
   :no_distances => "Set aside: no distances"
+}
+
+pub table refusal(it: Refusal) -> Str {
+  :blank_name => "Give it a name."
+  :name_taken => "That name is already in the diary."
+  :in_use     => "It can’t be removed while an entry uses it."
+  :gone       => "Something that this needs has been removed, perhaps in another tab."
+  :same_star  => "Choose two different stars."
 }
 
 expect signed(0.126) == "+0.13"

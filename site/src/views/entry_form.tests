@@ -1,0 +1,120 @@
+import test_tabs { BrowserTab, css, open_blank_tab, open_tab }
+import time
+import ../pages { open_with, quiet_comet }
+
+with test_tabs
+
+fn compare(tab: BrowserTab, night: Str, brighter: Str, fainter: Str, tenths: Int) {
+  tab.click("Log a night")
+  tab.type("Evening of", night)
+  tab.type("Brighter star", brighter)
+  tab.type("Fainter star", fainter)
+  tab.type("Tenths from the brighter star", "{tenths}")
+}
+
+fn latest(tab: BrowserTab) -> Text { tab.texts(css(".reading"))[0] }
+
+test "a comparison becomes a magnitude, and is still there after a reload" {
+  tab = open_with(quiet_comet().diary)
+  compare(tab, "2020-02-12", "A", "C", 4)
+  tab.type("Instrument", "Binoculars")
+  tab.type("Sky", "Moonlit")
+  tab.type("Notes", "A short tail")
+  expect tab.texts(css("output")) == ["7.80"]
+  tab.click("Save")
+  expect tab.is_visible("Saved Feb 12, 2020 as 7.80.")
+
+  tab.reload()
+  expect tab.texts(css("tbody tr:first-child td"))[..5]
+    == ["Feb 12, 2020", "7.80", "A (4) comet (6) C A short tail", "Binoculars", "Moonlit"]
+}
+
+test "a new star needs its magnitude, and is known from then on" {
+  tab = open_with(quiet_comet().diary)
+  compare(tab, "2020-02-12", "B", "HD 1", 5)
+  tab.click("Save")
+  expect tab.is_visible("HD 1 is new to this diary, so give its magnitude.")
+  tab.type("Fainter star’s magnitude", "8.5")
+  tab.click("Save")
+  expect latest(tab) == "8.25"
+
+  compare(tab, "2020-02-13", "hd 1", "B", 5)
+  expect tab.value("Brighter star’s magnitude") == "8.50"
+  expect tab.has_text(css("dialog"), "These stars look swapped.")
+}
+
+test "a miss is saved as a limit, even if a comparison was begun" {
+  tab = open_with(quiet_comet().diary)
+  figures = tab.texts(css(".figures .value"))
+  compare(tab, "2020-02-12", "A", "B", 5)
+  tab.click("I couldn’t see it")
+  tab.type("Faintest star you could see", "A")
+  tab.click("Save")
+  expect latest(tab) == "fainter than 7.00"
+  expect (tab.count(css(".estimate")), tab.count(css(".limit"))) == (12, 1)
+  expect tab.texts(css(".figures .value")) == figures
+}
+
+test "a mistake is explained, and nothing is saved" {
+  (night, fainter, message) = each(
+    ("", "B", "Give the night’s date."),
+    ("2999-01-01", "B", "That night hasn’t come yet."),
+    ("2020-02-12", "", "Name each star that you compared with."),
+    ("2020-02-12", "a", "Choose two different stars."),
+  )
+  tab = open_with(quiet_comet().diary)
+  compare(tab, night, "A", fainter, 5)
+  tab.click("Save")
+  expect tab.texts(css("dialog [role=alert]")) == [message]
+  tab.click("Cancel")
+  expect tab.is_disabled("Undo")
+
+  tab.click("Log a night")
+  expect tab.value("Brighter star") == ""
+}
+
+test "after midnight, the form offers the evening before" {
+  // The test's clock says 09:00 UTC, which is early morning in Chile and evening in Japan.
+  (zone, days_back) = each(("America/Santiago", 1), ("Asia/Tokyo", 0))
+  tab = open_blank_tab()
+  tab.set_time_zone(zone)
+  tab.visit("/")
+  tab.click("Log a night")
+  expect time.Date.parse(tab.value("Evening of")) == time.date(Clock.now()).plus_days(-days_back)
+}
+
+test "an entry can be corrected or deleted, and each can be undone" {
+  tab = open_with(quiet_comet().diary)
+  tab.click("Edit Feb 10, 2020, Reflector")
+  tab.type("Tenths from the brighter star", "10")
+  tab.click("Save")
+  expect latest(tab) == "9.00"
+
+  tab.click("Edit Feb 10, 2020, Reflector")
+  tab.click("Delete")
+  expect latest(tab) == "7.87"
+  for (button, reading) in [("Undo", "9.00"), ("Undo", "8.37"), ("Redo", "9.00")] {
+    tab.click(button)
+    expect latest(tab) == reading
+  }
+}
+
+test "two tabs can log at once, and neither can undo the other's work" {
+  first = open_with(quiet_comet().diary)
+  second = open_tab("/")
+  compare(first, "2020-02-12", "A", "B", 9)
+  compare(second, "2020-02-13", "B", "C", 1)
+  first.click("Save")
+  second.click("Save")
+  expect first.texts(css(".reading"))[..2] == ["8.10", "7.90"]
+  expect first.is_disabled("Undo")
+}
+
+test "an entry that another tab has deleted isn't brought back" {
+  first = open_with(quiet_comet().diary)
+  second = open_tab("/")
+  for tab in [first, second] { tab.click("Edit Feb 10, 2020, Reflector") }
+  first.click("Delete")
+  second.click("Save")
+  expect second.has_text(css("dialog [role=alert]"), "has been removed")
+}

@@ -58,3 +58,7 @@ h2 { font-size: 1.3rem; }
 .tone-5 { --tone: #d9b28c; }
 .swatch:is(.tone-1, .tone-4) { border-radius: 1px; scale: 0.92; }
 .swatch:is(.tone-2, .tone-5) { border-radius: 1px; scale: 0.88; rotate: 45deg; }
+
+/* A name and a number, side by side in a form. */
+.pair { display: grid; grid-template-columns: 3fr 2fr; gap: 0.75rem; }
+.pair :is(label, input) { width: 100%; min-width: 0; }

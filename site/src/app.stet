@@ -8,7 +8,7 @@ import ./views/chart { Chart }
 import ./views/editors { OpenEditor }
 import ./views/episodes { Episodes }
 import ./views/figures { Figures }
-import ./views/log { Log }
+import ./views/records { Records }
 import ./views/visibility { Visibility }
 import ./views/words
 
@@ -40,7 +40,7 @@ view Page() {
       <Figures/>
       <Chart/>
       <div class="findings"><Episodes/><Visibility/></div>
-      <section class="panel"><Log/></section>
+      <Records/>
     </main>
     <OpenEditor/>
     <toasts.ToastList/>

@@ -1,10 +1,11 @@
 // Which form is open, and the dialog that every form shares.
 import widgets/dialog
-import ../rules/diary { EntryId }
+import ../rules/diary { EntryId, StarId }
 import ../shelf
 import ./entry_form { EntryForm }
+import ./stars { StarForm }
 
-pub type Editor = new_entry | entry(EntryId)
+pub type Editor = new_entry | entry(EntryId) | star(StarId)
 
 // A form belongs to the diary that it was opened on, and never saves into another.
 var current: (Int, Editor)? = none
@@ -18,6 +19,7 @@ pub view OpenEditor() {
     match editor {
       :new_entry => <EntryForm id={none}/>
       :entry(id) => <EntryForm id={id}/>
+      :star(id) => <StarForm id={id}/>
     }
   }
 }

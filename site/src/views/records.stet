@@ -1,0 +1,31 @@
+// The tabs that hold everything the observer has written down.
+import widgets/tabs
+import ./log { Log }
+import ./stars { Stars }
+
+table Section | label: Str {
+  log         | "Log"
+  stars       | "Stars"
+}
+
+pub view Records() {
+  var section = Section.log
+
+  <section class="panel">
+    <tabs.Tabs
+      id="records"
+      aria-label="Records"
+      items={Section.all}
+      selected={@section}
+      on.select={@section = value}
+    >
+      view label(tab) { {tab.label} }
+    </tabs.Tabs>
+    <tabs.Panel id="records" class="stack">
+      match @section {
+        :log => <Log/>
+        :stars => <Stars/>
+      }
+    </tabs.Panel>
+  </section>
+}

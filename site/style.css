@@ -62,3 +62,7 @@ h2 { font-size: 1.3rem; }
 /* A name and a number, side by side in a form. */
 .pair { display: grid; grid-template-columns: 3fr 2fr; gap: 0.75rem; }
 .pair :is(label, input) { width: 100%; min-width: 0; }
+
+/* A tab's explanation, with its button beside it. */
+.intro { display: flex; flex-wrap: wrap; align-items: center; justify-content: space-between; gap: 0.75rem 2rem; }
+.intro p { flex: 1 1 24rem; max-width: 46rem; }

@@ -113,6 +113,16 @@ fn Analysis.point(self, night: [Placed]) -> Point {
 
 pub fn Analysis.offset(self, instrument: InstrumentId) -> F64 { @offsets[instrument].fainter_by() }
 
+// Only an instrument that has an estimate to compare with can set the scale.
+pub fn Analysis.can_be_reference(self, diary: Diary, instrument: InstrumentId) -> Bool {
+  diary.entries.any((_, entry) => {
+    entry.instrument == instrument
+      and entry.sighting is :seen(_, _, _)
+      and entry.sky != :hazy
+      and @distances.at(entry.night) is not none
+  })
+}
+
 pub fn Analysis.activity(self) -> F64 { @curve?.law.activity else usual_activity }
 
 // Returns how much of a magnitude a stage puts down to distance.

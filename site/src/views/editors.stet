@@ -1,11 +1,17 @@
 // Which form is open, and the dialog that every form shares.
 import widgets/dialog
-import ../rules/diary { EntryId, StarId }
+import ../rules/diary { EntryId, InstrumentId, StarId }
 import ../shelf
 import ./entry_form { EntryForm }
+import ./instruments { InstrumentForm }
 import ./stars { StarForm }
 
-pub type Editor = new_entry | entry(EntryId) | star(StarId)
+pub type Editor =
+  | new_entry
+  | entry(EntryId)
+  | star(StarId)
+  | new_instrument
+  | instrument(InstrumentId)
 
 // A form belongs to the diary that it was opened on, and never saves into another.
 var current: (Int, Editor)? = none
@@ -17,9 +23,12 @@ pub fn close() { @current = none }
 pub view OpenEditor() {
   if @current is some((diary_id, editor)) and diary_id == shelf.open_id {
     match editor {
+      :new_entry if shelf.diary.instruments.is_empty() => <InstrumentForm id={none} then={editor}/>
       :new_entry => <EntryForm id={none}/>
       :entry(id) => <EntryForm id={id}/>
       :star(id) => <StarForm id={id}/>
+      :new_instrument => <InstrumentForm id={none}/>
+      :instrument(id) => <InstrumentForm id={id}/>
     }
   }
 }

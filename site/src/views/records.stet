@@ -1,11 +1,13 @@
 // The tabs that hold everything the observer has written down.
 import widgets/tabs
+import ./instruments { Instruments }
 import ./log { Log }
 import ./stars { Stars }
 
 table Section | label: Str {
   log         | "Log"
   stars       | "Stars"
+  instruments | "Instruments"
 }
 
 pub view Records() {
@@ -25,6 +27,7 @@ pub view Records() {
       match @section {
         :log => <Log/>
         :stars => <Stars/>
+        :instruments => <Instruments/>
       }
     </tabs.Panel>
   </section>

@@ -1,0 +1,49 @@
+import ./distances { RepeatedDate }
+import ./fixtures { night }
+
+test "a row can be written in several ways" {
+  text = each(
+    "2020-01-08 1.25 2",
+    "2020/1/8,1.25,2.0",
+    "2020 01 08\t1.25\t2",
+    "2020年1月8日　1.25　2",
+    " 2020-Jan-08 00:00   1.24999871 2.00000312",
+    "\u{feff}Date,Earth,Sun\r\n\"2020-01-08\",1.25,2\r\n",
+    "# From the circular of 2019\n\nDate  r(au)  Δ(au)\n2020-01-08  2  1.25",
+    "date; Sun; Earth\n2020-01-08; 2; 1.25",
+  )
+  expect read(text).rows == [Row { date: night(7), earth: 1.25, sun: 2 }]
+}
+
+test "a line that can't be read is never skipped" {
+  (line, fault) = each(
+    ("2020-02-30 1 2", Fault.bad_date),
+    ("01/02/2020 1 2", Fault.bad_date),
+    ("20-01-02 1 2", Fault.bad_date),
+    ("later", Fault.bad_date),
+    ("2020", Fault.bad_date),
+    ("2020-01-02 1", Fault.not_two_numbers),
+    ("2020-01-02 1,5 2,5", Fault.not_two_numbers),
+    ("2020-01-02 0 2", Fault.bad_distance),
+    ("2020-01-02 1 -2", Fault.bad_distance),
+    ("2020-01-02 1e99 2", Fault.bad_distance),
+  )
+  _ = read("2020-01-01 1 2\n\n{line}") catch BadLine(bad) {
+    expect bad == BadLine { number: 3, fault }
+    return
+  }
+
+  panic("it was read")
+}
+
+expect read("2020-01-01 1 2\n2020/1/1 1 2") fails RepeatedDate { .. }
+expect read("Jan 8 2020 1 2") fails BadLine { number: 1, fault: :bad_date }
+
+test "a table reads back as it was written" (rows: List<Row>) {
+  table = Table.of(rows) catch _ { return }
+  expect read(write(table)) == table
+}
+
+test "no text makes the reader panic" (text: Text) {
+  _ = read(text) catch _ { return }
+}

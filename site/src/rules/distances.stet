@@ -82,6 +82,13 @@ fn blend(from: Distance, to: Distance, elapsed: Int, span: Int) -> Distance {
   Au.units((from.units * (span - elapsed) + to.units * elapsed) / span)
 }
 
+// Returns the most days between one row and the next.
+pub fn Table.longest_gap(self) -> Int {
+  var longest = 0
+  for i in 1..@rows.size { longest = max(longest, @rows[i].day() - @rows[i - 1].day()) }
+  longest
+}
+
 // Earth is within 2% of 1 au from the Sun all year, so the two distances are two sides of a
 // triangle whose third is known. A row that makes no such triangle has a mistake in it.
 pub fn Row.is_possible(self) -> Bool { (@earth - @sun).abs() <= 1.02 and @earth + @sun >= 0.98 }

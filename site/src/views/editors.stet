@@ -2,6 +2,7 @@
 import widgets/dialog
 import ../rules/diary { EntryId, InstrumentId, StarId }
 import ../shelf
+import ./distance_table { DistanceForm }
 import ./entry_form { EntryForm }
 import ./instruments { InstrumentForm }
 import ./stars { StarForm }
@@ -12,6 +13,7 @@ pub type Editor =
   | star(StarId)
   | new_instrument
   | instrument(InstrumentId)
+  | distances
 
 // A form belongs to the diary that it was opened on, and never saves into another.
 var current: (Int, Editor)? = none
@@ -29,6 +31,7 @@ pub view OpenEditor() {
       :star(id) => <StarForm id={id}/>
       :new_instrument => <InstrumentForm id={none}/>
       :instrument(id) => <InstrumentForm id={id}/>
+      :distances => <DistanceForm/>
     }
   }
 }

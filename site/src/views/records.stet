@@ -1,5 +1,6 @@
 // The tabs that hold everything the observer has written down.
 import widgets/tabs
+import ./distance_table { Distances }
 import ./instruments { Instruments }
 import ./log { Log }
 import ./stars { Stars }
@@ -8,6 +9,7 @@ table Section | label: Str {
   log         | "Log"
   stars       | "Stars"
   instruments | "Instruments"
+  distances   | "Distances"
 }
 
 pub view Records() {
@@ -28,6 +30,7 @@ pub view Records() {
         :log => <Log/>
         :stars => <Stars/>
         :instruments => <Instruments/>
+        :distances => <Distances/>
       }
     </tabs.Panel>
   </section>

@@ -1,16 +1,22 @@
 // A diary of a comet's brightness. The rules are in rules/, what's saved is in shelf.stet, and the
 // parts of the page are in views/.
 import icons { Icon }
+import widgets/dialog
 import widgets/toasts
 import widgets/tooltips
 import ./shelf
 import ./views/chart { Chart }
+import ./views/diaries { DiaryMenu }
 import ./views/editors { OpenEditor }
 import ./views/episodes { Episodes }
 import ./views/figures { Figures }
+import ./views/guidance { Guidance }
 import ./views/records { Records }
 import ./views/visibility { Visibility }
 import ./views/words
+
+// Deleting a diary is the one step that Undo can't take back.
+claim before shelf.discard(_) { dialog.confirm returned true }
 
 view Page() {
   <div class="page">
@@ -34,15 +40,20 @@ view Page() {
       >
         <Icon name={icons.redo_2}/>
       </button>
+      <DiaryMenu/>
     </header>
-    <main>
+    <main key={shelf.open_id}>
       <Heading/>
-      <Figures/>
-      <Chart/>
-      <div class="findings"><Episodes/><Visibility/></div>
+      <Guidance/>
+      if not shelf.diary.entries.is_empty() {
+        <Figures/>
+        <Chart/>
+        <div class="findings"><Episodes/><Visibility/></div>
+      }
       <Records/>
     </main>
     <OpenEditor/>
+    <dialog.ConfirmDialog/>
     <toasts.ToastList/>
     <tooltips.Tooltips delay={50ms}/>
   </div>

@@ -27,8 +27,36 @@ pub live is_example = @open_id == example_id
 pub live diary: Diary = @store.value.diaries.get(@open_id) else @fresh_example
 pub live analysis = Analysis.of(@diary)
 pub live outlook = Forecast.of(@diary, @analysis)
+pub live is_unreadable = @store.is_unreadable
+
+pub live titles = @store.value.diaries
+    .filter((id, _) => id != example_id)
+    .map((id, it) => (id, it.comet))
+  + [(example_id, "The example")]
+
 pub live can_undo = @history.can_undo()
 pub live can_redo = @history.can_redo()
+
+// Each tab has its own open diary, and a new tab starts with the one that was opened last.
+pub fn open(id: Int) {
+  if id != @open_id { @history.clear() }
+  @chosen = id
+  @store.change(shelf => shelf.last_opened = id)
+}
+
+pub fn add(added: Diary) {
+  // A random id is never that of a deleted diary, which another tab may still think is open.
+  id = 1 + Random.below(1 << 48)
+  @store.change(shelf => shelf.diaries[id] = added)
+  open(id)
+}
+
+// Deletes a diary for good. The example comes back as it first was.
+pub fn discard(id: Int) {
+  @store.change(shelf => shelf.diaries.retain((other, _) => other != id))
+  @history.clear()
+  if id != example_id { open(@titles[0].0) }
+}
 
 // Changes the open diary, as one step that can be undone.
 pub fn change<E>(make_change: pure fn(edit Diary) fails E) fails E {

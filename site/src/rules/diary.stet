@@ -59,6 +59,11 @@ pub Diary is Json
 
 pub fn Diary.new(comet: Str) -> Diary { Diary { comet } }
 
+// Starts the diary of another comet, with the same instruments.
+pub fn Diary.sequel(self, comet: Str) -> Diary {
+  Diary { comet, instruments: @instruments, next_id: @next_id }
+}
+
 pub fn Sighting.uses(self, star: StarId) -> Bool {
   match self {
     :seen(brighter, fainter, _) => star == brighter or star == fainter

@@ -2,6 +2,7 @@
 import widgets/dialog
 import ../rules/diary { EntryId, InstrumentId, StarId }
 import ../shelf
+import ./diaries { CometForm }
 import ./distance_table { DistanceForm }
 import ./entry_form { EntryForm }
 import ./instruments { InstrumentForm }
@@ -14,6 +15,8 @@ pub type Editor =
   | new_instrument
   | instrument(InstrumentId)
   | distances
+  | new_diary
+  | rename
 
 // A form belongs to the diary that it was opened on, and never saves into another.
 var current: (Int, Editor)? = none
@@ -32,6 +35,8 @@ pub view OpenEditor() {
       :new_instrument => <InstrumentForm id={none}/>
       :instrument(id) => <InstrumentForm id={id}/>
       :distances => <DistanceForm/>
+      :new_diary => <CometForm is_new={true}/>
+      :rename => <CometForm is_new={false}/>
     }
   }
 }

@@ -1,0 +1,58 @@
+import test_tabs { BrowserTab, css, open_blank_tab, open_tab }
+import ../pages { open_with, quiet_comet }
+
+with test_tabs
+
+fn log_night(tab: BrowserTab, night: Str, tenths: Int) {
+  tab.click("Log a night")
+  tab.type("Evening of", night)
+  tab.type("Brighter star", "Eight")
+  if tab.is_enabled("Brighter star’s magnitude") { tab.type("Brighter star’s magnitude", "8") }
+  tab.type("Fainter star", "Ten")
+  if tab.is_enabled("Fainter star’s magnitude") { tab.type("Fainter star’s magnitude", "10") }
+  tab.type("Tenths from the brighter star", "{tenths}")
+  tab.click("Save")
+}
+
+test "the first steps lead from nothing to a curve, and on to an outburst" {
+  set_time_limit(120s)
+  tab = open_tab("/")
+  tab.click("Start your own diary")
+  tab.type("The comet’s name", "Ikeya")
+  tab.click("Start")
+  expect tab.count(css(".steps .done")) == 0
+
+  tab.click("Add an instrument")
+  tab.type("Name", "Binoculars")
+  tab.type("Its reach", "10")
+  tab.click("Save")
+  tab.click("Supply the distances")
+  tab.type("Table of distances", "2020-01-01 1 1\n2020-01-31 1 1")
+  tab.click("Save")
+  expect tab.count(css(".steps .done")) == 2
+
+  for night in ["2020-01-01", "2020-01-02", "2020-01-03"] { log_night(tab, night, 5) }
+  expect tab.count(css(".steps")) == 0
+  expect tab.texts(css(".figures .value")) == ["9.00", "9.0", "4.0", "Jan 31, 2020"]
+  expect tab.is_visible("Or later, in Binoculars")
+
+  log_night(tab, "2020-01-04", 0)
+  expect tab.texts(css(".episodes .badge")) == ["Needs another night"]
+  log_night(tab, "2020-01-05", 1)
+  expect tab.texts(css(".episodes .badge")) == ["Confirmed outburst"]
+}
+
+test "an estimate that the table leaves out is pointed out" {
+  var desk = quiet_comet()
+  expect open_with(desk.diary).count(css(".uncovered")) == 0
+  desk.judge(201, 9.0)
+  expect open_with(desk.diary).has_text(css(".uncovered"), "leaves out 1 estimate,")
+}
+
+test "damaged storage is reported, and isn't written over" {
+  tab = open_blank_tab()
+  tab.store(:local, "comet-diaries", "not a diary")
+  tab.visit("/")
+  expect tab.has_text(css("main [role=alert]"), "couldn’t be read")
+  expect tab.stored(:local, "comet-diaries") == "not a diary"
+}

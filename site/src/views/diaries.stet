@@ -5,6 +5,7 @@ import widgets/dialog
 import widgets/menus { Menu, MenuItem, RadioItem }
 import ../rules/diary { Diary }
 import ../shelf
+import ./backups
 import ./editors { FormDialog }
 
 pub view DiaryMenu() {
@@ -16,6 +17,10 @@ pub view DiaryMenu() {
     <hr/>
     <MenuItem on.click={editors.open(:new_diary)}>"New diary…"</MenuItem>
     <MenuItem on.click={editors.open(:rename)}>"Rename the comet…"</MenuItem>
+    <hr/>
+    <MenuItem on.click={backups.download_backup()}>"Download a backup"</MenuItem>
+    <MenuItem on.click={editors.open(:restore)}>"Open a backup…"</MenuItem>
+    <MenuItem on.click={backups.download_log()}>"Download the log as CSV"</MenuItem>
     <hr/>
     <MenuItem on.click={ask_to_discard()}>
       if shelf.is_example { "Reset the example…" } else { "Delete this diary…" }

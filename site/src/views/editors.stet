@@ -2,6 +2,7 @@
 import widgets/dialog
 import ../rules/diary { EntryId, InstrumentId, StarId }
 import ../shelf
+import ./backups { RestoreDialog }
 import ./diaries { CometForm }
 import ./distance_table { DistanceForm }
 import ./entry_form { EntryForm }
@@ -16,7 +17,7 @@ pub type Editor =
   | instrument(InstrumentId)
   | distances
   | new_diary
-  | rename
+  | rename | restore
 
 // A form belongs to the diary that it was opened on, and never saves into another.
 var current: (Int, Editor)? = none
@@ -37,6 +38,7 @@ pub view OpenEditor() {
       :distances => <DistanceForm/>
       :new_diary => <CometForm is_new={true}/>
       :rename => <CometForm is_new={false}/>
+      :restore => <RestoreDialog/>
     }
   }
 }

@@ -46,7 +46,7 @@ fn Row.of(diary: Diary, line: Line) -> Row {
     instrument: diary.instruments[entry.instrument].name,
     sky: entry.sky.label,
     excess: line.excess.map(excess => to_hundredths(excess)),
-    standing: if line.standing is some(standing) { words.standing(standing) } else { "Limit" },
+    standing: words.standing(line.standing),
   }
 }
 

@@ -35,13 +35,17 @@ pub fn comparison(diary: Diary, sighting: Sighting) -> Text {
   }
 }
 
-pub table standing(it: Standing) -> Str {
-  :ordinary     => "Ordinary"
-  :outburst     => "Outburst"
-  :unconfirmed  => "Unconfirmed"
-  :hazy         => "Set aside: haze"
-  :unmatched    => "Set aside: no offset"
-  :no_distances => "Set aside: no distances"
+// Only a limit has no standing.
+pub fn standing(it: Standing?) -> Str {
+  known = it else return "Limit"
+  match known {
+    :ordinary => "Ordinary"
+    :outburst => "Outburst"
+    :unconfirmed => "Unconfirmed"
+    :hazy => "Set aside: haze"
+    :unmatched => "Set aside: no offset"
+    :no_distances => "Set aside: no distances"
+  }
 }
 
 pub table refusal(it: Refusal) -> Str {

@@ -1,0 +1,92 @@
+// Files that take a diary out of the browser, and bring one back.
+import browser
+import csv
+import json
+import uploads
+import widgets/dialog
+import widgets/toasts
+import ../rules/diary { Diary }
+import ../rules/log_lines { Line }
+import ../rules/magnitude { to_hundredths }
+import ../shelf
+import ./editors
+import ./words
+
+// A measurement and a limit have a column each, so that a spreadsheet's chart can't mix them.
+const columns: List<Text> = [
+  "Night", "Magnitude", "Fainter than", "Comparison", "Instrument", "Sky", "Above curve",
+  "Counts as", "Notes",
+]
+
+pub fn download_backup() {
+  Files.download(File([json.encode(shelf.diary)], file_name("json")))
+}
+
+pub fn download_log() {
+  var sheet = csv.Writer.for_people(',')
+  sheet.write_row(columns)
+  for line in reverse log_lines.lines(shelf.diary, shelf.analysis) {
+    sheet.write_row(cells(shelf.diary, line))
+  }
+
+  // The mark at the start tells Excel that the file is UTF-8.
+  Files.download(File(["\u{feff}{sheet.take_text()}"], file_name("csv")))
+}
+
+fn file_name(extension: Str) -> Text {
+  "{shelf.diary.comet.replace("/", "-")} {shelf.today()}.{extension}"
+}
+
+fn cells(diary: Diary, line: Line) -> List<Text> {
+  entry = line.entry
+  [
+    "{entry.night}",
+    if line.reading is :measured(magnitude) { "{magnitude}" } else { "" },
+    if line.reading is :fainter_than(limit) { "{limit}" } else { "" },
+    words.comparison(diary, entry.sighting),
+    diary.instruments[entry.instrument].name,
+    entry.sky.label,
+    if line.excess is some(excess) { "{to_hundredths(excess)}" } else { "" },
+    words.standing(line.standing),
+    entry.note,
+  ]
+}
+
+pub view RestoreDialog() {
+  var has_failed = false
+
+  action restore(file: File) {
+    skip if running
+
+    text = await Files.read_text(file)
+    if text is some(contents) and json.try_decode<Diary>(contents) is some(restored) {
+      shelf.add(restored)
+      toasts.show("Opened the backup of {restored.comet}.", kind: :success)
+      editors.close()
+    } else {
+      @has_failed = true
+    }
+  }
+
+  <dialog.Dialog aria-label="Open a backup" on.close={editors.close()}>
+    <div class="stack">
+      <h2>"Open a backup"</h2>
+      <uploads.DropZone class="empty" on.files={for file in value { restore(file) }}>
+        <p>"Drop it here. It’s added as a diary of its own, and replaces nothing."</p>
+        <uploads.FileButton
+          accept=".json"
+          multiple={false}
+          on.files={for file in value { restore(file) }}
+        >
+          "Choose a file"
+        </uploads.FileButton>
+      </uploads.DropZone>
+      if @has_failed {
+        <p class="alert danger" role="alert">
+          "That file isn’t a backup of a diary, or it’s damaged."
+        </p>
+      }
+      <footer><button on.click={editors.close()}>"Cancel"</button></footer>
+    </div>
+  </dialog.Dialog>
+}

@@ -1,0 +1,43 @@
+import test_tabs { BrowserTab, css, open_tab }
+import ../pages { open_with, quiet_comet }
+import ../rules/fixtures { receding_magnitude }
+
+with test_tabs
+
+fn restore(tab: BrowserTab, contents: [u8]) {
+  tab.click("Diaries")
+  tab.click("Open a backup…")
+  tab.add_file("backup.json", "application/json", contents)
+  tab.drop_files(css(".drop-zone"), ["backup.json"])
+}
+
+test "a backup opens in another browser just as it was" {
+  home = open_with(quiet_comet().diary)
+  home.click("Diaries")
+  home.click("Download a backup")
+  phone = open_tab("/", browser: "phone")
+  restore(phone, home.downloads()[0].body)
+  expect phone.texts(css("main")) == home.texts(css("main"))
+}
+
+test "a file that isn't a backup is refused" {
+  tab = open_with(quiet_comet().diary)
+  restore(tab, each("\{}", "night,magnitude").bytes)
+  expect tab.is_visible("That file isn’t a backup of a diary, or it’s damaged.")
+  expect tab.texts(css("h1")) == ["Test"]
+}
+
+test "the spreadsheet keeps limits out of the column of magnitudes" {
+  var desk = quiet_comet()
+  desk.judge(41, receding_magnitude(41) + 0.4, sky: :hazy)
+  desk.log(42, :missed(desk.a))
+  tab = open_with(desk.diary)
+  tab.click("Diaries")
+  tab.click("Download the log as CSV")
+  rows = csv.rows(tab.downloads()[0].text(), ',')
+  expect rows[0][1..3] == ["Magnitude", "Fainter than"]
+  expect rows[13..].map(row => row.join("|")) == [
+    "2020-02-11|8.31||Star 15 (0) comet (10) C|Binoculars|Hazy|-0.39|Set aside: haze|",
+    "2020-02-12||7.00|Not seen, though A was|Binoculars|Clear||Limit|",
+  ]
+}

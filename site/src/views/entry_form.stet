@@ -7,6 +7,7 @@ import ../rules/draft { Draft, Gap, StarDraft }
 import ../shelf
 import ./editors { FormDialog }
 import ./words
+import ./working { Working }
 
 pub view EntryForm(id: EntryId?) {
   var entry = first_draft(id)
@@ -40,6 +41,7 @@ pub view EntryForm(id: EntryId?) {
         <button type="button" class="ghost danger" on.click={delete(known)}>"Delete"</button>
       }
     }
+    if id is some(known) { <Working id={known}/> }
     <Circumstances entry={edit @entry}/>
     <div class="segmented" role="group" aria-label="Was it seen?">
       <button type="button" aria-pressed={@entry.is_seen} on.click={@entry.is_seen = true}>

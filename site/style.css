@@ -66,3 +66,8 @@ h2 { font-size: 1.3rem; }
 /* A tab's explanation, with its button beside it. */
 .intro { display: flex; flex-wrap: wrap; align-items: center; justify-content: space-between; gap: 0.75rem 2rem; }
 .intro p { flex: 1 1 24rem; max-width: 46rem; }
+
+/* Red light. Menus and dialogs are drawn above the page, so each needs a tint of its own. */
+:root:has(#red-light[aria-pressed="true"]) {
+  &, :is(dialog, [popover]) { filter: url(#red-only); }
+}

@@ -1,10 +1,6 @@
 .page { max-width: 76rem; margin-inline: auto; padding: 0 clamp(0.6rem, 3vw, 2rem) 4rem; }
 main { display: grid; grid-template-columns: minmax(0, 1fr); gap: 1.1rem; }
 
-.bar { display: flex; align-items: center; gap: 0.25rem; min-height: 3.75rem; }
-.title { display: flex; align-items: center; gap: 0.6rem; margin-right: auto; font-family: var(--font-heading); }
-.title img { width: 1.6rem; }
-
 .heading { display: flex; flex-wrap: wrap; align-items: end; justify-content: space-between; gap: 0.8rem; }
 h1 { font-size: clamp(1.8rem, 4vw, 2.5rem); overflow-wrap: anywhere; }
 

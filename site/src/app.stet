@@ -6,12 +6,12 @@ import widgets/toasts
 import widgets/tooltips
 import ./shelf
 import ./views/chart { Chart }
-import ./views/diaries { DiaryMenu }
 import ./views/editors { OpenEditor }
 import ./views/episodes { Episodes }
 import ./views/figures { Figures }
 import ./views/guidance { Guidance }
 import ./views/records { Records }
+import ./views/top_bar { TopBar }
 import ./views/visibility { Visibility }
 import ./views/words
 
@@ -20,28 +20,7 @@ claim before shelf.discard(_) { dialog.confirm returned true }
 
 view Page() {
   <div class="page">
-    <header class="bar">
-      <span class="title"><img src="/comet.svg" alt=""/>"Comet Brightness Diary"</span>
-      <button
-        class="ghost icon"
-        aria-label="Undo"
-        data-tip="Undo"
-        disabled={not shelf.can_undo}
-        on.click={shelf.undo_change()}
-      >
-        <Icon name={icons.undo_2}/>
-      </button>
-      <button
-        class="ghost icon"
-        aria-label="Redo"
-        data-tip="Redo"
-        disabled={not shelf.can_redo}
-        on.click={shelf.redo_change()}
-      >
-        <Icon name={icons.redo_2}/>
-      </button>
-      <DiaryMenu/>
-    </header>
+    <TopBar/>
     <main key={shelf.open_id}>
       <Heading/>
       <Guidance/>

@@ -4,7 +4,7 @@ import ./averages { weighted_mean }
 import ./curve { Curve, Point, earth_term, sun_term, usual_activity }
 import ./diary { Diary, Entry, InstrumentId }
 import ./distances { Row, Table }
-import ./magnitude { Magnitude, to_hundredths }
+import ./magnitude { Hundredths, Magnitude, to_hundredths }
 import ./offsets { Look, Offset }
 import ./outbursts { Episode, Night }
 import ./readings { Measurement }
@@ -12,8 +12,8 @@ import ./readings { Measurement }
 // Each stage takes one more effect out of an estimate.
 pub type Stage = as_judged | matched | without_earth | without_sun
 
-// How an estimate counts.
-pub type Standing = ordinary | outburst | unconfirmed | hazy | unmatched | no_distances
+// How an estimate counts. One that's `off_curve` is far from it, but not by a sudden rise.
+pub type Standing = ordinary | outburst | unconfirmed | off_curve | hazy | unmatched | no_distances
 
 pub data Analysis {
   distances: Table,
@@ -154,8 +154,22 @@ pub fn Analysis.standing(self, measurement: Measurement) -> Standing {
   if not @is_dependable(entry) { return :unmatched }
 
   episode = @episodes.first_where(it => it.nights.any(night => night.date == entry.night))
-    else return :ordinary
-  if episode.is_confirmed() { :outburst } else { :unconfirmed }
+  if episode is some(found) { return if found.is_confirmed() { :outburst } else { :unconfirmed } }
+
+  night = @nights.first_where(it => it.date == entry.night) else return :ordinary
+  if @is_off_curve(night.excess) { :off_curve } else { :ordinary }
+}
+
+fn Analysis.is_off_curve(self, excess: Hundredths) -> Bool {
+  @curve is some(fitted) and excess.abs() >= to_hundredths(fitted.threshold())
+}
+
+// Returns how much brighter than the curve the latest quiet nights have been, if that's too much to
+// be chance. The comet has then left its law, and a forecast from that law is in doubt.
+pub fn Analysis.drift(self) -> Hundredths? {
+  [.., a, b, c] = @nights.filter(night => night.is_quiet()) else return none
+  middle = [a.excess, b.excess, c.excess].sorted()[1]
+  if @is_off_curve(middle) { middle } else { none }
 }
 
 // Whether nothing has yet shown that the comet settled after this episode.

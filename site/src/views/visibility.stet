@@ -14,6 +14,12 @@ pub view Visibility() {
         "It wasn’t seen on {locale.date(miss.entry.night)}, when the curve says that it should have been. It may be fading faster than this."
       </p>
     }
+    if shelf.analysis.drift() is some(drift) {
+      direction = if drift > 0 { "brighter" } else { "fainter" }
+      <p class="alert warning">
+        "Lately it has been {F64(drift.abs()).to_fixed(1)} magnitudes {direction} than its curve, so treat these dates with doubt."
+      </p>
+    }
     if shelf.outlook is some(ahead) {
       <ul class="outlooks">
         for outlook in ahead.outlooks key outlook.instrument { <OutlookItem outlook={outlook}/> }

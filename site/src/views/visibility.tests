@@ -33,3 +33,15 @@ test "there's no forecast past the table" {
   expect open_with(desk.diary)
     .is_visible("Extend the table of distances past the latest night to get a forecast.")
 }
+
+test "a comet that has broken up puts a warning on the forecast, but one faint night doesn't" {
+  var desk = quiet_comet()
+  desk.judge(42, receding_magnitude(42) + 2.0)
+  expect open_with(desk.diary).count(css(".alert.warning")) == 0
+  desk.judge(44, receding_magnitude(44) + 2.0)
+  tab = open_with(desk.diary)
+  expect tab.texts(css(".alert.warning")) == [
+    "Lately it has been 2.0 magnitudes fainter than its curve, so treat these dates with doubt.",
+  ]
+  expect tab.texts(css(".standing"))[..3] == ["Off the curve", "Off the curve", "Ordinary"]
+}

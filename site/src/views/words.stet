@@ -42,6 +42,7 @@ pub fn standing(it: Standing?) -> Str {
     :ordinary => "Ordinary"
     :outburst => "Outburst"
     :unconfirmed => "Unconfirmed"
+    :off_curve => "Off the curve"
     :hazy => "Set aside: haze"
     :unmatched => "Set aside: no offset"
     :no_distances => "Set aside: no distances"

@@ -25,10 +25,10 @@ body {
 }
 
 h1, h2 { font-family: var(--font-heading); font-weight: 500; letter-spacing: 0; }
-h2 { font-size: 1.3rem; }
+h2 { margin: 0; font-size: 1.3rem; }
+p { margin: 0; }
 
 .panel {
-  --background: var(--card);
   display: grid;
   grid-template-columns: minmax(0, 1fr);
   align-content: start;

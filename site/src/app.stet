@@ -31,7 +31,9 @@ view Page() {
       }
       <Records/>
     </main>
-    <footer class="muted">"Your diaries stay in this browser. Download a backup now and then, from the Diaries menu."</footer>
+    <footer class="muted">
+      "Your diaries stay in this browser. Download a backup now and then, from the Diaries menu."
+    </footer>
     <OpenEditor/>
     <dialog.ConfirmDialog/>
     <toasts.ToastList/>

@@ -12,6 +12,9 @@ import ./readings { Measurement }
 // Each stage takes one more effect out of an estimate.
 pub type Stage = as_judged | matched | without_earth | without_sun
 
+// Whether a stage still shows the comet as it looks in the sky.
+pub fn Stage.is_apparent(self) -> Bool { self is :as_judged | :matched }
+
 // How an estimate counts. One that's `off_curve` is far from it, but not by a sudden rise.
 pub type Standing = ordinary | outburst | unconfirmed | off_curve | hazy | unmatched | no_distances
 
@@ -154,7 +157,9 @@ pub fn Analysis.standing(self, measurement: Measurement) -> Standing {
   if not @is_dependable(entry) { return :unmatched }
 
   episode = @episodes.first_where(it => it.nights.any(night => night.date == entry.night))
-  if episode is some(found) { return if found.is_confirmed() { :outburst } else { :unconfirmed } }
+  if episode is some(found) {
+    return if found.is_confirmed() { :outburst } else { :unconfirmed }
+  }
 
   night = @nights.first_where(it => it.date == entry.night) else return :ordinary
   if @is_off_curve(night.excess) { :off_curve } else { :ordinary }

@@ -31,9 +31,14 @@ pub fn diary_until(today: Date) -> Diary {
   var observer = Observer { diary: Diary("Comet Hoshino"), today, rng: random.new(7) }
   observer.set_up()
   observer.miss(found_on - 5, :clear, "Swept this field and saw nothing.")
-  for day in found_on..0 { observer.observe(day) }
-  observer.miss(-9, :moonlit, "Lost in the moonlight.")
-  observer.miss(-3, :hazy, "Thin cloud off the sea.")
+  for day in found_on..0 {
+    match day {
+      -11 => observer.miss(day, :moonlit, "Lost in the moonlight.")
+      -3 => observer.miss(day, :hazy, "Thin cloud off the sea.")
+      else => observer.observe(day)
+    }
+  }
+
   observer.diary
 }
 

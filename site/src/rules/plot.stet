@@ -30,7 +30,7 @@ pub fn Plot.of(diary: Diary, analysis: Analysis, outlook: Forecast?, stage: Stag
   (first, last) = (try days.min(), try days.max())
 
   // Once distance is taken out, a forecast would say nothing about what can be seen.
-  end = if stage is :as_judged | :matched and outlook is some(found) {
+  end = if stage.is_apparent() and outlook is some(found) {
     horizon(found, last - first)
   } else {
     last

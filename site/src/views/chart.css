@@ -19,10 +19,12 @@
 .stages .done { border-color: color-mix(in srgb, var(--curve) 45%, var(--accent)); }
 .stages [aria-pressed="true"] { border-color: var(--curve); color: var(--foreground); font-weight: 600; }
 
+.intro { min-height: 1.75rem; }
+
 .chart {
   position: relative;
-  height: clamp(17rem, 44vh, 27rem);
-  margin: 1.3rem 0.25rem 1.6rem 2.3rem;
+  height: clamp(17rem, 42vh, 27rem);
+  margin: 1.2rem 0.25rem 1.4rem 2.3rem;
   border-bottom: 1px solid var(--input);
   color: var(--muted-foreground);
   font-size: 0.75rem;
@@ -70,7 +72,7 @@ path { fill: none; stroke-linejoin: round; stroke-linecap: round; vector-effect:
 
 @media (width < 40rem) {
   .stages { font-size: 0.75rem; }
-  .stages button { display: grid; align-content: start; white-space: normal; }
+  .stages button { display: grid; place-content: start; white-space: normal; }
   .x-tick:nth-child(even) span { display: none; }
   .estimate { scale: 0.75; }
 }

@@ -21,12 +21,17 @@ table caption(stage: Stage) -> Str {
   :as_judged     => "Each estimate as it was made at the eyepiece. Every instrument sees a comet a little differently."
   :matched       => "Every estimate on one instrument’s scale. The line is what distance alone would do."
   :without_earth => "The comet as it would look from a steady 1 au away. Any rise that came from nearing Earth is gone."
-  :without_sun   => "The comet held at 1 au from both Earth and the Sun. Whatever still stands out is its own doing."
+  :without_sun   => "The comet held at 1 au from both Earth and the Sun. Distance can’t explain whatever still stands out."
 }
 
 pub view Chart() {
   var stage = Stage.matched
-  live drawn = Plot.of(shelf.diary, shelf.analysis, shelf.outlook, @stage)
+
+  // On a phone, the forecast would squeeze the estimates together.
+  var shows_forecast = Window.size().0 >= 640
+
+  live outlook = if @shows_forecast { shelf.outlook } else { none }
+  live drawn = Plot.of(shelf.diary, shelf.analysis, @outlook, @stage)
 
   <section class="panel" aria-label="Brightness curve">
     <div class="stages" role="group" aria-label="Corrections">
@@ -41,7 +46,14 @@ pub view Chart() {
         </button>
       }
     </div>
-    <p class="muted">{caption(@stage)}</p>
+    <div class="intro">
+      <p class="muted">{caption(@stage)}</p>
+      if shelf.outlook is not none and @stage.is_apparent() {
+        <label>
+          <input type="checkbox" role="switch" checked={edit @shows_forecast}/>"Show the forecast"
+        </label>
+      }
+    </div>
     if @drawn is some(plot) {
       <Drawing plot={plot}/>
       <Legend plot={plot}/>

@@ -77,3 +77,10 @@ test "without distances, the later stages say what they need" {
   tab.click("Sun’s distance out")
   expect tab.is_visible("This step needs the comet’s distances on the nights that you logged.")
 }
+
+test "the forecast can be put away" {
+  tab = open_with(quiet_comet().diary)
+  expect tab.count(css(".ahead")) == 1
+  tab.click("Show the forecast")
+  expect tab.count(css(".ahead")) == 0
+}

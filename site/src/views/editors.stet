@@ -17,7 +17,8 @@ pub type Editor =
   | instrument(InstrumentId)
   | distances
   | new_diary
-  | rename | restore
+  | rename
+  | restore
 
 // A form belongs to the diary that it was opened on, and never saves into another.
 var current: (Int, Editor)? = none

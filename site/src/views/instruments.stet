@@ -25,7 +25,7 @@ pub view Instruments() {
 
   live columns = [
     data_table.column("name", "Instrument"),
-    data_table.column("offset", "Offset", cell_class: "wrap", has_data: false),
+    data_table.column("offset", "Offset", width: 440, cell_class: "wrap", has_data: false),
     data_table.column("reach", "Reach"),
     data_table.column("uses", "Entries"),
     data_table.actions_column("Edit"),

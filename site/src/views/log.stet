@@ -55,13 +55,13 @@ pub view Log() {
   live rows = log_lines.lines(shelf.diary, shelf.analysis).map(line => Row.of(shelf.diary, line))
   live columns = [
     data_table.column("night", "Night"),
-    data_table.column("magnitude", "Magnitude"),
+    data_table.column("magnitude", "Magnitude", cell_class: "card-top"),
     data_table.column("comparison", "Comparison", sortable: false, cell_class: "wrap", also_shows: [
       "note",
     ]),
     data_table.column("instrument", "Instrument", filter: true),
-    data_table.column("sky", "Sky", filter: true),
-    data_table.column("excess", "Above curve"),
+    data_table.column("sky", "Sky", filter: true, cell_class: "wide-only"),
+    data_table.column("excess", "Above curve", cell_class: "wide-only"),
     data_table.column("standing", "Counts as", filter: true),
     data_table.actions_column("Edit"),
   ]

@@ -15,7 +15,7 @@ table Section | label: Str {
 pub view Records() {
   var section = Section.log
 
-  <section class="panel">
+  <section class="records">
     <tabs.Tabs
       id="records"
       aria-label="Records"

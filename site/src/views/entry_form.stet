@@ -24,7 +24,9 @@ pub view EntryForm(id: EntryId?) {
       return
     }
 
-    if filled.night is some(night) and filled.reading(shelf.diary) is some(reading) {
+    if not shelf.has_save_failed
+        and filled.night is some(night)
+        and filled.reading(shelf.diary) is some(reading) {
       toasts.show("Saved {locale.date(night)} as {words.reading(reading)}.", kind: :success)
     }
 

@@ -118,3 +118,35 @@ test "an entry that another tab has deleted isn't brought back" {
   second.click("Save")
   expect second.has_text(css("dialog [role=alert]"), "has been removed")
 }
+
+test "an entry that the browser couldn't keep isn't called saved, and can still be backed up" {
+  tab = open_with(quiet_comet().diary)
+  tab.set_storage_full(true)
+  compare(tab, "2020-02-12", "A", "C", 4)
+  tab.click("Save")
+  expect tab.is_visible(css(".unsaved")) and not tab.is_visible("Saved Feb 12, 2020 as 7.80.")
+  tab.click("Diaries")
+  tab.click("Download a backup")
+  expect tab.downloads()[0].text().contains("2020-02-12")
+}
+
+test "a star that's picked from the list is used, and Escape closes only the list" {
+  tab = open_with(quiet_comet().diary)
+  compare(tab, "2020-02-12", "A", "Star 1", 0)
+  tab.type("Fainter star", "Star 13")
+  tab.press("escape")
+  expect tab.count(css("dialog")) == 1
+  tab.type("Fainter star", "c")
+  tab.click(css("[role=option]", showing: "9.00"))
+  expect (tab.value("Fainter star"), tab.value("Fainter star’s magnitude")) == ("C", "9.00")
+}
+
+test "a magnitude that's out of range is never saved" {
+  tab = open_with(quiet_comet().diary)
+  compare(tab, "2020-02-12", "A", "HD 1", 5)
+  tab.type("Fainter star’s magnitude", each("85", "eight"))
+  tab.click("Save")
+  expect tab.count(css("dialog")) == 1
+  tab.click("Cancel")
+  expect tab.is_disabled("Undo")
+}

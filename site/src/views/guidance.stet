@@ -10,6 +10,11 @@ pub view Guidance() {
       "The diaries saved in this browser couldn’t be read. A backup can be opened from the Diaries menu."
     </p>
   }
+  if shelf.has_save_failed {
+    <p class="alert danger unsaved" role="alert">
+      "This browser couldn’t keep your latest change. Download a backup before you close the page."
+    </p>
+  }
   if shelf.is_example {
     <div class="welcome">
       <p>

@@ -30,6 +30,7 @@ pub live outlook = Forecast.of(@diary, @analysis)
 pub live is_unreadable = @store.is_unreadable
 
 pub live has_save_failed = @store.has_failed
+
 pub live titles = @store.value.diaries
     .filter((id, _) => id != example_id)
     .map((id, it) => (id, it.comet))

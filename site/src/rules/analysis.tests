@@ -1,3 +1,4 @@
+import random
 import ./diary { Instrument, Sky }
 import ./fixtures { Desk, night, receding_magnitude }
 
@@ -92,6 +93,23 @@ test "no estimates of a single night make a confirmed outburst" (
   }
 
   expect confirmed(desk).is_empty()
+}
+
+test "a noisy season has an outburst only if the comet did" {
+  var rng = random.new(each(0..25)), desk = Desk.receding()
+  size = each(0.0, 1.5)
+  reflector = desk.diary.add_instrument(Instrument { name: "Reflector", reach: 12 })
+  for number in 0..120 by 2 {
+    outburst = if number < 60 { 0.0 } else { size * (F64(60 - number) / 8.0).exp() }
+    judged = receding_magnitude(number) - outburst + 0.15 * rng.normal()
+    if rng.chance(0.5) {
+      desk.judge(number, judged)
+    } else {
+      desk.judge(number, judged + 0.5, instrument: reflector)
+    }
+  }
+
+  expect confirmed(desk).map(nights => nights[0]) == if size > 0.0 { [night(60)] } else { [] }
 }
 
 test "missed nights change nothing in the analysis" (missed: List<u8>) {

@@ -106,7 +106,9 @@ fn least_squares(points: [Point]) -> Curve {
   law = Law { absolute: level - activity * pivot, activity }
 
   variance = weighted_mean(points, point => law.excess(point).powi(2), point => point.weight)
-  scatter = max(least_scatter, variance.sqrt())
+
+  // Fitting two numbers to a few nights makes them look closer to the curve than they are.
+  scatter = max(least_scatter, (variance * F64(points.size) / F64(max(1, points.size - 2))).sqrt())
   level_error = scatter / points.sum(point => point.weight).sqrt()
   Curve { law, scatter, pivot, level_error, activity_error: scatter / (spread + pull).sqrt() }
 }

@@ -54,7 +54,9 @@ test "a scattered diary needs a larger departure to be unusual" {
   expect fit(points)?.threshold() == 0.5
   for i in 0..points.size { points[i].level += [0.3, 0.0, -0.3, 0.0][i % 4] }
   threshold = fit(points)?.threshold() else panic("no curve")
-  expect threshold.is_near(3.0 * 0.3 / 2.0.sqrt(), 0.01)
+
+  // Twenty nights are 0.3 off, and the fit leaves 38 degrees of freedom.
+  expect threshold.is_near(3.0 * (20.0 * 0.09 / 38.0).sqrt(), 0.01)
 }
 
 test "two nights make no curve" { expect fit(approach(4.0)[..2]) is none }

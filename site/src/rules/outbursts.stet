@@ -9,9 +9,12 @@ pub const max_days_apart = 10
 const recent_nights = 5
 pub const quiet_nights_needed = 3
 
+// A night is `fading` if it's on the tail of an outburst, and still halfway to being unusual.
+pub type Grade = ordinary | unusual | fading
+
 // All the estimates of one date. `excess` is how much brighter than the curve they were. A night
 // isn't dependable if it only had haze, or an instrument whose offset isn't known.
-pub data Night { date: Date, excess: Hundredths, is_dependable: Bool, is_unusual: Bool = false }
+pub data Night { date: Date, excess: Hundredths, is_dependable: Bool, grade: Grade = :ordinary }
 
 // A run of unusual nights, in order.
 pub data Episode { nights: List<Night> } where not @nights.is_empty()
@@ -20,18 +23,33 @@ pub data Episode { nights: List<Night> } where not @nights.is_empty()
 // test keeps a comet that slowly drifts from its law from being called an outburst.
 pub fn graded(nights: [Night], threshold: Hundredths) -> List<Night> {
   claim result.size == nights.size
-  claim every i, night in result { night == Night { ..nights[i], is_unusual: night.is_unusual } }
-  claim every night in result { not night.is_unusual or night.excess >= threshold }
+  claim every i, night in result { night == Night { ..nights[i], grade: night.grade } }
+  claim every night in result { not night.is_unusual() or night.excess >= threshold }
 
-  var all = List<Night>(), quiet = List<Hundredths>()
-  for night in nights {
-    is_unusual =
-      quiet.size >= quiet_nights_needed and night.excess - max(0, recent_level(quiet)) >= threshold
-    all.push(Night { ..night, is_unusual })
-    if night.is_dependable and not is_unusual { quiet.push(night.excess) }
+  var all = List<Night>(), quiet = List<Hundredths>(), bright = List<Night>()
+  for ungraded in nights {
+    night = Night { ..ungraded, grade: grade(ungraded, quiet, bright, threshold) }
+    all.push(night)
+    if night.is_quiet() {
+      quiet.push(night.excess)
+      bright.clear()
+    } else if night.is_dependable and night.is_unusual() {
+      bright.push(night)
+    }
   }
 
   all
+}
+
+// `bright` has the unusual nights since the last quiet one. Without the grade of `fading`, a noisy
+// tail would dip under the threshold and come back as a second outburst.
+fn grade(night: Night, quiet: [Hundredths], bright: [Night], threshold: Hundredths) -> Grade {
+  if quiet.size < quiet_nights_needed { return :ordinary }
+  rise = night.excess - max(0, recent_level(quiet))
+  if rise >= threshold { return :unusual }
+
+  is_on_tail = bright.size >= 2 and night.day() - bright[bright.size - 1].day() <= max_days_apart
+  if is_on_tail and rise * 2 >= threshold { :fading } else { :ordinary }
 }
 
 fn recent_level(quiet: [Hundredths]) -> Hundredths {
@@ -42,7 +60,9 @@ fn recent_level(quiet: [Hundredths]) -> Hundredths {
 fn Night.day(self) -> Int { @date.day_number() }
 
 // Only a dependable night can show that the comet was back to normal.
-pub fn Night.is_quiet(self) -> Bool { @is_dependable and not @is_unusual }
+pub fn Night.is_quiet(self) -> Bool { @is_dependable and @grade == :ordinary }
+
+fn Night.is_unusual(self) -> Bool { @grade == :unusual }
 
 fn Night.is_confirmed_by(self, later: Night) -> Bool {
   @is_dependable and later.is_dependable and 0 < later.day() - @day() <= max_days_apart
@@ -70,7 +90,7 @@ pub fn Episode.is_confirmed(self) -> Bool {
 pub fn episodes(nights: [Night]) -> List<Episode> {
   claim every episode in result { is_drawn_from(episode.nights, nights) }
   claim every night in nights {
-    not night.is_unusual or any episode in result { episode.nights.has(night) }
+    not night.is_unusual() or any episode in result { episode.nights.has(night) }
   }
 
   // Two good nights in a row that agree are always enough.
@@ -82,7 +102,7 @@ pub fn episodes(nights: [Night]) -> List<Episode> {
   var found = List<Episode>(), run = List<Night>()
   for at, night in nights {
     invariant at == 0
-      or not nights[at - 1].is_unusual
+      or not nights[at - 1].is_unusual()
       or identical(run.last(), some(nights[at - 1]))
     invariant every i in 1..at {
       not agree(nights[i - 1], nights[i])
@@ -96,19 +116,21 @@ pub fn episodes(nights: [Night]) -> List<Episode> {
       run = []
     }
 
-    if night.is_unusual { run.push(night) }
+    if night.is_unusual() { run.push(night) }
   }
 
   if not run.is_empty() { found.push(Episode { nights: run }) }
   found
 }
 
-spec fn agree(a: Night, b: Night) -> Bool { a.is_unusual and b.is_unusual and a.is_confirmed_by(b) }
+spec fn agree(a: Night, b: Night) -> Bool {
+  a.is_unusual() and b.is_unusual() and a.is_confirmed_by(b)
+}
 
 spec fn has_both(run: [Night], a: Night, b: Night) -> Bool { run.has(a) and run.has(b) }
 
 spec fn is_drawn_from(run: [Night], nights: [Night]) -> Bool {
-  every night in run { night.is_unusual and nights.has(night) }
+  every night in run { night.is_unusual() and nights.has(night) }
 }
 
 // However bright one date was, and however often it appears, it confirms nothing by itself.

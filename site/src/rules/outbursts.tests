@@ -32,6 +32,14 @@ test "a hazy night neither confirms an outburst nor ends one" {
   expect verdicts([good(0, 2.0), hazy(8, 2.0), good(16, 2.0)]) == [(3, false)]
 }
 
+test "a dip in an outburst's tail doesn't start a second one, unless the comet had settled" {
+  outburst = [good(0, 2.0), good(1, 1.0)]
+  again = [good(3, 0.6), good(4, 0.6)]
+  expect verdicts(outburst + [good(2, 0.3)] + again) == [(4, true)]
+  expect verdicts(outburst + [good(2, 0.2)] + again) == [(2, true), (2, true)]
+  expect verdicts([good(0, 2.0), good(1, 0.3), good(2, 2.0)]) == [(1, false), (1, false)]
+}
+
 test "a slow drift above the curve isn't an outburst, but a jump from it is" {
   drift = List.filled_by(30, i => good(i, Hundredths.units(5 * i)))
   expect verdicts(drift) == []

@@ -112,6 +112,8 @@ pub fn Diary.add_star(edit self, star: Star) -> StarId {
 }
 
 pub fn Diary.correct_star(edit self, id: StarId, star: Star) {
+  spec is_name_free = (old @star_named(star.name) else id) == id
+  claim succeeds == ((old @stars).has(id) and not star.name.is_blank() and is_name_free)
   claim if succeeds { @stars.get(id) == star } else { identical(self, old self) }
   claim every other: StarId { other == id or @stars.get(other) == (old @stars).get(other) }
   claim identical(@entries, old @entries)

@@ -2,26 +2,26 @@
 
 @palette { color: #5fd9bb; gray: cool }
 
-/* The page is always dark, since it's used at night beside a telescope. */
 :root {
-  color-scheme: dark;
-  --background: #0a0f1f;
-  --card: #10172b;
-  --popover: #151d35;
-  --muted: #17203a;
-  --secondary: #1d2745;
-  --accent: #263256;
-  --border: #242f4e;
-  --muted-foreground: #9fabc8;
+  --background: light-dark(white, #0a0f1f);
+  --card: light-dark(white, #10172b);
+  --popover: light-dark(white, #151d35);
+  --muted: light-dark(#f5f7fb, #17203a);
+  --secondary: light-dark(#eef1f7, #1b2442);
+  --accent: light-dark(#e3e8f2, #212c4d);
+  --border: light-dark(#d9dfeb, #242f4e);
+  --muted-foreground: light-dark(#4d5873, #9fabc8);
   --radius: 10px;
   --font-heading: "Iowan Old Style", "Palatino Linotype", Palatino, "Noto Serif", Georgia, serif;
 
-  --curve: #6fe3c6;
-  --outburst: #ffb454;
+  --curve: light-dark(#0b8068, #6fe3c6);
+  --outburst: light-dark(#a85c00, #ffb454);
 }
 
-body {
-  background: radial-gradient(70rem 26rem at 75% -6rem, #1b2c55, transparent) no-repeat var(--background);
+/* A screen is always dark, since it's used at night beside a telescope. The light colors are for paper. */
+@media screen {
+  :root { color-scheme: dark; }
+  body { background: radial-gradient(70rem 26rem at 75% -6rem, #1b2c55, transparent) no-repeat var(--background); }
 }
 
 h1, h2 { font-family: var(--font-heading); font-weight: 500; letter-spacing: 0; }
@@ -29,6 +29,7 @@ h2 { margin: 0; font-size: 1.3rem; }
 p { margin: 0; }
 
 .panel {
+  print-color-adjust: exact;
   display: grid;
   grid-template-columns: minmax(0, 1fr);
   align-content: start;
@@ -50,12 +51,12 @@ p { margin: 0; }
   background: var(--tone);
 }
 .swatch.hollow { background: var(--card); }
-.tone-0 { --tone: #e9eefc; }
-.tone-1 { --tone: #6cb2ff; }
-.tone-2 { --tone: #d59bff; }
-.tone-3 { --tone: #ff93ae; }
-.tone-4 { --tone: #c5e26b; }
-.tone-5 { --tone: #d9b28c; }
+.tone-0 { --tone: light-dark(#27304a, #e9eefc); }
+.tone-1 { --tone: light-dark(#1565c0, #6cb2ff); }
+.tone-2 { --tone: light-dark(#8a3ac8, #d59bff); }
+.tone-3 { --tone: light-dark(#c2305a, #ff93ae); }
+.tone-4 { --tone: light-dark(#5d7a00, #c5e26b); }
+.tone-5 { --tone: light-dark(#8a5a2b, #d9b28c); }
 .swatch:is(.tone-1, .tone-4) { border-radius: 1px; scale: 0.92; }
 .swatch:is(.tone-2, .tone-5) { border-radius: 1px; scale: 0.88; rotate: 45deg; }
 

@@ -156,9 +156,10 @@ pub fn Analysis.standing(self, measurement: Measurement) -> Standing {
   if entry.sky == :hazy { return :hazy }
   if not @is_dependable(entry) { return :unmatched }
 
-  episode = @episodes.first_where(it => it.nights.any(night => night.date == entry.night))
-  if episode is some(found) {
-    return if found.is_confirmed() { :outburst } else { :unconfirmed }
+  for episode in @episodes {
+    if episode.nights.any(night => night.date == entry.night) {
+      return if episode.is_confirmed() { :outburst } else { :unconfirmed }
+    }
   }
 
   night = @nights.first_where(it => it.date == entry.night) else return :ordinary

@@ -1,6 +1,7 @@
 // The brightness curve. Lines are drawn in an SVG that stretches, and marks and labels are placed
 // over it, so that they keep their size on any screen.
 import locale
+import time { Date }
 import ../rules/analysis { Stage }
 import ../rules/frame { Frame }
 import ../rules/outbursts { Episode }
@@ -96,11 +97,15 @@ view Axes(frame: Frame) {
   }
   for date in frame.date_ticks() key date {
     <div class="x-tick" style.left="{frame.x(date)}%">
-      <span>
-        if date.day_of_year() == 1 { "{date.year}" } else { {words.day(date)} }
-      </span>
+      <span>{tick_label(date, frame)}</span>
     </div>
   }
+}
+
+fn tick_label(date: Date, frame: Frame) -> Text {
+  if date.day_of_year() == 1 { return "{date.year}" }
+  if frame.last_day - frame.first_day <= 365 { return words.day(date) }
+  "{locale.month_name(date.month, short: true)} {date.year}"
 }
 
 view Lines(plot: Plot) {
@@ -144,12 +149,14 @@ view Highlight(episode: Episode, frame: Frame) {
   </div>
 }
 
+// Clicking a mark is only a shortcut. The keyboard reaches the same entry through the log.
 view EstimateMark(dot: Dot, frame: Frame) {
   live entry = dot.measurement.entry
   live standing = shelf.analysis.standing(dot.measurement)
 
   <span
     class="mark estimate"
+    role="presentation"
     class.bursting={@standing == :outburst}
     style.left="{frame.x(@entry.night)}%"
     style.top="{frame.y(dot.magnitude)}%"
@@ -168,6 +175,7 @@ view LimitMark(arrow: Arrow, frame: Frame) {
 
   <span
     class="mark limit tone-{tone(@entry.instrument)}"
+    role="presentation"
     style.left="{frame.x(@entry.night)}%"
     style.top="{frame.y(arrow.magnitude)}%"
     data-tip="{locale.date(@entry.night)}: not seen, so fainter than {arrow.magnitude.to_fixed(2)}"

@@ -84,3 +84,10 @@ test "the forecast can be put away" {
   tab.click("Show the forecast")
   expect tab.count(css(".ahead")) == 0
 }
+
+test "a chart of more than a year says which year each date is in" {
+  var desk = Desk()
+  for number in [0, 400] { desk.judge(number, 8.0) }
+  expect open_with(desk.diary).texts(css(".x-tick"))
+    == ["2020", "Mar 2020", "May 2020", "Jul 2020", "Sep 2020", "Nov 2020", "2021"]
+}

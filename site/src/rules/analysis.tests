@@ -131,3 +131,27 @@ test "a bright night stays open until a quiet one or a long gap follows it" {
 test "an empty diary has nothing to say" {
   expect Analysis.of(Diary("New")) == Analysis { distances: Table.empty(), offsets: Map() }
 }
+
+test "hazy estimates move neither the curve, an offset nor a night that has better ones" {
+  var (desk, reflector) = quiet_season()
+  before = Analysis.of(desk.diary)
+  for number in 0..=80 by 2 {
+    desk.judge(number, receding_magnitude(number) + 0.3, instrument: reflector, sky: :hazy)
+  }
+
+  after = Analysis.of(desk.diary)
+  expect (after.curve, after.offsets) == (before.curve, before.offsets)
+  expect after.nights.filter(it => it.is_dependable) == before.nights
+}
+
+test "the fading between two paired nights isn't taken for an offset" {
+  var desk = Desk.receding()
+  reflector = desk.diary.add_instrument(Instrument { name: "Reflector", reach: 12 })
+  for number in [0, 10, 20] {
+    desk.judge(number, receding_magnitude(number))
+    desk.judge(number + 3, receding_magnitude(number + 3) + 0.6, instrument: reflector)
+  }
+
+  // Assuming an n of 4, when it's 3, leaves an error of 2.5 log(1.13 / 1.10), which is 0.03.
+  expect Analysis.of(desk.diary).offset(reflector).is_near(0.57, 0.01)
+}

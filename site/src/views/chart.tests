@@ -1,5 +1,6 @@
 import test_tabs { BrowserTab, css }
 import ../pages { open_with, quiet_comet }
+import ../rules/diary { Instrument }
 import ../rules/fixtures { Desk, receding_magnitude }
 
 with test_tabs
@@ -22,7 +23,9 @@ fn height_of(tab: BrowserTab, target: Str) -> F64 { magnitude_at(tab, percent(ta
 
 fn last_point(tab: BrowserTab, line: Str) -> (F64, F64) {
   path = tab.attribute(css(line), "d") else panic("it has no path")
-  numbers = (path.cut_last(' ').1 else "").split(',').list().filter_map(it => it.to_float())
+  numbers = (path.replace("Z", "").cut_last(' ').1 else "").split(',')
+    .list()
+    .filter_map(it => it.to_float())
   (numbers[0], numbers[1])
 }
 
@@ -90,4 +93,15 @@ test "a chart of more than a year says which year each date is in" {
   for number in [0, 400] { desk.judge(number, 8.0) }
   expect open_with(desk.diary).texts(css(".x-tick"))
     == ["2020", "Mar 2020", "May 2020", "Jul 2020", "Sep 2020", "Nov 2020", "2021"]
+}
+
+test "the forecast's band is its uncertainty, and a reach allows for the instrument's offset" {
+  var desk = quiet_comet()
+  reflector = desk.diary.instruments.keys()[1]
+  desk.diary.correct_instrument(reflector, Instrument { name: "Reflector", reach: 9.5 })
+  tab = open_with(desk.diary)
+  expect height_of(tab, css(".reach.tone-1")).is_near(9.0, 0.01)
+
+  // The band ends where it began, on the faint side of the latest night.
+  expect magnitude_at(tab, last_point(tab, ".doubt").1).is_near(7.87 + 0.24, 0.02)
 }

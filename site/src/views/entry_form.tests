@@ -150,3 +150,10 @@ test "a magnitude that's out of range is never saved" {
   tab.click("Cancel")
   expect tab.is_disabled("Undo")
 }
+
+test "a new entry starts with the instrument that was used last" {
+  tab = open_with(quiet_comet().diary)
+  compare(tab, "2020-02-12", "A", "C", 4)
+  tab.click("Save")
+  expect tab.is_visible("Feb 12, Reflector")
+}

@@ -45,3 +45,13 @@ test "a comet that has broken up puts a warning on the forecast, but one faint n
   ]
   expect tab.texts(css(".standing"))[..3] == ["Off the curve", "Off the curve", "Ordinary"]
 }
+
+test "an instrument's bar has a part for each chance, as long as its nights" {
+  tab = open_with(quiet_comet().diary)
+
+  // The 161 nights from 10 February change chance after 25 March, 5 April and 18 April.
+  for (chance, nights) in [("sure", 45), ("likely", 11), ("unlikely", 13), ("too_faint", 92)] {
+    expect tab.attribute(css(".bands.tone-0 [data-chance={chance}]"), "style")
+      == "flex-grow: {nights};"
+  }
+}

@@ -20,8 +20,9 @@ pub data Day { date: Date, chance: Chance }
 // Days in a row that have the same chance.
 pub data Band { first: Date, last: Date, chance: Chance }
 
-// A comet that `fades` may really do so on any day from `earliest` to `latest`.
-pub type Ending = fades(earliest: Date, latest: Date) | nears_sun | forecast_ends
+// A comet that `fades` may really do so on any day from `earliest` to `latest`, which is none if
+// the forecast ends while there's still a chance.
+pub type Ending = fades(earliest: Date, latest: Date?) | nears_sun | forecast_ends
 
 // Days in a row when the comet should be visible.
 pub data Window { first: Date, last: Date, ending: Ending }
@@ -112,7 +113,8 @@ fn ending(visible: [Day], after: [Day]) -> Ending {
   if next.chance == :near_sun { return :nears_sun }
 
   earliest = visible.last_where(day => day.chance == :sure) else visible[0]
-  doubtful = after.find_where(day => day.chance != :unlikely) else after.size
+  doubtful =
+    after.find_where(day => day.chance != :unlikely) else return :fades(earliest.date, none)
   latest = if doubtful == 0 { visible[visible.size - 1] } else { after[doubtful - 1] }
   :fades(earliest.date, latest.date)
 }

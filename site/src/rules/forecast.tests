@@ -17,7 +17,9 @@ fn windows_of(desk: Desk, instrument: Int) -> List<Window> {
 test "the comet stays visible until the curve passes the instrument's reach" {
   [window] = windows_of(followed(), 0) else panic("there's one window")
   expect (window.first, window.last) == (night(40), night(95))
-  expect window.ending is :fades(earliest, latest) and earliest < night(90) and latest > night(100)
+  expect window.ending is :fades(earliest, some(latest))
+    and earliest < night(90)
+    and latest > night(100)
 }
 
 test "an instrument that reads fainter loses the comet sooner than its reach suggests" {
@@ -49,6 +51,7 @@ test "a comet can be lost near the Sun and come back" {
     Window { first: night(0), last: night(1), ending: :nears_sun },
     Window { first: night(3), last: night(5), ending: :fades(night(3), night(6)) },
   ]
+  expect windows(days[..7])[1].ending == :fades(night(3), none)
   expect bands(days)[4] == Band { first: night(4), last: night(5), chance: :likely }
 }
 

@@ -71,7 +71,7 @@ fn evidence(episode: Episode, verdict: Verdict) -> Text {
   latest = good_nights.last()
     else return "The sky was hazy or the instrument isn’t matched yet, so this confirms nothing."
   if verdict == :awaiting and latest.date.plus_days(outbursts.max_days_apart) is some(deadline) {
-    return "Look again by {locale.date(deadline)} to confirm it."
+    return "A second bright night by {locale.date(deadline)} would confirm it."
   }
 
   "No second good night backed it up."

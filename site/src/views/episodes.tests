@@ -23,7 +23,7 @@ test "several estimates on the latest night only ask for another look" {
   expect listed_after([(42, 1.0, :clear), (42, 1.0, :clear)]) == [
     "Feb 12, 2020",
     "Needs another night",
-    "{one_magnitude} Look again by Feb 22, 2020 to confirm it.",
+    "{one_magnitude} A second bright night by Feb 22, 2020 would confirm it.",
   ]
 }
 

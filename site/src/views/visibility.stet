@@ -69,16 +69,18 @@ fn describe(outlook: Outlook) -> Text {
 
 fn describe_absence(outlook: Outlook) -> Text {
   if outlook.bands.any(band => band.chance == :near_sun) {
-    "Too near the Sun, or too faint."
-  } else {
-    "Too faint."
+    return "Too near the Sun, or too faint."
   }
+
+  if outlook.bands.any(band => band.chance == :unlikely) { return "Probably too faint." }
+  "Too faint."
 }
 
 fn describe_end(window: Window) -> Text {
   last = locale.date(window.last)
   match window.ending {
-    :fades(earliest, latest) => "about {last} ({words.day(earliest)} to {words.day(latest)})"
+    :fades(earliest, some(latest)) => "about {last} ({words.day(earliest)} to {words.day(latest)})"
+    :fades(earliest, none) => "about {last} (any time from {words.day(earliest)})"
     :nears_sun => "{last}, when it gets too near the Sun"
     :forecast_ends => "at least {last}, where the forecast ends"
   }

@@ -1,6 +1,10 @@
 import random
 import ./diary { Instrument, Sky }
-import ./fixtures { Desk, night, receding_magnitude }
+import ./fixtures {
+  Desk, approach_start, every_fifth_night, long_outburst, night, night_of, receding_magnitude,
+  six_quiet_nights,
+}
+import ./forecast { Forecast }
 
 // Binoculars every fourth night for 80 days, and every other time a reflector that reads 0.6
 // fainter.
@@ -154,4 +158,60 @@ test "the fading between two paired nights isn't taken for an offset" {
 
   // Assuming an n of 4, when it's 3, leaves an error of 2.5 log(1.13 / 1.10), which is 0.03.
   expect Analysis.of(desk.diary).offset(reflector).is_near(0.57, 0.01)
+}
+
+test "an outburst outlasts the quiet nights before it, and shapes neither curve nor forecast" {
+  smaller: List<F64> = [7.9, 7.9, 7.9, 7.9, 7.8, 7.8, 7.8, 7.8, 7.7, 7.7, 7.7, 7.7]
+  (bright, last, height) = each((long_outburst, "2025-04-06", 3.0), (smaller, "2025-03-27", 2.0))
+  diary = every_fifth_night(six_quiet_nights + bright).diary
+  analysis = Analysis.of(diary)
+
+  [outburst] = analysis.episodes else panic("there's one outburst")
+  expect outburst.is_confirmed() and analysis.is_open(outburst)
+  expect (outburst.first().date, outburst.last().date) == (night_of("2025-01-31"), night_of(last))
+  expect F64(outburst.peak().excess).is_near(height, 0.05)
+  expect readings.measurements(diary).map(it => analysis.standing(it))
+    == List.filled(6, Standing.ordinary) + List.filled(bright.size, Standing.outburst)
+
+  law = analysis.curve?.law else panic("no curve")
+  expect law.absolute.is_near(6.0, 0.2) and law.activity.is_near(4.0, 0.3)
+  expect analysis.curve == Analysis.of(every_fifth_night(six_quiet_nights).diary).curve
+  (_, window) = Forecast.of(diary, analysis)?.last_window() else panic("no forecast")
+  expect time.days_between(window.last, night_of("2025-08-30")).abs() <= 5
+}
+
+test "entering a long outburst last night first changes nothing" {
+  magnitudes = six_quiet_nights + long_outburst
+  var desk = Desk.approaching()
+  for i, magnitude in reverse magnitudes { desk.judge(approach_start + 5 * i, magnitude) }
+  expect Analysis.of(desk.diary) == Analysis.of(every_fifth_night(magnitudes).diary)
+}
+
+test "an outburst that's followed to its end keeps its first night, and all its bright ones" {
+  var magnitudes = six_quiet_nights + long_outburst
+  for magnitude in [
+    6.5, 6.5, 6.4, 6.4, 6.3, 6.7, 7.0, 7.4, 7.7, 8.0, 8.4, 8.7, 9.0, 9.3, 9.5, 9.8, 10.1, 10.3,
+    10.5, 10.6, 10.8, 10.9, 11.1, 11.2,
+  ] {
+    magnitudes.push(magnitude)
+    expect confirmed(every_fifth_night(magnitudes)).map(it => it[0]) == [night_of("2025-01-31")]
+  }
+
+  analysis = Analysis.of(every_fifth_night(magnitudes).diary)
+  [outburst] = analysis.episodes else panic("there's one outburst")
+  expect not analysis.is_open(outburst)
+  expect outburst.nights.count(it => it.date <= night_of("2025-05-11")) == 21
+}
+
+test "one bright night after six quiet ones is unconfirmed" {
+  analysis = Analysis.of(every_fifth_night(six_quiet_nights + [6.9, 9.8, 9.7, 9.6]).diary)
+  expect analysis.episodes.map(it => (it.first().date, it.is_confirmed()))
+    == [(night_of("2025-01-31"), false)]
+}
+
+test "a slow drift is no outburst, and has a forecast" {
+  drift: List<F64> = [9.8, 9.6, 9.4, 9.3, 9.1, 8.9, 8.7, 8.5, 8.3, 8.1, 7.9, 7.7]
+  diary = every_fifth_night(six_quiet_nights + drift).diary
+  analysis = Analysis.of(diary)
+  expect analysis.episodes.is_empty() and Forecast.of(diary, analysis) is not none
 }

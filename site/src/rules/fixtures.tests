@@ -59,3 +59,36 @@ pub fn receding_magnitude(number: Int) -> F64 {
   traveled = F64(number) / 100.0
   7.0 + 5.0 * (0.5 + traveled).log10() + 7.5 * (1.0 + traveled).log10()
 }
+
+// Returns the night of a date that's written as 2025-01-31.
+pub fn night_of(text: Str) -> Date { Date.parse(text) else panic("that's not a date") }
+
+// A comet that comes from 2 au until 1 May 2025 and then leaves, in an instrument that reaches 12.
+// If H is 6 and n is 4, it passes that reach after 30 August.
+pub fn Desk.approaching() -> Desk {
+  var desk = Desk()
+  desk.diary.correct_instrument(desk.binoculars, Instrument { name: "Binoculars", reach: 12 })
+  desk.diary.distances = Table.of([
+    Row { date: night_of("2025-01-01"), earth: 2, sun: 2 },
+    Row { date: night_of("2025-05-01"), earth: 1.2, sun: 1.3 },
+    Row { date: night_of("2026-05-01"), earth: 5, sun: 5 },
+  ])
+  desk
+}
+
+// The number of 1 January 2025, when that comet's table starts.
+pub const approach_start = 1827
+
+// That comet's diary, with an estimate on every fifth night from the start of its table.
+pub fn every_fifth_night(magnitudes: [F64]) -> Desk {
+  var desk = Desk.approaching()
+  for i, magnitude in magnitudes { desk.judge(approach_start + 5 * i, magnitude) }
+  desk
+}
+
+pub const six_quiet_nights: List<F64> = [10.5, 10.4, 10.3, 10.2, 10.1, 10.0]
+
+// It jumps by three magnitudes on 31 January, and is still fading on 6 April.
+pub const long_outburst: List<F64> = [
+  6.9, 6.9, 6.9, 6.9, 6.8, 6.8, 6.8, 6.8, 6.7, 6.7, 6.7, 6.7, 6.6, 6.6,
+]

@@ -1,7 +1,7 @@
 import test_tabs { css }
 import ../pages { open_with, quiet_comet }
 import ../rules/diary { Sky }
-import ../rules/fixtures { receding_magnitude }
+import ../rules/fixtures { every_fifth_night, long_outburst, receding_magnitude, six_quiet_nights }
 
 with test_tabs
 
@@ -42,4 +42,15 @@ test "a quiet night after it leaves it unconfirmed" {
 
 test "two hazy nights confirm nothing" {
   expect listed_after([(41, 1.0, :hazy), (42, 1.0, :hazy), (43, 0.0, :clear)])[1] == "Unconfirmed"
+}
+
+test "an outburst of two months is listed whole, beside the figures of the quiet comet" {
+  tab = open_with(every_fifth_night(six_quiet_nights + long_outburst).diary)
+  expect tab.texts(css(".episodes strong, .episodes .badge, .episodes p")) == [
+    "Jan 31 – Apr 6, 2025",
+    "Confirmed outburst",
+    "Up to 3.0 magnitudes above the curve, or 15.7 times as bright. Seen on 14 good nights, and not yet seen to end.",
+  ]
+  expect tab.texts(css(".figures .value")) == ["6.60", "6.1", "3.9", "Sep 1, 2025"]
+  expect (tab.count(css(".estimate")), tab.count(css(".bursting"))) == (20, 14)
 }

@@ -215,3 +215,102 @@ test "a slow drift is no outburst, and has a forecast" {
   analysis = Analysis.of(diary)
   expect analysis.episodes.is_empty() and Forecast.of(diary, analysis) is not none
 }
+
+// A comet that has H = 6 and n = 4, and an observer who follows it from the start of its table.
+type Season { desk: Desk, day: Int, noise: F64, rng: random.Rng }
+
+fn Season.new(is_approaching: Bool, noise: F64 = 0.0, seed: Int = 0) -> Season {
+  desk = if is_approaching { Desk.approaching() } else { Desk.receding() }
+  day = if is_approaching { approach_start } else { 0 }
+  Season { desk, day, noise, rng: random.new(u64(seed)) }
+}
+
+// Logs tonight, with the comet this far above its true curve.
+fn Season.judge(edit self, excess: F64) {
+  row = @desk.diary.distances.at(night(@day)) else panic("the table has ended")
+  truth = curve.Law { absolute: 6.0, activity: 4.0 }.magnitude(row) - excess
+  @desk.judge(@day, truth + @noise * @rng.normal())
+}
+
+fn Season.log_quiet(edit self, nights: Int, days_apart: Int) {
+  for _ in 0..nights {
+    @judge(0.0)
+    @day += days_apart
+  }
+}
+
+type Fading = steady | slowing | late
+
+// The share of its height that an outburst still has, at a share of its whole length.
+fn Fading.left(self, elapsed: F64) -> F64 {
+  match self {
+    :steady => max(0.0, 1.0 - elapsed)
+    :slowing => (-4.0 * elapsed).exp()
+    :late => max(0.0, 1.0 - elapsed.powi(4))
+  }
+}
+
+type Few = Int where 0 <= it <= 9
+
+test "no nights of its fading take an outburst away, split it or move the curve" (
+  is_approaching: Bool,
+  more_quiet_nights: Few,
+  height: Few,
+  length: Few,
+  fading: Fading,
+  seed: u8,
+) {
+  set_time_limit(120s)
+  var season = Season(is_approaching, seed: seed)
+  season.log_quiet(3 + more_quiet_nights, 3)
+  (start, quiet_curve) = (season.day, Analysis.of(season.desk.diary).curve)
+
+  var bright = List<Date>()
+  for logged in 1..=30 {
+    elapsed = F64(season.day - start) / F64(60 + 30 * length)
+    excess = (1.0 + 0.5 * F64(height)) * fading.left(elapsed)
+    if excess < 0.05 or season.day - start > 150 { break }
+    season.judge(excess)
+    if excess > 0.6 { bright.push(night(season.day)) }
+
+    // Once it's confirmed, the Moon or the weather may close the diary for a fortnight.
+    season.day += if logged > 1 and season.rng.chance(0.1) { 14 } else { season.rng.between(1, 6) }
+    if logged == 1 { continue }
+
+    analysis = Analysis.of(season.desk.diary)
+    expect analysis.episodes.map(it => (it.first().date, it.is_confirmed()))
+      == [(night(start), true)]
+    expect analysis.episodes[0].nights.map(it => it.date).starts_with(bright)
+    if excess > 0.2 { expect analysis.curve == quiet_curve }
+  }
+}
+
+test "a big outburst that's judged with the usual scatter stays one outburst as it fades" {
+  set_time_limit(120s)
+  var season = Season(each(true, false), noise: 0.15, seed: each(0..10))
+  season.log_quiet(6, 4)
+  start = season.day
+  for logged in 1..=40 {
+    season.judge(2.5 * Fading.slowing.left(F64(logged) / 60.0))
+    season.day += 4
+    if logged % 4 == 2 {
+      expect confirmed(season.desk).map(it => it[0]) == [night(start)]
+    }
+  }
+}
+
+// Each limit is what the same 4,000 seasons gave when the fit saw every night of an outburst.
+test "quiet seasons with scattered estimates seldom have a false outburst" {
+  set_time_limit(300s)
+  (noise, limit) = each((0.15, 0), (0.2, 5), (0.3, 37), (0.4, 128))
+  var fooled = 0
+  for nights in [8, 15, 25, 40] {
+    for seed in 0..1000 {
+      var season = Season(seed % 2 == 0, noise: noise, seed: seed)
+      season.log_quiet(nights, 5)
+      if not confirmed(season.desk).is_empty() { fooled += 1 }
+    }
+  }
+
+  expect fooled <= limit
+}

@@ -181,8 +181,10 @@ pub fn Analysis.drift(self) -> Hundredths? {
 // Whether nothing has yet shown that the comet settled after this episode.
 pub fn Analysis.is_open(self, episode: Episode) -> Bool {
   last = episode.last().date
+  is_confirmed = episode.is_confirmed()
   @nights.all(night => {
     night.date <= last
       or (not night.is_quiet() and time.days_between(last, night.date) <= outbursts.max_days_apart)
+      or (is_confirmed and not night.is_dependable)
   })
 }

@@ -132,6 +132,14 @@ test "a bright night stays open until a quiet one or a long gap follows it" {
   expect analysis.episodes.map(episode => analysis.is_open(episode)) == [is_open]
 }
 
+test "a hazy night after a long gap doesn't show that an outburst has ended" {
+  var (desk, _) = quiet_season()
+  for number in [81, 82] { desk.judge(number, receding_magnitude(number) - 1.0) }
+  desk.judge(99, receding_magnitude(99), sky: :hazy)
+  analysis = Analysis.of(desk.diary)
+  expect analysis.episodes.map(episode => analysis.is_open(episode)) == [true]
+}
+
 test "an empty diary has nothing to say" {
   expect Analysis.of(Diary("New")) == Analysis { distances: Table.empty(), offsets: Map() }
 }

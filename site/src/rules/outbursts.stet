@@ -9,6 +9,9 @@ pub const max_days_apart = 10
 const recent_nights = 5
 pub const quiet_nights_needed = 3
 
+// A night that's this much brighter than the last good one is no part of an earlier outburst.
+const fresh_rise: Hundredths = 1.0
+
 // A night is `fading` if it's on the tail of an outburst, and still halfway to being unusual.
 pub type Grade = ordinary | unusual | fading
 
@@ -45,8 +48,12 @@ pub fn graded(nights: [Night], threshold: Hundredths) -> List<Night> {
 // tail would dip under the threshold and come back as a second outburst.
 fn grade(night: Night, quiet: [Hundredths], bright: [Night], threshold: Hundredths) -> Grade {
   if quiet.size < quiet_nights_needed { return :ordinary }
-  rise = night.excess - max(0, recent_level(quiet))
+  level = max(0, recent_level(quiet))
+  rise = night.excess - level
   if rise >= threshold { return :unusual }
+
+  // An outburst lasts while it's above the curve, unless the comet had drifted that far already.
+  if bright.size >= 2 and level < threshold <= night.excess { return :unusual }
 
   is_on_tail = bright.size >= 2 and night.day() - bright[bright.size - 1].day() <= max_days_apart
   if is_on_tail and rise * 2 >= threshold { :fading } else { :ordinary }
@@ -83,10 +90,14 @@ pub fn Episode.is_confirmed(self) -> Bool {
     }
   }
 
-  @nights.any(night => @nights.any(later => night.is_confirmed_by(later)))
+  has_confirming_pair(@nights)
 }
 
-// Takes the nights in order. A quiet night or a long gap ends an episode.
+fn has_confirming_pair(nights: [Night]) -> Bool {
+  nights.any(night => nights.any(later => night.is_confirmed_by(later)))
+}
+
+// Takes the nights in order. As a rule, a quiet night or a long gap ends an episode.
 pub fn episodes(nights: [Night]) -> List<Episode> {
   claim every episode in result { is_drawn_from(episode.nights, nights) }
   claim every night in nights {
@@ -99,28 +110,44 @@ pub fn episodes(nights: [Night]) -> List<Episode> {
       or any episode in result { has_both(episode.nights, nights[i - 1], nights[i]) }
   }
 
-  var found = List<Episode>(), run = List<Night>()
+  var found = List<Episode>(), run = List<Night>(), quiet = 0, latest: Hundredths = 0
   for at, night in nights {
     invariant at == 0
       or not nights[at - 1].is_unusual()
-      or identical(run.last(), some(nights[at - 1]))
+      or (quiet == 0 and identical(run.last(), some(nights[at - 1])))
     invariant every i in 1..at {
       not agree(nights[i - 1], nights[i])
         or has_both(run, nights[i - 1], nights[i])
         or any episode in found { has_both(episode.nights, nights[i - 1], nights[i]) }
     }
 
-    if run.last() is some(last)
-        and (night.is_quiet() or night.day() - last.day() > max_days_apart) {
-      found.push(Episode { nights: run })
-      run = []
+    if night.is_unusual() {
+      if not run.is_empty() and not continues(run, night, quiet, latest) {
+        found.push(Episode { nights: run })
+        run = []
+      }
+
+      run.push(night)
+      quiet = 0
     }
 
-    if night.is_unusual() { run.push(night) }
+    if night.is_quiet() { quiet += 1 }
+    if night.is_dependable { latest = night.excess }
   }
 
   if not run.is_empty() { found.push(Episode { nights: run }) }
   found
+}
+
+// `quiet` counts the quiet nights since the run, and `latest` is the last good night's excess.
+fn continues(run: [Night], night: Night, quiet: Int, latest: Hundredths) -> Bool {
+  if quiet == 0 and night.day() - run[run.size - 1].day() <= max_days_apart { return true }
+
+  // A confirmed outburst goes on across a gap in the log. A long one also goes on across a quiet
+  // night or two, since scatter makes a slow fading cross the threshold more than once.
+  has_confirming_pair(run)
+    and quiet < min(quiet_nights_needed, run.size / 2)
+    and night.excess < latest + fresh_rise
 }
 
 spec fn agree(a: Night, b: Night) -> Bool {

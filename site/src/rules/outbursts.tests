@@ -40,6 +40,27 @@ test "a dip in an outburst's tail doesn't start a second one, unless the comet h
   expect verdicts([good(0, 2.0), good(1, 0.3), good(2, 2.0)]) == [(1, false), (1, false)]
 }
 
+test "a confirmed outburst goes on across a gap, unless the comet has risen afresh" {
+  outburst = [good(0, 2.0), good(1, 1.0)]
+  expect verdicts(outburst + [good(30, 0.8)]) == [(3, true)]
+  expect verdicts(outburst + [hazy(2, 0.5), good(30, 1.99)]) == [(4, true)]
+  expect verdicts(outburst + [good(30, 2.0)]) == [(2, true), (1, false)]
+}
+
+test "a long outburst goes on across two quiet nights, but not three or a fresh rise" {
+  outburst = List.filled_by(8, i => good(i, 0.7)) + [good(8, 0.2), good(9, 0.2)]
+  expect verdicts(outburst + [good(11, 0.7), good(12, 0.7)]) == [(10, true)]
+  expect verdicts(outburst + [good(11, 1.2), good(12, 1.2)]) == [(8, true), (2, true)]
+  expect verdicts(outburst + [good(10, 0.2), good(11, 0.7), good(12, 0.7)])
+    == [(8, true), (2, true)]
+}
+
+test "an outburst lasts while it's above the curve, unless the comet had drifted that far" {
+  (level, size) = each<(Hundredths, Int)>((0.2, 3), (0.5, 2))
+  before = List.filled_by(10, i => good(i, min(level, Hundredths.units(10 * i))))
+  expect verdicts(before + [good(10, 2.0), good(11, 2.0), good(12, 0.5)]) == [(size, true)]
+}
+
 test "a slow drift above the curve isn't an outburst, but a jump from it is" {
   drift = List.filled_by(30, i => good(i, Hundredths.units(5 * i)))
   expect verdicts(drift) == []

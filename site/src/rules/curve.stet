@@ -18,6 +18,9 @@ const least_scatter = 0.1
 // A smaller departure from the curve is never called unusual.
 const least_threshold = 0.5
 
+// Doubt about the scatter never raises the threshold past this.
+const most_wary_threshold = 0.8
+
 // `absolute` is H, the magnitude at 1 au from both Earth and the Sun, and `activity` is n.
 pub data Law { absolute: F64, activity: F64 }
 
@@ -25,7 +28,15 @@ pub data Law { absolute: F64, activity: F64 }
 pub data Point { sun_term: F64, level: F64, weight: F64 }
 
 // The curve is surest at the `pivot`, which is the mean sun term of the nights that shaped it.
-pub data Curve { law: Law, scatter: F64, pivot: F64, level_error: F64, activity_error: F64 }
+// `wary_scatter` allows for a few nights having agreed better than usual, by chance.
+pub data Curve {
+  law: Law,
+  scatter: F64,
+  wary_scatter: F64,
+  pivot: F64,
+  level_error: F64,
+  activity_error: F64,
+}
 
 pub fn earth_term(row: Row) -> F64 { 5.0 * F64(row.earth).log10() }
 
@@ -41,7 +52,9 @@ pub fn Law.excess(self, point: Point) -> F64 {
 }
 
 // A night is unusual if it stands this far from the curve.
-pub fn Curve.threshold(self) -> F64 { max(least_threshold, 3.0 * @scatter) }
+pub fn Curve.threshold(self) -> F64 {
+  max(max(least_threshold, 3.0 * @scatter), min(most_wary_threshold, 3.0 * @wary_scatter))
+}
 
 // Returns twice the standard error of the curve itself, which grows away from the logged nights.
 pub fn Curve.margin(self, row: Row) -> F64 {
@@ -108,7 +121,10 @@ fn least_squares(points: [Point]) -> Curve {
   variance = weighted_mean(points, point => law.excess(point).powi(2), point => point.weight)
 
   // Fitting two numbers to a few nights makes them look closer to the curve than they are.
-  scatter = max(least_scatter, (variance * F64(points.size) / F64(max(1, points.size - 2))).sqrt())
+  seen_scatter = (variance * F64(points.size) / F64(max(1, points.size - 2))).sqrt()
+  scatter = max(least_scatter, seen_scatter)
+  wary_scatter = seen_scatter * (1.0 + 4.0 / F64(points.size))
   level_error = scatter / points.sum(point => point.weight).sqrt()
-  Curve { law, scatter, pivot, level_error, activity_error: scatter / (spread + pull).sqrt() }
+  activity_error = scatter / (spread + pull).sqrt()
+  Curve { law, scatter, wary_scatter, pivot, level_error, activity_error }
 }

@@ -13,10 +13,13 @@ pub const usual_activity = 4.0
 const usual_activity_spread = 2.0
 
 // No visual estimate is better than this, however well a few of them happen to agree.
-const least_scatter = 0.1
+pub const least_scatter = 0.1
+
+// The usual value of n counts as one more piece of evidence, of this weight.
+pub const activity_pull = (least_scatter / usual_activity_spread).powi(2)
 
 // A smaller departure from the curve is never called unusual.
-const least_threshold = 0.5
+pub const least_threshold = 0.5
 
 // Doubt about the scatter never raises the threshold past this.
 const most_wary_threshold = 0.8
@@ -112,10 +115,7 @@ fn least_squares(points: [Point]) -> Curve {
   level = weighted_mean(points, point => point.level, point => point.weight)
   spread = points.sum(point => point.weight * (point.sun_term - pivot).powi(2))
   trend = points.sum(point => point.weight * (point.sun_term - pivot) * (point.level - level))
-
-  // The usual value of n counts as one more piece of evidence.
-  pull = (least_scatter / usual_activity_spread).powi(2)
-  activity = (trend + pull * usual_activity) / (spread + pull)
+  activity = (trend + activity_pull * usual_activity) / (spread + activity_pull)
   law = Law { absolute: level - activity * pivot, activity }
 
   variance = weighted_mean(points, point => law.excess(point).powi(2), point => point.weight)
@@ -125,6 +125,6 @@ fn least_squares(points: [Point]) -> Curve {
   scatter = max(least_scatter, seen_scatter)
   wary_scatter = seen_scatter * (1.0 + 4.0 / F64(points.size))
   level_error = scatter / points.sum(point => point.weight).sqrt()
-  activity_error = scatter / (spread + pull).sqrt()
+  activity_error = scatter / (spread + activity_pull).sqrt()
   Curve { law, scatter, wary_scatter, pivot, level_error, activity_error }
 }

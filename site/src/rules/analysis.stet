@@ -8,6 +8,8 @@ import ./magnitude { Hundredths, Magnitude, to_hundredths }
 import ./offsets { Look, Offset }
 import ./outbursts { Episode, Night }
 import ./readings { Measurement }
+import ./rises { GoodNight }
+import ./underlying
 
 // Each stage takes one more effect out of an estimate.
 pub type Stage = as_judged | matched | without_earth | without_sun
@@ -48,7 +50,9 @@ fn analyse(
 
   by_night = group_by_night(placed)
   dependable = by_night.filter(night => analysis.has_dependable(night))
-  fitted = curve.fit(dependable.map(night => analysis.point(night))) else return analysis
+  good =
+    dependable.map(night => GoodNight { date: night[0].entry.night, point: analysis.point(night) })
+  fitted = underlying.curve_of(good) else return analysis
 
   nights = by_night.map(night => Night {
     date: night[0].entry.night,

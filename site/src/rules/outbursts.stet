@@ -69,7 +69,7 @@ fn Night.day(self) -> Int { @date.day_number() }
 // Only a dependable night can show that the comet was back to normal.
 pub fn Night.is_quiet(self) -> Bool { @is_dependable and @grade == :ordinary }
 
-fn Night.is_unusual(self) -> Bool { @grade == :unusual }
+pub fn Night.is_unusual(self) -> Bool { @grade == :unusual }
 
 fn Night.is_confirmed_by(self, later: Night) -> Bool {
   @is_dependable and later.is_dependable and 0 < later.day() - @day() <= max_days_apart

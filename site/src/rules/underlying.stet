@@ -1,0 +1,116 @@
+// Fits the curve to the good nights, without the fading of an outburst.
+//
+// The fit takes the most nights that agree to be the quiet ones, and a long outburst would win that
+// vote. So this goes through the nights in order, judges each rise by the curve as it stood then,
+// and lets the fit see only an outburst's first two nights, which it knows for outliers.
+import time { Date }
+import ./curve { Curve, Point }
+import ./magnitude { to_hundredths }
+import ./outbursts { Episode, Night, quiet_nights_needed }
+import ./rises { GoodNight }
+
+// An outburst is taken to reach its height within this many days.
+const rising_days = 10
+
+// An outburst whose nights end before the position `end`, and the curve that it rose from.
+data Outburst { first: Date, end: Int, curve: Curve }
+
+// Takes the nights in order. Returns none if there are too few.
+pub fn curve_of(nights: [GoodNight]) -> Curve? {
+  var counted = List<Point>(), quiet = List<Point>(), found = List<Outburst>(), at = 0
+  while at < nights.size {
+    counted.push(nights[at].point)
+    if outburst_at(nights, at, counted, quiet) is some(outburst) {
+      counted.push(nights[at + 1].point)
+      at = outburst.end
+      found.push(outburst)
+    } else {
+      quiet.push(nights[at].point)
+      at += 1
+    }
+  }
+
+  // Later nights improve the curve, but not at the cost of an outburst. Of the curves that keep
+  // the most outbursts, this takes the latest.
+  fitted = try curve.fit(counted)
+  if found.is_empty() { return fitted }
+  ([fitted] + found.reversed().map(outburst => outburst.curve)).max_by(choice => {
+    bright = confirmed_episodes(nights, choice).flat_map(it => it.nights.map(night => night.date))
+    found.count(outburst => bright.has(outburst.first))
+  })
+}
+
+fn graded(nights: [GoodNight], fitted: Curve) -> List<Night> {
+  ungraded = nights.map(it => Night {
+    date: it.date,
+    excess: to_hundredths(fitted.law.excess(it.point)),
+    is_dependable: true,
+  })
+
+  outbursts.graded(ungraded, to_hundredths(fitted.threshold()))
+}
+
+fn confirmed_episodes(nights: [GoodNight], fitted: Curve) -> List<Episode> {
+  outbursts.episodes(graded(nights, fitted)).filter(episode => episode.is_confirmed())
+}
+
+// Returns the outburst that starts on a night, if it's to be kept from the fit. `counted` has what
+// the fit may see up to and including that night.
+fn outburst_at(nights: [GoodNight], at: Int, counted: [Point], quiet: [Point]) -> Outburst? {
+  if quiet.size < quiet_nights_needed or at + 1 == nights.size { return none }
+  if not nights[at..at + 2].all(night => rises.may_be_unusual(night.point, quiet)) { return none }
+
+  fitted = try curve.fit(counted + [nights[at + 1].point])
+  if not starts_outburst(graded(nights, fitted), at) { return none }
+
+  (later, threshold) = (nights[at..], fitted.threshold())
+  excesses = smoothed(later.map(night => fitted.law.excess(night.point)))
+  rising = later.count(night => time.days_between(later[0].date, night.date) <= rising_days)
+  height = excesses[..rising].max() else panic("the first night is among them")
+  length = fading_length(excesses, height, threshold)
+
+  // While it only fades from a steady level, nothing has spoken against it. Otherwise it may have
+  // been scatter or a poorly known n, and unless it's beyond doubt the fit gets all its nights.
+  just_before = quiet[quiet.size - quiet_nights_needed..]
+  was_steady = just_before.all(point => fitted.law.excess(point).abs() < threshold)
+  is_fading = length == later.size and excesses.all(excess => excess < 1.5 * height)
+  is_kept = (was_steady and is_fading) or height >= 3.0 * threshold or rises.is_clear(quiet, later)
+  if not is_kept { return none }
+  Outburst { first: later[0].date, end: at + length, curve: fitted }
+}
+
+fn starts_outburst(nights: [Night], at: Int) -> Bool {
+  length = nights[at..].find_where(night => not night.is_unusual()) else nights.size - at
+  not nights[at - 1].is_unusual()
+    and length > 0
+    and Episode { nights: nights[at..at + length] }.is_confirmed()
+}
+
+// Each value becomes the middle of itself and its neighbors, so that no one night decides anything.
+// At either end it's the lower of two.
+fn smoothed(values: [F64]) -> List<F64> {
+  List.filled_by(values.size, i => {
+    near = values[max(0, i - 1)..min(values.size, i + 2)].sorted()
+    near[(near.size - 1) / 2]
+  })
+}
+
+// Counts an outburst's nights, with the tail that's under the threshold. They end when the comet is
+// back on its curve. If n was poorly known it may never get there, so they also end where it comes
+// near, stops fading and slowly climbs away again.
+fn fading_length(excesses: [F64], height: F64, threshold: F64) -> Int {
+  var lowest = 1
+  for i in 2..excesses.size {
+    if excesses[i] < 0.1 * threshold { return i }
+    has_flared = excesses[i] >= excesses[i - 1] + threshold
+    if has_flared or excesses[i] < excesses[lowest] { lowest = i }
+
+    (low, climb) = (excesses[lowest], excesses[i] - excesses[lowest])
+    is_near = low < min(height - threshold, 2.0 * threshold)
+    if (low < threshold and climb >= threshold / 2.0) or (is_near and climb >= threshold) {
+      return max(2, lowest)
+    }
+  }
+
+  excesses.size
+}

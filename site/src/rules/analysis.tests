@@ -322,3 +322,14 @@ test "quiet seasons with scattered estimates seldom have a false outburst" {
 
   expect fooled <= limit
 }
+
+test "an outburst stays when its fading is followed in an instrument that isn't matched yet" {
+  var desk = every_fifth_night(six_quiet_nights + long_outburst[..2])
+  before = Analysis.of(desk.diary)
+  eye = desk.diary.add_instrument(Instrument { name: "Eye", reach: 7 })
+  for i in 8..6 + long_outburst.size {
+    desk.judge(approach_start + 5 * i, long_outburst[i - 6], instrument: eye)
+    expect confirmed(desk).map(it => it[0]) == [night_of("2025-01-31")]
+    expect Analysis.of(desk.diary).curve == before.curve
+  }
+}

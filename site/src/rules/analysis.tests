@@ -225,7 +225,7 @@ test "a slow drift is no outburst, and has a forecast" {
 }
 
 // A comet that has H = 6 and n = 4, and an observer who follows it from the start of its table.
-type Season { desk: Desk, day: Int, noise: F64, rng: random.Rng }
+type Season { desk: Desk, day: Int, noise: F64, rng: random.Rng, instrument: InstrumentId? = none }
 
 fn Season.new(is_approaching: Bool, noise: F64 = 0.0, seed: Int = 0) -> Season {
   desk = if is_approaching { Desk.approaching() } else { Desk.receding() }
@@ -237,7 +237,7 @@ fn Season.new(is_approaching: Bool, noise: F64 = 0.0, seed: Int = 0) -> Season {
 fn Season.judge(edit self, excess: F64) {
   row = @desk.diary.distances.at(night(@day)) else panic("the table has ended")
   truth = curve.Law { absolute: 6.0, activity: 4.0 }.magnitude(row) - excess
-  @desk.judge(@day, truth + @noise * @rng.normal())
+  @desk.judge(@day, truth + @noise * @rng.normal(), instrument: @instrument)
 }
 
 fn Season.log_quiet(edit self, nights: Int, days_apart: Int) {
@@ -266,6 +266,7 @@ test "no nights of its fading take an outburst away, split it or move the curve"
   height: Few,
   length: Few,
   fading: Fading,
+  changes_instrument: Bool,
   seed: u8,
 ) {
   set_time_limit(120s)
@@ -284,6 +285,9 @@ test "no nights of its fading take an outburst away, split it or move the curve"
     // Once it's confirmed, the Moon or the weather may close the diary for a fortnight.
     season.day += if logged > 1 and season.rng.chance(0.1) { 14 } else { season.rng.between(1, 6) }
     if logged == 1 { continue }
+    if logged == 2 and changes_instrument {
+      season.instrument = season.desk.diary.add_instrument(Instrument { name: "Eye", reach: 6 })
+    }
 
     analysis = Analysis.of(season.desk.diary)
     expect analysis.episodes.map(it => (it.first().date, it.is_confirmed()))

@@ -46,7 +46,30 @@ fn analyse(
     Placed { entry: it.entry, magnitude: F64(it.magnitude), row: try distances.at(it.entry.night) }
   })
 
-  var analysis = Analysis { distances, offsets: learn_offsets(placed, instruments, chosen) }
+  looks = looks_of(placed)
+  reference = reference_for(looks, instruments, chosen)
+    else return Analysis { distances, offsets: Map() }
+  usual = on_scale(placed, distances, offsets.learn(looks, instruments, reference))
+  if reference == chosen { return usual }
+
+  // Following an outburst in a new instrument mustn't set aside the nights that confirmed it. So
+  // one that was the reference during an outburst stays so, until the two are matched.
+  for id in instruments {
+    if usual.offsets[id].is_known() { continue }
+    earlier = on_scale(placed, distances, offsets.learn(looks, instruments, id))
+    bright = earlier.episodes.filter(it => it.is_confirmed()).flat_map(it => it.nights)
+    was_reference = bright.any(night => {
+      reference_for(looks.filter(it => it.day <= night.date.day_number()), instruments, none) == id
+    })
+
+    if was_reference { return earlier }
+  }
+
+  usual
+}
+
+fn on_scale(placed: [Placed], distances: Table, learned: Map<InstrumentId, Offset>) -> Analysis {
+  var analysis = Analysis { distances, offsets: learned }
 
   by_night = group_by_night(placed)
   dependable = by_night.filter(night => analysis.has_dependable(night))
@@ -67,24 +90,24 @@ fn analyse(
 }
 
 // Over the few days that part two paired looks, the usual n removes distance well enough.
-fn learn_offsets(
-  placed: [Placed],
-  instruments: [InstrumentId],
-  chosen: InstrumentId?,
-) -> Map<InstrumentId, Offset> {
-  looks = placed.filter(it => it.entry.sky != :hazy).map(it => Look {
+fn looks_of(placed: [Placed]) -> List<Look> {
+  placed.filter(it => it.entry.sky != :hazy).map(it => Look {
     day: it.entry.night.day_number(),
     instrument: it.entry.instrument,
     level: it.magnitude - earth_term(it.row) - usual_activity * sun_term(it.row),
   })
+}
 
-  // The reference is the chosen instrument if it has been used, and otherwise the most used.
-  reference = instruments.min_by(id => {
+// The reference is the chosen instrument if it has been used, and otherwise the most used.
+fn reference_for(
+  looks: [Look],
+  instruments: [InstrumentId],
+  chosen: InstrumentId?,
+) -> InstrumentId? {
+  instruments.min_by(id => {
     uses = looks.count(look => look.instrument == id)
     (not (id == chosen and uses > 0), -uses)
   })
-
-  offsets.learn(looks, instruments, reference else return Map())
 }
 
 fn group_by_night(placed: [Placed]) -> List<List<Placed>> {

@@ -337,3 +337,13 @@ test "an outburst stays when its fading is followed in an instrument that isn't 
     expect Analysis.of(desk.diary).curve == before.curve
   }
 }
+
+test "an unmatched instrument still becomes the reference if it's chosen, or there's no outburst" {
+  (has_outburst, is_chosen) = each((true, true), (false, false))
+  var desk =
+    every_fifth_night(six_quiet_nights + if has_outburst { [6.9, 6.9] } else { [9.9, 9.8] })
+  eye = desk.diary.add_instrument(Instrument { name: "Eye", reach: 7 })
+  for i in 8..20 { desk.judge(approach_start + 5 * i, 6.8, instrument: eye) }
+  if is_chosen { desk.diary.reference = eye }
+  expect Analysis.of(desk.diary).offsets[eye] == :reference
+}

@@ -84,7 +84,7 @@ fn on_scale(placed: [Placed], distances: Table, learned: Map<InstrumentId, Offse
   })
 
   analysis.curve = fitted
-  analysis.nights = outbursts.graded(nights, to_hundredths(fitted.threshold()))
+  analysis.nights = outbursts.graded(nights, to_hundredths(fitted.jump_threshold()))
   analysis.episodes = outbursts.episodes(analysis.nights)
   analysis
 }

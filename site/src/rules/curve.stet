@@ -22,7 +22,7 @@ pub const activity_pull = (least_scatter / usual_activity_spread).powi(2)
 pub const least_threshold = 0.5
 
 // Doubt about the scatter never raises the threshold past this.
-const most_wary_threshold = 0.8
+const most_wary_threshold = 0.9
 
 // `absolute` is H, the magnitude at 1 au from both Earth and the Sun, and `activity` is n.
 pub data Law { absolute: F64, activity: F64 }
@@ -54,9 +54,13 @@ pub fn Law.excess(self, point: Point) -> F64 {
   @absolute + @activity * point.sun_term - point.level
 }
 
-// A night is unusual if it stands this far from the curve.
-pub fn Curve.threshold(self) -> F64 {
-  max(max(least_threshold, 3.0 * @scatter), min(most_wary_threshold, 3.0 * @wary_scatter))
+// A night is off the curve if it stands this far from it.
+pub fn Curve.threshold(self) -> F64 { max(least_threshold, 3.0 * @scatter) }
+
+// A night is unusual if it jumps by this much. That's warier, since an outburst isn't easily
+// undone.
+pub fn Curve.jump_threshold(self) -> F64 {
+  max(@threshold(), min(most_wary_threshold, 3.0 * @wary_scatter))
 }
 
 // Returns twice the standard error of the curve itself, which grows away from the logged nights.
@@ -123,7 +127,7 @@ fn least_squares(points: [Point]) -> Curve {
   // Fitting two numbers to a few nights makes them look closer to the curve than they are.
   seen_scatter = (variance * F64(points.size) / F64(max(1, points.size - 2))).sqrt()
   scatter = max(least_scatter, seen_scatter)
-  wary_scatter = seen_scatter * (1.0 + 4.0 / F64(points.size))
+  wary_scatter = seen_scatter * (1.0 + 5.0 / F64(points.size))
   level_error = scatter / points.sum(point => point.weight).sqrt()
   activity_error = scatter / (spread + activity_pull).sqrt()
   Curve { law, scatter, wary_scatter, pivot, level_error, activity_error }

@@ -55,15 +55,15 @@ test "a scattered diary needs a larger departure to be unusual" {
   for i in 0..points.size { points[i].level += [0.3, 0.0, -0.3, 0.0][i % 4] }
   threshold = fit(points)?.threshold() else panic("no curve")
 
-  // Twenty nights are 0.3 off, the fit leaves 38 degrees of freedom, and 40 nights add a tenth.
-  expect threshold.is_near(3.0 * (20.0 * 0.09 / 38.0).sqrt() * 1.1, 0.01)
+  // Twenty nights are 0.3 off, and the fit leaves 38 degrees of freedom.
+  expect threshold.is_near(3.0 * (20.0 * 0.09 / 38.0).sqrt(), 0.01)
 }
 
-test "a few scattered nights need a larger departure still, but a few that agree don't" {
+test "a few scattered nights need a larger jump still, but a few that agree don't" {
   // Four nights that are each this far off have a scatter of 1.414 times as much.
-  (error, threshold) = each((0.05, 0.5), (0.08, 0.679), (0.15, 0.8), (0.2, 0.849))
+  (error, threshold) = each((0.05, 0.5), (0.08, 0.764), (0.15, 0.9), (0.22, 0.933))
   points = [error, -error, error, -error].map(it => Point { sun_term: 0.0, level: it, weight: 1.0 })
-  expect fit(points)?.threshold().is_near(threshold, 0.001) == true
+  expect fit(points)?.jump_threshold().is_near(threshold, 0.001) == true
 }
 
 test "two nights make no curve" { expect fit(approach(4.0)[..2]) is none }

@@ -47,7 +47,7 @@ fn graded(nights: [GoodNight], fitted: Curve) -> List<Night> {
     is_dependable: true,
   })
 
-  outbursts.graded(ungraded, to_hundredths(fitted.threshold()))
+  outbursts.graded(ungraded, to_hundredths(fitted.jump_threshold()))
 }
 
 fn confirmed_episodes(nights: [GoodNight], fitted: Curve) -> List<Episode> {
@@ -63,7 +63,7 @@ fn outburst_at(nights: [GoodNight], at: Int, counted: [Point], quiet: [Point]) -
   fitted = try curve.fit(counted + [nights[at + 1].point])
   if not starts_outburst(graded(nights, fitted), at) { return none }
 
-  (later, threshold) = (nights[at..], fitted.threshold())
+  (later, threshold) = (nights[at..], fitted.jump_threshold())
   excesses = smoothed(later.map(night => fitted.law.excess(night.point)))
   rising = later.count(night => time.days_between(later[0].date, night.date) <= rising_days)
   height = excesses[..rising].max() else panic("the first night is among them")

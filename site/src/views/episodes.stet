@@ -24,7 +24,7 @@ fn rule() -> Text {
   good_nights = shelf.analysis.nights.count(night => night.is_dependable)
   if shelf.analysis.curve is some(fitted) and good_nights >= outbursts.quiet_nights_needed {
     opening = if shelf.analysis.episodes.is_empty() { "None so far. " } else { "" }
-    "{opening}A night is unusual if it jumps {fitted.threshold().to_fixed(1)} magnitudes above both the curve and the quiet nights before it. It takes two good nights to confirm an outburst."
+    "{opening}A night is unusual if it jumps {fitted.jump_threshold().to_fixed(1)} magnitudes above both the curve and the quiet nights before it. It takes two good nights to confirm an outburst."
   } else {
     "Outbursts can be told from ordinary nights once there’s a curve."
   }

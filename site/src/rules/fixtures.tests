@@ -92,3 +92,6 @@ pub const six_quiet_nights: List<F64> = [10.5, 10.4, 10.3, 10.2, 10.1, 10.0]
 pub const long_outburst: List<F64> = [
   6.9, 6.9, 6.9, 6.9, 6.8, 6.8, 6.8, 6.8, 6.7, 6.7, 6.7, 6.7, 6.6, 6.6,
 ]
+
+// It was found just after a flare, and fades though it's coming nearer.
+pub const found_fading: List<F64> = [8.5, 9.0, 9.3, 9.5, 9.6, 9.6, 9.6, 9.6]

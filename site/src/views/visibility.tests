@@ -1,7 +1,9 @@
 import test_tabs { css }
 import ../pages { open_with, quiet_comet }
 import ../rules/diary { Instrument, Star }
-import ../rules/fixtures { receding_magnitude }
+import ../rules/fixtures {
+  every_fifth_night, found_fading, long_outburst, receding_magnitude, six_quiet_nights,
+}
 
 with test_tabs
 
@@ -54,4 +56,31 @@ test "an instrument's bar has a part for each chance, as long as its nights" {
     expect tab.attribute(css(".bands.tone-0 [data-chance={chance}]"), "style")
       == "flex-grow: {nights};"
   }
+}
+
+test "a comet that's found fading has its dots but no forecast, and the page says why" {
+  tab = open_with(every_fifth_night(found_fading).diary)
+  expect tab.texts(css(".figures .value"))[2..] == ["-2.2", "–"]
+  expect tab.texts(css(".figures .muted"))[2..]
+    == ["Below 0. Most are near 4", "Its brightness isn’t following its distance"]
+  expect tab.count(css(".estimate")) == 8
+  expect tab.count(css(".verdict, .ends, .ahead, .doubt, .future")) == 0
+  expect not tab.is_visible("Show the forecast")
+  expect tab.texts(css(".alert.warning")) == [
+    "There’s no forecast, because the comet’s brightness isn’t following its distance, as when it’s fading from an outburst or breaking up. The forecast will come back once n is 0 or more.",
+  ]
+}
+
+test "deleting the quiet nights takes the outburst and the forecast away, until that's undone" {
+  tab = open_with(every_fifth_night(six_quiet_nights + long_outburst).diary)
+  findings = css(".figures .value, .episodes p, .verdict")
+  before = tab.texts(findings)
+  for day in [1, 6, 11, 16, 21, 26] {
+    tab.click(css(`.estimate[data-tip^="Jan ` + "{day},\"]"))
+    tab.click("Delete")
+  }
+
+  expect tab.texts(findings)[2..] == ["-1.0", "–"]
+  for _ in 0..6 { tab.click("Undo") }
+  expect tab.texts(findings) == before
 }

@@ -84,3 +84,15 @@ test "deleting the quiet nights takes the outburst and the forecast away, until 
   for _ in 0..6 { tab.click("Undo") }
   expect tab.texts(findings) == before
 }
+
+test "the page forecasts, and calls n assumed, just when the n that it shows isn't below 0" {
+  // Each hundredth on the last night takes 0.06 from n, which goes from 0.2 to -0.3.
+  tab = open_with(every_fifth_night([9.5, 9.5, 9.5, 9.4, 9.4, F64(each(952..=961)) / 100.0]).diary)
+  [_, _, activity, last_day] = tab.texts(css(".figures .value")) else panic("there are four")
+  is_forecast = not activity.starts_with("-")
+  expect activity != "-0.0"
+  expect (last_day != "–") == is_forecast
+  expect tab.count(css(".verdict, .ahead")) == if is_forecast { 2 } else { 0 }
+  expect tab.is_visible("Mostly assumed, so far") == is_forecast
+  expect tab.screen().contains("isn’t following its distance") != is_forecast
+}

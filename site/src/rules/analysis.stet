@@ -155,6 +155,11 @@ pub fn Analysis.can_be_reference(self, diary: Diary, instrument: InstrumentId) -
 
 pub fn Analysis.activity(self) -> F64 { @curve?.law.activity else usual_activity }
 
+// Whether there's a curve, but one that can't be followed forward.
+pub fn Analysis.defies_distance(self) -> Bool {
+  @curve is some(fitted) and not fitted.follows_distance()
+}
+
 // Returns how much of a magnitude a stage puts down to distance.
 pub fn Analysis.distance_effect(self, row: Row, stage: Stage) -> F64 {
   match stage {

@@ -71,6 +71,10 @@ pub fn Curve.margin(self, row: Row) -> F64 {
 // Until the comet has been followed over a range of distances, n is mostly the usual value.
 pub fn Curve.is_activity_measured(self) -> Bool { @activity_error < usual_activity_spread / 2.0 }
 
+// With an n below 0, the comet would brighten for good as it left the Sun. Something other than
+// distance is then at work, and the law says nothing about the nights ahead.
+pub fn Curve.follows_distance(self) -> Bool { @law.activity >= 0.0 }
+
 // Returns none if there are too few nights.
 pub fn fit(points: [Point]) -> Curve? {
   if points.size < nights_needed { return none }
@@ -119,7 +123,10 @@ fn least_squares(points: [Point]) -> Curve {
   level = weighted_mean(points, point => point.level, point => point.weight)
   spread = points.sum(point => point.weight * (point.sun_term - pivot).powi(2))
   trend = points.sum(point => point.weight * (point.sun_term - pivot) * (point.level - level))
-  activity = (trend + activity_pull * usual_activity) / (spread + activity_pull)
+  slope = (trend + activity_pull * usual_activity) / (spread + activity_pull)
+
+  // n is shown in tenths, and one that would show as -0.0 is 0.
+  activity = if -0.05 < slope <= 0.0 { 0.0 } else { slope }
   law = Law { absolute: level - activity * pivot, activity }
 
   variance = weighted_mean(points, point => law.excess(point).powi(2), point => point.weight)

@@ -34,12 +34,14 @@ pub data Forecast { first: Date, last: Date, outlooks: List<Outlook> }
 
 fn Chance.is_visible(self) -> Bool { self is :sure | :likely }
 
-// Returns none if there's no curve, or the table has nothing after the latest night.
+// Returns none if there's no curve that follows distance, or the table has nothing after the latest
+// night.
 pub fn Forecast.of(diary: Diary, analysis: Analysis) -> Forecast? {
   // No date comes from a curve by which the comet would brighten as it leaves the Sun.
   claim result is none or (analysis.curve is some(used) and used.law.activity >= 0.0)
 
   fitted = try analysis.curve
+  if not fitted.follows_distance() { return none }
   rows = days_ahead(diary.distances, try diary.entries.values().map(entry => entry.night).max())
   if rows.size < 2 { return none }
 

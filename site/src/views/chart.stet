@@ -53,6 +53,8 @@ pub view Chart() {
         <label>
           <input type="checkbox" role="switch" checked={edit @shows_forecast}/>"Show the forecast"
         </label>
+      } else if shelf.analysis.defies_distance() and @stage.is_apparent() {
+        <p class="muted">"No forecast: its brightness isn’t following its distance."</p>
       }
     </div>
     if @drawn is some(plot) {

@@ -57,6 +57,7 @@ view Activity(fitted: Curve?) {
 }
 
 fn describe_activity(fitted: Curve) -> Text {
+  if not fitted.follows_distance() { return "Below 0. Most are near 4" }
   if not fitted.is_activity_measured() { return "Mostly assumed, so far" }
   "Give or take {(2.0 * fitted.activity_error).to_fixed(1)}. Most are near 4"
 }
@@ -71,6 +72,8 @@ view LastChance() {
       value={locale.date(window.last)}
       remark="{opening} {instrument_name(instrument)}"
     />
+  } else if shelf.analysis.defies_distance() {
+    <Figure name={name} remark="Its brightness isn’t following its distance"/>
   } else if shelf.outlook is none {
     <Figure name={name} remark="No forecast yet"/>
   } else {

@@ -9,17 +9,7 @@ import ./words
 pub view Visibility() {
   <section class="panel">
     <h2>"How long it will stay visible"</h2>
-    if forecast.surprising_miss(shelf.diary, shelf.analysis) is some(miss) {
-      <p class="alert warning">
-        "It wasn’t seen on {locale.date(miss.entry.night)}, when the curve says that it should have been. It may be fading faster than this."
-      </p>
-    }
-    if shelf.analysis.drift() is some(drift) {
-      direction = if drift > 0 { "brighter" } else { "fainter" }
-      <p class="alert warning">
-        "Lately it has been {F64(drift.abs()).to_fixed(1)} magnitudes {direction} than its curve, so treat these dates with doubt."
-      </p>
-    }
+    if not shelf.analysis.defies_distance() { <Doubts/> }
     if shelf.outlook is some(ahead) {
       <ul class="outlooks">
         for outlook in ahead.outlooks key outlook.instrument { <OutlookItem outlook={outlook}/> }
@@ -30,6 +20,10 @@ pub view Visibility() {
       <p class="muted rule">
         "This follows the underlying curve from the latest night, with no outbursts. Comets often depart from it."
       </p>
+    } else if shelf.analysis.defies_distance() {
+      <p class="alert warning">
+        "There’s no forecast, because the comet’s brightness isn’t following its distance, as when it’s fading from an outburst or breaking up. The forecast will come back once n is 0 or more."
+      </p>
     } else if shelf.analysis.curve is none {
       <p class="muted rule">"A forecast follows from the curve, once there is one."</p>
     } else {
@@ -38,6 +32,20 @@ pub view Visibility() {
       </p>
     }
   </section>
+}
+
+view Doubts() {
+  if forecast.surprising_miss(shelf.diary, shelf.analysis) is some(miss) {
+    <p class="alert warning">
+      "It wasn’t seen on {locale.date(miss.entry.night)}, when the curve says that it should have been. It may be fading faster than this."
+    </p>
+  }
+  if shelf.analysis.drift() is some(drift) {
+    direction = if drift > 0 { "brighter" } else { "fainter" }
+    <p class="alert warning">
+      "Lately it has been {F64(drift.abs()).to_fixed(1)} magnitudes {direction} than its curve, so treat these dates with doubt."
+    </p>
+  }
 }
 
 view OutlookItem(outlook: Outlook) {

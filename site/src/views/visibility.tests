@@ -1,8 +1,10 @@
 import test_tabs { css }
 import ../pages { open_with, quiet_comet }
+import ../rules/analysis { Analysis }
 import ../rules/diary { Instrument, Star }
 import ../rules/fixtures {
-  every_fifth_night, found_fading, long_outburst, receding_magnitude, six_quiet_nights,
+  approach_start, every_fifth_night, found_fading, long_outburst, receding_magnitude,
+  six_quiet_nights,
 }
 
 with test_tabs
@@ -66,9 +68,17 @@ test "a comet that's found fading has its dots but no forecast, and the page say
   expect tab.count(css(".estimate")) == 8
   expect tab.count(css(".verdict, .ends, .ahead, .doubt, .future")) == 0
   expect not tab.is_visible("Show the forecast")
+  expect tab.is_visible("No forecast: its brightness isn’t following its distance.")
   expect tab.texts(css(".alert.warning")) == [
     "There’s no forecast, because the comet’s brightness isn’t following its distance, as when it’s fading from an outburst or breaking up. The forecast will come back once n is 0 or more.",
   ]
+}
+
+test "a page that refuses a forecast casts no doubt on dates that it doesn't give" {
+  var desk = every_fifth_night(found_fading)
+  desk.log(approach_start + 40, :missed(desk.diary.add_star(Star { name: "Faint", magnitude: 12 })))
+  expect forecast.surprising_miss(desk.diary, Analysis.of(desk.diary)) is not none
+  expect open_with(desk.diary).count(css(".alert.warning")) == 1
 }
 
 test "deleting the quiet nights takes the outburst and the forecast away, until that's undone" {

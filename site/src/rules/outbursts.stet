@@ -10,7 +10,8 @@ const recent_nights = 5
 pub const quiet_nights_needed = 3
 
 // A night that's this much brighter than the last good one is no part of an earlier outburst.
-const fresh_rise: Hundredths = 1.0
+const fresh_rise_after_gap: Hundredths = 1.0
+const fresh_rise_after_quiet: Hundredths = 0.5
 
 // A night is `fading` if it's on the tail of an outburst, and still halfway to being unusual.
 pub type Grade = ordinary | unusual | fading
@@ -141,13 +142,18 @@ pub fn episodes(nights: [Night]) -> List<Episode> {
 
 // `quiet` counts the quiet nights since the run, and `latest` is the last good night's excess.
 fn continues(run: [Night], night: Night, quiet: Int, latest: Hundredths) -> Bool {
-  if quiet == 0 and night.day() - run[run.size - 1].day() <= max_days_apart { return true }
+  days = night.day() - run[run.size - 1].day()
+  if quiet == 0 and days <= max_days_apart { return true }
+  if not has_confirming_pair(run) { return false }
 
-  // A confirmed outburst goes on across a gap in the log. A long one also goes on across a quiet
-  // night or two, since scatter makes a slow fading cross the threshold more than once.
-  has_confirming_pair(run)
-    and quiet < min(quiet_nights_needed, run.size / 2)
-    and night.excess < latest + fresh_rise
+  // A confirmed outburst goes on across a gap in the log.
+  if quiet == 0 { return night.excess < latest + fresh_rise_after_gap }
+
+  // A long one also goes on across a quiet night or two, since scatter makes a slow fading cross
+  // the threshold more than once.
+  quiet < min(quiet_nights_needed, run.size / 2)
+    and days <= (quiet + 1) * max_days_apart
+    and night.excess < latest + fresh_rise_after_quiet
 }
 
 spec fn agree(a: Night, b: Night) -> Bool {

@@ -48,11 +48,17 @@ test "a confirmed outburst goes on across a gap, unless the comet has risen afre
 }
 
 test "a long outburst goes on across two quiet nights, but not three or a fresh rise" {
-  outburst = List.filled_by(8, i => good(i, 0.7)) + [good(8, 0.2), good(9, 0.2)]
-  expect verdicts(outburst + [good(11, 0.7), good(12, 0.7)]) == [(10, true)]
-  expect verdicts(outburst + [good(11, 1.2), good(12, 1.2)]) == [(8, true), (2, true)]
-  expect verdicts(outburst + [good(10, 0.2), good(11, 0.7), good(12, 0.7)])
+  outburst = List.filled_by(8, i => good(i, 0.7)) + [good(8, 0.0), good(9, 0.2)]
+  expect verdicts(outburst + [good(11, 0.69), good(12, 0.7)]) == [(10, true)]
+  expect verdicts(outburst + [good(11, 0.7), good(12, 0.7)]) == [(8, true), (2, true)]
+  expect verdicts(outburst + [good(10, 0.2), good(11, 0.69), good(12, 0.7)])
     == [(8, true), (2, true)]
+}
+
+test "one bright night after an outburst has ended isn't taken for part of it" {
+  outburst = List.filled_by(8, i => good(i, 0.7))
+  expect verdicts(outburst + [good(8, 0.0), good(9, 0.8)]) == [(8, true), (1, false)]
+  expect verdicts(outburst + [good(8, 0.2), good(100, 0.6)]) == [(8, true), (1, false)]
 }
 
 test "an outburst lasts while it's above the curve, unless the comet had drifted that far" {

@@ -2,7 +2,7 @@
 //
 // The fit takes the most nights that agree to be the quiet ones, and a long outburst would win that
 // vote. So this goes through the nights in order, judges each rise by the curve as it stood then,
-// and lets the fit see only an outburst's first two nights, which it knows for outliers.
+// and lets the fit see only the first nights of an outburst, which it knows for outliers.
 import time { Date }
 import ./curve { Curve, Point }
 import ./magnitude { to_hundredths }
@@ -12,15 +12,17 @@ import ./rises { GoodNight }
 // An outburst is taken to reach its height within this many days.
 const rising_days = 10
 
-// An outburst whose nights end before the position `end`, and the curve that it rose from.
-data Outburst { first: Date, end: Int, curve: Curve }
+// The positions of an outburst's first night and of the one after its last, and the curve that it
+// rose from.
+data Outburst { start: Int, end: Int, curve: Curve }
 
 // Takes the nights in order. Returns none if there are too few.
 pub fn curve_of(nights: [GoodNight]) -> Curve? {
   var counted = List<Point>(), quiet = List<Point>(), found = List<Outburst>(), at = 0
   while at < nights.size {
     counted.push(nights[at].point)
-    if outburst_at(nights, at, counted, quiet) is some(outburst) {
+    if outburst_at(nights, at, found.last()?.end else 0, counted, quiet) is some(outburst) {
+      quiet.truncate(quiet.size - (at - outburst.start))
       counted.push(nights[at + 1].point)
       at = outburst.end
       found.push(outburst)
@@ -36,7 +38,7 @@ pub fn curve_of(nights: [GoodNight]) -> Curve? {
   if found.is_empty() { return fitted }
   ([fitted] + found.reversed().map(outburst => outburst.curve)).max_by(choice => {
     bright = confirmed_episodes(nights, choice).flat_map(it => it.nights.map(night => night.date))
-    found.count(outburst => bright.has(outburst.first))
+    found.count(outburst => bright.has(nights[outburst.start].date))
   })
 }
 
@@ -54,16 +56,25 @@ fn confirmed_episodes(nights: [GoodNight], fitted: Curve) -> List<Episode> {
   outbursts.episodes(graded(nights, fitted)).filter(episode => episode.is_confirmed())
 }
 
-// Returns the outburst that starts on a night, if it's to be kept from the fit. `counted` has what
-// the fit may see up to and including that night.
-fn outburst_at(nights: [GoodNight], at: Int, counted: [Point], quiet: [Point]) -> Outburst? {
+// Returns the outburst that the night `at` and the next one show, if it's to be kept from the fit.
+// It may have started sooner, but not before `earliest`. `counted` has what the fit may see up to
+// and including that night, and `quiet` has the nights before it that are in no outburst.
+fn outburst_at(
+  nights: [GoodNight],
+  at: Int,
+  earliest: Int,
+  counted: [Point],
+  quiet: [Point],
+) -> Outburst? {
   if quiet.size < quiet_nights_needed or at + 1 == nights.size { return none }
   if not nights[at..at + 2].all(night => rises.may_be_unusual(night.point, quiet)) { return none }
 
   fitted = try curve.fit(counted + [nights[at + 1].point])
-  if not starts_outburst(graded(nights, fitted), at) { return none }
+  start = try confirmed_start(graded(nights, fitted), at)
+  if start < earliest { return none }
 
-  (later, threshold) = (nights[at..], fitted.jump_threshold())
+  (before, later) = (quiet[..quiet.size - (at - start)], nights[start..])
+  threshold = fitted.jump_threshold()
   excesses = smoothed(later.map(night => fitted.law.excess(night.point)))
   rising = later.count(night => time.days_between(later[0].date, night.date) <= rising_days)
   height = excesses[..rising].max() else panic("the first night is among them")
@@ -71,19 +82,28 @@ fn outburst_at(nights: [GoodNight], at: Int, counted: [Point], quiet: [Point]) -
 
   // While it only fades from a steady level, nothing has spoken against it. Otherwise it may have
   // been scatter or a poorly known n, and unless it's beyond doubt the fit gets all its nights.
-  just_before = quiet[quiet.size - quiet_nights_needed..]
-  was_steady = just_before.all(point => fitted.law.excess(point).abs() < threshold)
   is_fading = length == later.size and excesses.all(excess => excess < 1.5 * height)
-  is_kept = (was_steady and is_fading) or height >= 3.0 * threshold or rises.is_clear(quiet, later)
+  is_kept = (is_fading and was_steady(before, fitted))
+    or height >= 3.0 * threshold
+    or rises.is_clear(before, later)
   if not is_kept { return none }
-  Outburst { first: later[0].date, end: at + length, curve: fitted }
+  Outburst { start, end: max(at + 2, start + length), curve: fitted }
 }
 
-fn starts_outburst(nights: [Night], at: Int) -> Bool {
-  length = nights[at..].find_where(night => not night.is_unusual()) else nights.size - at
-  not nights[at - 1].is_unusual()
-    and length > 0
-    and Episode { nights: nights[at..at + length] }.is_confirmed()
+// Returns where the unusual nights around this one start, if they confirm an outburst.
+fn confirmed_start(nights: [Night], at: Int) -> Int? {
+  if not nights[at].is_unusual() { return none }
+  start = 1 + try nights[..at].find_last_where(night => not night.is_unusual())
+  length = nights[start..].find_where(night => not night.is_unusual()) else nights.size - start
+  if Episode { nights: nights[start..start + length] }.is_confirmed() { start } else { none }
+}
+
+// Whether the last three nights were on the curve, apart from any that had already begun to rise.
+fn was_steady(before: [Point], fitted: Curve) -> Bool {
+  excesses = before.map(point => fitted.law.excess(point))
+  end = 1 + (excesses.find_last_where(excess => excess < fitted.threshold()) else return false)
+  end >= quiet_nights_needed
+    and excesses[end - quiet_nights_needed..end].all(it => it.abs() < fitted.jump_threshold())
 }
 
 // Each value becomes the middle of itself and its neighbors, so that no one night decides anything.

@@ -68,6 +68,18 @@ test "a small outburst stays after its end, if its nights leave no doubt of it" 
   expect outcome(season(4.0, excesses)) == ("4.0", [(3, 20)])
 }
 
+test "a rise that's barely confirmed, and perhaps only on its third night, stays as it fades" {
+  before = each<List<F64>>(quiet(3), [0.1, -0.1, 0.0], [0.16, -0.1, -0.2, 0.14])
+  (first, second) = (F64(each(5..=11)) / 10.0, F64(each(5..=11)) / 10.0)
+  excesses = before + [first] + falling(second, 0.01, 12)
+  var was_confirmed = false
+  for size in before.size + 2..=excesses.size {
+    is_confirmed = not outcome(season(4.0, excesses[..size])).1.is_empty()
+    expect is_confirmed or not was_confirmed
+    was_confirmed = is_confirmed
+  }
+}
+
 test "a small rise is withdrawn if the nights after it show that it was scatter" {
   rise = quiet(3) + [0.7, 0.7]
   expect outcome(season(4.0, rise)).1 == [(3, 2)]
@@ -77,4 +89,16 @@ test "a small rise is withdrawn if the nights after it show that it was scatter"
 test "later nights that no law would fit don't take an outburst away" {
   excesses = quiet(3) + falling(2.0, 0.25, 30)
   expect outcome(season(4.0, excesses)).1 == [(3, 7)]
+}
+
+test "any three nights or more make a finite curve" (steps: List<(u8, i8, i8)>) {
+  var nights = season(4.0, quiet(3)), day = 10
+  for (days, x, y) in steps {
+    day += 1 + Int(days) % 14
+    point = Point { sun_term: F64(x) / 64.0, level: 9.0 + F64(y) / 16.0, weight: 0.5 }
+    nights.push(GoodNight { date: fixtures.night(day), point })
+  }
+
+  law = curve_of(nights)?.law else panic("no curve")
+  expect law.absolute.is_finite() and law.activity.is_finite()
 }

@@ -214,9 +214,11 @@ pub fn Analysis.drift(self) -> Hundredths? {
 pub fn Analysis.is_open(self, episode: Episode) -> Bool {
   last = episode.last().date
   is_confirmed = episode.is_confirmed()
+  is_latest = is_confirmed and not @episodes.any(it => it.first().date > last and it.is_confirmed())
   @nights.all(night => {
     night.date <= last
       or (not night.is_quiet() and time.days_between(last, night.date) <= outbursts.max_days_apart)
       or (is_confirmed and not night.is_dependable)
+      or (is_latest and night.is_unusual())
   })
 }

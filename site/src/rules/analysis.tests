@@ -1,8 +1,8 @@
 import random
 import ./diary { Instrument, Sky }
 import ./fixtures {
-  Desk, approach_start, every_fifth_night, long_outburst, night, night_of, receding_magnitude,
-  six_quiet_nights,
+  Desk, after_short_outburst, approach_start, every_fifth_night, long_outburst, night, night_of,
+  receding_magnitude, six_quiet_nights,
 }
 import ./forecast { Forecast }
 
@@ -215,6 +215,16 @@ test "one bright night after six quiet ones is unconfirmed" {
   analysis = Analysis.of(every_fifth_night(six_quiet_nights + [6.9, 9.8, 9.7, 9.6]).diary)
   expect analysis.episodes.map(it => (it.first().date, it.is_confirmed()))
     == [(night_of("2025-01-31"), false)]
+}
+
+test "a lone bright night months after an outburst is no part of it" {
+  // On 31 May, 7.5 is higher above the curve than 10 February was, and 8.3 is lower.
+  diary = after_short_outburst([each(7.5, 8.3), 9.2, 9.4, 9.6]).diary
+  analysis = Analysis.of(diary)
+  expect analysis.episodes.map(it => ("{it.first().date}", "{it.last().date}", it.is_confirmed()))
+    == [("2025-01-31", "2025-02-10", true), ("2025-05-31", "2025-05-31", false)]
+  expect readings.measurements(diary)[6..].map(it => analysis.standing(it))
+    == [:outburst, :outburst, :outburst, :unconfirmed, :ordinary, :ordinary, :ordinary]
 }
 
 test "a slow drift is no outburst, and has a forecast" {

@@ -95,3 +95,11 @@ pub const long_outburst: List<F64> = [
 
 // It was found just after a flare, and fades though it's coming nearer.
 pub const found_fading: List<F64> = [8.5, 9.0, 9.3, 9.5, 9.6, 9.6, 9.6, 9.6]
+
+// An outburst from 31 January to 10 February, and then these estimates on every fifth night from
+// 31 May.
+pub fn after_short_outburst(magnitudes: [F64]) -> Desk {
+  var desk = every_fifth_night(six_quiet_nights + [8.0, 8.4, 8.8])
+  for i, magnitude in magnitudes { desk.judge(approach_start + 150 + 5 * i, magnitude) }
+  desk
+}

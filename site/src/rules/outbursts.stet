@@ -13,6 +13,11 @@ pub const quiet_nights_needed = 3
 const fresh_rise_after_gap: Hundredths = 1.0
 const fresh_rise_after_quiet: Hundredths = 0.5
 
+// A night on its own is taken for an outburst's fading if it comes this soon, and is no higher than
+// scatter explains.
+const max_fading_gap = 30
+const max_fading_rise: Hundredths = 0.2
+
 // A night is `fading` if it's on the tail of an outburst, and still halfway to being unusual.
 pub type Grade = ordinary | unusual | fading
 
@@ -111,49 +116,85 @@ pub fn episodes(nights: [Night]) -> List<Episode> {
       or any episode in result { has_both(episode.nights, nights[i - 1], nights[i]) }
   }
 
-  var found = List<Episode>(), run = List<Night>(), quiet = 0, latest: Hundredths = 0
-  for at, night in nights {
-    invariant at == 0
-      or not nights[at - 1].is_unusual()
-      or (quiet == 0 and identical(run.last(), some(nights[at - 1])))
-    invariant every i in 1..at {
-      not agree(nights[i - 1], nights[i])
-        or has_both(run, nights[i - 1], nights[i])
-        or any episode in found { has_both(episode.nights, nights[i - 1], nights[i]) }
-    }
-
-    if night.is_unusual() {
-      if not run.is_empty() and not continues(run, night, quiet, latest) {
-        found.push(Episode { nights: run })
-        run = []
-      }
-
-      run.push(night)
-      quiet = 0
-    }
-
-    if night.is_quiet() { quiet += 1 }
-    if night.is_dependable { latest = night.excess }
+  var found = List<Episode>(), done = 0
+  while next_spell(nights, done) is some(spell) {
+    done = 1 + last_of_episode(nights, spell)
+    found.push(Episode { nights: unusual_among(nights[spell.first..done]) })
   }
 
-  if not run.is_empty() { found.push(Episode { nights: run }) }
   found
 }
 
-// `quiet` counts the quiet nights since the run, and `latest` is the last good night's excess.
-fn continues(run: [Night], night: Night, quiet: Int, latest: Hundredths) -> Bool {
-  days = night.day() - run[run.size - 1].day()
-  if quiet == 0 and days <= max_days_apart { return true }
-  if not has_confirming_pair(run) { return false }
+fn unusual_among(nights: [Night]) -> List<Night> { nights.filter(night => night.is_unusual()) }
 
-  // A confirmed outburst goes on across a gap in the log.
-  if quiet == 0 { return night.excess < latest + fresh_rise_after_gap }
+// The positions of the first and the last of some unusual nights that have no quiet night or long
+// gap among them.
+data Spell { first: Int, last: Int }
 
-  // A long one also goes on across a quiet night or two, since scatter makes a slow fading cross
-  // the threshold more than once.
-  quiet < min(quiet_nights_needed, run.size / 2)
-    and days <= (quiet + 1) * max_days_apart
-    and night.excess < latest + fresh_rise_after_quiet
+fn next_spell(nights: [Night], from: Int) -> Spell? {
+  first = from + try nights[from..].find_where(night => night.is_unusual())
+  var last = first
+  for at in first + 1..nights.size {
+    if nights[at].is_quiet() or nights[at].day() - nights[last].day() > max_days_apart { break }
+    if nights[at].is_unusual() { last = at }
+  }
+
+  Spell { first, last }
+}
+
+fn Spell.confirms(self, nights: [Night]) -> Bool {
+  has_confirming_pair(unusual_among(nights[@first..=@last]))
+}
+
+// A confirmed outburst can go on through later spells. But one that has no confirming pair, and
+// isn't plainly the outburst's fading, may be a fluke. It's only taken in along with a later one.
+fn last_of_episode(nights: [Night], opening: Spell) -> Int {
+  if not opening.confirms(nights) { return opening.last }
+
+  // The spells after `kept`, up to `reached`, are waiting to be backed up.
+  var kept = opening.last, reached = opening.last, needs_pair = false, may_dip = true
+  while next_spell(nights, reached + 1) is some(spell) {
+    link = Link.between(nights, reached, spell)
+    if not link.may_continue(nights[opening.first..=reached], may_dip) { break }
+
+    if link.quiet > 0 or link.days > max_fading_gap { needs_pair = true }
+    is_fading = not needs_pair
+      and nights[spell.first..=spell.last].all(it => it.excess <= link.level + max_fading_rise)
+      and (kept == reached or nights[spell.first].is_dependable)
+    is_backed = is_fading or spell.confirms(nights)
+    if is_backed { (kept, needs_pair) = (spell.last, false) }
+    may_dip = is_backed or link.is_slight()
+    reached = spell.last
+  }
+
+  kept
+}
+
+// What parts a spell from the one before: so many days, and so many quiet nights. `level` is the
+// excess on the last good night before it, and `rise` is how much higher it starts.
+data Link { days: Int, quiet: Int, level: Hundredths, rise: Hundredths }
+
+fn Link.between(nights: [Night], earlier: Int, spell: Spell) -> Link {
+  latest = nights[..spell.first].last_where(night => night.is_dependable)
+    else panic("a confirmed outburst has a good night")
+  Link {
+    days: nights[spell.first].day() - nights[earlier].day(),
+    quiet: nights[earlier + 1..spell.first].count(night => night.is_quiet()),
+    level: latest.excess,
+    rise: nights[spell.first].excess - latest.excess,
+  }
+}
+
+fn Link.is_slight(self) -> Bool { @days <= max_fading_gap and @rise < fresh_rise_after_quiet }
+
+// An outburst goes on across a gap in the log. A long one also goes on across a quiet night or two,
+// since scatter makes a slow fading cross the threshold more than once.
+fn Link.may_continue(self, so_far: [Night], may_dip: Bool) -> Bool {
+  if @quiet == 0 { return @rise < fresh_rise_after_gap }
+  may_dip
+    and @is_slight()
+    and @quiet < min(quiet_nights_needed, so_far.count(night => night.is_unusual()) / 2)
+    and @days <= (@quiet + 1) * max_days_apart
 }
 
 spec fn agree(a: Night, b: Night) -> Bool {

@@ -43,8 +43,55 @@ test "a dip in an outburst's tail doesn't start a second one, unless the comet h
 test "a confirmed outburst goes on across a gap, unless the comet has risen afresh" {
   outburst = [good(0, 2.0), good(1, 1.0)]
   expect verdicts(outburst + [good(30, 0.8)]) == [(3, true)]
-  expect verdicts(outburst + [hazy(2, 0.5), good(30, 1.99)]) == [(4, true)]
+  expect verdicts(outburst + [hazy(2, 0.5), good(30, 1.99), good(31, 1.9)]) == [(5, true)]
+  expect verdicts(outburst + [good(300, 1.99), good(310, 1.9)]) == [(4, true)]
   expect verdicts(outburst + [good(30, 2.0)]) == [(2, true), (1, false)]
+  expect verdicts(outburst + [good(30, 2.0), good(31, 1.9)]) == [(2, true), (2, true)]
+}
+
+test "a night on its own only joins an outburst within 30 days, and if it's hardly any higher" {
+  outburst = [good(0, 2.0), good(1, 1.0)]
+  expect verdicts(outburst + [good(31, 1.2)]) == [(3, true)]
+  expect verdicts(outburst + [hazy(2, 0.5), good(31, 1.2)]) == [(4, true)]
+  for lone in [good(32, 0.8), good(12, 1.21), hazy(32, 0.8), hazy(12, 1.21)] {
+    expect verdicts(outburst + [lone]) == [(2, true), (1, false)]
+  }
+
+  expect verdicts(outburst + [hazy(2, 0.5), good(30, 1.99)]) == [(3, true), (1, false)]
+}
+
+test "a hazy night doesn't bring a lone one into an outburst" {
+  outburst = [good(0, 2.0), good(1, 1.0)]
+  expect verdicts(outburst + [good(100, 0.8), hazy(101, 0.8)]) == [(2, true), (2, false)]
+  expect verdicts(outburst + [hazy(20, 0.6), good(21, 1.5)]) == [(2, true), (2, false)]
+  expect verdicts(outburst + [good(20, 1.5), hazy(40, 0.6)]) == [(2, true), (1, false), (1, false)]
+}
+
+test "after a long gap, it takes a confirming pair to carry an outburst on" {
+  sparse = [good(0, 2.0), good(1, 1.0), good(100, 0.9), good(120, 0.8)]
+  expect verdicts(sparse) == [(2, true), (1, false), (1, false)]
+  expect verdicts(sparse + [good(125, 0.7), good(150, 0.6)]) == [(6, true)]
+}
+
+test "one high estimate doesn't end an outburst that's followed once a fortnight" {
+  fortnightly = [good(0, 2.0), good(1, 1.0), good(15, 1.4), good(29, 1.7)]
+  expect verdicts(fortnightly) == [(2, true), (1, false), (1, false)]
+  expect verdicts(fortnightly + [good(43, 0.9)]) == [(5, true)]
+}
+
+test "a lone night that a quiet one follows isn't a bridge to the next outburst" {
+  outburst = List.filled_by(8, i => good(i, 0.7))
+  for lone in [good(100, 0.7), good(20, 1.2)] {
+    day = time.days_between(fixtures.night(0), lone.date)
+    expect verdicts(outburst + [lone, good(day + 1, 0.2), good(day + 2, 0.6), good(day + 3, 0.6)])
+      == [(8, true), (1, false), (2, true)]
+  }
+}
+
+test "a tail that hovers at the threshold is part of the outburst as far as its last pair" {
+  tail = List.filled_by(8, i => good(i, 0.7)) + [good(8, 0.2), good(9, 0.6), good(10, 0.2)]
+  expect verdicts(tail) == [(8, true), (1, false)]
+  expect verdicts(tail + [good(11, 0.6), good(12, 0.6)]) == [(11, true)]
 }
 
 test "a long outburst goes on across two quiet nights, but not three or a fresh rise" {

@@ -1,7 +1,9 @@
 import test_tabs { css }
 import ../pages { open_with, quiet_comet }
 import ../rules/diary { Sky }
-import ../rules/fixtures { every_fifth_night, long_outburst, receding_magnitude, six_quiet_nights }
+import ../rules/fixtures {
+  after_short_outburst, every_fifth_night, long_outburst, receding_magnitude, six_quiet_nights,
+}
 
 with test_tabs
 
@@ -53,4 +55,22 @@ test "an outburst of two months is listed whole, beside the figures of the quiet
   ]
   expect tab.texts(css(".figures .value")) == ["6.60", "6.1", "3.9", "Sep 1, 2025"]
   expect (tab.count(css(".estimate")), tab.count(css(".bursting"))) == (20, 14)
+}
+
+test "a lone bright night months after an outburst is listed by itself, as unconfirmed" {
+  tab = open_with(after_short_outburst([7.5, 9.2, 9.4, 9.6]).diary)
+  expect tab.texts(css(".episodes strong, .episodes .badge"))
+    == ["May 31, 2025", "Unconfirmed", "Jan 31 – Feb 10, 2025", "Confirmed outburst"]
+  expect tab.texts(css(".standing"))[3..7] == ["Unconfirmed", "Outburst", "Outburst", "Outburst"]
+  expect (tab.texts(css(".episode")), tab.count(css(".bursting"))) == (["Outburst", "?"], 3)
+}
+
+test "a bright night after a long gap asks for another, which carries the outburst on" {
+  listed = css(".episodes strong, .episodes .badge")
+  tab = open_with(after_short_outburst([7.5]).diary)
+  expect tab.texts(listed)
+    == ["May 31, 2025", "Needs another night", "Jan 31 – Feb 10, 2025", "Confirmed outburst"]
+  expect tab.has_text(css(".episodes"), "Seen on 3 good nights, and not yet seen to end.")
+  expect open_with(after_short_outburst([7.5, 7.7]).diary).texts(listed)
+    == ["Jan 31 – Jun 5, 2025", "Confirmed outburst"]
 }

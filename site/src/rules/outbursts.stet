@@ -1,6 +1,9 @@
 // Finds the nights that were unusually bright, and decides which of them confirm an outburst.
 import time { Date }
+import ./lone_nights { is_alone, is_cut_off }
 import ./magnitude { Hundredths }
+
+part proofs/outbursts
 
 // Two bright nights that are further apart than this may be two separate flukes.
 pub const max_days_apart = 10
@@ -116,9 +119,31 @@ pub fn episodes(nights: [Night]) -> List<Episode> {
       or any episode in result { has_both(episode.nights, nights[i - 1], nights[i]) }
   }
 
+  // Every night of a confirmed outburst has its own reason to be there.
+  claim every episode in result {
+    not episode.is_confirmed() or is_backed_up(episode.nights, nights)
+  }
+
   var found = List<Episode>(), done = 0
   while next_spell(nights, done) is some(spell) {
+    invariant 0 <= done <= nights.size
+    invariant done == 0 or done == nights.size or not agree(nights[done - 1], nights[done])
+    invariant every episode in found { is_drawn_from(episode.nights, nights) }
+    invariant every episode in found {
+      not episode.is_confirmed() or is_backed_up(episode.nights, nights)
+    }
+
+    invariant every i in 0..done {
+      not nights[i].is_unusual() or any episode in found { episode.nights.has(nights[i]) }
+    }
+
+    invariant every i in 1..done {
+      not agree(nights[i - 1], nights[i])
+        or any episode in found { has_both(episode.nights, nights[i - 1], nights[i]) }
+    }
+
     done = 1 + last_of_episode(nights, spell)
+    proof range_is_backed_up(nights, spell.first, done, unusual_among(nights[spell.first..done]))
     found.push(Episode { nights: unusual_among(nights[spell.first..done]) })
   }
 
@@ -132,9 +157,17 @@ fn unusual_among(nights: [Night]) -> List<Night> { nights.filter(night => night.
 data Spell { first: Int, last: Int }
 
 fn next_spell(nights: [Night], from: Int) -> Spell? {
+  proved require 0 <= from <= nights.size
+  claim every at in from..(result?.first else nights.size) { not nights[at].is_unusual() }
+  claim if result is some(spell) { from <= spell.first and is_spell(nights, spell) }
+
   first = from + try nights[from..].find_where(night => night.is_unusual())
   var last = first
   for at in first + 1..nights.size {
+    invariant first <= last < at and nights[last].is_unusual()
+    invariant every i in last + 1..at { not nights[i].is_unusual() and not nights[i].is_quiet() }
+    invariant is_unbroken(nights, first, last)
+
     if nights[at].is_quiet() or nights[at].day() - nights[last].day() > max_days_apart { break }
     if nights[at].is_unusual() { last = at }
   }
@@ -143,27 +176,79 @@ fn next_spell(nights: [Night], from: Int) -> Spell? {
 }
 
 fn Spell.confirms(self, nights: [Night]) -> Bool {
+  proved require 0 <= @first <= @last < nights.size
+  claim result == has_pair(nights, @first, @last)
+
   has_confirming_pair(unusual_among(nights[@first..=@last]))
+}
+
+// Returns how far a spell stays low enough to be a fading from this level, if it starts so.
+fn Spell.last_of_fading(self, nights: [Night], level: Hundredths) -> Int? {
+  proved require 0 <= @first <= @last < nights.size
+  claim if result is some(last) {
+    @first <= last <= @last and nights[@first].excess.units - level.units <= 20
+  }
+
+  higher = nights[@first..=@last].find_where(night => night.excess > level + max_fading_rise)
+    else return @last
+  if higher == 0 { none } else { @first + higher - 1 }
 }
 
 // A confirmed outburst can go on through later spells. But one that has no confirming pair, and
 // isn't plainly the outburst's fading, may be a fluke. It's only taken in along with a later one.
 fn last_of_episode(nights: [Night], opening: Spell) -> Int {
+  proved require is_spell(nights, opening)
+  claim opening.last <= result < nights.size and ends_spell(nights, result)
+  claim if has_pair(nights, opening.first, opening.last) {
+    every at in opening.first..=result {
+      not nights[at].is_unusual() or belongs(nights, at, result)
+    }
+  } else {
+    result == opening.last
+  }
+
   if not opening.confirms(nights) { return opening.last }
 
   // The spells after `kept`, up to `reached`, are waiting to be backed up.
   var kept = opening.last, reached = opening.last, needs_pair = false, may_dip = true
   while next_spell(nights, reached + 1) is some(spell) {
+    invariant opening.last <= kept <= reached < nights.size
+    invariant ends_spell(nights, kept) and nights[reached].is_unusual()
+    invariant every at in opening.first..=kept {
+      not nights[at].is_unusual() or belongs(nights, at, kept)
+    }
+
+    invariant every at in kept + 1..reached {
+      not nights[at].is_unusual() or not is_alone(nights, at)
+    }
+
+    invariant needs_pair or every at in kept + 1..=reached {
+      not nights[at].is_unusual() or not is_cut_off(nights, at)
+    }
+
+    invariant kept == reached
+      or lone_nights.has_neighbor(nights, reached)
+      or lone_nights.rises_slightly(nights, reached)
+      or (not may_dip and lone_nights.follows_bright_night(nights, reached))
+
     link = Link.between(nights, reached, spell)
     if not link.may_continue(nights[opening.first..=reached], may_dip) { break }
 
+    prove kept == reached or not is_alone(nights, reached)
+    prove link.quiet > 0 or lone_nights.are_joined(nights, reached, spell.first)
+    prove lone_nights.rise(nights, spell.first) == link.rise.units
     if link.quiet > 0 or link.days > max_fading_gap { needs_pair = true }
-    is_fading = not needs_pair
-      and nights[spell.first..=spell.last].all(it => it.excess <= link.level + max_fading_rise)
-      and (kept == reached or nights[spell.first].is_dependable)
-    is_backed = is_fading or spell.confirms(nights)
-    if is_backed { (kept, needs_pair) = (spell.last, false) }
-    may_dip = is_backed or link.is_slight()
+    if spell.confirms(nights) {
+      (kept, needs_pair) = (spell.last, false)
+    } else if not needs_pair and (kept == reached or nights[spell.first].is_dependable) {
+      prove every at in kept + 1..=spell.last {
+        not nights[at].is_unusual() or not is_cut_off(nights, at)
+      }
+
+      kept = spell.last_of_fading(nights, link.level) else kept
+    }
+
+    may_dip = kept == spell.last or link.is_slight()
     reached = spell.last
   }
 
@@ -205,6 +290,22 @@ spec fn has_both(run: [Night], a: Night, b: Night) -> Bool { run.has(a) and run.
 
 spec fn is_drawn_from(run: [Night], nights: [Night]) -> Bool {
   every night in run { night.is_unusual() and nights.has(night) }
+}
+
+// No night of the run is alone, and each that's cut off from the bright nights before it is one of
+// a confirming pair in the run, or comes before one.
+pub spec fn is_backed_up(run: [Night], nights: [Night]) -> Bool {
+  every night in run {
+    any at in 0..nights.size {
+      nights[at] == night
+        and not is_alone(nights, at)
+        and (not is_cut_off(nights, at) or any a in at..nights.size {
+          any b in at..nights.size {
+            agree(nights[a], nights[b]) and has_both(run, nights[a], nights[b])
+          }
+        })
+    }
+  }
 }
 
 // However bright one date was, and however often it appears, it confirms nothing by itself.

@@ -63,8 +63,13 @@ test "a night on its own only joins an outburst within 30 days, and if it's hard
 test "a hazy night doesn't bring a lone one into an outburst" {
   outburst = [good(0, 2.0), good(1, 1.0)]
   expect verdicts(outburst + [good(100, 0.8), hazy(101, 0.8)]) == [(2, true), (2, false)]
-  expect verdicts(outburst + [hazy(20, 0.6), good(21, 1.5)]) == [(2, true), (2, false)]
+  expect verdicts(outburst + [hazy(20, 0.6), good(21, 1.5)]) == [(3, true), (1, false)]
   expect verdicts(outburst + [good(20, 1.5), hazy(40, 0.6)]) == [(2, true), (1, false), (1, false)]
+}
+
+test "a bright night in haze doesn't take a fading one back out of its outburst" {
+  expect verdicts([good(0, 2.0), good(1, 1.0), good(31, 0.6), hazy(32, 2.0)])
+    == [(3, true), (1, false)]
 }
 
 test "after a long gap, it takes a confirming pair to carry an outburst on" {
@@ -126,4 +131,49 @@ test "coming back from a faint spell isn't an outburst" {
 
 test "the first nights have nothing to rise from" {
   expect episodes(graded([good(0, 2.0), good(1, 2.0), good(2, 0.0)], 0.5)).is_empty()
+}
+
+type Pause = day | ten_days | fortnight | month | season
+type Height = on_curve | near_curve | just_unusual | higher | bright
+data Step { pause: Pause, height: Height, is_hazy: Bool }
+
+table days_of(pause: Pause) -> Int {
+  :day       => 1
+  :ten_days  => 10
+  :fortnight => 14
+  :month     => 30
+  :season    => 110
+}
+
+table excess_of(height: Height) -> Hundredths {
+  :on_curve     => 0.0
+  :near_curve   => 0.2
+  :just_unusual => 0.6
+  :higher       => 1.0
+  :bright       => 2.0
+}
+
+fn outbursts_among(nights: [Night]) -> List<Episode> {
+  episodes(graded(nights, 0.5)).filter(episode => episode.is_confirmed())
+}
+
+test "whatever night is logged next, an outburst keeps its nights, and its fading joins it" (
+  steps: List<Step>,
+) {
+  var nights = List.filled_by(9, i => good(i, if i < 3 { 0.0 } else { 1.0 })), day = 8
+  for step in steps {
+    (before, latest) = (outbursts_among(nights), nights[nights.size - 1])
+    day += days_of(step.pause)
+    next = Night { ..good(day, excess_of(step.height)), is_dependable: not step.is_hazy }
+    nights.push(next)
+
+    after = outbursts_among(nights)
+    for i, outburst in before { expect after[i].nights.starts_with(outburst.nights) }
+
+    was_going = before[before.size - 1].last().date == latest.date and latest.is_dependable
+    is_fading = step.pause != :season and 0.5 <= next.excess <= latest.excess
+    if was_going and is_fading and graded(nights, 0.5)[nights.size - 1].is_unusual() {
+      expect after[before.size - 1].last().date == next.date
+    }
+  }
 }

@@ -1,0 +1,47 @@
+// What the proofs in outbursts.stet say along the way, by position among the nights.
+part of outbursts
+
+spec fn has_pair(nights: [Night], first: Int, last: Int) -> Bool {
+  0 <= first and last < nights.size and any a in first..=last {
+    any b in first..=last { agree(nights[a], nights[b]) }
+  }
+}
+
+// The night at this position may be in an outburst that ends at `last`.
+spec fn belongs(nights: [Night], at: Int, last: Int) -> Bool {
+  not is_alone(nights, at) and (not is_cut_off(nights, at) or has_pair(nights, at, last))
+}
+
+spec fn ends_spell(nights: [Night], last: Int) -> Bool {
+  0 <= last < nights.size and (last + 1 == nights.size or not agree(nights[last], nights[last + 1]))
+}
+
+spec fn is_unbroken(nights: [Night], first: Int, last: Int) -> Bool {
+  0 <= first <= last < nights.size
+    and nights[first].is_unusual()
+    and nights[last].is_unusual()
+    and (first == last or lone_nights.has_neighbor(nights, first))
+    and every at in first + 1..=last {
+      not nights[at].is_unusual() or lone_nights.follows_within(nights, at, 10)
+    }
+}
+
+spec fn is_spell(nights: [Night], spell: Spell) -> Bool {
+  is_unbroken(nights, spell.first, spell.last) and ends_spell(nights, spell.last)
+}
+
+proof fn range_is_backed_up(nights: [Night], first: Int, end: Int, run: [Night]) {
+  require 0 <= first < end <= nights.size
+  require run == nights[first..end].filter(night => night.is_unusual())
+  require not has_pair(nights, first, end - 1)
+    or every at in first..end { not nights[at].is_unusual() or belongs(nights, at, end - 1) }
+
+  claim not has_confirming_pair(run) or is_backed_up(run, nights)
+
+  prove every at in first..end { not nights[at].is_unusual() or run.has(nights[at]) }
+  prove every night in run {
+    night.is_unusual() and any at in first..end { nights[at] == night }
+  }
+
+  prove not has_confirming_pair(run) or has_pair(nights, first, end - 1)
+}

@@ -20,18 +20,44 @@ pub fn Stage.is_apparent(self) -> Bool { self is :as_judged | :matched }
 // How an estimate counts. One that's `off_curve` is far from it, but not by a sudden rise.
 pub type Standing = ordinary | outburst | unconfirmed | off_curve | hazy | unmatched | no_distances
 
-pub data Analysis {
-  distances: Table,
-  offsets: Map<InstrumentId, Offset>,
-  curve: Curve? = none,
-  nights: List<Night> = [],
-  episodes: List<Episode> = [],
+// What the page says of an episode. One that's `awaiting` may yet be confirmed.
+pub type Verdict = confirmed | awaiting | unconfirmed
+
+pub type Analysis {
+  pub readonly distances: Table,
+  pub readonly offsets: Map<InstrumentId, Offset>,
+  pub readonly curve: Curve? = none,
+  pub readonly nights: List<Night> = [],
+  pub readonly episodes: List<Episode> = [],
 }
+  // A date is one night, however many estimates it has.
+  claim outbursts.is_in_order(@nights)
+  // No night is unusual unless it's half a magnitude above the curve.
+  claim every night in @nights { not night.is_unusual() or night.excess >= 0.5 }
+  claim outbursts.are_episodes_of(@episodes, @nights) and outbursts.are_apart(@episodes)
 
 // A measurement that the table has distances for.
-data Placed { entry: Entry, magnitude: F64, row: Row }
+data Placed { entry: Entry, magnitude: Magnitude, row: Row }
+
+fn Placed.day(self) -> Int { @entry.night.day_number() }
 
 pub fn Analysis.of(diary: Diary) -> Analysis {
+  claim identical(result.distances, diary.distances)
+
+  // A night is good just when the diary has a good estimate with its date.
+  claim every night in result.nights {
+    night.is_dependable == any _, entry in diary.entries {
+      entry.night == night.date and entry.sighting is :seen(_, _, _) and result.is_good(entry)
+    }
+  }
+
+  // Once there's a curve, no estimate that has distances is left out of the nights.
+  claim result.curve is none or every _, entry in diary.entries {
+    entry.sighting is :missed(_)
+      or diary.distances.at(entry.night) is none
+      or any night in result.nights { night.date == entry.night }
+  }
+
   analyse(readings.measurements(diary), diary.distances, diary.instruments.keys(), diary.reference)
 }
 
@@ -42,8 +68,19 @@ fn analyse(
   instruments: [InstrumentId],
   chosen: InstrumentId?,
 ) -> Analysis {
+  claim identical(result.distances, distances)
+  claim every night in result.nights {
+    night.is_dependable
+      == any it in measurements { it.entry.night == night.date and result.is_good(it.entry) }
+  }
+
+  claim result.curve is none or every it in measurements {
+    distances.at(it.entry.night) is none
+      or any night in result.nights { night.date == it.entry.night }
+  }
+
   placed = measurements.filter_map(it => {
-    Placed { entry: it.entry, magnitude: F64(it.magnitude), row: try distances.at(it.entry.night) }
+    Placed { entry: it.entry, magnitude: it.magnitude, row: try distances.at(it.entry.night) }
   })
 
   looks = looks_of(placed)
@@ -69,6 +106,16 @@ fn analyse(
 }
 
 fn on_scale(placed: [Placed], distances: Table, learned: Map<InstrumentId, Offset>) -> Analysis {
+  claim identical(result.distances, distances) and identical(result.offsets, learned)
+  claim every night in result.nights {
+    night.is_dependable
+      == any it in placed { it.entry.night == night.date and is_sound(it.entry, learned) }
+  }
+
+  claim result.curve is none or every it in placed {
+    any night in result.nights { night.date == it.entry.night }
+  }
+
   var analysis = Analysis { distances, offsets: learned }
 
   by_night = group_by_night(placed)
@@ -77,24 +124,73 @@ fn on_scale(placed: [Placed], distances: Table, learned: Map<InstrumentId, Offse
     dependable.map(night => GoodNight { date: night[0].entry.night, point: analysis.point(night) })
   fitted = underlying.curve_of(good) else return analysis
 
-  nights = by_night.map(night => Night {
-    date: night[0].entry.night,
-    excess: to_hundredths(fitted.law.excess(analysis.point(night))),
-    is_dependable: analysis.has_dependable(night),
-  })
-
+  nights = analysis.measure(by_night, fitted)
+  proof good_nights_have_good_estimates(learned, placed, by_night, nights)
   analysis.curve = fitted
-  analysis.nights = outbursts.graded(nights, to_hundredths(fitted.jump_threshold()))
+  analysis.nights = outbursts.graded(nights, fitted.jump_hundredths())
   analysis.episodes = outbursts.episodes(analysis.nights)
   analysis
+}
+
+fn Analysis.measure(self, by_night: [List<Placed>], fitted: Curve) -> List<Night> {
+  proved require every group in by_night { not group.is_empty() }
+  claim are_measured(result, by_night, @offsets)
+
+  var nights = List<Night>()
+  for at, group in by_night {
+    invariant are_measured(nights, by_night[..at], @offsets)
+
+    nights.push(Night {
+      date: group[0].entry.night,
+      excess: to_hundredths(fitted.law.excess(@point(group))),
+      is_dependable: @has_dependable(group),
+    })
+  }
+
+  nights
+}
+
+spec fn are_measured(
+  nights: [Night],
+  groups: [List<Placed>],
+  learned: Map<InstrumentId, Offset>,
+) -> Bool {
+  nights.size == groups.size and every i, night in nights {
+    not groups[i].is_empty()
+      and night.date == groups[i][0].entry.night
+      and night.is_dependable == any it in groups[i] { is_sound(it.entry, learned) }
+  }
+}
+
+proof fn good_nights_have_good_estimates(
+  learned: Map<InstrumentId, Offset>,
+  placed: [Placed],
+  groups: [List<Placed>],
+  nights: [Night],
+) {
+  require are_nights_from(groups, placed) and are_measured(nights, groups, learned)
+  require every it in placed {
+    any group in groups { group.has(it) }
+  }
+
+  claim every night in nights {
+    night.is_dependable
+      == any it in placed { it.entry.night == night.date and is_sound(it.entry, learned) }
+  }
+
+  claim every it in placed {
+    any night in nights { night.date == it.entry.night }
+  }
+
+  claim outbursts.is_in_order(nights)
 }
 
 // Over the few days that part two paired looks, the usual n removes distance well enough.
 fn looks_of(placed: [Placed]) -> List<Look> {
   placed.filter(it => it.entry.sky != :hazy).map(it => Look {
-    day: it.entry.night.day_number(),
+    day: it.day(),
     instrument: it.entry.instrument,
-    level: it.magnitude - earth_term(it.row) - usual_activity * sun_term(it.row),
+    level: F64(it.magnitude) - earth_term(it.row) - usual_activity * sun_term(it.row),
   })
 }
 
@@ -111,12 +207,50 @@ fn reference_for(
 }
 
 fn group_by_night(placed: [Placed]) -> List<List<Placed>> {
-  var groups = Map<Date, List<Placed>>()
-  for it in placed.sorted_by(it => it.entry.night) {
-    groups.get_or_insert(it.entry.night, []).push(it)
+  claim are_nights_from(result, placed)
+  claim every it in placed {
+    any group in result { group.has(it) }
   }
 
-  groups.values()
+  sorted = placed.sorted_by(it => it.day())
+  var groups = List<List<Placed>>()
+  for at, it in sorted {
+    invariant are_nights_from(groups, sorted)
+    invariant every group in groups {
+      every later in at..sorted.size { group[0].day() <= sorted[later].day() }
+    }
+
+    invariant every earlier in 0..at {
+      any group in groups { group.has(sorted[earlier]) }
+    }
+
+    if groups.last() is some(group) and group[0].entry.night == it.entry.night {
+      groups[groups.size - 1].push(it)
+    } else {
+      groups.push([it])
+    }
+  }
+
+  groups
+}
+
+spec fn are_nights_from(groups: [List<Placed>], placed: [Placed]) -> Bool {
+  (every group in groups {
+    not group.is_empty()
+      and every it in group { placed.has(it) and it.entry.night == group[0].entry.night }
+  })
+    and every later in 0..groups.size {
+      every earlier in 0..later { groups[earlier][0].day() < groups[later][0].day() }
+    }
+}
+
+// A good estimate has distances, no haze, and an instrument whose offset is known.
+pub spec fn Analysis.is_good(self, entry: Entry) -> Bool {
+  @distances.at(entry.night) is not none and is_sound(entry, @offsets)
+}
+
+spec fn is_sound(entry: Entry, learned: Map<InstrumentId, Offset>) -> Bool {
+  entry.sky != :hazy and learned.get(entry.instrument) is some(offset) and offset is not :unknown(_)
 }
 
 fn Analysis.is_dependable(self, entry: Entry) -> Bool {
@@ -134,7 +268,7 @@ fn Analysis.point(self, night: [Placed]) -> Point {
   counted = night.filter(it => not is_choosy or @is_dependable(it.entry))
   matched = weighted_mean(
     counted,
-    it => it.magnitude - @offset(it.entry.instrument),
+    it => F64(it.magnitude) - @offset(it.entry.instrument),
     it => it.entry.sky.weight,
   )
   weight = counted.map(it => it.entry.sky.weight).max() else panic("a night has an estimate")
@@ -182,7 +316,16 @@ pub fn Analysis.excess(self, measurement: Measurement) -> F64? {
   (try @curve).law.absolute - try @reduce(measurement.entry, measurement.magnitude, :without_sun)
 }
 
+// An estimate counts as an outburst just when it's good, and its night is in a confirmed one.
+pub spec fn Analysis.is_in_outburst(self, entry: Entry) -> Bool {
+  @is_good(entry) and any episode in @episodes {
+    episode.is_confirmed() and any night in episode.nights { night.date == entry.night }
+  }
+}
+
 pub fn Analysis.standing(self, measurement: Measurement) -> Standing {
+  claim (result == :outburst) == @is_in_outburst(measurement.entry)
+
   entry = measurement.entry
   if @distances.at(entry.night) is none { return :no_distances }
   if entry.sky == :hazy { return :hazy }
@@ -208,6 +351,18 @@ pub fn Analysis.drift(self) -> Hundredths? {
   [.., a, b, c] = @nights.filter(night => night.is_quiet()) else return none
   middle = [a.excess, b.excess, c.excess].sorted()[1]
   if @is_off_curve(middle) { middle } else { none }
+}
+
+pub fn Analysis.verdict(self, episode: Episode) -> Verdict {
+  claim (result == :confirmed) == episode.is_confirmed()
+
+  if episode.is_confirmed() {
+    :confirmed
+  } else if @is_open(episode) {
+    :awaiting
+  } else {
+    :unconfirmed
+  }
 }
 
 // Whether nothing has yet shown that the comet settled after this episode.

@@ -5,6 +5,7 @@
 // Earth's term is plain geometry. H and n belong to the comet, and are fitted to its quiet nights.
 import ./averages { weighted_mean }
 import ./distances { Row }
+import ./magnitude { Hundredths, to_hundredths }
 
 pub const nights_needed = 3
 
@@ -19,7 +20,8 @@ pub const least_scatter = 0.1
 pub const activity_pull = (least_scatter / usual_activity_spread).powi(2)
 
 // A smaller departure from the curve is never called unusual.
-pub const least_threshold = 0.5
+const least_jump: Hundredths = 0.5
+pub const least_threshold = F64(least_jump)
 
 // Doubt about the scatter never raises the threshold past this.
 const most_wary_threshold = 0.9
@@ -61,6 +63,11 @@ pub fn Curve.threshold(self) -> F64 { max(least_threshold, 3.0 * @scatter) }
 // undone.
 pub fn Curve.jump_threshold(self) -> F64 {
   max(@threshold(), min(most_wary_threshold, 3.0 * @wary_scatter))
+}
+
+// The same, for grading nights. Its floor is set again here, where no rounding can get past it.
+pub fn Curve.jump_hundredths(self) -> Hundredths {
+  max(least_jump, to_hundredths(@jump_threshold()))
 }
 
 // Returns twice the standard error of the curve itself, which grows away from the logged nights.

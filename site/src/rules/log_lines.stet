@@ -1,6 +1,7 @@
 // The log as a list, for the table on the page and for a spreadsheet.
 import ./analysis { Analysis, Standing }
 import ./diary { Diary, Entry, EntryId }
+import ./magnitude
 import ./readings { Reading }
 
 // A limit has no `standing` and no `excess` over the curve.
@@ -14,6 +15,14 @@ pub data Line {
 
 // The latest comes first.
 pub fn lines(diary: Diary, analysis: Analysis) -> List<Line> {
+  claim every line in result {
+    diary.entries.get(line.id) == line.entry and is_true_to(line, diary, analysis)
+  }
+
+  claim every id, _ in diary.entries {
+    any line in result { line.id == id }
+  }
+
   seen = readings.measurements(diary).map(it => Line {
     id: it.id,
     entry: it.entry,
@@ -25,4 +34,19 @@ pub fn lines(diary: Diary, analysis: Analysis) -> List<Line> {
   missed = readings.limits(diary)
     .map(it => Line { id: it.id, entry: it.entry, reading: :fainter_than(it.fainter_than) })
   (seen + missed).sorted_by(line => (line.entry.night, line.id)).reversed()
+}
+
+// A line has its entry's present reading. A miss counts as nothing, and has no height.
+pub spec fn is_true_to(line: Line, diary: Diary, analysis: Analysis) -> Bool {
+  match line.entry.sighting {
+    :seen(brighter, fainter, tenths) => line.standing is some(standing)
+      and (standing == :outburst) == analysis.is_in_outburst(line.entry)
+      and diary.stars.get(brighter) is some(a)
+      and diary.stars.get(fainter) is some(b)
+      and line.reading == :measured(magnitude.between(a.magnitude, b.magnitude, tenths))
+    :missed(faintest) => line.standing is none
+      and line.excess is none
+      and diary.stars.get(faintest) is some(star)
+      and line.reading == :fainter_than(star.magnitude)
+  }
 }

@@ -124,9 +124,18 @@ pub fn episodes(nights: [Night]) -> List<Episode> {
     not episode.is_confirmed() or is_backed_up(episode.nights, nights)
   }
 
+  claim not is_in_order(nights) or are_apart(result)
+
   var found = List<Episode>(), done = 0
   while next_spell(nights, done) is some(spell) {
     invariant 0 <= done <= nights.size
+    invariant not is_in_order(nights) or are_apart(found)
+    invariant not is_in_order(nights) or every episode in found {
+      every night in episode.nights {
+        every at in done..nights.size { night.day() < nights[at].day() }
+      }
+    }
+
     invariant done == 0 or done == nights.size or not agree(nights[done - 1], nights[done])
     invariant every episode in found { is_drawn_from(episode.nights, nights) }
     invariant every episode in found {
@@ -282,13 +291,42 @@ fn Link.may_continue(self, so_far: [Night], may_dip: Bool) -> Bool {
     and @days <= (@quiet + 1) * max_days_apart
 }
 
-spec fn agree(a: Night, b: Night) -> Bool {
+pub spec fn are_episodes_of(found: [Episode], nights: [Night]) -> Bool {
+  (every episode in found { is_drawn_from(episode.nights, nights) })
+    and (every episode in found {
+      not episode.is_confirmed() or is_backed_up(episode.nights, nights)
+    })
+    and every i in 1..nights.size {
+      not agree(nights[i - 1], nights[i])
+        or any episode in found { has_both(episode.nights, nights[i - 1], nights[i]) }
+    }
+}
+
+// Each night is later than the one before, so no date comes twice.
+pub spec fn is_in_order(nights: [Night]) -> Bool {
+  every later in 0..nights.size {
+    every earlier in 0..later { nights[earlier].day() < nights[later].day() }
+  }
+}
+
+// Each episode is over before the next one starts.
+pub spec fn are_apart(found: [Episode]) -> Bool {
+  every later in 0..found.size {
+    every earlier in 0..later {
+      every a in found[earlier].nights {
+        every b in found[later].nights { a.day() < b.day() }
+      }
+    }
+  }
+}
+
+pub spec fn agree(a: Night, b: Night) -> Bool {
   a.is_unusual() and b.is_unusual() and a.is_confirmed_by(b)
 }
 
-spec fn has_both(run: [Night], a: Night, b: Night) -> Bool { run.has(a) and run.has(b) }
+pub spec fn has_both(run: [Night], a: Night, b: Night) -> Bool { run.has(a) and run.has(b) }
 
-spec fn is_drawn_from(run: [Night], nights: [Night]) -> Bool {
+pub spec fn is_drawn_from(run: [Night], nights: [Night]) -> Bool {
   every night in run { night.is_unusual() and nights.has(night) }
 }
 

@@ -49,7 +49,7 @@ fn graded(nights: [GoodNight], fitted: Curve) -> List<Night> {
     is_dependable: true,
   })
 
-  outbursts.graded(ungraded, to_hundredths(fitted.jump_threshold()))
+  outbursts.graded(ungraded, fitted.jump_hundredths())
 }
 
 fn confirmed_episodes(nights: [GoodNight], fitted: Curve) -> List<Episode> {

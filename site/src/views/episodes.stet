@@ -1,10 +1,9 @@
 // The list of outbursts, and of the bright nights that fell short of being one.
 import locale
+import ../rules/analysis { Verdict }
 import ../rules/outbursts { Episode }
 import ../shelf
 import ./words
-
-type Verdict = confirmed | awaiting | unconfirmed
 
 pub view Episodes() {
   <section class="panel">
@@ -30,18 +29,8 @@ fn rule() -> Text {
   }
 }
 
-fn verdict_on(episode: Episode) -> Verdict {
-  if episode.is_confirmed() {
-    :confirmed
-  } else if shelf.analysis.is_open(episode) {
-    :awaiting
-  } else {
-    :unconfirmed
-  }
-}
-
 view EpisodeItem(episode: Episode) {
-  live verdict = verdict_on(episode)
+  live verdict = shelf.analysis.verdict(episode)
   live excess = F64(episode.peak().excess)
 
   <li>

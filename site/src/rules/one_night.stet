@@ -1,0 +1,98 @@
+// One unusual night alone is never called a confirmed outburst. These lemmas follow that rule from
+// a diary to the verdicts and the log that the page shows.
+import time { Date }
+import ./analysis { Analysis, Standing }
+import ./diary { Diary, Entry }
+import ./log_lines { Line }
+import ./lone_nights { is_alone }
+import ./outbursts { Episode, Night }
+
+// The diary has two good estimates for each confirmed outburst, 1 to 10 days apart.
+pub proof fn an_outburst_takes_two_nights(diary: Diary, analysis: Analysis) {
+  require identical(analysis, Analysis.of(diary))
+
+  claim every episode in analysis.episodes {
+    analysis.verdict(episode) != :confirmed or any _, first in diary.entries {
+      any _, second in diary.entries {
+        shows(first, episode, analysis)
+          and shows(second, episode, analysis)
+          and 1 <= second.night.day_number() - first.night.day_number() <= 10
+      }
+    }
+  }
+}
+
+spec fn shows(entry: Entry, episode: Episode, analysis: Analysis) -> Bool {
+  entry.sighting is :seen(_, _, _)
+    and analysis.is_good(entry)
+    and any night in episode.nights { night.date == entry.night and night.excess >= 0.5 }
+}
+
+// A night that's alone is in no confirmed outburst, and none of its entries counts as one.
+pub proof fn a_lone_night_is_no_outburst(diary: Diary, analysis: Analysis, at: Int) {
+  require identical(analysis, Analysis.of(diary))
+  require 0 <= at < analysis.nights.size and is_alone(analysis.nights, at)
+
+  claim is_never_called_outburst(analysis.nights[at].date, diary, analysis)
+}
+
+spec fn is_never_called_outburst(date: Date, diary: Diary, analysis: Analysis) -> Bool {
+  (every episode in analysis.episodes {
+    analysis.verdict(episode) != :confirmed or every night in episode.nights { night.date != date }
+  })
+    and every line in log_lines.lines(diary, analysis) {
+      line.entry.night != date or line.standing != Standing.outburst
+    }
+}
+
+// The two commonest flukes, stated without `is_alone`: a night that comes after more than 30 days
+// or jumps by 0.5 from a quiet one, and that's the latest or has a quiet one after it.
+pub proof fn a_fluke_is_no_outburst(diary: Diary, analysis: Analysis, at: Int) {
+  spec nights = analysis.nights
+
+  require identical(analysis, Analysis.of(diary))
+  require 0 < at < nights.size
+  require at + 1 == nights.size or nights[at + 1].is_quiet()
+  require nights[at].date.day_number() - nights[at - 1].date.day_number() > 30
+    or (nights[at - 1].is_quiet() and nights[at].excess.units - nights[at - 1].excess.units >= 50)
+
+  claim is_never_called_outburst(nights[at].date, diary, analysis)
+
+  prove is_alone(nights, at)
+  a_lone_night_is_no_outburst(diary, analysis, at)
+}
+
+// A page that confirmed nothing would keep the rules above, but not this one.
+pub proof fn two_nights_in_a_row_are_enough(diary: Diary, analysis: Analysis, at: Int) {
+  spec nights = analysis.nights
+
+  require identical(analysis, Analysis.of(diary))
+  require 0 < at < nights.size and outbursts.agree(nights[at - 1], nights[at])
+
+  claim every line in log_lines.lines(diary, analysis) {
+    if line.entry.sighting is :seen(_, _, _)
+        and analysis.is_good(line.entry)
+        and (line.entry.night == nights[at - 1].date or line.entry.night == nights[at].date) {
+      line.standing == Standing.outburst
+    }
+  }
+
+  (first, second) = (nights[at - 1], nights[at])
+  prove any episode in analysis.episodes {
+    episode.is_confirmed() and episode.nights.has(first) and episode.nights.has(second)
+  }
+
+  prove any episode in analysis.episodes {
+    episode.is_confirmed() and any night in episode.nights { night.date == first.date }
+  }
+
+  prove any episode in analysis.episodes {
+    episode.is_confirmed() and any night in episode.nights { night.date == second.date }
+  }
+
+  prove every entry: Entry {
+    not analysis.is_good(entry)
+      or (entry.night != first.date and entry.night != second.date)
+      or analysis.is_in_outburst(entry)
+  }
+}

@@ -244,10 +244,10 @@ fn Season.new(is_approaching: Bool, noise: F64 = 0.0, seed: Int = 0) -> Season {
 }
 
 // Logs tonight, with the comet this far above its true curve.
-fn Season.judge(edit self, excess: F64) {
+fn Season.judge(edit self, excess: F64, sky: Sky = :clear) {
   row = @desk.diary.distances.at(night(@day)) else panic("the table has ended")
   truth = curve.Law { absolute: 6.0, activity: 4.0 }.magnitude(row) - excess
-  @desk.judge(@day, truth + @noise * @rng.normal(), instrument: @instrument)
+  @desk.judge(@day, truth + @noise * @rng.normal(), instrument: @instrument, sky: sky)
 }
 
 fn Season.log_quiet(edit self, nights: Int, days_apart: Int) {
@@ -356,4 +356,32 @@ test "an unmatched instrument still becomes the reference if it's chosen, or the
   for i in 8..20 { desk.judge(approach_start + 5 * i, 6.8, instrument: eye) }
   if is_chosen { desk.diary.reference = eye }
   expect Analysis.of(desk.diary).offsets[eye] == :reference
+}
+
+test "no estimates of one night, long after an outburst, lengthen it or make another" (
+  days_later: u8,
+  estimates: List<(i8, Sky)>,
+  quiet_nights: Few,
+) {
+  var season = Season(true)
+  (season.desk, season.day) = (after_short_outburst([]), approach_start + 71 + Int(days_later))
+  before = confirmed(season.desk)
+  for (excess, sky) in estimates { season.judge(F64(excess) / 25.0, sky: sky) }
+  season.day += 5
+  season.log_quiet(quiet_nights, 5)
+
+  // A distant night is evidence about n, so it may put the outburst's faintest night on the curve.
+  expect before.map(it => it.size) == [3]
+  expect confirmed(season.desk) == before or confirmed(season.desk) == [before[0][..2]]
+}
+
+test "one faint night after a long gap doesn't make an outburst of the quiet nights after it" {
+  // The comet is nearer the Sun than it was on the first of these nights, and further on the other.
+  var season = Season(true)
+  (season.desk, season.day) = (after_short_outburst([]), approach_start + each(103, 279))
+  season.judge(-1.3)
+  season.day += 5
+  season.log_quiet(3, 5)
+  expect confirmed(season.desk) == confirmed(after_short_outburst([]))
+  expect Analysis.of(season.desk.diary).activity().is_near(4.0, 0.1)
 }

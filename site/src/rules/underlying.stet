@@ -70,7 +70,8 @@ fn outburst_at(
   if not nights[at..at + 2].all(night => rises.may_be_unusual(night.point, quiet)) { return none }
 
   fitted = try curve.fit(counted + [nights[at + 1].point])
-  start = try confirmed_start(graded(nights, fitted), at)
+  by_fitted = graded(nights, fitted)
+  start = try confirmed_start(by_fitted, at)
   if start < earliest { return none }
 
   (before, later) = (quiet[..quiet.size - (at - start)], nights[start..])
@@ -87,7 +88,12 @@ fn outburst_at(
     or height >= 3.0 * threshold
     or rises.is_clear(before, later)
   if not is_kept { return none }
-  Outburst { start, end: max(at + 2, start + length), curve: fitted }
+
+  // After a gap, one faint night can set n by itself and make the quiet ones after it look bright.
+  // So if it's back on this curve, the fit gets those to weigh against it.
+  is_over = not by_fitted[at + 1].is_unusual()
+    and time.days_between(nights[at].date, nights[at + 1].date) > outbursts.max_days_apart
+  Outburst { start, end: if is_over { at + 2 } else { max(at + 2, start + length) }, curve: fitted }
 }
 
 // Returns where the unusual nights around this one start, if they confirm an outburst.

@@ -61,6 +61,17 @@ pub fn Analysis.of(diary: Diary) -> Analysis {
   analyse(readings.measurements(diary), diary.distances, diary.instruments.keys(), diary.reference)
 }
 
+// No miss, and no number of them, changes an offset, the curve, a night's grade or an outburst.
+pub proof fn misses_change_nothing(a: Diary, b: Diary) {
+  require a.differs_only_in_misses(b)
+
+  claim if Analysis.of(a) returns first and Analysis.of(b) returns second {
+    identical(first, second)
+  }
+
+  readings.misses_change_no_measurement(a, b)
+}
+
 // This is never given the limits, so they can't move an offset, the curve or an outburst.
 fn analyse(
   measurements: [Measurement],

@@ -78,6 +78,29 @@ fn Sighting.has_its_stars(self, stars: Map<StarId, Star>) -> Bool {
   }
 }
 
+// The entries that saw the comet, in the order that they were logged.
+pub spec fn Diary.sightings(self) -> [MapEntry<EntryId, Entry>] {
+  @entries.entry_list().filter(it => it.value.sighting is :seen(_, _, _))
+}
+
+// Whether two diaries are alike, apart from their misses and the stars that no estimate uses.
+pub spec fn Diary.differs_only_in_misses(self, other: Diary) -> Bool {
+  identical(@sightings(), other.sightings())
+    and identical(@instruments, other.instruments)
+    and identical(@distances, other.distances)
+    and @reference == other.reference
+    and every _, entry in @entries {
+      if entry.sighting is :seen(brighter, fainter, _) {
+        @stars.get(brighter) == other.stars.get(brighter)
+          and @stars.get(fainter) == other.stars.get(fainter)
+      }
+    }
+}
+
+pub spec fn Diary.has_miss(self, id: EntryId) -> Bool {
+  @entries.get(id) is some(entry) and entry.sighting is :missed(_)
+}
+
 fn is_same_name(a: Str, b: Str) -> Bool { unicode.name_key(a) == unicode.name_key(b) }
 
 pub fn Diary.star_named(self, name: Str) -> StarId? {
@@ -160,6 +183,7 @@ fn Diary.check_entry(self, entry: Entry) {
 pub fn Diary.add_entry(edit self, entry: Entry) -> EntryId {
   claim if succeeds { @entries.get(result) == entry } else { identical(self, old self) }
   claim every id, other in old @entries { @entries.get(id) == other }
+  claim if entry.sighting is :missed(_) { @differs_only_in_misses(old self) }
 
   @check_entry(entry)
   id = EntryId(@new_id())
@@ -173,9 +197,32 @@ pub fn Diary.correct_entry(edit self, id: EntryId, entry: Entry) {
     other == id or @entries.get(other) == (old @entries).get(other)
   }
 
+  claim if entry.sighting is :missed(_) and (old self).has_miss(id) {
+    @differs_only_in_misses(old self)
+  }
+
   if not @entries.has(id) { fail Refusal.gone }
   @check_entry(entry)
   @entries[id] = entry
 }
 
-pub fn Diary.remove_entry(edit self, id: EntryId) { @entries.retain((other, _) => other != id) }
+pub fn Diary.remove_entry(edit self, id: EntryId) {
+  claim every other: EntryId {
+    @entries.get(other) == if other == id { none } else { (old @entries).get(other) }
+  }
+
+  claim if (old self).has_miss(id) { @differs_only_in_misses(old self) }
+
+  spec before = @entries.entry_list()
+  @entries.retain((other, _) => other != id)
+  proof dropping_a_miss(before, id)
+}
+
+proof fn dropping_a_miss(entries: [MapEntry<EntryId, Entry>], id: EntryId) {
+  claim if every it in entries { it.key != id or it.value.sighting is :missed(_) } {
+    identical(
+      entries.filter(it => it.key != id).filter(it => it.value.sighting is :seen(_, _, _)),
+      entries.filter(it => it.value.sighting is :seen(_, _, _)),
+    )
+  }
+}

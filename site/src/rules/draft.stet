@@ -65,6 +65,11 @@ pub fn Draft.reading(self, diary: Diary) -> Reading? {
 pub fn Draft.save(self, edit diary: Diary, id: EntryId?, today: Date) {
   claim succeeds or identical(diary, old diary)
 
+  // Logging a miss or correcting one leaves alone all that the analysis depends on.
+  claim if not @is_seen and (id is not some(known) or (old diary).has_miss(known)) {
+    diary.differs_only_in_misses(old diary)
+  }
+
   night = @night else fail Gap.no_night
   if night > today { fail Gap.future_night }
   instrument = @instrument else fail Gap.no_instrument

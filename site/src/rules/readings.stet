@@ -29,6 +29,11 @@ pub fn measurements(diary: Diary) -> List<Measurement> {
     entry.sighting is :missed(_) or any found in result { found.id == id }
   }
 
+  claim identical(
+    result,
+    diary.sightings().map(it => measurement_of(it.key, it.value, diary.stars)),
+  )
+
   var all = List<Measurement>()
   for id, entry in diary.entries {
     if reading(entry.sighting, diary.stars) is :measured(magnitude) {
@@ -37,6 +42,24 @@ pub fn measurements(diary: Diary) -> List<Measurement> {
   }
 
   all
+}
+
+spec fn measurement_of(id: EntryId, entry: Entry, stars: Map<StarId, Star>) -> Measurement {
+  magnitude = if entry.sighting is :seen(brighter, fainter, tenths)
+      and stars.get(brighter) is some(a)
+      and stars.get(fainter) is some(b) {
+    between(a.magnitude, b.magnitude, tenths)
+  } else {
+    0
+  }
+
+  Measurement { id, entry, magnitude }
+}
+
+pub proof fn misses_change_no_measurement(a: Diary, b: Diary) {
+  require a.differs_only_in_misses(b)
+
+  claim identical(measurements(a), measurements(b))
 }
 
 pub fn limits(diary: Diary) -> List<Limit> {

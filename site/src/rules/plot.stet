@@ -1,7 +1,7 @@
 // Everything that the chart draws at one stage, as dates and magnitudes.
 import time { Date }
 import ./analysis { Analysis, Stage }
-import ./diary { Diary, InstrumentId }
+import ./diary { Diary, Entry, InstrumentId }
 import ./forecast { Forecast }
 import ./frame { Frame, date_of }
 import ./readings { Limit, Measurement }
@@ -26,6 +26,12 @@ pub data Plot {
 
 // Returns none for a diary with no entries.
 pub fn Plot.of(diary: Diary, analysis: Analysis, outlook: Forecast?, stage: Stage) -> Plot? {
+  claim (result is none) == diary.entries.is_empty()
+  claim if result is some(plot) {
+    has_the_dots(plot.dots, diary, analysis, stage)
+      and has_the_arrows(plot.arrows, diary, analysis, stage)
+  }
+
   days = diary.entries.values().map(entry => Int(entry.night.day_number()))
   (first, last) = (try days.min(), try days.max())
 
@@ -49,6 +55,44 @@ pub fn Plot.of(diary: Diary, analysis: Analysis, outlook: Forecast?, stage: Stag
   Plot { frame, dots, arrows, curve, ahead, reaches }
 }
 
+// Only a stage that takes distance out has to leave anything off, and then only outside the table.
+spec fn can_draw(entry: Entry, analysis: Analysis, stage: Stage) -> Bool {
+  stage is :as_judged | :matched or analysis.distances.at(entry.night) is not none
+}
+
+// Each estimate that can be drawn has a dot, and nothing else does. As judged, it's at the
+// magnitude that its stars give now.
+spec fn has_the_dots(dots: [Dot], diary: Diary, analysis: Analysis, stage: Stage) -> Bool {
+  dots.map(dot => dot.measurement)
+      == readings.measurements(diary).filter(it => can_draw(it.entry, analysis, stage))
+    and (every id, entry in diary.entries {
+      entry.sighting is :missed(_)
+        or not can_draw(entry, analysis, stage)
+        or any dot in dots { dot.measurement.id == id }
+    })
+    and every dot in dots {
+      diary.entries.get(dot.measurement.id) is some(entry)
+        and entry.sighting is :seen(_, _, _)
+        and (stage != :as_judged or identical(dot.magnitude, F64(dot.measurement.magnitude)))
+    }
+}
+
+// The same goes for each miss and its arrow.
+spec fn has_the_arrows(arrows: [Arrow], diary: Diary, analysis: Analysis, stage: Stage) -> Bool {
+  arrows.map(arrow => arrow.limit)
+      == readings.limits(diary).filter(it => can_draw(it.entry, analysis, stage))
+    and (every id, entry in diary.entries {
+      entry.sighting is :seen(_, _, _)
+        or not can_draw(entry, analysis, stage)
+        or any arrow in arrows { arrow.limit.id == id }
+    })
+    and every arrow in arrows {
+      diary.entries.get(arrow.limit.id) is some(entry)
+        and entry.sighting is :missed(_)
+        and (stage != :as_judged or identical(arrow.magnitude, F64(arrow.limit.fainter_than)))
+    }
+}
+
 // The forecast gets little more room than the diary, so that it never crowds the estimates.
 fn horizon(outlook: Forecast, logged_days: Int) -> Int {
   min(Int(outlook.last.day_number()), outlook.first.day_number() + max(21, logged_days * 6 / 5))
@@ -60,6 +104,8 @@ fn dots_at(diary: Diary, analysis: Analysis, stage: Stage) -> List<Dot> {
     diary.entries.get(dot.measurement.id) is some(entry) and entry.sighting is :seen(_, _, _)
   }
 
+  claim has_the_dots(result, diary, analysis, stage)
+
   var dots = List<Dot>()
   for measurement in readings.measurements(diary) {
     magnitude = analysis.reduce(measurement.entry, measurement.magnitude, stage) else continue
@@ -70,6 +116,8 @@ fn dots_at(diary: Diary, analysis: Analysis, stage: Stage) -> List<Dot> {
 }
 
 fn arrows_at(diary: Diary, analysis: Analysis, stage: Stage) -> List<Arrow> {
+  claim has_the_arrows(result, diary, analysis, stage)
+
   readings.limits(diary).filter_map(limit => {
     Arrow { limit, magnitude: try analysis.reduce(limit.entry, limit.fainter_than, stage) }
   })

@@ -105,3 +105,26 @@ test "the forecast's band is its uncertainty, and a reach allows for the instrum
   // The band ends where it began, on the faint side of the latest night.
   expect magnitude_at(tab, last_point(tab, ".doubt").1).is_near(7.87 + 0.24, 0.02)
 }
+
+test "every estimate is drawn however it counts, and at every stage that has its distances" {
+  var desk = quiet_comet()
+  eye = desk.diary.add_instrument(Instrument { name: "Eye", reach: 6 })
+  for (number, excess) in [(12, 1.0), (27, -2.0), (41, 1.0), (42, 1.0), (42, 1.0)] {
+    desk.judge(number, receding_magnitude(number) - excess)
+  }
+
+  desk.judge(43, 8.0, sky: :hazy)
+  desk.judge(44, 8.0, instrument: eye)
+  desk.judge(-9, 6.0)
+  for number in [42, -8] { desk.log(number, :missed(desk.a)) }
+  tab = open_with(desk.diary)
+  for (stage, dots, arrows) in [
+    ("As judged", 20, 2),
+    ("Instruments matched", 20, 2),
+    ("Earth’s distance out", 19, 1),
+    ("Sun’s distance out", 19, 1),
+  ] {
+    tab.click(stage)
+    expect (tab.count(css(".mark.estimate")), tab.count(css(".mark.limit"))) == (dots, arrows)
+  }
+}

@@ -4,8 +4,9 @@ import test_tabs { BrowserTab, open_blank_tab }
 import ./rules/diary { Diary, Instrument }
 import ./rules/fixtures { Desk, receding_magnitude }
 
-pub fn open_with(diary: Diary) -> BrowserTab {
+pub fn open_with(diary: Diary, zone: Str? = none) -> BrowserTab {
   tab = open_blank_tab()
+  if zone is some(name) { tab.set_time_zone(name) }
   tab.store(:local, "comet-diaries", `{"last_opened":1,"diaries":[[1,` + json.encode(diary) + "]]}")
   tab.visit("/")
   tab

@@ -2,10 +2,11 @@
 import json { Json }
 import locale
 import storage
-import time { Date }
+import time
 import extra/undo
 import ./rules/analysis { Analysis }
 import ./rules/diary { Diary }
+import ./rules/evenings { LocalTime }
 import ./rules/example
 import ./rules/forecast { Forecast }
 
@@ -19,7 +20,10 @@ live store = storage.slot("comet-diaries", Shelf {}, on.outside_change: @history
 
 var history = undo.History<Diary>.new(max_steps: 100)
 
-var fresh_example = example.diary_until(tonight()) catch _ { panic("the example breaks a rule") }
+var fresh_example = example.diary_until(local_time().tonight()) catch _ {
+  panic("the example breaks a rule")
+}
+
 var chosen = @store.value.last_opened
 
 pub live open_id = if @store.value.diaries.has(@chosen) { @chosen } else { example_id }
@@ -82,11 +86,8 @@ fn overwrite(restored: Diary) {
   @store.change(shelf => shelf.diaries[id] = restored)
 }
 
-pub fn today() -> Date { local_date(Clock.now()) }
-
-// A night keeps its evening's date until the next noon.
-pub fn tonight() -> Date { local_date(Clock.now() - 12h) }
-
-fn local_date(moment: Moment) -> Date {
-  locale.local_date(moment) else panic("the clock is out of range")
+pub fn local_time() -> LocalTime {
+  now = Clock.now()
+  shifted = now + (locale.utc_offset(now) else panic("the clock is out of range"))
+  LocalTime { date: time.date(shifted), hour: time.time_of_day(shifted).hour }
 }

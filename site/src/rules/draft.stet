@@ -2,6 +2,7 @@
 import time { Date }
 import unicode
 import ./diary { Diary, Entry, EntryId, InstrumentId, Sighting, Sky, Star, StarId }
+import ./evenings { LocalTime }
 import ./magnitude { Magnitude, Tenths }
 import ./readings { Reading }
 
@@ -20,7 +21,13 @@ pub data Draft {
   note: Text = "",
 }
 
-pub type Gap = no_night | future_night | no_instrument | no_star | no_magnitude(star: Text)
+pub type Gap =
+  | no_night
+  | future_night
+  | evening_to_come
+  | no_instrument
+  | no_star
+  | no_magnitude(star: Text)
 
 // A new entry starts with the instrument that was used last.
 pub fn Draft.blank(diary: Diary, tonight: Date) -> Draft {
@@ -62,8 +69,18 @@ pub fn Draft.reading(self, diary: Diary) -> Reading? {
 }
 
 // Adds the entry and its new stars, or with an `id`, corrects that entry.
-pub fn Draft.save(self, edit diary: Diary, id: EntryId?, today: Date) {
+pub fn Draft.save(self, edit diary: Diary, id: EntryId?, now: LocalTime) {
   claim succeeds or identical(diary, old diary)
+
+  // What's saved has the draft's date, which before noon is never today's, and is a miss just if
+  // the draft is.
+  claim every saved, entry in diary.entries {
+    if (old diary).entries.get(saved) != entry {
+      entry.night == @night
+        and (entry.night < now.date or (entry.night == now.date and now.hour >= 12))
+        and (entry.sighting is :missed(_)) == not @is_seen
+    }
+  }
 
   // Logging a miss or correcting one leaves alone all that the analysis depends on.
   claim if not @is_seen and (id is not some(known) or (old diary).has_miss(known)) {
@@ -71,7 +88,10 @@ pub fn Draft.save(self, edit diary: Diary, id: EntryId?, today: Date) {
   }
 
   night = @night else fail Gap.no_night
-  if night > today { fail Gap.future_night }
+  if not now.has_reached(night) {
+    fail if night == now.date { Gap.evening_to_come } else { Gap.future_night }
+  }
+
   instrument = @instrument else fail Gap.no_instrument
 
   // The work is done on a copy, so that a refused entry leaves no new stars behind.

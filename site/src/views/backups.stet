@@ -34,7 +34,7 @@ pub fn download_log() {
 }
 
 fn file_name(extension: Str) -> Text {
-  "{shelf.diary.comet.replace("/", "-")} {shelf.today()}.{extension}"
+  "{shelf.diary.comet.replace("/", "-")} {shelf.local_time().date}.{extension}"
 }
 
 fn cells(diary: Diary, line: Line) -> List<Text> {

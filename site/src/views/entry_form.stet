@@ -14,8 +14,8 @@ pub view EntryForm(id: EntryId?) {
   var problem: Text? = none
 
   fn save() {
-    (filled, entry_id, today) = (copy @entry, id, shelf.today())
-    shelf.change(diary => filled.save(edit diary, entry_id, today)) catch e {
+    (filled, entry_id, now) = (copy @entry, id, shelf.local_time())
+    shelf.change(diary => filled.save(edit diary, entry_id, now)) catch e {
       @problem = match e {
         Gap(gap) => explain(gap)
         Refusal(refusal) => words.refusal(refusal)
@@ -62,7 +62,7 @@ fn first_draft(id: EntryId?) -> Draft {
   if id is some(known) and shelf.diary.entries.get(known) is some(entry) {
     Draft.of(shelf.diary, entry)
   } else {
-    Draft.blank(shelf.diary, shelf.tonight())
+    Draft.blank(shelf.diary, shelf.local_time().tonight())
   }
 }
 
@@ -76,6 +76,8 @@ fn explain(gap: Gap) -> Text {
   match gap {
     :no_night => "Give the night’s date."
     :future_night => "That night hasn’t come yet."
+    :evening_to_come =>
+      "That night hasn’t come yet. After midnight, give the date of the evening before."
     :no_instrument => "Choose an instrument."
     :no_star => "Name each star that you compared with."
     :no_magnitude(star) => "{star} is new to this diary, so give its magnitude."

@@ -180,7 +180,16 @@ fn Diary.check_entry(self, entry: Entry) {
   }
 }
 
+spec fn Diary.can_hold(self, entry: Entry) -> Bool {
+  @instruments.has(entry.instrument) and match entry.sighting {
+    :seen(brighter, fainter, _) =>
+      brighter != fainter and @stars.has(brighter) and @stars.has(fainter)
+    :missed(faintest) => @stars.has(faintest)
+  }
+}
+
 pub fn Diary.add_entry(edit self, entry: Entry) -> EntryId {
+  claim succeeds == (old self).can_hold(entry)
   claim if succeeds { @entries.get(result) == entry } else { identical(self, old self) }
   claim every id, other in old @entries { @entries.get(id) == other }
   claim if entry.sighting is :missed(_) { @differs_only_in_misses(old self) }
@@ -192,6 +201,7 @@ pub fn Diary.add_entry(edit self, entry: Entry) -> EntryId {
 }
 
 pub fn Diary.correct_entry(edit self, id: EntryId, entry: Entry) {
+  claim succeeds == ((old @entries).has(id) and (old self).can_hold(entry))
   claim if succeeds { @entries.get(id) == entry } else { identical(self, old self) }
   claim every other: EntryId {
     other == id or @entries.get(other) == (old @entries).get(other)

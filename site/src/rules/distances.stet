@@ -32,6 +32,10 @@ pub fn Table.of(rows: [Row]) -> Table {
   Table { rows: sorted }
 }
 
+pub spec fn Table.covers(self, night: Date) -> Bool {
+  not @rows.is_empty() and @rows[0].day() <= night.day_number() <= @rows[@rows.size - 1].day()
+}
+
 // Returns the distances on a night, along a straight line between the rows on each side of it.
 pub fn Table.at(self, night: Date) -> Row? {
   spec day = night.day_number()
@@ -39,6 +43,7 @@ pub fn Table.at(self, night: Date) -> Row? {
   // Nothing is guessed before the table starts or after it ends, and no night inside it is missed.
   claim (result is none)
     == (@rows.is_empty() or day < @rows[0].day() or day > @rows[@rows.size - 1].day())
+  claim if result is some(found) { found.day() == day }
   claim every row in @rows { row.day() != day or result == row }
   claim every i in 1..@rows.size {
     if @rows[i - 1].day() < day < @rows[i].day() {

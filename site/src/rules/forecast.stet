@@ -40,6 +40,15 @@ pub fn Forecast.of(diary: Diary, analysis: Analysis) -> Forecast? {
   // No date comes from a curve by which the comet would brighten as it leaves the Sun.
   claim result is none or (analysis.curve is some(used) and used.law.activity >= 0.0)
 
+  // The table has distances for each day that's given as the start or the end of a spell.
+  claim if result is some(found) {
+    every outlook in found.outlooks {
+      every window in outlook.windows {
+        diary.distances.covers(window.first) and diary.distances.covers(window.last)
+      }
+    }
+  }
+
   fitted = try analysis.curve
   if not fitted.follows_distance() { return none }
   rows = days_ahead(diary.distances, try diary.entries.values().map(entry => entry.night).max())
@@ -60,6 +69,8 @@ pub fn Forecast.last_window(self) -> (InstrumentId, Window)? {
 }
 
 fn days_ahead(distances: Table, from: Date) -> List<Row> {
+  claim every row in result { distances.covers(row.date) }
+
   var rows = List<Row>()
   for ahead in 0..=horizon_days {
     date = from.plus_days(ahead) else break
@@ -97,6 +108,10 @@ fn bands(days: [Day]) -> List<Band> {
 }
 
 fn windows(days: [Day]) -> List<Window> {
+  claim every window in result {
+    (any day in days { day.date == window.first }) and any day in days { day.date == window.last }
+  }
+
   var found = List<Window>(), start = 0
   for i, day in days {
     if not day.chance.is_visible() {

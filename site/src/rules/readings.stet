@@ -89,17 +89,78 @@ pub data Revision { id: EntryId, entry: Entry, before: Reading, after: Reading }
 
 // Returns what would become of each entry that used the star, if it had another magnitude.
 pub fn revisions(diary: Diary, star: StarId, magnitude: Magnitude) -> List<Revision> {
+  // The preview lists just the entries that use the star, and what each would then read.
+  claim every id, entry in diary.entries {
+    not entry.sighting.uses(star) or any it in result { it.id == id }
+  }
+
+  claim every it in result { foretells(it, diary, star, magnitude) }
+
   var corrected = copy diary.stars
   if edit corrected.get(star) is some(found) { found.magnitude = magnitude }
 
   var all = List<Revision>()
+  prove every id: StarId {
+    corrected.has(id) == diary.stars.has(id)
+      and (not corrected.has(id)
+        or corrected[id].magnitude == magnitude_with(id, diary, star, magnitude))
+  }
+
   for id, entry in diary.entries {
+    invariant every it in all { foretells(it, diary, star, magnitude) }
+    invariant every other, used in diary.entries {
+      _rest.has(other) or not used.sighting.uses(star) or any it in all { it.id == other }
+    }
+
     if not entry.sighting.uses(star) { continue }
     before = reading(entry.sighting, diary.stars)
     all.push(Revision { id, entry, before, after: reading(entry.sighting, corrected) })
   }
 
   all.sorted_by(revision => revision.entry.night)
+}
+
+spec fn foretells(it: Revision, diary: Diary, star: StarId, magnitude: Magnitude) -> Bool {
+  diary.entries.get(it.id) == it.entry
+    and it.entry.sighting.uses(star)
+    and it.after == reading_with(it.entry.sighting, diary, star, magnitude)
+}
+
+spec fn reading_with(
+  sighting: Sighting,
+  diary: Diary,
+  star: StarId,
+  magnitude: Magnitude,
+) -> Reading {
+  match sighting {
+    :seen(brighter, fainter, tenths) => :measured(
+      between(
+        magnitude_with(brighter, diary, star, magnitude),
+        magnitude_with(fainter, diary, star, magnitude),
+        tenths,
+      )
+    )
+    :missed(faintest) => :fainter_than(magnitude_with(faintest, diary, star, magnitude))
+  }
+}
+
+spec fn magnitude_with(id: StarId, diary: Diary, star: StarId, magnitude: Magnitude) -> Magnitude {
+  if id == star { magnitude } else { diary.stars.get(id)?.magnitude else 0 }
+}
+
+// Once a correction is accepted, every entry reads as the preview said that it would.
+pub fn correction_keeps_its_preview(diary: Diary, id: StarId, star: Star) -> ProofOnly<Bool> {
+  claim result
+
+  var after = copy diary
+  after.correct_star(id, star) catch _ { return proof_only(true) }
+  proof_only(
+    every _,
+    entry in after.entries {
+      reading(entry.sighting, after.stars)
+        == reading_with(entry.sighting, diary, id, star.magnitude)
+    },
+  )
 }
 
 // A correction reaches no entry that didn't use the star.

@@ -280,6 +280,22 @@ test "no nights of its fading take an outburst away, split it or move the curve"
   seed: u8,
 ) {
   set_time_limit(120s)
+  follow_fading(is_approaching, more_quiet_nights, height, length, fading, changes_instrument, seed)
+}
+
+test "an outburst stays whole when the first night back on the curve moves n" {
+  follow_fading(true, 3, 2, 3, :steady, false, 189)
+}
+
+fn follow_fading(
+  is_approaching: Bool,
+  more_quiet_nights: Few,
+  height: Few,
+  length: Few,
+  fading: Fading,
+  changes_instrument: Bool,
+  seed: u8,
+) {
   var season = Season(is_approaching, seed: seed)
   season.log_quiet(3 + more_quiet_nights, 3)
   (start, quiet_curve) = (season.day, Analysis.of(season.desk.diary).curve)
@@ -302,7 +318,11 @@ test "no nights of its fading take an outburst away, split it or move the curve"
     analysis = Analysis.of(season.desk.diary)
     expect analysis.episodes.map(it => (it.first().date, it.is_confirmed()))
       == [(night(start), true)]
-    expect analysis.episodes[0].nights.map(it => it.date).starts_with(bright)
+
+    // Once a night is back on the curve it's fitted, and the new n may move the outburst's end.
+    listed = analysis.episodes[0].nights.map(it => it.date)
+    expect listed == analysis.nights.filter(it => it.excess >= 0.5).map(it => it.date)
+    if analysis.curve == quiet_curve { expect listed.starts_with(bright) }
     if excess > 0.2 { expect analysis.curve == quiet_curve }
   }
 }

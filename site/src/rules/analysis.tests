@@ -405,3 +405,10 @@ test "one faint night after a long gap doesn't make an outburst of the quiet nig
   expect confirmed(season.desk) == confirmed(after_short_outburst([]))
   expect Analysis.of(season.desk.diary).activity().is_near(4.0, 0.1)
 }
+
+test "an estimate in moonlight or twilight counts half beside a clear one on its night" {
+  var (desk, _) = quiet_season()
+  desk.judge(81, receding_magnitude(81) - 1.0)
+  desk.judge(81, receding_magnitude(81) - 2.5, sky: each(Sky.moonlit, :twilight))
+  expect F64(Analysis.of(desk.diary).episodes[0].peak().excess).is_near(1.5, 0.015)
+}

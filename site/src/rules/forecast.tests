@@ -80,3 +80,10 @@ test "only a deep miss in a clear sky, since the last sighting, casts doubt on t
 
   expect (surprising_miss(desk.diary, Analysis.of(desk.diary)) is not none) == is_surprise
 }
+
+test "the forecast stops after two years, however long the table is" {
+  var desk = followed()
+  desk.diary.distances =
+    Table.of(desk.diary.distances.rows + [Row { date: night(3000), earth: 20, sun: 20 }])
+  expect forecast_of(desk)?.last == night(40 + 730)
+}

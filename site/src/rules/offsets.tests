@@ -39,3 +39,9 @@ test "an instrument is tied to the reference through another" {
     + looks(camera, [(50, 8.75), (60, 8.75), (70, 8.75)])
   expect offsets_of(all) == [:reference, :learned(0.5, 3), :learned(0.75, 3)]
 }
+
+test "several looks on one night count as their middle one" {
+  all = looks(binoculars, [(0, 7.0), (10, 7.0), (20, 7.0)])
+    + looks(reflector, [0, 10, 20].flat_map(day => [(day, 9.0), (day, 7.5), (day, 7.25)]))
+  expect offsets_of(all)[1] == :learned(0.5, 3)
+}

@@ -1,4 +1,6 @@
+import ./diary { Instrument, Sighting, Star }
 import ./fixtures { Desk, night, receding_magnitude }
+import ./magnitude { Magnitude }
 
 fn plot(desk: Desk, stage: Stage) -> Plot {
   analysis = Analysis.of(desk.diary)
@@ -35,4 +37,41 @@ test "a night outside the table is drawn only where distance isn't needed" {
   (before, after) = (plot(desk, :matched), plot(desk, :without_sun))
   expect (before.dots.size, before.arrows.size) == (7, 1)
   expect (after.dots.size, after.arrows.size) == (6, 0)
+}
+
+test "at every stage, each dot and arrow is inside the frame, however far it is from the curve" {
+  var desk = followed()
+  desk.judge(25, each(-1.0, 20.0))
+  desk.log(35, :missed(desk.diary.add_star(Star {
+    name: "Limit",
+    magnitude: each<Magnitude>(-2, 22),
+  })))
+
+  drawn = plot(desk, each(Stage.as_judged, :matched, :without_earth, :without_sun))
+  marks = drawn.dots.map(it => (it.measurement.entry.night, it.magnitude))
+    + drawn.arrows.map(it => (it.limit.entry.night, it.magnitude))
+  expect marks.size == 8
+  for (date, magnitude) in marks {
+    expect 0.0 < drawn.frame.x(date) < 100.0 and 0.0 < drawn.frame.y(magnitude) < 100.0
+  }
+}
+
+test "an arrow is corrected just as a dot of the same magnitude, night and instrument is" {
+  var desk = followed()
+  reflector = desk.diary.add_instrument(Instrument { name: "Reflector", reach: 12 })
+  for number in [0, 10, 20] {
+    desk.judge(number, receding_magnitude(number) + 0.5, instrument: reflector)
+  }
+
+  for sighting in [Sighting.seen(desk.b, desk.c, 0), :missed(desk.b)] {
+    _ = desk.diary.add_entry(Entry {
+      night: night(33),
+      instrument: reflector,
+      sky: :clear,
+      sighting,
+    })
+  }
+
+  drawn = plot(desk, each(Stage.as_judged, :matched, :without_earth, :without_sun))
+  expect drawn.arrows[0].magnitude == drawn.dots[drawn.dots.size - 1].magnitude
 }

@@ -128,3 +128,12 @@ test "every estimate is drawn however it counts, and at every stage that has its
     expect (tab.count(css(".mark.estimate")), tab.count(css(".mark.limit"))) == (dots, arrows)
   }
 }
+
+test "a bright night that only a hazy one follows isn't marked as an outburst" {
+  var desk = quiet_comet()
+  desk.judge(41, receding_magnitude(41) - 1.0)
+  desk.judge(42, receding_magnitude(42) - 1.0, sky: :hazy)
+  tab = open_with(desk.diary)
+  expect tab.texts(css(".episode")) == ["?"]
+  expect tab.count(css(".episode.confirmed, .bursting")) == 0
+}

@@ -74,3 +74,15 @@ test "a bright night after a long gap asks for another, which carries the outbur
   expect open_with(after_short_outburst([7.5, 7.7]).diary).texts(listed)
     == ["Jan 31 – Jun 5, 2025", "Confirmed outburst"]
 }
+
+test "a hazy night in an outburst isn't counted among its good ones" {
+  expect listed_after([(41, 1.0, :clear), (42, 1.0, :hazy), (43, 1.0, :clear)])[2]
+    == "{one_magnitude} Seen on 2 good nights, and not yet seen to end."
+}
+
+test "an outburst is over once a fresh one is confirmed" {
+  listed =
+    listed_after([(41, 1.0, :clear), (42, 1.0, :clear), (60, 3.0, :clear), (61, 3.0, :clear)])
+  expect listed[2].ends_with("Seen on 2 good nights, and not yet seen to end.")
+  expect listed[5] == "{one_magnitude} Seen on 2 good nights."
+}

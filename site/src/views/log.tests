@@ -1,7 +1,7 @@
 import test_tabs { css }
 import ../pages { open_with, quiet_comet }
 import ../rules/diary { Instrument }
-import ../rules/fixtures { receding_magnitude }
+import ../rules/fixtures { Desk, receding_magnitude }
 
 with test_tabs
 
@@ -32,4 +32,14 @@ test "the log lists the latest night first, and says how each entry counts" {
     "The brighter star is listed as the fainter.",
     "Not seen, though B was",
   ]
+}
+
+test "sorting by magnitude never puts a limit among the measurements" {
+  var desk = Desk()
+  desk.judge(0, 8.5)
+  desk.log(1, :missed(desk.b))
+  desk.judge(2, 7.5)
+  tab = open_with(desk.diary)
+  tab.click("Magnitude")
+  expect tab.texts(css(".reading")) == ["7.50", "8.50", "fainter than 8.00"]
 }

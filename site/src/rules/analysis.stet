@@ -11,6 +11,8 @@ import ./readings { Measurement }
 import ./rises { GoodNight }
 import ./underlying
 
+part proofs/analysis
+
 // Each stage takes one more effect out of an estimate.
 pub type Stage = as_judged | matched | without_earth | without_sun
 
@@ -161,41 +163,6 @@ fn Analysis.measure(self, by_night: [List<Placed>], fitted: Curve) -> List<Night
   nights
 }
 
-spec fn are_measured(
-  nights: [Night],
-  groups: [List<Placed>],
-  learned: Map<InstrumentId, Offset>,
-) -> Bool {
-  nights.size == groups.size and every i, night in nights {
-    not groups[i].is_empty()
-      and night.date == groups[i][0].entry.night
-      and night.is_dependable == any it in groups[i] { is_sound(it.entry, learned) }
-  }
-}
-
-proof fn good_nights_have_good_estimates(
-  learned: Map<InstrumentId, Offset>,
-  placed: [Placed],
-  groups: [List<Placed>],
-  nights: [Night],
-) {
-  require are_nights_from(groups, placed) and are_measured(nights, groups, learned)
-  require every it in placed {
-    any group in groups { group.has(it) }
-  }
-
-  claim every night in nights {
-    night.is_dependable
-      == any it in placed { it.entry.night == night.date and is_sound(it.entry, learned) }
-  }
-
-  claim every it in placed {
-    any night in nights { night.date == it.entry.night }
-  }
-
-  claim outbursts.is_in_order(nights)
-}
-
 // Over the few days that part two paired looks, the usual n removes distance well enough.
 fn looks_of(placed: [Placed]) -> List<Look> {
   placed.filter(it => it.entry.sky != :hazy).map(it => Look {
@@ -243,16 +210,6 @@ fn group_by_night(placed: [Placed]) -> List<List<Placed>> {
   }
 
   groups
-}
-
-spec fn are_nights_from(groups: [List<Placed>], placed: [Placed]) -> Bool {
-  (every group in groups {
-    not group.is_empty()
-      and every it in group { placed.has(it) and it.entry.night == group[0].entry.night }
-  })
-    and every later in 0..groups.size {
-      every earlier in 0..later { groups[earlier][0].day() < groups[later][0].day() }
-    }
 }
 
 // A good estimate has distances, no haze, and an instrument whose offset is known.

@@ -15,10 +15,7 @@ pub data Line {
 
 // The latest comes first.
 pub fn lines(diary: Diary, analysis: Analysis) -> List<Line> {
-  claim every line in result {
-    diary.entries.get(line.id) == line.entry and is_true_to(line, diary, analysis)
-  }
-
+  claim every line in result { is_true_to(line, diary, analysis) }
   claim every id, _ in diary.entries {
     any line in result { line.id == id }
   }
@@ -33,12 +30,16 @@ pub fn lines(diary: Diary, analysis: Analysis) -> List<Line> {
 
   missed = readings.limits(diary)
     .map(it => Line { id: it.id, entry: it.entry, reading: :fainter_than(it.fainter_than) })
+
+  // Taking the two kinds apart keeps the proof quick.
+  prove every line in seen { is_true_to(line, diary, analysis) }
+  prove every line in missed { is_true_to(line, diary, analysis) }
   (seen + missed).sorted_by(line => (line.entry.night, line.id)).reversed()
 }
 
 // A line has its entry's present reading. A miss counts as nothing, and has no height.
 pub spec fn is_true_to(line: Line, diary: Diary, analysis: Analysis) -> Bool {
-  match line.entry.sighting {
+  diary.entries.get(line.id) == line.entry and match line.entry.sighting {
     :seen(brighter, fainter, tenths) => line.standing is some(standing)
       and (standing == :outburst) == analysis.is_in_outburst(line.entry)
       and diary.stars.get(brighter) is some(a)

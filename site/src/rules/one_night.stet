@@ -20,6 +20,15 @@ pub proof fn an_outburst_takes_two_nights(diary: Diary, analysis: Analysis) {
       }
     }
   }
+
+  // Each good night of an episode has a good estimate behind it.
+  prove every episode in analysis.episodes {
+    every night in episode.nights {
+      not night.is_dependable or any _, entry in diary.entries {
+        entry.night == night.date and shows(entry, episode, analysis)
+      }
+    }
+  }
 }
 
 spec fn shows(entry: Entry, episode: Episode, analysis: Analysis) -> Bool {
@@ -34,6 +43,16 @@ pub proof fn a_lone_night_is_no_outburst(diary: Diary, analysis: Analysis, at: I
   require 0 <= at < analysis.nights.size and is_alone(analysis.nights, at)
 
   claim is_never_called_outburst(analysis.nights[at].date, diary, analysis)
+
+  // No other night has this date, so a backed-up episode can't have it either.
+  prove every other, night in analysis.nights {
+    other == at or night.date != analysis.nights[at].date
+  }
+
+  prove every episode in analysis.episodes {
+    not outbursts.is_backed_up(episode.nights, analysis.nights)
+      or every night in episode.nights { night.date != analysis.nights[at].date }
+  }
 }
 
 spec fn is_never_called_outburst(date: Date, diary: Diary, analysis: Analysis) -> Bool {
@@ -58,7 +77,6 @@ pub proof fn a_fluke_is_no_outburst(diary: Diary, analysis: Analysis, at: Int) {
 
   claim is_never_called_outburst(nights[at].date, diary, analysis)
 
-  prove is_alone(nights, at)
   a_lone_night_is_no_outburst(diary, analysis, at)
 }
 
@@ -88,11 +106,5 @@ pub proof fn two_nights_in_a_row_are_enough(diary: Diary, analysis: Analysis, at
 
   prove any episode in analysis.episodes {
     episode.is_confirmed() and any night in episode.nights { night.date == second.date }
-  }
-
-  prove every entry: Entry {
-    not analysis.is_good(entry)
-      or (entry.night != first.date and entry.night != second.date)
-      or analysis.is_in_outburst(entry)
   }
 }

@@ -128,8 +128,6 @@ pub fn episodes(nights: [Night]) -> List<Episode> {
 
   var found = List<Episode>(), done = 0
   while next_spell(nights, done) is some(spell) {
-    invariant 0 <= done <= nights.size
-    invariant not is_in_order(nights) or are_apart(found)
     invariant not is_in_order(nights) or every episode in found {
       every night in episode.nights {
         every at in done..nights.size { night.day() < nights[at].day() }
@@ -137,10 +135,6 @@ pub fn episodes(nights: [Night]) -> List<Episode> {
     }
 
     invariant done == 0 or done == nights.size or not agree(nights[done - 1], nights[done])
-    invariant every episode in found { is_drawn_from(episode.nights, nights) }
-    invariant every episode in found {
-      not episode.is_confirmed() or is_backed_up(episode.nights, nights)
-    }
 
     invariant every i in 0..done {
       not nights[i].is_unusual() or any episode in found { episode.nights.has(nights[i]) }
@@ -218,11 +212,15 @@ fn last_of_episode(nights: [Night], opening: Spell) -> Int {
 
   if not opening.confirms(nights) { return opening.last }
 
-  // The spells after `kept`, up to `reached`, are waiting to be backed up.
+  // The spells after `kept`, up to `reached`, are waiting to be backed up. Once a quiet night or a
+  // long gap is among them, that `needs_pair`. Unless the last of them was a slight rise, a quiet
+  // night after it ends the outburst.
   var kept = opening.last, reached = opening.last, needs_pair = false, may_dip = true
   while next_spell(nights, reached + 1) is some(spell) {
     invariant opening.last <= kept <= reached < nights.size
     invariant ends_spell(nights, kept) and nights[reached].is_unusual()
+
+    // Each night that's been kept has its reason already.
     invariant every at in opening.first..=kept {
       not nights[at].is_unusual() or belongs(nights, at, kept)
     }

@@ -15,6 +15,18 @@ test "a row can be written in several ways" {
   expect read(text).rows == [Row { date: night(7), earth: 1.25, sun: 2 }]
 }
 
+test "a heading that puts the Sun first is followed, though it's underlined or has units" {
+  heading = each(
+    "date sun earth\n--------------",
+    "Date r Delta\n(UT) (au) (au)",
+    " Date__(UT)__HR:MN  r  delta\n*******\n$$SOE",
+    "date,sun_au,earth_au",
+    "# date r[au] delta[au]",
+    "日付　日心距離　地心距離",
+  )
+  expect read("{heading}\n2020-01-08 2 1.25").rows == [Row { date: night(7), earth: 1.25, sun: 2 }]
+}
+
 test "a line that can't be read is never skipped" {
   (line, fault) = each(
     ("2020-02-30 1 2", Fault.bad_date),

@@ -27,6 +27,57 @@ test "a heading that puts the Sun first is followed, though it's underlined or h
   expect read("{heading}\n2020-01-08 2 1.25").rows == [Row { date: night(7), earth: 1.25, sun: 2 }]
 }
 
+// The last two are names that the reader can't be expected to know.
+table Naming | earth: Str   | sun: Str       | is_known: Bool {
+  plain      | "Earth"      | "Sun"          | true
+  symbols    | "Δ(au)"      | "r(au)"        | true
+  increment  | "∆[au]"      | "r[au]"        | true
+  columns    | "earth_au"   | "sun_au"       | true
+  centered   | "geocentric" | "heliocentric" | true
+  japanese   | "地心距離"   | "日心距離"     | true
+  german     | "Erde"       | "Sonne"        | false
+  half_known | "distance"   | "r"            | false
+}
+
+// What an ephemeris may have around its heading. The last two look like headings themselves.
+table Clutter | line: Str                       | may_mislead: Bool {
+  blank       | ""                              | false
+  underline   | "-----  -----"                  | false
+  units       | "(UT) (au) (au)"                | false
+  marker      | "$$SOE"                         | false
+  title       | "Comet Hoshino"                 | false
+  remark      | "# From the circular of 2019"   | false
+  sun_title   | "Distances from Sun and Earth"  | true
+  earth_note  | "# As seen from Earth, not Sun" | true
+}
+
+test "the two distances are never exchanged, whatever is around their heading" (
+  naming: Naming,
+  is_sun_first: Bool,
+  is_comment: Bool,
+  above: List<Clutter>,
+  below: List<Clutter>,
+) {
+  (names, row) = if is_sun_first {
+    ("{naming.sun} {naming.earth}", "2020-01-08 2 1.25")
+  } else {
+    ("{naming.earth} {naming.sun}", "2020-01-08 1.25 2")
+  }
+
+  // Nothing can tell a comment in unknown words from any other, or a title from a heading in them.
+  may_mislead = (above + below).any(it => it.may_mislead)
+  if not naming.is_known and (is_comment or may_mislead) { return }
+
+  own = "{if is_comment { "# " } else { "" }}date {names}"
+  lines = above.map(it => Text(it.line)) + [own] + below.map(it => Text(it.line)) + [Text(row)]
+  table = read(lines.join("\n")) catch _ {
+    expect not naming.is_known or may_mislead
+    return
+  }
+
+  expect table.rows == [Row { date: night(7), earth: 1.25, sun: 2 }]
+}
+
 test "a line that can't be read is never skipped" {
   (line, fault) = each(
     ("2020-02-30 1 2", Fault.bad_date),

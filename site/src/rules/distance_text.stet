@@ -3,12 +3,15 @@ import time { Date }
 import unicode
 import ./distances { Au, Distance, Row, Table }
 
-pub type Fault = bad_date | not_two_numbers | bad_distance
+pub type Fault = bad_date | not_two_numbers | bad_distance | unclear_heading
 pub data BadLine { number: Int, fault: Fault }
 
 const heading = "date        earth   sun"
-const earth_words: [Str] = ["earth", "delta", "δ"]
-const sun_words: [Str] = ["sun", "r"]
+const earth_words: [Str] = ["earth", "delta", "δ", "∆", "geocentric", "地心距離"]
+const sun_words: [Str] = ["sun", "r", "heliocentric", "日心距離"]
+
+// A comment, or a line above the rows. Either may say which distance comes first.
+data Heading { number: Int, words: List<Text>, is_comment: Bool }
 
 pub fn write(table: Table) -> Text {
   if table.rows.is_empty() { return "" }
@@ -18,22 +21,20 @@ pub fn write(table: Table) -> Text {
 
 // Each line has a date and two distances. Earth's comes first, unless a heading says otherwise.
 pub fn read(text: Str) -> Table {
-  var rows = List<Row>(), is_sun_first = false
+  var rows = List<Row>(), headings = List<Heading>()
   for index, line in text.lines() {
     cells = cells_of(line)
-    if cells.is_empty() or cells[0].starts_with("#") { continue }
-    if rows.is_empty() and not line.bytes.any(byte => byte.is_digit()) {
-      is_sun_first = names_sun_first(cells)
-      continue
+    if cells.is_empty() { continue }
+    is_comment = cells[0].starts_with("#")
+    if is_comment or (rows.is_empty() and not line.bytes.any(byte => byte.is_digit())) {
+      headings.push(Heading { number: index + 1, words: words_of(line), is_comment })
+    } else {
+      rows.push(read_row(cells) catch fault { fail BadLine { number: index + 1, fault } })
     }
-
-    row = read_row(cells) catch fault { fail BadLine { number: index + 1, fault } }
-    rows.push(
-      if is_sun_first { Row { date: row.date, earth: row.sun, sun: row.earth } } else { row }
-    )
   }
 
-  Table.of(rows)
+  if not is_sun_first(headings) { return Table.of(rows) }
+  Table.of(rows.map(row => Row { date: row.date, earth: row.sun, sun: row.earth }))
 }
 
 fn cells_of(line: Str) -> List<Text> {
@@ -45,10 +46,31 @@ fn cells_of(line: Str) -> List<Text> {
   spaced.words().list().map(word => Text(word))
 }
 
-fn names_sun_first(cells: [Text]) -> Bool {
-  names = cells.map(cell => Text(cell.cut('(').0))
-  sun = names.find_where(name => sun_words.has(name)) else return false
-  earth = names.find_where(name => earth_words.has(name)) else return false
+// The sign for an increment often stands for Δ, though it's no letter.
+fn words_of(line: Str) -> List<Text> {
+  parts = unicode.split_where(line, c => not unicode.is_letter(c) and c != '∆')
+  parts.filter(part => not part.is_empty()).map(part => unicode.lower(part))
+}
+
+// Exchanged distances would look just as possible, so this never guesses. It fails if two headings
+// disagree, or if there's a heading but none that it understands.
+fn is_sun_first(headings: [Heading]) -> Bool {
+  order = headings.filter_map(it => it.names_sun_first()).first()
+  unclear = if order is some(stated) {
+    headings.first_where(it => it.names_sun_first() == (not stated))?.number
+  } else {
+    headings.first_where(it => not it.is_comment and not it.words.is_empty())?.number
+  }
+
+  if unclear is some(number) { fail BadLine { number, fault: :unclear_heading } }
+
+  order else false
+}
+
+// Returns none unless it names both distances.
+fn Heading.names_sun_first(self) -> Bool? {
+  sun = try @words.find_where(word => sun_words.has(word))
+  earth = try @words.find_where(word => earth_words.has(word))
   sun < earth
 }
 

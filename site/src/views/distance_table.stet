@@ -137,6 +137,7 @@ table explain(fault: Fault) -> Str {
   :bad_date        => "doesn’t start with a date such as 2027-01-08."
   :not_two_numbers => "needs exactly two distances after its date."
   :bad_distance    => "has a distance that isn’t a number from 0.0001 to 1000."
+  :unclear_heading => "leaves it unclear which distance comes first. Put “date earth sun” or “date sun earth” in its place."
 }
 
 view Preview(table: Table) {

@@ -40,6 +40,9 @@ test "a table with a mistake stays in the form, and the old one is kept" {
   tab.type("Table of distances", "2020-01-01 1 1\n2020-01-01 1 2")
   tab.click("Save")
   expect tab.is_visible("There are two rows for 2020-01-01.")
+  tab.type("Table of distances", "\nDatum Sonne Erde\n2020-01-01 1 1")
+  tab.click("Save")
+  expect tab.has_text(css("dialog [role=alert]"), "Line 2 leaves it unclear which distance comes")
   tab.click("Cancel")
   expect tab.is_disabled("Undo")
 }

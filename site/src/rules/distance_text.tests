@@ -99,6 +99,12 @@ test "a line that can't be read is never skipped" {
   panic("it was read")
 }
 
+test "a row that's typed in full-width digits is read" {
+  heading = each("", "date earth sun\n")
+  expect read("{heading}２０２０年１月８日　１．２５　２").rows
+    == [Row { date: night(7), earth: 1.25, sun: 2 }]
+}
+
 expect read("2020-01-01 1 2\n2020/1/1 1 2") fails RepeatedDate { .. }
 expect read("Jan 8 2020 1 2") fails BadLine { number: 1, fault: :bad_date }
 

@@ -105,6 +105,36 @@ test "a row that's typed in full-width digits is read" {
     == [Row { date: night(7), earth: 1.25, sun: 2 }]
 }
 
+table Digits | zero: Int | is_readable: Bool {
+  ascii      | 0x30      | true
+  full_width | 0xff10    | true
+  arabic     | 0x660     | false
+  devanagari | 0x966     | false
+}
+
+fn Digits.spell(self, line: Str) -> Text {
+  var spelled = ""
+  for c in line.chars {
+    spelled.push_char(if c.to_digit(10) is some(value) { Char(@zero + value) } else { c })
+  }
+
+  spelled
+}
+
+test "a table that's accepted has every row, whatever digits each was typed in" (
+  has_heading: Bool,
+  typed: List<Digits>,
+) {
+  rows = List.filled_by(typed.size, i => Row { date: night(i), earth: 1.25, sun: 2 })
+  lines = List.filled_by(typed.size, i => typed[i].spell("{night(i)} 1.25 2"))
+  table = read("{if has_heading { heading } else { "" }}\n{lines.join("\n")}") catch _ {
+    expect typed.any(digits => not digits.is_readable)
+    return
+  }
+
+  expect table.rows == rows
+}
+
 expect read("2020-01-01 1 2\n2020/1/1 1 2") fails RepeatedDate { .. }
 expect read("Jan 8 2020 1 2") fails BadLine { number: 1, fault: :bad_date }
 

@@ -22,11 +22,14 @@ pub fn write(table: Table) -> Text {
 // Each line has a date and two distances. Earth's comes first, unless a heading says otherwise.
 pub fn read(text: Str) -> Table {
   var rows = List<Row>(), headings = List<Heading>()
-  for index, line in text.lines() {
+
+  // A Japanese keyboard types full-width digits, marks and spaces.
+  plain = unicode.nfkc(text)
+  for index, line in plain.lines() {
     cells = cells_of(line)
     if cells.is_empty() { continue }
     is_comment = cells[0].starts_with("#")
-    if is_comment or (rows.is_empty() and not line.bytes.any(byte => byte.is_digit())) {
+    if is_comment or (rows.is_empty() and not line.chars.any(c => unicode.is_digit(c))) {
       headings.push(Heading { number: index + 1, words: words_of(line), is_comment })
     } else {
       rows.push(read_row(cells) catch fault { fail BadLine { number: index + 1, fault } })
@@ -39,9 +42,7 @@ pub fn read(text: Str) -> Table {
 
 fn cells_of(line: Str) -> List<Text> {
   var spaced = unicode.lower(line)
-  for mark in [",", ";", "\"", "\u{feff}", "\u{a0}", "\u{3000}"] {
-    spaced = spaced.replace(mark, " ")
-  }
+  for mark in [",", ";", "\"", "\u{feff}"] { spaced = spaced.replace(mark, " ") }
 
   spaced.words().list().map(word => Text(word))
 }

@@ -412,3 +412,24 @@ test "an estimate in moonlight or twilight counts half beside a clear one on its
   desk.judge(81, receding_magnitude(81) - 2.5, sky: each(Sky.moonlit, :twilight))
   expect F64(Analysis.of(desk.diary).episodes[0].peak().excess).is_near(1.5, 0.015)
 }
+
+test "an outburst that's followed in a smaller instrument isn't taken for that one's offset" {
+  // The two instruments read alike, and the smaller is used while the comet is 0.5 above its curve.
+  var desk = Desk.receding()
+  small = desk.diary.add_instrument(Instrument { name: "Small", reach: 8 })
+  for number in 0..=80 {
+    excess = if number < 40 { 0.0 } else { 3.0 * (F64(40 - number) / 12.0).exp() }
+    instrument = if excess > 0.5 { small } else { desk.binoculars }
+    desk.judge(number, receding_magnitude(number) - excess, instrument: instrument)
+  }
+
+  expect Analysis.of(desk.diary).offset(small).is_near(0.0, 0.1)
+
+  // One more comparison is enough to match them.
+  desk.judge(80, receding_magnitude(80) - 0.11, instrument: small)
+  analysis = Analysis.of(desk.diary)
+  expect analysis.offsets[small].is_known() and analysis.offset(small).is_near(0.0, 0.1)
+  [outburst] = analysis.episodes else panic("there's one outburst")
+  expect outburst.is_confirmed() and outburst.first().date == night(40)
+  expect F64(outburst.peak().excess).is_near(3.0, 0.1)
+}

@@ -45,3 +45,37 @@ test "several looks on one night count as their middle one" {
     + looks(reflector, [0, 10, 20].flat_map(day => [(day, 9.0), (day, 7.5), (day, 7.25)]))
   expect offsets_of(all)[1] == :learned(0.5, 3)
 }
+
+type Few = Int where 1 <= it <= 3
+type Kit = binoculars | reflector | camera
+
+// Some nights in a row with one instrument. Another may be used too on the last of them.
+data Stint { days_before: Few, nights: Few, kit: Kit, also: Kit? }
+
+test "no sudden change in the comet is learned as an offset, however the instruments take turns" (
+  stints: List<Stint>,
+  change: i8,
+) {
+  var uses = List<(Int, Kit)>(), day = 0
+  for stint in stints {
+    day += stint.days_before - 1
+    for _ in 0..stint.nights {
+      day += 1
+      uses.push((day, stint.kit))
+    }
+
+    if stint.also is some(other) { uses.push((day, other)) }
+  }
+
+  (ids, true_offsets) = ([binoculars, reflector, camera], [0.0, 0.5, -0.25])
+  for changed_on in 1..=day {
+    all = uses.map(((night, kit)) => {
+      level = if night < changed_on { 7.0 } else { 7.0 + F64(change) / 16.0 }
+      Look { day: night, instrument: ids[Int(kit)], level: level + true_offsets[Int(kit)] }
+    })
+
+    for i, offset in offsets_of(all) {
+      expect not offset.is_known() or offset.fainter_by() == true_offsets[i]
+    }
+  }
+}

@@ -38,7 +38,7 @@ pub fn learn(
     settled = looks.filter(look => offsets[look.instrument].is_known())
     standard = nightly_levels(settled.map(look => look.matched(offsets[look.instrument])))
     candidates = instruments.filter(id => not offsets[id].is_known()).map(id => {
-      (id, differences(nightly_levels(looks.filter(look => look.instrument == id)), copy standard))
+      (id, differences(nightly_levels(looks.filter(look => look.instrument == id)), standard))
     })
 
     for (id, found) in candidates { offsets[id] = :unknown(found.size) }
@@ -61,17 +61,28 @@ fn nightly_levels(looks: [Look]) -> Map<Int, F64> {
   Map.of(levels.keys(), day => (day, median(levels[day])))
 }
 
-// Pairs off the nights, closest first. None is used twice, so one bad night spoils only one pair.
-fn differences(take own: Map<Int, F64>, take standard: Map<Int, F64>) -> List<F64> {
-  var found = List<F64>()
+// Pairs off the nights, closest first. No night is used twice, and no two pairs reach across the
+// same day. So one bad night spoils only one pair, and so does one sudden change in the comet.
+fn differences(own: Map<Int, F64>, standard: Map<Int, F64>) -> List<F64> {
+  var found = List<F64>(), paired = Set<Int>(), partners = Set<Int>(), crossed = Set<Int>()
   for gap in 0..=max_days_apart {
-    for day in own.keys() {
-      partner = [day - gap, day + gap].first_where(other => standard.has(other)) else continue
-      found.push(own[day] - standard[partner])
-      _ = own.swap_remove(day)
-      _ = standard.swap_remove(partner)
+    for day, level in own {
+      if paired.has(day) { continue }
+      partner = [day - gap, day + gap].first_where(other => {
+        standard.has(other)
+          and not partners.has(other)
+          and not days_between(day, other).any(it => crossed.has(it))
+      }) else continue
+
+      found.push(level - standard[partner])
+      paired.add(day)
+      partners.add(partner)
+      for it in days_between(day, partner) { crossed.add(it) }
     }
   }
 
   found
 }
+
+// The daytimes that part two nights, each numbered as the night before it is.
+fn days_between(a: Int, b: Int) -> List<Int> { List.filled_by((a - b).abs(), i => min(a, b) + i) }

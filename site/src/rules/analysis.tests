@@ -433,3 +433,19 @@ test "an outburst that's followed in a smaller instrument isn't taken for that o
   expect outburst.is_confirmed() and outburst.first().date == night(40)
   expect F64(outburst.peak().excess).is_near(3.0, 0.1)
 }
+
+test "an outburst that's seen only in an unmatched instrument doesn't become the curve" {
+  var desk = Desk.receding()
+  small = desk.diary.add_instrument(Instrument { name: "Small", reach: 8 })
+  for number in 0..30 by 5 { desk.judge(number, receding_magnitude(number)) }
+  for number in 30..=54 by 4 {
+    excess = 3.0 * (F64(30 - number) / 30.0).exp()
+    desk.judge(number, receding_magnitude(number) - excess, instrument: small)
+  }
+
+  analysis = Analysis.of(desk.diary)
+  expect analysis.curve?.law.absolute.is_near(7.0, 0.1) == true
+  expect analysis.activity().is_near(3.0, 0.2)
+  expect analysis.episodes.map(it => (it.first().date, it.last().date, it.is_confirmed()))
+    == [(night(30), night(54), false)]
+}

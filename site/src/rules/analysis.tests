@@ -449,3 +449,27 @@ test "an outburst that's seen only in an unmatched instrument doesn't become the
   expect analysis.episodes.map(it => (it.first().date, it.last().date, it.is_confirmed()))
     == [(night(30), night(54), false)]
 }
+
+test "a big outburst never shapes the curve, on whichever night another instrument takes over" (
+  is_approaching: Bool,
+  more_quiet_nights: Few,
+  height: Few,
+  fading: Fading,
+  nights_before_change: Few,
+  seed: u8,
+) {
+  set_time_limit(120s)
+  var season = Season(is_approaching, seed: seed)
+  season.log_quiet(3 + more_quiet_nights, 3)
+  (start, quiet_curve) = (season.day, Analysis.of(season.desk.diary).curve)
+  eye = season.desk.diary.add_instrument(Instrument { name: "Eye", reach: 6 })
+  for logged in 0..20 {
+    if logged == nights_before_change % 3 { season.instrument = eye }
+    season.judge((2.0 + 0.4 * F64(height)) * fading.left(F64(season.day - start) / 240.0))
+    season.day += season.rng.between(1, 5)
+  }
+
+  analysis = Analysis.of(season.desk.diary)
+  expect analysis.curve == quiet_curve
+  expect analysis.episodes.map(it => it.first().date) == [night(start)]
+}

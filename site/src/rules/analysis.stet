@@ -13,6 +13,9 @@ import ./underlying
 
 part proofs/analysis
 
+// Two instruments seldom read this far apart.
+const beyond_offsets: Hundredths = 1.5
+
 // Each stage takes one more effect out of an estimate.
 pub type Stage = as_judged | matched | without_earth | without_sun
 
@@ -102,13 +105,12 @@ fn analyse(
   usual = on_scale(placed, distances, offsets.learn(looks, instruments, reference))
   if reference == chosen { return usual }
 
-  // Following an outburst in a new instrument mustn't set aside the nights that confirmed it. So
+  // Following an outburst in a new instrument mustn't set aside the nights that it rose from. So
   // one that was the reference during an outburst stays so, until the two are matched.
   for id in instruments {
     if usual.offsets[id].is_known() { continue }
     earlier = on_scale(placed, distances, offsets.learn(looks, instruments, id))
-    bright = earlier.episodes.filter(it => it.is_confirmed()).flat_map(it => it.nights)
-    was_reference = bright.any(night => {
+    was_reference = earlier.likely_outburst_nights().any(night => {
       reference_for(looks.filter(it => it.day <= night.date.day_number()), instruments, none) == id
     })
 
@@ -116,6 +118,15 @@ fn analyse(
   }
 
   usual
+}
+
+// The nights of the confirmed outbursts, and those that are set aside but too bright for an offset
+// to explain, if there's more than one.
+fn Analysis.likely_outburst_nights(self) -> List<Night> {
+  confirmed = @episodes.filter(it => it.is_confirmed()).flat_map(it => it.nights)
+  too_bright =
+    @nights.filter(it => it.is_unusual() and not it.is_dependable and it.excess >= beyond_offsets)
+  if too_bright.size < 2 { confirmed } else { confirmed + too_bright }
 }
 
 fn on_scale(placed: [Placed], distances: Table, learned: Map<InstrumentId, Offset>) -> Analysis {

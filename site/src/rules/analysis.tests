@@ -373,7 +373,12 @@ test "an unmatched instrument still becomes the reference if it's chosen, or the
   var desk =
     every_fifth_night(six_quiet_nights + if has_outburst { [6.9, 6.9] } else { [9.9, 9.8] })
   eye = desk.diary.add_instrument(Instrument { name: "Eye", reach: 7 })
-  for i in 8..20 { desk.judge(approach_start + 5 * i, 6.8, instrument: eye) }
+  for i in 8..20 {
+    // Without the outburst, the eye only reads a magnitude brighter than the binoculars would.
+    quiet = 8.7 - 0.14 * F64(i - 8)
+    desk.judge(approach_start + 5 * i, if has_outburst { 6.8 } else { quiet }, instrument: eye)
+  }
+
   if is_chosen { desk.diary.reference = eye }
   expect Analysis.of(desk.diary).offsets[eye] == :reference
 }

@@ -30,3 +30,9 @@ test "the two distances give the angle from the Sun" {
   expect row(0, 1, 3).elongation() is none
   expect row(0, 0.3, 0.3).elongation() is none
 }
+
+test "a comet that's near Earth has its true angle from the Sun, in January and in July" {
+  // Earth is 0.9833 au from the Sun on 4 January, and 1.0167 au on 4 July.
+  expect row(3, 0.1, 0.9066).elongation()?.round() == 38.0
+  expect row(185, 0.05, 0.9685).elongation()?.round() == 15.0
+}

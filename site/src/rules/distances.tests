@@ -36,3 +36,31 @@ test "a comet that's near Earth has its true angle from the Sun, in January and 
   expect row(3, 0.1, 0.9066).elongation()?.round() == 38.0
   expect row(185, 0.05, 0.9685).elongation()?.round() == 15.0
 }
+
+// Earth's distance from the Sun on some days of 2020, which is much the same in any year.
+table Season | number: Int | radius: F64 {
+  january    | 4           | 0.9833
+  february   | 31          | 0.9853
+  april      | 94          | 1.0002
+  may        | 121         | 1.0076
+  july       | 185         | 1.0167
+  september  | 244         | 1.0092
+  november   | 305         | 0.9925
+}
+
+type Angle = Int where 15 <= it <= 165
+type Range = Au where 0.05 <= it <= 10
+type Leaps = Int where -5 <= it <= 10
+
+test "a comet that's put at any angle from the Sun is found there, at any time of year" (
+  season: Season,
+  leaps: Leaps,
+  angle: Angle,
+  range: Range,
+) {
+  // Earth is at the origin, and the Sun is along the first axis.
+  (x, y) = (F64(range) * F64(angle).to_radians().cos(), F64(range) * F64(angle).to_radians().sin())
+  sun = Au.from_float((x - season.radius).hypot(y), :half_up) else panic("it's finite")
+  found = row(season.number + 1461 * leaps, range, sun).elongation() else panic("it's possible")
+  expect found.is_near(F64(angle), 1.5)
+}

@@ -101,7 +101,15 @@ pub fn Row.is_possible(self) -> Bool { (@earth - @sun).abs() <= 1.02 and @earth 
 // Returns the angle in the sky between the comet and the Sun, in degrees, from that same triangle.
 pub fn Row.elongation(self) -> F64? {
   if not @is_possible() { return none }
-  (earth, sun) = (F64(@earth), F64(@sun))
-  cosine = (1.0 + earth * earth - sun * sun) / (2.0 * earth)
+  (earth, sun, radius) = (F64(@earth), F64(@sun), earth_to_sun(@date))
+  cosine = (radius * radius + earth * earth - sun * sun) / (2.0 * radius * earth)
   cosine.clamp(-1.0, 1.0).acos().to_degrees()
+}
+
+// This is the almanacs' short formula, in au. Taking it as 1 would misplace a nearby comet by tens
+// of degrees.
+fn earth_to_sun(date: Date) -> F64 {
+  days = time.days_between(Date { year: 2000, month: 1, day: 1 }, date)
+  anomaly = (357.529 + 0.98560028 * F64(days)).to_radians()
+  1.00014 - 0.01671 * anomaly.cos() - 0.00014 * (2.0 * anomaly).cos()
 }

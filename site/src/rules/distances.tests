@@ -23,8 +23,9 @@ test "a date can't have two rows" {
 }
 
 test "the two distances give the angle from the Sun" {
-  expect row(0, 1, 1).elongation()?.round() == 60.0
-  expect row(0, 0.75, 1.25).elongation()?.round() == 90.0
+  // Night 94 is 4 April, when Earth is 1 au from the Sun.
+  expect row(94, 1, 1).elongation()?.round() == 60.0
+  expect row(94, 0.75, 1.25).elongation()?.round() == 90.0
   expect row(0, 1, 2).elongation()?.round() == 180.0
   expect row(0, 2, 1).elongation()?.round() == 0.0
   expect row(0, 1, 3).elongation() is none

@@ -15,7 +15,7 @@ test "the table shows each row's angle from the Sun, and the curve there" {
   tab.click("Save")
   expect tab.is_disabled("Undo")
   expect tab.texts(css("tbody tr"))
-    == ["Jan 1, 2020 0.5000 1.0000 76° 5.49", "Jul 19, 2020 2.5000 3.0000 110° 12.59"]
+    == ["Jan 1, 2020 0.5000 1.0000 77° 5.49", "Jul 19, 2020 2.5000 3.0000 110° 12.59"]
 }
 
 test "a new table is previewed, and changes what's worked out" {

@@ -1,6 +1,8 @@
 // Which form is open, and the dialog that every form shares.
 import widgets/dialog
-import ../rules/diary { EntryId, InstrumentId, StarId }
+import ../rules/diary { Diary, EntryId, Instrument, InstrumentId, Star, StarId }
+import ../rules/distances { Table }
+import ../rules/draft { Draft }
 import ../shelf
 import ./backups { RestoreDialog }
 import ./diaries { CometForm }
@@ -20,17 +22,44 @@ pub type Editor =
   | rename
   | restore
 
-// A form belongs to the diary that it was opened on, and never saves into another.
-var current: (Int, Editor)? = none
+// What a form is filled in from, and will replace when it's saved.
+type Source = entry(Draft) | star(Star) | instrument(Instrument) | distances(Table) | comet(Text)
 
-pub fn open(editor: Editor) { @current = (shelf.open_id, editor) }
+// Returns none if the form only adds something, or what it edits has been removed.
+fn Editor.source(self, diary: Diary) -> Source? {
+  match self {
+    :entry(id) => :entry(Draft.of(diary, try diary.entries.get(id)))
+    :star(id) => :star(try diary.stars.get(id))
+    :instrument(id) => :instrument(try diary.instruments.get(id))
+    :distances => :distances(diary.distances)
+    :rename => :comet(diary.comet)
+    :new_entry | :new_instrument | :new_diary | :restore => none
+  }
+}
+
+// A form belongs to the diary that it was opened on, and never saves into another.
+data Opened { diary_id: Int, editor: Editor, source: Source? }
+
+var current: Opened? = none
+
+// Saving such a form would erase what another tab has written since it was opened.
+live is_stale = @current is some(opened)
+  and opened.editor.source(shelf.diary) is some(latest)
+  and opened.source != latest
+
+pub fn open(editor: Editor) {
+  @current = Opened { diary_id: shelf.open_id, editor, source: editor.source(shelf.diary) }
+}
 
 pub fn close() { @current = none }
 
 pub view OpenEditor() {
-  if @current is some((diary_id, editor)) and diary_id == shelf.open_id {
-    match editor {
-      :new_entry if shelf.diary.instruments.is_empty() => <InstrumentForm id={none} then={editor}/>
+  if @current is some(opened) and opened.diary_id == shelf.open_id {
+    match opened.editor {
+      :new_entry if shelf.diary.instruments.is_empty() => <InstrumentForm
+        id={none}
+        then={:new_entry}
+      />
       :new_entry => <EntryForm id={none}/>
       :entry(id) => <EntryForm id={id}/>
       :star(id) => <StarForm id={id}/>
@@ -57,11 +86,19 @@ pub view FormDialog(
     <form on.submit={on.submit()}>
       <h2>{title}</h2>
       children()
-      if problem is some(message) { <p class="alert danger" role="alert">{message}</p> }
+      if @is_stale {
+        <p class="alert danger" role="alert">
+          "This has been changed in another tab, and saving would erase that. Cancel, and open it again."
+        </p>
+      } else if problem is some(message) {
+        <p class="alert danger" role="alert">{message}</p>
+      }
       <footer>
-        <span class="aside">extra_button()</span>
+        <span class="aside">
+          if not @is_stale { extra_button() }
+        </span>
         <button type="button" on.click={close()}>"Cancel"</button>
-        <button class="primary">{accept}</button>
+        <button class="primary" disabled={@is_stale}>{accept}</button>
       </footer>
     </form>
   </dialog.AlertDialog>

@@ -23,6 +23,7 @@ test "a form that was left open doesn't erase the note that another tab has adde
   second.type("Notes", "A second tail")
   second.click("Save")
   first.type("Sky", "Moonlit")
+  first.press_in("Notes", "enter")
   click_if_offered(first, "Save")
   expect second.texts(css(".note")) == ["A second tail"]
 }
@@ -38,47 +39,48 @@ test "a form for an entry that was undone doesn't replace or delete the next one
   expect second.texts(css(".reading"))[..2] == ["8.80", "8.37"]
 }
 
-// Each form that's filled in from the diary, with a field of it and two things to type there.
-table Form   | place: Str    | opener: Str                    | field: Str           | mine: Str           | theirs: Str {
-  entry      | "Log"         | "Edit Feb 10, 2020, Reflector" | "Notes"              | "Mine"              | "Theirs"
-  star       | "Stars"       | "Correct A"                    | "Its magnitude"      | "6.11"              | "6.22"
-  instrument | "Instruments" | "Edit Binoculars"              | "Its reach"          | "9.11"              | "9.22"
-  distances  | "Distances"   | "Edit the table"               | "Table of distances" | "2020-01-01 1.11 1" | "2020-01-01 1.22 1"
-  rename     | "Diaries"     | "Rename the comet…"            | "The comet’s name"   | "Mine"              | "Theirs"
+// Each form that's filled in from the diary, and a field of it.
+table Form   | place: Str    | opener: Str                    | field: Str {
+  entry      | "Log"         | "Edit Feb 10, 2020, Reflector" | "Notes"
+  star       | "Stars"       | "Correct A"                    | "Its magnitude"
+  instrument | "Instruments" | "Edit Binoculars"              | "Its reach"
+  distances  | "Distances"   | "Edit the table"               | "Table of distances"
+  rename     | "Diaries"     | "Rename the comet…"            | "The comet’s name"
 }
 
-fn Form.open(self, tab: BrowserTab) {
+type Writer = first | second
+
+// A number that any of the fields can take, and that's nowhere else in the diary.
+fn Form.mark(self, writer: Writer) -> Text { "{15 + Int(writer)}.{Int(self)}7" }
+
+fn Form.fill(self, tab: BrowserTab, writer: Writer) {
   if self == :rename { tab.click(@place) } else { tab.click(role(:tab, @place)) }
   tab.click(@opener)
+  tab.type(@field, if self == :distances { "2020-01-01 {@mark(writer)} 16" } else { @mark(writer) })
 }
 
-fn Form.saved_value(self, tab: BrowserTab) -> Text {
-  @open(tab)
-  found = tab.value(@field)
-  tab.click("Cancel")
-  found
+fn Form.is_saved(self, tab: BrowserTab, writer: Writer) -> Bool {
+  tab.stored(:local, "comet-diaries")?.contains(@mark(writer)) == true
 }
 
 test "no form saves over what another tab has written, or is held up by a change elsewhere" {
   set_time_limit(120s)
-  (mine, theirs) = (each(Form.all), each(Form.all))
+  (mine, is_contested) = (each(Form.all), each(true, false))
   first = open_with(quiet_comet().diary)
   second = open_tab("/")
-  mine.open(first)
-  first.type(mine.field, mine.mine)
+  mine.fill(first, :first)
 
-  theirs.open(second)
-  second.type(theirs.field, theirs.theirs)
-  second.click("Save")
-  written = theirs.saved_value(second)
-  before = mine.saved_value(second)
+  theirs = Form.all.filter(form => (form == mine) == is_contested)
+  for form in theirs {
+    form.fill(second, :second)
+    second.click("Save")
+  }
 
   click_if_offered(first, "Save")
-  expect theirs.saved_value(second) == written
-  if mine == theirs {
+  expect theirs.all(form => form.is_saved(first, :second))
+  expect mine.is_saved(first, :first) == not is_contested
+  if is_contested {
     expect first.has_text(css("dialog [role=alert]"), "another tab")
-    expect first.value(mine.field) == mine.mine
-  } else {
-    expect mine.saved_value(second) != before
+    expect first.value(mine.field).contains(mine.mark(:first))
   }
 }

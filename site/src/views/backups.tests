@@ -27,6 +27,30 @@ test "a file that isn't a backup is refused" {
   expect tab.texts(css("h1")) == ["Test"]
 }
 
+// Each file is the backup of a comet of this name, or none for a damaged one.
+fn drop_backups(tab: BrowserTab, comets: [Text?]) {
+  tab.click("Diaries")
+  tab.click("Open a backup…")
+  names: [Str] = ["a.json", "b.json", "c.json"]
+  for i, comet in comets {
+    contents = if comet is some(name) { json.encode(Diary(name)) } else { "\{" }
+    tab.add_file(names[i], "application/json", contents.bytes)
+  }
+
+  tab.drop_files(css(".drop-zone"), names[..comets.size])
+}
+
+fn listed_diaries(tab: BrowserTab) -> List<Text> {
+  tab.click("Diaries")
+  tab.texts(css("[role=menuitemradio]"))
+}
+
+test "two backups that are dropped together are both opened" {
+  tab = open_tab("/")
+  drop_backups(tab, ["Ikeya", "Seki"])
+  expect listed_diaries(tab) == ["Ikeya", "Seki", "The example"]
+}
+
 test "the spreadsheet keeps limits out of the column of magnitudes" {
   var desk = quiet_comet()
   desk.judge(41, receding_magnitude(41) + 0.4, sky: :hazy)

@@ -51,6 +51,22 @@ test "two backups that are dropped together are both opened" {
   expect listed_diaries(tab) == ["Ikeya", "Seki", "The example"]
 }
 
+test "no dropped file is passed over: all are opened, or none is and the page says why" {
+  set_time_limit(120s)
+  (size, damaged_at) = (each(1..=3), each(0..=3))
+  if damaged_at > size { return }
+  comets = List.filled_by(size, i => Text("Comet {i}"))
+  tab = open_tab("/")
+  drop_backups(tab, List.filled_by(size, i => if i == damaged_at { none } else { some(comets[i]) }))
+  if damaged_at == size {
+    expect listed_diaries(tab) == comets + ["The example"]
+  } else {
+    expect tab.has_text(css("dialog [role=alert]"), "damaged")
+    tab.click("Cancel")
+    expect listed_diaries(tab) == ["The example"]
+  }
+}
+
 test "the spreadsheet keeps limits out of the column of magnitudes" {
   var desk = quiet_comet()
   desk.judge(41, receding_magnitude(41) + 0.4, sky: :hazy)

@@ -53,39 +53,46 @@ fn cells(diary: Diary, line: Line) -> List<Text> {
 }
 
 pub view RestoreDialog() {
-  var has_failed = false
+  var problem: Text? = none
 
-  action restore(file: File) {
+  // Opening a diary closes this dialog, so all the files are read before any is opened.
+  action restore(files: List<File>) {
     skip if running
 
-    text = await Files.read_text(file)
-    if text is some(contents) and json.try_decode<Diary>(contents) is some(restored) {
-      shelf.add(restored)
-      toasts.show("Opened the backup of {restored.comet}.", kind: :success)
-      editors.close()
-    } else {
-      @has_failed = true
+    var restored = List<Diary>()
+    for file in files {
+      text = await Files.read_text(file)
+      if text is some(contents) and json.try_decode<Diary>(contents) is some(diary) {
+        restored.push(diary)
+      } else {
+        @problem = if files.size == 1 {
+          "That file isn’t a backup of a diary, or it’s damaged."
+        } else {
+          "{Files.name(file)} isn’t a backup of a diary, or it’s damaged, so none were opened."
+        }
+
+        return
+      }
     }
+
+    for diary in restored {
+      shelf.add(diary)
+      toasts.show("Opened the backup of {diary.comet}.", kind: :success)
+    }
+
+    editors.close()
   }
 
   <dialog.Dialog aria-label="Open a backup" on.close={editors.close()}>
     <div class="stack">
       <h2>"Open a backup"</h2>
-      <uploads.DropZone class="empty" on.files={for file in value { restore(file) }}>
+      <uploads.DropZone class="empty" on.files={restore(value)}>
         <p>"Drop it here. It’s added as a diary of its own, and replaces nothing."</p>
-        <uploads.FileButton
-          accept=".json"
-          multiple={false}
-          on.files={for file in value { restore(file) }}
-        >
+        <uploads.FileButton accept=".json" multiple={false} on.files={restore(value)}>
           "Choose a file"
         </uploads.FileButton>
       </uploads.DropZone>
-      if @has_failed {
-        <p class="alert danger" role="alert">
-          "That file isn’t a backup of a diary, or it’s damaged."
-        </p>
-      }
+      if @problem is some(message) { <p class="alert danger" role="alert">{message}</p> }
       <footer><button on.click={editors.close()}>"Cancel"</button></footer>
     </div>
   </dialog.Dialog>

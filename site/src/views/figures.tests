@@ -1,6 +1,7 @@
 import test_tabs { css }
 import ../pages { open_with, quiet_comet }
-import ../rules/fixtures { Desk }
+import ../rules/distances { Distance, Row, Table }
+import ../rules/fixtures { Desk, night }
 
 with test_tabs
 
@@ -24,4 +25,17 @@ test "a diary with only a miss has no figures" {
   var desk = Desk.receding()
   desk.log(0, :missed(desk.a))
   expect open_with(desk.diary).texts(css(".figures .value")) == ["–", "–", "–", "–"]
+}
+
+// What's said under "Visible until" of a steady comet that's 1 au from Earth, in binoculars that
+// reach 10. It's 15° from the Sun at 0.26 au, and 60° at 1.
+fn last_chance(magnitude: F64, sun: Distance) -> Text {
+  var desk = Desk()
+  desk.diary.distances = Table.of([0, 30].map(it => Row { date: night(it), earth: 1, sun }))
+  for number in 0..3 { desk.judge(number, magnitude) }
+  open_with(desk.diary).texts(css(".figures .muted"))[3]
+}
+
+test "a brilliant comet beside the Sun isn't said to be out of reach" {
+  expect last_chance(1.0, 0.26) == "Too near the Sun, or too faint"
 }

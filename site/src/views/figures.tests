@@ -39,3 +39,8 @@ fn last_chance(magnitude: F64, sun: Distance) -> Text {
 test "a brilliant comet beside the Sun isn't said to be out of reach" {
   expect last_chance(1.0, 0.26) == "Too near the Sun, or too faint"
 }
+
+test "a comet is called out of reach just when it's too faint, wherever the Sun is" {
+  (magnitude, sun) = (each(-1.0, 5.0, 9.5, 10.5, 15.0), each<Distance>(0.05, 0.26, 0.4, 1, 1.9))
+  expect (last_chance(magnitude, sun) == "Out of every instrument’s reach") == (magnitude > 10.0)
+}

@@ -34,6 +34,9 @@ pub data Forecast { first: Date, last: Date, outlooks: List<Outlook> }
 
 fn Chance.is_visible(self) -> Bool { self is :sure | :likely }
 
+// Whether the Sun hides it on a day when it might be within reach.
+pub fn Outlook.is_hidden_by_sun(self) -> Bool { @bands.any(band => band.chance == :near_sun) }
+
 // Returns none if there's no curve that follows distance, or the table has nothing after the latest
 // night.
 pub fn Forecast.of(diary: Diary, analysis: Analysis) -> Forecast? {

@@ -76,6 +76,8 @@ view LastChance() {
     <Figure name={name} remark="Its brightness isn’t following its distance"/>
   } else if shelf.outlook is none {
     <Figure name={name} remark="No forecast yet"/>
+  } else if shelf.outlook?.outlooks.any(it => it.is_hidden_by_sun()) == true {
+    <Figure name={name} remark="Too near the Sun, or too faint"/>
   } else {
     <Figure name={name} remark="Out of every instrument’s reach"/>
   }

@@ -76,7 +76,7 @@ fn describe(outlook: Outlook) -> Text {
 }
 
 fn describe_absence(outlook: Outlook) -> Text {
-  if outlook.bands.any(band => band.chance == :near_sun) {
+  if outlook.is_hidden_by_sun() {
     return "Too near the Sun, or too faint."
   }
 

@@ -72,6 +72,18 @@ pub fn Draft.reading(self, diary: Diary) -> Reading? {
 pub fn Draft.save(self, edit diary: Diary, id: EntryId?, now: LocalTime) {
   claim succeeds or identical(diary, old diary)
 
+  // A save that succeeds has stored the entry, and has lost or changed no other.
+  claim fails or any saved, entry in diary.entries {
+    (if id is some(known) { saved == known } else { not (old diary).entries.has(saved) })
+      and entry.night == @night
+      and entry.instrument == @instrument
+      and entry.sky == @sky
+  }
+
+  claim every other, entry in (old diary).entries {
+    other == id or diary.entries.get(other) == entry
+  }
+
   // What's saved has the draft's date, which before noon is never today's, and is a miss just if
   // the draft is.
   claim every saved, entry in diary.entries {

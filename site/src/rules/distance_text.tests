@@ -27,6 +27,11 @@ test "a heading that puts the Sun first is followed, though it's underlined or h
   expect read("{heading}\n2020-01-08 2 1.25").rows == [Row { date: night(7), earth: 1.25, sun: 2 }]
 }
 
+test "a comment that only mentions the Sun and Earth isn't a heading" {
+  expect read("# Distances from the Sun and Earth\n2020-01-08 1.25 2").rows
+    == [Row { date: night(7), earth: 1.25, sun: 2 }]
+}
+
 // The last two are names that the reader can't be expected to know.
 table Naming | earth: Str   | sun: Str       | is_known: Bool {
   plain      | "Earth"      | "Sun"          | true

@@ -32,6 +32,14 @@ test "a comment that only mentions the Sun and Earth isn't a heading" {
     == [Row { date: night(7), earth: 1.25, sun: 2 }]
 }
 
+test "no remark changes how a table is read, wherever it stands" {
+  remark = each("# r is from the Sun, and Δ from Earth", "# As seen from Earth, not the Sun")
+  var lines: List<Text> = [each("", "date earth sun", "date sun earth"), "2020-01-08 1.25 2"]
+  plain = read(lines.join("\n"))
+  lines.insert(each(0..=2), remark)
+  expect read(lines.join("\n")) == plain
+}
+
 // The last two are names that the reader can't be expected to know.
 table Naming | earth: Str   | sun: Str       | is_known: Bool {
   plain      | "Earth"      | "Sun"          | true

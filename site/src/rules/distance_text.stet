@@ -53,8 +53,8 @@ fn words_of(line: Str) -> List<Text> {
   parts.filter(part => not part.is_empty()).map(part => unicode.lower(part))
 }
 
-// Exchanged distances would look just as possible, so this never guesses. It fails if two headings
-// disagree, or if there's a heading but none that it understands.
+// Exchanged distances would look just as possible. So this fails if two headings disagree, or if
+// there's a heading but none that it understands.
 fn is_sun_first(headings: [Heading]) -> Bool {
   order = headings.filter_map(it => it.names_sun_first()).first()
   unclear = if order is some(stated) {
@@ -68,8 +68,10 @@ fn is_sun_first(headings: [Heading]) -> Bool {
   order else false
 }
 
-// Returns none unless it names both distances.
+// Returns none unless it names both distances. A comment that doesn't begin with "date" is a
+// remark.
 fn Heading.names_sun_first(self) -> Bool? {
+  if @is_comment and @words.first() != "date" { return none }
   sun = try @words.find_where(word => sun_words.has(word))
   earth = try @words.find_where(word => earth_words.has(word))
   sun < earth

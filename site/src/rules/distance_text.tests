@@ -52,7 +52,7 @@ table Naming | earth: Str   | sun: Str       | is_known: Bool {
   half_known | "distance"   | "r"            | false
 }
 
-// What an ephemeris may have around its heading. The last two look like headings themselves.
+// What an ephemeris may have around its heading. The last looks like a heading itself.
 table Clutter | line: Str                       | may_mislead: Bool {
   blank       | ""                              | false
   underline   | "-----  -----"                  | false
@@ -60,8 +60,8 @@ table Clutter | line: Str                       | may_mislead: Bool {
   marker      | "$$SOE"                         | false
   title       | "Comet Hoshino"                 | false
   remark      | "# From the circular of 2019"   | false
+  earth_note  | "# As seen from Earth, not Sun" | false
   sun_title   | "Distances from Sun and Earth"  | true
-  earth_note  | "# As seen from Earth, not Sun" | true
 }
 
 test "the two distances are never exchanged, whatever is around their heading" (

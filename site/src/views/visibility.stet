@@ -77,7 +77,6 @@ fn describe(outlook: Outlook) -> Text {
 
 fn describe_absence(outlook: Outlook) -> Text {
   if outlook.is_hidden_by_sun() { return "Too near the Sun, or too faint." }
-
   if outlook.bands.any(band => band.chance == :unlikely) { return "Probably too faint." }
   "Too faint."
 }

@@ -103,3 +103,9 @@ pub fn after_short_outburst(magnitudes: [F64]) -> Desk {
   for i, magnitude in magnitudes { desk.judge(approach_start + 150 + 5 * i, magnitude) }
   desk
 }
+
+// It was found in outburst, and fades about as fast as it comes nearer. Its n is 0.4.
+pub const found_in_outburst: List<F64> = [
+  8.5, 8.7, 8.9, 9.0, 9.1, 9.1, 9.2, 9.2, 9.1, 9.1, 9.1, 9.0, 8.9, 8.8, 8.8, 8.7, 8.5, 8.4, 8.3,
+  8.2,
+]

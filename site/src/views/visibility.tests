@@ -3,8 +3,8 @@ import ../pages { open_with, quiet_comet }
 import ../rules/analysis { Analysis }
 import ../rules/diary { Instrument, Star }
 import ../rules/fixtures {
-  approach_start, every_fifth_night, found_fading, long_outburst, receding_magnitude,
-  six_quiet_nights,
+  approach_start, every_fifth_night, found_fading, found_in_outburst, long_outburst,
+  receding_magnitude, six_quiet_nights,
 }
 
 with test_tabs
@@ -105,4 +105,15 @@ test "the page forecasts, and calls n assumed, just when the n that it shows isn
   expect tab.count(css(".verdict, .ahead")) == if is_forecast { 2 } else { 0 }
   expect tab.is_visible("Mostly assumed, so far") == is_forecast
   expect tab.screen().contains("isn’t following its distance") != is_forecast
+}
+
+const low_n_warning = "Its n is unusually low, as when a comet was found in outburst. It may be lost much sooner than its curve says."
+const low_n_mark = "Doubtful: n is unusually low"
+
+test "a comet that was found in outburst keeps its dates, with a warning of its low n" {
+  tab = open_with(every_fifth_night(found_in_outburst).diary)
+  expect tab.texts(css(".figures .value"))[2..] == ["0.4", "May 1, 2026"]
+  expect tab.texts(css(".verdict")) == ["Until at least May 1, 2026, where the forecast ends."]
+  expect tab.texts(css(".findings .alert")) == [low_n_warning]
+  expect tab.texts(css(".figures .caveat")) == [low_n_mark]
 }

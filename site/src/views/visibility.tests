@@ -1,9 +1,9 @@
-import test_tabs { css }
+import test_tabs { BrowserTab, css }
 import ../pages { open_with, quiet_comet }
 import ../rules/analysis { Analysis }
 import ../rules/diary { Instrument, Star }
 import ../rules/fixtures {
-  approach_start, every_fifth_night, found_fading, found_in_outburst, long_outburst,
+  Desk, approach_start, every_fifth_night, found_fading, found_in_outburst, long_outburst,
   receding_magnitude, six_quiet_nights,
 }
 
@@ -116,4 +116,43 @@ test "a comet that was found in outburst keeps its dates, with a warning of its 
   expect tab.texts(css(".verdict")) == ["Until at least May 1, 2026, where the forecast ends."]
   expect tab.texts(css(".findings .alert")) == [low_n_warning]
   expect tab.texts(css(".figures .caveat")) == [low_n_mark]
+}
+
+fn shown_activity(tab: BrowserTab) -> Text { tab.texts(css(".figures .value"))[2] }
+
+// Whether the forecast has the warning of a low n, and whether the figure has its mark.
+fn low_n_signs(tab: BrowserTab) -> (Bool, Bool) {
+  (tab.is_visible(low_n_warning), tab.is_visible(low_n_mark))
+}
+
+test "an n of 1.9 is low, and one of 2.0 isn't" {
+  (magnitudes, shown, is_low) = each<(List<F64>, Str, Bool)>(
+    ([10.5, 10.4, 10.2, 10.1, 9.9, 9.8, 9.6, 9.4, 9.3, 9.1, 8.9, 8.7, 8.5], "1.9", true),
+    ([10.5, 10.4, 10.3, 10.1, 10.0, 9.8, 9.7, 9.5, 9.3, 9.1, 8.9, 8.7, 8.5], "2.0", false),
+  )
+  var desk = Desk.approaching()
+  for i, magnitude in magnitudes { desk.judge(approach_start + 10 * i, magnitude) }
+  tab = open_with(desk.diary)
+  expect shown_activity(tab) == shown
+  expect low_n_signs(tab) == (is_low, is_low)
+}
+
+test "the page warns just when the n that it shows is from 0.0 to 1.9, whatever the forecast says" {
+  set_time_limit(120s)
+  (activity, shown) =
+    each((-0.1, "-0.1"), (-0.03, "0.0"), (1.0, "1.0"), (1.93, "1.9"), (1.97, "2.0"), (4.0, "4.0"))
+
+  // It stays visible, it's out of reach, or the table has no more nights to forecast.
+  (absolute, last_night) = each((6.0, 180), (13.0, 180), (6.0, 200))
+  var desk = Desk.receding()
+  for number in 0..=last_night by 20 {
+    traveled = F64(number) / 100.0
+    distance = 5.0 * (0.5 + traveled).log10() + 2.5 * activity * (1.0 + traveled).log10()
+    desk.judge(number, absolute + distance)
+  }
+
+  tab = open_with(desk.diary)
+  is_low = shown.starts_with("0.") or shown.starts_with("1.")
+  expect shown_activity(tab) == shown
+  expect low_n_signs(tab) == (is_low, is_low)
 }

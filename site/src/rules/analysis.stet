@@ -273,6 +273,10 @@ pub fn Analysis.defies_distance(self) -> Bool {
   @curve is some(fitted) and not fitted.follows_distance()
 }
 
+pub fn Analysis.has_low_activity(self) -> Bool {
+  @curve is some(fitted) and fitted.is_activity_low()
+}
+
 // Returns how much of a magnitude a stage puts down to distance.
 pub fn Analysis.distance_effect(self, row: Row, stage: Stage) -> F64 {
   match stage {

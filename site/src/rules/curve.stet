@@ -82,6 +82,9 @@ pub fn Curve.is_activity_measured(self) -> Bool { @activity_error < usual_activi
 // distance is then at work, and the law says nothing about the nights ahead.
 pub fn Curve.follows_distance(self) -> Bool { @law.activity >= 0.0 }
 
+// Whether n shows as 0.0 to 1.9. Such a curve fades so slowly that it may promise months too many.
+pub fn Curve.is_activity_low(self) -> Bool { 0.0 <= @law.activity <= 1.95 }
+
 // Returns none if there are too few nights.
 pub fn fit(points: [Point]) -> Curve? {
   if points.size < nights_needed { return none }

@@ -77,3 +77,10 @@ test "any three nights make a finite curve" (nights: [(i8, i8); 3]) {
 
   expect law.absolute.is_finite() and law.activity.is_finite()
 }
+
+test "n is low just when it shows as low, even where its rounding is nearly a tie" {
+  activity = each(-0.05, 0.0, 1.95.nextafter(0.0), 1.95, 1.95.nextafter(2.0), 10.0)
+  var curve = fit(approach(3.0)) else panic("there's no curve")
+  curve.law.activity = activity
+  expect curve.is_activity_low() == (activity.to_fixed(1)[..2] is "0." | "1.")
+}

@@ -1,6 +1,8 @@
 // The four figures above the chart.
 import locale
 import ../rules/curve { Curve }
+import ../rules/diary { InstrumentId }
+import ../rules/forecast { Window }
 import ../rules/readings
 import ../shelf
 import ./swatch { instrument_name }
@@ -15,8 +17,13 @@ pub view Figures() {
   </dl>
 }
 
-view Figure(name: Str, value: Str = "–", remark: Str) {
-  <div><dt>{name}</dt><dd class="value">{value}</dd><dd class="muted">{remark}</dd></div>
+view Figure(name: Str, value: Str? = none, remark: Str, caveats: view()) {
+  <div>
+    <dt>{name}</dt>
+    <dd class="value">{value else "–"}</dd>
+    <dd class="muted">{remark}</dd>
+    caveats()
+  </div>
 }
 
 view Latest() {
@@ -63,22 +70,29 @@ fn describe_activity(fitted: Curve) -> Text {
 }
 
 view LastChance() {
-  name = "Visible until"
+  live last = shelf.outlook?.last_window()
 
-  if shelf.outlook?.last_window() is some((instrument, window)) {
+  <Figure
+    name="Visible until"
+    value={@last.map(((_, window)) => locale.date(window.last))}
+    remark={describe_last_chance(@last)}
+  >
+    view caveats() {
+      if shelf.analysis.has_low_activity() {
+        <dd class="caveat warning">"Doubtful: n is unusually low"</dd>
+      }
+    }
+  </Figure>
+}
+
+fn describe_last_chance(last: (InstrumentId, Window)?) -> Text {
+  if last is some((instrument, window)) {
     opening = if window.ending == :forecast_ends { "Or later, in" } else { "In" }
-    <Figure
-      name={name}
-      value={locale.date(window.last)}
-      remark="{opening} {instrument_name(instrument)}"
-    />
-  } else if shelf.analysis.defies_distance() {
-    <Figure name={name} remark="Its brightness isn’t following its distance"/>
-  } else if shelf.outlook is none {
-    <Figure name={name} remark="No forecast yet"/>
-  } else if shelf.outlook?.outlooks.any(it => it.is_hidden_by_sun()) == true {
-    <Figure name={name} remark="Too near the Sun, or too faint"/>
-  } else {
-    <Figure name={name} remark="Out of every instrument’s reach"/>
+    return "{opening} {instrument_name(instrument)}"
   }
+
+  if shelf.analysis.defies_distance() { return "Its brightness isn’t following its distance" }
+  ahead = shelf.outlook else return "No forecast yet"
+  if ahead.outlooks.any(it => it.is_hidden_by_sun()) { return "Too near the Sun, or too faint" }
+  "Out of every instrument’s reach"
 }

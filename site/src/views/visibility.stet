@@ -35,6 +35,11 @@ pub view Visibility() {
 }
 
 view Doubts() {
+  if shelf.analysis.has_low_activity() {
+    <p class="alert warning">
+      "Its n is unusually low, as when a comet was found in outburst. It may be lost much sooner than its curve says."
+    </p>
+  }
   if forecast.surprising_miss(shelf.diary, shelf.analysis) is some(miss) {
     <p class="alert warning">
       "It wasn’t seen on {locale.date(miss.entry.night)}, when the curve says that it should have been. It may be fading faster than this."

@@ -109,3 +109,10 @@ pub const found_in_outburst: List<F64> = [
   8.5, 8.7, 8.9, 9.0, 9.1, 9.1, 9.2, 9.2, 9.1, 9.1, 9.1, 9.0, 8.9, 8.8, 8.8, 8.7, 8.5, 8.4, 8.3,
   8.2,
 ]
+
+// A quiet comet that then has these estimates from 31 January, in an instrument of this reach.
+pub fn after_quiet_nights(magnitudes: [F64], reach: Magnitude) -> Desk {
+  var desk = every_fifth_night(six_quiet_nights + magnitudes)
+  desk.diary.correct_instrument(desk.binoculars, Instrument { name: "Binoculars", reach })
+  desk
+}

@@ -3,9 +3,10 @@ import ../pages { open_with, quiet_comet }
 import ../rules/analysis { Analysis }
 import ../rules/diary { Instrument, Star }
 import ../rules/fixtures {
-  Desk, approach_start, every_fifth_night, found_fading, found_in_outburst, long_outburst,
-  receding_magnitude, six_quiet_nights,
+  Desk, after_quiet_nights, approach_start, every_fifth_night, found_fading, found_in_outburst,
+  long_outburst, receding_magnitude, six_quiet_nights,
 }
+import ../rules/magnitude { Magnitude }
 
 with test_tabs
 
@@ -155,4 +156,22 @@ test "the page warns just when the n that it shows is from 0.0 to 1.9, whatever 
   is_low = shown.starts_with("0.") or shown.starts_with("1.")
   expect shown_activity(tab) == shown
   expect low_n_signs(tab) == (is_low, is_low)
+}
+
+fn outburst_notice(height: Str, night: Str) -> Text {
+  "The comet is in outburst, and stood {height} magnitudes above its curve on {night}. It may be visible when these dates say it isn’t."
+}
+
+const outburst_mark = "Leaves the outburst out"
+
+test "a comet in outburst keeps the dates of its curve, under a notice that it may be visible" {
+  (reach, remark, verdict) = each<(Magnitude, Str, Str)>(
+    (9, "In Binoculars", "From Mar 11, 2025 until about May 31, 2025"),
+    (7.2, "Out of every instrument’s reach", "Too faint."),
+  )
+  tab = open_with(after_quiet_nights([6.9, 6.9], reach).diary)
+  expect tab.texts(css(".figures .muted"))[3] == remark
+  expect tab.texts(css(".verdict"))[0].starts_with(verdict)
+  expect tab.texts(css(".findings .alert, .verdict"))[0] == outburst_notice("2.9", "Feb 5, 2025")
+  expect tab.texts(css(".figures .caveat")) == [outburst_mark]
 }

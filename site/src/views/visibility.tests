@@ -1,7 +1,7 @@
 import test_tabs { BrowserTab, css }
 import ../pages { open_with, quiet_comet }
 import ../rules/analysis { Analysis }
-import ../rules/diary { Instrument, Star }
+import ../rules/diary { Instrument, Sky, Star }
 import ../rules/fixtures {
   Desk, after_quiet_nights, approach_start, every_fifth_night, found_fading, found_in_outburst,
   long_outburst, receding_magnitude, six_quiet_nights,
@@ -174,4 +174,75 @@ test "a comet in outburst keeps the dates of its curve, under a notice that it m
   expect tab.texts(css(".verdict"))[0].starts_with(verdict)
   expect tab.texts(css(".findings .alert, .verdict"))[0] == outburst_notice("2.9", "Feb 5, 2025")
   expect tab.texts(css(".figures .caveat")) == [outburst_mark]
+}
+
+fn outburst_notices(tab: BrowserTab) -> List<Text> {
+  tab.texts(css(".findings .alert")).filter(it => it.starts_with("The comet is in outburst"))
+}
+
+test "the notice follows an outburst down, and goes when it ends or if it's unconfirmed" {
+  (magnitudes, notices) = each<(List<F64>, List<Text>)>(
+    ([6.9, 6.9, 7.5, 8.2], [outburst_notice("1.4", "Feb 15, 2025")]),
+    ([6.9, 6.9, 9.7, 9.6], []),
+    ([6.9], []),
+  )
+  tab = open_with(after_quiet_nights(magnitudes, 9).diary)
+  expect tab.texts(css(".findings .alert")) == notices
+  expect tab.is_visible(outburst_mark) == not notices.is_empty()
+}
+
+// What can come next in a diary: how many days later, how far above the curve, and in what sky.
+table Sequel | days: Int | excess: F64 | sky: Sky {
+  bright     | 2         | 2.0         | :clear
+  fading     | 2         | 1.2         | :clear
+  hazy       | 2         | 2.6         | :hazy
+  quiet      | 2         | 0.0         | :clear
+  after_gap  | 35        | 1.6         | :clear
+}
+
+test "the notice shows just while an outburst is listed as going on, with its latest good night" {
+  set_time_limit(120s)
+  var desk = quiet_comet(), number = 40
+  for sequel in [each(Sequel.bright, :hazy), :bright, each(Sequel.all), each(Sequel.all)] {
+    number += sequel.days
+    desk.judge(number, receding_magnitude(number) - sequel.excess, sky: sequel.sky)
+  }
+
+  tab = open_with(desk.diary)
+  is_going_on = tab.has_text(css(".episodes"), "not yet seen to end")
+  expect tab.is_visible(outburst_mark) == is_going_on
+  if not is_going_on {
+    expect outburst_notices(tab) == []
+    return
+  }
+
+  // The log has the latest night first.
+  row = tab.texts(css(".standing")).find("Outburst") else panic("the log has no outburst")
+  height = tab.texts(css(".excess"))[row].to_float() else panic("that's not a height")
+  night = tab.texts(css("tbody td:first-child"))[row]
+  expect outburst_notices(tab) == [outburst_notice(height.to_fixed(1), night)]
+}
+
+test "there's no notice of an outburst without a forecast" {
+  var desk = after_quiet_nights([6.9, 6.9], 9)
+  desk.log(approach_start + 500, :missed(desk.a))
+  tab = open_with(desk.diary)
+  expect tab.has_text(css(".episodes"), "not yet seen to end")
+  expect tab.count(css(".verdict, .findings .alert, .caveat")) == 0
+}
+
+test "the notice of an outburst shows alongside the other warnings" {
+  var desk = every_fifth_night(found_in_outburst + [6.0, 6.0])
+  desk.log(approach_start + 106, :missed(desk.diary.add_star(Star {
+    name: "Faint",
+    magnitude: 12,
+  })))
+
+  tab = open_with(desk.diary)
+  expect tab.texts(css(".findings .alert")) == [
+    outburst_notice("2.1", "Apr 16, 2025"),
+    low_n_warning,
+    "It wasn’t seen on Apr 17, 2025, when the curve says that it should have been. It may be fading faster than this.",
+  ]
+  expect tab.texts(css(".figures .caveat")) == [outburst_mark, low_n_mark]
 }

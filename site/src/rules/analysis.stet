@@ -360,3 +360,20 @@ pub fn Analysis.is_open(self, episode: Episode) -> Bool {
       or (is_latest and night.is_unusual())
   })
 }
+
+// Returns the latest good night of a confirmed outburst that's not yet seen to end.
+pub fn Analysis.outburst_in_progress(self) -> Night? {
+  claim (result is none) == every it in @episodes { not it.is_confirmed() or not @is_open(it) }
+  claim if result is some(latest) {
+    any episode in @episodes {
+      episode.is_confirmed()
+        and @is_open(episode)
+        and episode.nights.has(latest)
+        and latest.is_dependable
+        and every night in episode.nights { not night.is_dependable or night.date <= latest.date }
+    }
+  }
+
+  episode = try @episodes.last_where(it => it.is_confirmed() and @is_open(it))
+  episode.nights.filter(night => night.is_dependable).max_by(night => night.date)
+}

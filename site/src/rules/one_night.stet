@@ -1,5 +1,5 @@
 // One unusual night alone is never called a confirmed outburst. These lemmas follow that rule from
-// a diary to the verdicts and the log that the page shows.
+// a diary to the verdicts, the log and the forecast's notice that the page shows.
 import time { Date }
 import ./analysis { Analysis, Standing }
 import ./diary { Diary, Entry }
@@ -62,6 +62,7 @@ spec fn is_never_called_outburst(date: Date, diary: Diary, analysis: Analysis) -
     and every line in log_lines.lines(diary, analysis) {
       line.entry.night != date or line.standing != Standing.outburst
     }
+    and analysis.outburst_in_progress()?.date != date
 }
 
 // The two commonest flukes, stated without `is_alone`: a night that comes after more than 30 days

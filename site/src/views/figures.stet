@@ -78,6 +78,9 @@ view LastChance() {
     remark={describe_last_chance(@last)}
   >
     view caveats() {
+      if shelf.outburst_left_out is not none {
+        <dd class="caveat warning">"Leaves the outburst out"</dd>
+      }
       if shelf.analysis.has_low_activity() {
         <dd class="caveat warning">"Doubtful: n is unusually low"</dd>
       }

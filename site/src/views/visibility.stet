@@ -35,6 +35,11 @@ pub view Visibility() {
 }
 
 view Doubts() {
+  if shelf.outburst_left_out is some(latest) {
+    <p class="alert warning">
+      "The comet is in outburst, and stood {F64(latest.excess).to_fixed(1)} magnitudes above its curve on {locale.date(latest.date)}. It may be visible when these dates say it isn’t."
+    </p>
+  }
   if shelf.analysis.has_low_activity() {
     <p class="alert warning">
       "Its n is unusually low, as when a comet was found in outburst. It may be lost much sooner than its curve says."

@@ -167,7 +167,7 @@ const outburst_mark = "Leaves the outburst out"
 test "a comet in outburst keeps the dates of its curve, under a notice that it may be visible" {
   (reach, remark, verdict) = each<(Magnitude, Str, Str)>(
     (9, "In Binoculars", "From Mar 11, 2025 until about May 31, 2025"),
-    (7.2, "Out of every instrument’s reach", "Too faint."),
+    (7.2, "Out of every instrument’s reach", "Probably too faint."),
   )
   tab = open_with(after_quiet_nights([6.9, 6.9], reach).diary)
   expect tab.texts(css(".figures .muted"))[3] == remark
@@ -240,7 +240,7 @@ test "the notice of an outburst shows alongside the other warnings" {
 
   tab = open_with(desk.diary)
   expect tab.texts(css(".findings .alert")) == [
-    outburst_notice("2.1", "Apr 16, 2025"),
+    outburst_notice("2.3", "Apr 16, 2025"),
     low_n_warning,
     "It wasn’t seen on Apr 17, 2025, when the curve says that it should have been. It may be fading faster than this.",
   ]

@@ -105,6 +105,18 @@ test "today's date is refused until noon on the observer's clock, even when the 
   expect latest(tab) == "7.50"
 }
 
+test "last night, written up after lunch, can't be given today's date" {
+  tab = open_with(quiet_comet().diary, zone: "Asia/Tokyo")
+  wait((time.parse("2027-03-03T12:30:00+09:00") else panic("that's not a time")) - Clock.now())
+  tab.click("Log a night")
+  expect tab.value("Evening of") == "2027-03-02"
+  tab.click("Cancel")
+
+  compare(tab, "2027-03-03", "A", "B", 5)
+  tab.click("Save")
+  expect tab.has_text(css("dialog [role=alert]"), "That night hasn’t come yet.")
+}
+
 test "an entry can be corrected or deleted, and each can be undone" {
   tab = open_with(quiet_comet().diary)
   tab.click("Edit Feb 10, 2020, Reflector")

@@ -84,12 +84,12 @@ pub fn Draft.save(self, edit diary: Diary, id: EntryId?, now: LocalTime) {
     other == id or diary.entries.get(other) == entry
   }
 
-  // What's saved has the draft's date, which before noon is never today's, and is a miss just if
+  // What's saved has the draft's date, which before 15:00 is never today's, and is a miss just if
   // the draft is.
   claim every saved, entry in diary.entries {
     if (old diary).entries.get(saved) != entry {
       entry.night == @night
-        and (entry.night < now.date or (entry.night == now.date and now.hour >= 12))
+        and (entry.night < now.date or (entry.night == now.date and now.hour >= 15))
         and (entry.sighting is :missed(_)) == not @is_seen
     }
   }

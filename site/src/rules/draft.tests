@@ -32,11 +32,11 @@ test "a draft with something missing is refused" {
   expect desk == Desk()
 }
 
-test "in the small hours, neither a new entry nor a corrected one can have today's date" {
+test "before 15:00, neither a new entry nor a corrected one can have today's date" {
   var desk = Desk()
   id = desk.log(0, each(Sighting.seen(desk.a, desk.c, 7), :missed(desk.b)))
   (draft, target) = (Draft.of(desk.diary, desk.diary.entries[id]), each(none, some(id)))
-  now = LocalTime { date: night(1), hour: each(0, 11) }
+  now = LocalTime { date: night(1), hour: each(0..15) }
   expect Draft { ..draft, night: night(1) }.save(
     edit desk.diary,
     target,

@@ -83,15 +83,15 @@ test "after midnight, the form offers the evening before" {
   expect time.Date.parse(tab.value("Evening of")) == time.date(Clock.now()).plus_days(-days_back)
 }
 
-test "today's date is refused until noon on the observer's clock, even when the clocks change" {
+test "today's date is refused until 15:00 on the observer's clock, even when the clocks change" {
   // New York's clocks go forward on the second of these days, and back on the third.
-  (zone, today, noon) = each(
-    ("Asia/Tokyo", "2027-03-03", "2027-03-03T03:00:00Z"),
-    ("America/New_York", "2027-03-14", "2027-03-14T16:00:00Z"),
-    ("America/New_York", "2027-11-07", "2027-11-07T17:00:00Z"),
+  (zone, today, turnover) = each(
+    ("Asia/Tokyo", "2027-03-03", "2027-03-03T06:00:00Z"),
+    ("America/New_York", "2027-03-14", "2027-03-14T19:00:00Z"),
+    ("America/New_York", "2027-11-07", "2027-11-07T20:00:00Z"),
   )
   tab = open_with(quiet_comet().diary, zone: zone)
-  wait((time.parse(noon) else panic("that's not a time")) - 5m - Clock.now())
+  wait((time.parse(turnover) else panic("that's not a time")) - 1m - Clock.now())
   tab.click("Log a night")
   expect time.Date.parse(tab.value("Evening of"))?.plus_days(1) == time.Date.parse(today)
   tab.click("Cancel")
@@ -100,9 +100,11 @@ test "today's date is refused until noon on the observer's clock, even when the 
   tab.click("Save")
   expect tab.texts(css("dialog [role=alert]"))
     == ["That night hasn’t come yet. After midnight, give the date of the evening before."]
-  wait(5m + 1s)
+  wait(1m + 1s)
   tab.click("Save")
   expect latest(tab) == "7.50"
+  tab.click("Log a night")
+  expect tab.value("Evening of") == today
 }
 
 test "last night, written up after lunch, can't be given today's date" {

@@ -1,16 +1,21 @@
-// Which night it is. A night has its evening's date, and keeps it until the next noon.
+// Which night it is. A night has its evening's date, and keeps it until 15:00 the next day.
 import time { Date, Hour }
 
 // What the observer's own clock says.
 pub data LocalTime { date: Date, hour: Hour }
 
-const noon = 12
+// This leaves time to write up last night after lunch.
+const turnover_hour = 15
 
 pub fn LocalTime.tonight(self) -> Date {
-  if @hour >= noon { @date } else { @date.plus_days(-1) else panic("the clock is out of range") }
+  if @hour >= turnover_hour {
+    @date
+  } else {
+    @date.plus_days(-1) else panic("the clock is out of range")
+  }
 }
 
 // If the small hours could have their own date, one night could be logged as two.
 pub fn LocalTime.has_reached(self, night: Date) -> Bool {
-  night < @date or (night == @date and @hour >= noon)
+  night < @date or (night == @date and @hour >= turnover_hour)
 }

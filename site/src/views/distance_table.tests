@@ -1,5 +1,7 @@
 import test_tabs { BrowserTab, css, role }
 import ../pages { open_with, quiet_comet }
+import ../rules/diary { Diary }
+import ../rules/fixtures { every_fifth_night, found_fading, found_in_outburst }
 
 with test_tabs
 
@@ -52,4 +54,20 @@ test "a table can come from a file" {
   tab.add_file("ephemeris.csv", "text/csv", "date,r,delta\n2021-01-01,1.5,0.75".bytes)
   tab.type(css("dialog input[type=file]"), "ephemeris.csv")
   expect tab.has_text(css(".preview"), "0.7500 au from Earth and 1.5000 au from the Sun")
+}
+
+const no_forecast = "Rows after the latest night have no magnitude while n is below 0, because the comet’s brightness isn’t following its distance."
+
+// The last column of the table, and whether the tab says why some of it is blank.
+fn listed_magnitudes(diary: Diary) -> (List<Text>, Bool) {
+  tab = open_with(diary)
+  tab.click(role(:tab, "Distances"))
+  (tab.texts(css("tbody td:last-child")), tab.is_visible(no_forecast))
+}
+
+test "a comet that has no forecast isn't given one by the table, but one with a low n is" {
+  expect listed_magnitudes(every_fifth_night(found_fading).diary) == (["9.54", "", ""], true)
+
+  (magnitudes, is_explained) = listed_magnitudes(every_fifth_night(found_in_outburst).diary)
+  expect magnitudes.count(it => it.to_float() is not none) == 3 and not is_explained
 }

@@ -1,7 +1,10 @@
 import test_tabs { BrowserTab, css, role }
 import ../pages { open_with, quiet_comet }
 import ../rules/diary { Diary }
-import ../rules/fixtures { every_fifth_night, found_fading, found_in_outburst }
+import ../rules/distances
+import ../rules/fixtures {
+  Desk, approach_start, every_fifth_night, found_fading, found_in_outburst, night,
+}
 
 with test_tabs
 
@@ -70,4 +73,41 @@ test "a comet that has no forecast isn't given one by the table, but one with a 
 
   (magnitudes, is_explained) = listed_magnitudes(every_fifth_night(found_in_outburst).diary)
   expect magnitudes.count(it => it.to_float() is not none) == 3 and not is_explained
+}
+
+// Eight nights, to 5 February, in a table that has a row for each day from 4 to 8 February. The two
+// distances are `far` in its last row.
+fn with_daily_rows(magnitudes: [F64], far: Distance) -> Desk {
+  var desk = every_fifth_night(magnitudes[..8])
+  rows =
+    [0, 34, 35, 36, 37, 38].filter_map(it => desk.diary.distances.at(night(approach_start + it)))
+  last = distances.Row { date: night(approach_start + 100), earth: far, sun: far }
+  desk.diary.distances = Table.of(rows + [last])
+  desk
+}
+
+test "just the rows after the latest night are blank, and only while n is below 0" {
+  (magnitudes, is_below_zero) =
+    each((found_fading, true), (fixtures.six_quiet_nights + [9.9, 9.8], false))
+
+  // A miss is a night too, and the last one to be logged needn't be the latest.
+  (missed_on, known_rows) = each((2, 3), (35, 3), (37, 5), (100, 7))
+  var desk = with_daily_rows(magnitudes, 2)
+  desk.log(approach_start + missed_on, :missed(desk.a))
+
+  (listed, is_explained) = listed_magnitudes(desk.diary)
+  expect listed.map(it => it.is_empty())
+    == List.filled_by(7, i => is_below_zero and i >= known_rows)
+  expect is_explained == is_below_zero
+}
+
+test "while n is below 0, no finding on the page depends on where the comet is going" {
+  findings = css(".figures, .chart, .findings, tbody td:last-child")
+  [near, far] = [Distance(2), 5].map(distance => {
+    tab = open_with(with_daily_rows(found_fading, distance).diary)
+    tab.click(role(:tab, "Distances"))
+    (tab.texts(findings), tab.attribute(css(".chart .curve"), "d"))
+  }) else panic("there are two")
+
+  expect near == far
 }

@@ -64,6 +64,9 @@ pub fn Diary.sequel(self, comet: Str) -> Diary {
   Diary { comet, instruments: @instruments, next_id: @next_id }
 }
 
+// A night when the comet wasn't seen counts too.
+pub fn Diary.latest_night(self) -> Date? { @entries.values().map(entry => entry.night).max() }
+
 pub fn Sighting.uses(self, star: StarId) -> Bool {
   match self {
     :seen(brighter, fainter, _) => star == brighter or star == fainter

@@ -54,7 +54,7 @@ pub fn Forecast.of(diary: Diary, analysis: Analysis) -> Forecast? {
 
   fitted = try analysis.curve
   if not fitted.follows_distance() { return none }
-  rows = days_ahead(diary.distances, try diary.entries.values().map(entry => entry.night).max())
+  rows = days_ahead(diary.distances, try diary.latest_night())
   if rows.size < 2 { return none }
 
   outlooks = diary.instruments.map((id, instrument) => {
@@ -64,6 +64,25 @@ pub fn Forecast.of(diary: Diary, analysis: Analysis) -> Forecast? {
   })
 
   Forecast { first: rows[0].date, last: rows[rows.size - 1].date, outlooks }
+}
+
+// Returns the curve's magnitude for each row of the table of distances.
+pub fn row_magnitudes(diary: Diary, analysis: Analysis) -> List<F64?> {
+  claim result.size == diary.distances.rows.size
+
+  // After the latest night a magnitude is a forecast, which takes an n of 0 or more.
+  claim every i, row in diary.distances.rows {
+    (result[i] is not none)
+      == (analysis.curve is some(used)
+        and (used.law.activity >= 0.0 or any _, entry in diary.entries { row.date <= entry.night }))
+  }
+
+  latest = diary.latest_night()
+  diary.distances.rows.map(row => {
+    fitted = try analysis.curve
+    is_past = latest is some(night) and row.date <= night
+    if is_past or fitted.follows_distance() { some(fitted.law.magnitude(row)) } else { none }
+  })
 }
 
 // Returns the last spell when any instrument shows the comet.

@@ -7,6 +7,7 @@ import uploads
 import extra/data_table { Query }
 import ../rules/distance_text { BadLine, Fault }
 import ../rules/distances { Distance, RepeatedDate, Table }
+import ../rules/forecast
 import ../rules/magnitude { Hundredths, to_hundredths }
 import ../shelf
 import ./editors { FormDialog }
@@ -21,12 +22,16 @@ pub Row is fields.Fields
 
 pub view Distances() {
   var query = Query { page_size: 10 }
-  live rows = shelf.diary.distances.rows.map(row => Row {
-    date: row.date,
-    earth: row.earth,
-    sun: row.sun,
-    angle: row.elongation().map(angle => angle.round().to_int_clamped()),
-    curve: shelf.analysis.curve.map(fitted => to_hundredths(fitted.law.magnitude(row))),
+  live magnitudes = forecast.row_magnitudes(shelf.diary, shelf.analysis)
+  live rows = List.filled_by(@magnitudes.size, i => {
+    row = shelf.diary.distances.rows[i]
+    Row {
+      date: row.date,
+      earth: row.earth,
+      sun: row.sun,
+      angle: row.elongation().map(angle => angle.round().to_int_clamped()),
+      curve: @magnitudes[i].map(to_hundredths),
+    }
   })
 
   live columns = [
@@ -51,6 +56,11 @@ pub view Distances() {
     </p>
     <button on.click={editors.open(:distances)}><Icon name={icons.table}/>"Edit the table"</button>
   </div>
+  if shelf.analysis.defies_distance() {
+    <p class="alert warning">
+      "Rows after the latest night have no magnitude while n is below 0, because the comet’s brightness isn’t following its distance."
+    </p>
+  }
   <data_table.Table table={@table} label="Distances" empty="There are no distances yet.">
     view cell(row, field) {
       match field {

@@ -84,3 +84,19 @@ test "no form saves over what another tab has written, or is held up by a change
     expect first.value(mine.field).contains(mine.mark(:first))
   }
 }
+
+const question = "Discard what you’ve typed?"
+
+test "Escape asks before it throws away a half-written night" {
+  tab = open_with(quiet_comet().diary)
+  tab.click("Log a night")
+  tab.type("Notes", "A short tail")
+  tab.press("escape")
+  expect tab.is_visible(question)
+  tab.click("Keep editing")
+  expect tab.value("Notes") == "A short tail" and not tab.is_visible(question)
+
+  tab.press("escape")
+  tab.click("Discard")
+  expect tab.count(css("dialog")) == 0 and tab.is_disabled("Undo")
+}

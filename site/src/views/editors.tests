@@ -100,3 +100,128 @@ test "Escape asks before it throws away a half-written night" {
   tab.click("Discard")
   expect tab.count(css("dialog")) == 0 and tab.is_disabled("Undo")
 }
+
+// Each way into a form.
+table Way        | place: Str    | opener: Str {
+  new_entry      | "Log"         | "Log a night"
+  entry          | "Log"         | "Edit Feb 10, 2020, Reflector"
+  star           | "Stars"       | "Correct A"
+  new_instrument | "Instruments" | "Add an instrument"
+  instrument     | "Instruments" | "Edit Binoculars"
+  distances      | "Distances"   | "Edit the table"
+  new_diary      | "Diaries"     | "New diary…"
+  rename         | "Diaries"     | "Rename the comet…"
+}
+
+fn Way.open(self, tab: BrowserTab) {
+  if @place == "Diaries" { tab.click(@place) } else { tab.click(role(:tab, @place)) }
+  tab.click(@opener)
+}
+
+// Each field of a form, and something else to put in it, which needn't be valid.
+fn Way.changes(self) -> List<(Text, Text)> {
+  match self {
+    :new_entry | :entry => [
+      ("Evening of", "2020-02-12"),
+      ("Evening of", ""),
+      ("Sky", "Hazy"),
+      ("Brighter star", "HD 1"),
+      ("Fainter star", "HD 2"),
+      ("Tenths from the brighter star", "7"),
+      ("Notes", " "),
+    ]
+    :star => [("Name", "a"), ("Its magnitude", "7.1"), ("Its magnitude", "seven")]
+    :new_instrument | :instrument => [("Name", "Eye"), ("Its reach", "5"), ("Its reach", "85")]
+    :distances => [("Table of distances", "2020-01-01 1 1"), ("Table of distances", "2020-01-0")]
+    :new_diary | :rename => [("The comet’s name", "Seki")]
+  }
+}
+
+test "Escape asks just while a field differs from when its form opened, and loses nothing" {
+  set_time_limit(120s)
+  way = each(Way.all)
+  tab = open_with(quiet_comet().diary)
+  way.open(tab)
+  for (field, typed) in way.changes() {
+    at_first = tab.value(field)
+    tab.type(field, typed)
+    changed = tab.value(field)
+    tab.press("escape")
+    expect tab.is_visible(question)
+    tab.click("Keep editing")
+    expect tab.value(field) == changed
+    tab.type(field, if field == "Sky" { "Clear" } else { at_first })
+  }
+
+  tab.press_in(way.changes()[0].0, "escape")
+  expect tab.count(css("dialog")) == 0
+}
+
+test "a form closes without asking if it's only been opened, or on Cancel" {
+  set_time_limit(120s)
+  tab = open_with(quiet_comet().diary)
+  for way in Way.all {
+    way.open(tab)
+    tab.press("escape")
+    expect tab.count(css("dialog")) == 0
+
+    way.open(tab)
+    (field, typed) = way.changes()[0]
+    tab.type(field, typed)
+    tab.click("Cancel")
+    expect tab.count(css("dialog")) == 0
+  }
+}
+
+test "Escape asks about changes that aren't typed, and magnitudes that can't be read" {
+  tab = open_with(quiet_comet().diary)
+  change = each(0..4)
+  (if change == 0 { Way.distances } else { Way.new_entry }).open(tab)
+  match change {
+    0 => {
+      tab.add_file("ephemeris.csv", "text/csv", "2021-01-01,1.5,0.75".bytes)
+      tab.type(css("dialog input[type=file]"), "ephemeris.csv")
+    }
+    1 => tab.click("I couldn’t see it")
+    2 => tab.type("Instrument", "Binoculars")
+    else => tab.type("Fainter star’s magnitude", "eight")
+  }
+
+  tab.press("escape")
+  tab.click("Keep editing")
+  expect change != 3 or tab.value("Fainter star’s magnitude") == "eight"
+}
+
+test "no number of Escapes discards a form" {
+  tab = open_with(quiet_comet().diary)
+  tab.click("Log a night")
+  tab.type("Notes", "A short tail")
+  for presses in 1..=6 {
+    tab.press("escape")
+    expect tab.is_visible(question) == (presses % 2 == 1)
+  }
+
+  expect tab.value("Notes") == "A short tail"
+}
+
+test "the question goes with its form, if another tab deletes the diary" {
+  first = open_with(quiet_comet().diary)
+  second = open_tab("/")
+  first.click("Log a night")
+  first.type("Notes", "A short tail")
+  first.press("escape")
+  expect first.is_visible(question)
+  for button in ["Diaries", "Delete this diary…", "Delete"] { second.click(button) }
+  expect first.count(css("dialog")) == 0
+}
+
+test "Escape on an open list of stars closes only the list, and the next one asks" {
+  tab = open_with(quiet_comet().diary)
+  tab.click("Log a night")
+  tab.type("Brighter star", "Star")
+  expect tab.count(css("[role=option]")) > 0
+  tab.press("escape")
+  expect (tab.count(css("[role=option]")), tab.count(css("dialog"))) == (0, 1)
+  tab.press("escape")
+  expect tab.is_visible(question)
+}

@@ -70,6 +70,7 @@ pub view CometForm(is_new: Bool) {
   <FormDialog
     title={if is_new { "Follow a new comet" } else { "Rename the comet" }}
     accept={if is_new { "Start" } else { "Save" }}
+    contents={@name}
     problem={@problem}
     on.submit={save()}
   >

@@ -102,7 +102,7 @@ pub view DistanceForm() {
     }
   }
 
-  <FormDialog title="The comet’s distances" problem={@problem} on.submit={save()}>
+  <FormDialog title="The comet’s distances" contents={@text} problem={@problem} on.submit={save()}>
     view extra_button() {
       <uploads.FileButton
         class="ghost"

@@ -41,6 +41,7 @@ fn Editor.source(self, diary: Diary) -> Source? {
 data Opened { diary_id: Int, editor: Editor, source: Source? }
 
 var current: Opened? = none
+var is_escaping = false
 
 // Saving such a form would erase what another tab has written since it was opened.
 live is_stale = @current is some(opened)
@@ -49,9 +50,13 @@ live is_stale = @current is some(opened)
 
 pub fn open(editor: Editor) {
   @current = Opened { diary_id: shelf.open_id, editor, source: editor.source(shelf.diary) }
+  @is_escaping = false
 }
 
 pub fn close() { @current = none }
+
+// Closes the form, but asks first if anything in it has changed.
+pub fn escape() { @is_escaping = true }
 
 pub view OpenEditor() {
   if @current is some(opened) and opened.diary_id == shelf.open_id {
@@ -73,16 +78,33 @@ pub view OpenEditor() {
   }
 }
 
-// A stray click outside doesn't close it, since that would lose what's been typed.
-pub view FormDialog(
+// `contents` is all that's been typed or chosen in the form. A stray click outside doesn't close
+// it, since that would lose them.
+pub view FormDialog<T: Copy + Equal + Owned>(
   title: Str,
+  contents: T,
   problem: Text?,
   accept: Str = "Save",
   on.submit,
   children: view(),
   extra_button: view(),
 ) {
-  <dialog.AlertDialog class="editor" aria-label={title} on.close={close()}>
+  var at_first = contents
+
+  // A task stops when its form goes, and takes its question with it.
+  task answer_escape {
+    run while @is_escaping
+
+    // Text that a field can't read, such as a magnitude of 85, never gets into `contents`.
+    is_unchanged = contents == @at_first and Window.find(".editor input:invalid", "").is_empty()
+    if is_unchanged or await may_discard() { close() }
+
+    // Chromium can send the Escape that declined to the form too, which mustn't ask again.
+    _ = await Window.next_frame()
+    @is_escaping = false
+  }
+
+  <dialog.AlertDialog class="editor" aria-label={title} on.close={escape()}>
     <form on.submit={on.submit()}>
       <h2>{title}</h2>
       children()
@@ -102,4 +124,13 @@ pub view FormDialog(
       </footer>
     </form>
   </dialog.AlertDialog>
+}
+
+fn may_discard() -> Bool {
+  await dialog.confirm(
+    "Discard what you’ve typed?",
+    accept: "Discard",
+    decline: "Keep editing",
+    is_destructive: true,
+  )
 }

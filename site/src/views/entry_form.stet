@@ -6,6 +6,7 @@ import ../rules/diary { EntryId, Refusal, Sky }
 import ../rules/draft { Draft, Gap, StarDraft }
 import ../shelf
 import ./editors { FormDialog }
+import ./magnitude_field { MagnitudeField }
 import ./words
 import ./working { Working }
 
@@ -35,6 +36,7 @@ pub view EntryForm(id: EntryId?) {
 
   <FormDialog
     title={if id is none { "Log a night" } else { "Edit an entry" }}
+    contents={@entry}
     problem={@problem}
     on.submit={save()}
   >
@@ -143,16 +145,24 @@ view Miss(edit entry: Draft) {
 // saved.
 view StarField(label: Str, edit star: StarDraft) {
   live is_known = shelf.diary.star_named(@star.name) is not none
+  live suggested = draft.suggested_stars(shelf.diary, @star.name)
 
   <div class="star-field">
     <label>
       {label}
       <combobox.Combobox
         text={@star.name}
-        options={draft.suggested_stars(shelf.diary, @star.name)}
+        options={@suggested}
         placeholder="Pick or type a name"
         on.input={@star.name = value}
         on.pick={@star.name = value.name}
+        on.keydown.escape={
+          // A list with no stars doesn't show, but would still keep Escape from the form.
+          if @suggested.is_empty() {
+            event.prevent_default()
+            editors.escape()
+          }
+        }
       >
         view row(known) {
           "{known.name} " <span class="muted end">"{known.magnitude}"</span>
@@ -164,7 +174,7 @@ view StarField(label: Str, edit star: StarDraft) {
       if @is_known {
         <input aria-label="{label}’s magnitude" disabled value={@star.magnitude_in(shelf.diary)}/>
       } else {
-        <input aria-label="{label}’s magnitude" inputmode="decimal" value={edit @star.magnitude}/>
+        <MagnitudeField aria-label="{label}’s magnitude" magnitude={edit @star.magnitude}/>
       }
     </label>
   </div>

@@ -8,6 +8,7 @@ import ../rules/magnitude { Magnitude }
 import ../rules/offsets { Offset }
 import ../shelf
 import ./editors { FormDialog }
+import ./magnitude_field { MagnitudeField }
 import ./swatch { InstrumentLabel }
 import ./words
 
@@ -123,7 +124,7 @@ pub view InstrumentForm(id: InstrumentId?, then: editors.Editor? = none) {
     "First, what do you observe with?"
   }
 
-  <FormDialog title={title} problem={@problem} on.submit={save()}>
+  <FormDialog title={title} contents={(@name, @reach)} problem={@problem} on.submit={save()}>
     view extra_button() {
       if id is some(known) and not @is_used {
         <button type="button" class="ghost danger" on.click={remove(known)}>"Remove"</button>
@@ -131,7 +132,7 @@ pub view InstrumentForm(id: InstrumentId?, then: editors.Editor? = none) {
     }
     <div class="pair">
       <label>"Name" <input placeholder="10×70 binoculars" value={edit @name}/></label>
-      <label>"Its reach" <input inputmode="decimal" value={edit @reach}/></label>
+      <label>"Its reach" <MagnitudeField magnitude={edit @reach}/></label>
     </div>
     <p class="muted">
       "Its reach is the magnitude of the faintest comet that it shows in a good sky: about 5 for the eye, 8.5 for 50 mm binoculars and 12 for a 20 cm telescope. Only the forecast uses it."

@@ -10,6 +10,7 @@ import ../rules/magnitude { Magnitude }
 import ../rules/readings { Revision }
 import ../shelf
 import ./editors { FormDialog }
+import ./magnitude_field { MagnitudeField }
 import ./words
 
 pub data Row { id: StarId, name: Text, magnitude: Magnitude, uses: Int }
@@ -101,7 +102,12 @@ pub view StarForm(id: StarId) {
     editors.close()
   }
 
-  <FormDialog title="Correct a star" problem={@problem} on.submit={save()}>
+  <FormDialog
+    title="Correct a star"
+    contents={(@name, @magnitude)}
+    problem={@problem}
+    on.submit={save()}
+  >
     view extra_button() {
       if not @is_used {
         <button type="button" class="ghost danger" on.click={remove()}>"Remove"</button>
@@ -109,7 +115,7 @@ pub view StarForm(id: StarId) {
     }
     <div class="pair">
       <label>"Name" <input value={edit @name}/></label>
-      <label>"Its magnitude" <input inputmode="decimal" autofocus value={edit @magnitude}/></label>
+      <label>"Its magnitude" <MagnitudeField autofocus magnitude={edit @magnitude}/></label>
     </div>
     if not @revisions.is_empty() { <Revisions revisions={@revisions}/> }
   </FormDialog>

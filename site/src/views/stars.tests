@@ -39,6 +39,7 @@ test "a correction that's canceled or refused changes nothing" {
   tab.click("Save")
   expect tab.is_visible("That name is already in the diary.")
   tab.press("escape")
+  tab.click("Discard")
   expect tab.count(css("dialog")) == 0 and tab.is_disabled("Undo")
 }
 

@@ -67,6 +67,25 @@ test "no dropped file is passed over: all are opened, or none is and the page sa
   }
 }
 
+test "a backup that's opened beside its original gets a number, and no other change" {
+  var ikeya = quiet_comet().diary
+  ikeya.comet = "Ikeya"
+  tab = open_with(ikeya)
+  for name in ["Ikeya", "Ikeya (2)", "Ikeya (3)"] {
+    if name != "Ikeya" { restore(tab, tab.downloads()[0].body) }
+    tab.click("Diaries")
+    tab.click("Download a backup")
+    ikeya.comet = name
+    expect tab.downloads().last()?.text() == json.encode(ikeya)
+  }
+
+  expect listed_diaries(tab) == ["Ikeya", "Ikeya (2)", "Ikeya (3)", "The example"]
+
+  phone = open_tab("/", browser: "phone")
+  restore(phone, tab.downloads()[0].body)
+  expect listed_diaries(phone) == ["Ikeya", "The example"]
+}
+
 test "the spreadsheet keeps limits out of the column of magnitudes" {
   var desk = quiet_comet()
   desk.judge(41, receding_magnitude(41) + 0.4, sky: :hazy)

@@ -86,6 +86,22 @@ test "a backup that's opened beside its original gets a number, and no other cha
   expect listed_diaries(phone) == ["Ikeya", "The example"]
 }
 
+test "no backup takes a name that's in the menu, and one whose name is free keeps it" {
+  set_time_limit(120s)
+  names: [Text] = ["Test", "Test (2)", "test", "The example"]
+  comets = [each(names), each(names), "Test"]
+  tab = open_with(Diary("Test"))
+  drop_backups(tab, comets.map(it => some(it)))
+
+  listed = listed_diaries(tab)
+  expect listed.size == 5 and Set.of(listed).size == 5
+  expect (listed[0], listed[4]) == ("Test", "The example")
+  for i, comet in comets {
+    is_taken = listed[..=i].has(comet) or comet == "The example"
+    expect if is_taken { listed[i + 1].starts_with("{comet} (") } else { listed[i + 1] == comet }
+  }
+}
+
 test "the spreadsheet keeps limits out of the column of magnitudes" {
   var desk = quiet_comet()
   desk.judge(41, receding_magnitude(41) + 0.4, sky: :hazy)

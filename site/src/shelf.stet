@@ -9,6 +9,7 @@ import ./rules/diary { Diary }
 import ./rules/evenings { LocalTime }
 import ./rules/example
 import ./rules/forecast { Forecast }
+import ./rules/names
 
 // The example is only saved once it's been changed.
 const example_id = 0
@@ -56,6 +57,12 @@ pub fn add(added: Diary) {
   id = 1 + Random.below(1 << 48)
   @store.change(shelf => shelf.diaries[id] = added)
   open(id)
+}
+
+// Under its original's name, a backup could be deleted in its place.
+pub fn add_backup(take backup: Diary) {
+  backup.comet = names.free_name(backup.comet, @titles.map(it => it.1))
+  add(backup)
 }
 
 // Deletes a diary for good. The example comes back as it first was.

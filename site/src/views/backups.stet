@@ -76,7 +76,7 @@ pub view RestoreDialog() {
     }
 
     for diary in restored {
-      shelf.add(diary)
+      shelf.add_backup(diary)
       toasts.show("Opened the backup of {diary.comet}.", kind: :success)
     }
 

@@ -192,6 +192,20 @@ test "Escape asks about changes that aren't typed, and magnitudes that can't be 
   expect change != 3 or tab.value("Fainter star’s magnitude") == "eight"
 }
 
+test "declining keeps a date that's only half typed" {
+  tab = open_with(quiet_comet().diary)
+  tab.click("Edit Feb 10, 2020, Reflector")
+  tab.press_in("Evening of", "backspace")
+  tab.press("escape")
+  tab.click("Keep editing")
+
+  // The month was cleared, and the day and the year should still be there.
+  tab.press_in("Evening of", "3")
+  expect tab.value("Evening of") == "2020-03-10"
+  tab.click("Save")
+  expect tab.is_visible("Saved Mar 10, 2020 as 8.37.")
+}
+
 test "no number of Escapes discards a form" {
   tab = open_with(quiet_comet().diary)
   tab.click("Log a night")

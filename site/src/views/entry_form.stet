@@ -1,4 +1,5 @@
 // The form that logs a night, or corrects an entry.
+import editing
 import locale
 import widgets/combobox
 import widgets/toasts
@@ -87,8 +88,11 @@ fn explain(gap: Gap) -> Text {
 }
 
 view Circumstances(edit entry: Draft) {
+  // A field that's tied straight to a date would drop a half-typed one at the next click.
+  var night = editing.Draft.of(@entry.night)
+
   <div class="circumstances">
-    <label>"Evening of" <input type="date" value={edit @entry.night}/></label>
+    <label>"Evening of" <input type="date" value={edit @night} on.input={@entry.night = @night.value()}/></label>
     <label>
       "Instrument"
       <select value={edit @entry.instrument}>

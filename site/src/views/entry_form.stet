@@ -92,7 +92,9 @@ view Circumstances(edit entry: Draft) {
   var night = editing.Draft.of(@entry.night)
 
   <div class="circumstances">
-    <label>"Evening of" <input type="date" value={edit @night} on.input={@entry.night = @night.value()}/></label>
+    <label>
+      "Evening of" <input type="date" value={edit @night} on.input={@entry.night = @night.value()}/>
+    </label>
     <label>
       "Instrument"
       <select value={edit @entry.instrument}>

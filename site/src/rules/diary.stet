@@ -3,6 +3,7 @@
 import json { Json }
 import time { Date }
 import unicode
+import ./breaks { Breaks }
 import ./distances { Table }
 import ./magnitude { Magnitude, Tenths }
 
@@ -43,6 +44,7 @@ pub type Diary {
   pub comet: Text,
   pub distances: Table = Table.empty(),
   pub reference: InstrumentId? = none,
+  pub breaks: Breaks = Breaks.empty(),
   pub readonly stars: Map<StarId, Star> = Map(),
   pub readonly instruments: Map<InstrumentId, Instrument> = Map(),
   pub readonly entries: Map<EntryId, Entry> = Map(),
@@ -61,7 +63,7 @@ pub fn Diary.new(comet: Str) -> Diary { Diary { comet } }
 
 // Starts the diary of another comet, with the same instruments.
 pub fn Diary.sequel(self, comet: Str) -> Diary {
-  Diary { comet, instruments: @instruments, next_id: @next_id }
+  Diary { comet, breaks: Breaks.empty(), instruments: @instruments, next_id: @next_id }
 }
 
 // A night when the comet wasn't seen counts too.
@@ -91,6 +93,7 @@ pub spec fn Diary.differs_only_in_misses(self, other: Diary) -> Bool {
   identical(@sightings(), other.sightings())
     and identical(@instruments, other.instruments)
     and identical(@distances, other.distances)
+    and identical(@breaks, other.breaks)
     and @reference == other.reference
     and every _, entry in @entries {
       if entry.sighting is :seen(brighter, fainter, _) {

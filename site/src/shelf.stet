@@ -32,7 +32,13 @@ pub live is_example = @open_id == example_id
 pub live diary: Diary = @store.value.diaries.get(@open_id) else @fresh_example
 pub live analysis = Analysis.of(@diary)
 pub live outlook = Forecast.of(@diary, @analysis)
-pub live outburst_left_out = if @outlook is none { none } else { @analysis.outburst_in_progress() }
+
+pub live outburst_left_out = if @outlook is none {
+  none
+} else {
+  @analysis.latest().outburst_in_progress()
+}
+
 pub live is_unreadable = @store.is_unreadable
 
 pub live has_save_failed = @store.has_failed

@@ -1,4 +1,5 @@
 import random
+import time { Date }
 import ./diary { Instrument, Sky }
 import ./fixtures {
   Desk, after_short_outburst, approach_start, every_fifth_night, long_outburst, night, night_of,
@@ -22,17 +23,17 @@ fn quiet_season() -> (Desk, InstrumentId) {
 }
 
 fn confirmed(desk: Desk) -> List<List<Date>> {
-  found = Analysis.of(desk.diary).episodes.filter(episode => episode.is_confirmed())
+  found = Analysis.of(desk.diary).latest().episodes.filter(episode => episode.is_confirmed())
   found.map(episode => episode.nights.map(it => it.date))
 }
 
 test "a quiet comet gives up its law and its offset, and has no outburst" {
   (desk, reflector) = quiet_season()
   analysis = Analysis.of(desk.diary)
-  law = analysis.curve?.law else panic("no curve")
+  law = analysis.latest().curve?.law else panic("no curve")
   expect law.absolute.is_near(7.0, 0.01) and law.activity.is_near(3.0, 0.02)
   expect analysis.offset(reflector).is_near(0.6, 0.005)
-  expect analysis.episodes.is_empty()
+  expect analysis.latest().episodes.is_empty()
   for measurement in readings.measurements(desk.diary) {
     expect analysis.excess(measurement)?.abs().is_near(0.0, 0.015) == true
   }
@@ -42,7 +43,7 @@ test "choosing another reference moves the whole curve to its scale" {
   var (desk, reflector) = quiet_season()
   desk.diary.reference = reflector
   analysis = Analysis.of(desk.diary)
-  expect analysis.curve?.law.absolute.is_near(7.6, 0.01) == true
+  expect analysis.latest().curve?.law.absolute.is_near(7.6, 0.01) == true
   expect analysis.offset(desk.binoculars).is_near(-0.6, 0.005)
 }
 
@@ -66,7 +67,7 @@ test "a sudden pass close to Earth isn't an outburst" {
     desk.judge(number, if number > 10 { 4.0 } else { 9.0 })
   }
 
-  expect Analysis.of(desk.diary).episodes.is_empty()
+  expect Analysis.of(desk.diary).latest().episodes.is_empty()
 }
 
 test "a new instrument can't confirm an outburst before its offset is known" {
@@ -77,7 +78,7 @@ test "a new instrument can't confirm an outburst before its offset is known" {
   }
 
   expect confirmed(desk).is_empty()
-  expect Analysis.of(desk.diary).episodes.size == 1
+  expect Analysis.of(desk.diary).latest().episodes.size == 1
 }
 
 test "no estimates of a single night make a confirmed outburst" (
@@ -129,7 +130,7 @@ test "a bright night stays open until a quiet one or a long gap follows it" {
   desk.judge(81, receding_magnitude(81) - 1.0)
   if later is some(number) { desk.judge(number, receding_magnitude(number)) }
   analysis = Analysis.of(desk.diary)
-  expect analysis.episodes.map(episode => analysis.is_open(episode)) == [is_open]
+  expect analysis.latest().episodes.map(episode => analysis.latest().is_open(episode)) == [is_open]
 }
 
 test "a hazy night after a long gap doesn't show that an outburst has ended" {
@@ -137,11 +138,14 @@ test "a hazy night after a long gap doesn't show that an outburst has ended" {
   for number in [81, 82] { desk.judge(number, receding_magnitude(number) - 1.0) }
   desk.judge(99, receding_magnitude(99), sky: :hazy)
   analysis = Analysis.of(desk.diary)
-  expect analysis.episodes.map(episode => analysis.is_open(episode)) == [true]
+  expect analysis.latest().episodes.map(episode => analysis.latest().is_open(episode)) == [true]
 }
 
 test "an empty diary has nothing to say" {
-  expect Analysis.of(Diary("New")) == Analysis { distances: Table.empty(), offsets: Map() }
+  analysis = Analysis.of(Diary("New"))
+  expect (analysis.distances, analysis.offsets) == (Table.empty(), Map())
+  expect analysis.latest().curve is none
+  expect analysis.latest().nights.is_empty() and analysis.latest().episodes.is_empty()
 }
 
 test "hazy estimates move neither the curve, an offset nor a night that has better ones" {
@@ -152,8 +156,8 @@ test "hazy estimates move neither the curve, an offset nor a night that has bett
   }
 
   after = Analysis.of(desk.diary)
-  expect (after.curve, after.offsets) == (before.curve, before.offsets)
-  expect after.nights.filter(it => it.is_dependable) == before.nights
+  expect (after.latest().curve, after.offsets) == (before.latest().curve, before.offsets)
+  expect after.latest().nights.filter(it => it.is_dependable) == before.latest().nights
 }
 
 test "the fading between two paired nights isn't taken for an offset" {
@@ -174,16 +178,17 @@ test "an outburst outlasts the quiet nights before it, and shapes neither curve 
   diary = every_fifth_night(six_quiet_nights + bright).diary
   analysis = Analysis.of(diary)
 
-  [outburst] = analysis.episodes else panic("there's one outburst")
-  expect outburst.is_confirmed() and analysis.is_open(outburst)
+  [outburst] = analysis.latest().episodes else panic("there's one outburst")
+  expect outburst.is_confirmed() and analysis.latest().is_open(outburst)
   expect (outburst.first().date, outburst.last().date) == (night_of("2025-01-31"), night_of(last))
   expect F64(outburst.peak().excess).is_near(height, 0.05)
   expect readings.measurements(diary).map(it => analysis.standing(it))
     == List.filled(6, Standing.ordinary) + List.filled(bright.size, Standing.outburst)
 
-  law = analysis.curve?.law else panic("no curve")
+  law = analysis.latest().curve?.law else panic("no curve")
   expect law.absolute.is_near(6.0, 0.2) and law.activity.is_near(4.0, 0.3)
-  expect analysis.curve == Analysis.of(every_fifth_night(six_quiet_nights).diary).curve
+  expect analysis.latest().curve
+    == Analysis.of(every_fifth_night(six_quiet_nights).diary).latest().curve
   (_, window) = Forecast.of(diary, analysis)?.last_window() else panic("no forecast")
   expect time.days_between(window.last, night_of("2025-08-30")).abs() <= 5
 }
@@ -206,14 +211,14 @@ test "an outburst that's followed to its end keeps its first night, and all its 
   }
 
   analysis = Analysis.of(every_fifth_night(magnitudes).diary)
-  [outburst] = analysis.episodes else panic("there's one outburst")
-  expect not analysis.is_open(outburst)
+  [outburst] = analysis.latest().episodes else panic("there's one outburst")
+  expect not analysis.latest().is_open(outburst)
   expect outburst.nights.count(it => it.date <= night_of("2025-05-11")) == 21
 }
 
 test "one bright night after six quiet ones is unconfirmed" {
   analysis = Analysis.of(every_fifth_night(six_quiet_nights + [6.9, 9.8, 9.7, 9.6]).diary)
-  expect analysis.episodes.map(it => (it.first().date, it.is_confirmed()))
+  expect analysis.latest().episodes.map(it => (it.first().date, it.is_confirmed()))
     == [(night_of("2025-01-31"), false)]
 }
 
@@ -221,7 +226,8 @@ test "a lone bright night months after an outburst is no part of it" {
   // On 31 May, 7.5 is higher above the curve than 10 February was, and 8.3 is lower.
   diary = after_short_outburst([each(7.5, 8.3), 9.2, 9.4, 9.6]).diary
   analysis = Analysis.of(diary)
-  expect analysis.episodes.map(it => ("{it.first().date}", "{it.last().date}", it.is_confirmed()))
+  expect analysis.latest().episodes
+      .map(it => ("{it.first().date}", "{it.last().date}", it.is_confirmed()))
     == [("2025-01-31", "2025-02-10", true), ("2025-05-31", "2025-05-31", false)]
   expect readings.measurements(diary)[6..].map(it => analysis.standing(it))
     == [:outburst, :outburst, :outburst, :unconfirmed, :ordinary, :ordinary, :ordinary]
@@ -231,7 +237,7 @@ test "a slow drift is no outburst, and has a forecast" {
   drift: List<F64> = [9.8, 9.6, 9.4, 9.3, 9.1, 8.9, 8.7, 8.5, 8.3, 8.1, 7.9, 7.7]
   diary = every_fifth_night(six_quiet_nights + drift).diary
   analysis = Analysis.of(diary)
-  expect analysis.episodes.is_empty() and Forecast.of(diary, analysis) is not none
+  expect analysis.latest().episodes.is_empty() and Forecast.of(diary, analysis) is not none
 }
 
 // A comet that has H = 6 and n = 4, and an observer who follows it from the start of its table.
@@ -298,7 +304,7 @@ fn follow_fading(
 ) {
   var season = Season(is_approaching, seed: seed)
   season.log_quiet(3 + more_quiet_nights, 3)
-  (start, quiet_curve) = (season.day, Analysis.of(season.desk.diary).curve)
+  (start, quiet_curve) = (season.day, Analysis.of(season.desk.diary).latest().curve)
 
   var bright = List<Date>()
   for logged in 1..=30 {
@@ -316,14 +322,14 @@ fn follow_fading(
     }
 
     analysis = Analysis.of(season.desk.diary)
-    expect analysis.episodes.map(it => (it.first().date, it.is_confirmed()))
+    expect analysis.latest().episodes.map(it => (it.first().date, it.is_confirmed()))
       == [(night(start), true)]
 
     // Once a night is back on the curve it's fitted, and the new n may move the outburst's end.
-    listed = analysis.episodes[0].nights.map(it => it.date)
-    expect listed == analysis.nights.filter(it => it.excess >= 0.5).map(it => it.date)
-    if analysis.curve == quiet_curve { expect listed.starts_with(bright) }
-    if excess > 0.2 { expect analysis.curve == quiet_curve }
+    listed = analysis.latest().episodes[0].nights.map(it => it.date)
+    expect listed == analysis.latest().nights.filter(it => it.excess >= 0.5).map(it => it.date)
+    if analysis.latest().curve == quiet_curve { expect listed.starts_with(bright) }
+    if excess > 0.2 { expect analysis.latest().curve == quiet_curve }
   }
 }
 
@@ -364,7 +370,7 @@ test "an outburst stays when its fading is followed in an instrument that isn't 
   for i in 8..6 + long_outburst.size {
     desk.judge(approach_start + 5 * i, long_outburst[i - 6], instrument: eye)
     expect confirmed(desk).map(it => it[0]) == [night_of("2025-01-31")]
-    expect Analysis.of(desk.diary).curve == before.curve
+    expect Analysis.of(desk.diary).latest().curve == before.latest().curve
   }
 }
 
@@ -408,14 +414,14 @@ test "one faint night after a long gap doesn't make an outburst of the quiet nig
   season.day += 5
   season.log_quiet(3, 5)
   expect confirmed(season.desk) == confirmed(after_short_outburst([]))
-  expect Analysis.of(season.desk.diary).activity().is_near(4.0, 0.1)
+  expect Analysis.of(season.desk.diary).latest().activity().is_near(4.0, 0.1)
 }
 
 test "an estimate in moonlight or twilight counts half beside a clear one on its night" {
   var (desk, _) = quiet_season()
   desk.judge(81, receding_magnitude(81) - 1.0)
   desk.judge(81, receding_magnitude(81) - 2.5, sky: each(Sky.moonlit, :twilight))
-  expect F64(Analysis.of(desk.diary).episodes[0].peak().excess).is_near(1.5, 0.015)
+  expect F64(Analysis.of(desk.diary).latest().episodes[0].peak().excess).is_near(1.5, 0.015)
 }
 
 test "an outburst that's followed in a smaller instrument isn't taken for that one's offset" {
@@ -434,7 +440,7 @@ test "an outburst that's followed in a smaller instrument isn't taken for that o
   desk.judge(80, receding_magnitude(80) - 0.11, instrument: small)
   analysis = Analysis.of(desk.diary)
   expect analysis.offsets[small].is_known() and analysis.offset(small).is_near(0.0, 0.1)
-  [outburst] = analysis.episodes else panic("there's one outburst")
+  [outburst] = analysis.latest().episodes else panic("there's one outburst")
   expect outburst.is_confirmed() and outburst.first().date == night(40)
   expect F64(outburst.peak().excess).is_near(3.0, 0.1)
 }
@@ -449,9 +455,9 @@ test "an outburst that's seen only in an unmatched instrument doesn't become the
   }
 
   analysis = Analysis.of(desk.diary)
-  expect analysis.curve?.law.absolute.is_near(7.0, 0.1) == true
-  expect analysis.activity().is_near(3.0, 0.2)
-  expect analysis.episodes.map(it => (it.first().date, it.last().date, it.is_confirmed()))
+  expect analysis.latest().curve?.law.absolute.is_near(7.0, 0.1) == true
+  expect analysis.latest().activity().is_near(3.0, 0.2)
+  expect analysis.latest().episodes.map(it => (it.first().date, it.last().date, it.is_confirmed()))
     == [(night(30), night(54), false)]
 }
 
@@ -466,7 +472,7 @@ test "a big outburst never shapes the curve, on whichever night another instrume
   set_time_limit(120s)
   var season = Season(is_approaching, seed: seed)
   season.log_quiet(3 + more_quiet_nights, 3)
-  (start, quiet_curve) = (season.day, Analysis.of(season.desk.diary).curve)
+  (start, quiet_curve) = (season.day, Analysis.of(season.desk.diary).latest().curve)
   eye = season.desk.diary.add_instrument(Instrument { name: "Eye", reach: 6 })
   for logged in 0..20 {
     if logged == nights_before_change % 3 { season.instrument = eye }
@@ -475,6 +481,6 @@ test "a big outburst never shapes the curve, on whichever night another instrume
   }
 
   analysis = Analysis.of(season.desk.diary)
-  expect analysis.curve == quiet_curve
-  expect analysis.episodes.map(it => it.first().date) == [night(start)]
+  expect analysis.latest().curve == quiet_curve
+  expect analysis.latest().episodes.map(it => it.first().date) == [night(start)]
 }

@@ -41,7 +41,7 @@ pub fn Outlook.is_hidden_by_sun(self) -> Bool { @bands.any(band => band.chance =
 // night.
 pub fn Forecast.of(diary: Diary, analysis: Analysis) -> Forecast? {
   // No date comes from a curve by which the comet would brighten as it leaves the Sun.
-  claim result is none or (analysis.curve is some(used) and used.law.activity >= 0.0)
+  claim result is none or (analysis.latest().curve is some(used) and used.law.activity >= 0.0)
 
   // The table has distances for each day that's given as the start or the end of a spell.
   claim if result is some(found) {
@@ -52,7 +52,7 @@ pub fn Forecast.of(diary: Diary, analysis: Analysis) -> Forecast? {
     }
   }
 
-  fitted = try analysis.curve
+  fitted = try analysis.latest().curve
   if not fitted.follows_distance() { return none }
   rows = days_ahead(diary.distances, try diary.latest_night())
   if rows.size < 2 { return none }
@@ -73,13 +73,13 @@ pub fn row_magnitudes(diary: Diary, analysis: Analysis) -> List<F64?> {
   // After the latest night a magnitude is a forecast, which takes an n of 0 or more.
   claim every i, row in diary.distances.rows {
     (result[i] is not none)
-      == (analysis.curve is some(used)
+      == (analysis.latest().curve is some(used)
         and (used.law.activity >= 0.0 or any _, entry in diary.entries { row.date <= entry.night }))
   }
 
   latest = diary.latest_night()
   diary.distances.rows.map(row => {
-    fitted = try analysis.curve
+    fitted = try analysis.latest().curve
     is_past = latest is some(night) and row.date <= night
     if is_past or fitted.follows_distance() { some(fitted.law.magnitude(row)) } else { none }
   })
@@ -164,7 +164,7 @@ fn ending(visible: [Day], after: [Day]) -> Ending {
 // Returns the latest miss since the comet was last seen, in a clear sky, that the curve can't
 // explain. A limit never bends the curve, but this one is a reason to doubt the forecast.
 pub fn surprising_miss(diary: Diary, analysis: Analysis) -> Limit? {
-  fitted = try analysis.curve
+  fitted = try analysis.latest().curve
   last_seen = try readings.measurements(diary).map(it => it.entry.night).max()
   surprises = readings.limits(diary).filter(limit => {
     entry = limit.entry

@@ -56,7 +56,7 @@ test "a comet can be lost near the Sun and come back" {
 }
 
 test "a bright comet can't be seen beside the Sun" {
-  fitted = Analysis.of(followed().diary).curve else panic("no curve")
+  fitted = Analysis.of(followed().diary).latest().curve else panic("no curve")
   expect chance(fitted, Row { date: night(0), earth: 1, sun: 0.33 }, 10.0) == :near_sun
   expect chance(fitted, Row { date: night(0), earth: 1, sun: 0.36 }, 10.0) == :sure
 }

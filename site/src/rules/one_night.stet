@@ -11,8 +11,8 @@ import ./outbursts { Episode, Night }
 pub proof fn an_outburst_takes_two_nights(diary: Diary, analysis: Analysis) {
   require identical(analysis, Analysis.of(diary))
 
-  claim every episode in analysis.episodes {
-    analysis.verdict(episode) != :confirmed or any _, first in diary.entries {
+  claim every episode in analysis.latest().episodes {
+    analysis.latest().verdict(episode) != :confirmed or any _, first in diary.entries {
       any _, second in diary.entries {
         shows(first, episode, analysis)
           and shows(second, episode, analysis)
@@ -22,7 +22,7 @@ pub proof fn an_outburst_takes_two_nights(diary: Diary, analysis: Analysis) {
   }
 
   // Each good night of an episode has a good estimate behind it.
-  prove every episode in analysis.episodes {
+  prove every episode in analysis.latest().episodes {
     every night in episode.nights {
       not night.is_dependable or any _, entry in diary.entries {
         entry.night == night.date and shows(entry, episode, analysis)
@@ -40,35 +40,36 @@ spec fn shows(entry: Entry, episode: Episode, analysis: Analysis) -> Bool {
 // A night that's alone is in no confirmed outburst, and none of its entries counts as one.
 pub proof fn a_lone_night_is_no_outburst(diary: Diary, analysis: Analysis, at: Int) {
   require identical(analysis, Analysis.of(diary))
-  require 0 <= at < analysis.nights.size and is_alone(analysis.nights, at)
+  require 0 <= at < analysis.latest().nights.size and is_alone(analysis.latest().nights, at)
 
-  claim is_never_called_outburst(analysis.nights[at].date, diary, analysis)
+  claim is_never_called_outburst(analysis.latest().nights[at].date, diary, analysis)
 
   // No other night has this date, so a backed-up episode can't have it either.
-  prove every other, night in analysis.nights {
-    other == at or night.date != analysis.nights[at].date
+  prove every other, night in analysis.latest().nights {
+    other == at or night.date != analysis.latest().nights[at].date
   }
 
-  prove every episode in analysis.episodes {
-    not outbursts.is_backed_up(episode.nights, analysis.nights)
-      or every night in episode.nights { night.date != analysis.nights[at].date }
+  prove every episode in analysis.latest().episodes {
+    not outbursts.is_backed_up(episode.nights, analysis.latest().nights)
+      or every night in episode.nights { night.date != analysis.latest().nights[at].date }
   }
 }
 
 spec fn is_never_called_outburst(date: Date, diary: Diary, analysis: Analysis) -> Bool {
-  (every episode in analysis.episodes {
-    analysis.verdict(episode) != :confirmed or every night in episode.nights { night.date != date }
+  (every episode in analysis.latest().episodes {
+    analysis.latest().verdict(episode) != :confirmed
+      or every night in episode.nights { night.date != date }
   })
     and every line in log_lines.lines(diary, analysis) {
       line.entry.night != date or line.standing != Standing.outburst
     }
-    and analysis.outburst_in_progress()?.date != date
+    and analysis.latest().outburst_in_progress()?.date != date
 }
 
 // The two commonest flukes, stated without `is_alone`: a night that comes after more than 30 days
 // or jumps by 0.5 from a quiet one, and that's the latest or has a quiet one after it.
 pub proof fn a_fluke_is_no_outburst(diary: Diary, analysis: Analysis, at: Int) {
-  spec nights = analysis.nights
+  spec nights = analysis.latest().nights
 
   require identical(analysis, Analysis.of(diary))
   require 0 < at < nights.size
@@ -83,7 +84,7 @@ pub proof fn a_fluke_is_no_outburst(diary: Diary, analysis: Analysis, at: Int) {
 
 // A page that confirmed nothing would keep the rules above, but not this one.
 pub proof fn two_nights_in_a_row_are_enough(diary: Diary, analysis: Analysis, at: Int) {
-  spec nights = analysis.nights
+  spec nights = analysis.latest().nights
 
   require identical(analysis, Analysis.of(diary))
   require 0 < at < nights.size and outbursts.agree(nights[at - 1], nights[at])
@@ -97,15 +98,15 @@ pub proof fn two_nights_in_a_row_are_enough(diary: Diary, analysis: Analysis, at
   }
 
   (first, second) = (nights[at - 1], nights[at])
-  prove any episode in analysis.episodes {
+  prove any episode in analysis.latest().episodes {
     episode.is_confirmed() and episode.nights.has(first) and episode.nights.has(second)
   }
 
-  prove any episode in analysis.episodes {
+  prove any episode in analysis.latest().episodes {
     episode.is_confirmed() and any night in episode.nights { night.date == first.date }
   }
 
-  prove any episode in analysis.episodes {
+  prove any episode in analysis.latest().episodes {
     episode.is_confirmed() and any night in episode.nights { night.date == second.date }
   }
 }

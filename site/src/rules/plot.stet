@@ -125,7 +125,7 @@ fn arrows_at(diary: Diary, analysis: Analysis, stage: Stage) -> List<Arrow> {
 
 // Follows the underlying curve over those of the days that the table covers.
 fn follow_curve(analysis: Analysis, stage: Stage, from: Int, to: Int) -> List<Sample> {
-  fitted = analysis.curve else return []
+  fitted = analysis.latest().curve else return []
   rows = analysis.distances.rows
   first = max(from, rows[0].date.day_number())
   last = min(to, rows[rows.size - 1].date.day_number())

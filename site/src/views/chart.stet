@@ -53,7 +53,7 @@ pub view Chart() {
         <label>
           <input type="checkbox" role="switch" checked={edit @shows_forecast}/>"Show the forecast"
         </label>
-      } else if shelf.analysis.defies_distance() and @stage.is_apparent() {
+      } else if shelf.analysis.latest().defies_distance() and @stage.is_apparent() {
         <p class="muted">"No forecast: its brightness isn’t following its distance."</p>
       }
     </div>
@@ -70,7 +70,7 @@ view Drawing(plot: Plot) {
     if plot.ahead.first() is some(start) {
       <div class="future" style.left="{plot.frame.x(start.date)}%"><span>"Forecast"</span></div>
     }
-    for episode in shelf.analysis.episodes key episode.first().date {
+    for episode in shelf.analysis.latest().episodes key episode.first().date {
       <Highlight episode={episode} frame={plot.frame}/>
     }
     for reach in plot.reaches key reach.instrument {

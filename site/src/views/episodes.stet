@@ -1,16 +1,16 @@
 // The list of outbursts, and of the bright nights that fell short of being one.
 import locale
-import ../rules/analysis { Verdict }
 import ../rules/outbursts { Episode }
+import ../rules/stretches { Verdict }
 import ../shelf
 import ./words
 
 pub view Episodes() {
   <section class="panel">
     <h2>"Outbursts"</h2>
-    if not shelf.analysis.episodes.is_empty() {
+    if not shelf.analysis.latest().episodes.is_empty() {
       <ul class="episodes">
-        for episode in shelf.analysis.episodes.reversed() key episode.first().date {
+        for episode in shelf.analysis.latest().episodes.reversed() key episode.first().date {
           <EpisodeItem episode={episode}/>
         }
       </ul>
@@ -20,9 +20,10 @@ pub view Episodes() {
 }
 
 fn rule() -> Text {
-  good_nights = shelf.analysis.nights.count(night => night.is_dependable)
-  if shelf.analysis.curve is some(fitted) and good_nights >= outbursts.quiet_nights_needed {
-    opening = if shelf.analysis.episodes.is_empty() { "None so far. " } else { "" }
+  good_nights = shelf.analysis.latest().nights.count(night => night.is_dependable)
+  if shelf.analysis.latest().curve is some(fitted)
+      and good_nights >= outbursts.quiet_nights_needed {
+    opening = if shelf.analysis.latest().episodes.is_empty() { "None so far. " } else { "" }
     "{opening}A night is unusual if it jumps {fitted.jump_threshold().to_fixed(1)} magnitudes above both the curve and the quiet nights before it. It takes two good nights to confirm an outburst."
   } else {
     "Outbursts can be told from ordinary nights once there’s a curve."
@@ -30,7 +31,7 @@ fn rule() -> Text {
 }
 
 view EpisodeItem(episode: Episode) {
-  live verdict = shelf.analysis.verdict(episode)
+  live verdict = shelf.analysis.latest().verdict(episode)
   live excess = F64(episode.peak().excess)
 
   <li>
@@ -53,7 +54,7 @@ view EpisodeItem(episode: Episode) {
 fn evidence(episode: Episode, verdict: Verdict) -> Text {
   good_nights = episode.nights.filter(night => night.is_dependable)
   if verdict == :confirmed {
-    ending = if shelf.analysis.is_open(episode) { ", and not yet seen to end" } else { "" }
+    ending = if shelf.analysis.latest().is_open(episode) { ", and not yet seen to end" } else { "" }
     return "Seen on {good_nights.size} good nights{ending}."
   }
 

@@ -11,8 +11,8 @@ import ./words
 pub view Figures() {
   <dl class="figures">
     <Latest/>
-    <Absolute fitted={shelf.analysis.curve}/>
-    <Activity fitted={shelf.analysis.curve}/>
+    <Absolute fitted={shelf.analysis.latest().curve}/>
+    <Activity fitted={shelf.analysis.latest().curve}/>
     <LastChance/>
   </dl>
 }
@@ -81,7 +81,7 @@ view LastChance() {
       if shelf.outburst_left_out is not none {
         <dd class="caveat warning">"Leaves the outburst out"</dd>
       }
-      if shelf.analysis.has_low_activity() {
+      if shelf.analysis.latest().has_low_activity() {
         <dd class="caveat warning">"Doubtful: n is unusually low"</dd>
       }
     }
@@ -94,7 +94,10 @@ fn describe_last_chance(last: (InstrumentId, Window)?) -> Text {
     return "{opening} {instrument_name(instrument)}"
   }
 
-  if shelf.analysis.defies_distance() { return "Its brightness isn’t following its distance" }
+  if shelf.analysis.latest().defies_distance() {
+    return "Its brightness isn’t following its distance"
+  }
+
   ahead = shelf.outlook else return "No forecast yet"
   if ahead.outlooks.any(it => it.is_hidden_by_sun()) { return "Too near the Sun, or too faint" }
   "Out of every instrument’s reach"

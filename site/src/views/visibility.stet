@@ -9,7 +9,7 @@ import ./words
 pub view Visibility() {
   <section class="panel">
     <h2>"How long it will stay visible"</h2>
-    if not shelf.analysis.defies_distance() { <Doubts/> }
+    if not shelf.analysis.latest().defies_distance() { <Doubts/> }
     if shelf.outlook is some(ahead) {
       <ul class="outlooks">
         for outlook in ahead.outlooks key outlook.instrument { <OutlookItem outlook={outlook}/> }
@@ -20,11 +20,11 @@ pub view Visibility() {
       <p class="muted rule">
         "This follows the underlying curve from the latest night, with no outbursts. Comets often depart from it."
       </p>
-    } else if shelf.analysis.defies_distance() {
+    } else if shelf.analysis.latest().defies_distance() {
       <p class="alert warning">
         "There’s no forecast, because the comet’s brightness isn’t following its distance, as when it’s fading from an outburst or breaking up. The forecast will come back once n is 0 or more."
       </p>
-    } else if shelf.analysis.curve is none {
+    } else if shelf.analysis.latest().curve is none {
       <p class="muted rule">"A forecast follows from the curve, once there is one."</p>
     } else {
       <p class="muted rule">
@@ -40,7 +40,7 @@ view Doubts() {
       "The comet is in outburst, and stood {F64(latest.excess).to_fixed(1)} magnitudes above its curve on {locale.date(latest.date)}. It may be visible when these dates say it isn’t."
     </p>
   }
-  if shelf.analysis.has_low_activity() {
+  if shelf.analysis.latest().has_low_activity() {
     <p class="alert warning">
       "Its n is unusually low, as when a comet was found in outburst. It may be lost much sooner than its curve says."
     </p>
@@ -50,7 +50,7 @@ view Doubts() {
       "It wasn’t seen on {locale.date(miss.entry.night)}, when the curve says that it should have been. It may be fading faster than this."
     </p>
   }
-  if shelf.analysis.drift() is some(drift) {
+  if shelf.analysis.latest().drift() is some(drift) {
     direction = if drift > 0 { "brighter" } else { "fainter" }
     <p class="alert warning">
       "Lately it has been {F64(drift.abs()).to_fixed(1)} magnitudes {direction} than its curve, so treat these dates with doubt."

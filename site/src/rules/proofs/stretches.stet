@@ -1,5 +1,5 @@
-// What the proofs in analysis.stet say about the way from estimates to nights.
-part of analysis
+// What the proofs in stretches.stet say about the way from estimates to nights.
+part of stretches
 
 // Each group has the estimates of one date, and the dates only rise.
 spec fn are_nights_from(groups: [List<Placed>], placed: [Placed]) -> Bool {

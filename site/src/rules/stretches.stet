@@ -1,0 +1,208 @@
+// What the nights of one stretch say: its curve and its outbursts.
+import time
+import ./averages { weighted_mean }
+import ./curve { Curve, Point, earth_term, sun_term, usual_activity }
+import ./diary { Entry, InstrumentId }
+import ./distances { Row }
+import ./magnitude { Hundredths, Magnitude, to_hundredths }
+import ./offsets { Offset }
+import ./outbursts { Episode, Night }
+import ./rises { GoodNight }
+import ./underlying
+
+part proofs/stretches
+
+// Two instruments seldom read this far apart.
+const beyond_offsets: Hundredths = 1.5
+
+// What the page says of an episode. One that's `awaiting` may yet be confirmed.
+pub type Verdict = confirmed | awaiting | unconfirmed
+
+pub type Stretch {
+  pub readonly curve: Curve? = none,
+  pub readonly nights: List<Night> = [],
+  pub readonly episodes: List<Episode> = [],
+}
+  // A date is one night, however many estimates it has.
+  claim outbursts.is_in_order(@nights)
+  // No night is unusual unless it's half a magnitude above the curve.
+  claim every night in @nights { not night.is_unusual() or night.excess >= 0.5 }
+  claim outbursts.are_episodes_of(@episodes, @nights) and outbursts.are_apart(@episodes)
+
+// A measurement that the table has distances for.
+pub data Placed { entry: Entry, magnitude: Magnitude, row: Row }
+
+pub fn Placed.day(self) -> Int { @entry.night.day_number() }
+
+pub fn Stretch.of(placed: [Placed], learned: Map<InstrumentId, Offset>) -> Stretch {
+  claim every night in result.nights {
+    night.is_dependable
+      == any it in placed { it.entry.night == night.date and is_sound(it.entry, learned) }
+  }
+
+  claim result.curve is none or every it in placed {
+    any night in result.nights { night.date == it.entry.night }
+  }
+
+  by_night = group_by_night(placed)
+  dependable = by_night.filter(night => has_dependable(night, learned))
+  good =
+    dependable.map(night => GoodNight { date: night[0].entry.night, point: point(night, learned) })
+  fitted = underlying.curve_of(good) else return Stretch {}
+
+  measured = measure(by_night, learned, fitted)
+  proof good_nights_have_good_estimates(learned, placed, by_night, measured)
+  nights = outbursts.graded(measured, fitted.jump_hundredths())
+  episodes = outbursts.episodes(nights)
+  Stretch { curve: fitted, nights, episodes }
+}
+
+fn group_by_night(placed: [Placed]) -> List<List<Placed>> {
+  claim are_nights_from(result, placed)
+  claim every it in placed {
+    any group in result { group.has(it) }
+  }
+
+  sorted = placed.sorted_by(it => it.day())
+  var groups = List<List<Placed>>()
+  for at, it in sorted {
+    invariant are_nights_from(groups, sorted)
+    invariant every group in groups {
+      every later in at..sorted.size { group[0].day() <= sorted[later].day() }
+    }
+
+    invariant every earlier in 0..at {
+      any group in groups { group.has(sorted[earlier]) }
+    }
+
+    if groups.last() is some(group) and group[0].entry.night == it.entry.night {
+      groups[groups.size - 1].push(it)
+    } else {
+      groups.push([it])
+    }
+  }
+
+  groups
+}
+
+fn measure(
+  by_night: [List<Placed>],
+  learned: Map<InstrumentId, Offset>,
+  fitted: Curve,
+) -> List<Night> {
+  proved require every group in by_night { not group.is_empty() }
+  claim are_measured(result, by_night, learned)
+
+  var nights = List<Night>()
+  for at, group in by_night {
+    invariant are_measured(nights, by_night[..at], learned)
+
+    nights.push(Night {
+      date: group[0].entry.night,
+      excess: to_hundredths(fitted.law.excess(point(group, learned))),
+      is_dependable: has_dependable(group, learned),
+    })
+  }
+
+  nights
+}
+
+pub spec fn is_sound(entry: Entry, learned: Map<InstrumentId, Offset>) -> Bool {
+  entry.sky != :hazy and learned.get(entry.instrument) is some(offset) and offset is not :unknown(_)
+}
+
+pub fn is_dependable(entry: Entry, learned: Map<InstrumentId, Offset>) -> Bool {
+  entry.sky != :hazy and learned[entry.instrument].is_known()
+}
+
+fn has_dependable(night: [Placed], learned: Map<InstrumentId, Offset>) -> Bool {
+  night.any(it => is_dependable(it.entry, learned))
+}
+
+// A night is one point however many estimates it has, and its doubtful ones only count if it has no
+// others.
+fn point(night: [Placed], learned: Map<InstrumentId, Offset>) -> Point {
+  is_choosy = has_dependable(night, learned)
+  counted = night.filter(it => not is_choosy or is_dependable(it.entry, learned))
+  matched = weighted_mean(
+    counted,
+    it => F64(it.magnitude) - learned[it.entry.instrument].fainter_by(),
+    it => it.entry.sky.weight,
+  )
+  weight = counted.map(it => it.entry.sky.weight).max() else panic("a night has an estimate")
+  Point { sun_term: sun_term(night[0].row), level: matched - earth_term(night[0].row), weight }
+}
+
+pub fn Stretch.activity(self) -> F64 { @curve?.law.activity else usual_activity }
+
+// Whether there's a curve, but one that can't be followed forward.
+pub fn Stretch.defies_distance(self) -> Bool {
+  @curve is some(fitted) and not fitted.follows_distance()
+}
+
+pub fn Stretch.has_low_activity(self) -> Bool {
+  @curve is some(fitted) and fitted.is_activity_low()
+}
+
+pub fn Stretch.is_off_curve(self, excess: Hundredths) -> Bool {
+  @curve is some(fitted) and excess.abs() >= to_hundredths(fitted.threshold())
+}
+
+// Returns how much brighter than the curve the latest quiet nights have been, if that's too much to
+// be chance. The comet has then left its law, and a forecast from that law is in doubt.
+pub fn Stretch.drift(self) -> Hundredths? {
+  [.., a, b, c] = @nights.filter(night => night.is_quiet()) else return none
+  middle = [a.excess, b.excess, c.excess].sorted()[1]
+  if @is_off_curve(middle) { middle } else { none }
+}
+
+pub fn Stretch.verdict(self, episode: Episode) -> Verdict {
+  claim (result == :confirmed) == episode.is_confirmed()
+
+  if episode.is_confirmed() {
+    :confirmed
+  } else if @is_open(episode) {
+    :awaiting
+  } else {
+    :unconfirmed
+  }
+}
+
+// Whether nothing has yet shown that the comet settled after this episode.
+pub fn Stretch.is_open(self, episode: Episode) -> Bool {
+  last = episode.last().date
+  is_confirmed = episode.is_confirmed()
+  is_latest = is_confirmed and not @episodes.any(it => it.first().date > last and it.is_confirmed())
+  @nights.all(night => {
+    night.date <= last
+      or (not night.is_quiet() and time.days_between(last, night.date) <= outbursts.max_days_apart)
+      or (is_confirmed and not night.is_dependable)
+      or (is_latest and night.is_unusual())
+  })
+}
+
+// Returns the latest good night of a confirmed outburst that's not yet seen to end.
+pub fn Stretch.outburst_in_progress(self) -> Night? {
+  claim (result is none) == every it in @episodes { not it.is_confirmed() or not @is_open(it) }
+  claim if result is some(latest) {
+    any episode in @episodes {
+      episode.is_confirmed()
+        and @is_open(episode)
+        and episode.nights.has(latest)
+        and latest.is_dependable
+        and every night in episode.nights { not night.is_dependable or night.date <= latest.date }
+    }
+  }
+
+  episode = try @episodes.last_where(it => it.is_confirmed() and @is_open(it))
+  episode.nights.filter(night => night.is_dependable).max_by(night => night.date)
+}
+
+// The nights of the confirmed outbursts, and those that are set aside but too bright for an offset
+// to explain, if there's more than one.
+pub fn Stretch.likely_outburst_nights(self) -> List<Night> {
+  confirmed = @episodes.filter(it => it.is_confirmed()).flat_map(it => it.nights)
+  too_bright =
+    @nights.filter(it => it.is_unusual() and not it.is_dependable and it.excess >= beyond_offsets)
+  if too_bright.size < 2 { confirmed } else { confirmed + too_bright }
+}

@@ -1,9 +1,12 @@
-// Puts the steps together: from a diary to its offsets, its curve and its outbursts.
+// Puts the steps together: from a diary to its offsets, and each stretch's curve and outbursts.
+import time { Date }
+import ./breaks { Breaks }
 import ./curve { earth_term, sun_term, usual_activity }
 import ./diary { Diary, Entry, InstrumentId }
 import ./distances { Row, Table }
 import ./magnitude { Magnitude }
 import ./offsets { Look, Offset }
+import ./outbursts { Episode }
 import ./readings { Measurement }
 import ./stretches { Placed, Stretch, is_dependable, is_sound }
 
@@ -22,27 +25,49 @@ pub type Analysis {
   pub readonly stretches: List<Stretch>,
 }
   claim not @stretches.is_empty()
+  // Each stretch is over before the next one starts.
+  claim every later in 0..@stretches.size {
+    every earlier in 0..later { @stretches[earlier].span.is_before(@stretches[later].span) }
+  }
 
 pub fn Analysis.latest(self) -> read Stretch { @stretches[@stretches.size - 1] }
 
+pub fn Analysis.stretch_on(self, night: Date) -> read Stretch {
+  @stretches[@stretches.find_where(it => it.span.has(night)) else panic("each date has a stretch")]
+}
+
+pub spec fn Analysis.has(self, stretch: Stretch) -> Bool {
+  any it in @stretches { identical(it, stretch) }
+}
+
+// The episodes of every stretch, in order.
+pub fn Analysis.episodes(self) -> List<Episode> { @stretches.flat_map(it => it.episodes) }
+
 pub fn Analysis.of(diary: Diary) -> Analysis {
   claim identical(result.distances, diary.distances)
+  claim result.stretches.map(it => it.span) == diary.breaks.spans()
 
   // A night is good just when the diary has a good estimate with its date.
-  claim every night in result.latest().nights {
-    night.is_dependable == any _, entry in diary.entries {
-      entry.night == night.date and entry.sighting is :seen(_, _, _) and result.is_good(entry)
+  claim every stretch in result.stretches {
+    every night in stretch.nights {
+      night.is_dependable == any _, entry in diary.entries {
+        entry.night == night.date and entry.sighting is :seen(_, _, _) and result.is_good(entry)
+      }
     }
   }
 
-  // Once there's a curve, no estimate that has distances is left out of the nights.
-  claim result.latest().curve is none or every _, entry in diary.entries {
-    entry.sighting is :missed(_)
-      or diary.distances.at(entry.night) is none
-      or any night in result.latest().nights { night.date == entry.night }
+  // Once a stretch has a curve, none of its estimates that has distances is left out of its nights.
+  claim every stretch in result.stretches {
+    stretch.curve is none or every _, entry in diary.entries {
+      entry.sighting is :missed(_)
+        or diary.distances.at(entry.night) is none
+        or not stretch.span.has(entry.night)
+        or any night in stretch.nights { night.date == entry.night }
+    }
   }
 
-  analyse(readings.measurements(diary), diary.distances, diary.instruments.keys(), diary.reference)
+  measurements = readings.measurements(diary)
+  analyse(measurements, diary.distances, diary.breaks, diary.instruments.keys(), diary.reference)
 }
 
 // No miss, and no number of them, changes an offset, the curve, a night's grade or an outburst.
@@ -60,18 +85,25 @@ pub proof fn misses_change_nothing(a: Diary, b: Diary) {
 fn analyse(
   measurements: [Measurement],
   distances: Table,
+  breaks: Breaks,
   instruments: [InstrumentId],
   chosen: InstrumentId?,
 ) -> Analysis {
   claim identical(result.distances, distances)
-  claim every night in result.latest().nights {
-    night.is_dependable
-      == any it in measurements { it.entry.night == night.date and result.is_good(it.entry) }
+  claim result.stretches.map(it => it.span) == breaks.spans()
+  claim every stretch in result.stretches {
+    every night in stretch.nights {
+      night.is_dependable
+        == any it in measurements { it.entry.night == night.date and result.is_good(it.entry) }
+    }
   }
 
-  claim result.latest().curve is none or every it in measurements {
-    distances.at(it.entry.night) is none
-      or any night in result.latest().nights { night.date == it.entry.night }
+  claim every stretch in result.stretches {
+    stretch.curve is none or every it in measurements {
+      distances.at(it.entry.night) is none
+        or not stretch.span.has(it.entry.night)
+        or any night in stretch.nights { night.date == it.entry.night }
+    }
   }
 
   placed = measurements.filter_map(it => {
@@ -79,17 +111,19 @@ fn analyse(
   })
 
   looks = looks_of(placed)
+  break_days = breaks.all.map(it => Int(it.date.day_number()))
   reference =
-    reference_for(looks, instruments, chosen) else return on_scale(placed, distances, Map())
-  usual = on_scale(placed, distances, offsets.learn(looks, instruments, reference))
+    reference_for(looks, instruments, chosen) else return on_scale(placed, distances, breaks, Map())
+  usual =
+    on_scale(placed, distances, breaks, offsets.learn(looks, instruments, reference, break_days))
   if reference == chosen { return usual }
 
   // Following an outburst in a new instrument mustn't set aside the nights that it rose from. So
   // one that was the reference during an outburst stays so, until the two are matched.
   for id in instruments {
     if usual.offsets[id].is_known() { continue }
-    earlier = on_scale(placed, distances, offsets.learn(looks, instruments, id))
-    was_reference = earlier.latest().likely_outburst_nights().any(night => {
+    earlier = on_scale(placed, distances, breaks, offsets.learn(looks, instruments, id, break_days))
+    was_reference = earlier.stretches.flat_map(it => it.likely_outburst_nights()).any(night => {
       reference_for(looks.filter(it => it.day <= night.date.day_number()), instruments, none) == id
     })
 
@@ -99,18 +133,33 @@ fn analyse(
   usual
 }
 
-fn on_scale(placed: [Placed], distances: Table, learned: Map<InstrumentId, Offset>) -> Analysis {
+fn on_scale(
+  placed: [Placed],
+  distances: Table,
+  breaks: Breaks,
+  learned: Map<InstrumentId, Offset>,
+) -> Analysis {
   claim identical(result.distances, distances) and identical(result.offsets, learned)
-  claim every night in result.latest().nights {
-    night.is_dependable
-      == any it in placed { it.entry.night == night.date and is_sound(it.entry, learned) }
+  claim result.stretches.map(it => it.span) == breaks.spans()
+  claim every stretch in result.stretches {
+    every night in stretch.nights {
+      night.is_dependable
+        == any it in placed { it.entry.night == night.date and is_sound(it.entry, learned) }
+    }
   }
 
-  claim result.latest().curve is none or every it in placed {
-    any night in result.latest().nights { night.date == it.entry.night }
+  claim every stretch in result.stretches {
+    stretch.curve is none or every it in placed {
+      not stretch.span.has(it.entry.night)
+        or any night in stretch.nights { night.date == it.entry.night }
+    }
   }
 
-  Analysis { distances, offsets: learned, stretches: [Stretch.of(placed, learned)] }
+  found = breaks.spans().map(span => {
+    Stretch.of(span, placed.filter(it => span.has(it.entry.night)), learned)
+  })
+
+  Analysis { distances, offsets: learned, stretches: found }
 }
 
 // Over the few days that part two paired looks, the usual n removes distance well enough.
@@ -156,7 +205,7 @@ pub fn Analysis.distance_effect(self, row: Row, stage: Stage) -> F64 {
   match stage {
     :as_judged | :matched => 0.0
     :without_earth => earth_term(row)
-    :without_sun => earth_term(row) + @latest().activity() * sun_term(row)
+    :without_sun => earth_term(row) + @stretch_on(row.date).activity() * sun_term(row)
   }
 }
 
@@ -168,16 +217,18 @@ pub fn Analysis.reduce(self, entry: Entry, magnitude: Magnitude, stage: Stage) -
   matched - @distance_effect(try @distances.at(entry.night), stage)
 }
 
-// How much brighter than the curve an estimate was.
+// How much brighter than its stretch's curve an estimate was.
 pub fn Analysis.excess(self, measurement: Measurement) -> F64? {
-  (try @latest().curve).law.absolute
+  (try @stretch_on(measurement.entry.night).curve).law.absolute
     - try @reduce(measurement.entry, measurement.magnitude, :without_sun)
 }
 
 // An estimate counts as an outburst just when it's good, and its night is in a confirmed one.
 pub spec fn Analysis.is_in_outburst(self, entry: Entry) -> Bool {
-  @is_good(entry) and any episode in @latest().episodes {
-    episode.is_confirmed() and any night in episode.nights { night.date == entry.night }
+  @is_good(entry) and any stretch in @stretches {
+    any episode in stretch.episodes {
+      episode.is_confirmed() and any night in episode.nights { night.date == entry.night }
+    }
   }
 }
 
@@ -189,12 +240,13 @@ pub fn Analysis.standing(self, measurement: Measurement) -> Standing {
   if entry.sky == :hazy { return :hazy }
   if not is_dependable(entry, @offsets) { return :unmatched }
 
-  for episode in @latest().episodes {
+  stretch = @stretch_on(entry.night)
+  for episode in stretch.episodes {
     if episode.nights.any(night => night.date == entry.night) {
       return if episode.is_confirmed() { :outburst } else { :unconfirmed }
     }
   }
 
-  night = @latest().nights.first_where(it => it.date == entry.night) else return :ordinary
-  if @latest().is_off_curve(night.excess) { :off_curve } else { :ordinary }
+  night = stretch.nights.first_where(it => it.date == entry.night) else return :ordinary
+  if stretch.is_off_curve(night.excess) { :off_curve } else { :ordinary }
 }

@@ -37,6 +37,10 @@ pub fn Span.has(self, night: Date) -> Bool {
   (@start is not some(start) or start <= night) and (@end is not some(end) or night < end)
 }
 
+pub spec fn Span.is_before(self, later: Span) -> Bool {
+  @end is some(end) and later.start is some(start) and end <= start
+}
+
 pub fn Breaks.empty() -> Breaks { Breaks {} }
 
 pub fn Breaks.on(self, date: Date) -> Break? { @all.first_where(it => it.date == date) }

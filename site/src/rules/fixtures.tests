@@ -116,3 +116,25 @@ pub fn after_quiet_nights(magnitudes: [F64], reach: Magnitude) -> Desk {
   desk.diary.correct_instrument(desk.binoculars, Instrument { name: "Binoculars", reach })
   desk
 }
+
+// Adds a break on a date that's written as 2025-01-31.
+pub fn Desk.with_break(take self, date: Str, note: Str = "") -> Desk {
+  @diary.breaks.add(night_of(date), note)
+  self
+}
+
+// It's seen every tenth night, and fades more slowly after perihelion, on 1 May, than it brightened.
+pub fn slow_fader() -> Desk {
+  var desk = Desk.approaching()
+  for i, magnitude in [
+    11.5, 11.2, 10.9, 10.6, 10.3, 10.0, 9.7, 9.4, 9.0, 8.7, 8.3, 7.9, 7.5, 7.9, 8.3, 8.6, 8.9, 9.2,
+    9.5, 9.7, 10.0, 10.2,
+  ] {
+    desk.judge(approach_start + 10 * i, magnitude)
+  }
+
+  desk
+}
+
+// After the six quiet nights, it's a magnitude brighter for good, from 31 January.
+pub const new_level: List<F64> = [8.9, 8.8, 8.7, 8.6, 8.5, 8.4]

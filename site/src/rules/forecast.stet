@@ -1,4 +1,4 @@
-// Follows the underlying curve forward, to say when each instrument will show the comet.
+// Follows the last stretch's curve forward, to say when each instrument will show the comet.
 import time { Date }
 import ./analysis { Analysis }
 import ./curve { Curve }
@@ -66,20 +66,22 @@ pub fn Forecast.of(diary: Diary, analysis: Analysis) -> Forecast? {
   Forecast { first: rows[0].date, last: rows[rows.size - 1].date, outlooks }
 }
 
-// Returns the curve's magnitude for each row of the table of distances.
+// Returns the magnitude for each row of the table of distances, by the curve of its date's stretch.
 pub fn row_magnitudes(diary: Diary, analysis: Analysis) -> List<F64?> {
   claim result.size == diary.distances.rows.size
 
   // After the latest night a magnitude is a forecast, which takes an n of 0 or more.
   claim every i, row in diary.distances.rows {
-    (result[i] is not none)
-      == (analysis.latest().curve is some(used)
-        and (used.law.activity >= 0.0 or any _, entry in diary.entries { row.date <= entry.night }))
+    (result[i] is not none) == any stretch in analysis.stretches {
+      stretch.span.has(row.date)
+        and stretch.curve is some(used)
+        and (used.law.activity >= 0.0 or any _, entry in diary.entries { row.date <= entry.night })
+    }
   }
 
   latest = diary.latest_night()
   diary.distances.rows.map(row => {
-    fitted = try analysis.latest().curve
+    fitted = try analysis.stretch_on(row.date).curve
     is_past = latest is some(night) and row.date <= night
     if is_past or fitted.follows_distance() { some(fitted.law.magnitude(row)) } else { none }
   })

@@ -24,11 +24,13 @@ fn Look.matched(self, offset: Offset) -> Look {
   Look { ..self, level: @level - offset.fainter_by() }
 }
 
-// An instrument that was never used near the reference can be tied to it through another.
+// An instrument that was never used near the reference can be tied to it through another. Each of
+// the `break_days` is the first night of a stretch.
 pub fn learn(
   looks: [Look],
   instruments: [InstrumentId],
   reference: InstrumentId,
+  break_days: [Int],
 ) -> Map<InstrumentId, Offset> {
   var offsets = Map.of(instruments, id => (id, Offset.unknown(0)))
   offsets[reference] = :reference
@@ -38,7 +40,8 @@ pub fn learn(
     settled = looks.filter(look => offsets[look.instrument].is_known())
     standard = nightly_levels(settled.map(look => look.matched(offsets[look.instrument])))
     candidates = instruments.filter(id => not offsets[id].is_known()).map(id => {
-      (id, differences(nightly_levels(looks.filter(look => look.instrument == id)), standard))
+      own = nightly_levels(looks.filter(look => look.instrument == id))
+      (id, differences(own, standard, break_days))
     })
 
     for (id, found) in candidates { offsets[id] = :unknown(found.size) }
@@ -63,8 +66,11 @@ fn nightly_levels(looks: [Look]) -> Map<Int, F64> {
 
 // Pairs off the nights, closest first. No night is used twice, and no two pairs reach across the
 // same day. So one bad night spoils only one pair, and so does one sudden change in the comet.
-fn differences(own: Map<Int, F64>, standard: Map<Int, F64>) -> List<F64> {
-  var found = List<F64>(), paired = Set<Int>(), partners = Set<Int>(), crossed = Set<Int>()
+fn differences(own: Map<Int, F64>, standard: Map<Int, F64>, break_days: [Int]) -> List<F64> {
+  var found = List<F64>(), paired = Set<Int>(), partners = Set<Int>()
+
+  // No pair reaches across a break either, since the comet may have changed there.
+  var crossed = Set.of(break_days.map(day => day - 1))
   for gap in 0..=max_days_apart {
     for day, level in own {
       if paired.has(day) { continue }

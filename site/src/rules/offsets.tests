@@ -6,8 +6,8 @@ fn looks(instrument: InstrumentId, nights: [(Int, F64)]) -> List<Look> {
   nights.map(((day, level)) => Look { day, instrument, level })
 }
 
-fn offsets_of(all: [Look]) -> List<Offset> {
-  learn(all, [binoculars, reflector, camera], binoculars).values()
+fn offsets_of(all: [Look], break_days: [Int] = []) -> List<Offset> {
+  learn(all, [binoculars, reflector, camera], binoculars, break_days).values()
 }
 
 test "an offset is the usual difference on shared nights, whatever the comet is doing" {
@@ -44,6 +44,35 @@ test "several looks on one night count as their middle one" {
   all = looks(binoculars, [(0, 7.0), (10, 7.0), (20, 7.0)])
     + looks(reflector, [0, 10, 20].flat_map(day => [(day, 9.0), (day, 7.5), (day, 7.25)]))
   expect offsets_of(all)[1] == :learned(0.5, 3)
+}
+
+test "two nights are a pair unless a break is between them, whichever came first" {
+  (reference_day, other_day) = each((20, 23), (23, 20))
+  (break_day, is_pair) = each((20, true), (21, false), (22, false), (23, false), (24, true))
+  all = looks(binoculars, [(0, 7.0), (10, 7.0), (reference_day, 7.0)])
+    + looks(reflector, [(0, 7.5), (10, 7.5), (other_day, 7.5)])
+  expect offsets_of(all, [break_day])[1] == if is_pair { :learned(0.5, 3) } else { :unknown(2) }
+}
+
+test "no change of level at a break moves an offset, or how many pairs it has" (
+  uses: List<(Few, Kit, i8)>,
+  changes: List<(u8, i8)>,
+) {
+  var steady = List<Look>(), day = 0
+  for (days, kit, error) in uses {
+    day += days
+    instrument = [binoculars, reflector, camera][Int(kit)]
+    steady.push(Look { day, instrument, level: 7.0 + F64(error) / 64.0 })
+  }
+
+  steps = changes.map(((when, by)) => (Int(when) % (day + 1), F64(by) / 16.0))
+  stepped = steady.map(look => Look {
+    ..look,
+    level: look.level + steps.filter(step => step.0 <= look.day).sum(step => step.1),
+  })
+
+  break_days = steps.map(step => step.0)
+  expect offsets_of(stepped, break_days) == offsets_of(steady, break_days)
 }
 
 type Few = Int where 1 <= it <= 3

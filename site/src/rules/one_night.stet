@@ -1,28 +1,32 @@
 // One unusual night alone is never called a confirmed outburst. These lemmas follow that rule from
-// a diary to the verdicts, the log and the forecast's notice that the page shows.
+// a diary to the verdicts, the log and the forecast's notice that the page shows. Each holds of
+// every stretch, and counts only that stretch's nights.
 import time { Date }
 import ./analysis { Analysis, Standing }
 import ./diary { Diary, Entry }
 import ./log_lines { Line }
 import ./lone_nights { is_alone }
 import ./outbursts { Episode, Night }
+import ./stretches { Stretch }
 
-// The diary has two good estimates for each confirmed outburst, 1 to 10 days apart.
-pub proof fn an_outburst_takes_two_nights(diary: Diary, analysis: Analysis) {
-  require identical(analysis, Analysis.of(diary))
+// The diary has two good estimates for each confirmed outburst, 1 to 10 days apart and with no
+// break between them.
+pub proof fn an_outburst_takes_two_nights(diary: Diary, analysis: Analysis, stretch: Stretch) {
+  require identical(analysis, Analysis.of(diary)) and analysis.has(stretch)
 
-  claim every episode in analysis.latest().episodes {
-    analysis.latest().verdict(episode) != :confirmed or any _, first in diary.entries {
+  claim every episode in stretch.episodes {
+    stretch.verdict(episode) != :confirmed or any _, first in diary.entries {
       any _, second in diary.entries {
         shows(first, episode, analysis)
           and shows(second, episode, analysis)
           and 1 <= second.night.day_number() - first.night.day_number() <= 10
+          and every it in diary.breaks.all { not first.night < it.date <= second.night }
       }
     }
   }
 
   // Each good night of an episode has a good estimate behind it.
-  prove every episode in analysis.latest().episodes {
+  prove every episode in stretch.episodes {
     every night in episode.nights {
       not night.is_dependable or any _, entry in diary.entries {
         entry.night == night.date and shows(entry, episode, analysis)
@@ -38,27 +42,28 @@ spec fn shows(entry: Entry, episode: Episode, analysis: Analysis) -> Bool {
 }
 
 // A night that's alone is in no confirmed outburst, and none of its entries counts as one.
-pub proof fn a_lone_night_is_no_outburst(diary: Diary, analysis: Analysis, at: Int) {
-  require identical(analysis, Analysis.of(diary))
-  require 0 <= at < analysis.latest().nights.size and is_alone(analysis.latest().nights, at)
+pub proof fn a_lone_night_is_no_outburst(diary: Diary, analysis: Analysis, stretch: Stretch, at: Int) {
+  require identical(analysis, Analysis.of(diary)) and analysis.has(stretch)
+  require 0 <= at < stretch.nights.size and is_alone(stretch.nights, at)
 
-  claim is_never_called_outburst(analysis.latest().nights[at].date, diary, analysis)
+  claim is_never_called_outburst(stretch.nights[at].date, diary, analysis)
 
   // No other night has this date, so a backed-up episode can't have it either.
-  prove every other, night in analysis.latest().nights {
-    other == at or night.date != analysis.latest().nights[at].date
+  prove every other, night in stretch.nights {
+    other == at or night.date != stretch.nights[at].date
   }
 
-  prove every episode in analysis.latest().episodes {
-    not outbursts.is_backed_up(episode.nights, analysis.latest().nights)
-      or every night in episode.nights { night.date != analysis.latest().nights[at].date }
+  prove every episode in stretch.episodes {
+    not outbursts.is_backed_up(episode.nights, stretch.nights)
+      or every night in episode.nights { night.date != stretch.nights[at].date }
   }
 }
 
 spec fn is_never_called_outburst(date: Date, diary: Diary, analysis: Analysis) -> Bool {
-  (every episode in analysis.latest().episodes {
-    analysis.latest().verdict(episode) != :confirmed
-      or every night in episode.nights { night.date != date }
+  (every it in analysis.stretches {
+    every episode in it.episodes {
+      it.verdict(episode) != :confirmed or every night in episode.nights { night.date != date }
+    }
   })
     and every line in log_lines.lines(diary, analysis) {
       line.entry.night != date or line.standing != Standing.outburst
@@ -68,10 +73,10 @@ spec fn is_never_called_outburst(date: Date, diary: Diary, analysis: Analysis) -
 
 // The two commonest flukes, stated without `is_alone`: a night that comes after more than 30 days
 // or jumps by 0.5 from a quiet one, and that's the latest or has a quiet one after it.
-pub proof fn a_fluke_is_no_outburst(diary: Diary, analysis: Analysis, at: Int) {
-  spec nights = analysis.latest().nights
+pub proof fn a_fluke_is_no_outburst(diary: Diary, analysis: Analysis, stretch: Stretch, at: Int) {
+  spec nights = stretch.nights
 
-  require identical(analysis, Analysis.of(diary))
+  require identical(analysis, Analysis.of(diary)) and analysis.has(stretch)
   require 0 < at < nights.size
   require at + 1 == nights.size or nights[at + 1].is_quiet()
   require nights[at].date.day_number() - nights[at - 1].date.day_number() > 30
@@ -79,14 +84,14 @@ pub proof fn a_fluke_is_no_outburst(diary: Diary, analysis: Analysis, at: Int) {
 
   claim is_never_called_outburst(nights[at].date, diary, analysis)
 
-  a_lone_night_is_no_outburst(diary, analysis, at)
+  a_lone_night_is_no_outburst(diary, analysis, stretch, at)
 }
 
 // A page that confirmed nothing would keep the rules above, but not this one.
-pub proof fn two_nights_in_a_row_are_enough(diary: Diary, analysis: Analysis, at: Int) {
-  spec nights = analysis.latest().nights
+pub proof fn two_nights_in_a_row_are_enough(diary: Diary, analysis: Analysis, stretch: Stretch, at: Int) {
+  spec nights = stretch.nights
 
-  require identical(analysis, Analysis.of(diary))
+  require identical(analysis, Analysis.of(diary)) and analysis.has(stretch)
   require 0 < at < nights.size and outbursts.agree(nights[at - 1], nights[at])
 
   claim every line in log_lines.lines(diary, analysis) {
@@ -98,15 +103,15 @@ pub proof fn two_nights_in_a_row_are_enough(diary: Diary, analysis: Analysis, at
   }
 
   (first, second) = (nights[at - 1], nights[at])
-  prove any episode in analysis.latest().episodes {
+  prove any episode in stretch.episodes {
     episode.is_confirmed() and episode.nights.has(first) and episode.nights.has(second)
   }
 
-  prove any episode in analysis.latest().episodes {
+  prove any episode in stretch.episodes {
     episode.is_confirmed() and any night in episode.nights { night.date == first.date }
   }
 
-  prove any episode in analysis.latest().episodes {
+  prove any episode in stretch.episodes {
     episode.is_confirmed() and any night in episode.nights { night.date == second.date }
   }
 }

@@ -1,6 +1,7 @@
-// What the nights of one stretch say: its curve and its outbursts.
+// What the nights of one stretch say: its curve and its outbursts, as if they were the whole diary.
 import time
 import ./averages { weighted_mean }
+import ./breaks { Span }
 import ./curve { Curve, Point, earth_term, sun_term, usual_activity }
 import ./diary { Entry, InstrumentId }
 import ./distances { Row }
@@ -18,11 +19,16 @@ const beyond_offsets: Hundredths = 1.5
 // What the page says of an episode. One that's `awaiting` may yet be confirmed.
 pub type Verdict = confirmed | awaiting | unconfirmed
 
+// `nights` is empty until there's a curve.
 pub type Stretch {
+  pub readonly span: Span,
+  pub readonly good_nights: Int,
   pub readonly curve: Curve? = none,
   pub readonly nights: List<Night> = [],
   pub readonly episodes: List<Episode> = [],
 }
+  // No night of another stretch can confirm an outburst in this one.
+  claim every night in @nights { @span.has(night.date) }
   // A date is one night, however many estimates it has.
   claim outbursts.is_in_order(@nights)
   // No night is unusual unless it's half a magnitude above the curve.
@@ -34,7 +40,9 @@ pub data Placed { entry: Entry, magnitude: Magnitude, row: Row }
 
 pub fn Placed.day(self) -> Int { @entry.night.day_number() }
 
-pub fn Stretch.of(placed: [Placed], learned: Map<InstrumentId, Offset>) -> Stretch {
+pub fn Stretch.of(span: Span, placed: [Placed], learned: Map<InstrumentId, Offset>) -> Stretch {
+  proved require every it in placed { span.has(it.entry.night) }
+  claim result.span == span
   claim every night in result.nights {
     night.is_dependable
       == any it in placed { it.entry.night == night.date and is_sound(it.entry, learned) }
@@ -48,13 +56,13 @@ pub fn Stretch.of(placed: [Placed], learned: Map<InstrumentId, Offset>) -> Stret
   dependable = by_night.filter(night => has_dependable(night, learned))
   good =
     dependable.map(night => GoodNight { date: night[0].entry.night, point: point(night, learned) })
-  fitted = underlying.curve_of(good) else return Stretch {}
+  fitted = underlying.curve_of(good) else return Stretch { span, good_nights: good.size }
 
   measured = measure(by_night, learned, fitted)
   proof good_nights_have_good_estimates(learned, placed, by_night, measured)
   nights = outbursts.graded(measured, fitted.jump_hundredths())
   episodes = outbursts.episodes(nights)
-  Stretch { curve: fitted, nights, episodes }
+  Stretch { span, good_nights: good.size, curve: fitted, nights, episodes }
 }
 
 fn group_by_night(placed: [Placed]) -> List<List<Placed>> {
@@ -159,9 +167,12 @@ pub fn Stretch.drift(self) -> Hundredths? {
 pub fn Stretch.verdict(self, episode: Episode) -> Verdict {
   claim (result == :confirmed) == episode.is_confirmed()
 
+  // No night that's still to come can confirm one before a break.
+  claim result != :awaiting or @span.end is none
+
   if episode.is_confirmed() {
     :confirmed
-  } else if @is_open(episode) {
+  } else if @span.end is none and @is_open(episode) {
     :awaiting
   } else {
     :unconfirmed

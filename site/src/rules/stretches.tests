@@ -1,0 +1,160 @@
+import ./analysis { Analysis, Standing }
+import ./diary { Diary, Instrument, Sky }
+import ./fixtures {
+  Desk, approach_start, every_fifth_night, new_level, night, night_of, receding_magnitude,
+  six_quiet_nights, slow_fader,
+}
+import ./forecast { Forecast }
+import ./readings
+
+// Each stretch's good nights, and its H and n as they're shown.
+fn laws(desk: Desk) -> List<Text> {
+  Analysis.of(desk.diary).stretches.map(stretch => {
+    law = stretch.curve?.law else return "{stretch.good_nights} nights"
+    "{stretch.good_nights} nights, H {law.absolute.to_fixed(1)}, n {law.activity.to_fixed(1)}"
+  })
+}
+
+// Each episode's dates and verdict.
+fn listed(desk: Desk) -> List<Text> {
+  Analysis.of(desk.diary).stretches.flat_map(stretch => {
+    stretch.episodes.map(it => "{it.first().date} {it.last().date} {stretch.verdict(it).name}")
+  })
+}
+
+fn visible_until(desk: Desk) -> Text? {
+  "{(try Forecast.of(desk.diary, Analysis.of(desk.diary))?.last_window()).1.last}"
+}
+
+fn broken_after_quiet(magnitudes: [F64], date: Str) -> Desk {
+  every_fifth_night(six_quiet_nights + magnitudes).with_break(date)
+}
+
+test "a break at perihelion gives a slow fading its own law, in place of an outburst" {
+  expect listed(slow_fader()) == ["2025-05-31 2025-07-30 confirmed"]
+  expect visible_until(slow_fader()) is none
+
+  desk = slow_fader().with_break("2025-05-01")
+  expect laws(desk) == ["12 nights, H 5.4, n 6.1", "10 nights, H 6.4, n 2.5"]
+  expect listed(desk) == [] and visible_until(desk) == "2025-10-31"
+
+  magnitudes = forecast.row_magnitudes(desk.diary, Analysis.of(desk.diary))
+  expect magnitudes[0]?.is_near(11.5, 0.05) == true and magnitudes[1]?.to_fixed(2) == "7.52"
+}
+
+test "a break withdraws a step, and the new stretch can have an outburst of its own" {
+  expect listed(every_fifth_night(six_quiet_nights + new_level)).size == 1
+  desk = broken_after_quiet(new_level, "2025-01-31")
+  expect laws(desk) == ["6 nights, H 6.1, n 3.9", "6 nights, H 5.4, n 3.4"]
+  expect listed(desk) == [] and visible_until(desk) == "2025-10-24"
+
+  flared = broken_after_quiet(new_level + [6.3, 6.3], "2025-01-31")
+  analysis = Analysis.of(flared.diary)
+  expect listed(flared) == ["2025-03-02 2025-03-07 confirmed"]
+  expect F64(analysis.episodes()[0].peak().excess).to_fixed(1) == "2.0"
+  expect analysis.latest().outburst_in_progress()?.date == night_of("2025-03-07")
+  expect analysis.stretches[0] == Analysis.of(desk.diary).stretches[0]
+}
+
+test "there's no forecast until the last stretch has three good nights" {
+  var desk = broken_after_quiet([8.9, 8.8], "2025-01-31")
+  desk.log(approach_start + 37, :missed(desk.a))
+  desk.judge(approach_start + 38, 8.8, sky: :hazy)
+  expect laws(desk) == ["6 nights, H 6.1, n 3.9", "2 nights"]
+
+  analysis = Analysis.of(desk.diary)
+  expect Forecast.of(desk.diary, analysis) is none
+  expect readings.measurements(desk.diary).map(it => analysis.excess(it) is none)
+    == List.filled(6, false) + List.filled(3, true)
+  expect forecast.row_magnitudes(desk.diary, analysis).map(it => it is none) == [false, true, true]
+
+  desk.judge(approach_start + 40, 8.7)
+  expect laws(desk)[1] == "3 nights, H 5.1, n 3.9" and visible_until(desk) == "2025-10-12"
+}
+
+test "an outburst stays before a break, but no night after it confirms one" {
+  bright: List<F64> = [6.9, 6.9, 6.8, 6.7, 6.6]
+  desk = broken_after_quiet(bright, "2025-02-10")
+  analysis = Analysis.of(desk.diary)
+  expect listed(desk) == ["2025-01-31 2025-02-05 confirmed"]
+  expect analysis.latest().outburst_in_progress() is none and laws(desk)[1].contains("H 3.3")
+  expect readings.measurements(desk.diary)[5..9].map(it => analysis.standing(it))
+    == [Standing.ordinary, :outburst, :outburst, :ordinary]
+
+  expect listed(broken_after_quiet(bright, "2025-02-05")) == ["2025-01-31 2025-01-31 unconfirmed"]
+}
+
+test "an offset is shared by the stretches, but has no pair across a break" {
+  var desk = every_fifth_night(six_quiet_nights)
+  second = desk.diary.add_instrument(Instrument { name: "Second", reach: 12 })
+  for (day, magnitude) in [(0, 10.9), (5, 10.8), (27, 10.4)] {
+    desk.judge(approach_start + day, magnitude, instrument: second)
+  }
+
+  expect Analysis.of(desk.with_break("2025-01-29").diary).offsets[second] is :learned(amount, 3)
+    and amount.to_fixed(2) == "0.40"
+
+  parted = Analysis.of(desk.with_break("2025-01-27").diary)
+  expect parted.offsets[second] == :unknown(2)
+  expect readings.measurements(desk.diary)[6..].all(it => parted.standing(it) == :unmatched)
+}
+
+test "an outburst before a break keeps its instrument as the reference" {
+  var desk = broken_after_quiet([6.9, 6.9], "2025-02-10")
+  eye = desk.diary.add_instrument(Instrument { name: "Eye", reach: 7 })
+  for i in 8..20 { desk.judge(approach_start + 5 * i, 6.8, instrument: eye) }
+  expect listed(desk) == ["2025-01-31 2025-02-05 confirmed"]
+}
+
+test "a break before the first night changes no curve, outburst or date" {
+  desk = slow_fader().with_break("2025-05-01")
+  earlier = desk.with_break("2024-12-01")
+  expect laws(earlier) == ["0 nights"] + laws(desk)
+  expect Forecast.of(earlier.diary, Analysis.of(earlier.diary))
+    == Forecast.of(desk.diary, Analysis.of(desk.diary))
+  expect listed(slow_fader().with_break("2024-12-01")) == listed(slow_fader())
+}
+
+type Few = Int where 0 <= it <= 5
+
+// What's logged on some night: how many days after the last, and whether a break comes with it.
+data Step { days: Few, error: i8, is_bright: Bool, sky: Sky, break_in: Few }
+
+fn Step.log(self, edit desk: Desk, number: Int) {
+  excess = F64(@error) / 400.0 + (if @is_bright { 1.5 } else { 0.0 })
+  desk.judge(number, receding_magnitude(number) - excess, sky: @sky)
+}
+
+test "each stretch gives just what a diary of its nights alone would" (steps: List<Step>) {
+  var whole = Desk.receding(), parts: List<Desk> = [Desk.receding()], number = 0
+  for step in steps {
+    number += step.days
+    if step.days > 0 and step.break_in == 5 {
+      whole.diary.breaks.add(night(number), "")
+      parts.push(Desk.receding())
+    }
+
+    step.log(edit whole, number)
+    step.log(edit parts[parts.size - 1], number)
+  }
+
+  analysis = Analysis.of(whole.diary)
+  alone = parts.map(part => Analysis.of(part.diary))
+  expect analysis.stretches.map(it => (it.good_nights, it.curve, it.nights, it.episodes))
+    == alone.map(it => it.latest()).map(it => (it.good_nights, it.curve, it.nights, it.episodes))
+  expect workings(whole.diary) == parts.flat_map(part => workings(part.diary))
+  expect Forecast.of(whole.diary, analysis)
+    == Forecast.of(parts[parts.size - 1].diary, alone[parts.size - 1])
+}
+
+// How each estimate counts, its height, and its magnitude with both distances out.
+fn workings(diary: Diary) -> List<(Standing, F64?, F64?)> {
+  analysis = Analysis.of(diary)
+  readings.measurements(diary).map(it => {
+    (
+      analysis.standing(it),
+      analysis.excess(it),
+      analysis.reduce(it.entry, it.magnitude, :without_sun),
+    )
+  })
+}

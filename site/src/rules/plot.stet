@@ -5,6 +5,7 @@ import ./diary { Diary, Entry, InstrumentId }
 import ./forecast { Forecast }
 import ./frame { Frame, date_of }
 import ./readings { Limit, Measurement }
+import ./stretches { Stretch }
 
 // Every line has this many points, which lets the browser morph it from one stage to the next.
 const samples = 120
@@ -14,12 +15,13 @@ pub data Arrow { limit: Limit, magnitude: F64 }
 pub data Sample { date: Date, magnitude: F64, uncertainty: F64 }
 pub data Reach { instrument: InstrumentId, magnitude: F64 }
 
-// `curve` covers the logged nights, and `ahead` goes on from there.
+// `curves` cover the logged nights, with one for each stretch that has a curve, and `ahead` goes on
+// from the last stretch's.
 pub data Plot {
   frame: Frame,
   dots: List<Dot>,
   arrows: List<Arrow>,
-  curve: List<Sample>,
+  curves: List<List<Sample>>,
   ahead: List<Sample>,
   reaches: List<Reach>,
 }
@@ -43,16 +45,24 @@ pub fn Plot.of(diary: Diary, analysis: Analysis, outlook: Forecast?, stage: Stag
   }
 
   (dots, arrows) = (dots_at(diary, analysis, stage), arrows_at(diary, analysis, stage))
-  curve = follow_curve(analysis, stage, first, last)
-  ahead = if end > last { follow_curve(analysis, stage, last, end) } else { [] }
+  curves = analysis.stretches.filter_map(it => follow_curve(analysis, it, stage, first, last))
+  ahead = if end > last {
+    follow_curve(analysis, analysis.latest(), stage, last, end) else []
+  } else {
+    []
+  }
 
   magnitudes = dots.map(it => it.magnitude)
     + arrows.map(it => it.magnitude)
-    + (curve + ahead).map(it => it.magnitude)
-  margin = max(2, (end - first) / 40)
-  frame = Frame.around(first - margin, end + (if end > last { 0 } else { margin }), magnitudes)
+    + (curves.flat_map(it => it) + ahead).map(it => it.magnitude)
+
+  // A break may come before the first night or after the latest, and is still marked.
+  breaks = diary.breaks.all.map(it => Int(it.date.day_number()))
+  (left, right) = (min(first, breaks.first() else first), max(end, breaks.last() else end))
+  margin = max(2, (right - left) / 40)
+  frame = Frame.around(left - margin, right + (if end > last { 0 } else { margin }), magnitudes)
   reaches = if stage == :matched { reaches_within(frame, diary, analysis) } else { [] }
-  Plot { frame, dots, arrows, curve, ahead, reaches }
+  Plot { frame, dots, arrows, curves, ahead, reaches }
 }
 
 // Only a stage that takes distance out has to leave anything off, and then only outside the table.
@@ -123,12 +133,20 @@ fn arrows_at(diary: Diary, analysis: Analysis, stage: Stage) -> List<Arrow> {
   })
 }
 
-// Follows the underlying curve over those of the days that the table covers.
-fn follow_curve(analysis: Analysis, stage: Stage, from: Int, to: Int) -> List<Sample> {
-  fitted = analysis.latest().curve else return []
+// Follows a stretch's curve over those of the days that are both in it and in the table.
+fn follow_curve(
+  analysis: Analysis,
+  stretch: Stretch,
+  stage: Stage,
+  from: Int,
+  to: Int,
+) -> List<Sample>? {
+  fitted = try stretch.curve
   rows = analysis.distances.rows
-  first = max(from, rows[0].date.day_number())
-  last = min(to, rows[rows.size - 1].date.day_number())
+  var first = max(from, rows[0].date.day_number())
+  var last = min(to, rows[rows.size - 1].date.day_number())
+  if stretch.span.start is some(start) { first = max(first, start.day_number()) }
+  if stretch.span.end is some(end) { last = min(last, end.day_number() - 1) }
   List.filled_by(samples, i => {
     row = analysis.distances.at(date_of(first + (last - first) * i / (samples - 1)))
       else panic("the table covers the nights that the curve was fitted to")

@@ -1,5 +1,5 @@
 import ./diary { Instrument, Sighting, Star }
-import ./fixtures { Desk, night, receding_magnitude }
+import ./fixtures { Desk, night, receding_magnitude, slow_fader }
 import ./magnitude { Magnitude }
 
 fn plot(desk: Desk, stage: Stage) -> Plot {
@@ -18,7 +18,7 @@ test "at every stage, a quiet comet's dots lie on its curve" {
   expect drawn.dots.size == 6
   for dot in drawn.dots {
     sample =
-      drawn.curve.first_where(it => it.date == dot.measurement.entry.night) else panic("a gap")
+      drawn.curves[0].first_where(it => it.date == dot.measurement.entry.night) else panic("a gap")
     expect sample.magnitude.is_near(dot.magnitude, 0.02)
   }
 }
@@ -74,4 +74,34 @@ test "an arrow is corrected just as a dot of the same magnitude, night and instr
 
   drawn = plot(desk, each(Stage.as_judged, :matched, :without_earth, :without_sun))
   expect drawn.arrows[0].magnitude == drawn.dots[drawn.dots.size - 1].magnitude
+}
+
+fn ends(line: [Sample]) -> Text { "{line[0].date} to {line[line.size - 1].date}" }
+
+test "at every stage, each stretch's curve runs over its own dates and through its own dots" {
+  desk = slow_fader().with_break("2025-05-01")
+  drawn = plot(desk, each(Stage.as_judged, :matched, :without_earth, :without_sun))
+  expect drawn.curves.map(it => ends(it))
+    == ["2025-01-01 to 2025-04-30", "2025-05-01 to 2025-07-30"]
+  for dot in drawn.dots {
+    samples =
+      drawn.curves.flat_map(line => line.filter(it => it.date == dot.measurement.entry.night))
+    expect not samples.is_empty() and samples.all(it => it.magnitude.is_near(dot.magnitude, 0.1))
+  }
+}
+
+test "a stretch with no curve has no line and no forecast, and its Sun is taken out by an n of 4" {
+  drawn = plot(followed().with_break("2020-02-10"), each(Stage.matched, :without_sun))
+  expect drawn.curves.map(it => ends(it)) == ["2020-01-01 to 2020-02-09"] and drawn.ahead.is_empty()
+
+  // Its n is really 3, and on night 50 that leaves 2.5 log 1.5, which is 0.44.
+  dots = plot(followed().with_break("2020-02-10"), :without_sun).dots
+  expect dots[5].magnitude.is_near(7.0 - 0.44, 0.01)
+}
+
+test "the frame has every break, but no curve runs past the logged nights to meet one" {
+  desk = followed().with_break(each("2019-06-01", "2020-06-01"))
+  drawn = plot(desk, :matched)
+  expect 0.0 < drawn.frame.x(desk.diary.breaks.all[0].date) < 100.0
+  expect drawn.curves == plot(followed(), :matched).curves
 }

@@ -49,6 +49,8 @@ path { fill: none; stroke-linejoin: round; stroke-linecap: round; vector-effect:
 .future span { top: 0.3rem; right: 0.4rem; }
 .reach { inset-inline: 0; border-top: 1px dashed color-mix(in srgb, var(--tone) 35%, transparent); }
 .reach span { top: 0.15rem; left: 0.4rem; color: var(--tone); }
+.break { inset-block: 0; border-left: 1px dashed var(--muted-foreground); }
+.break span { bottom: 0.3rem; z-index: 1; padding-inline: 0.3rem; translate: -50%; background: var(--card); }
 
 .episode { inset-block: 0; box-sizing: content-box; margin-left: -7px; padding-inline: 7px; }
 .episode { background: linear-gradient(#ffffff12, transparent); }

@@ -3,6 +3,7 @@
 import locale
 import time { Date }
 import ../rules/analysis { Stage }
+import ../rules/breaks { Break }
 import ../rules/frame { Frame }
 import ../rules/outbursts { Episode }
 import ../rules/plot { Arrow, Dot, Plot, Sample }
@@ -70,9 +71,10 @@ view Drawing(plot: Plot) {
     if plot.ahead.first() is some(start) {
       <div class="future" style.left="{plot.frame.x(start.date)}%"><span>"Forecast"</span></div>
     }
-    for episode in shelf.analysis.latest().episodes key episode.first().date {
+    for episode in shelf.analysis.episodes() key episode.first().date {
       <Highlight episode={episode} frame={plot.frame}/>
     }
+    for it in shelf.diary.breaks.all key it.date { <BreakMark marked={it} frame={plot.frame}/> }
     for reach in plot.reaches key reach.instrument {
       <div class="reach tone-{tone(reach.instrument)}" style.top="{plot.frame.y(reach.magnitude)}%">
         <span>"Reach of {instrument_name(reach.instrument)}"</span>
@@ -112,8 +114,8 @@ fn tick_label(date: Date, frame: Frame) -> Text {
 
 view Lines(plot: Plot) {
   <svg viewBox="0 0 100 100" preserveAspectRatio="none">
-    if not plot.curve.is_empty() {
-      <path class="curve" d="M{points(plot.curve, plot.frame, 0.0)}"/>
+    for i, line in plot.curves key i {
+      <path class="curve" d="M{points(line, plot.frame, 0.0)}"/>
     }
     if not plot.ahead.is_empty() {
       <path
@@ -148,6 +150,14 @@ view Highlight(episode: Episode, frame: Frame) {
     <span>
       if episode.is_confirmed() { "Outburst" } else { "?" }
     </span>
+  </div>
+}
+
+view BreakMark(marked: Break, frame: Frame) {
+  live note = if marked.note.is_empty() { "" } else { ": {marked.note}" }
+
+  <div class="break" style.left="{frame.x(marked.date)}%">
+    <span data-tip="{locale.date(marked.date)}{@note}">"Break"</span>
   </div>
 }
 
@@ -198,6 +208,6 @@ view Legend(plot: Plot) {
     for id in shelf.diary.instruments.keys() key id { <li><InstrumentLabel instrument={id}/></li> }
     <li><span class="swatch hollow tone-0"></span>"Set aside"</li>
     <li><DownArrow/>"Not seen: fainter than this"</li>
-    if not plot.curve.is_empty() { <li><span class="line"></span>"Underlying curve"</li> }
+    if not plot.curves.is_empty() { <li><span class="line"></span>"Underlying curve"</li> }
   </ul>
 }

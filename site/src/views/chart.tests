@@ -1,7 +1,7 @@
 import test_tabs { BrowserTab, css }
 import ../pages { open_with, quiet_comet }
 import ../rules/diary { Instrument }
-import ../rules/fixtures { Desk, receding_magnitude }
+import ../rules/fixtures { Desk, every_fifth_night, receding_magnitude, six_quiet_nights }
 
 with test_tabs
 
@@ -136,4 +136,14 @@ test "a bright night that only a hazy one follows isn't marked as an outburst" {
   tab = open_with(desk.diary)
   expect tab.texts(css(".episode")) == ["?"]
   expect tab.count(css(".episode.confirmed, .bursting")) == 0
+}
+
+test "a break is marked on its own night, between two curves, and an earlier outburst stays marked" {
+  desk = every_fifth_night(six_quiet_nights + [6.9, 6.9, 6.8, 6.7, 6.6])
+  tab = open_with(desk.with_break("2025-02-10", note: "It split").diary)
+  expect percent(tab, css(".break"), "left")
+    == percent(tab, css(`.estimate[data-tip^="Feb 10"]`), "left")
+  expect tab.attribute(css(".break span"), "data-tip") == "Feb 10, 2025: It split"
+  expect (tab.count(css(".curve")), tab.count(css(".estimate"))) == (2, 11)
+  expect (tab.texts(css(".episode")), tab.count(css(".bursting"))) == (["Outburst"], 2)
 }

@@ -1,6 +1,6 @@
 import test_tabs { BrowserTab, css, open_tab }
 import ../pages { open_with, quiet_comet }
-import ../rules/fixtures { receding_magnitude }
+import ../rules/fixtures { every_fifth_night, receding_magnitude, six_quiet_nights }
 
 with test_tabs
 
@@ -115,4 +115,13 @@ test "the spreadsheet keeps limits out of the column of magnitudes" {
     "2020-02-11|8.31||Star 15 (0) comet (10) C|Binoculars|Hazy|-0.39|Set aside: haze|",
     "2020-02-12||7.00|Not seen, though A was|Binoculars|Clear||Limit|",
   ]
+}
+
+test "the spreadsheet gives heights by each stretch's curve, and none where there's no curve" {
+  desk = every_fifth_night(six_quiet_nights + [8.9, 8.8, 8.7, 6.0])
+  tab = open_with(desk.with_break("2025-01-31").with_break("2025-02-15").diary)
+  tab.click("Diaries")
+  tab.click("Download the log as CSV")
+  heights = csv.rows(tab.downloads()[0].text(), ',')[1..].map(row => row[6])
+  expect heights[..9].all(it => it.to_float()?.is_near(0.0, 0.03) == true) and heights[9..] == [""]
 }

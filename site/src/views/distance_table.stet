@@ -56,7 +56,8 @@ pub view Distances() {
     </p>
     <button on.click={editors.open(:distances)}><Icon name={icons.table}/>"Edit the table"</button>
   </div>
-  if shelf.analysis.latest().defies_distance() {
+  if shelf.diary.latest_night() is some(night)
+      and shelf.analysis.stretch_on(night).defies_distance() {
     <p class="alert warning">
       "Rows after the latest night have no magnitude while n is below 0, because the comet’s brightness isn’t following its distance."
     </p>

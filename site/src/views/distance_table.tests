@@ -111,3 +111,14 @@ test "while n is below 0, no finding on the page depends on where the comet is g
 
   expect near == far
 }
+
+test "each row has the magnitude of its own stretch's curve, if that has one" {
+  (listed, _) = listed_magnitudes(fixtures.slow_fader().with_break("2025-05-01").diary)
+  expect listed[..2] == ["11.46", "7.52"]
+  expect listed_magnitudes(fixtures.slow_fader().with_break("2025-08-01").diary).0[2] == ""
+}
+
+test "a later break doesn't let an n below 0 give magnitudes after the latest night" {
+  expect listed_magnitudes(every_fifth_night(found_fading).with_break("2025-06-01").diary)
+    == (["9.54", "", ""], true)
+}

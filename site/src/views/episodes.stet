@@ -1,17 +1,19 @@
 // The list of outbursts, and of the bright nights that fell short of being one.
 import locale
 import ../rules/outbursts { Episode }
-import ../rules/stretches { Verdict }
+import ../rules/stretches { Stretch, Verdict }
 import ../shelf
 import ./words
 
 pub view Episodes() {
   <section class="panel">
     <h2>"Outbursts"</h2>
-    if not shelf.analysis.latest().episodes.is_empty() {
+    if not shelf.analysis.episodes().is_empty() {
       <ul class="episodes">
-        for episode in shelf.analysis.latest().episodes.reversed() key episode.first().date {
-          <EpisodeItem episode={episode}/>
+        for stretch in shelf.analysis.stretches.reversed() key stretch.span.start {
+          for episode in stretch.episodes.reversed() key episode.first().date {
+            <EpisodeItem episode={episode} stretch={stretch}/>
+          }
         }
       </ul>
     }
@@ -20,18 +22,18 @@ pub view Episodes() {
 }
 
 fn rule() -> Text {
-  good_nights = shelf.analysis.latest().nights.count(night => night.is_dependable)
-  if shelf.analysis.latest().curve is some(fitted)
-      and good_nights >= outbursts.quiet_nights_needed {
-    opening = if shelf.analysis.latest().episodes.is_empty() { "None so far. " } else { "" }
-    "{opening}A night is unusual if it jumps {fitted.jump_threshold().to_fixed(1)} magnitudes above both the curve and the quiet nights before it. It takes two good nights to confirm an outburst."
+  latest = shelf.analysis.latest()
+  since = if latest.span.start is some(start) { " since {locale.date(start)}" } else { "" }
+  if latest.curve is some(fitted) and latest.good_nights >= outbursts.quiet_nights_needed {
+    opening = if shelf.analysis.episodes().is_empty() { "None so far. " } else { "" }
+    "{opening}A night{since} is unusual if it jumps {fitted.jump_threshold().to_fixed(1)} magnitudes above both the curve and the quiet nights before it. It takes two good nights to confirm an outburst."
   } else {
-    "Outbursts can be told from ordinary nights once there’s a curve."
+    "Outbursts{since} can be told from ordinary nights once there’s a curve."
   }
 }
 
-view EpisodeItem(episode: Episode) {
-  live verdict = shelf.analysis.latest().verdict(episode)
+view EpisodeItem(episode: Episode, stretch: Stretch) {
+  live verdict = stretch.verdict(episode)
   live excess = F64(episode.peak().excess)
 
   <li>
@@ -46,16 +48,18 @@ view EpisodeItem(episode: Episode) {
     <p>
       "Up to {@excess.to_fixed(1)} magnitudes above the curve, or "
       "{10.0.pow(0.4 * @excess).to_fixed(1)} times as bright. "
-      {evidence(episode, @verdict)}
+      {evidence(episode, stretch, @verdict)}
     </p>
   </li>
 }
 
-fn evidence(episode: Episode, verdict: Verdict) -> Text {
+fn evidence(episode: Episode, stretch: Stretch, verdict: Verdict) -> Text {
   good_nights = episode.nights.filter(night => night.is_dependable)
   if verdict == :confirmed {
-    ending = if shelf.analysis.latest().is_open(episode) { ", and not yet seen to end" } else { "" }
-    return "Seen on {good_nights.size} good nights{ending}."
+    seen = "Seen on {good_nights.size} good nights"
+    if not stretch.is_open(episode) { return "{seen}." }
+    end = stretch.span.end else return "{seen}, and not yet seen to end."
+    return "{seen}, and running until the break on {locale.date(end)}."
   }
 
   latest = good_nights.last()

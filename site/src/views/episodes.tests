@@ -86,3 +86,28 @@ test "an outburst is over once a fresh one is confirmed" {
   expect listed[2].ends_with("Seen on 2 good nights, and not yet seen to end.")
   expect listed[5] == "{one_magnitude} Seen on 2 good nights."
 }
+
+test "an outburst runs until a break, with no notice, and a lone night before one asks for nothing" {
+  listed = css(".episodes strong, .episodes .badge, .episodes p")
+  desk = every_fifth_night(six_quiet_nights + [6.9, 6.9, 6.8, 6.7, 6.6])
+  tab = open_with(desk.with_break("2025-02-10").diary)
+  expect tab.texts(listed)[..2] == ["Jan 31 – Feb 5, 2025", "Confirmed outburst"]
+  expect tab.texts(listed)[2]
+    .ends_with("Seen on 2 good nights, and running until the break on Feb 10, 2025.")
+  expect tab.count(css(".findings .alert, .caveat")) == 0
+  expect tab.texts(css(".figures .value"))[1] == "3.3"
+
+  moved = open_with(desk.with_break("2025-02-05").diary)
+  expect moved.texts(listed)[..2] == ["Jan 31, 2025", "Unconfirmed"]
+  expect moved.texts(listed)[2].ends_with("No second good night backed it up.")
+}
+
+test "each stretch's outbursts are listed, latest first, and one that ended doesn't run on" {
+  magnitudes = six_quiet_nights + [6.9, 6.9, 9.7, 9.6] + [8.5, 8.4, 8.3, 6.3, 6.3]
+  tab = open_with(every_fifth_night(magnitudes).with_break("2025-02-20").diary)
+  expect tab.texts(css(".episodes strong")) == ["Mar 7 – Mar 12, 2025", "Jan 31 – Feb 5, 2025"]
+  expect tab.texts(css(".episodes p")).map(it => it.cut_text("Seen on ").1 else "")
+    == ["2 good nights, and not yet seen to end.", "2 good nights."]
+  expect tab.has_text(css(".findings .alert"), "above its curve on Mar 12, 2025")
+  expect tab.screen().contains("A night since Feb 20, 2025 is unusual if it jumps 0.5")
+}

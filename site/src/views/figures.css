@@ -3,7 +3,7 @@
 dt, .muted { color: var(--muted-foreground); font-size: 0.85rem; font-weight: 400; }
 dd { margin: 0; overflow-wrap: anywhere; }
 .value { font-family: var(--font-heading); font-size: clamp(1.4rem, 3vw, 1.9rem); line-height: 1.3; }
-.caveat { font-size: 0.85rem; }
+.caveat, .since { font-size: 0.85rem; }
 
 @media (width < 48rem) {
   .figures { grid-template-columns: 1fr 1fr; }

@@ -1,9 +1,10 @@
 // The four figures above the chart.
 import locale
-import ../rules/curve { Curve }
+import ../rules/curve
 import ../rules/diary { InstrumentId }
 import ../rules/forecast { Window }
 import ../rules/readings
+import ../rules/stretches { Stretch }
 import ../shelf
 import ./swatch { instrument_name }
 import ./words
@@ -11,8 +12,8 @@ import ./words
 pub view Figures() {
   <dl class="figures">
     <Latest/>
-    <Absolute fitted={shelf.analysis.latest().curve}/>
-    <Activity fitted={shelf.analysis.latest().curve}/>
+    <Absolute stretch={shelf.analysis.latest()}/>
+    <Activity stretch={shelf.analysis.latest()}/>
     <LastChance/>
   </dl>
 }
@@ -37,33 +38,39 @@ view Latest() {
   }
 }
 
-view Absolute(fitted: Curve?) {
-  name = "Own brightness, H"
-
-  match fitted {
-    some(found) => <Figure
-      name={name}
-      value={found.law.absolute.to_fixed(1)}
-      remark="At 1 au from Earth and the Sun"
-    />
-    none => <Figure name={name} remark="Needs {curve.nights_needed} good nights"/>
-  }
+view Absolute(stretch: Stretch) {
+  <Figure
+    name="Own brightness, H"
+    value={stretch.curve?.law.absolute.to_fixed(1)}
+    remark={
+      if stretch.curve is none { describe_need(stretch) } else { "At 1 au from Earth and the Sun" }
+    }
+  >
+    view caveats() { <Since stretch={stretch}/> }
+  </Figure>
 }
 
-view Activity(fitted: Curve?) {
-  name = "Response to the Sun, n"
-
-  match fitted {
-    some(found) => <Figure
-      name={name}
-      value={found.law.activity.to_fixed(1)}
-      remark={describe_activity(found)}
-    />
-    none => <Figure name={name} remark="Needs {curve.nights_needed} good nights"/>
-  }
+view Activity(stretch: Stretch) {
+  <Figure
+    name="Response to the Sun, n"
+    value={stretch.curve?.law.activity.to_fixed(1)}
+    remark={describe_activity(stretch)}
+  >
+    view caveats() { <Since stretch={stretch}/> }
+  </Figure>
 }
 
-fn describe_activity(fitted: Curve) -> Text {
+view Since(stretch: Stretch) {
+  if stretch.span.start is some(start) { <dd class="since">"Since {locale.date(start)}"</dd> }
+}
+
+fn describe_need(stretch: Stretch) -> Text {
+  if stretch.span.start is none { return "Needs {curve.nights_needed} good nights" }
+  "Needs {words.nights_lacking(stretch)}"
+}
+
+fn describe_activity(stretch: Stretch) -> Text {
+  fitted = stretch.curve else return describe_need(stretch)
   if not fitted.follows_distance() { return "Below 0. Most are near 4" }
   if not fitted.is_activity_measured() { return "Mostly assumed, so far" }
   "Give or take {(2.0 * fitted.activity_error).to_fixed(1)}. Most are near 4"

@@ -1,7 +1,9 @@
 import test_tabs { css }
 import ../pages { open_with, quiet_comet }
 import ../rules/distances { Distance, Row, Table }
-import ../rules/fixtures { Desk, night }
+import ../rules/fixtures {
+  Desk, approach_start, every_fifth_night, night, six_quiet_nights, slow_fader,
+}
 
 with test_tabs
 
@@ -43,4 +45,32 @@ test "a brilliant comet beside the Sun isn't said to be out of reach" {
 test "a comet is called out of reach just when it's too faint, wherever the Sun is" {
   (magnitude, sun) = (each(-1.0, 5.0, 9.5, 10.5, 15.0), each<Distance>(0.05, 0.26, 0.4, 1, 1.9))
   expect (last_chance(magnitude, sun) == "Out of every instrument’s reach") == (magnitude > 10.0)
+}
+
+test "after a break the figures are the last stretch's, and say since when" {
+  expect open_with(slow_fader().diary).count(css(".since")) == 0
+  tab = open_with(slow_fader().with_break("2025-05-01").diary)
+  expect tab.texts(css(".figures .value")) == ["10.20", "6.4", "2.5", "Oct 31, 2025"]
+  expect tab.texts(css(".figures .since")) == ["Since May 1, 2025", "Since May 1, 2025"]
+  expect tab.count(css(".episodes, .alert, .caveat")) == 0
+}
+
+test "until the last stretch has a curve, the page counts the good nights that it still needs" {
+  var desk = every_fifth_night(six_quiet_nights + [8.9, 8.8]).with_break("2025-01-31")
+  desk.log(approach_start + 37, :missed(desk.a))
+  desk.judge(approach_start + 38, 8.8, sky: :hazy)
+  tab = open_with(desk.diary)
+  expect tab.texts(css(".figures .value"))[1..] == ["–", "–", "–"]
+  expect tab.texts(css(".figures .muted"))[1..]
+    == ["Needs 1 more good night", "Needs 1 more good night", "No forecast yet"]
+  expect tab.is_visible(
+    "There’s no forecast until the stretch since Jan 31, 2025 has a curve. It needs 1 more good night."
+  )
+  expect tab.count(css(".verdict, .ahead, .steps")) == 0
+
+  // The new stretch's estimates are drawn, but only the first six have a height.
+  expect (tab.count(css(".estimate")), tab.count(css(".excess"))) == (9, 6)
+
+  desk.judge(approach_start + 40, 8.7)
+  expect open_with(desk.diary).texts(css(".figures .value"))[1..] == ["5.1", "3.9", "Oct 12, 2025"]
 }

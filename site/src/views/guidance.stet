@@ -24,7 +24,7 @@ pub view Guidance() {
       <button on.click={editors.open(:new_diary)}>"Start your own diary"</button>
     </div>
   }
-  if shelf.analysis.latest().curve is none { <FirstSteps/> } else { <Uncovered/> }
+  if shelf.analysis.stretches.all(it => it.curve is none) { <FirstSteps/> } else { <Uncovered/> }
 }
 
 view FirstSteps() {

@@ -2,6 +2,7 @@
 import locale
 import time { Date }
 import ../rules/forecast { Forecast, Outlook, Window }
+import ../rules/stretches { Stretch }
 import ../shelf
 import ./swatch { InstrumentLabel, instrument_name, tone }
 import ./words
@@ -25,13 +26,18 @@ pub view Visibility() {
         "There’s no forecast, because the comet’s brightness isn’t following its distance, as when it’s fading from an outburst or breaking up. The forecast will come back once n is 0 or more."
       </p>
     } else if shelf.analysis.latest().curve is none {
-      <p class="muted rule">"A forecast follows from the curve, once there is one."</p>
+      <p class="muted rule">{describe_wait(shelf.analysis.latest())}</p>
     } else {
       <p class="muted rule">
         "Extend the table of distances past the latest night to get a forecast."
       </p>
     }
   </section>
+}
+
+fn describe_wait(latest: Stretch) -> Text {
+  start = latest.span.start else return "A forecast follows from the curve, once there is one."
+  "There’s no forecast until the stretch since {locale.date(start)} has a curve. It needs {words.nights_lacking(latest)}."
 }
 
 view Doubts() {

@@ -246,3 +246,16 @@ test "the notice of an outburst shows alongside the other warnings" {
   ]
   expect tab.texts(css(".figures .caveat")) == [outburst_mark, low_n_mark]
 }
+
+test "no warning of an earlier stretch is put on the forecast" {
+  drifted = six_quiet_nights + [9.9, 9.8, 9.7, 11.6, 11.5]
+  var desk = every_fifth_night(each(found_fading, found_in_outburst, drifted))
+  expect open_with(desk.diary).count(css(".findings .alert")) == 1
+
+  for (day, magnitude) in [(150, 9.0), (155, 9.2), (160, 9.4)] {
+    desk.judge(approach_start + day, magnitude)
+  }
+
+  tab = open_with(desk.with_break("2025-05-01").diary)
+  expect (tab.count(css(".verdict")), tab.count(css(".alert, .caveat"))) == (1, 0)
+}

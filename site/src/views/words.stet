@@ -2,9 +2,11 @@
 import locale
 import time { Date }
 import ../rules/analysis { Standing }
+import ../rules/curve
 import ../rules/diary { Diary, Refusal, Sighting }
 import ../rules/magnitude { to_hundredths }
 import ../rules/readings { Reading }
+import ../rules/stretches { Stretch }
 
 pub fn day(date: Date) -> Text { locale.date(date, :month_and_day) }
 
@@ -12,6 +14,11 @@ pub fn span(first: Date, last: Date) -> Text {
   if first == last { return locale.date(first) }
   start = if first.year == last.year { day(first) } else { locale.date(first) }
   "{start} – {locale.date(last)}"
+}
+
+// What a stretch that has no curve still lacks.
+pub fn nights_lacking(stretch: Stretch) -> Text {
+  (curve.nights_needed - stretch.good_nights).with_noun("more good night", "more good nights")
 }
 
 pub fn signed(value: F64) -> Text {

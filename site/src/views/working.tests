@@ -1,5 +1,6 @@
 import test_tabs { css }
 import ../pages { open_with, quiet_comet }
+import ../rules/fixtures { slow_fader }
 
 with test_tabs
 
@@ -12,5 +13,16 @@ test "clicking a dot shows how its estimate was corrected" {
   expect tab.texts(css(".working dd")) == ["8.37", "−0.50", "+0.23", "−1.11", "6.99", "0.00"]
   tab.click("Cancel")
   tab.click("Log a night")
+  expect tab.count(css(".working")) == 0
+}
+
+test "a dot's working uses its own stretch's curve, and there's none without one" {
+  tab = open_with(slow_fader().with_break("2025-05-01").with_break("2025-07-30").diary)
+  tab.click(css(`.estimate[data-tip^="Jan 1,"]`))
+
+  // That night, 5 log 2 is 1.51. The first stretch's n is 6.08, so 2.5 n log 2 is 4.57.
+  expect tab.texts(css(".working dd")) == ["11.50", "0.00", "−1.51", "−4.57", "5.42", "−0.04"]
+  tab.click("Cancel")
+  tab.click(css(`.estimate[data-tip^="Jul 30,"]`))
   expect tab.count(css(".working")) == 0
 }

@@ -13,7 +13,7 @@ test "every part of the page fits a phone" {
   tab = open_blank_tab()
   tab.resize(360, 740)
   tab.visit("/")
-  for section in ["Stars", "Instruments", "Distances", "Log"] {
+  for section in ["Stars", "Instruments", "Distances", "Stretches", "Log"] {
     tab.click(role(:tab, section))
     expect not tab.overflows_horizontally(css("html"))
   }

@@ -1,6 +1,6 @@
 // Helpers for the page tests.
 import json
-import test_tabs { BrowserTab, open_blank_tab }
+import test_tabs { BrowserTab, css, open_blank_tab, role }
 import ./rules/diary { Diary, Instrument }
 import ./rules/fixtures { Desk, receding_magnitude }
 
@@ -10,6 +10,19 @@ pub fn open_with(diary: Diary, zone: Str? = none) -> BrowserTab {
   tab.store(:local, "comet-diaries", `{"last_opened":1,"diaries":[[1,` + json.encode(diary) + "]]}")
   tab.visit("/")
   tab
+}
+
+// The rows under Stretches, as their dates, note, good nights, H and n.
+pub fn listed_stretches(tab: BrowserTab) -> List<Text> {
+  tab.click(role(:tab, "Stretches"))
+  tab.texts(css("tbody td:not(:last-child)")).chunks(5).map(cells => cells.join("|"))
+}
+
+// Opens the form for a new break, and gives it a date.
+pub fn draft_break(tab: BrowserTab, date: Str) {
+  tab.click(role(:tab, "Stretches"))
+  tab.click(css(".records button", text: "Add a break"))
+  tab.type("Evening of", date)
 }
 
 // A quiet comet with H = 7 and n = 3, seen every fifth night from 1 January to 10 February 2020. On

@@ -9,7 +9,7 @@ pub type HeldActivity = Activity where 0 <= it <= 12
 // `held` belongs to the stretch that the break starts, and goes wherever the break does.
 pub data Break { date: Date, note: Text = "", held: HeldActivity? = none }
 
-pub type BreakRefusal = date_taken | gone
+pub type BreakRefusal = no_date | evening_to_come | date_taken | gone
 
 // `first_held` belongs to the stretch that no break starts.
 pub type Breaks {

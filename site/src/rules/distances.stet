@@ -87,6 +87,25 @@ fn blend(from: Distance, to: Distance, elapsed: Int, span: Int) -> Distance {
   Au.units((from.units * (span - elapsed) + to.units * elapsed) / span)
 }
 
+// Returns the date of the first row that's nearest the Sun. At either end of the table, the comet
+// may well be nearer still beyond it.
+pub fn Table.perihelion(self) -> Date? {
+  claim every at in 0..@rows.size {
+    not is_first_nearest(@rows, at)
+      or result == if 0 < at < @rows.size - 1 { some(@rows[at].date) } else { none }
+  }
+
+  nearest = try @rows.map(row => row.sun).min()
+  at = try @rows.find_where(row => row.sun == nearest)
+  if 0 < at < @rows.size - 1 { @rows[at].date } else { none }
+}
+
+spec fn is_first_nearest(rows: [Row], at: Int) -> Bool {
+  0 <= at < rows.size and every other, row in rows {
+    rows[at].sun < row.sun or (rows[at].sun == row.sun and at <= other)
+  }
+}
+
 // Returns the most days between one row and the next.
 pub fn Table.longest_gap(self) -> Int {
   var longest = 0

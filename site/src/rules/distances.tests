@@ -65,3 +65,17 @@ test "a comet that's put at any angle from the Sun is found there, at any time o
   found = row(season.number + 1461 * leaps, range, sun).elongation() else panic("it's possible")
   expect found.is_near(F64(angle), 1.5)
 }
+
+test "perihelion is the first row that's nearest the Sun, unless that's at an end of the table" {
+  (suns, at) = each<(List<Distance>, Int?)>(
+    ([3, 2, 1, 2], 2),
+    ([3, 1, 1, 2], 1),
+    ([3, 1, 2, 1], 1),
+    ([1, 1, 2], none),
+    ([3, 2, 1], none),
+    ([1], none),
+    ([], none),
+  )
+  rows = List.filled_by(suns.size, i => Row { date: night(i), earth: 1, sun: suns[i] })
+  expect Table.of(rows).perihelion() == at.map(night)
+}

@@ -1,10 +1,13 @@
 // Which form is open, and the dialog that every form shares.
+import time { Date }
 import widgets/dialog
+import ../rules/breaks { Break }
 import ../rules/diary { Diary, EntryId, Instrument, InstrumentId, Star, StarId }
 import ../rules/distances { Table }
 import ../rules/draft { Draft }
 import ../shelf
 import ./backups { RestoreDialog }
+import ./break_form { BreakForm, RemovalForm }
 import ./diaries { CometForm }
 import ./distance_table { DistanceForm }
 import ./entry_form { EntryForm }
@@ -18,12 +21,23 @@ pub type Editor =
   | new_instrument
   | instrument(InstrumentId)
   | distances
+  | new_break
+  | break_on(Date)
+  | break_removal(Date)
   | new_diary
   | rename
   | restore
 
-// What a form is filled in from, and will replace when it's saved.
-type Source = entry(Draft) | star(Star) | instrument(Instrument) | distances(Table) | comet(Text)
+// What a form is filled in from, and will replace when it's saved. A break is known by its date,
+// so one that has been moved is none.
+type Source =
+  | entry(Draft)
+  | star(Star)
+  | instrument(Instrument)
+  | distances(Table)
+  | break_note(Text?)
+  | whole_break(Break?)
+  | comet(Text)
 
 // Returns none if the form only adds something, or what it edits has been removed.
 fn Editor.source(self, diary: Diary) -> Source? {
@@ -32,8 +46,10 @@ fn Editor.source(self, diary: Diary) -> Source? {
     :star(id) => :star(try diary.stars.get(id))
     :instrument(id) => :instrument(try diary.instruments.get(id))
     :distances => :distances(diary.distances)
+    :break_on(date) => :break_note(diary.breaks.on(date)?.note)
+    :break_removal(date) => :whole_break(diary.breaks.on(date))
     :rename => :comet(diary.comet)
-    :new_entry | :new_instrument | :new_diary | :restore => none
+    :new_entry | :new_instrument | :new_break | :new_diary | :restore => none
   }
 }
 
@@ -71,6 +87,9 @@ pub view OpenEditor() {
       :new_instrument => <InstrumentForm id={none}/>
       :instrument(id) => <InstrumentForm id={id}/>
       :distances => <DistanceForm/>
+      :new_break => <BreakForm date={none}/>
+      :break_on(date) => <BreakForm date={date}/>
+      :break_removal(date) => <RemovalForm date={date}/>
       :new_diary => <CometForm is_new={true}/>
       :rename => <CometForm is_new={false}/>
       :restore => <RestoreDialog/>

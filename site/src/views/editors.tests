@@ -109,6 +109,8 @@ table Way        | place: Str    | opener: Str {
   new_instrument | "Instruments" | "Add an instrument"
   instrument     | "Instruments" | "Edit Binoculars"
   distances      | "Distances"   | "Edit the table"
+  new_break      | "Stretches"   | "Add a break"
+  break_on       | "Stretches"   | "Edit the break of Dec 1, 2019"
   new_diary      | "Diaries"     | "New diary…"
   rename         | "Diaries"     | "Rename the comet…"
 }
@@ -133,6 +135,7 @@ fn Way.changes(self) -> List<(Text, Text)> {
     :star => [("Name", "a"), ("Its magnitude", "7.1"), ("Its magnitude", "seven")]
     :new_instrument | :instrument => [("Name", "Eye"), ("Its reach", "5"), ("Its reach", "85")]
     :distances => [("Table of distances", "2020-01-01 1 1"), ("Table of distances", "2020-01-0")]
+    :new_break | :break_on => [("Evening of", "2020-01-20"), ("Note", "Split")]
     :new_diary | :rename => [("The comet’s name", "Seki")]
   }
 }
@@ -140,7 +143,7 @@ fn Way.changes(self) -> List<(Text, Text)> {
 test "Escape asks just while a field differs from when its form opened, and loses nothing" {
   set_time_limit(120s)
   way = each(Way.all)
-  tab = open_with(quiet_comet().diary)
+  tab = open_with(quiet_comet().with_break("2019-12-01").diary)
   way.open(tab)
   for (field, typed) in way.changes() {
     at_first = tab.value(field)
@@ -159,7 +162,7 @@ test "Escape asks just while a field differs from when its form opened, and lose
 
 test "a form closes without asking if it's only been opened, or on Cancel" {
   set_time_limit(120s)
-  tab = open_with(quiet_comet().diary)
+  tab = open_with(quiet_comet().with_break("2019-12-01").diary)
   for way in Way.all {
     way.open(tab)
     tab.press("escape")

@@ -4,12 +4,14 @@ import ./distance_table { Distances }
 import ./instruments { Instruments }
 import ./log { Log }
 import ./stars { Stars }
+import ./stretch_list { StretchList }
 
 table Section | label: Str {
   log         | "Log"
   stars       | "Stars"
   instruments | "Instruments"
   distances   | "Distances"
+  stretches   | "Stretches"
 }
 
 pub view Records() {
@@ -31,6 +33,7 @@ pub view Records() {
         :stars => <Stars/>
         :instruments => <Instruments/>
         :distances => <Distances/>
+        :stretches => <StretchList/>
       }
     </tabs.Panel>
   </section>

@@ -2,6 +2,7 @@
 import locale
 import time { Date }
 import ../rules/analysis { Standing }
+import ../rules/breaks { BreakRefusal, Span }
 import ../rules/curve
 import ../rules/diary { Diary, Refusal, Sighting }
 import ../rules/magnitude { to_hundredths }
@@ -14,6 +15,16 @@ pub fn span(first: Date, last: Date) -> Text {
   if first == last { return locale.date(first) }
   start = if first.year == last.year { day(first) } else { locale.date(first) }
   "{start} – {locale.date(last)}"
+}
+
+pub fn stretch_dates(it: Span) -> Text {
+  last = it.end?.plus_days(-1)
+  match (it.start, last) {
+    (some(from), some(to)) => span(from, to)
+    (some(from), none) => "Since {locale.date(from)}"
+    (none, some(to)) => "Until {locale.date(to)}"
+    (none, none) => "The whole diary"
+  }
 }
 
 // What a stretch that has no curve still lacks.
@@ -62,6 +73,13 @@ pub table refusal(it: Refusal) -> Str {
   :in_use     => "It can’t be removed while an entry uses it."
   :gone       => "Something that this needs has been removed, perhaps in another tab."
   :same_star  => "Choose two different stars."
+}
+
+pub table break_refusal(it: BreakRefusal) -> Str {
+  :no_date => "Give the break’s date."
+  :evening_to_come => "That evening hasn’t come yet."
+  :date_taken => "There’s already a break on that date."
+  :gone => "That break has been moved or removed, perhaps in another tab."
 }
 
 expect signed(0.126) == "+0.13"

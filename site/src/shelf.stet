@@ -33,12 +33,7 @@ pub live diary: Diary = @store.value.diaries.get(@open_id) else @fresh_example
 pub live analysis = Analysis.of(@diary)
 pub live outlook = Forecast.of(@diary, @analysis)
 
-pub live outburst_left_out = if @outlook is none {
-  none
-} else {
-  @analysis.latest().outburst_in_progress()
-}
-
+pub live outburst_left_out = forecast.outburst_left_out(@outlook, @analysis)
 pub live is_unreadable = @store.is_unreadable
 
 pub live has_save_failed = @store.has_failed

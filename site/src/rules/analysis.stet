@@ -43,6 +43,12 @@ pub spec fn Analysis.has(self, stretch: Stretch) -> Bool {
 // The episodes of every stretch, in order.
 pub fn Analysis.episodes(self) -> List<Episode> { @stretches.flat_map(it => it.episodes) }
 
+// Returns the confirmed outbursts that the other analysis doesn't have, between the same two nights.
+pub fn Analysis.outbursts_not_in(self, other: Analysis) -> List<Episode> {
+  shared = other.episodes().filter(it => it.is_confirmed()).map(it => (it.first().date, it.last().date))
+  @episodes().filter(it => it.is_confirmed() and not shared.has((it.first().date, it.last().date)))
+}
+
 pub fn Analysis.of(diary: Diary) -> Analysis {
   claim identical(result.distances, diary.distances)
   claim result.stretches.map(it => it.span) == diary.breaks.spans()

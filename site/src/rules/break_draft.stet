@@ -26,6 +26,14 @@ pub fn BreakDraft.save(self, edit diary: Diary, now: LocalTime) {
   @apply(edit diary)
 }
 
+// Returns the diary as a save would leave it, or none if the date is missing or taken. This takes
+// no clock, so an evening that comes while the form is open has its preview too.
+pub fn BreakDraft.preview(self, diary: Diary) -> Diary? {
+  var changed = copy diary
+  @apply(edit changed) catch _ { return none }
+  changed
+}
+
 fn BreakDraft.apply(self, edit diary: Diary) {
   date = @date else fail BreakRefusal.no_date
   note = unicode.trim(@note)

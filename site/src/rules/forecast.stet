@@ -4,6 +4,7 @@ import ./analysis { Analysis }
 import ./curve { Curve }
 import ./diary { Diary, InstrumentId }
 import ./distances { Row, Table }
+import ./outbursts { Night }
 import ./readings { Limit }
 
 // Nearer the Sun than this many degrees, a comet is lost in twilight.
@@ -85,6 +86,11 @@ pub fn row_magnitudes(diary: Diary, analysis: Analysis) -> List<F64?> {
     is_past = latest is some(night) and row.date <= night
     if is_past or fitted.follows_distance() { some(fitted.law.magnitude(row)) } else { none }
   })
+}
+
+// Returns the night for the notice that a forecast leaves an outburst out.
+pub fn outburst_left_out(outlook: Forecast?, analysis: Analysis) -> Night? {
+  if outlook is none { none } else { analysis.latest().outburst_in_progress() }
 }
 
 // Returns the last spell when any instrument shows the comet.

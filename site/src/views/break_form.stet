@@ -2,9 +2,13 @@
 import editing
 import locale
 import time { Date }
+import ../rules/analysis { Analysis }
 import ../rules/break_draft { BreakDraft }
+import ../rules/diary { Diary }
+import ../rules/forecast { Forecast }
 import ../shelf
 import ./editors { FormDialog }
+import ./figures { LastChanceChange }
 import ./words
 
 // `date` is that of the break to move, or none for a new one.
@@ -15,6 +19,9 @@ pub view BreakForm(date: Date?) {
   var problem: Text? = none
 
   live filled = BreakDraft { moved_from: date, date: @typed_date.value(), note: @note }
+
+  // The note is left out, so that typing it doesn't work everything out again.
+  live changed = BreakDraft { moved_from: date, date: @typed_date.value() }.preview(shelf.diary)
 
   fn save() {
     (draft, now) = (copy @filled, shelf.local_time())
@@ -60,6 +67,7 @@ pub view BreakForm(date: Date?) {
         </button>
       </p>
     }
+    if @changed is some(diary) { <Effects diary={diary}/> }
   </FormDialog>
 }
 
@@ -78,5 +86,32 @@ pub view RemovalForm(date: Date) {
     on.submit={remove()}
   >
     <p class="muted">"Its nights join the stretch before it. No entry changes."</p>
+    <Effects diary={without_break(shelf.diary, date)}/>
   </FormDialog>
+}
+
+fn without_break(take diary: Diary, date: Date) -> Diary {
+  diary.breaks.remove(date)
+  diary
+}
+
+// What would change if the open diary became this one.
+view Effects(diary: Diary) {
+  live after = Analysis.of(diary)
+  live lost = shelf.analysis.outbursts_not_in(@after)
+  live gained = @after.outbursts_not_in(shelf.analysis)
+
+  <div class="effects" role="status">
+    for (verb, episodes) in [("lose", @lost), ("gain", @gained)] key verb {
+      for it in episodes key it.first().date {
+        <p class="warning">
+          "You’d {verb} the confirmed outburst of {words.span(it.first().date, it.last().date)}."
+        </p>
+      }
+    }
+    if @lost.is_empty() and @gained.is_empty() {
+      <p>"You’d gain or lose no confirmed outburst."</p>
+    }
+  </div>
+  <LastChanceChange analysis={@after} outlook={Forecast.of(diary, @after)}/>
 }

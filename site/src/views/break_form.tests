@@ -1,6 +1,6 @@
 import test_tabs { BrowserTab, css, open_tab, role, wait }
 import ../pages { draft_break, listed_stretches, open_with, quiet_comet }
-import ../rules/fixtures { slow_fader }
+import ../rules/fixtures { every_fifth_night, found_in_outburst, six_quiet_nights, slow_fader }
 
 with test_tabs
 
@@ -110,4 +110,57 @@ test "a break that another tab has changed or moved is neither saved over nor re
   second.type(field, typed)
   second.click("Save")
   expect first.is_disabled(button) and first.has_text(css("dialog [role=alert]"), "another tab")
+}
+
+fn effects(tab: BrowserTab) -> List<Text> { tab.texts(css(".effects p, .compared > div")) }
+
+test "the forms show the outburst that would go or come back, and the date before and after" {
+  tab = open_with(slow_fader().diary)
+  draft_break(tab, "")
+  expect effects(tab) == []
+  tab.click("Use perihelion, May 1, 2025")
+  expect effects(tab) == [
+    "You’d lose the confirmed outburst of May 31 – Jul 30, 2025.",
+    "Visible until, before – Out of every instrument’s reach Leaves the outburst out",
+    "Visible until, after Oct 31, 2025 In Binoculars",
+  ]
+  expect tab.count(css(".break")) == 0
+
+  for button in ["Save", "Edit the break of May 1, 2025", "Remove…"] { tab.click(button) }
+  expect effects(tab) == [
+    "You’d gain the confirmed outburst of May 31 – Jul 30, 2025.",
+    "Visible until, before Oct 31, 2025 In Binoculars",
+    "Visible until, after – Out of every instrument’s reach Leaves the outburst out",
+  ]
+  tab.click("Cancel")
+  expect tab.count(css(".break")) == 1
+}
+
+test "the preview of a move is of the move, and follows the date as it's changed" {
+  desk = every_fifth_night(six_quiet_nights + [6.9, 6.9, 6.8, 6.7, 6.6])
+  tab = open_with(desk.with_break("2025-02-10").diary)
+  tab.click(role(:tab, "Stretches"))
+  tab.click("Edit the break of Feb 10, 2025")
+  expect effects(tab)[0] == "You’d gain or lose no confirmed outburst."
+
+  // The lone night that's left isn't listed as a gain.
+  lost = "You’d lose the confirmed outburst of Jan 31 – Feb 5, 2025."
+  tab.type("Evening of", "2025-02-05")
+  expect tab.texts(css(".effects p")) == [lost]
+
+  tab.type("Evening of", "2025-02-15")
+  expect tab.texts(css(".effects p"))
+    == [lost, "You’d gain the confirmed outburst of Jan 31 – Feb 10, 2025."]
+  expect effects(tab)[3] == "Visible until, after – No forecast yet"
+}
+
+test "the date that's previewed is the one that a save gives, with the same doubts" {
+  tab = open_with(every_fifth_night(found_in_outburst).diary)
+  figure = css(".figures > div:last-child dd")
+  before = tab.texts(figure)
+  draft_break(tab, each("2025-01-06", "2025-02-20", "2025-04-01"))
+  expect tab.texts(css(".compared > div:first-child dd")) == before
+  previewed = tab.texts(css(".compared > div:last-child dd"))
+  tab.click("Save")
+  expect tab.texts(figure) == previewed
 }

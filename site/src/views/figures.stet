@@ -1,8 +1,8 @@
 // The four figures above the chart.
 import locale
+import ../rules/analysis { Analysis }
 import ../rules/curve
-import ../rules/diary { InstrumentId }
-import ../rules/forecast { Window }
+import ../rules/forecast { Forecast }
 import ../rules/readings
 import ../rules/stretches { Stretch }
 import ../shelf
@@ -14,7 +14,15 @@ pub view Figures() {
     <Latest/>
     <Absolute stretch={shelf.analysis.latest()}/>
     <Activity stretch={shelf.analysis.latest()}/>
-    <LastChance/>
+    <LastChance name="Visible until" analysis={shelf.analysis} outlook={shelf.outlook}/>
+  </dl>
+}
+
+// The last figure as it is now, beside what a change to the diary would make it.
+pub view LastChanceChange(analysis: Analysis, outlook: Forecast?) {
+  <dl class="compared">
+    <LastChance name="Visible until, before" analysis={shelf.analysis} outlook={shelf.outlook}/>
+    <LastChance name="Visible until, after" analysis={analysis} outlook={outlook}/>
   </dl>
 }
 
@@ -76,36 +84,31 @@ fn describe_activity(stretch: Stretch) -> Text {
   "Give or take {(2.0 * fitted.activity_error).to_fixed(1)}. Most are near 4"
 }
 
-view LastChance() {
-  live last = shelf.outlook?.last_window()
-
+view LastChance(name: Str, analysis: Analysis, outlook: Forecast?) {
   <Figure
-    name="Visible until"
-    value={@last.map(((_, window)) => locale.date(window.last))}
-    remark={describe_last_chance(@last)}
+    name={name}
+    value={outlook?.last_window().map(((_, window)) => locale.date(window.last))}
+    remark={describe_last_chance(analysis, outlook)}
   >
     view caveats() {
-      if shelf.outburst_left_out is not none {
+      if forecast.outburst_left_out(outlook, analysis) is not none {
         <dd class="caveat warning">"Leaves the outburst out"</dd>
       }
-      if shelf.analysis.latest().has_low_activity() {
+      if analysis.latest().has_low_activity() {
         <dd class="caveat warning">"Doubtful: n is unusually low"</dd>
       }
     }
   </Figure>
 }
 
-fn describe_last_chance(last: (InstrumentId, Window)?) -> Text {
-  if last is some((instrument, window)) {
+fn describe_last_chance(analysis: Analysis, outlook: Forecast?) -> Text {
+  if outlook?.last_window() is some((instrument, window)) {
     opening = if window.ending == :forecast_ends { "Or later, in" } else { "In" }
     return "{opening} {instrument_name(instrument)}"
   }
 
-  if shelf.analysis.latest().defies_distance() {
-    return "Its brightness isn’t following its distance"
-  }
-
-  ahead = shelf.outlook else return "No forecast yet"
+  if analysis.latest().defies_distance() { return "Its brightness isn’t following its distance" }
+  ahead = outlook else return "No forecast yet"
   if ahead.outlooks.any(it => it.is_hidden_by_sun()) { return "Too near the Sun, or too faint" }
   "Out of every instrument’s reach"
 }

@@ -4,6 +4,7 @@ import time { Date }
 import ../rules/forecast { Forecast, Outlook, Window }
 import ../rules/stretches { Stretch }
 import ../shelf
+import ./editors
 import ./swatch { InstrumentLabel, instrument_name, tone }
 import ./words
 
@@ -22,9 +23,9 @@ pub view Visibility() {
         "This follows the underlying curve from the latest night, with no outbursts. Comets often depart from it."
       </p>
     } else if shelf.analysis.latest().defies_distance() {
-      <p class="alert warning">
+      <LawWarning>
         "There’s no forecast, because the comet’s brightness isn’t following its distance, as when it’s fading from an outburst or breaking up. The forecast will come back once n is 0 or more."
-      </p>
+      </LawWarning>
     } else if shelf.analysis.latest().curve is none {
       <p class="muted rule">{describe_wait(shelf.analysis.latest())}</p>
     } else {
@@ -47,9 +48,9 @@ view Doubts() {
     </p>
   }
   if shelf.analysis.latest().has_low_activity() {
-    <p class="alert warning">
+    <LawWarning>
       "Its n is unusually low, as when a comet was found in outburst. It may be lost much sooner than its curve says."
-    </p>
+    </LawWarning>
   }
   if forecast.surprising_miss(shelf.diary, shelf.analysis) is some(miss) {
     <p class="alert warning">
@@ -58,10 +59,19 @@ view Doubts() {
   }
   if shelf.analysis.latest().drift() is some(drift) {
     direction = if drift > 0 { "brighter" } else { "fainter" }
-    <p class="alert warning">
+    <LawWarning>
       "Lately it has been {F64(drift.abs()).to_fixed(1)} magnitudes {direction} than its curve, so treat these dates with doubt."
-    </p>
+    </LawWarning>
   }
+}
+
+// A warning that one law may not fit all the nights, which a break could mend.
+view LawWarning(children: view()) {
+  <p class="alert warning">
+    <span>
+      children() " " <button class="link" on.click={editors.open(:new_break)}>"Add a break"</button>
+    </span>
+  </p>
 }
 
 view OutlookItem(outlook: Outlook) {

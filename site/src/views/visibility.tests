@@ -46,7 +46,7 @@ test "a comet that has broken up puts a warning on the forecast, but one faint n
   desk.judge(44, receding_magnitude(44) + 2.0)
   tab = open_with(desk.diary)
   expect tab.texts(css(".alert.warning")) == [
-    "Lately it has been 2.0 magnitudes fainter than its curve, so treat these dates with doubt.",
+    "Lately it has been 2.0 magnitudes fainter than its curve, so treat these dates with doubt. Add a break",
   ]
   expect tab.texts(css(".standing"))[..3] == ["Off the curve", "Off the curve", "Ordinary"]
 }
@@ -71,7 +71,7 @@ test "a comet that's found fading has its dots but no forecast, and the page say
   expect not tab.is_visible("Show the forecast")
   expect tab.is_visible("No forecast: its brightness isn’t following its distance.")
   expect tab.texts(css(".alert.warning")) == [
-    "There’s no forecast, because the comet’s brightness isn’t following its distance, as when it’s fading from an outburst or breaking up. The forecast will come back once n is 0 or more.",
+    "There’s no forecast, because the comet’s brightness isn’t following its distance, as when it’s fading from an outburst or breaking up. The forecast will come back once n is 0 or more. Add a break",
   ]
 }
 
@@ -108,7 +108,7 @@ test "the page forecasts, and calls n assumed, just when the n that it shows isn
   expect tab.screen().contains("isn’t following its distance") != is_forecast
 }
 
-const low_n_warning = "Its n is unusually low, as when a comet was found in outburst. It may be lost much sooner than its curve says."
+const low_n_warning = "Its n is unusually low, as when a comet was found in outburst. It may be lost much sooner than its curve says. Add a break"
 const low_n_mark = "Doubtful: n is unusually low"
 
 test "a comet that was found in outburst keeps its dates, with a warning of its low n" {
@@ -247,8 +247,17 @@ test "the notice of an outburst shows alongside the other warnings" {
   expect tab.texts(css(".figures .caveat")) == [outburst_mark, low_n_mark]
 }
 
+const drifted: List<F64> = six_quiet_nights + [9.9, 9.8, 9.7, 11.6, 11.5]
+
+test "the warnings of an n below 0, a low n and a drift each offer a break, and add none" {
+  tab = open_with(every_fifth_night(each(found_fading, found_in_outburst, drifted)).diary)
+  tab.click("Add a break")
+  expect tab.texts(css("dialog h2")) == ["Add a break"]
+  tab.click("Cancel")
+  expect tab.count(css(".break")) == 0 and tab.is_disabled("Undo")
+}
+
 test "no warning of an earlier stretch is put on the forecast" {
-  drifted = six_quiet_nights + [9.9, 9.8, 9.7, 11.6, 11.5]
   var desk = every_fifth_night(each(found_fading, found_in_outburst, drifted))
   expect open_with(desk.diary).count(css(".findings .alert")) == 1
 

@@ -1,5 +1,6 @@
 // Helpers that the tests share.
 import time { Date }
+import ./breaks { HeldActivity }
 import ./diary { Diary, Entry, EntryId, Instrument, InstrumentId, Sighting, Sky, Star, StarId }
 import ./distances { Au, Row, Table }
 import ./magnitude { Magnitude, to_hundredths }
@@ -120,6 +121,12 @@ pub fn after_quiet_nights(magnitudes: [F64], reach: Magnitude) -> Desk {
 // Adds a break on a date that's written as 2025-01-31.
 pub fn Desk.with_break(take self, date: Str, note: Str = "") -> Desk {
   @diary.breaks.add(night_of(date), note)
+  self
+}
+
+// Holds the n of the last stretch.
+pub fn Desk.with_held(take self, held: HeldActivity) -> Desk {
+  @diary.breaks.hold(@diary.breaks.all.last()?.date, held)
   self
 }
 

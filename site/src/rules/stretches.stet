@@ -27,6 +27,10 @@ pub type Stretch {
   pub readonly nights: List<Night> = [],
   pub readonly episodes: List<Episode> = [],
 }
+  // No night moves a held n.
+  claim @span.held is not some(held)
+    or @curve is not some(it)
+    or identical(it.law.activity, F64(held))
   // No night of another stretch can confirm an outburst in this one.
   claim every night in @nights { @span.has(night.date) }
   // A date is one night, however many estimates it has.
@@ -56,7 +60,13 @@ pub fn Stretch.of(span: Span, placed: [Placed], learned: Map<InstrumentId, Offse
   dependable = by_night.filter(night => has_dependable(night, learned))
   good =
     dependable.map(night => GoodNight { date: night[0].entry.night, point: point(night, learned) })
-  fitted = underlying.curve_of(good) else return Stretch { span, good_nights: good.size }
+  found = if span.held is some(held) {
+    underlying.held_curve_of(good, F64(held))
+  } else {
+    underlying.curve_of(good)
+  }
+
+  fitted = found else return Stretch { span, good_nights: good.size }
 
   measured = measure(by_night, learned, fitted)
   proof good_nights_have_good_estimates(learned, placed, by_night, measured)
@@ -141,7 +151,10 @@ fn point(night: [Placed], learned: Map<InstrumentId, Offset>) -> Point {
   Point { sun_term: sun_term(night[0].row), level: matched - earth_term(night[0].row), weight }
 }
 
-pub fn Stretch.activity(self) -> F64 { @curve?.law.activity else usual_activity }
+// A held n is the stretch's own even before there's a curve.
+pub fn Stretch.activity(self) -> F64 {
+  if @span.held is some(held) { F64(held) } else { @curve?.law.activity else usual_activity }
+}
 
 // Whether there's a curve, but one that can't be followed forward.
 pub fn Stretch.defies_distance(self) -> Bool {

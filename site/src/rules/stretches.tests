@@ -1,8 +1,9 @@
 import ./analysis { Analysis, Standing }
+import ./breaks { Activity, HeldActivity }
 import ./diary { Diary, Instrument, Sky }
 import ./fixtures {
-  Desk, approach_start, every_fifth_night, new_level, night, night_of, receding_magnitude,
-  six_quiet_nights, slow_fader,
+  Desk, approach_start, every_fifth_night, long_outburst, new_level, night, night_of,
+  receding_magnitude, six_quiet_nights, slow_fader,
 }
 import ./forecast { Forecast }
 import ./readings
@@ -115,10 +116,52 @@ test "a break before the first night changes no curve, outburst or date" {
   expect listed(slow_fader().with_break("2024-12-01")) == listed(slow_fader())
 }
 
+test "with n held, only H is fitted" {
+  desk = every_fifth_night(six_quiet_nights)
+  expect laws(desk.with_held(3)) == ["6 nights, H 6.7, n 3.0"]
+
+  // On the 14th it's at its reach to within 0.00001, so the table's rounding decides that night.
+  expect visible_until(desk.with_held(3)) is some("2025-09-13" | "2025-09-14")
+  expect laws(desk.with_held(1.5)) == ["6 nights, H 7.8, n 1.5"]
+  expect visible_until(desk.with_held(1.5)) == "2025-10-22"
+}
+
+test "a held n still takes three good nights, but takes the Sun out of fewer" {
+  desk = every_fifth_night(six_quiet_nights[..2]).with_held(3)
+  expect laws(desk) == ["2 nights"] and visible_until(desk) is none
+
+  // On the first night both distances are 2 au, which makes 5 log 2 + 7.5 log 2, or 3.76.
+  expect workings(desk.diary)[0].2?.is_near(10.5 - 3.76, 0.005) == true
+}
+
+test "at any held n, H is the quiet nights' mean, however long an outburst lasts" {
+  held = Activity.units(10 * each(0..=12))
+  quiet = every_fifth_night(six_quiet_nights).with_held(held)
+  fitted = Analysis.of(quiet.diary).latest().curve else panic("no curve")
+  levels = List.filled_by(6, i => {
+    (earth, sun) = (2.0 - 0.8 * F64(i) / 24.0, 2.0 - 0.7 * F64(i) / 24.0)
+    six_quiet_nights[i] - 5.0 * earth.log10() - 2.5 * F64(held) * sun.log10()
+  })
+
+  expect fitted.law.absolute.is_near(levels.sum() / 6.0, 0.001)
+
+  flared = every_fifth_night(six_quiet_nights + long_outburst[..each(2, 8)]).with_held(held)
+  analysis = Analysis.of(flared.diary)
+  expect analysis.latest().curve == fitted
+  expect analysis.episodes().map(it => (it.first().date, it.is_confirmed()))
+    == [(night_of("2025-01-31"), true)]
+}
+
+test "with n held, a forecast's doubt doesn't grow with the distance from the Sun" {
+  desk = every_fifth_night(six_quiet_nights).with_held(4)
+  fitted = Analysis.of(desk.diary).latest().curve else panic("no curve")
+  expect desk.diary.distances.rows.all(row => fitted.margin(row).is_near(0.2 / 6.0.sqrt(), 0.001))
+}
+
 type Few = Int where 0 <= it <= 5
 
-// What's logged on some night: how many days after the last, and whether a break comes with it.
-data Step { days: Few, error: i8, is_bright: Bool, sky: Sky, break_in: Few }
+// What's logged on some night: how many days after the last, and now and then a break.
+data Step { days: Few, error: i8, is_bright: Bool, sky: Sky, break_in: Few, held: HeldActivity? }
 
 fn Step.log(self, edit desk: Desk, number: Int) {
   excess = F64(@error) / 400.0 + (if @is_bright { 1.5 } else { 0.0 })
@@ -132,6 +175,8 @@ test "each stretch gives just what a diary of its nights alone would" (steps: Li
     if step.days > 0 and step.break_in == 5 {
       whole.diary.breaks.add(night(number), "")
       parts.push(Desk.receding())
+      whole.diary.breaks.hold(night(number), step.held)
+      parts[parts.size - 1].diary.breaks.hold(none, step.held)
     }
 
     step.log(edit whole, number)

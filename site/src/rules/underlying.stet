@@ -4,7 +4,7 @@
 // vote. So this goes through the nights in order, judges each rise by the curve as it stood then,
 // and lets the fit see only the first nights of an outburst, which it knows for outliers.
 import time { Date }
-import ./curve { Curve, Point }
+import ./curve { Curve, Law, Point }
 import ./magnitude { to_hundredths }
 import ./outbursts { Episode, Night, quiet_nights_needed }
 import ./rises { GoodNight }
@@ -40,6 +40,18 @@ pub fn curve_of(nights: [GoodNight]) -> Curve? {
     bright = confirmed_episodes(nights, choice).flat_map(it => it.nights.map(night => night.date))
     found.count(outburst => bright.has(nights[outburst.start].date))
   })
+}
+
+// The same, with n held. The Sun's part is taken out of each night first, as if all were at 1 au.
+// That leaves only H to fit, and no other n to explain a rise.
+pub fn held_curve_of(nights: [GoodNight], activity: F64) -> Curve? {
+  at_one_au = nights.map(night => {
+    level = night.point.level - activity * night.point.sun_term
+    GoodNight { ..night, point: Point { ..night.point, sun_term: 0.0, level } }
+  })
+
+  fitted = try curve_of(at_one_au)
+  Curve { ..fitted, law: Law { ..fitted.law, activity }, activity_error: 0.0 }
 }
 
 fn graded(nights: [GoodNight], fitted: Curve) -> List<Night> {

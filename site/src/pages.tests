@@ -12,10 +12,17 @@ pub fn open_with(diary: Diary, zone: Str? = none) -> BrowserTab {
   tab
 }
 
+pub fn restore(tab: BrowserTab, contents: [u8]) {
+  tab.click("Diaries")
+  tab.click("Open a backup…")
+  tab.add_file("backup.json", "application/json", contents)
+  tab.drop_files(css(".drop-zone"), ["backup.json"])
+}
+
 // The rows under Stretches, as their dates, note, good nights, H and n.
 pub fn listed_stretches(tab: BrowserTab) -> List<Text> {
   tab.click(role(:tab, "Stretches"))
-  tab.texts(css("tbody td:not(:last-child)")).chunks(5).map(cells => cells.join("|"))
+  tab.texts(css("tbody td:nth-child(-n+5)")).chunks(5).map(cells => cells.join("|"))
 }
 
 // Opens the form for a new break, and gives it a date.

@@ -60,6 +60,8 @@ pub fn Breaks.spans(self) -> List<Span> {
   })
 }
 
+pub fn Breaks.span_from(self, start: Date?) -> Span? { @spans().first_where(it => it.start == start) }
+
 pub fn Breaks.add(edit self, date: Date, note: Str) {
   claim succeeds == every it in old @all { it.date != date }
   claim succeeds or identical(self, old self)

@@ -1,15 +1,8 @@
 import test_tabs { BrowserTab, css, open_tab }
-import ../pages { open_with, quiet_comet }
+import ../pages { open_with, quiet_comet, restore }
 import ../rules/fixtures { every_fifth_night, receding_magnitude, six_quiet_nights }
 
 with test_tabs
-
-fn restore(tab: BrowserTab, contents: [u8]) {
-  tab.click("Diaries")
-  tab.click("Open a backup…")
-  tab.add_file("backup.json", "application/json", contents)
-  tab.drop_files(css(".drop-zone"), ["backup.json"])
-}
 
 test "a backup opens in another browser just as it was" {
   home = open_with(quiet_comet().diary)

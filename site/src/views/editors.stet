@@ -1,11 +1,12 @@
 // Which form is open, and the dialog that every form shares.
 import time { Date }
 import widgets/dialog
-import ../rules/breaks { Break }
+import ../rules/breaks { Break, HeldActivity }
 import ../rules/diary { Diary, EntryId, Instrument, InstrumentId, Star, StarId }
 import ../rules/distances { Table }
 import ../rules/draft { Draft }
 import ../shelf
+import ./activity_form { ActivityForm }
 import ./backups { RestoreDialog }
 import ./break_form { BreakForm, RemovalForm }
 import ./diaries { CometForm }
@@ -24,6 +25,7 @@ pub type Editor =
   | new_break
   | break_on(Date)
   | break_removal(Date)
+  | activity(start: Date?)
   | new_diary
   | rename
   | restore
@@ -37,6 +39,7 @@ type Source =
   | distances(Table)
   | break_note(Text?)
   | whole_break(Break?)
+  | held(HeldActivity?)
   | comet(Text)
 
 // Returns none if the form only adds something, or what it edits has been removed.
@@ -48,6 +51,7 @@ fn Editor.source(self, diary: Diary) -> Source? {
     :distances => :distances(diary.distances)
     :break_on(date) => :break_note(diary.breaks.on(date)?.note)
     :break_removal(date) => :whole_break(diary.breaks.on(date))
+    :activity(start) => :held((try diary.breaks.span_from(start)).held)
     :rename => :comet(diary.comet)
     :new_entry | :new_instrument | :new_break | :new_diary | :restore => none
   }
@@ -90,6 +94,7 @@ pub view OpenEditor() {
       :new_break => <BreakForm date={none}/>
       :break_on(date) => <BreakForm date={date}/>
       :break_removal(date) => <RemovalForm date={date}/>
+      :activity(start) => <ActivityForm start={start}/>
       :new_diary => <CometForm is_new={true}/>
       :rename => <CometForm is_new={false}/>
       :restore => <RestoreDialog/>

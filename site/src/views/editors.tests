@@ -111,6 +111,7 @@ table Way        | place: Str    | opener: Str {
   distances      | "Distances"   | "Edit the table"
   new_break      | "Stretches"   | "Add a break"
   break_on       | "Stretches"   | "Edit the break of Dec 1, 2019"
+  activity       | "Stretches"   | "Hold or free n: Since Dec 1, 2019"
   new_diary      | "Diaries"     | "New diary…"
   rename         | "Diaries"     | "Rename the comet…"
 }
@@ -136,6 +137,7 @@ fn Way.changes(self) -> List<(Text, Text)> {
     :new_instrument | :instrument => [("Name", "Eye"), ("Its reach", "5"), ("Its reach", "85")]
     :distances => [("Table of distances", "2020-01-01 1 1"), ("Table of distances", "2020-01-0")]
     :new_break | :break_on => [("Evening of", "2020-01-20"), ("Note", "Split")]
+    :activity => [("Hold n at", "3.5"), ("Hold n at", "35")]
     :new_diary | :rename => [("The comet’s name", "Seki")]
   }
 }

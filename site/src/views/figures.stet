@@ -78,6 +78,10 @@ fn describe_need(stretch: Stretch) -> Text {
 }
 
 fn describe_activity(stretch: Stretch) -> Text {
+  if stretch.span.held is some(held) {
+    return if stretch.curve is none { "Held at {held}. {describe_need(stretch)}" } else { "Held, and not fitted" }
+  }
+
   fitted = stretch.curve else return describe_need(stretch)
   if not fitted.follows_distance() { return "Below 0. Most are near 4" }
   if not fitted.is_activity_measured() { return "Mostly assumed, so far" }

@@ -14,24 +14,26 @@ pub data Row { start: Date?, dates: Text, note: Text, good_nights: Int, absolute
 pub Row is fields.Fields
 
 fn Row.of(stretch: Stretch) -> Row {
+  fitted_activity = stretch.curve?.law.activity.to_fixed(1) else "–"
   Row {
     start: stretch.span.start,
     dates: words.stretch_dates(stretch.span),
     note: stretch.span.note,
     good_nights: stretch.good_nights,
     absolute: stretch.curve?.law.absolute.to_fixed(1) else "–",
-    activity: stretch.curve?.law.activity.to_fixed(1) else "–",
+    activity: if stretch.span.held is some(held) { "Held at {held}" } else { fitted_activity },
   }
 }
 
 pub view StretchList() {
   live rows = shelf.analysis.stretches.map(stretch => Row.of(stretch))
   live columns = [
-    data_table.column("dates", "Dates", sortable: false),
-    data_table.column("note", "Note", sortable: false, cell_class: "wrap"),
+    data_table.column("dates", "Dates", sortable: false, width: 240),
+    data_table.column("note", "Note", sortable: false, width: 300, cell_class: "wrap"),
     data_table.column("good_nights", "Good nights", sortable: false),
     data_table.column("absolute", "H", sortable: false, numeric: true),
     data_table.column("activity", "n", sortable: false, numeric: true),
+    data_table.column("hold", "Setting", has_data: false),
     data_table.actions_column("Edit"),
   ]
   live table = data_table.table(@rows, row => row.dates, @columns, is_paged: false)
@@ -45,6 +47,9 @@ pub view StretchList() {
   <data_table.Table table={@table} label="Stretches">
     view cell(row, field) {
       match field {
+        "hold" => <button class="link" aria-label="Hold or free n: {row.dates}" on.click={editors.open(:activity(row.start))}>
+          "Hold or free n"
+        </button>
         "actions" => if row.start is some(start) {
           <button
             class="ghost icon small"

@@ -1,5 +1,5 @@
-import test_tabs { BrowserTab, css, open_tab }
-import ../pages { open_with, quiet_comet, restore }
+import test_tabs { BrowserTab, css, open_blank_tab, open_tab }
+import ../pages { listed_stretches, open_with, quiet_comet, restore }
 import ../rules/fixtures { every_fifth_night, receding_magnitude, six_quiet_nights }
 
 with test_tabs
@@ -11,6 +11,45 @@ test "a backup opens in another browser just as it was" {
   phone = open_tab("/", browser: "phone")
   restore(phone, home.downloads()[0].body)
   expect phone.texts(css("main")) == home.texts(css("main"))
+}
+
+// The page wrote this before it had breaks, and gave these answers for it.
+const old_backup = `{"comet":"Test","distances":{"rows":[`
+  + `{"date":"2025-01-01","earth":2.0000,"sun":2.0000},`
+  + `{"date":"2025-05-01","earth":1.2000,"sun":1.3000},`
+  + `{"date":"2026-05-01","earth":5.0000,"sun":5.0000}]},"stars":[`
+  + `[2,{"name":"A","magnitude":7.00}],[3,{"name":"B","magnitude":8.00}],`
+  + `[4,{"name":"C","magnitude":9.00}],[5,{"name":"Star 3","magnitude":10.50}],`
+  + `[7,{"name":"Star 4","magnitude":10.40}],[9,{"name":"Star 5","magnitude":10.30}],`
+  + `[11,{"name":"Star 6","magnitude":8.00}],[13,{"name":"Star 7","magnitude":8.00}]],`
+  + `"instruments":[[1,{"name":"Binoculars","reach":12.00}]],"entries":[`
+  + `[6,{"night":"2025-01-01","instrument":1,"sky":"clear","sighting":{"seen":[5,4,0]},"note":""}],`
+  + `[8,{"night":"2025-01-06","instrument":1,"sky":"clear","sighting":{"seen":[7,4,0]},"note":""}],`
+  + `[10,{"night":"2025-01-11","instrument":1,"sky":"clear","sighting":{"seen":[9,4,0]},"note":""}],`
+  + `[12,{"night":"2025-01-16","instrument":1,"sky":"clear","sighting":{"seen":[11,4,0]},"note":""}],`
+  + `[14,{"night":"2025-01-21","instrument":1,"sky":"clear","sighting":{"seen":[13,4,0]},"note":""}]],`
+  + `"next_id":15}`
+
+const old_answers: List<Text> = [
+  "8.00",
+  "6.0",
+  "4.0",
+  "Aug 31, 2025",
+  "Jan 16 – Jan 21, 2025",
+  "Until about Aug 31, 2025 (Aug 7 to Dec 26).",
+]
+
+test "a diary that was saved or backed up before there were breaks has none, and the same answers" {
+  tab = open_blank_tab()
+  is_saved = each(true, false)
+  if is_saved {
+    tab.store(:local, "comet-diaries", `{"last_opened":1,"diaries":[[1,` + old_backup + "]]}")
+  }
+
+  tab.visit("/")
+  if not is_saved { restore(tab, old_backup.bytes) }
+  expect tab.texts(css(".figures .value, .episodes strong, .verdict")) == old_answers
+  expect listed_stretches(tab) == ["The whole diary||5|6.0|4.0"]
 }
 
 test "a file that isn't a backup is refused" {

@@ -130,7 +130,8 @@ pub fn Desk.with_held(take self, held: HeldActivity) -> Desk {
   self
 }
 
-// It's seen every tenth night, and fades more slowly after perihelion, on 1 May, than it brightened.
+// It's seen every tenth night, and fades more slowly after perihelion, on 1 May, than it
+// brightened.
 pub fn slow_fader() -> Desk {
   var desk = Desk.approaching()
   for i, magnitude in [

@@ -42,7 +42,12 @@ spec fn shows(entry: Entry, episode: Episode, analysis: Analysis) -> Bool {
 }
 
 // A night that's alone is in no confirmed outburst, and none of its entries counts as one.
-pub proof fn a_lone_night_is_no_outburst(diary: Diary, analysis: Analysis, stretch: Stretch, at: Int) {
+pub proof fn a_lone_night_is_no_outburst(
+  diary: Diary,
+  analysis: Analysis,
+  stretch: Stretch,
+  at: Int,
+) {
   require identical(analysis, Analysis.of(diary)) and analysis.has(stretch)
   require 0 <= at < stretch.nights.size and is_alone(stretch.nights, at)
 
@@ -88,7 +93,12 @@ pub proof fn a_fluke_is_no_outburst(diary: Diary, analysis: Analysis, stretch: S
 }
 
 // A page that confirmed nothing would keep the rules above, but not this one.
-pub proof fn two_nights_in_a_row_are_enough(diary: Diary, analysis: Analysis, stretch: Stretch, at: Int) {
+pub proof fn two_nights_in_a_row_are_enough(
+  diary: Diary,
+  analysis: Analysis,
+  stretch: Stretch,
+  at: Int,
+) {
   spec nights = stretch.nights
 
   require identical(analysis, Analysis.of(diary)) and analysis.has(stretch)

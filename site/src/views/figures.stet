@@ -79,7 +79,11 @@ fn describe_need(stretch: Stretch) -> Text {
 
 fn describe_activity(stretch: Stretch) -> Text {
   if stretch.span.held is some(held) {
-    return if stretch.curve is none { "Held at {held}. {describe_need(stretch)}" } else { "Held, and not fitted" }
+    return if stretch.curve is none {
+      "Held at {held}. {describe_need(stretch)}"
+    } else {
+      "Held, and not fitted"
+    }
   }
 
   fitted = stretch.curve else return describe_need(stretch)

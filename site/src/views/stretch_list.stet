@@ -9,7 +9,14 @@ import ../shelf
 import ./editors
 import ./words
 
-pub data Row { start: Date?, dates: Text, note: Text, good_nights: Int, absolute: Text, activity: Text }
+pub data Row {
+  start: Date?,
+  dates: Text,
+  note: Text,
+  good_nights: Int,
+  absolute: Text,
+  activity: Text,
+}
 
 pub Row is fields.Fields
 
@@ -47,7 +54,11 @@ pub view StretchList() {
   <data_table.Table table={@table} label="Stretches">
     view cell(row, field) {
       match field {
-        "hold" => <button class="link" aria-label="Hold or free n: {row.dates}" on.click={editors.open(:activity(row.start))}>
+        "hold" => <button
+          class="link"
+          aria-label="Hold or free n: {row.dates}"
+          on.click={editors.open(:activity(row.start))}
+        >
           "Hold or free n"
         </button>
         "actions" => if row.start is some(start) {

@@ -76,10 +76,10 @@ pub table refusal(it: Refusal) -> Str {
 }
 
 pub table break_refusal(it: BreakRefusal) -> Str {
-  :no_date => "Give the break’s date."
+  :no_date         => "Give the break’s date."
   :evening_to_come => "That evening hasn’t come yet."
-  :date_taken => "There’s already a break on that date."
-  :gone => "That break has been moved or removed, perhaps in another tab."
+  :date_taken      => "There’s already a break on that date."
+  :gone            => "That break has been moved or removed, perhaps in another tab."
 }
 
 expect signed(0.126) == "+0.13"

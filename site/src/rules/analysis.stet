@@ -1,6 +1,6 @@
 // Puts the steps together: from a diary to its offsets, and each stretch's curve and outbursts.
 import time { Date }
-import ./breaks { Breaks }
+import ./breaks { Breaks, Span }
 import ./curve { earth_term, sun_term, usual_activity }
 import ./diary { Diary, Entry, InstrumentId }
 import ./distances { Row, Table }
@@ -33,6 +33,9 @@ pub type Analysis {
 pub fn Analysis.latest(self) -> read Stretch { @stretches[@stretches.size - 1] }
 
 pub fn Analysis.stretch_on(self, night: Date) -> read Stretch {
+  claim @has(result) and result.span.has(night)
+  claim every it in @stretches { not it.span.has(night) or identical(it, result) }
+
   @stretches[@stretches.find_where(it => it.span.has(night)) else panic("each date has a stretch")]
 }
 
@@ -43,15 +46,18 @@ pub spec fn Analysis.has(self, stretch: Stretch) -> Bool {
 // The episodes of every stretch, in order.
 pub fn Analysis.episodes(self) -> List<Episode> { @stretches.flat_map(it => it.episodes) }
 
-// Returns the confirmed outbursts that the other analysis doesn't have, between the same two nights.
+// Returns the confirmed outbursts that the other analysis doesn't have, between the same two
+// nights.
 pub fn Analysis.outbursts_not_in(self, other: Analysis) -> List<Episode> {
-  shared = other.episodes().filter(it => it.is_confirmed()).map(it => (it.first().date, it.last().date))
+  shared =
+    other.episodes().filter(it => it.is_confirmed()).map(it => (it.first().date, it.last().date))
   @episodes().filter(it => it.is_confirmed() and not shared.has((it.first().date, it.last().date)))
 }
 
 pub fn Analysis.of(diary: Diary) -> Analysis {
   claim identical(result.distances, diary.distances)
   claim result.stretches.map(it => it.span) == diary.breaks.spans()
+  claim result.is_made_from(place(readings.measurements(diary), diary.distances))
 
   // A night is good just when the diary has a good estimate with its date.
   claim every stretch in result.stretches {
@@ -87,6 +93,48 @@ pub proof fn misses_change_nothing(a: Diary, b: Diary) {
   readings.misses_change_no_measurement(a, b)
 }
 
+// Except through the offsets, nothing that's logged outside a stretch changes its curve, its nights
+// or its outbursts, and neither does any other break or held n.
+pub proof fn stretches_are_independent(a: Diary, b: Diary, span: Span) {
+  require identical(a.distances, b.distances)
+  require within(span, readings.measurements(a)) == within(span, readings.measurements(b))
+
+  claim if Analysis.of(a) returns first
+      and Analysis.of(b) returns second
+      and identical(first.offsets, second.offsets) {
+    every one in first.stretches {
+      every other in second.stretches {
+        one.span != span or other.span != span or identical(one, other)
+      }
+    }
+  }
+
+  placing_keeps_dates(span, readings.measurements(a), a.distances)
+  placing_keeps_dates(span, readings.measurements(b), b.distances)
+}
+
+proof fn placing_keeps_dates(span: Span, measurements: [Measurement], distances: Table) {
+  claim place(measurements, distances).filter(it => span.has(it.entry.night))
+    == place(within(span, measurements), distances)
+
+  if not measurements.is_empty() {
+    placing_keeps_dates(span, measurements[..measurements.size - 1], distances)
+  }
+}
+
+spec fn Analysis.is_made_from(self, placed: [Placed]) -> Bool {
+  every stretch in @stretches {
+    identical(
+      stretch,
+      Stretch.of(stretch.span, placed.filter(it => stretch.span.has(it.entry.night)), @offsets),
+    )
+  }
+}
+
+spec fn within(span: Span, measurements: [Measurement]) -> [Measurement] {
+  measurements.filter(it => span.has(it.entry.night))
+}
+
 // This is never given the limits, so they can't move an offset, the curve or an outburst.
 fn analyse(
   measurements: [Measurement],
@@ -96,6 +144,7 @@ fn analyse(
   chosen: InstrumentId?,
 ) -> Analysis {
   claim identical(result.distances, distances)
+  claim result.is_made_from(place(measurements, distances))
   claim result.stretches.map(it => it.span) == breaks.spans()
   claim every stretch in result.stretches {
     every night in stretch.nights {
@@ -112,10 +161,7 @@ fn analyse(
     }
   }
 
-  placed = measurements.filter_map(it => {
-    Placed { entry: it.entry, magnitude: it.magnitude, row: try distances.at(it.entry.night) }
-  })
-
+  placed = place(measurements, distances)
   looks = looks_of(placed)
   break_days = breaks.all.map(it => Int(it.date.day_number()))
   reference =
@@ -139,6 +185,12 @@ fn analyse(
   usual
 }
 
+fn place(measurements: [Measurement], distances: Table) -> List<Placed> {
+  measurements.filter_map(it => {
+    Placed { entry: it.entry, magnitude: it.magnitude, row: try distances.at(it.entry.night) }
+  })
+}
+
 fn on_scale(
   placed: [Placed],
   distances: Table,
@@ -146,6 +198,7 @@ fn on_scale(
   learned: Map<InstrumentId, Offset>,
 ) -> Analysis {
   claim identical(result.distances, distances) and identical(result.offsets, learned)
+  claim result.is_made_from(placed)
   claim result.stretches.map(it => it.span) == breaks.spans()
   claim every stretch in result.stretches {
     every night in stretch.nights {
@@ -247,6 +300,14 @@ pub fn Analysis.standing(self, measurement: Measurement) -> Standing {
   if not is_dependable(entry, @offsets) { return :unmatched }
 
   stretch = @stretch_on(entry.night)
+
+  // No other stretch has this night, so no other's outburst can.
+  prove every it in @stretches {
+    it.span.has(entry.night) or every episode in it.episodes {
+      every night in episode.nights { night.date != entry.night }
+    }
+  }
+
   for episode in stretch.episodes {
     if episode.nights.any(night => night.date == entry.night) {
       return if episode.is_confirmed() { :outburst } else { :unconfirmed }

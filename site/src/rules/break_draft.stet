@@ -12,12 +12,16 @@ pub fn BreakDraft.save(self, edit diary: Diary, now: LocalTime) {
   spec before = (old diary).breaks
 
   // It's accepted just on an evening that has come, and that has no other break.
-  claim succeeds == (@date is some(date)
-    and (date < now.date or (date == now.date and now.hour >= 15))
-    and (date == @moved_from or before.on(date) is none)
-    and (@moved_from is not some(from) or before.on(from) is not none))
+  claim succeeds
+    == (@date is some(date)
+      and (date < now.date or (date == now.date and now.hour >= 15))
+      and (date == @moved_from or before.on(date) is none)
+      and (@moved_from is not some(from) or before.on(from) is not none))
   claim succeeds or identical(diary, old diary)
   claim fails or any it in diary.breaks.all { it.date == @date }
+
+  // What's saved is what was previewed.
+  claim fails or identical(@preview(old diary), some(diary))
 
   // No break changes an entry, or what it reads.
   claim identical(diary.entries, (old diary).entries) and identical(diary.stars, (old diary).stars)
@@ -37,5 +41,9 @@ pub fn BreakDraft.preview(self, diary: Diary) -> Diary? {
 fn BreakDraft.apply(self, edit diary: Diary) {
   date = @date else fail BreakRefusal.no_date
   note = unicode.trim(@note)
-  if @moved_from is some(from) { diary.breaks.move(from, date, note) } else { diary.breaks.add(date, note) }
+  if @moved_from is some(from) {
+    diary.breaks.move(from, date, note)
+  } else {
+    diary.breaks.add(date, note)
+  }
 }

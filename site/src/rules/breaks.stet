@@ -60,7 +60,15 @@ pub fn Breaks.spans(self) -> List<Span> {
   })
 }
 
-pub fn Breaks.span_from(self, start: Date?) -> Span? { @spans().first_where(it => it.start == start) }
+pub proof fn every_date_has_a_stretch(breaks: Breaks, night: Date) {
+  claim any span in breaks.spans() { span.has(night) }
+
+  prove breaks.spans()[breaks.all.find_where(it => it.date > night) else breaks.all.size].has(night)
+}
+
+pub fn Breaks.span_from(self, start: Date?) -> Span? {
+  @spans().first_where(it => it.start == start)
+}
 
 pub fn Breaks.add(edit self, date: Date, note: Str) {
   claim succeeds == every it in old @all { it.date != date }

@@ -72,6 +72,9 @@ pub fn Draft.reading(self, diary: Diary) -> Reading? {
 pub fn Draft.save(self, edit diary: Diary, id: EntryId?, now: LocalTime) {
   claim succeeds or identical(diary, old diary)
 
+  // No night adds a break or moves a held n.
+  claim identical(diary.breaks, (old diary).breaks)
+
   // A save that succeeds has stored the entry, and has lost or changed no other.
   claim fails or any saved, entry in diary.entries {
     (if id is some(known) { saved == known } else { not (old diary).entries.has(saved) })

@@ -67,6 +67,15 @@ pub fn Forecast.of(diary: Diary, analysis: Analysis) -> Forecast? {
   Forecast { first: rows[0].date, last: rows[rows.size - 1].date, outlooks }
 }
 
+// No forecast comes from an earlier stretch, whatever its curve or its outbursts.
+pub proof fn only_the_last_stretch_counts(diary: Diary, a: Analysis, b: Analysis) {
+  require identical(a.stretches.last(), b.stretches.last()) and identical(a.offsets, b.offsets)
+
+  claim if Forecast.of(diary, a) returns first and Forecast.of(diary, b) returns second {
+    identical(first, second)
+  }
+}
+
 // Returns the magnitude for each row of the table of distances, by the curve of its date's stretch.
 pub fn row_magnitudes(diary: Diary, analysis: Analysis) -> List<F64?> {
   claim result.size == diary.distances.rows.size

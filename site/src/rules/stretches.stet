@@ -27,6 +27,7 @@ pub type Stretch {
   pub readonly nights: List<Night> = [],
   pub readonly episodes: List<Episode> = [],
 }
+  claim (@curve is none) == (@good_nights < 3)
   // No night moves a held n.
   claim @span.held is not some(held)
     or @curve is not some(it)

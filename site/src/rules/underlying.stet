@@ -18,8 +18,13 @@ data Outburst { start: Int, end: Int, curve: Curve }
 
 // Takes the nights in order. Returns none if there are too few.
 pub fn curve_of(nights: [GoodNight]) -> Curve? {
+  claim (result is none) == (nights.size < 3)
+
   var counted = List<Point>(), quiet = List<Point>(), found = List<Outburst>(), at = 0
   while at < nights.size {
+    invariant counted.size >= 3 or (counted.size == at and quiet.size == at)
+    invariant nights.size >= 3 or counted.size <= at <= nights.size
+
     counted.push(nights[at].point)
     if outburst_at(nights, at, found.last()?.end else 0, counted, quiet) is some(outburst) {
       quiet.truncate(quiet.size - (at - outburst.start))
@@ -45,6 +50,9 @@ pub fn curve_of(nights: [GoodNight]) -> Curve? {
 // The same, with n held. The Sun's part is taken out of each night first, as if all were at 1 au.
 // That leaves only H to fit, and no other n to explain a rise.
 pub fn held_curve_of(nights: [GoodNight], activity: F64) -> Curve? {
+  claim (result is none) == (nights.size < 3)
+  claim result is not some(held) or identical(held.law.activity, activity)
+
   at_one_au = nights.map(night => {
     level = night.point.level - activity * night.point.sun_term
     GoodNight { ..night, point: Point { ..night.point, sun_term: 0.0, level } }

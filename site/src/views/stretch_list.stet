@@ -40,7 +40,7 @@ pub view StretchList() {
     data_table.column("good_nights", "Good nights", sortable: false),
     data_table.column("absolute", "H", sortable: false, numeric: true),
     data_table.column("activity", "n", sortable: false, numeric: true),
-    data_table.column("hold", "Setting", has_data: false),
+    data_table.column("hold", "Setting", width: 170, has_data: false),
     data_table.actions_column("Edit"),
   ]
   live table = data_table.table(@rows, row => row.dates, @columns, is_paged: false)

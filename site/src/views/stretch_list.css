@@ -1,0 +1,1 @@
+.link { white-space: nowrap; }

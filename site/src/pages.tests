@@ -1,4 +1,5 @@
 // Helpers for the page tests.
+import csv
 import json
 import test_tabs { BrowserTab, css, open_blank_tab, role }
 import ./rules/diary { Diary, Instrument }
@@ -17,6 +18,13 @@ pub fn restore(tab: BrowserTab, contents: [u8]) {
   tab.click("Open a backup…")
   tab.add_file("backup.json", "application/json", contents)
   tab.drop_files(css(".drop-zone"), ["backup.json"])
+}
+
+// The rows of the log's CSV, with its heading first.
+pub fn spreadsheet(tab: BrowserTab) -> List<List<Text>> {
+  tab.click("Diaries")
+  tab.click("Download the log as CSV")
+  csv.rows((tab.downloads().last() else panic("nothing was downloaded")).text(), ',')
 }
 
 // The rows under Stretches, as their dates, note, good nights, H and n.

@@ -6,6 +6,7 @@ import unicode
 import ./breaks { Breaks }
 import ./distances { Table }
 import ./magnitude { Magnitude, Tenths }
+import ./ut { UtTime }
 
 pub type StarId = distinct Int
 pub type InstrumentId = distinct Int
@@ -29,13 +30,15 @@ pub type Sighting =
   | seen(brighter: StarId, fainter: StarId, tenths: Tenths)
   | missed(faintest: StarId)
 
-// `night` is the date of the evening, even for a look after midnight.
+// `night` is the date of the evening, even for a look after midnight. An entry that has a time in
+// `ut` keeps its night too, so that no other clock can move it.
 pub data Entry {
   night: Date,
   instrument: InstrumentId,
   sky: Sky,
   sighting: Sighting,
   note: Text = "",
+  ut: UtTime? = none,
 }
 
 pub type Refusal = blank_name | name_taken | in_use | gone | same_star

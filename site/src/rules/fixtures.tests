@@ -1,9 +1,10 @@
 // Helpers that the tests share.
-import time { Date }
+import time { Date, TimeOfDay }
 import ./breaks { HeldActivity }
 import ./diary { Diary, Entry, EntryId, Instrument, InstrumentId, Sighting, Sky, Star, StarId }
 import ./distances { Au, Row, Table }
 import ./magnitude { Magnitude, to_hundredths }
+import ./ut { UtTime }
 
 // Returns the night that's `number` days after 1 January 2020.
 pub fn night(number: Int) -> Date {
@@ -22,8 +23,8 @@ pub fn Desk.new() -> Desk {
   Desk { diary, binoculars, a, b, c }
 }
 
-pub fn Desk.log(edit self, number: Int, sighting: Sighting) -> ignorable EntryId {
-  @diary.add_entry(Entry { night: night(number), instrument: @binoculars, sky: :clear, sighting })
+pub fn Desk.log(edit self, number: Int, sighting: Sighting, ut: UtTime? = none) -> ignorable EntryId {
+  @diary.add_entry(Entry { night: night(number), instrument: @binoculars, sky: :clear, sighting, ut })
 }
 
 // Logs an estimate of exactly this magnitude, against a star that's made for it.
@@ -33,6 +34,7 @@ pub fn Desk.judge(
   magnitude: F64,
   instrument: InstrumentId? = none,
   sky: Sky = :clear,
+  ut: UtTime? = none,
 ) {
   exact = Magnitude.of(to_hundredths(magnitude)) else panic("that's out of range")
   star = @diary.add_star(Star { name: "Star {@diary.stars.size}", magnitude: exact })
@@ -42,6 +44,7 @@ pub fn Desk.judge(
     instrument: instrument else @binoculars,
     sky,
     sighting,
+    ut,
   })
 }
 
@@ -63,6 +66,12 @@ pub fn receding_magnitude(number: Int) -> F64 {
 
 // Returns the night of a date that's written as 2025-01-31.
 pub fn night_of(text: Str) -> Date { Date.parse(text) else panic("that's not a date") }
+
+// Returns the time in UT that's written as 2025-01-31 14:52.
+pub fn ut_of(text: Str) -> UtTime {
+  of_day = TimeOfDay.parse(text[11..]) else panic("that's not a time")
+  UtTime { date: night_of(text[..10]), hour: of_day.hour, minute: of_day.minute }
+}
 
 // A comet that comes from 2 au until 1 May 2025 and then leaves, in an instrument that reaches 12.
 // If H is 6 and n is 4, it passes that reach after 30 August.
@@ -88,6 +97,13 @@ pub fn every_fifth_night(magnitudes: [F64]) -> Desk {
 }
 
 pub const six_quiet_nights: List<F64> = [10.5, 10.4, 10.3, 10.2, 10.1, 10.0]
+
+// Those nights, and then 9.9 at 14:52 UT on 31 January.
+pub fn with_one_time() -> Desk {
+  var desk = every_fifth_night(six_quiet_nights)
+  desk.judge(approach_start + 30, 9.9, ut: ut_of("2025-01-31 14:52"))
+  desk
+}
 
 // It jumps by three magnitudes on 31 January, and is still fading on 6 April.
 pub const long_outburst: List<F64> = [

@@ -15,7 +15,7 @@ import ./words
 // A measurement and a limit have a column each, so that a spreadsheet's chart can't mix them.
 const columns: List<Text> = [
   "Night", "Magnitude", "Fainter than", "Comparison", "Instrument", "Sky", "Above curve",
-  "Counts as", "Notes",
+  "Counts as", "Notes", "UT",
 ]
 
 pub fn download_backup() {
@@ -49,6 +49,7 @@ fn cells(diary: Diary, line: Line) -> List<Text> {
     if line.excess is some(excess) { "{to_hundredths(excess)}" } else { "" },
     words.standing(line.standing),
     entry.note,
+    entry.ut?.for_report() else "",
   ]
 }
 

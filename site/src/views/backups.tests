@@ -1,6 +1,6 @@
 import test_tabs { BrowserTab, css, open_blank_tab, open_tab }
-import ../pages { listed_stretches, open_with, quiet_comet, restore }
-import ../rules/fixtures { every_fifth_night, receding_magnitude, six_quiet_nights }
+import ../pages { listed_stretches, open_with, quiet_comet, restore, spreadsheet }
+import ../rules/fixtures { every_fifth_night, receding_magnitude, six_quiet_nights, with_one_time }
 
 with test_tabs
 
@@ -39,7 +39,7 @@ const old_answers: List<Text> = [
   "Until about Aug 31, 2025 (Aug 7 to Dec 26).",
 ]
 
-test "a diary that was saved or backed up before there were breaks has none, and the same answers" {
+test "a diary that was saved or backed up before breaks and times has none, and the same answers" {
   tab = open_blank_tab()
   is_saved = each(true, false)
   if is_saved {
@@ -50,6 +50,7 @@ test "a diary that was saved or backed up before there were breaks has none, and
   if not is_saved { restore(tab, old_backup.bytes) }
   expect tab.texts(css(".figures .value, .episodes strong, .verdict")) == old_answers
   expect listed_stretches(tab) == ["The whole diary||5|6.0|4.0"]
+  expect spreadsheet(tab).map(row => row[9]) == ["UT", "", "", "", "", ""]
 }
 
 test "a file that isn't a backup is refused" {
@@ -144,8 +145,8 @@ test "the spreadsheet keeps limits out of the column of magnitudes" {
   rows = csv.rows(tab.downloads()[0].text(), ',')
   expect rows[0][1..3] == ["Magnitude", "Fainter than"]
   expect rows[13..].map(row => row.join("|")) == [
-    "2020-02-11|8.31||Star 15 (0) comet (10) C|Binoculars|Hazy|-0.39|Set aside: haze|",
-    "2020-02-12||7.00|Not seen, though A was|Binoculars|Clear||Limit|",
+    "2020-02-11|8.31||Star 15 (0) comet (10) C|Binoculars|Hazy|-0.39|Set aside: haze||",
+    "2020-02-12||7.00|Not seen, though A was|Binoculars|Clear||Limit||",
   ]
 }
 
@@ -156,4 +157,26 @@ test "the spreadsheet gives heights by each stretch's curve, and none where ther
   tab.click("Download the log as CSV")
   heights = csv.rows(tab.downloads()[0].text(), ',')[1..].map(row => row[6])
   expect heights[..9].all(it => it.to_float()?.is_near(0.0, 0.03) == true) and heights[9..] == [""]
+}
+
+test "the spreadsheet's last column has an entry's UT, and is blank if it has none" {
+  rows = spreadsheet(open_with(with_one_time().diary))
+  expect rows.map(row => row[row.size - 1]) == ["UT", "", "", "", "", "", "", "2025 01 31.62"]
+  expect rows[7][..2] == ["2025-01-31", "9.90"]
+}
+
+test "a time and its night are the same after a reload, and in a backup on another clock" {
+  home = open_with(with_one_time().diary, zone: "Asia/Tokyo")
+  rows = spreadsheet(home)
+  home.reload()
+  expect spreadsheet(home) == rows
+  home.click("Diaries")
+  home.click("Download a backup")
+
+  away = open_blank_tab(browser: "phone")
+  away.set_time_zone(each("Asia/Singapore", "America/Los_Angeles"))
+  away.visit("/")
+  restore(away, home.downloads()[home.downloads().size - 1].body)
+  expect away.texts(css("main")) == home.texts(css("main"))
+  expect spreadsheet(away) == rows
 }

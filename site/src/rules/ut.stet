@@ -1,0 +1,21 @@
+// A date and time in UT, to the minute, as a comet report gives it.
+import time { Date, Hour, MinuteOrSecond }
+
+pub data UtTime { date: Date, hour: Hour, minute: MinuteOrSecond }
+
+// The time of day in hundredths of a day, which is 100 in its last seven minutes.
+fn UtTime.hundredths(self) -> Int {
+  // It's the nearest, and a half rounds up. A hundredth is 864 seconds.
+  claim -432 < result * 864 - (@hour * 3600 + @minute * 60) <= 432
+
+  ((@hour * 60 + @minute) * 100 + 720) / 1440
+}
+
+// Writes it with a decimal day, as in 2025 01 31.62.
+pub fn UtTime.for_report(self) -> Text {
+  rounded = @hundredths()
+
+  // No Date holds the day after the last of 9999.
+  day = @date.plus_days(rounded / 100) else return "10000 01 01.00"
+  "{day.year.zero_pad(4)} {day.month.zero_pad(2)} {day.day.zero_pad(2)}.{(rounded % 100).zero_pad(2)}"
+}

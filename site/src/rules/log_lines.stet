@@ -2,7 +2,7 @@
 import ./analysis { Analysis, Standing }
 import ./diary { Diary, Entry, EntryId }
 import ./magnitude
-import ./readings { Reading }
+import ./readings { Measurement, Reading }
 
 // A limit has no `standing` and no `excess` over the curve.
 pub data Line {
@@ -34,7 +34,11 @@ pub fn lines(diary: Diary, analysis: Analysis) -> List<Line> {
   // Taking the two kinds apart keeps the proof quick.
   prove every line in seen { is_true_to(line, diary, analysis) }
   prove every line in missed { is_true_to(line, diary, analysis) }
-  (seen + missed).sorted_by(line => (line.entry.night, line.id)).reversed()
+  (seen + missed).sorted_by(line => (line.entry.when(), line.id)).reversed()
+}
+
+pub fn latest_estimate(diary: Diary) -> Measurement? {
+  readings.measurements(diary).max_by(it => (it.entry.when(), it.id))
 }
 
 // A line has its entry's present reading. A miss counts as nothing, and has no height.

@@ -3,6 +3,10 @@ import time { Date, Hour, MinuteOrSecond }
 
 pub data UtTime { date: Date, hour: Hour, minute: MinuteOrSecond }
 
+pub fn UtTime.minutes_since_1970(self) -> Int {
+  Int(@date.day_number()) * 1440 + @hour * 60 + @minute
+}
+
 // The time of day in hundredths of a day, which is 100 in its last seven minutes.
 fn UtTime.hundredths(self) -> Int {
   // It's the nearest, and a half rounds up. A hundredth is 864 seconds.

@@ -3,7 +3,7 @@ import locale
 import ../rules/analysis { Analysis }
 import ../rules/curve
 import ../rules/forecast { Forecast }
-import ../rules/readings
+import ../rules/log_lines
 import ../rules/stretches { Stretch }
 import ../shelf
 import ./swatch { instrument_name }
@@ -36,7 +36,7 @@ view Figure(name: Str, value: Str? = none, remark: Str, caveats: view()) {
 }
 
 view Latest() {
-  match readings.measurements(shelf.diary).max_by(it => (it.entry.night, it.id)) {
+  match log_lines.latest_estimate(shelf.diary) {
     some(latest) => <Figure
       name="Latest estimate"
       value="{latest.magnitude}"

@@ -3,7 +3,7 @@ import fields
 import icons { Icon }
 import locale
 import time { Date }
-import extra/data_table { DataTable, Query }
+import extra/data_table { DataTable, Query, Sort }
 import ../rules/diary { Diary, EntryId, InstrumentId }
 import ../rules/log_lines { Line }
 import ../rules/magnitude { Hundredths, to_hundredths }
@@ -52,7 +52,18 @@ fn Row.of(diary: Diary, line: Line) -> Row {
 
 pub view Log() {
   var query = Query { page_size: 10 }
-  live rows = log_lines.lines(shelf.diary, shelf.analysis).map(line => Row.of(shelf.diary, line))
+  live latest_first = log_lines.lines(shelf.diary, shelf.analysis)
+
+  // The table leaves a night's rows as it's given them, whichever way the nights run.
+  live is_rising =
+    data_table.read_sorts(@query.sort).has(Sort { field: "night", is_descending: false })
+  live lines = if @is_rising {
+    @latest_first.sorted_by(line => line.entry.when())
+  } else {
+    @latest_first
+  }
+
+  live rows = @lines.map(line => Row.of(shelf.diary, line))
   live columns = [
     data_table.column("night", "Night"),
     data_table.column("magnitude", "Magnitude", cell_class: "card-top"),

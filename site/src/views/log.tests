@@ -1,7 +1,7 @@
 import test_tabs { css }
-import ../pages { open_with, quiet_comet }
+import ../pages { open_with, quiet_comet, spreadsheet }
 import ../rules/diary { Instrument }
-import ../rules/fixtures { Desk, receding_magnitude }
+import ../rules/fixtures { Desk, approach_start, receding_magnitude, ut_of }
 
 with test_tabs
 
@@ -42,4 +42,32 @@ test "sorting by magnitude never puts a limit among the measurements" {
   tab = open_with(desk.diary)
   tab.click("Magnitude")
   expect tab.texts(css(".reading")) == ["7.50", "8.50", "fainter than 8.00"]
+}
+
+test "a night's entries go by their times, with none as earliest and ties in the order logged" {
+  var desk = Desk.approaching()
+  desk.judge(approach_start + 30, 8.6, ut: ut_of("2025-02-01 00:10"))
+  desk.judge(approach_start + 30, 8.4, ut: ut_of("2025-01-31 23:50"))
+  desk.judge(approach_start + 30, 8.2)
+  desk.log(approach_start + 30, :missed(desk.a), ut: ut_of("2025-02-01 00:30"))
+  desk.judge(approach_start + 30, 8.7, ut: ut_of("2025-02-01 00:10"))
+  desk.judge(approach_start + 30, 8.5, ut: ut_of("2025-01-31 23:51"))
+  desk.judge(approach_start + 30, 8.3)
+  desk.judge(approach_start + 29, 8.1, ut: ut_of("2025-01-31 01:00"))
+  tab = open_with(desk.diary)
+
+  estimates: List<Text> = ["8.10", "8.20", "8.30", "8.40", "8.50", "8.60", "8.70"]
+  expect spreadsheet(tab)[1..].map(row => row[1]) == estimates + [""]
+  expect tab.texts(css(".reading")).reversed() == estimates + ["fainter than 7.00"]
+  expect tab.texts(css(".figures .value"))[0] == "8.70"
+}
+
+test "with the oldest night first, its times rise too, and entries with none keep their places" {
+  var desk = Desk.approaching()
+  desk.judge(approach_start + 30, 8.4, ut: ut_of("2025-01-31 13:00"))
+  desk.judge(approach_start + 30, 8.3, ut: ut_of("2025-01-31 11:00"))
+  for magnitude in [8.2, 8.1] { desk.judge(approach_start + 29, magnitude) }
+  tab = open_with(desk.diary)
+  tab.click("Night")
+  expect tab.texts(css(".reading")) == ["8.10", "8.20", "8.30", "8.40"]
 }

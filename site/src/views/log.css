@@ -1,3 +1,5 @@
+.night { display: grid; }
+.ut { color: var(--muted-foreground); font-weight: 400; }
 .comparison { display: grid; overflow-wrap: anywhere; }
 .note { color: var(--muted-foreground); font-style: italic; }
 .reading:not(.muted) { font-weight: 600; }

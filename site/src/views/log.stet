@@ -16,6 +16,7 @@ import ./words
 pub data Row {
   id: EntryId,
   night: Date,
+  ut: Text,
   magnitude: Hundredths?,
   reading: Text,
   comparison: Text,
@@ -37,6 +38,7 @@ fn Row.of(diary: Diary, line: Line) -> Row {
   Row {
     id: line.id,
     night: entry.night,
+    ut: entry.ut.map(ut => words.ut_time(ut)) else "",
     magnitude: if line.reading is :measured(magnitude) { magnitude } else { none },
     reading: words.reading(line.reading),
     comparison: words.comparison(diary, entry.sighting),
@@ -65,7 +67,7 @@ pub view Log() {
 
   live rows = @lines.map(line => Row.of(shelf.diary, line))
   live columns = [
-    data_table.column("night", "Night"),
+    data_table.column("night", "Night", also_shows: ["ut"]),
     data_table.column("magnitude", "Magnitude", cell_class: "card-top"),
     data_table.column("comparison", "Comparison", sortable: false, cell_class: "wrap", also_shows: [
       "note",
@@ -88,7 +90,10 @@ pub view Log() {
   <DataTable table={@table} label="Log" empty="Nothing is logged yet.">
     view cell(row, field) {
       match field {
-        "night" => "{locale.date(row.night)}"
+        "night" => <div class="night">
+          <span>{locale.date(row.night)}</span>
+          if not row.ut.is_empty() { <small class="ut">{row.ut}</small> }
+        </div>
         "magnitude" => <span class="reading" class.muted={row.magnitude is none}>
           {row.reading}
         </span>

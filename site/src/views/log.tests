@@ -1,7 +1,7 @@
-import test_tabs { css }
+import test_tabs { css, wait }
 import ../pages { open_with, quiet_comet, spreadsheet }
 import ../rules/diary { Instrument }
-import ../rules/fixtures { Desk, approach_start, receding_magnitude, ut_of }
+import ../rules/fixtures { Desk, approach_start, receding_magnitude, ut_of, with_one_time }
 
 with test_tabs
 
@@ -70,4 +70,18 @@ test "with the oldest night first, its times rise too, and entries with none kee
   tab = open_with(desk.diary)
   tab.click("Night")
   expect tab.texts(css(".reading")) == ["8.10", "8.20", "8.30", "8.40"]
+}
+
+test "the log shows an entry's UT beside its night, on a phone too, and can be searched for it" {
+  var desk = with_one_time()
+  desk.log(approach_start + 30, :missed(desk.a), ut: ut_of("2025-02-01 00:05"))
+  tab = open_with(desk.diary)
+  tab.resize(each(1280, 390, 320), 800)
+  expect tab.texts(css(".night"))[..3]
+    == ["Jan 31, 2025 Feb 1, 2025, 00:05 UT", "Jan 31, 2025 Jan 31, 2025, 14:52 UT", "Jan 26, 2025"]
+  expect not tab.overflows_horizontally(css("tbody tr:first-child td:first-child"))
+  expect not tab.overflows_horizontally(css("html"))
+  tab.type("Search", "14:52")
+  wait(1s)
+  expect tab.texts(css(".reading")) == ["9.90"]
 }

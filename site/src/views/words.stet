@@ -8,8 +8,14 @@ import ../rules/diary { Diary, Refusal, Sighting }
 import ../rules/magnitude { to_hundredths }
 import ../rules/readings { Reading }
 import ../rules/stretches { Stretch }
+import ../rules/ut { UtTime }
 
 pub fn day(date: Date) -> Text { locale.date(date, :month_and_day) }
+
+// UT is on a 24-hour clock in any language.
+pub fn ut_time(it: UtTime) -> Text {
+  "{locale.date(it.date)}, {it.hour.zero_pad(2)}:{it.minute.zero_pad(2)} UT"
+}
 
 pub fn span(first: Date, last: Date) -> Text {
   if first == last { return locale.date(first) }

@@ -1,6 +1,6 @@
 import test_tabs { css }
 import ../pages { open_with, quiet_comet }
-import ../rules/fixtures { slow_fader }
+import ../rules/fixtures { slow_fader, with_one_time }
 
 with test_tabs
 
@@ -25,4 +25,14 @@ test "a dot's working uses its own stretch's curve, and there's none without one
   tab.click("Cancel")
   tab.click(css(`.estimate[data-tip^="Jul 30,"]`))
   expect tab.count(css(".working")) == 0
+}
+
+test "a dot's working has its UT, even when there's no curve, and on a phone too" {
+  has_curve = each(true, false)
+  desk = if has_curve { with_one_time() } else { with_one_time().with_break("2025-01-31") }
+  tab = open_with(desk.diary)
+  tab.resize(each(1280, 390), 800)
+  tab.click(css(`.estimate[data-tip^="Jan 31,"]`))
+  shown = tab.texts(css(".working dd"))
+  expect shown[0] == "Jan 31, 2025, 14:52 UT" and shown.size == if has_curve { 7 } else { 1 }
 }

@@ -2,7 +2,6 @@
 import json { Json }
 import locale
 import storage
-import time
 import extra/undo
 import ./rules/analysis { Analysis }
 import ./rules/diary { Diary }
@@ -95,8 +94,8 @@ fn overwrite(restored: Diary) {
   @store.change(shelf => shelf.diaries[id] = restored)
 }
 
-pub fn local_time() -> LocalTime {
-  now = Clock.now()
-  shifted = now + (locale.utc_offset(now) else panic("the clock is out of range"))
-  LocalTime { date: time.date(shifted), hour: time.time_of_day(shifted).hour }
+pub fn local_time() -> LocalTime { local_time_at(Clock.now()) }
+
+pub fn local_time_at(moment: Moment) -> LocalTime {
+  LocalTime.at(moment, locale.utc_offset(moment) else panic("the clock is out of range"))
 }

@@ -43,7 +43,7 @@ pub data Entry {
 
 // Entries sort by this: by night, and then by time, with those that have none first.
 pub fn Entry.when(self) -> (Date, Bool, Int) {
-  if @ut is some(ut) { (@night, true, ut.minutes_since_1970()) } else { (@night, false, 0) }
+  if @ut is some(ut) { (@night, true, ut.start().seconds()) } else { (@night, false, 0) }
 }
 
 pub type Refusal = blank_name | name_taken | in_use | gone | same_star

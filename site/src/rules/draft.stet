@@ -5,12 +5,15 @@ import ./diary { Diary, Entry, EntryId, InstrumentId, Sighting, Sky, Star, StarI
 import ./evenings { LocalTime }
 import ./magnitude { Magnitude, Tenths }
 import ./readings { Reading }
+import ./ut { UtDraft, UtTime }
 
 // `magnitude` only counts if the diary has no star of this name.
 pub data StarDraft { name: Text = "", magnitude: Magnitude? = none }
 
+// `night` only counts while there's no `ut`.
 pub data Draft {
   night: Date?,
+  ut: UtDraft? = none,
   instrument: InstrumentId?,
   sky: Sky = :clear,
   is_seen: Bool = true,
@@ -25,6 +28,9 @@ pub type Gap =
   | no_night
   | future_night
   | evening_to_come
+  | no_ut_date
+  | no_ut_time
+  | minute_to_come
   | no_instrument
   | no_star
   | no_magnitude(star: Text)
@@ -38,6 +44,7 @@ pub fn Draft.blank(diary: Diary, tonight: Date) -> Draft {
 pub fn Draft.of(diary: Diary, entry: Entry) -> Draft {
   draft = Draft {
     night: entry.night,
+    ut: entry.ut.map(it => UtDraft.of(it)),
     instrument: entry.instrument,
     sky: entry.sky,
     note: entry.note,
@@ -68,8 +75,32 @@ pub fn Draft.reading(self, diary: Diary) -> Reading? {
   )
 }
 
+// Returns the night that a save would give the entry, in place of `saved` if it's a correction.
+// `clock` gives what the observer's own clock says at a moment.
+pub fn Draft.night_by(self, saved: Entry?, clock: pure fn(Moment) -> LocalTime) -> Date? {
+  typed = @ut else return @night
+  night = clock((try typed.value()).start()).night()
+
+  // This may not be the clock that the entry was timed on. If a small correction could move it, one
+  // night could become two.
+  if saved is some(entry) and entry.ut is some(ut) and clock(ut.start()).night() == night {
+    return entry.night
+  }
+
+  night
+}
+
+pub fn entry_at(diary: Diary, id: EntryId?) -> Entry? { diary.entries.get(try id) }
+
 // Adds the entry and its new stars, or with an `id`, corrects that entry.
-pub fn Draft.save(self, edit diary: Diary, id: EntryId?, now: LocalTime) {
+pub fn Draft.save(
+  self,
+  edit diary: Diary,
+  id: EntryId?,
+  now: Moment,
+  clock: pure fn(Moment) -> LocalTime,
+) {
+  spec dated = @night_by(entry_at(old diary, id), clock)
   claim succeeds or identical(diary, old diary)
 
   // No night adds a break or moves a held n.
@@ -78,7 +109,7 @@ pub fn Draft.save(self, edit diary: Diary, id: EntryId?, now: LocalTime) {
   // A save that succeeds has stored the entry, and has lost or changed no other.
   claim fails or any saved, entry in diary.entries {
     (if id is some(known) { saved == known } else { not (old diary).entries.has(saved) })
-      and entry.night == @night
+      and entry.night == dated
       and entry.instrument == @instrument
       and entry.sky == @sky
   }
@@ -87,12 +118,13 @@ pub fn Draft.save(self, edit diary: Diary, id: EntryId?, now: LocalTime) {
     other == id or diary.entries.get(other) == entry
   }
 
-  // What's saved has the draft's date, which before 15:00 is never today's, and is a miss just if
+  // What's saved has the draft's night, which before 15:00 is never today's, and is a miss just if
   // the draft is.
   claim every saved, entry in diary.entries {
     if (old diary).entries.get(saved) != entry {
-      entry.night == @night
-        and (entry.night < now.date or (entry.night == now.date and now.hour >= 15))
+      entry.night == dated
+        and (entry.night < clock(now).date
+          or (entry.night == clock(now).date and clock(now).hour >= 15))
         and (entry.sighting is :missed(_)) == not @is_seen
     }
   }
@@ -102,9 +134,11 @@ pub fn Draft.save(self, edit diary: Diary, id: EntryId?, now: LocalTime) {
     diary.differs_only_in_misses(old diary)
   }
 
-  night = @night else fail Gap.no_night
-  if not now.has_reached(night) {
-    fail if night == now.date { Gap.evening_to_come } else { Gap.future_night }
+  ut = @checked_ut(now)
+  night = @night_by(entry_at(diary, id), clock) else fail Gap.no_night
+  local = clock(now)
+  if not local.has_reached(night) {
+    fail if night == local.date and ut is none { Gap.evening_to_come } else { Gap.future_night }
   }
 
   instrument = @instrument else fail Gap.no_instrument
@@ -112,9 +146,16 @@ pub fn Draft.save(self, edit diary: Diary, id: EntryId?, now: LocalTime) {
   // The work is done on a copy, so that a refused entry leaves no new stars behind.
   var changed = copy diary
   sighting = @sighting(edit changed)
-  entry = Entry { night, instrument, sky: @sky, sighting, note: unicode.trim(@note) }
+  entry = Entry { night, instrument, sky: @sky, sighting, note: unicode.trim(@note), ut }
   if id is some(known) { changed.correct_entry(known, entry) } else { _ = changed.add_entry(entry) }
   diary = changed
+}
+
+fn Draft.checked_ut(self, now: Moment) -> UtTime? {
+  typed = @ut else return none
+  ut = typed.value() else fail if typed.date is none { Gap.no_ut_date } else { Gap.no_ut_time }
+  if ut.start() > now { fail Gap.minute_to_come }
+  ut
 }
 
 fn Draft.sighting(self, edit diary: Diary) -> Sighting {

@@ -1,10 +1,26 @@
 // A date and time in UT, to the minute, as a comet report gives it.
-import time { Date, Hour, MinuteOrSecond }
+import time { Date, Hour, MinuteOrSecond, TimeOfDay }
 
 pub data UtTime { date: Date, hour: Hour, minute: MinuteOrSecond }
 
-pub fn UtTime.minutes_since_1970(self) -> Int {
-  Int(@date.day_number()) * 1440 + @hour * 60 + @minute
+pub fn UtTime.of_day(self) -> TimeOfDay { TimeOfDay { hour: @hour, minute: @minute, second: 0, ms: 0 } }
+
+// When this minute begins.
+pub fn UtTime.start(self) -> Moment { @date.at(@of_day()) }
+
+// A time as it's being filled in.
+pub data UtDraft { date: Date?, of_day: TimeOfDay? }
+
+pub fn UtDraft.of(ut: UtTime) -> UtDraft { UtDraft { date: ut.date, of_day: ut.of_day() } }
+
+// The minute that a moment falls in.
+pub fn UtDraft.at(moment: Moment) -> UtDraft {
+  UtDraft { date: time.date(moment), of_day: time.time_of_day(moment.round_down(1m)) }
+}
+
+pub fn UtDraft.value(self) -> UtTime? {
+  of_day = try @of_day
+  UtTime { date: try @date, hour: of_day.hour, minute: of_day.minute }
 }
 
 // The time of day in hundredths of a day, which is 100 in its last seven minutes.

@@ -16,8 +16,9 @@ pub view EntryForm(id: EntryId?) {
   var problem: Text? = none
 
   fn save() {
-    (filled, entry_id, now) = (copy @entry, id, shelf.local_time())
-    shelf.change(diary => filled.save(edit diary, entry_id, now)) catch e {
+    (filled, entry_id, now) = (copy @entry, id, Clock.now())
+    night = filled.night_by(draft.entry_at(shelf.diary, id), shelf.local_time_at)
+    shelf.change(diary => filled.save(edit diary, entry_id, now, shelf.local_time_at)) catch e {
       @problem = match e {
         Gap(gap) => explain(gap)
         Refusal(refusal) => words.refusal(refusal)
@@ -27,9 +28,9 @@ pub view EntryForm(id: EntryId?) {
     }
 
     if not shelf.has_save_failed
-        and filled.night is some(night)
+        and night is some(date)
         and filled.reading(shelf.diary) is some(reading) {
-      toasts.show("Saved {locale.date(night)} as {words.reading(reading)}.", kind: :success)
+      toasts.show("Saved {locale.date(date)} as {words.reading(reading)}.", kind: :success)
     }
 
     editors.close()
@@ -81,6 +82,9 @@ fn explain(gap: Gap) -> Text {
     :future_night => "That night hasn’t come yet."
     :evening_to_come =>
       "That night hasn’t come yet. After midnight, give the date of the evening before."
+    :no_ut_date => "Give the date in UT."
+    :no_ut_time => "Give the time in UT."
+    :minute_to_come => "That time hasn’t come yet. Give it in UT, and not by your own clock."
     :no_instrument => "Choose an instrument."
     :no_star => "Name each star that you compared with."
     :no_magnitude(star) => "{star} is new to this diary, so give its magnitude."

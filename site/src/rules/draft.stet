@@ -35,10 +35,17 @@ pub type Gap =
   | no_star
   | no_magnitude(star: Text)
 
-// A new entry starts with the instrument that was used last.
-pub fn Draft.blank(diary: Diary, tonight: Date) -> Draft {
-  instrument = diary.entries.values().last()?.instrument else diary.instruments.keys().first()
-  Draft { night: tonight, instrument }
+// A new entry starts with the instrument of the last one that was added, and is dated the same way.
+pub fn Draft.blank(diary: Diary, tonight: Date, now: Moment) -> Draft {
+  last = diary.entries.values().last()
+  instrument = last?.instrument else diary.instruments.keys().first()
+  Draft { night: tonight, ut: if last?.ut is none { none } else { UtDraft.at(now) }, instrument }
+}
+
+// What the form offers when UT is chosen. The present moment would move a `saved` entry to tonight.
+pub fn Draft.offered_ut(self, saved: Entry?, now: Moment) -> UtDraft {
+  entry = saved else return UtDraft.at(now)
+  if entry.ut is some(ut) { UtDraft.of(ut) } else { UtDraft { date: @night, of_day: none } }
 }
 
 pub fn Draft.of(diary: Diary, entry: Entry) -> Draft {

@@ -8,7 +8,7 @@ fn in_denver(moment: Moment) -> LocalTime { LocalTime.at(moment, -7h) }
 fn evening(number: Int) -> Moment { night(number).start_of_day() + 21h }
 
 fn comparing(desk: Desk, brighter: StarDraft, fainter: StarDraft) -> Draft {
-  Draft { ..Draft.blank(desk.diary, night(0)), brighter, fainter, tenths: 2 }
+  Draft { ..Draft.blank(desk.diary, night(0), evening(0)), brighter, fainter, tenths: 2 }
 }
 
 test "a known star keeps its magnitude, and a new one joins the diary" {

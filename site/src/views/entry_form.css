@@ -1,4 +1,4 @@
-.circumstances { display: grid; grid-template-columns: 9.5rem 1fr 7.5rem; gap: 0.75rem; }
+.circumstances { display: grid; grid-template-columns: 1fr 7.5rem; gap: 0.75rem; }
 .stars { display: grid; grid-template-columns: 1fr 1fr; gap: 0.75rem 1.25rem; }
 .star-field { display: grid; grid-template-columns: 1fr 4.2rem; gap: 0.4rem; }
 label, input, select, .star-field :global(input) { width: 100%; min-width: 0; }
@@ -22,7 +22,5 @@ label, input, select, .star-field :global(input) { width: 100%; min-width: 0; }
 output { color: var(--foreground); font-family: var(--font-heading); font-size: 1.6rem; }
 
 @media (width < 36rem) {
-  .circumstances { grid-template-columns: 1fr 1fr; }
-  .circumstances label:nth-child(2) { grid-column: 1 / -1; order: 1; }
   .stars { grid-template-columns: 1fr; }
 }

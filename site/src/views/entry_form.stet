@@ -1,11 +1,11 @@
 // The form that logs a night, or corrects an entry.
-import editing
 import locale
 import widgets/combobox
 import widgets/toasts
 import ../rules/diary { EntryId, Refusal, Sky }
 import ../rules/draft { Draft, Gap, StarDraft }
 import ../shelf
+import ./dating { Dating }
 import ./editors { FormDialog }
 import ./magnitude_field { MagnitudeField }
 import ./words
@@ -48,6 +48,7 @@ pub view EntryForm(id: EntryId?) {
       }
     }
     if id is some(known) { <Working id={known}/> }
+    <Dating entry={edit @entry} saved={draft.entry_at(shelf.diary, id)}/>
     <Circumstances entry={edit @entry}/>
     <div class="segmented" role="group" aria-label="Was it seen?">
       <button type="button" aria-pressed={@entry.is_seen} on.click={@entry.is_seen = true}>
@@ -63,10 +64,10 @@ pub view EntryForm(id: EntryId?) {
 }
 
 fn first_draft(id: EntryId?) -> Draft {
-  if id is some(known) and shelf.diary.entries.get(known) is some(entry) {
+  if draft.entry_at(shelf.diary, id) is some(entry) {
     Draft.of(shelf.diary, entry)
   } else {
-    Draft.blank(shelf.diary, shelf.local_time().tonight())
+    Draft.blank(shelf.diary, shelf.local_time().tonight(), Clock.now())
   }
 }
 
@@ -92,13 +93,7 @@ fn explain(gap: Gap) -> Text {
 }
 
 view Circumstances(edit entry: Draft) {
-  // A field that's tied straight to a date would drop a half-typed one at the next click.
-  var night = editing.Draft.of(@entry.night)
-
   <div class="circumstances">
-    <label>
-      "Evening of" <input type="date" value={edit @night} on.input={@entry.night = @night.value()}/>
-    </label>
     <label>
       "Instrument"
       <select value={edit @entry.instrument}>

@@ -1,0 +1,140 @@
+import test_tabs { BrowserTab, css, open_tab, wait }
+import ../pages { open_with, spreadsheet }
+import ../rules/fixtures { every_fifth_night, six_quiet_nights, with_one_time }
+
+with test_tabs
+
+const in_ut = "Give the time, in UT"
+const last_row = "Edit Jan 26, 2025, Binoculars"
+const timed_row = "Edit Jan 31, 2025, Binoculars"
+
+fn open_quiet(zone: Str = "Asia/Tokyo") -> BrowserTab {
+  open_with(every_fifth_night(six_quiet_nights).diary, zone: zone)
+}
+
+// `when` is an evening, as 2025-01-31, or a time in UT, as 2025-01-31 14:52.
+fn give_date(tab: BrowserTab, when: Str) {
+  (date, of_day) = when.cut(' ')
+  if tab.is_checked(in_ut) == (of_day is none) { tab.click(in_ut) }
+  tab.type(if of_day is none { "Evening of" } else { "UT date" }, date)
+  if of_day is some(typed) { tab.type("UT time", typed) }
+}
+
+fn name_stars(tab: BrowserTab, magnitude: Str) {
+  tab.type("Brighter star", "HD {magnitude}")
+  if tab.is_enabled("Brighter star’s magnitude") {
+    tab.type("Brighter star’s magnitude", magnitude)
+  }
+
+  tab.type("Fainter star", "Star 3")
+  tab.type("Tenths from the brighter star", "0")
+}
+
+fn log(tab: BrowserTab, magnitude: Str, when: Str) {
+  tab.click("Log a night")
+  give_date(tab, when)
+  name_stars(tab, magnitude)
+  tab.click("Save")
+}
+
+// Each row of the CSV from the sixth, as its night, magnitude and UT.
+fn last_rows(tab: BrowserTab) -> List<Text> {
+  spreadsheet(tab)[6..].map(row => "{row[0]}|{row[1]}|{row[9]}")
+}
+
+fn figures(tab: BrowserTab) -> List<Text> { tab.texts(css(".figures .value")) }
+
+fn typed_ut(tab: BrowserTab) -> Text { "{tab.value("UT date")} {tab.value("UT time")}" }
+
+fn wait_until(moment: Str) {
+  wait((time.parse(moment) else panic("that's not a time")) - Clock.now())
+}
+
+test "an estimate in UT is shown as typed and counts like any other, and the next opens in UT" {
+  tab = open_quiet()
+  log(tab, "9.9", "2025-01-31 14:52")
+  expect tab.is_visible("Saved Jan 31, 2025 as 9.90.")
+  expect tab.texts(css(".ut")) == ["Jan 31, 2025, 14:52 UT"]
+  expect last_rows(tab) == ["2025-01-26|10.00|", "2025-01-31|9.90|2025 01 31.62"]
+  expect figures(tab) == ["9.90", "6.1", "3.8", "Sep 2, 2025"]
+
+  wait_until("2027-03-03T22:07:30Z")
+  tab.click("Log a night")
+  expect typed_ut(tab) == "2027-03-03 22:07" and not tab.is_visible("Evening of")
+  tab.press("escape")
+  expect tab.count(css("dialog")) == 0
+}
+
+test "a miss takes a time too" {
+  tab = open_quiet()
+  tab.click("Log a night")
+  give_date(tab, "2025-01-31 13:00")
+  tab.click("I couldn’t see it")
+  tab.type("Faintest star you could see", "A")
+  tab.click("Save")
+  expect last_rows(tab)[1..] == ["2025-01-31||2025 01 31.54"]
+}
+
+test "a new form follows the last entry that was added, and not the latest or the last edited" {
+  tab = open_quiet()
+  log(tab, "9.8", "2025-01-31 13:00")
+  log(tab, "9.9", "2025-01-31 11:00")
+  log(tab, "10.0", "2025-01-31")
+  expect last_rows(tab)[1..]
+    == ["2025-01-31|10.00|", "2025-01-31|9.90|2025 01 31.46", "2025-01-31|9.80|2025 01 31.54"]
+  expect tab.texts(css(".reading"))[..3] == ["9.80", "9.90", "10.00"] and figures(tab)[0] == "9.80"
+
+  tab.click(last_row)
+  give_date(tab, "2025-01-26 12:00")
+  tab.click("Save")
+  tab.click("Log a night")
+  expect tab.is_visible("Evening of") and not tab.is_visible("UT time")
+}
+
+test "UT offers the present minute, and refuses the next or a missing part with no change" {
+  tab = open_quiet()
+  before = tab.stored(:local, "comet-diaries")
+  tab.click("Log a night")
+  name_stars(tab, "9.9")
+  wait_until("2027-03-03T12:00:30Z")
+  tab.click(in_ut)
+  expect typed_ut(tab) == "2027-03-03 12:00"
+
+  for (when, reason) in [
+    ("2027-03-03 12:01", "That time hasn’t come yet. Give it in UT, and not by your own clock."),
+    ("2027-03-03 ", "Give the time in UT."),
+    (" 12:00", "Give the date in UT."),
+  ] {
+    give_date(tab, when)
+    tab.click("Save")
+    expect tab.texts(css("dialog [role=alert]")) == [reason]
+    expect tab.stored(:local, "comet-diaries") == before
+  }
+
+  for _ in 0..2 { tab.click(in_ut) }
+  tab.click("Save")
+  expect last_rows(tab)[1..] == ["2027-03-03|9.90|2027 03 03.50"]
+}
+
+test "an old entry is given a time, keeps it through an edit, and loses it, which Undo reverses" {
+  tab = open_quiet()
+  tab.click(last_row)
+  tab.click(in_ut)
+  expect typed_ut(tab) == "2025-01-26 "
+  tab.type("UT time", "12:00")
+  tab.click("Save")
+  expect figures(tab) == ["10.00", "6.1", "3.9", "Sep 1, 2025"]
+
+  tab.click(last_row)
+  tab.type("Notes", "A short tail")
+  tab.click("Save")
+  expect last_rows(tab) == ["2025-01-26|10.00|2025 01 26.50"]
+
+  tab.click(last_row)
+  tab.click(in_ut)
+  expect tab.value("Evening of") == "2025-01-26"
+  tab.click("Save")
+  expect last_rows(tab) == ["2025-01-26|10.00|"]
+  tab.click("Undo")
+  expect last_rows(tab) == ["2025-01-26|10.00|2025 01 26.50"]
+}

@@ -138,3 +138,100 @@ test "an old entry is given a time, keeps it through an edit, and loses it, whic
   tab.click("Undo")
   expect last_rows(tab) == ["2025-01-26|10.00|2025 01 26.50"]
 }
+
+test "two bright estimates of one night never confirm an outburst, whichever midnight parts them" {
+  (zone, first, second) = each(
+    ("Asia/Tokyo", "2025-01-31 14:30", "2025-01-31 19:00"),
+    ("Europe/Madrid", "2025-01-31 22:30", "2025-02-01 03:00"),
+    ("America/Denver", "2025-01-31", "2025-02-01 04:00"),
+  )
+  tab = open_quiet(zone: zone)
+  log(tab, "8.0", first)
+  log(tab, "8.1", second)
+  expect tab.texts(css(".standing"))[..2] == ["Unconfirmed", "Unconfirmed"]
+  expect last_rows(tab)[1..].map(row => row[..10]) == ["2025-01-31", "2025-01-31"]
+}
+
+test "a time's night goes by the clock as it was then, in summer or winter, and in any year" {
+  tab = open_quiet(zone: "America/New_York")
+  tab.click("Log a night")
+  for (when, evening) in [
+    ("2025-07-10 19:30", "Jul 10, 2025"),
+    ("2025-01-10 19:30", "Jan 9, 2025"),
+    ("1000-01-01 00:00", "Dec 31, 999"),
+    ("9999-12-31 23:59", "Dec 31, 9999"),
+  ] {
+    give_date(tab, when)
+    expect tab.texts(css(".counted")) == ["It counts for the evening of {evening}."]
+  }
+
+  // A date field takes a year like this to be half typed.
+  give_date(tab, "0002-01-01 00:00")
+  expect (tab.count(css(".counted")), tab.count(css("input:invalid"))) == (0, 1)
+}
+
+test "a time that's changed can move its entry, which stays there when the time is taken away" {
+  tab = open_with(with_one_time().diary, zone: "Asia/Tokyo")
+  tab.click(timed_row)
+  give_date(tab, "2025-02-03 00:30")
+  expect tab.texts(css(".counted")) == [
+    "By this device’s clock, that moves it from the evening of Jan 31, 2025 to that of Feb 2, 2025.",
+  ]
+  tab.click("Save")
+  expect tab.is_visible("Saved Feb 2, 2025 as 9.90.")
+  expect last_rows(tab)[1..] == ["2025-02-02|9.90|2025 02 03.02"]
+
+  tab.click("Edit Feb 2, 2025, Binoculars")
+  tab.click(in_ut)
+  tab.click("Save")
+  expect last_rows(tab)[1..] == ["2025-02-02|9.90|"]
+}
+
+test "on another clock, neither a note nor a small correction moves an entry to another night" {
+  (field, typed, reported) = each(("Notes", "A tail", "31.62"), ("UT time", "14:25", "31.60"))
+  tab = open_with(with_one_time().diary, zone: "America/Los_Angeles")
+  tab.click(timed_row)
+  expect typed_ut(tab) == "2025-01-31 14:52"
+  tab.type(field, typed)
+  tab.click("Save")
+  expect last_rows(tab)[1..] == ["2025-01-31|9.90|2025 01 {reported}"]
+}
+
+test "Escape asks just while the time differs from when the form opened" {
+  tab = open_with(with_one_time().diary, zone: "Asia/Tokyo")
+  tab.click(timed_row)
+  for when in ["2025-01-31 14:53", "2025-01-30 14:52", "2025-01-31 ", "2025-01-31"] {
+    give_date(tab, when)
+    tab.press("escape")
+    tab.click("Keep editing")
+    expect not tab.is_checked(in_ut) or typed_ut(tab) == when
+  }
+
+  tab.click(in_ut)
+  expect typed_ut(tab) == "2025-01-31 14:52"
+  tab.press("escape")
+  expect tab.count(css("dialog")) == 0
+}
+
+test "a time that's only half typed is never saved, and outlasts a click elsewhere" {
+  tab = open_with(with_one_time().diary, zone: "Asia/Tokyo")
+  tab.click(timed_row)
+  tab.press_in("UT time", "backspace")
+  tab.click("Save")
+  tab.press("escape")
+  tab.click("Keep editing")
+
+  // The hour was cleared, and the minutes and PM should still be there.
+  tab.press_in("UT time", "3")
+  tab.click("Save")
+  expect tab.texts(css(".ut")) == ["Jan 31, 2025, 15:52 UT"]
+}
+
+test "a form that was left open doesn't erase the time that another tab has given" {
+  first = open_with(with_one_time().diary)
+  second = open_tab("/")
+  for tab in [first, second] { tab.click(timed_row) }
+  second.type("UT time", "14:53")
+  second.click("Save")
+  expect first.is_disabled("Save") and first.has_text(css("dialog [role=alert]"), "another tab")
+}

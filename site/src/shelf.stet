@@ -94,8 +94,12 @@ fn overwrite(restored: Diary) {
   @store.change(shelf => shelf.diaries[id] = restored)
 }
 
-pub fn local_time() -> LocalTime { local_time_at(Clock.now()) }
+pub fn local_time() -> LocalTime {
+  now = Clock.now()
+  LocalTime.at(now, clock_offset(now))
+}
 
-pub fn local_time_at(moment: Moment) -> LocalTime {
-  LocalTime.at(moment, locale.utc_offset(moment) else panic("the clock is out of range"))
+// How far this device's clock is ahead of UT at a moment.
+pub fn clock_offset(moment: Moment) -> Duration {
+  locale.utc_offset(moment) else panic("the clock is out of range")
 }

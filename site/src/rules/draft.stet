@@ -82,15 +82,42 @@ pub fn Draft.reading(self, diary: Diary) -> Reading? {
   )
 }
 
+// How far the observer's clock was ahead of UT at a draft's time, and at the time that its entry
+// has now. Summer time can make them differ. Each only counts if there is such a time.
+pub data ClockOffsets { typed: Duration, saved: Duration }
+
+pub fn Draft.clock_offsets(self, saved: Entry?, offset_at: fn(Moment) -> Duration) -> ClockOffsets {
+  ClockOffsets {
+    typed: if @ut?.value() is some(ut) { offset_at(ut.start()) } else { 0s },
+    saved: if saved?.ut is some(ut) { offset_at(ut.start()) } else { 0s },
+  }
+}
+
 // Returns the night that a save would give the entry, in place of `saved` if it's a correction.
-// `clock` gives what the observer's own clock says at a moment.
-pub fn Draft.night_by(self, saved: Entry?, clock: pure fn(Moment) -> LocalTime) -> Date? {
+pub fn Draft.night_by(self, saved: Entry?, offsets: ClockOffsets) -> Date? {
+  claim @ut is not none or result == @night
+
+  // No clock moves an entry whose time is left alone.
+  claim if saved is some(entry) and entry.ut is some(ut) and @ut == UtDraft.of(ut) {
+    result == entry.night
+  }
+
+  // An entry's first time puts it on the evening that the clock was in: that day's from 15:00 on,
+  // and otherwise the day before's.
+  claim if saved?.ut is none and @ut?.value() is some(ut) {
+    local = LocalTime.at(ut.start(), offsets.typed)
+    result == if local.hour >= 15 { some(local.date) } else { local.date.plus_days(-1) }
+  }
+
   typed = @ut else return @night
-  night = clock((try typed.value()).start()).night()
+  ut = try typed.value()
+  night = LocalTime.at(ut.start(), offsets.typed).night()
 
   // This may not be the clock that the entry was timed on. If a small correction could move it, one
   // night could become two.
-  if saved is some(entry) and entry.ut is some(ut) and clock(ut.start()).night() == night {
+  if saved is some(entry)
+      and entry.ut is some(before)
+      and (before == ut or LocalTime.at(before.start(), offsets.saved).night() == night) {
     return entry.night
   }
 
@@ -99,15 +126,17 @@ pub fn Draft.night_by(self, saved: Entry?, clock: pure fn(Moment) -> LocalTime) 
 
 pub fn entry_at(diary: Diary, id: EntryId?) -> Entry? { diary.entries.get(try id) }
 
-// Adds the entry and its new stars, or with an `id`, corrects that entry.
+// Adds the entry and its new stars, or with an `id`, corrects that entry. `local` is what the
+// observer's clock says `now`.
 pub fn Draft.save(
   self,
   edit diary: Diary,
   id: EntryId?,
   now: Moment,
-  clock: pure fn(Moment) -> LocalTime,
+  local: LocalTime,
+  offsets: ClockOffsets,
 ) {
-  spec dated = @night_by(entry_at(old diary, id), clock)
+  spec dated = @night_by(entry_at(old diary, id), offsets)
   claim succeeds or identical(diary, old diary)
 
   // No night adds a break or moves a held n.
@@ -119,6 +148,7 @@ pub fn Draft.save(
       and entry.night == dated
       and entry.instrument == @instrument
       and entry.sky == @sky
+      and @has_time_of(entry)
   }
 
   claim every other, entry in (old diary).entries {
@@ -130,9 +160,15 @@ pub fn Draft.save(
   claim every saved, entry in diary.entries {
     if (old diary).entries.get(saved) != entry {
       entry.night == dated
-        and (entry.night < clock(now).date
-          or (entry.night == clock(now).date and clock(now).hour >= 15))
+        and (entry.night < local.date or (entry.night == local.date and local.hour >= 15))
         and (entry.sighting is :missed(_)) == not @is_seen
+    }
+  }
+
+  // No time that's still to come is logged.
+  claim every saved, entry in diary.entries {
+    if (old diary).entries.get(saved) != entry and entry.ut is some(ut) {
+      (Int(ut.date.day_number()) * 1440 + ut.hour * 60 + ut.minute) * 60 <= now.seconds()
     }
   }
 
@@ -142,8 +178,7 @@ pub fn Draft.save(
   }
 
   ut = @checked_ut(now)
-  night = @night_by(entry_at(diary, id), clock) else fail Gap.no_night
-  local = clock(now)
+  night = @night_by(entry_at(diary, id), offsets) else fail Gap.no_night
   if not local.has_reached(night) {
     fail if night == local.date and ut is none { Gap.evening_to_come } else { Gap.future_night }
   }
@@ -158,7 +193,19 @@ pub fn Draft.save(
   diary = changed
 }
 
+// An entry has a time just if its draft does, and it's the date, hour and minute that were typed.
+spec fn Draft.has_time_of(self, entry: Entry) -> Bool {
+  typed = @ut else return entry.ut is none
+  entry.ut is some(ut)
+    and typed.date == ut.date
+    and typed.of_day is some(of_day)
+    and (ut.hour, ut.minute) == (of_day.hour, of_day.minute)
+}
+
 fn Draft.checked_ut(self, now: Moment) -> UtTime? {
+  // A time is refused just when a part is missing, or its minute hasn't begun.
+  claim fails == (@ut is some(typed) and (typed.value() is not some(ut) or ut.start() > now))
+
   typed = @ut else return none
   ut = typed.value() else fail if typed.date is none { Gap.no_ut_date } else { Gap.no_ut_time }
   if ut.start() > now { fail Gap.minute_to_come }

@@ -23,8 +23,19 @@ pub fn Desk.new() -> Desk {
   Desk { diary, binoculars, a, b, c }
 }
 
-pub fn Desk.log(edit self, number: Int, sighting: Sighting, ut: UtTime? = none) -> ignorable EntryId {
-  @diary.add_entry(Entry { night: night(number), instrument: @binoculars, sky: :clear, sighting, ut })
+pub fn Desk.log(
+  edit self,
+  number: Int,
+  sighting: Sighting,
+  ut: UtTime? = none,
+) -> ignorable EntryId {
+  @diary.add_entry(Entry {
+    night: night(number),
+    instrument: @binoculars,
+    sky: :clear,
+    sighting,
+    ut,
+  })
 }
 
 // Logs an estimate of exactly this magnitude, against a star that's made for it.

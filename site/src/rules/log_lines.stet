@@ -20,6 +20,10 @@ pub fn lines(diary: Diary, analysis: Analysis) -> List<Line> {
     any line in result { line.id == id }
   }
 
+  claim every at in 1..result.size {
+    is_no_later(result[at].id, result[at].entry, result[at - 1].id, result[at - 1].entry)
+  }
+
   seen = readings.measurements(diary).map(it => Line {
     id: it.id,
     entry: it.entry,
@@ -34,11 +38,50 @@ pub fn lines(diary: Diary, analysis: Analysis) -> List<Line> {
   // Taking the two kinds apart keeps the proof quick.
   prove every line in seen { is_true_to(line, diary, analysis) }
   prove every line in missed { is_true_to(line, diary, analysis) }
-  (seen + missed).sorted_by(line => (line.entry.when(), line.id)).reversed()
+  latest_first(seen + missed)
+}
+
+fn latest_first(all: [Line]) -> List<Line> {
+  claim every line in result {
+    any it in all { identical(it, line) }
+  }
+
+  claim every line in all {
+    any it in result { it.id == line.id }
+  }
+
+  claim every at in 1..result.size {
+    is_no_later(result[at].id, result[at].entry, result[at - 1].id, result[at - 1].entry)
+  }
+
+  sorted = all.sorted_by(line => (line.entry.when(), line.id))
+  prove every at in 1..sorted.size {
+    is_no_later(sorted[at - 1].id, sorted[at - 1].entry, sorted[at].id, sorted[at].entry)
+  }
+
+  sorted.reversed()
 }
 
 pub fn latest_estimate(diary: Diary) -> Measurement? {
+  spec all = readings.measurements(diary)
+  claim (result is none) == all.is_empty()
+  claim if result is some(latest) {
+    all.has(latest) and every it in all { is_no_later(it.id, it.entry, latest.id, latest.entry) }
+  }
+
   readings.measurements(diary).max_by(it => (it.entry.when(), it.id))
+}
+
+// A night's entries go by their times. Those with none are earliest, and ties go in the order
+// logged.
+spec fn is_no_later(id: EntryId, entry: Entry, other_id: EntryId, other: Entry) -> Bool {
+  if entry.night != other.night { return entry.night < other.night }
+  match (entry.ut, other.ut) {
+    (none, none) => id <= other_id
+    (none, some(_)) => true
+    (some(_), none) => false
+    (some(a), some(b)) => (a.date, a.hour, a.minute, id) <= (b.date, b.hour, b.minute, other_id)
+  }
 }
 
 // A line has its entry's present reading. A miss counts as nothing, and has no height.

@@ -3,7 +3,9 @@ import time { Date, Hour, MinuteOrSecond, TimeOfDay }
 
 pub data UtTime { date: Date, hour: Hour, minute: MinuteOrSecond }
 
-pub fn UtTime.of_day(self) -> TimeOfDay { TimeOfDay { hour: @hour, minute: @minute, second: 0, ms: 0 } }
+pub fn UtTime.of_day(self) -> TimeOfDay {
+  TimeOfDay { hour: @hour, minute: @minute, second: 0, ms: 0 }
+}
 
 // When this minute begins.
 pub fn UtTime.start(self) -> Moment { @date.at(@of_day()) }

@@ -9,6 +9,8 @@ import ../shelf
 
 // `saved` is the entry that's being corrected, if there is one.
 pub view Dating(edit entry: Draft, saved: Entry?) {
+  live night = @entry.night_by(saved, @entry.clock_offsets(saved, shelf.clock_offset))
+
   <div class="dating">
     if @entry.ut is some(ut) {
       <UtFields first={ut} on.input={@entry.ut = value}/>
@@ -24,7 +26,7 @@ pub view Dating(edit entry: Draft, saved: Entry?) {
       />
       "Give the time, in UT"
     </label>
-    if @entry.ut is not none and @entry.night_by(saved, shelf.local_time_at) is some(night) {
+    if @entry.ut is not none and @night is some(night) {
       if saved is some(before) and before.night != night {
         <p class="counted warning">
           "By this device’s clock, that moves it from the evening of {locale.date(before.night)} to that of {locale.date(night)}."

@@ -170,6 +170,16 @@ test "a time's night goes by the clock as it was then, in summer or winter, and 
   expect (tab.count(css(".counted")), tab.count(css("input:invalid"))) == (0, 1)
 }
 
+test "a time that's changed across a change of the clocks goes by each one's own offset" {
+  // The first is 14:30 in winter time, and would be 15:30 in the summer time of the second.
+  tab = open_quiet(zone: "America/New_York")
+  log(tab, "9.9", "2025-03-08 19:30")
+  tab.click("Edit Mar 7, 2025, Binoculars")
+  give_date(tab, "2025-03-09 08:00")
+  tab.click("Save")
+  expect last_rows(tab)[1..] == ["2025-03-08|9.90|2025 03 09.33"]
+}
+
 test "a time that's changed can move its entry, which stays there when the time is taken away" {
   tab = open_with(with_one_time().diary, zone: "Asia/Tokyo")
   tab.click(timed_row)

@@ -16,9 +16,11 @@ pub view EntryForm(id: EntryId?) {
   var problem: Text? = none
 
   fn save() {
-    (filled, entry_id, now) = (copy @entry, id, Clock.now())
-    night = filled.night_by(draft.entry_at(shelf.diary, id), shelf.local_time_at)
-    shelf.change(diary => filled.save(edit diary, entry_id, now, shelf.local_time_at)) catch e {
+    (filled, entry_id, now, local) = (copy @entry, id, Clock.now(), shelf.local_time())
+    saved = draft.entry_at(shelf.diary, id)
+    offsets = filled.clock_offsets(saved, shelf.clock_offset)
+    night = filled.night_by(saved, offsets)
+    shelf.change(diary => filled.save(edit diary, entry_id, now, local, offsets)) catch e {
       @problem = match e {
         Gap(gap) => explain(gap)
         Refusal(refusal) => words.refusal(refusal)

@@ -68,3 +68,56 @@ These are limits that README.md names, or that follow from its rules, and that c
 - **Should several unconfirmed nights in a row put a warning on the forecast?** Q with Feb 6 7.8, Feb 17 7.6, Feb 28 7.4 and Mar 11 7.2 has been nearly 2 magnitudes above its curve for a month, and its dates have no notice.
 - **Should a title decide the order of the distances?** With no other heading, the line "Distances from the Sun and Earth" puts the Sun first, but the same line after "#" doesn't.
 - **Should a tab save again after a failed save?** If another tab saves meanwhile, it doesn't, even once there's room, and it doesn't show the other's entry. It does go on saying to download a backup.
+
+## January 9, 2027, a second look, at commit 97e102f
+
+I looked where the review above didn't. About 400,000 generated diaries had comets that break up, hazy nights in an outburst, three instruments, entries logged out of order, and distant comets. On the built page I tried a close pass by Earth, Japanese input in a star's name, full-width and odd numbers, Undo in a tab that was frozen or left while another saved, saved text cut short, odd names for a backup, formulas in the CSV's notes, the log's search and filters, a phone, and 2,000 estimates with ten years of daily distances. I found no panic, no lost data, nothing slow, and no claim that's false on the page.
+
+There are four more bugs, each seen on the page. The table, the instrument and Q are as above, unless a case says otherwise.
+
+### 5. A comet that only fades gets a confirmed outburst
+
+**Input.** Log May 11 8.0, May 16 8.3, May 21 8.5, May 26 8.7 and May 31 9.0. All five are "Ordinary", within 0.04 of the curve. Then it breaks up: add Jun 5 10.5, Jun 10 11.0, Jun 15 11.5 and Jun 20 12.0.
+
+**Right.** There's no outburst. Each night is fainter than the one before, and none is brighter than distance explains. SPEC.md asks for real outbursts, and README.md says that an unusual night jumps above the quiet nights before it.
+
+**Seen.** Saving June 20 brings "May 26 – May 31, 2025, Confirmed outburst. Up to 1.0 magnitudes above the curve, or 2.6 times as bright." n is 12.3, and the page has no warning of any kind.
+
+It also happens on the way in. Q with Feb 2 10.1, Feb 9 11.1, Feb 16 11.4, Feb 23 11.5, Mar 2 11.7, Mar 9 11.8 and Mar 16 12.0 has a confirmed outburst of January 26 to February 2.
+
+Unlike bug 1, this takes no wrong night, and it's far less rare: 349 of 20,832 generated comets that had 4 to 14 quiet nights and then faded, to no fainter than 14.
+
+### 6. A fading comet's curve rests on one night, and the warning says "brighter"
+
+**Input.** With a reach of 13, log 10.5 10.4 10.3 10.2 10.1 11.1 11.5 12.0 12.4 on every fifth night from January 1. H is 6.1, and the forecast rightly warns that it has been 2.2 magnitudes fainter than its curve. Now add Feb 15 12.9.
+
+**Right.** The page goes on saying that the comet is fainter than its curve, or that it isn't following its distance. It has lost 2.8 magnitudes in 25 days while coming nearer. README.md says that a curve takes three good nights, and leaves out those that are far from the rest.
+
+**Seen.** The curve goes through February 15 alone. The other nine nights are "Off the curve", five of which agree with each other, and H is 9.3. The warning becomes "Lately it has been 0.6 magnitudes brighter than its curve", which tells him that the dates are too cautious. They are "Until about Jun 17, 2025 (Jun 9 to Jul 2)", for a comet that's days from being lost.
+
+Of the same 20,832 fading comets, 497 had just one estimate on the curve, and 381 were called brighter than it.
+
+### 7. A hazy night brings a lone, far brighter one into a confirmed outburst
+
+**Input.** To Q, add Jan 31 8.0, Feb 5 8.4, Feb 10 8.8 and Feb 26 6.0. January 31 to February 10 is a confirmed outburst of 1.9 magnitudes, and February 26 "Needs another night". Now add Feb 18 8.8, in haze.
+
+**Right.** February 26 still needs another night. It's 16 days from the last good night, and 2.4 magnitudes higher. README.md lists as tested "that a hazy night can't bring a higher one into an outburst", and says that a lone bright night joins only if it's at most 0.2 higher than the last good night.
+
+**Seen.** "Jan 31 – Feb 26, 2025, Confirmed outburst. Up to 3.3 magnitudes above the curve, or 20.9 times as bright. Seen on 4 good nights." The forecast's notice gives 3.3 too. That height rests on one estimate, which may be a slip.
+
+### 8. A forecast's range drops its years, and reads as a year too short
+
+**Input.** Log 12.0 on Q's six nights, with a reach of 12.5 and this table of a distant comet.
+
+    2025-01-01  4  4
+    2027-06-01  6  6
+
+**Right.** The range is March 22, 2025 to July 23, 2026, which is what the forecast works out, and the page shows which years it means.
+
+**Seen.** "Until about Jun 13, 2025 (Mar 22 to Jul 23)", which anyone would take for four months of 2025. With a table that ends at 7 au, it's "Until about May 2, 2025 (Mar 3 to Apr 3)", which seems to leave out its own date.
+
+### For the owner to decide
+
+- **Should the page warn when the table's rows are too far apart for a close pass?** It only warns of rows over 31 days apart. Give it a row every tenth day from March 1, with Earth at 0.83 0.51 0.19 0.19 0.51 and the Sun at 1.50 1.31 1.12 0.93 0.74. That comet passes at 0.1 au on March 26. Its quiet magnitudes are Mar 1 7.4, Mar 6 6.6, Mar 11 5.7, Mar 16 4.5, Mar 21 2.9, Mar 25 1.3, Mar 27 1.1 and Mar 31 2.1. The page confirms an outburst of 1.3 magnitudes on March 25 to 27, which is distance alone. With daily rows there's none.
+- **Should "most used" count nights, and not estimates?** Log Q's first three nights, and then four estimates of 10.4 on January 20 in a second instrument. That one night makes it the reference, so the three nights are set aside, and the curve and the forecast go.
+- **Should the red light cover the scroll bar?** On a desktop it stays gray, down the side of a red page.

@@ -173,3 +173,11 @@ pub fn slow_fader() -> Desk {
 
 // After the six quiet nights, it's a magnitude brighter for good, from 31 January.
 pub const new_level: List<F64> = [8.9, 8.8, 8.7, 8.6, 8.5, 8.4]
+
+// The first nights of a comet that breaks up after 21 January, in an instrument that reaches 14.
+pub fn breaking_up(nights: Int) -> Desk {
+  magnitudes: List<F64> = [10.5, 10.4, 10.3, 10.2, 10.1, 11.1, 11.5, 12.0, 12.4, 12.9, 13.0]
+  var desk = every_fifth_night(magnitudes[..nights])
+  desk.diary.correct_instrument(desk.binoculars, Instrument { name: "Binoculars", reach: 14 })
+  desk
+}

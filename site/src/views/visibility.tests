@@ -3,8 +3,8 @@ import ../pages { open_with, quiet_comet }
 import ../rules/analysis { Analysis }
 import ../rules/diary { Instrument, Sky, Star }
 import ../rules/fixtures {
-  Desk, after_quiet_nights, approach_start, every_fifth_night, found_fading, found_in_outburst,
-  long_outburst, receding_magnitude, six_quiet_nights,
+  Desk, after_quiet_nights, approach_start, breaking_up, every_fifth_night, found_fading,
+  found_in_outburst, long_outburst, receding_magnitude, six_quiet_nights,
 }
 import ../rules/magnitude { Magnitude }
 
@@ -267,4 +267,32 @@ test "no warning of an earlier stretch is put on the forecast" {
 
   tab = open_with(desk.with_break("2025-05-01").diary)
   expect (tab.count(css(".verdict")), tab.count(css(".alert, .caveat"))) == (1, 0)
+}
+
+fn warnings(desk: Desk) -> List<Text> { open_with(desk.diary).texts(css(".findings .alert")) }
+
+fn fainter_warning(amount: Str) -> Text {
+  "Lately it has been {amount} magnitudes fainter than its curve, so treat these dates with doubt. Add a break"
+}
+
+const off_curve_warning = "More of its good nights are off the curve than on it, so treat these dates with doubt. Add a break"
+
+test "a comet that goes on breaking up keeps its curve and its warning" {
+  (nights, expected) = each<(Int, List<Text>)>(
+    (9, [fainter_warning("2.2")]),
+    (10, [fainter_warning("2.7")]),
+    (11, [fainter_warning("3.3"), off_curve_warning]),
+  )
+  tab = open_with(breaking_up(nights).diary)
+  expect tab.texts(css(".standing")).count(it => it == "Ordinary") == 5
+  expect tab.texts(css(".findings .alert")) == expected
+}
+
+test "the forecast warns once more good nights are off the curve than on it" {
+  // The first three nights are off the curve, and the latest three are on it.
+  var desk = every_fifth_night([8.0, 8.9, 7.1, 10.2, 10.1, 10.0])
+  desk.judge(approach_start + 1, 9.0, sky: :hazy)
+  expect warnings(desk) == []
+  desk.judge(approach_start + 2, 6.0)
+  expect warnings(desk) == [off_curve_warning]
 }

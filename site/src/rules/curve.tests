@@ -84,3 +84,19 @@ test "n is low just when it shows as low, even where its rounding is nearly a ti
   curve.law.activity = activity
   expect curve.is_activity_low() == (activity.to_fixed(1)[..2] is "0." | "1.")
 }
+
+test "no curve rests on one or two nights while three others agree" (
+  halves: u8,
+  errors: [i8; 3],
+  others: List<i8>,
+) {
+  // Three nights are within 0.4 of a law, and the rest are anywhere within 8 magnitudes of it.
+  var points = approach(F64(halves % 25) / 2.0)[..min(40, 3 + others.size)].list()
+  for i, edit point in points {
+    point.level += if i < 3 { F64(errors[i]) / 320.0 } else { F64(others[i - 3]) / 16.0 }
+  }
+
+  fitted = fit(points) else panic("there's no curve")
+  is_on = points.map(point => fitted.law.excess(point).abs() <= fitted.threshold())
+  expect is_on.count(it => it) >= 3 or is_on[..3].has(true)
+}

@@ -1,6 +1,7 @@
 import test_tabs { BrowserTab, css }
-import ../pages { open_with, quiet_comet }
+import ../pages { open_with, quiet_comet, spreadsheet }
 import ../rules/analysis { Analysis }
+import ../rules/breakups { Watch }
 import ../rules/diary { Instrument, Sky, Star }
 import ../rules/fixtures {
   Desk, after_quiet_nights, approach_start, breaking_up, every_fifth_night, found_fading,
@@ -284,7 +285,7 @@ test "a comet that goes on breaking up keeps its curve and its warning" {
     (11, [fainter_warning("3.3"), off_curve_warning]),
   )
   tab = open_with(breaking_up(nights).diary)
-  expect tab.texts(css(".standing")).count(it => it == "Ordinary") == 5
+  expect spreadsheet(tab).count(row => row.has("Ordinary")) == 5
   expect tab.texts(css(".findings .alert")) == expected
 }
 
@@ -295,4 +296,14 @@ test "the forecast warns once more good nights are off the curve than on it" {
   expect warnings(desk) == []
   desk.judge(approach_start + 2, 6.0)
   expect warnings(desk) == [off_curve_warning]
+}
+
+test "however a comet fades, it's doubted just when more nights are off its curve than on it" {
+  set_time_limit(120s)
+  var watch = Watch(each(0..30), 0.1)
+  tab = open_with(watch.fade()[each(3, 9)].diary)
+  rows = spreadsheet(tab)
+  (off, on) = (rows.count(row => row.has("Off the curve")), rows.count(row => row.has("Ordinary")))
+  expect tab.is_visible(off_curve_warning)
+    == (off > on and not shown_activity(tab).starts_with("-"))
 }

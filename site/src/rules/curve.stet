@@ -13,6 +13,9 @@ pub const nights_needed = 3
 pub const usual_activity = 4.0
 const usual_activity_spread = 2.0
 
+// The search for a law tries each n from 0 to 12, in halves.
+const likely_activities: List<F64> = List.filled_by(25, halves => F64(halves) / 2.0)
+
 // No visual estimate is better than this, however well a few of them happen to agree.
 pub const least_scatter = 0.1
 
@@ -89,15 +92,18 @@ pub fn Curve.is_activity_low(self) -> Bool { 0.0 <= @law.activity <= 1.95 }
 pub fn fit(points: [Point]) -> Curve? {
   if points.size < nights_needed { return none }
 
-  rough = rough_law(points)
-  var curve = least_squares(quiet_points(points, rough, least_threshold))
+  var curve = least_squares(quiet_points(points, rough_law(points), least_threshold))
 
   // The curve and the choice of quiet nights depend on each other, and settle within a few rounds.
   for _ in 0..4 {
     curve = least_squares(quiet_points(points, curve.law, curve.threshold()))
   }
 
-  curve
+  // Leaning toward the faint nights can leave the curve on the last one or two of a break-up.
+  others = points.filter(point => curve.law.excess(point).abs() > curve.threshold())
+  if points.size - others.size >= nights_needed { return curve }
+  agreed = agreed_laws(others).min_by(law => misfit(law, points, least_threshold)) else return curve
+  least_squares(quiet_points(points, agreed, least_threshold))
 }
 
 // The nearest night always counts as quiet, so that there's something to fit.
@@ -107,25 +113,45 @@ fn quiet_points(points: [Point], law: Law, threshold: F64) -> List<Point> {
 }
 
 // Least squares would lean toward an outburst, so this first searches for the law that the most
-// nights agree with.
+// nights agree with. A faint night may cost more than a bright one, since outbursts only brighten
+// and so the quiet level is the fainter.
 fn rough_law(points: [Point]) -> Law {
   var candidates = List<Law>()
-  for halves in 0..=24 {
-    activity = F64(halves) / 2.0
-    levels = points.map(point => point.level - activity * point.sun_term).sorted()
+  for activity in likely_activities {
+    levels = sorted_levels(points, activity)
     for tenth in 1..10 {
       candidates.push(Law { absolute: levels[levels.size * tenth / 10], activity })
     }
   }
 
-  candidates.min_by(law => misfit(law, points)) else panic("there are always candidates")
+  candidates.min_by(law => misfit(law, points, 0.9)) else panic("there are always candidates")
 }
 
-// A night that's far off costs no more than one that's just unusual. A faint one may cost more than
-// a bright one, since outbursts only brighten and so the quiet level is the fainter.
-fn misfit(law: Law, points: [Point]) -> F64 {
+// Returns laws that three of the nights are on, if any three agree.
+fn agreed_laws(points: [Point]) -> List<Law> {
+  var laws = List<Law>()
+  for activity in likely_activities {
+    levels = sorted_levels(points, activity)
+    for last in nights_needed - 1..levels.size {
+      (low, high) = (levels[last + 1 - nights_needed], levels[last])
+      if high - low < 2.0 * least_threshold {
+        laws.push(Law { absolute: (low + high) / 2.0, activity })
+      }
+    }
+  }
+
+  laws
+}
+
+fn sorted_levels(points: [Point], activity: F64) -> List<F64> {
+  points.map(point => point.level - activity * point.sun_term).sorted()
+}
+
+// A bright night that's far off costs no more than one that's just unusual, and a faint one no more
+// than `faint_cost`.
+fn misfit(law: Law, points: [Point], faint_cost: F64) -> F64 {
   oddness = 0.1 * (law.activity - usual_activity).abs()
-  oddness + points.sum(point => point.weight * law.excess(point).clamp(-0.9, least_threshold).abs())
+  oddness + points.sum(it => it.weight * law.excess(it).clamp(-faint_cost, least_threshold).abs())
 }
 
 fn least_squares(points: [Point]) -> Curve {

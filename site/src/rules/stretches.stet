@@ -178,6 +178,12 @@ pub fn Stretch.drift(self) -> Hundredths? {
   if @is_off_curve(middle) { middle } else { none }
 }
 
+// Whether more of the good nights that aren't unusual are off the curve than on it.
+pub fn Stretch.is_mostly_off_curve(self) -> Bool {
+  judged = @nights.filter(night => night.is_dependable and not night.is_unusual())
+  2 * judged.count(night => @is_off_curve(night.excess)) > judged.size
+}
+
 pub fn Stretch.verdict(self, episode: Episode) -> Verdict {
   claim (result == :confirmed) == episode.is_confirmed()
 

@@ -63,6 +63,11 @@ view Doubts() {
       "Lately it has been {F64(drift.abs()).to_fixed(1)} magnitudes {direction} than its curve, so treat these dates with doubt."
     </LawWarning>
   }
+  if shelf.analysis.latest().is_mostly_off_curve() {
+    <LawWarning>
+      "More of its good nights are off the curve than on it, so treat these dates with doubt."
+    </LawWarning>
+  }
 }
 
 // A warning that one law may not fit all the nights, which a break could mend.

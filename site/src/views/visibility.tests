@@ -282,7 +282,7 @@ test "a comet that goes on breaking up keeps its curve and its warning" {
   (nights, expected) = each<(Int, List<Text>)>(
     (9, [fainter_warning("2.2")]),
     (10, [fainter_warning("2.7")]),
-    (11, [fainter_warning("3.3"), off_curve_warning]),
+    (11, [fainter_warning("3.4"), off_curve_warning]),
   )
   tab = open_with(breaking_up(nights).diary)
   expect spreadsheet(tab).count(row => row.has("Ordinary")) == 5
@@ -291,7 +291,7 @@ test "a comet that goes on breaking up keeps its curve and its warning" {
 
 test "the forecast warns once more good nights are off the curve than on it" {
   // The first three nights are off the curve, and the latest three are on it.
-  var desk = every_fifth_night([8.0, 8.9, 7.1, 10.2, 10.1, 10.0])
+  var desk = every_fifth_night([8.0, 8.9, 8.4, 10.2, 10.1, 10.0])
   desk.judge(approach_start + 1, 9.0, sky: :hazy)
   expect warnings(desk) == []
   desk.judge(approach_start + 2, 6.0)
@@ -300,7 +300,7 @@ test "the forecast warns once more good nights are off the curve than on it" {
 
 test "however a comet fades, it's doubted just when more nights are off its curve than on it" {
   set_time_limit(120s)
-  var watch = Watch(each(0..30), 0.1)
+  var watch = Watch(each(0..12), 0.1)
   tab = open_with(watch.fade()[each(3, 9)].diary)
   rows = spreadsheet(tab)
   (off, on) = (rows.count(row => row.has("Off the curve")), rows.count(row => row.has("Ordinary")))

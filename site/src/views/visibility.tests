@@ -2,7 +2,7 @@ import test_tabs { BrowserTab, css }
 import ../pages { open_with, quiet_comet, spreadsheet }
 import ../rules/analysis { Analysis }
 import ../rules/breakups { Watch }
-import ../rules/diary { Instrument, Sky, Star }
+import ../rules/diary { Instrument, InstrumentId, Sky, Star }
 import ../rules/fixtures {
   Desk, after_quiet_nights, approach_start, breaking_up, every_fifth_night, found_fading,
   found_in_outburst, long_outburst, receding_magnitude, six_quiet_nights,
@@ -306,4 +306,47 @@ test "however a comet fades, it's doubted just when more nights are off its curv
   (off, on) = (rows.count(row => row.has("Off the curve")), rows.count(row => row.has("Ordinary")))
   expect tab.is_visible(off_curve_warning)
     == (off > on and not shown_activity(tab).starts_with("-"))
+}
+
+const miss_warning = "It wasn’t seen on Feb 1, 2025, when the curve says that it should have been. It may be fading faster than this."
+
+// Six quiet nights, a second instrument that reaches 14, and perhaps a miss in the first on 1
+// February.
+fn with_larger_instrument(is_missed: Bool) -> (Desk, InstrumentId) {
+  var desk = every_fifth_night(six_quiet_nights)
+  larger = desk.diary.add_instrument(Instrument { name: "Larger", reach: 14 })
+  faint = desk.diary.add_star(Star { name: "Faint", magnitude: 12 })
+  if is_missed { desk.log(approach_start + 31, :missed(faint)) }
+  (desk, larger)
+}
+
+test "finding it far too faint keeps a miss's warning, and three such nights bring their own" {
+  is_missed = each(true, false)
+  var (desk, larger) = with_larger_instrument(is_missed)
+  for i, (magnitude, drift) in [(12.5, ""), (12.8, ""), (13.1, "3.0"), (13.4, "3.4")] {
+    desk.judge(approach_start + 31 + 5 * i, magnitude, instrument: larger)
+    tab = open_with(desk.diary)
+    var expected = List<Text>()
+    if is_missed { expected.push(miss_warning) }
+    if not drift.is_empty() { expected.push(fainter_warning(drift)) }
+    expect tab.texts(css(".findings .alert")) == expected
+    expect tab.texts(css(".figures .value"))[1..3] == ["6.1", "3.9"]
+    expect tab.texts(css(".verdict"))[0] == "Until about Sep 1, 2025 (Aug 12 to Oct 24)."
+  }
+}
+
+test "only a sighting that's near the curve ends a miss's warning" {
+  (magnitude, expected) = each<(F64, List<Text>)>((11.9, [miss_warning]), (9.8, []))
+  var (desk, _) = with_larger_instrument(true)
+  desk.judge(approach_start + 36, magnitude)
+  expect warnings(desk) == expected
+}
+
+test "an unmatched instrument that reads a little fainter brings no warning" {
+  var (desk, larger) = with_larger_instrument(false)
+  for i, magnitude in [10.7, 10.6, 10.5] {
+    desk.judge(approach_start + 31 + 5 * i, magnitude, instrument: larger)
+  }
+
+  expect warnings(desk) == []
 }

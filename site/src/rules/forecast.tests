@@ -87,3 +87,53 @@ test "the forecast stops after two years, however long the table is" {
     Table.of(desk.diary.distances.rows + [Row { date: night(3000), earth: 20, sun: 20 }])
   expect forecast_of(desk)?.last == night(40 + 730)
 }
+
+// How much fainter than the curve a sighting is. Two of these are on either side of 1.5.
+table Shortfall | amount: F64 | is_far: Bool {
+  on_curve      | 0.0         | false
+  nearly_far    | 1.45        | false
+  just_far      | 1.55        | true
+  very_far      | 4.0         | true
+}
+
+data Look { shortfall: Shortfall, sky: Sky, is_unmatched: Bool }
+
+// Logs up to six looks, on every fourth night from night 44. That's too far apart to match a second
+// instrument, and too few to move the curve.
+fn Desk.look(edit self, looks: [Look]) {
+  larger = @diary.add_instrument(Instrument { name: "Larger", reach: 16 })
+  for i, look in looks {
+    @judge(
+      44 + 4 * i,
+      receding_magnitude(44 + 4 * i) + look.shortfall.amount,
+      instrument: if look.is_unmatched { larger } else { @binoculars },
+      sky: look.sky,
+    )
+  }
+}
+
+test "a miss's warning lasts until the comet is seen within 1.5 of its curve, in any way" (
+  drawn: List<Look>,
+) {
+  looks = drawn[..min(6, drawn.size)]
+  var desk = followed()
+  desk.log(44, :missed(desk.diary.add_star(Star { name: "Faintest", magnitude: 13 })))
+  desk.look(looks)
+  expect (surprising_miss(desk.diary, Analysis.of(desk.diary)) is not none)
+    == looks.all(look => look.shortfall.is_far)
+}
+
+test "three nights without haze that are far too faint are a drift, in any instrument" (
+  drawn: List<Look>,
+) {
+  looks = drawn[..min(6, drawn.size)]
+  var desk = followed()
+  desk.look(looks)
+  drift = Analysis.of(desk.diary).latest().drift()
+  if looks.filter(look => look.sky != :hazy) is [.., a, b, c]
+      and [a, b, c].all(look => look.shortfall.is_far) {
+    expect drift is some(amount) and amount <= -1.5
+  } else if looks.all(look => look.is_unmatched or look.sky == :hazy) {
+    expect drift is none
+  }
+}

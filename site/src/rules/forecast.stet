@@ -4,8 +4,10 @@ import ./analysis { Analysis }
 import ./curve { Curve }
 import ./diary { Diary, InstrumentId }
 import ./distances { Row, Table }
+import ./magnitude { to_hundredths }
 import ./outbursts { Night }
-import ./readings { Limit }
+import ./readings { Limit, Measurement }
+import ./stretches { beyond_offsets }
 
 // Nearer the Sun than this many degrees, a comet is lost in twilight.
 pub const least_elongation = 20.0
@@ -178,11 +180,12 @@ fn ending(visible: [Day], after: [Day]) -> Ending {
   :fades(earliest.date, latest.date)
 }
 
-// Returns the latest miss since the comet was last seen, in a clear sky, that the curve can't
-// explain. A limit never bends the curve, but this one is a reason to doubt the forecast.
+// Returns the latest miss in a clear sky that the curve can't explain, unless a later sighting is
+// reassuring. A limit never bends the curve, but this one is a reason to doubt the forecast.
 pub fn surprising_miss(diary: Diary, analysis: Analysis) -> Limit? {
   fitted = try analysis.latest().curve
-  last_seen = try readings.measurements(diary).map(it => it.entry.night).max()
+  reassuring = readings.measurements(diary).filter(it => not is_far_too_faint(it, analysis))
+  last_seen = try reassuring.map(it => it.entry.night).max()
   surprises = readings.limits(diary).filter(limit => {
     entry = limit.entry
     row = diary.distances.at(entry.night) else return false
@@ -193,4 +196,9 @@ pub fn surprising_miss(diary: Diary, analysis: Analysis) -> Limit? {
   })
 
   surprises.max_by(limit => limit.entry.night)
+}
+
+// Finding the comet this far below its curve only bears a miss out.
+fn is_far_too_faint(measurement: Measurement, analysis: Analysis) -> Bool {
+  analysis.excess(measurement) is some(excess) and to_hundredths(excess) <= -beyond_offsets
 }

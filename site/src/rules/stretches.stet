@@ -14,18 +14,20 @@ import ./underlying
 part proofs/stretches
 
 // Two instruments seldom read this far apart.
-const beyond_offsets: Hundredths = 1.5
+pub const beyond_offsets: Hundredths = 1.5
 
 // What the page says of an episode. One that's `awaiting` may yet be confirmed.
 pub type Verdict = confirmed | awaiting | unconfirmed
 
-// `nights` is empty until there's a curve.
+// `nights` is empty until there's a curve. `latest_excesses` are those of the last three nights that
+// saw the comet without haze, in any instrument.
 pub type Stretch {
   pub readonly span: Span,
   pub readonly good_nights: Int,
   pub readonly curve: Curve? = none,
   pub readonly nights: List<Night> = [],
   pub readonly episodes: List<Episode> = [],
+  latest_excesses: List<Hundredths> = [],
 }
   claim (@curve is none) == (@good_nights < 3)
   // No night moves a held n.
@@ -73,7 +75,8 @@ pub fn Stretch.of(span: Span, placed: [Placed], learned: Map<InstrumentId, Offse
   proof good_nights_have_good_estimates(learned, placed, by_night, measured)
   nights = outbursts.graded(measured, fitted.jump_hundredths())
   episodes = outbursts.episodes(nights)
-  Stretch { span, good_nights: good.size, curve: fitted, nights, episodes }
+  latest_excesses = latest_without_haze(by_night).map(night => excess(night, learned, fitted))
+  Stretch { span, good_nights: good.size, curve: fitted, nights, episodes, latest_excesses }
 }
 
 fn group_by_night(placed: [Placed]) -> List<List<Placed>> {
@@ -118,12 +121,21 @@ fn measure(
 
     nights.push(Night {
       date: group[0].entry.night,
-      excess: to_hundredths(fitted.law.excess(point(group, learned))),
+      excess: excess(group, learned, fitted),
       is_dependable: has_dependable(group, learned),
     })
   }
 
   nights
+}
+
+fn excess(night: [Placed], learned: Map<InstrumentId, Offset>, fitted: Curve) -> Hundredths {
+  to_hundredths(fitted.law.excess(point(night, learned)))
+}
+
+fn latest_without_haze(by_night: [List<Placed>]) -> List<List<Placed>> {
+  nights = by_night.filter(night => night.any(it => it.entry.sky != :hazy))
+  nights[max(0, nights.size - 3)..].map(night => night.filter(it => it.entry.sky != :hazy))
 }
 
 pub spec fn is_sound(entry: Entry, learned: Map<InstrumentId, Offset>) -> Bool {
@@ -173,6 +185,11 @@ pub fn Stretch.is_off_curve(self, excess: Hundredths) -> Bool {
 // Returns how much brighter than the curve the latest quiet nights have been, if that's too much to
 // be chance. The comet has then left its law, and a forecast from that law is in doubt.
 pub fn Stretch.drift(self) -> Hundredths? {
+  // Nights that are too faint for any offset to explain count even in an unmatched instrument.
+  if @latest_excesses.sorted() is [_, middle, highest] and highest <= -beyond_offsets {
+    return middle
+  }
+
   [.., a, b, c] = @nights.filter(night => night.is_quiet()) else return none
   middle = [a.excess, b.excess, c.excess].sorted()[1]
   if @is_off_curve(middle) { middle } else { none }

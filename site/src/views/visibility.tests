@@ -323,7 +323,7 @@ fn with_larger_instrument(is_missed: Bool) -> (Desk, InstrumentId) {
 test "finding it far too faint keeps a miss's warning, and three such nights bring their own" {
   is_missed = each(true, false)
   var (desk, larger) = with_larger_instrument(is_missed)
-  for i, (magnitude, drift) in [(12.5, ""), (12.8, ""), (13.1, "3.0"), (13.4, "3.4")] {
+  for i, (magnitude, drift) in [(12.5, ""), (12.8, ""), (13.1, "3.0"), (13.4, "3.5")] {
     desk.judge(approach_start + 31 + 5 * i, magnitude, instrument: larger)
     tab = open_with(desk.diary)
     var expected = List<Text>()

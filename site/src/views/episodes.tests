@@ -2,7 +2,8 @@ import test_tabs { css }
 import ../pages { open_with, quiet_comet }
 import ../rules/diary { Sky }
 import ../rules/fixtures {
-  after_short_outburst, every_fifth_night, long_outburst, receding_magnitude, six_quiet_nights,
+  after_short_outburst, approach_start, every_fifth_night, long_outburst, receding_magnitude,
+  six_quiet_nights,
 }
 
 with test_tabs
@@ -110,4 +111,20 @@ test "each stretch's outbursts are listed, latest first, and one that ended does
     == ["2 good nights, and not yet seen to end.", "2 good nights."]
   expect tab.has_text(css(".findings .alert"), "above its curve on Mar 12, 2025")
   expect tab.screen().contains("A night since Feb 20, 2025 is unusual if it jumps 0.5")
+}
+
+test "a comet that only fades has no outburst listed, after any of its nights" {
+  set_time_limit(120s)
+
+  // Each has its quiet nights, and then more that start on a day of the table and are so far apart.
+  (quiet, first, step, later) = each<(List<F64>, Int, Int, List<F64>)>(
+    ([], 130, 5, [8.0, 8.3, 8.5, 8.7, 9.0, 10.5, 11.0, 11.5, 12.0]),
+    (six_quiet_nights, 32, 7, [10.1, 11.1, 11.4, 11.5, 11.7, 11.8, 12.0]),
+    (six_quiet_nights, 30, 5, [11.5, 11.9, 12.3, 12.6, 12.9, 12.9]),
+  )
+  var desk = every_fifth_night(quiet)
+  for i, magnitude in later {
+    desk.judge(approach_start + first + step * i, magnitude)
+    expect open_with(desk.diary).texts(css(".episodes strong, .episode")) == []
+  }
 }

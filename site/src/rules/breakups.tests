@@ -2,6 +2,7 @@
 import random
 import ./analysis { Analysis, Standing }
 import ./curve { Law }
+import ./diary { Instrument, InstrumentId, Sky }
 import ./fixtures { Desk, approach_start, night }
 import ./readings
 
@@ -27,9 +28,10 @@ pub fn Watch.new(seed: Int, noise: F64) -> Watch {
 }
 
 // Logs tonight, with the comet this far above its true curve.
-pub fn Watch.judge(edit self, excess: F64) {
+pub fn Watch.judge(edit self, excess: F64, sky: Sky = :clear, instrument: InstrumentId? = none) {
   row = @desk.diary.distances.at(night(@day)) else panic("the table has ended")
-  @desk.judge(@day, @law.magnitude(row) - excess + @noise * @rng.normal())
+  magnitude = @law.magnitude(row) - excess + @noise * @rng.normal()
+  @desk.judge(@day, magnitude, instrument: instrument, sky: sky)
   @day += if @rng.chance(0.1) { @rng.between(10, 25) } else { @rng.between(1, @step + 2) }
 }
 
@@ -56,4 +58,35 @@ test "however a comet fades, at least three nights are on its curve" {
     standings = readings.measurements(desk.diary).map(it => analysis.standing(it))
     expect standings.count(it => it == Standing.ordinary) >= 3
   }
+}
+
+test "a comet that keeps to its curve and then only fades has no outburst, confirmed or not" {
+  set_time_limit(120s)
+  var watch = Watch(each(0..600), each(0.0, 0.05))
+  for desk in watch.fade() { expect Analysis.of(desk.diary).episodes() == [] }
+}
+
+test "a fading makes no outburst of a night on the curve that was set aside" {
+  set_time_limit(120s)
+  var watch = Watch(each(0..300), 0.0)
+  other = watch.desk.diary.add_instrument(Instrument { name: "Other", reach: 12 })
+  if each(true, false) { watch.judge(0.0, sky: :hazy) } else { watch.judge(0.0, instrument: other) }
+  for desk in watch.fade() { expect Analysis.of(desk.diary).episodes() == [] }
+}
+
+test "a big outburst stays confirmed, however the comet fades after it" {
+  set_time_limit(120s)
+  var watch = Watch(each(0..300), each(0.0, 0.05))
+  start = watch.day
+  for i, excess in [3.5, 3.2, 2.0, 1.0] {
+    watch.day = start + 3 * i
+    watch.judge(excess)
+  }
+
+  was_confirmed = is_confirmed_on(watch.desk, start)
+  for desk in watch.fade() { expect is_confirmed_on(desk, start) or not was_confirmed }
+}
+
+fn is_confirmed_on(desk: Desk, day: Int) -> Bool {
+  Analysis.of(desk.diary).episodes().any(it => it.is_confirmed() and it.first().date == night(day))
 }

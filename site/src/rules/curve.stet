@@ -74,8 +74,10 @@ pub fn Curve.jump_hundredths(self) -> Hundredths {
 }
 
 // Returns twice the standard error of the curve itself, which grows away from the logged nights.
-pub fn Curve.margin(self, row: Row) -> F64 {
-  2.0 * @level_error.hypot(@activity_error * (sun_term(row) - @pivot))
+pub fn Curve.margin(self, row: Row) -> F64 { @margin_at(sun_term(row)) }
+
+pub fn Curve.margin_at(self, term: F64) -> F64 {
+  2.0 * @level_error.hypot(@activity_error * (term - @pivot))
 }
 
 // Until the comet has been followed over a range of distances, n is mostly the usual value.
@@ -154,7 +156,7 @@ fn misfit(law: Law, points: [Point], faint_cost: F64) -> F64 {
   oddness + points.sum(it => it.weight * law.excess(it).clamp(-faint_cost, least_threshold).abs())
 }
 
-fn least_squares(points: [Point]) -> Curve {
+pub fn least_squares(points: [Point]) -> Curve {
   pivot = weighted_mean(points, point => point.sun_term, point => point.weight)
   level = weighted_mean(points, point => point.level, point => point.weight)
   spread = points.sum(point => point.weight * (point.sun_term - pivot).powi(2))

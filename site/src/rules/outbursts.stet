@@ -9,7 +9,7 @@ part proofs/outbursts
 pub const max_days_apart = 10
 
 // A rise is measured from the last few quiet nights, and can't be judged without three of them.
-const recent_nights = 5
+pub const recent_nights = 5
 pub const quiet_nights_needed = 3
 
 // A night that's this much brighter than the last good one is no part of an earlier outburst.
@@ -25,8 +25,15 @@ const max_fading_rise: Hundredths = 0.2
 pub type Grade = ordinary | unusual | fading
 
 // All the estimates of one date. `excess` is how much brighter than the curve they were. A night
-// isn't dependable if it only had haze, or an instrument whose offset isn't known.
-pub data Night { date: Date, excess: Hundredths, is_dependable: Bool, grade: Grade = :ordinary }
+// isn't dependable if it only had haze, or an instrument whose offset isn't known. It
+// `may_start_episode` unless the comet later faded, and by the curve before that it hadn't risen.
+pub data Night {
+  date: Date,
+  excess: Hundredths,
+  is_dependable: Bool,
+  may_start_episode: Bool = true,
+  grade: Grade = :ordinary,
+}
 
 // A run of unusual nights, in order.
 pub data Episode { nights: List<Night> } where not @nights.is_empty()
@@ -57,6 +64,7 @@ pub fn graded(nights: [Night], threshold: Hundredths) -> List<Night> {
 // tail would dip under the threshold and come back as a second outburst.
 fn grade(night: Night, quiet: [Hundredths], bright: [Night], threshold: Hundredths) -> Grade {
   if quiet.size < quiet_nights_needed { return :ordinary }
+  if bright.is_empty() and not night.may_start_episode { return :ordinary }
   level = max(0, recent_level(quiet))
   rise = night.excess - level
   if rise >= threshold { return :unusual }

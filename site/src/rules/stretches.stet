@@ -5,6 +5,7 @@ import ./breaks { Span }
 import ./curve { Curve, Point, earth_term, sun_term, usual_activity }
 import ./diary { Entry, InstrumentId }
 import ./distances { Row }
+import ./fading
 import ./magnitude { Hundredths, Magnitude, to_hundredths }
 import ./offsets { Offset }
 import ./outbursts { Episode, Night }
@@ -19,8 +20,8 @@ pub const beyond_offsets: Hundredths = 1.5
 // What the page says of an episode. One that's `awaiting` may yet be confirmed.
 pub type Verdict = confirmed | awaiting | unconfirmed
 
-// `nights` is empty until there's a curve. `latest_excesses` are those of the last three nights that
-// saw the comet without haze, in any instrument.
+// `nights` is empty until there's a curve. `latest_excesses` are those of the last three nights
+// that saw the comet without haze, in any instrument.
 pub type Stretch {
   pub readonly span: Span,
   pub readonly good_nights: Int,
@@ -71,7 +72,7 @@ pub fn Stretch.of(span: Span, placed: [Placed], learned: Map<InstrumentId, Offse
 
   fitted = found else return Stretch { span, good_nights: good.size }
 
-  measured = measure(by_night, learned, fitted)
+  measured = measure(by_night, learned, fitted, good)
   proof good_nights_have_good_estimates(learned, placed, by_night, measured)
   nights = outbursts.graded(measured, fitted.jump_hundredths())
   episodes = outbursts.episodes(nights)
@@ -111,18 +112,23 @@ fn measure(
   by_night: [List<Placed>],
   learned: Map<InstrumentId, Offset>,
   fitted: Curve,
+  good: [GoodNight],
 ) -> List<Night> {
   proved require every group in by_night { not group.is_empty() }
   claim are_measured(result, by_night, learned)
 
+  before_fading = fading.curve_before(good)
   var nights = List<Night>()
   for at, group in by_night {
     invariant are_measured(nights, by_night[..at], learned)
 
+    date = group[0].entry.night
     nights.push(Night {
-      date: group[0].entry.night,
+      date,
       excess: excess(group, learned, fitted),
       is_dependable: has_dependable(group, learned),
+      may_start_episode: before_fading is not some(before)
+        or fading.has_risen(before, good, date, point(group, learned)),
     })
   }
 

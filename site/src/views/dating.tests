@@ -245,3 +245,30 @@ test "a form that was left open doesn't erase the time that another tab has give
   second.click("Save")
   expect first.is_disabled("Save") and first.has_text(css("dialog [role=alert]"), "another tab")
 }
+
+fn episodes(tab: BrowserTab) -> List<Text> { tab.texts(css(".episodes strong, .episodes .badge")) }
+
+test "on a clock that's set to UT, one night that gets two dates doesn't confirm itself" {
+  tab = open_quiet(zone: "UTC")
+  log(tab, "8.0", "2025-01-31 14:30")
+  log(tab, "8.0", "2025-01-31 15:30")
+  expect episodes(tab) == ["Jan 30 – Jan 31, 2025", "Needs another night"]
+  expect tab.count(css(".findings .alert, .caveat")) == 0
+  expect figures(tab) == ["8.00", "6.1", "3.9", "Sep 1, 2025"]
+  expect last_rows(tab)[1..] == ["2025-01-30|8.00|2025 01 31.60", "2025-01-31|8.00|2025 01 31.65"]
+
+  log(tab, "8.0", "2025-02-02 14:30")
+  expect episodes(tab) == ["Jan 30 – Feb 1, 2025", "Confirmed outburst"]
+}
+
+test "two dates confirm each other from 12 hours apart, or if one has no time" {
+  (first, verdict) = each(
+    ("2025-01-31 03:31", "Needs another night"),
+    ("2025-01-31 03:30", "Confirmed outburst"),
+    ("2025-01-30", "Confirmed outburst"),
+  )
+  tab = open_quiet(zone: "UTC")
+  log(tab, "8.0", first)
+  log(tab, "8.0", "2025-01-31 15:30")
+  expect episodes(tab) == ["Jan 30 – Jan 31, 2025", verdict]
+}

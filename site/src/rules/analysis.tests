@@ -6,6 +6,7 @@ import ./fixtures {
   receding_magnitude, six_quiet_nights,
 }
 import ./forecast { Forecast }
+import ./ut { UtTime }
 
 // Binoculars every fourth night for 80 days, and every other time a reflector that reads 0.6
 // fainter.
@@ -483,4 +484,38 @@ test "a big outburst never shapes the curve, on whichever night another instrume
   analysis = Analysis.of(season.desk.diary)
   expect analysis.latest().curve == quiet_curve
   expect analysis.latest().episodes.map(it => it.first().date) == [night(start)]
+}
+
+type HourOfThree = Int where 0 <= it < 72
+
+// An estimate that's dated 30 or 31 January, and may be timed at any hour of three days, since
+// another clock may have dated it.
+data Timed { is_second_date: Bool, hour: HourOfThree?, is_bright: Bool, is_hazy: Bool }
+
+fn Timed.ut(self) -> UtTime? {
+  hour = try @hour
+  UtTime { date: night(approach_start + 29 + hour / 24), hour: hour % 24, minute: 0 }
+}
+
+test "two dates confirm an outburst just if good, bright estimates of theirs are 12 hours apart" (
+  drawn: List<Timed>,
+) {
+  estimates = drawn[..min(6, drawn.size)]
+  var desk = every_fifth_night(six_quiet_nights)
+  for it in estimates {
+    desk.judge(
+      approach_start + (if it.is_second_date { 30 } else { 29 }),
+      if it.is_bright { 5.0 } else { 9.9 },
+      sky: if it.is_hazy { :hazy } else { :clear },
+      ut: it.ut(),
+    )
+  }
+
+  bright = estimates.filter(it => it.is_bright and not it.is_hazy)
+  is_seen_twice = bright.any(a => bright.any(b => {
+    a.is_second_date != b.is_second_date
+      and (a.hour is not some(x) or b.hour is not some(y) or (x - y).abs() >= 12)
+  }))
+
+  expect confirmed(desk).size == if is_seen_twice { 1 } else { 0 }
 }

@@ -10,7 +10,7 @@ import ./outbursts { Episode, Night }
 import ./stretches { Stretch }
 
 // The diary has two good estimates for each confirmed outburst, 1 to 10 days apart and with no
-// break between them.
+// break between them. If both have times, those are at least 12 hours apart.
 pub proof fn an_outburst_takes_two_nights(diary: Diary, analysis: Analysis, stretch: Stretch) {
   require identical(analysis, Analysis.of(diary)) and analysis.has(stretch)
 
@@ -20,6 +20,7 @@ pub proof fn an_outburst_takes_two_nights(diary: Diary, analysis: Analysis, stre
         shows(first, episode, analysis)
           and shows(second, episode, analysis)
           and 1 <= second.night.day_number() - first.night.day_number() <= 10
+          and not are_within_12_hours(first, second)
           and every it in diary.breaks.all { not first.night < it.date <= second.night }
       }
     }
@@ -33,6 +34,12 @@ pub proof fn an_outburst_takes_two_nights(diary: Diary, analysis: Analysis, stre
       }
     }
   }
+}
+
+spec fn are_within_12_hours(first: Entry, second: Entry) -> Bool {
+  (some(a), some(b)) = (first.ut, second.ut) else return false
+  hours = 24 * (b.date.day_number() - a.date.day_number()) + b.hour - a.hour
+  -720 < 60 * hours + b.minute - a.minute < 720
 }
 
 spec fn shows(entry: Entry, episode: Episode, analysis: Analysis) -> Bool {

@@ -2,11 +2,15 @@
 import time { Date }
 import ./lone_nights { is_alone, is_cut_off }
 import ./magnitude { Hundredths }
+import ./ut { UtTime }
 
 part proofs/outbursts
 
 // Two bright nights that are further apart than this may be two separate flukes.
 pub const max_days_apart = 10
+
+// Estimates that are nearer in time than this are of one night, whatever dates a clock gave them.
+const least_minutes_apart = 12 * 60
 
 // A rise is measured from the last few quiet nights, and can't be judged without three of them.
 pub const recent_nights = 5
@@ -24,15 +28,21 @@ const max_fading_rise: Hundredths = 0.2
 // A night is `fading` if it's on the tail of an outburst, and still halfway to being unusual.
 pub type Grade = ordinary | unusual | fading
 
-// All the estimates of one date. `excess` is how much brighter than the curve they were. A night
-// isn't dependable if it only had haze, or an instrument whose offset isn't known. It
-// `may_start_episode` unless the comet later faded, and by the curve before that it hadn't risen.
+// A good estimate. `excess` is how much brighter than the curve it was.
+pub data Estimate { excess: Hundredths, ut: UtTime? = none }
+
+// All that was seen on one date.
 pub data Night {
   date: Date,
   excess: Hundredths,
+  // It isn't if it only had haze, or an instrument whose offset isn't known.
   is_dependable: Bool,
+  estimates: List<Estimate>,
+  // It may not if the comet has faded, and by the curve from before that it hadn't risen.
   may_start_episode: Bool = true,
   grade: Grade = :ordinary,
+  // The excess that it took to be unusual on this night.
+  bar: Hundredths = 0,
 }
 
 // A run of unusual nights, in order.
@@ -42,18 +52,22 @@ pub data Episode { nights: List<Night> } where not @nights.is_empty()
 // test keeps a comet that slowly drifts from its law from being called an outburst.
 pub fn graded(nights: [Night], threshold: Hundredths) -> List<Night> {
   claim result.size == nights.size
-  claim every i, night in result { night == Night { ..nights[i], grade: night.grade } }
+  claim every i, night in result {
+    night == Night { ..nights[i], grade: night.grade, bar: night.bar }
+  }
+
   claim every night in result { not night.is_unusual() or night.excess >= threshold }
 
   var all = List<Night>(), quiet = List<Hundredths>(), bright = List<Night>()
   for ungraded in nights {
-    night = Night { ..ungraded, grade: grade(ungraded, quiet, bright, threshold) }
+    night = ungraded.graded(quiet, bright, threshold)
     all.push(night)
     if night.is_quiet() {
       quiet.push(night.excess)
       bright.clear()
     } else if night.is_dependable and night.is_unusual() {
-      bright.push(night)
+      // One night that has two dates is no outburst yet, and has no tail.
+      if bright is not [only] or only.is_timed_apart_from(night) { bright.push(night) }
     }
   }
 
@@ -62,18 +76,19 @@ pub fn graded(nights: [Night], threshold: Hundredths) -> List<Night> {
 
 // `bright` has the unusual nights since the last quiet one. Without the grade of `fading`, a noisy
 // tail would dip under the threshold and come back as a second outburst.
-fn grade(night: Night, quiet: [Hundredths], bright: [Night], threshold: Hundredths) -> Grade {
-  if quiet.size < quiet_nights_needed { return :ordinary }
-  if bright.is_empty() and not night.may_start_episode { return :ordinary }
-  level = max(0, recent_level(quiet))
-  rise = night.excess - level
-  if rise >= threshold { return :unusual }
+fn Night.graded(self, quiet: [Hundredths], bright: [Night], threshold: Hundredths) -> Night {
+  if quiet.size < quiet_nights_needed or (bright.is_empty() and not @may_start_episode) {
+    return Night { ..self, grade: :ordinary }
+  }
 
   // An outburst lasts while it's above the curve, unless the comet had drifted that far already.
-  if bright.size >= 2 and level < threshold <= night.excess { return :unusual }
+  level = max(0, recent_level(quiet))
+  bar = if bright.size >= 2 and level < threshold { threshold } else { level + threshold }
+  if @excess >= bar { return Night { ..self, grade: :unusual, bar } }
 
-  is_on_tail = bright.size >= 2 and night.day() - bright[bright.size - 1].day() <= max_days_apart
-  if is_on_tail and rise * 2 >= threshold { :fading } else { :ordinary }
+  is_on_tail = bright.size >= 2 and @day() - bright[bright.size - 1].day() <= max_days_apart
+  is_fading = is_on_tail and (@excess - level) * 2 >= threshold
+  Night { ..self, grade: if is_fading { :fading } else { :ordinary }, bar }
 }
 
 fn recent_level(quiet: [Hundredths]) -> Hundredths {
@@ -89,7 +104,21 @@ pub fn Night.is_quiet(self) -> Bool { @is_dependable and @grade == :ordinary }
 pub fn Night.is_unusual(self) -> Bool { @grade == :unusual }
 
 fn Night.is_confirmed_by(self, later: Night) -> Bool {
-  @is_dependable and later.is_dependable and 0 < later.day() - @day() <= max_days_apart
+  @is_dependable
+    and later.is_dependable
+    and 0 < later.day() - @day() <= max_days_apart
+    and @is_timed_apart_from(later)
+}
+
+// Only an estimate that's unusual in itself can speak for its night.
+pub fn Night.is_timed_apart_from(self, other: Night) -> Bool {
+  @estimates.any(a => {
+    a.excess >= @bar and other.estimates.any(b => b.excess >= other.bar and a.is_apart_from(b))
+  })
+}
+
+pub fn Estimate.is_apart_from(self, other: Estimate) -> Bool {
+  @ut is not some(a) or other.ut is not some(b) or a.minutes_from(b) >= least_minutes_apart
 }
 
 pub fn Episode.first(self) -> Night { @nights[0] }
@@ -103,7 +132,10 @@ pub fn Episode.peak(self) -> Night {
 pub fn Episode.is_confirmed(self) -> Bool {
   claim result == any a in @nights {
     any b in @nights {
-      a.is_dependable and b.is_dependable and 1 <= b.date.day_number() - a.date.day_number() <= 10
+      a.is_dependable
+        and b.is_dependable
+        and 1 <= b.date.day_number() - a.date.day_number() <= 10
+        and a.is_timed_apart_from(b)
     }
   }
 

@@ -1,11 +1,16 @@
 import ./fixtures
 
 fn good(number: Int, excess: Hundredths) -> Night {
-  Night { date: fixtures.night(number), excess, is_dependable: true }
+  Night {
+    date: fixtures.night(number),
+    excess,
+    is_dependable: true,
+    estimates: [Estimate { excess }],
+  }
 }
 
 fn hazy(number: Int, excess: Hundredths) -> Night {
-  Night { ..good(number, excess), is_dependable: false }
+  Night { ..good(number, excess), is_dependable: false, estimates: [] }
 }
 
 // Returns each episode's size and whether it's confirmed, when the nights follow three quiet ones.
@@ -133,6 +138,23 @@ test "the first nights have nothing to rise from" {
   expect episodes(graded([good(0, 2.0), good(1, 2.0), good(2, 0.0)], 0.5)).is_empty()
 }
 
+fn timed(number: Int, excess: Hundredths, ut: Str) -> Night {
+  Night { ..good(number, excess), estimates: [Estimate { excess, ut: fixtures.ut_of(ut) }] }
+}
+
+test "one night with two dates has no tail, and doesn't carry an outburst across a gap" {
+  night = [timed(100, 1.0, "2020-04-11 14:30"), timed(101, 1.0, "2020-04-11 15:30")]
+  expect verdicts(night + [good(102, 0.3), good(103, 1.0)]) == [(2, false), (1, false)]
+  expect verdicts([good(0, 2.0), good(1, 1.0)] + night) == [(2, true), (2, false)]
+}
+
+test "an estimate that's only as high as the comet had drifted lends a bright one no time" {
+  drift = List.filled_by(30, i => good(i, Hundredths.units(5 * i)))
+  var first = timed(30, 4.0, "2020-02-01 14:30")
+  first.estimates.push(Estimate { excess: 1.5, ut: fixtures.ut_of("2020-01-31 16:00") })
+  expect verdicts(drift + [first, timed(31, 4.0, "2020-02-01 15:30")]) == [(2, false)]
+}
+
 type Pause = day | ten_days | fortnight | month | season
 type Height = on_curve | near_curve | just_unusual | higher | bright
 data Step { pause: Pause, height: Height, is_hazy: Bool }
@@ -164,7 +186,12 @@ test "whatever night is logged next, an outburst keeps its nights, and its fadin
   for step in steps {
     (before, latest) = (outbursts_among(nights), nights[nights.size - 1])
     day += days_of(step.pause)
-    next = Night { ..good(day, excess_of(step.height)), is_dependable: not step.is_hazy }
+    next = if step.is_hazy {
+      hazy(day, excess_of(step.height))
+    } else {
+      good(day, excess_of(step.height))
+    }
+
     nights.push(next)
 
     after = outbursts_among(nights)

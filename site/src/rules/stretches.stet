@@ -8,7 +8,7 @@ import ./distances { Row }
 import ./fading
 import ./magnitude { Hundredths, Magnitude, to_hundredths }
 import ./offsets { Offset }
-import ./outbursts { Episode, Night }
+import ./outbursts { Episode, Estimate, Night }
 import ./rises { GoodNight }
 import ./underlying
 
@@ -127,6 +127,7 @@ fn measure(
       date,
       excess: excess(group, learned, fitted),
       is_dependable: has_dependable(group, learned),
+      estimates: good_estimates(group, learned, fitted),
       may_start_episode: before_fading is not some(before)
         or fading.has_risen(before, good, date, point(group, learned)),
     })
@@ -137,6 +138,15 @@ fn measure(
 
 fn excess(night: [Placed], learned: Map<InstrumentId, Offset>, fitted: Curve) -> Hundredths {
   to_hundredths(fitted.law.excess(point(night, learned)))
+}
+
+fn good_estimates(
+  night: [Placed],
+  learned: Map<InstrumentId, Offset>,
+  fitted: Curve,
+) -> List<Estimate> {
+  good = night.filter(it => is_dependable(it.entry, learned))
+  good.map(it => Estimate { excess: excess([it], learned, fitted), ut: it.entry.ut })
 }
 
 fn latest_without_haze(by_night: [List<Placed>]) -> List<List<Placed>> {

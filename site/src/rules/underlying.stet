@@ -6,7 +6,7 @@
 import time { Date }
 import ./curve { Curve, Law, Point }
 import ./magnitude { to_hundredths }
-import ./outbursts { Episode, Night, quiet_nights_needed }
+import ./outbursts { Episode, Estimate, Night, quiet_nights_needed }
 import ./rises { GoodNight }
 
 // An outburst is taken to reach its height within this many days.
@@ -62,11 +62,11 @@ pub fn held_curve_of(nights: [GoodNight], activity: F64) -> Curve? {
   Curve { ..fitted, law: Law { ..fitted.law, activity }, activity_error: 0.0 }
 }
 
+// These nights have no times, so that no time can move the curve.
 fn graded(nights: [GoodNight], fitted: Curve) -> List<Night> {
-  ungraded = nights.map(it => Night {
-    date: it.date,
-    excess: to_hundredths(fitted.law.excess(it.point)),
-    is_dependable: true,
+  ungraded = nights.map(it => {
+    excess = to_hundredths(fitted.law.excess(it.point))
+    Night { date: it.date, excess, is_dependable: true, estimates: [Estimate { excess }] }
   })
 
   outbursts.graded(ungraded, fitted.jump_hundredths())

@@ -10,6 +10,11 @@ pub fn UtTime.of_day(self) -> TimeOfDay {
 // When this minute begins.
 pub fn UtTime.start(self) -> Moment { @date.at(@of_day()) }
 
+pub fn UtTime.minutes_from(self, other: UtTime) -> Int {
+  days = Int(@date.day_number()) - other.date.day_number()
+  (60 * (24 * days + @hour - other.hour) + @minute - other.minute).abs()
+}
+
 // A time as it's being filled in.
 pub data UtDraft { date: Date?, of_day: TimeOfDay? }
 

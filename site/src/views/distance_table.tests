@@ -3,7 +3,7 @@ import ../pages { open_with, quiet_comet }
 import ../rules/diary { Diary }
 import ../rules/distances
 import ../rules/fixtures {
-  Desk, approach_start, every_fifth_night, found_fading, found_in_outburst, night,
+  Desk, approach_start, every_fifth_night, found_fading, found_in_outburst, night, six_quiet_nights,
 }
 
 with test_tabs
@@ -87,8 +87,7 @@ fn with_daily_rows(magnitudes: [F64], far: Distance) -> Desk {
 }
 
 test "just the rows after the latest night are blank, and only while n is below 0" {
-  (magnitudes, is_below_zero) =
-    each((found_fading, true), (fixtures.six_quiet_nights + [9.9, 9.8], false))
+  (magnitudes, is_below_zero) = each((found_fading, true), (six_quiet_nights + [9.9, 9.8], false))
 
   // A miss is a night too, and the last one to be logged needn't be the latest.
   (missed_on, known_rows) = each((2, 3), (35, 3), (37, 5), (100, 7))
@@ -121,4 +120,41 @@ test "each row has the magnitude of its own stretch's curve, if that has one" {
 test "a later break doesn't let an n below 0 give magnitudes after the latest night" {
   expect listed_magnitudes(every_fifth_night(found_fading).with_break("2025-06-01").diary)
     == (["9.54", "", ""], true)
+}
+
+const sun_first_rows = """
+  2025-01-01 2.0 1.2
+  2025-02-01 1.8 1.1
+  2025-03-01 1.8 1.5
+  2025-04-01 1.9 2.1
+  2025-05-01 2.1 2.7
+  2025-06-01 2.4 3.2
+  """
+
+fn paste_under(heading: Str) -> BrowserTab {
+  tab = open_with(every_fifth_night(six_quiet_nights).diary)
+  tab.click(role(:tab, "Distances"))
+  tab.click("Edit the table")
+  tab.type("Table of distances", "{heading}\n{sun_first_rows}")
+  tab.click("Save")
+  tab
+}
+
+test "a heading after # says which distance comes first, and a remark doesn't" {
+  (heading, absolute, last_day) = each(
+    ("# 日付 日心距離 地心距離", "7.2", "Apr 15, 2025"),
+    ("# UT r delta", "7.2", "Apr 15, 2025"),
+    ("# Distances from the Sun and Earth\ndate earth sun", "8.2", "Mar 13, 2025"),
+    ("# UT delta r", "8.2", "Mar 13, 2025"),
+    ("# From the circular of 2019", "8.2", "Mar 13, 2025"),
+  )
+  figures = paste_under(heading).texts(css(".figures .value"))
+  expect figures[1] == absolute and figures[3] == last_day
+}
+
+test "a line after # that leaves the order unclear is refused, and the old table stays" {
+  tab = paste_under(each("# date Sonne Erde", "# JD r delta", "# Distances from the Sun and Earth"))
+  expect tab.has_text(css("dialog [role=alert]"), "Line 1 leaves it unclear which distance comes")
+  tab.click("Cancel")
+  expect tab.is_disabled("Undo") and tab.texts(css(".figures .value"))[1] == "6.1"
 }

@@ -27,17 +27,23 @@ test "a heading that puts the Sun first is followed, though it's underlined or h
   expect read("{heading}\n2020-01-08 2 1.25").rows == [Row { date: night(7), earth: 1.25, sun: 2 }]
 }
 
-test "a comment that only mentions the Sun and Earth isn't a heading" {
-  expect read("# Distances from the Sun and Earth\n2020-01-08 1.25 2").rows
-    == [Row { date: night(7), earth: 1.25, sun: 2 }]
-}
-
-test "no remark changes how a table is read, wherever it stands" {
-  remark = each("# r is from the Sun, and Δ from Earth", "# As seen from Earth, not the Sun")
-  var lines: List<Text> = [each("", "date earth sun", "date sun earth"), "2020-01-08 1.25 2"]
+test "a remark changes nothing, unless it puts the Sun first above rows that have no heading" {
+  (remark, is_sun_first) = each(
+    ("# r is from the Sun, and Δ from Earth", true),
+    ("# 彗星の日心距離と地心距離", true),
+    ("# As seen from Earth, not the Sun", false),
+    ("# Utrecht, dated 2019", false),
+    ("# 12:00 UT", false),
+  )
+  (own, at) = (each("", "-----", "date earth sun", "date sun earth"), each(0..=2))
+  var lines: List<Text> = [own, "2020-01-08 1.25 2"]
   plain = read(lines.join("\n"))
-  lines.insert(each(0..=2), remark)
-  expect read(lines.join("\n")) == plain
+  lines.insert(at, remark)
+  if is_sun_first and at < 2 and not own.starts_with("date") {
+    expect read(lines.join("\n")) fails BadLine { fault: :unclear_heading, .. }
+  } else {
+    expect read(lines.join("\n")) == plain
+  }
 }
 
 // The last two are names that the reader can't be expected to know.
@@ -64,7 +70,17 @@ table Clutter | line: Str                       | may_mislead: Bool {
   sun_title   | "Distances from Sun and Earth"  | true
 }
 
+// What a heading may call its first column.
+table Opening | word: Str    | is_date: Bool {
+  english     | "date"       | true
+  horizons    | "Date__(UT)" | true
+  universal   | "UT"         | true
+  japanese    | "日付"       | true
+  julian      | "JD"         | false
+}
+
 test "the two distances are never exchanged, whatever is around their heading" (
+  opening: Opening,
   naming: Naming,
   is_sun_first: Bool,
   is_comment: Bool,
@@ -77,18 +93,39 @@ test "the two distances are never exchanged, whatever is around their heading" (
     ("{naming.earth} {naming.sun}", "2020-01-08 1.25 2")
   }
 
-  // Nothing can tell a comment in unknown words from any other, or a title from a heading in them.
+  // Nothing can tell a remark in unknown words from any other, or a title from a heading in them.
+  is_remark = is_comment and not opening.is_date
   may_mislead = (above + below).any(it => it.may_mislead)
-  if not naming.is_known and (is_comment or may_mislead) { return }
+  if not naming.is_known and (is_remark or may_mislead) { return }
 
-  own = "{if is_comment { "# " } else { "" }}date {names}"
+  // A title is a heading, and outranks a remark.
+  if is_remark and may_mislead { return }
+
+  own = "{if is_comment { "# " } else { "" }}{opening.word} {names}"
   lines = above.map(it => Text(it.line)) + [own] + below.map(it => Text(it.line)) + [Text(row)]
   table = read(lines.join("\n")) catch _ {
-    expect not naming.is_known or may_mislead
+    expect not naming.is_known or may_mislead or is_remark
     return
   }
 
   expect table.rows == [Row { date: night(7), earth: 1.25, sun: 2 }]
+}
+
+test "a line that begins with the date is read the same with or without a # before it" (
+  opening: Opening,
+  naming: Naming,
+  is_sun_first: Bool,
+  above: List<Clutter>,
+) {
+  if not opening.is_date { return }
+  names = if is_sun_first { "{naming.sun} {naming.earth}" } else { "{naming.earth} {naming.sun}" }
+  [plain, marked] = ["", each("#", "# ", "## ", "＃　")].map(mark => {
+    lines = above.map(it => Text(it.line)) + ["{mark}{opening.word} {names}", "2020-01-08 1.25 2"]
+    table = read(lines.join("\n")) catch _ { return none }
+    some(table)
+  }) else panic("there are two")
+
+  expect marked == plain
 }
 
 test "a line that can't be read is never skipped" {

@@ -10,8 +10,9 @@ const heading = "date        earth   sun"
 const earth_words: [Str] = ["earth", "delta", "δ", "∆", "geocentric", "地心距離"]
 const sun_words: [Str] = ["sun", "r", "heliocentric", "日心距離"]
 
-// A comment, or a line above the rows. Either may say which distance comes first.
-data Heading { number: Int, words: List<Text>, is_comment: Bool }
+// A comment, or a line above the rows. Either may say which distance comes first. A comment is a
+// remark, unless it's above the rows and begins as a heading does.
+data Heading { number: Int, words: List<Text>, is_remark: Bool, is_above: Bool }
 
 pub fn write(table: Table) -> Text {
   if table.rows.is_empty() { return "" }
@@ -29,8 +30,11 @@ pub fn read(text: Str) -> Table {
     cells = cells_of(line)
     if cells.is_empty() { continue }
     is_comment = cells[0].starts_with("#")
-    if is_comment or (rows.is_empty() and not line.chars.any(c => unicode.is_digit(c))) {
-      headings.push(Heading { number: index + 1, words: words_of(line), is_comment })
+    is_above = rows.is_empty()
+    if is_comment or (is_above and not line.chars.any(c => unicode.is_digit(c))) {
+      is_remark = is_comment and not (is_above and begins_as_heading(line))
+      words = if is_remark { words_of(with_names_apart(line)) } else { words_of(line) }
+      headings.push(Heading { number: index + 1, words, is_remark, is_above })
     } else {
       rows.push(read_row(cells) catch fault { fail BadLine { number: index + 1, fault } })
     }
@@ -53,14 +57,25 @@ fn words_of(line: Str) -> List<Text> {
   parts.filter(part => not part.is_empty()).map(part => unicode.lower(part))
 }
 
-// Exchanged distances would look just as possible. So this fails if two headings disagree, or if
-// there's a heading but none that it understands.
+fn begins_as_heading(line: Str) -> Bool {
+  parts = unicode.split_where(line, c => not unicode.is_letter(c) and not unicode.is_digit(c))
+  first = unicode.lower(parts.first_where(part => not part.is_empty()) else return false)
+  first is "date" | "ut" or first.starts_with("日付")
+}
+
+// A Japanese sentence has no spaces between its words.
+fn with_names_apart(line: Str) -> Text {
+  line.replace("地心距離", " 地心距離 ").replace("日心距離", " 日心距離 ")
+}
+
+// Exchanged distances would look just as possible. So this fails if two headings disagree, or if it
+// understands none and a line above the rows leaves a doubt.
 fn is_sun_first(headings: [Heading]) -> Bool {
-  order = headings.filter_map(it => it.names_sun_first()).first()
+  order = headings.filter_map(it => it.puts_sun_first()).first()
   unclear = if order is some(stated) {
-    headings.first_where(it => it.names_sun_first() == (not stated))?.number
+    headings.first_where(it => it.puts_sun_first() == (not stated))?.number
   } else {
-    headings.first_where(it => not it.is_comment and not it.words.is_empty())?.number
+    headings.first_where(it => it.leaves_doubt())?.number
   }
 
   if unclear is some(number) { fail BadLine { number, fault: :unclear_heading } }
@@ -68,10 +83,18 @@ fn is_sun_first(headings: [Heading]) -> Bool {
   order else false
 }
 
-// Returns none unless it names both distances. A comment that doesn't begin with "date" is a
-// remark.
+fn Heading.leaves_doubt(self) -> Bool {
+  if @is_remark { @is_above and @names_sun_first() == true } else { not @words.is_empty() }
+}
+
+// A remark sets no order, unless its first word is "date", as when a second table follows the
+// first.
+fn Heading.puts_sun_first(self) -> Bool? {
+  if @is_remark and @words.first() != "date" { none } else { @names_sun_first() }
+}
+
+// Returns none unless it names both distances.
 fn Heading.names_sun_first(self) -> Bool? {
-  if @is_comment and @words.first() != "date" { return none }
   sun = try @words.find_where(word => sun_words.has(word))
   earth = try @words.find_where(word => earth_words.has(word))
   sun < earth

@@ -1,8 +1,8 @@
 import test_tabs { css }
 import ../pages { open_with, quiet_comet }
-import ../rules/diary { Sky }
+import ../rules/diary { Instrument, Sky }
 import ../rules/fixtures {
-  after_short_outburst, approach_start, every_fifth_night, long_outburst, receding_magnitude,
+  Desk, after_short_outburst, approach_start, every_fifth_night, long_outburst, receding_magnitude,
   six_quiet_nights,
 }
 
@@ -127,4 +127,30 @@ test "a comet that only fades has no outburst listed, after any of its nights" {
     desk.judge(approach_start + first + step * i, magnitude)
     expect open_with(desk.diary).texts(css(".episodes strong, .episode")) == []
   }
+}
+
+fn findings(desk: Desk) -> List<Text> {
+  open_with(desk.diary).texts(css(".episodes strong, .episodes .badge, .episodes p"))
+}
+
+test "a night that's set aside doesn't bring a far brighter one into an outburst" {
+  var desk = after_short_outburst([])
+  desk.judge(approach_start + 56, 6.0)
+  if each(true, false) {
+    desk.judge(approach_start + 48, 8.8, sky: :hazy)
+  } else {
+    other = desk.diary.add_instrument(Instrument { name: "Other", reach: 12 })
+    desk.judge(approach_start + 48, 8.8, instrument: other)
+  }
+
+  first = "Up to 1.9 magnitudes above the curve, or 5.7 times as bright. Seen on 3 good nights"
+  expect findings(desk)[..2] == ["Feb 26, 2025", "Needs another night"]
+  expect findings(desk)[3..]
+    == ["Jan 31 – Feb 18, 2025", "Confirmed outburst", "{first}, and not yet seen to end."]
+
+  // The second of these is within ten days of the night that was set aside.
+  (day, dates) = each((59, "Feb 26 – Mar 1, 2025"), (57, "Feb 26 – Feb 27, 2025"))
+  desk.judge(approach_start + day, 6.2)
+  expect findings(desk)[..2] == [dates, "Confirmed outburst"]
+  expect findings(desk)[3..] == ["Jan 31 – Feb 18, 2025", "Confirmed outburst", "{first}."]
 }

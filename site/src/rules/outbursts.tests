@@ -175,6 +175,10 @@ table excess_of(height: Height) -> Hundredths {
   :bright       => 2.0
 }
 
+fn Step.night(self, day: Int) -> Night {
+  if @is_hazy { hazy(day, excess_of(@height)) } else { good(day, excess_of(@height)) }
+}
+
 fn outbursts_among(nights: [Night]) -> List<Episode> {
   episodes(graded(nights, 0.5)).filter(episode => episode.is_confirmed())
 }
@@ -186,12 +190,7 @@ test "whatever night is logged next, an outburst keeps its nights, and its fadin
   for step in steps {
     (before, latest) = (outbursts_among(nights), nights[nights.size - 1])
     day += days_of(step.pause)
-    next = if step.is_hazy {
-      hazy(day, excess_of(step.height))
-    } else {
-      good(day, excess_of(step.height))
-    }
-
+    next = step.night(day)
     nights.push(next)
 
     after = outbursts_among(nights)
@@ -203,4 +202,50 @@ test "whatever night is logged next, an outburst keeps its nights, and its fadin
       expect after[before.size - 1].last().date == next.date
     }
   }
+}
+
+test "nights that are set aside bring no good one into an outburst, unless it's no higher" (
+  opens_with_outburst: Bool,
+  steps: List<Step>,
+) {
+  var nights = List.filled_by(
+    if opens_with_outburst { 9 } else { 3 },
+    i => good(i, if i < 3 { 0.0 } else { 1.0 }),
+  )
+  var day = nights.size - 1
+  for step in steps {
+    day += days_of(step.pause)
+    nights.push(step.night(day))
+  }
+
+  clear = nights.filter(it => it.is_dependable)
+  own = outbursts_among(clear).flat_map(it => it.nights.map(night => night.date))
+  for outburst in outbursts_among(nights) {
+    members = outburst.nights.filter(it => it.is_dependable)
+    opening = members.first_where(it => own.has(it.date)) else panic("no good nights confirm it")
+    for night in members.filter(it => not own.has(it.date)) {
+      before = clear.last_where(it => it.date < night.date) else panic("three nights come first")
+      expect night.excess <= if night.date < opening.date { opening.excess } else { before.excess }
+    }
+  }
+}
+
+test "a hazy night doesn't join an outburst to a higher one, or to a higher night before it" {
+  outburst = [good(0, 2.0), good(1, 1.0)]
+  for day in [9, 20] {
+    expect verdicts(outburst + [hazy(day, 0.6), good(day + 8, 2.0), good(day + 9, 2.0)])
+      == [(3, true), (2, true)]
+  }
+
+  pair = [hazy(8, 1.0), good(16, 1.0), good(17, 1.0)]
+  expect verdicts([good(0, 1.01)] + pair) == [(2, false), (2, true)]
+  expect verdicts([good(0, 1.0)] + pair) == [(4, true)]
+}
+
+test "hazy nights still carry an outburst's fading, but not a jump in haze" {
+  followed = [good(0, 2.0), good(1, 1.0)] + List.filled_by(4, i => hazy(10 + 9 * i, 0.9))
+  expect verdicts(followed + [good(45, 1.0)]) == [(7, true)]
+  expect verdicts(followed + [good(45, 1.01)]) == [(6, true), (1, false)]
+  expect verdicts(followed + [hazy(45, 1.49)]) == [(7, true)]
+  expect verdicts(followed + [hazy(45, 1.5)]) == [(6, true), (1, false)]
 }

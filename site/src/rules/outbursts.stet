@@ -4,7 +4,7 @@ import ./lone_nights { is_alone, is_cut_off }
 import ./magnitude { Hundredths }
 import ./ut { UtTime }
 
-part proofs/outbursts
+part fresh_starts, proofs/outbursts
 
 // Two bright nights that are further apart than this may be two separate flukes.
 pub const max_days_apart = 10
@@ -110,6 +110,10 @@ fn Night.is_confirmed_by(self, later: Night) -> Bool {
     and @is_timed_apart_from(later)
 }
 
+fn Night.pairs_with(self, later: Night) -> Bool {
+  @is_unusual() and later.is_unusual() and @is_confirmed_by(later)
+}
+
 // Only an estimate that's unusual in itself can speak for its night.
 pub fn Night.is_timed_apart_from(self, other: Night) -> Bool {
   @estimates.any(a => {
@@ -167,7 +171,7 @@ pub fn episodes(nights: [Night]) -> List<Episode> {
   claim not is_in_order(nights) or are_apart(result)
 
   var found = List<Episode>(), done = 0
-  while next_spell(nights, done) is some(spell) {
+  while next_spell(nights, done, nights.size) is some(spell) {
     invariant not is_in_order(nights) or every episode in found {
       every night in episode.nights {
         every at in done..nights.size { night.day() < nights[at].day() }
@@ -185,7 +189,7 @@ pub fn episodes(nights: [Night]) -> List<Episode> {
         or any episode in found { has_both(episode.nights, nights[i - 1], nights[i]) }
     }
 
-    done = 1 + last_of_episode(nights, spell)
+    done = 1 + last_of_episode(nights, spell.first)
     proof range_is_backed_up(nights, spell.first, done, unusual_among(nights[spell.first..done]))
     found.push(Episode { nights: unusual_among(nights[spell.first..done]) })
   }
@@ -195,18 +199,28 @@ pub fn episodes(nights: [Night]) -> List<Episode> {
 
 fn unusual_among(nights: [Night]) -> List<Night> { nights.filter(night => night.is_unusual()) }
 
+// A new jump cuts an episode short, and leaves it as it would be if the diary stopped there.
+fn last_of_episode(nights: [Night], first: Int) -> Int {
+  var last = last_before(nights, first, nights.size)
+  while higher_across_gap(nights[first..=last]) is some(at) {
+    last = last_before(nights, first, first + at)
+  }
+
+  last
+}
+
 // The positions of the first and the last of some unusual nights that have no quiet night or long
 // gap among them.
 data Spell { first: Int, last: Int }
 
-fn next_spell(nights: [Night], from: Int) -> Spell? {
-  proved require 0 <= from <= nights.size
-  claim every at in from..(result?.first else nights.size) { not nights[at].is_unusual() }
-  claim if result is some(spell) { from <= spell.first and is_spell(nights, spell) }
+fn next_spell(nights: [Night], from: Int, end: Int) -> Spell? {
+  proved require 0 <= from <= end <= nights.size
+  claim every at in from..(result?.first else end) { not nights[at].is_unusual() }
+  claim if result is some(spell) { from <= spell.first and is_spell(nights, spell, end) }
 
-  first = from + try nights[from..].find_where(night => night.is_unusual())
+  first = from + try nights[from..end].find_where(night => night.is_unusual())
   var last = first
-  for at in first + 1..nights.size {
+  for at in first + 1..end {
     invariant first <= last < at and nights[last].is_unusual()
     invariant every i in last + 1..at { not nights[i].is_unusual() and not nights[i].is_quiet() }
     invariant is_unbroken(nights, first, last)
@@ -237,28 +251,25 @@ fn Spell.last_of_fading(self, nights: [Night], level: Hundredths) -> Int? {
   if higher == 0 { none } else { @first + higher - 1 }
 }
 
+// Returns the last night of the episode that starts at `first`, among the nights before `end`.
+//
 // A confirmed outburst can go on through later spells. But one that has no confirming pair, and
 // isn't plainly the outburst's fading, may be a fluke. It's only taken in along with a later one.
-fn last_of_episode(nights: [Night], opening: Spell) -> Int {
-  proved require is_spell(nights, opening)
-  claim opening.last <= result < nights.size and ends_spell(nights, result)
-  claim if has_pair(nights, opening.first, opening.last) {
-    every at in opening.first..=result {
-      not nights[at].is_unusual() or belongs(nights, at, result)
-    }
-  } else {
-    result == opening.last
-  }
+fn last_before(nights: [Night], first: Int, end: Int) -> Int {
+  require 0 <= first < end <= nights.size and nights[first].is_unusual()
+  claim first <= result < end and ends_spell(nights, result, end)
+  claim is_whole(nights, first, result)
 
+  opening = next_spell(nights, first, end) else panic("the first night is unusual")
   if not opening.confirms(nights) { return opening.last }
 
   // The spells after `kept`, up to `reached`, are waiting to be backed up. Once a quiet night or a
   // long gap is among them, that `needs_pair`. Unless the last of them was a slight rise, a quiet
   // night after it ends the outburst.
   var kept = opening.last, reached = opening.last, needs_pair = false, may_dip = true
-  while next_spell(nights, reached + 1) is some(spell) {
-    invariant opening.last <= kept <= reached < nights.size
-    invariant ends_spell(nights, kept) and nights[reached].is_unusual()
+  while next_spell(nights, reached + 1, end) is some(spell) {
+    invariant opening.last <= kept <= reached < end
+    invariant ends_spell(nights, kept, end) and nights[reached].is_unusual()
 
     // Each night that's been kept has its reason already.
     invariant every at in opening.first..=kept {
@@ -307,14 +318,17 @@ fn last_of_episode(nights: [Night], opening: Spell) -> Int {
 data Link { days: Int, quiet: Int, level: Hundredths, rise: Hundredths }
 
 fn Link.between(nights: [Night], earlier: Int, spell: Spell) -> Link {
-  latest = nights[..spell.first].last_where(night => night.is_dependable)
-    else panic("a confirmed outburst has a good night")
+  latest = latest_good(nights[..spell.first])
   Link {
     days: nights[spell.first].day() - nights[earlier].day(),
     quiet: nights[earlier + 1..spell.first].count(night => night.is_quiet()),
     level: latest.excess,
     rise: nights[spell.first].excess - latest.excess,
   }
+}
+
+fn latest_good(nights: [Night]) -> read Night {
+  nights[nights.find_last_where(it => it.is_dependable) else panic("an outburst has a good night")]
 }
 
 fn Link.is_slight(self) -> Bool { @days <= max_fading_gap and @rise < fresh_rise_after_quiet }

@@ -232,16 +232,15 @@ pub fn Stretch.verdict(self, episode: Episode) -> Verdict {
   }
 }
 
-// Whether nothing has yet shown that the comet settled after this episode.
+// Whether nothing has yet shown that the comet settled after this episode, or started an outburst.
 pub fn Stretch.is_open(self, episode: Episode) -> Bool {
   last = episode.last().date
+  if @episodes.any(it => it.first().date > last and it.is_confirmed()) { return false }
   is_confirmed = episode.is_confirmed()
-  is_latest = is_confirmed and not @episodes.any(it => it.first().date > last and it.is_confirmed())
   @nights.all(night => {
     night.date <= last
       or (not night.is_quiet() and time.days_between(last, night.date) <= outbursts.max_days_apart)
-      or (is_confirmed and not night.is_dependable)
-      or (is_latest and night.is_unusual())
+      or (is_confirmed and (not night.is_dependable or night.is_unusual()))
   })
 }
 

@@ -12,8 +12,14 @@ spec fn belongs(nights: [Night], at: Int, last: Int) -> Bool {
   not is_alone(nights, at) and (not is_cut_off(nights, at) or has_pair(nights, at, last))
 }
 
-spec fn ends_spell(nights: [Night], last: Int) -> Bool {
-  0 <= last < nights.size and (last + 1 == nights.size or not agree(nights[last], nights[last + 1]))
+// These nights confirm nothing, or else each may be in their outburst.
+spec fn is_whole(nights: [Night], first: Int, last: Int) -> Bool {
+  not has_pair(nights, first, last)
+    or every at in first..=last { not nights[at].is_unusual() or belongs(nights, at, last) }
+}
+
+spec fn ends_spell(nights: [Night], last: Int, end: Int) -> Bool {
+  0 <= last < end <= nights.size and (last + 1 == end or not agree(nights[last], nights[last + 1]))
 }
 
 spec fn is_unbroken(nights: [Night], first: Int, last: Int) -> Bool {
@@ -26,15 +32,14 @@ spec fn is_unbroken(nights: [Night], first: Int, last: Int) -> Bool {
     }
 }
 
-spec fn is_spell(nights: [Night], spell: Spell) -> Bool {
-  is_unbroken(nights, spell.first, spell.last) and ends_spell(nights, spell.last)
+spec fn is_spell(nights: [Night], spell: Spell, end: Int) -> Bool {
+  is_unbroken(nights, spell.first, spell.last) and ends_spell(nights, spell.last, end)
 }
 
 proof fn range_is_backed_up(nights: [Night], first: Int, end: Int, run: [Night]) {
   require 0 <= first < end <= nights.size
   require run == nights[first..end].filter(night => night.is_unusual())
-  require not has_pair(nights, first, end - 1)
-    or every at in first..end { not nights[at].is_unusual() or belongs(nights, at, end - 1) }
+  require is_whole(nights, first, end - 1)
 
   claim not has_confirming_pair(run) or is_backed_up(run, nights)
 

@@ -154,3 +154,29 @@ test "a night that's set aside doesn't bring a far brighter one into an outburst
   expect findings(desk)[..2] == [dates, "Confirmed outburst"]
   expect findings(desk)[3..] == ["Jan 31 – Feb 18, 2025", "Confirmed outburst", "{first}."]
 }
+
+test "a second flare is an outburst of its own, and moves neither the curve nor the date" {
+  flares: List<F64> = [6.9, 8.2, 8.9, 6.6, 7.9, 8.7, 9.1, 9.1, 9.0]
+  desk = every_fifth_night(six_quiet_nights + flares)
+  [second, second_badge, second_text, first, first_badge, first_text] =
+    findings(desk) else panic("there are two")
+  expect [first, second] == ["Jan 31 – Feb 10, 2025", "Feb 15 – Feb 25, 2025"]
+  for (badge, text) in [(first_badge, first_text), (second_badge, second_text)] {
+    expect badge == "Confirmed outburst"
+    expect text.starts_with("Up to 3.0 magnitudes") and text.ends_with("Seen on 3 good nights.")
+  }
+
+  expect open_with(desk.diary).texts(css(".figures .value"))[1..] == ["6.2", "3.8", "Sep 2, 2025"]
+
+  // The first is over as soon as the second is confirmed.
+  so_far = findings(every_fifth_night(six_quiet_nights + flares[..5]))
+  expect so_far[2].ends_with("Seen on 2 good nights, and not yet seen to end.")
+  expect so_far[5].ends_with("Seen on 3 good nights.")
+}
+
+test "a flare that its next night doesn't bear out, or a rise in two steps, is one outburst" {
+  magnitudes =
+    each<List<F64>>([6.9, 8.2, 8.9, 6.6, 8.8, 8.7, 9.1, 9.1, 9.0], [8.9, 8.8, 6.7, 6.9, 7.4])
+  expect findings(every_fifth_night(six_quiet_nights + magnitudes))[..2]
+    == ["Jan 31 – Feb {if magnitudes.size == 5 { 20 } else { 25 }}, 2025", "Confirmed outburst"]
+}

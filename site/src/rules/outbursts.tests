@@ -249,3 +249,56 @@ test "hazy nights still carry an outburst's fading, but not a jump in haze" {
   expect verdicts(followed + [hazy(45, 1.49)]) == [(7, true)]
   expect verdicts(followed + [hazy(45, 1.5)]) == [(6, true), (1, false)]
 }
+
+type Level = Int where 0 <= it <= 8
+
+// A slow model of the ticket's rule, for good nights in a row that are all unusual. It returns the
+// sizes of their outbursts.
+fn flare_sizes(heights: [Int]) -> List<Int> {
+  var sizes = List<Int>(), start = 0, peak = 0, has_faded = false
+  for i, height in heights {
+    if has_faded
+        and i + 1 < heights.size
+        and height - heights[i - 1] >= 150
+        and heights[i + 1] - heights[i - 1] >= 50 {
+      sizes.push(i - start)
+      (start, peak) = (i, 0)
+    }
+
+    if height > peak { (peak, has_faded) = (height, false) }
+    if height <= peak - 100 { has_faded = true }
+  }
+
+  sizes + [heights.size - start]
+}
+
+test "an outburst is parted at each new flare and nowhere else, whatever hazy nights are between" (
+  drawn: List<(Level, Bool, Level?)>,
+) {
+  // Each height is a multiple of 0.5 or just under one, so that every edge of the rule is met.
+  heights = [300, 300] + drawn.map(((level, is_under, _)) => 100 + 50 * level - Int(is_under))
+  var nights = List.filled_by(3, i => good(i - 3, 0.0))
+  for i, height in heights {
+    nights.push(good(5 * i, Hundredths.units(height)))
+    if i >= 2 and drawn[i - 2].2 is some(level) {
+      nights.push(hazy(5 * i + 1, Hundredths.units(50 * level)))
+    }
+  }
+
+  expect episodes(graded(nights, 0.5)).map(it => Int(it.nights.count(night => night.is_dependable)))
+    == flare_sizes(heights)
+}
+
+test "it takes a confirmed outburst before a flare, and two nights that confirm each other" {
+  faded = [good(0, 3.0), good(5, 1.0)]
+  expect verdicts(faded + [good(10, 3.0), good(20, 2.0)]) == [(2, true), (2, true)]
+  expect verdicts(faded + [good(10, 3.0), good(21, 2.0)]) == [(4, true)]
+  expect verdicts(faded + [good(10, 3.0), hazy(11, 3.0)]) == [(4, true)]
+  twice = [timed(10, 3.0, "2020-01-12 14:30"), timed(11, 3.0, "2020-01-12 15:30")]
+  expect verdicts(faded[..] + twice) == [(4, true)]
+}
+
+test "a flare leaves an outburst no lone night, and takes one that only it confirms" {
+  expect verdicts([good(0, 3.0), good(5, 2.0), good(100, 1.0), good(105, 3.0), good(110, 2.0)])
+    == [(2, true), (3, true)]
+}

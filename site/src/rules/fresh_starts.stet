@@ -2,8 +2,41 @@
 // function takes the run with its quiet nights, and returns a position in it.
 part of outbursts
 
+// Once an outburst has faded this far, a new one starts with two nights that are this much higher
+// than the good night before them.
+const fading_before_flare: Hundredths = 1.0
+const flare_rise: Hundredths = 1.5
+const flare_second_rise: Hundredths = 0.5
+
 // Nights that are set aside scatter more, so it takes this much for one to be a new jump.
 const fresh_rise_in_haze: Hundredths = 0.5
+
+fn fresh_start(run: [Night]) -> Int? {
+  if second_flare(run) is some(at) { at } else { higher_across_gap(run) }
+}
+
+fn second_flare(run: [Night]) -> Int? {
+  var peak = Hundredths(0), has_faded = false
+  for at, night in run {
+    if not night.is_dependable { continue }
+    if has_faded and is_flare(run, at) and has_confirming_pair(unusual_among(run[..at])) {
+      return at
+    }
+
+    if night.excess > peak { (peak, has_faded) = (night.excess, false) }
+    if night.excess <= peak - fading_before_flare { has_faded = true }
+  }
+
+  none
+}
+
+fn is_flare(run: [Night], at: Int) -> Bool {
+  level = latest_good(run[..at]).excess
+  second = run[at + 1..].first_where(night => night.is_dependable) else return false
+  run[at].pairs_with(second)
+    and run[at].excess >= level + flare_rise
+    and second.excess >= level + flare_second_rise
+}
 
 // Nights that are set aside can close a gap that the good ones leave. They may carry a fading
 // across it, but they bring no higher night into an outburst, from either side.

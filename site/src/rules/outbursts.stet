@@ -158,9 +158,8 @@ pub fn episodes(nights: [Night]) -> List<Episode> {
   }
 
   // Two good nights in a row that agree are always enough.
-  claim every i in 1..nights.size {
-    not agree(nights[i - 1], nights[i])
-      or any episode in result { has_both(episode.nights, nights[i - 1], nights[i]) }
+  claim not is_in_order(nights) or every i in 1..nights.size {
+    not agree(nights[i - 1], nights[i]) or are_confirmed(result, nights[i - 1], nights[i])
   }
 
   // Every night of a confirmed outburst has its own reason to be there.
@@ -178,15 +177,18 @@ pub fn episodes(nights: [Night]) -> List<Episode> {
       }
     }
 
-    invariant done == 0 or done == nights.size or not agree(nights[done - 1], nights[done])
-
     invariant every i in 0..done {
       not nights[i].is_unusual() or any episode in found { episode.nights.has(nights[i]) }
     }
 
-    invariant every i in 1..done {
-      not agree(nights[i - 1], nights[i])
-        or any episode in found { has_both(episode.nights, nights[i - 1], nights[i]) }
+    // Only a flare is parted from the night before it, if the two agree.
+    invariant done == 0
+      or done == nights.size
+      or not agree(nights[done - 1], nights[done])
+      or (flares_at(nights, done) and is_confirmed_in(found, nights[done - 1]))
+
+    invariant not is_in_order(nights) or every i in 1..done {
+      not agree(nights[i - 1], nights[i]) or are_confirmed(found, nights[i - 1], nights[i])
     }
 
     done = 1 + last_of_episode(nights, spell.first)
@@ -202,7 +204,7 @@ fn unusual_among(nights: [Night]) -> List<Night> { nights.filter(night => night.
 // A new jump cuts an episode short, and leaves it as it would be if the diary stopped there.
 fn last_of_episode(nights: [Night], first: Int) -> Int {
   var last = last_before(nights, first, nights.size)
-  while higher_across_gap(nights[first..=last]) is some(at) {
+  while fresh_start(nights[first..=last]) is some(at) {
     last = last_before(nights, first, first + at)
   }
 
@@ -349,9 +351,20 @@ pub spec fn are_episodes_of(found: [Episode], nights: [Night]) -> Bool {
       not episode.is_confirmed() or is_backed_up(episode.nights, nights)
     })
     and every i in 1..nights.size {
-      not agree(nights[i - 1], nights[i])
-        or any episode in found { has_both(episode.nights, nights[i - 1], nights[i]) }
+      not agree(nights[i - 1], nights[i]) or are_confirmed(found, nights[i - 1], nights[i])
     }
+}
+
+// They're in one outburst, or else the second jumps by 1.5 and each is in its own.
+pub spec fn are_confirmed(found: [Episode], a: Night, b: Night) -> Bool {
+  (any episode in found { has_both(episode.nights, a, b) })
+    or (b.excess.units - a.excess.units >= 150
+      and is_confirmed_in(found, a)
+      and is_confirmed_in(found, b))
+}
+
+pub spec fn is_confirmed_in(found: [Episode], night: Night) -> Bool {
+  any episode in found { episode.is_confirmed() and episode.nights.has(night) }
 }
 
 // Each night is later than the one before, so no date comes twice.

@@ -7,6 +7,19 @@ spec fn has_pair(nights: [Night], first: Int, last: Int) -> Bool {
   }
 }
 
+// This night agrees with the next good one, which comes before `end`.
+spec fn starts_pair(nights: [Night], at: Int, end: Int) -> Bool {
+  0 <= at and end <= nights.size and any next in at + 1..end {
+    agree(nights[at], nights[next]) and every i in at + 1..next { not nights[i].is_dependable }
+  }
+}
+
+spec fn flares_at(nights: [Night], at: Int) -> Bool {
+  0 < at < nights.size
+    and starts_pair(nights, at, nights.size)
+    and nights[at].excess.units - nights[at - 1].excess.units >= 150
+}
+
 // The night at this position may be in an outburst that ends at `last`.
 spec fn belongs(nights: [Night], at: Int, last: Int) -> Bool {
   not is_alone(nights, at) and (not is_cut_off(nights, at) or has_pair(nights, at, last))

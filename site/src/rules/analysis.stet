@@ -68,6 +68,20 @@ pub fn Analysis.of(diary: Diary) -> Analysis {
     }
   }
 
+  // A night's times are those of its good estimates.
+  claim every stretch in result.stretches {
+    every night in stretch.nights {
+      every estimate in night.estimates {
+        any _, entry in diary.entries {
+          entry.night == night.date
+            and entry.ut == estimate.ut
+            and entry.sighting is :seen(_, _, _)
+            and result.is_good(entry)
+        }
+      }
+    }
+  }
+
   // Once a stretch has a curve, none of its estimates that has distances is left out of its nights.
   claim every stretch in result.stretches {
     stretch.curve is none or every _, entry in diary.entries {
@@ -154,6 +168,16 @@ fn analyse(
   }
 
   claim every stretch in result.stretches {
+    every night in stretch.nights {
+      every estimate in night.estimates {
+        any it in measurements {
+          it.entry.night == night.date and it.entry.ut == estimate.ut and result.is_good(it.entry)
+        }
+      }
+    }
+  }
+
+  claim every stretch in result.stretches {
     stretch.curve is none or every it in measurements {
       distances.at(it.entry.night) is none
         or not stretch.span.has(it.entry.night)
@@ -205,6 +229,10 @@ fn on_scale(
       night.is_dependable
         == any it in placed { it.entry.night == night.date and is_sound(it.entry, learned) }
     }
+  }
+
+  claim every stretch in result.stretches {
+    every night in stretch.nights { stretches.has_times_of(night, placed, learned) }
   }
 
   claim every stretch in result.stretches {

@@ -16,6 +16,8 @@ fn fresh_start(run: [Night]) -> Int? {
 }
 
 fn second_flare(run: [Night]) -> Int? {
+  claim result is not some(at) or may_part(run, 0, at, run.size)
+
   var peak = Hundredths(0), has_faded = false
   for at, night in run {
     if not night.is_dependable { continue }
@@ -41,15 +43,19 @@ fn is_flare(run: [Night], at: Int) -> Bool {
 // Nights that are set aside can close a gap that the good ones leave. They may carry a fading
 // across it, but they bring no higher night into an outburst, from either side.
 fn higher_across_gap(run: [Night]) -> Int? {
+  claim result is not some(at) or may_part(run, 0, at, run.size)
+
   if run.all(night => night.is_dependable) { return none }
   opening = try run.find_where(night => run.any(later => night.pairs_with(later)))
   if run[..opening].any(night => night.is_dependable and night.excess > run[opening].excess) {
     return opening
   }
 
+  // The good nights alone would carry it from its first two as far as `reach`.
+  second = opening + 1 + try run[opening + 1..].find_where(night => night.is_dependable)
   good = run[opening..].filter(night => night.is_dependable)
   reach = good[last_before(good, 0, good.size)].date
-  for at in opening + 1..run.size {
+  for at in second + 1..run.size {
     if run[at].date > reach and is_higher(run[..at], run[at]) { return at }
   }
 

@@ -6,8 +6,9 @@ import ./analysis { Analysis, Standing }
 import ./diary { Diary, Entry }
 import ./log_lines { Line }
 import ./lone_nights { is_alone }
-import ./outbursts { Episode, Night }
+import ./outbursts { Episode, Estimate, Night }
 import ./stretches { Stretch }
+import ./ut { UtTime }
 
 // The diary has two good estimates for each confirmed outburst, 1 to 10 days apart and with no
 // break between them. If both have times, those are at least 12 hours apart.
@@ -20,24 +21,46 @@ pub proof fn an_outburst_takes_two_nights(diary: Diary, analysis: Analysis, stre
         shows(first, episode, analysis)
           and shows(second, episode, analysis)
           and 1 <= second.night.day_number() - first.night.day_number() <= 10
-          and not are_within_12_hours(first, second)
+          and not are_within_12_hours(first.ut, second.ut)
           and every it in diary.breaks.all { not first.night < it.date <= second.night }
       }
     }
   }
 
-  // Each good night of an episode has a good estimate behind it.
+  prove every a: Estimate {
+    every b: Estimate { a.is_apart_from(b) == not are_within_12_hours(a.ut, b.ut) }
+  }
+
+  prove every episode in stretch.episodes {
+    not episode.is_confirmed() or any a in episode.nights {
+      any b in episode.nights {
+        1 <= b.date.day_number() - a.date.day_number() <= 10
+          and (every it in diary.breaks.all { not a.date < it.date <= b.date })
+          and any x in a.estimates {
+            any y in b.estimates { not are_within_12_hours(x.ut, y.ut) }
+          }
+      }
+    }
+  }
+
+  prove every episode in stretch.episodes {
+    every night in episode.nights { stretch.nights.has(night) and night.excess >= 0.5 }
+  }
+
+  // Each estimate of an episode's nights has a good entry behind it, with the same time.
   prove every episode in stretch.episodes {
     every night in episode.nights {
-      not night.is_dependable or any _, entry in diary.entries {
-        entry.night == night.date and shows(entry, episode, analysis)
+      every estimate in night.estimates {
+        any _, entry in diary.entries {
+          entry.night == night.date and entry.ut == estimate.ut and shows(entry, episode, analysis)
+        }
       }
     }
   }
 }
 
-spec fn are_within_12_hours(first: Entry, second: Entry) -> Bool {
-  (some(a), some(b)) = (first.ut, second.ut) else return false
+spec fn are_within_12_hours(first: UtTime?, second: UtTime?) -> Bool {
+  (some(a), some(b)) = (first, second) else return false
   hours = 24 * (b.date.day_number() - a.date.day_number()) + b.hour - a.hour
   -720 < 60 * hours + b.minute - a.minute < 720
 }
@@ -120,9 +143,8 @@ pub proof fn two_nights_in_a_row_are_enough(
   }
 
   (first, second) = (nights[at - 1], nights[at])
-  prove any episode in stretch.episodes {
-    episode.is_confirmed() and episode.nights.has(first) and episode.nights.has(second)
-  }
+  prove outbursts.is_confirmed_in(stretch.episodes, first)
+  prove outbursts.is_confirmed_in(stretch.episodes, second)
 
   prove any episode in stretch.episodes {
     episode.is_confirmed() and any night in episode.nights { night.date == first.date }

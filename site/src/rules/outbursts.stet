@@ -203,8 +203,14 @@ fn unusual_among(nights: [Night]) -> List<Night> { nights.filter(night => night.
 
 // A new jump cuts an episode short, and leaves it as it would be if the diary stopped there.
 fn last_of_episode(nights: [Night], first: Int) -> Int {
+  require 0 <= first < nights.size and nights[first].is_unusual()
+  claim is_episode(nights, first, result)
+
   var last = last_before(nights, first, nights.size)
   while fresh_start(nights[first..=last]) is some(at) {
+    invariant is_episode(nights, first, last)
+
+    prove may_part(nights, first, first + at, last + 1)
     last = last_before(nights, first, first + at)
   }
 
@@ -219,6 +225,7 @@ fn next_spell(nights: [Night], from: Int, end: Int) -> Spell? {
   proved require 0 <= from <= end <= nights.size
   claim every at in from..(result?.first else end) { not nights[at].is_unusual() }
   claim if result is some(spell) { from <= spell.first and is_spell(nights, spell, end) }
+  claim if result is some(spell) { keeps_pair(nights, spell.first, spell.last, end) }
 
   first = from + try nights[from..end].find_where(night => night.is_unusual())
   var last = first
@@ -226,6 +233,8 @@ fn next_spell(nights: [Night], from: Int, end: Int) -> Spell? {
     invariant first <= last < at and nights[last].is_unusual()
     invariant every i in last + 1..at { not nights[i].is_unusual() and not nights[i].is_quiet() }
     invariant is_unbroken(nights, first, last)
+    invariant keeps_pair(nights, first, last, end)
+      or every i in first + 1..at { not nights[i].is_dependable }
 
     if nights[at].is_quiet() or nights[at].day() - nights[last].day() > max_days_apart { break }
     if nights[at].is_unusual() { last = at }
@@ -260,7 +269,7 @@ fn Spell.last_of_fading(self, nights: [Night], level: Hundredths) -> Int? {
 fn last_before(nights: [Night], first: Int, end: Int) -> Int {
   require 0 <= first < end <= nights.size and nights[first].is_unusual()
   claim first <= result < end and ends_spell(nights, result, end)
-  claim is_whole(nights, first, result)
+  claim is_whole(nights, first, result) and keeps_pair(nights, first, result, end)
 
   opening = next_spell(nights, first, end) else panic("the first night is unusual")
   if not opening.confirms(nights) { return opening.last }

@@ -56,6 +56,7 @@ pub fn Stretch.of(span: Span, placed: [Placed], learned: Map<InstrumentId, Offse
       == any it in placed { it.entry.night == night.date and is_sound(it.entry, learned) }
   }
 
+  claim every night in result.nights { has_times_of(night, placed, learned) }
   claim result.curve is none or every it in placed {
     any night in result.nights { night.date == it.entry.night }
   }
@@ -114,7 +115,10 @@ fn measure(
   fitted: Curve,
   good: [GoodNight],
 ) -> List<Night> {
-  proved require every group in by_night { not group.is_empty() }
+  proved require every group in by_night {
+    not group.is_empty() and every it in group { it.entry.night == group[0].entry.night }
+  }
+
   claim are_measured(result, by_night, learned)
 
   before_fading = fading.curve_before(good)
@@ -145,6 +149,10 @@ fn good_estimates(
   learned: Map<InstrumentId, Offset>,
   fitted: Curve,
 ) -> List<Estimate> {
+  claim every estimate in result {
+    any it in night { is_sound(it.entry, learned) and it.entry.ut == estimate.ut }
+  }
+
   good = night.filter(it => is_dependable(it.entry, learned))
   good.map(it => Estimate { excess: excess([it], learned, fitted), ut: it.entry.ut })
 }
@@ -152,6 +160,20 @@ fn good_estimates(
 fn latest_without_haze(by_night: [List<Placed>]) -> List<List<Placed>> {
   nights = by_night.filter(night => night.any(it => it.entry.sky != :hazy))
   nights[max(0, nights.size - 3)..].map(night => night.filter(it => it.entry.sky != :hazy))
+}
+
+// Each of the night's estimates has the time of a good one with its date, or has none as that
+// hasn't.
+pub spec fn has_times_of(
+  night: Night,
+  placed: [Placed],
+  learned: Map<InstrumentId, Offset>,
+) -> Bool {
+  every estimate in night.estimates {
+    any it in placed {
+      it.entry.night == night.date and is_sound(it.entry, learned) and it.entry.ut == estimate.ut
+    }
+  }
 }
 
 pub spec fn is_sound(entry: Entry, learned: Map<InstrumentId, Offset>) -> Bool {

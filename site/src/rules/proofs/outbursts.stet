@@ -20,6 +20,34 @@ spec fn flares_at(nights: [Night], at: Int) -> Bool {
     and nights[at].excess.units - nights[at - 1].excess.units >= 150
 }
 
+// If the first night agrees with the next good one, the nights as far as `last` confirm an
+// outburst.
+spec fn keeps_pair(nights: [Night], first: Int, last: Int, end: Int) -> Bool {
+  not is_in_order(nights) or not starts_pair(nights, first, end) or has_pair(nights, first, last)
+}
+
+// Only a flare is parted from a night that it agrees with, and only after a confirmed outburst.
+spec fn may_end(nights: [Night], first: Int, last: Int) -> Bool {
+  0 <= last < nights.size
+    and (last + 1 == nights.size
+      or not agree(nights[last], nights[last + 1])
+      or (flares_at(nights, last + 1) and has_pair(nights, first, last)))
+}
+
+// A new episode may start at `at`, which doesn't part the first night from its pair.
+spec fn may_part(nights: [Night], first: Int, at: Int, end: Int) -> Bool {
+  first < at < end
+    and may_end(nights, first, at - 1)
+    and (not starts_pair(nights, first, end) or starts_pair(nights, first, at))
+}
+
+spec fn is_episode(nights: [Night], first: Int, last: Int) -> Bool {
+  first <= last
+    and may_end(nights, first, last)
+    and is_whole(nights, first, last)
+    and keeps_pair(nights, first, last, nights.size)
+}
+
 // The night at this position may be in an outburst that ends at `last`.
 spec fn belongs(nights: [Night], at: Int, last: Int) -> Bool {
   not is_alone(nights, at) and (not is_cut_off(nights, at) or has_pair(nights, at, last))

@@ -22,6 +22,7 @@ spec fn are_measured(
     not groups[i].is_empty()
       and night.date == groups[i][0].entry.night
       and night.is_dependable == any it in groups[i] { is_sound(it.entry, learned) }
+      and has_times_of(night, groups[i], learned)
   }
 }
 
@@ -41,6 +42,7 @@ proof fn good_nights_have_good_estimates(
       == any it in placed { it.entry.night == night.date and is_sound(it.entry, learned) }
   }
 
+  claim every night in nights { has_times_of(night, placed, learned) }
   claim every it in placed {
     any night in nights { night.date == it.entry.night }
   }

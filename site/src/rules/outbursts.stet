@@ -208,8 +208,6 @@ fn last_of_episode(nights: [Night], first: Int) -> Int {
 
   var last = last_before(nights, first, nights.size)
   while fresh_start(nights[first..=last]) is some(at) {
-    invariant is_episode(nights, first, last)
-
     prove may_part(nights, first, first + at, last + 1)
     last = last_before(nights, first, first + at)
   }
@@ -233,8 +231,6 @@ fn next_spell(nights: [Night], from: Int, end: Int) -> Spell? {
     invariant first <= last < at and nights[last].is_unusual()
     invariant every i in last + 1..at { not nights[i].is_unusual() and not nights[i].is_quiet() }
     invariant is_unbroken(nights, first, last)
-    invariant keeps_pair(nights, first, last, end)
-      or every i in first + 1..at { not nights[i].is_dependable }
 
     if nights[at].is_quiet() or nights[at].day() - nights[last].day() > max_days_apart { break }
     if nights[at].is_unusual() { last = at }

@@ -218,11 +218,14 @@ test "nights that are set aside bring no good one into an outburst, unless it's 
     nights.push(step.night(day))
   }
 
+  // One that comes before the outburst's first pair is measured against that, and any other against
+  // the good night before it.
   clear = nights.filter(it => it.is_dependable)
   own = outbursts_among(clear).flat_map(it => it.nights.map(night => night.date))
   for outburst in outbursts_among(nights) {
     members = outburst.nights.filter(it => it.is_dependable)
-    opening = members.first_where(it => own.has(it.date)) else panic("no good nights confirm it")
+    opening = members.first_where(it => members.any(later => it.is_confirmed_by(later)))
+      else panic("it's confirmed")
     for night in members.filter(it => not own.has(it.date)) {
       before = clear.last_where(it => it.date < night.date) else panic("three nights come first")
       expect night.excess <= if night.date < opening.date { opening.excess } else { before.excess }

@@ -16,12 +16,13 @@ pub fn curve_before(nights: [GoodNight]) -> Curve? {
     kept.push(so_far)
 
     // One more night hardly moves a long diary's curve, so that's fitted less often.
-    next = min(points.size, size + 1 + size / 32)
+    next = min(points.size, size + 1 + size / 16)
     if points[size..next].any(point => departure(so_far, point).abs() > 1.0) { break }
     size = next
   }
 
-  kept.filter(it => lowest(it, points) < -1.0).min_by(it => lowest(it, points))
+  (before, depth) = try kept.map(it => (it, lowest(it, points))).min_by(it => it.1)
+  if depth < -1.0 { before } else { none }
 }
 
 // How far above a curve a night is, where 1 is as far as scatter and a poorly known n may put it.

@@ -1,5 +1,7 @@
 # Reviews
 
+Bugs 2, 3, 5, 6 and 7 have since been fixed, and so has one night confirming itself when both its estimates have times. README.md gives the rest as limits.
+
 ## January 9, 2027, of commit 0165d96
 
 I read the rules and the views, and ran about 500,000 generated diaries through the analysis: quiet seasons, one wrong night, and outbursts followed as they fade. On the page I tried UT typed a key at a time, a two-digit year, a day that rounds into the next year, correcting a star, breaks, a held n, Undo, deleting a diary and opening its backup twice, a backup cut short, full storage, two tabs, odd headings, and random clicks. A diary of 1,000 nights opened and took an entry in 3 s. I found no panic, no data lost without a warning, nothing wrong with times in UT, and no claim that's false on the page.

@@ -203,7 +203,7 @@ fn unusual_among(nights: [Night]) -> List<Night> { nights.filter(night => night.
 
 // A new jump cuts an episode short, and leaves it as it would be if the diary stopped there.
 fn last_of_episode(nights: [Night], first: Int) -> Int {
-  require 0 <= first < nights.size and nights[first].is_unusual()
+  proved require 0 <= first < nights.size and nights[first].is_unusual()
   claim is_episode(nights, first, result)
 
   var last = last_before(nights, first, nights.size)
@@ -263,7 +263,7 @@ fn Spell.last_of_fading(self, nights: [Night], level: Hundredths) -> Int? {
 // A confirmed outburst can go on through later spells. But one that has no confirming pair, and
 // isn't plainly the outburst's fading, may be a fluke. It's only taken in along with a later one.
 fn last_before(nights: [Night], first: Int, end: Int) -> Int {
-  require 0 <= first < end <= nights.size and nights[first].is_unusual()
+  proved require 0 <= first < end <= nights.size and nights[first].is_unusual()
   claim first <= result < end and ends_spell(nights, result, end)
   claim is_whole(nights, first, result) and keeps_pair(nights, first, result, end)
 

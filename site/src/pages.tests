@@ -5,8 +5,9 @@ import test_tabs { BrowserTab, css, open_blank_tab, role }
 import ./rules/diary { Diary, Instrument }
 import ./rules/fixtures { Desk, receding_magnitude }
 
-pub fn open_with(diary: Diary, zone: Str? = none) -> BrowserTab {
+pub fn open_with(diary: Diary, zone: Str? = none, width: Int? = none) -> BrowserTab {
   tab = open_blank_tab()
+  if width is some(pixels) { tab.resize(pixels, 800) }
   if zone is some(name) { tab.set_time_zone(name) }
   tab.store(:local, "comet-diaries", `{"last_opened":1,"diaries":[[1,` + json.encode(diary) + "]]}")
   tab.visit("/")

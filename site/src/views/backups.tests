@@ -180,3 +180,14 @@ test "a time and its night are the same after a reload, and in a backup on anoth
   expect away.texts(css("main")) == home.texts(css("main"))
   expect spreadsheet(away) == rows
 }
+
+test "a backup and a log are named for the comet and the day, with no slash" {
+  // A test's clock starts on 1 March 2027.
+  tab = open_with(Diary("C/2025 A1"))
+  for button in ["Diaries", "Download a backup", "Diaries", "Download the log as CSV"] {
+    tab.click(button)
+  }
+
+  expect tab.downloads().map(it => it.name)
+    == ["C-2025 A1 2027-03-01.json", "C-2025 A1 2027-03-01.csv"]
+}

@@ -147,3 +147,11 @@ test "a break is marked on its own night, between two curves, and an earlier out
   expect (tab.count(css(".curve")), tab.count(css(".estimate"))) == (2, 11)
   expect (tab.texts(css(".episode")), tab.count(css(".bursting"))) == (["Outburst"], 2)
 }
+
+test "on a phone the chart starts without the forecast, though its date is given" {
+  tab = open_with(every_fifth_night(six_quiet_nights).diary, width: 390)
+  expect not tab.is_checked("Show the forecast") and tab.count(css(".ahead")) == 0
+  expect tab.texts(css(".figures .value"))[3] == "Sep 1, 2025"
+  tab.click("Show the forecast")
+  expect tab.count(css(".ahead")) == 1
+}

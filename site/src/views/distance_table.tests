@@ -158,3 +158,24 @@ test "a line after # that leaves the order unclear is refused, and the old table
   tab.click("Cancel")
   expect tab.is_disabled("Undo") and tab.texts(css(".figures .value"))[1] == "6.1"
 }
+
+fn save_with_second_line(line: Str) -> BrowserTab {
+  tab = open_form()
+  tab.type("Table of distances", "2025-01-01 2 2\n{line}")
+  tab.click("Save")
+  tab
+}
+
+test "a line with no such date, or a distance of 0, is refused with its number and the reason" {
+  (line, reason) = each(
+    ("2025-02-30 1 1", "Line 2 doesn’t start with a date such as 2027-01-08."),
+    ("2025-02-01 0 1", "Line 2 has a distance that isn’t a number from 0.0001 to 1000."),
+  )
+  expect save_with_second_line(line).texts(css("dialog [role=alert]")) == [reason]
+}
+
+test "a row whose distances can't both be right is saved, and has a warning in place of its angle" {
+  tab = save_with_second_line("2025-02-01 1 3")
+  expect tab.count(css("dialog")) == 0
+  expect tab.texts(css("tbody td:nth-child(4)")) == ["76°", "Check this row"]
+}

@@ -180,3 +180,22 @@ test "a flare that its next night doesn't bear out, or a rise in two steps, is o
   expect findings(every_fifth_night(six_quiet_nights + magnitudes))[..2]
     == ["Jan 31 – Feb {if magnitudes.size == 5 { 20 } else { 25 }}, 2025", "Confirmed outburst"]
 }
+
+test "with a curve and no outburst, the page says how far a night has to jump" {
+  rule = open_with(every_fifth_night(six_quiet_nights).diary).texts(css(".findings .rule"))[0]
+  expect rule.starts_with("None so far. A night is unusual if it jumps 0.5 magnitudes")
+}
+
+test "a bright night in haze is said to confirm nothing, before and after a quiet one follows it" {
+  var desk = every_fifth_night(six_quiet_nights)
+  desk.judge(approach_start + 30, 8.0, sky: :hazy)
+  [dates, verdict, detail] = findings(desk) else panic("there's one")
+  expect (dates, verdict) == ("Jan 31, 2025", "Needs another night")
+  expect detail.starts_with("Up to 1.9 magnitudes above the curve")
+  reason = "The sky was hazy or the instrument isn’t matched yet, so this confirms nothing."
+  expect detail.ends_with(reason)
+
+  desk.judge(approach_start + 35, 9.8)
+  expect findings(desk)[..2] == ["Jan 31, 2025", "Unconfirmed"]
+  expect findings(desk)[2].ends_with(reason)
+}

@@ -74,3 +74,21 @@ test "until the last stretch has a curve, the page counts the good nights that i
   desk.judge(approach_start + 40, 8.7)
   expect open_with(desk.diary).texts(css(".figures .value"))[1..] == ["5.1", "3.9", "Oct 12, 2025"]
 }
+
+test "with two nights, the figures, the outbursts and the forecast each say what they wait for" {
+  tab = open_with(every_fifth_night(six_quiet_nights[..2]).diary)
+  expect tab.texts(css(".figures .muted"))[1..3] == ["Needs 3 good nights", "Needs 3 good nights"]
+  expect tab.is_visible("Outbursts can be told from ordinary nights once there’s a curve.")
+  expect tab.is_visible("A forecast follows from the curve, once there is one.")
+}
+
+test "nights over a range of distances measure n, and the page says how well" {
+  var desk = every_fifth_night(six_quiet_nights)
+  for (day, magnitude) in [(59, 9.4), (90, 8.5), (120, 7.6)] {
+    desk.judge(approach_start + day, magnitude)
+  }
+
+  tab = open_with(desk.diary)
+  expect tab.texts(css(".figures .value"))[1..3] == ["6.2", "3.7"]
+  expect tab.texts(css(".figures .muted"))[2] == "Give or take 0.4. Most are near 4"
+}

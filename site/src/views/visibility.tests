@@ -3,6 +3,7 @@ import ../pages { open_with, quiet_comet, spreadsheet }
 import ../rules/analysis { Analysis }
 import ../rules/breakups { Watch }
 import ../rules/diary { Instrument, InstrumentId, Sky, Star }
+import ../rules/distance_text
 import ../rules/fixtures {
   Desk, after_quiet_nights, approach_start, breaking_up, every_fifth_night, found_fading,
   found_in_outburst, long_outburst, receding_magnitude, six_quiet_nights,
@@ -349,4 +350,35 @@ test "an unmatched instrument that reads a little fainter brings no warning" {
   }
 
   expect warnings(desk) == []
+}
+
+test "a range that outlasts the forecast has only its first day" {
+  expect open_with(after_quiet_nights([], 14).diary).texts(css(".verdict"))
+    == ["Until about Dec 2, 2025 (any time from Oct 9)."]
+}
+
+test "a comet that drifts above its held curve has no outburst, but a warning that offers a break" {
+  brightening: List<F64> = [9.9, 9.8, 9.7, 9.5, 9.3, 9.0, 8.7, 8.4, 8.1, 7.9]
+  tab = open_with(every_fifth_night(six_quiet_nights + brightening).with_held(3.9).diary)
+  expect tab.count(css(".episodes")) == 0 and tab.texts(css(".figures .value"))[1] == "6.0"
+  expect tab.texts(css(".alert, .caveat")) == [
+    "Lately it has been 0.8 magnitudes brighter than its curve, so treat these dates with doubt. Add a break",
+  ]
+  tab.click("Add a break")
+  expect tab.texts(css("dialog h2")) == ["Add a break"]
+}
+
+test "a comet that passes behind the Sun has a spell on each side" {
+  var desk = every_fifth_night([7.0, 7.0, 7.0])
+  desk.diary.distances = distance_text.read("""
+    2025-01-01  1.0  1.0
+    2025-02-01  1.0  1.0
+    2025-03-01  1.9  1.0
+    2025-03-15  2.0  1.0
+    2025-04-01  1.9  1.0
+    2025-05-01  1.0  1.0
+    """)
+  expect open_with(desk.diary).texts(css(".verdict")) == [
+    "Until Feb 28, 2025, when it gets too near the Sun. From Apr 2, 2025 until at least May 1, 2025, where the forecast ends.",
+  ]
 }

@@ -2,7 +2,7 @@
 // nights seem to have risen. So each rise is also weighed by the curve from before the fading.
 import time { Date }
 import ./curve { Curve, Point, nights_needed }
-import ./outbursts { recent_nights }
+import ./grading { recent_nights }
 import ./rises { GoodNight }
 
 // Takes the nights in order, and returns none unless the comet fell plainly below a curve that the

@@ -5,7 +5,7 @@ import ./curve { Curve }
 import ./diary { Diary, InstrumentId }
 import ./distances { Row, Table }
 import ./magnitude { to_hundredths }
-import ./outbursts { Night }
+import ./nights { Night }
 import ./readings { Limit, Measurement }
 import ./stretches { beyond_offsets }
 

@@ -1,6 +1,6 @@
 // Says what it is for an unusual night to be alone. Only claims use this, and it shares none of the
 // numbers of the code that it judges. Each function takes the nights in order, and a position.
-import ./outbursts { Night }
+import ./nights { Night }
 
 pub spec fn is_alone(nights: [Night], at: Int) -> Bool {
   not has_neighbor(nights, at) and not is_fading(nights, at) and not is_inside(nights, at)

@@ -6,7 +6,8 @@ import ./analysis { Analysis, Standing }
 import ./diary { Diary, Entry }
 import ./log_lines { Line }
 import ./lone_nights { is_alone }
-import ./outbursts { Episode, Estimate, Night }
+import ./nights { Estimate }
+import ./outbursts { Episode }
 import ./stretches { Stretch }
 import ./ut { UtTime }
 
@@ -28,7 +29,9 @@ pub proof fn an_outburst_takes_two_nights(diary: Diary, analysis: Analysis, stre
   }
 
   prove every a: Estimate {
-    every b: Estimate { a.is_apart_from(b) == not are_within_12_hours(a.ut, b.ut) }
+    every b: Estimate {
+      a.is_timed_apart_from(b) == not are_within_12_hours(a.ut, b.ut)
+    }
   }
 
   prove every episode in stretch.episodes {

@@ -1,20 +1,11 @@
-// Finds the nights that were unusually bright, and decides which of them confirm an outburst.
+// Gathers the unusual nights into episodes, and decides which of those are confirmed outbursts.
 import time { Date }
+import ./grading { MeasuredNight, graded, quiet_nights_needed }
 import ./lone_nights { is_alone, is_cut_off }
 import ./magnitude { Hundredths }
-import ./ut { UtTime }
+import ./nights { Night, max_days_apart }
 
 part fresh_starts, proofs/outbursts
-
-// Two bright nights that are further apart than this may be two separate flukes.
-pub const max_days_apart = 10
-
-// Estimates that are nearer in time than this are of one night, whatever dates a clock gave them.
-const least_minutes_apart = 12 * 60
-
-// A rise is measured from the last few quiet nights, and can't be judged without three of them.
-pub const recent_nights = 5
-pub const quiet_nights_needed = 3
 
 // A night that's this much brighter than the last good one is no part of an earlier outburst.
 const fresh_rise_after_gap: Hundredths = 1.0
@@ -25,105 +16,8 @@ const fresh_rise_after_quiet: Hundredths = 0.5
 const max_fading_gap = 30
 const max_fading_rise: Hundredths = 0.2
 
-// A night is `fading` if it's on the tail of an outburst, and still halfway to being unusual.
-pub type Grade = ordinary | unusual | fading
-
-// A good estimate. `excess` is how much brighter than the curve it was.
-pub data Estimate { excess: Hundredths, ut: UtTime? = none }
-
-// All that was seen on one date.
-pub data Night {
-  date: Date,
-  excess: Hundredths,
-  // It isn't if it only had haze, or an instrument whose offset isn't known.
-  is_dependable: Bool,
-  estimates: List<Estimate>,
-  // It may not if the comet has faded, and by the curve from before that it hadn't risen.
-  may_start_episode: Bool = true,
-  grade: Grade = :ordinary,
-  // The excess that it took to be unusual on this night.
-  bar: Hundredths = 0,
-}
-
 // A run of unusual nights, in order.
 pub data Episode { nights: List<Night> } where not @nights.is_empty()
-
-// A night is unusual if it stands above both the curve and the quiet nights before it. The second
-// test keeps a comet that slowly drifts from its law from being called an outburst.
-pub fn graded(nights: [Night], threshold: Hundredths) -> List<Night> {
-  claim result.size == nights.size
-  claim every i, night in result {
-    night == Night { ..nights[i], grade: night.grade, bar: night.bar }
-  }
-
-  claim every night in result { not night.is_unusual() or night.excess >= threshold }
-
-  var all = List<Night>(), quiet = List<Hundredths>(), bright = List<Night>()
-  for ungraded in nights {
-    night = ungraded.graded(quiet, bright, threshold)
-    all.push(night)
-    if night.is_quiet() {
-      quiet.push(night.excess)
-      bright.clear()
-    } else if night.is_dependable and night.is_unusual() {
-      // One night that has two dates is no outburst yet, and has no tail.
-      if bright is not [only] or only.is_timed_apart_from(night) { bright.push(night) }
-    }
-  }
-
-  all
-}
-
-// `bright` has the unusual nights since the last quiet one. Without the grade of `fading`, a noisy
-// tail would dip under the threshold and come back as a second outburst.
-fn Night.graded(self, quiet: [Hundredths], bright: [Night], threshold: Hundredths) -> Night {
-  if quiet.size < quiet_nights_needed or (bright.is_empty() and not @may_start_episode) {
-    return Night { ..self, grade: :ordinary }
-  }
-
-  // An outburst lasts while it's above the curve, unless the comet had drifted that far already.
-  level = max(0, recent_level(quiet))
-  bar = if bright.size >= 2 and level < threshold { threshold } else { level + threshold }
-  if @excess >= bar { return Night { ..self, grade: :unusual, bar } }
-
-  is_on_tail = bright.size >= 2 and @day() - bright[bright.size - 1].day() <= max_days_apart
-  is_fading = is_on_tail and (@excess - level) * 2 >= threshold
-  Night { ..self, grade: if is_fading { :fading } else { :ordinary }, bar }
-}
-
-fn recent_level(quiet: [Hundredths]) -> Hundredths {
-  recent = quiet[max(0, quiet.size - recent_nights)..].sorted()
-  recent[recent.size / 2]
-}
-
-fn Night.day(self) -> Int { @date.day_number() }
-
-// Only a dependable night can show that the comet was back to normal.
-pub fn Night.is_quiet(self) -> Bool { @is_dependable and @grade == :ordinary }
-
-pub fn Night.is_unusual(self) -> Bool { @grade == :unusual }
-
-fn Night.is_confirmed_by(self, later: Night) -> Bool {
-  @is_dependable
-    and later.is_dependable
-    and 0 < later.day() - @day() <= max_days_apart
-    and @is_timed_apart_from(later)
-}
-
-fn Night.pairs_with(self, later: Night) -> Bool {
-  @is_unusual() and later.is_unusual() and @is_confirmed_by(later)
-}
-
-// Only an estimate that's unusual in itself can speak for its night.
-pub fn Night.is_timed_apart_from(self, other: Night) -> Bool {
-  @estimates.any(a => {
-    a.excess >= @bar and other.estimates.any(b => b.excess >= other.bar and a.is_apart_from(b))
-  })
-}
-
-pub fn Estimate.is_apart_from(self, other: Estimate) -> Bool {
-  @ut is not some(a) or other.ut is not some(b) or a.minutes_from(b) >= least_minutes_apart
-}
 
 pub fn Episode.first(self) -> Night { @nights[0] }
 
@@ -139,7 +33,7 @@ pub fn Episode.is_confirmed(self) -> Bool {
       a.is_dependable
         and b.is_dependable
         and 1 <= b.date.day_number() - a.date.day_number() <= 10
-        and a.is_timed_apart_from(b)
+        and a.has_bright_estimate_apart_from(b)
     }
   }
 
@@ -417,7 +311,7 @@ pub spec fn is_backed_up(run: [Night], nights: [Night]) -> Bool {
 }
 
 // However bright one date was, and however often it appears, it confirms nothing by itself.
-pub proof fn one_night_is_never_enough(nights: [Night], threshold: Hundredths, date: Date) {
+pub proof fn one_night_is_never_enough(nights: [MeasuredNight], threshold: Hundredths, date: Date) {
   require every night in nights { night.excess < threshold or night.date == date }
 
   claim every episode in episodes(graded(nights, threshold)) { not episode.is_confirmed() }

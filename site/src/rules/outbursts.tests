@@ -1,7 +1,8 @@
 import ./fixtures
+import ./nights { Estimate }
 
-fn good(number: Int, excess: Hundredths) -> Night {
-  Night {
+fn good(number: Int, excess: Hundredths) -> MeasuredNight {
+  MeasuredNight {
     date: fixtures.night(number),
     excess,
     is_dependable: true,
@@ -9,12 +10,12 @@ fn good(number: Int, excess: Hundredths) -> Night {
   }
 }
 
-fn hazy(number: Int, excess: Hundredths) -> Night {
-  Night { ..good(number, excess), is_dependable: false, estimates: [] }
+fn hazy(number: Int, excess: Hundredths) -> MeasuredNight {
+  MeasuredNight { ..good(number, excess), is_dependable: false, estimates: [] }
 }
 
 // Returns each episode's size and whether it's confirmed, when the nights follow three quiet ones.
-fn verdicts(later: [Night]) -> List<(Int, Bool)> {
+fn verdicts(later: [MeasuredNight]) -> List<(Int, Bool)> {
   nights = graded([good(-3, 0.0), good(-2, 0.0), good(-1, 0.0)] + later, 0.5)
   episodes(nights).map(episode => (Int(episode.nights.size), episode.is_confirmed()))
 }
@@ -138,8 +139,8 @@ test "the first nights have nothing to rise from" {
   expect episodes(graded([good(0, 2.0), good(1, 2.0), good(2, 0.0)], 0.5)).is_empty()
 }
 
-fn timed(number: Int, excess: Hundredths, ut: Str) -> Night {
-  Night { ..good(number, excess), estimates: [Estimate { excess, ut: fixtures.ut_of(ut) }] }
+fn timed(number: Int, excess: Hundredths, ut: Str) -> MeasuredNight {
+  MeasuredNight { ..good(number, excess), estimates: [Estimate { excess, ut: fixtures.ut_of(ut) }] }
 }
 
 test "one night with two dates has no tail, and doesn't carry an outburst across a gap" {
@@ -175,11 +176,11 @@ table excess_of(height: Height) -> Hundredths {
   :bright       => 2.0
 }
 
-fn Step.night(self, day: Int) -> Night {
+fn Step.night(self, day: Int) -> MeasuredNight {
   if @is_hazy { hazy(day, excess_of(@height)) } else { good(day, excess_of(@height)) }
 }
 
-fn outbursts_among(nights: [Night]) -> List<Episode> {
+fn outbursts_among(nights: [MeasuredNight]) -> List<Episode> {
   episodes(graded(nights, 0.5)).filter(episode => episode.is_confirmed())
 }
 

@@ -6,9 +6,11 @@ import ./curve { Curve, Point, earth_term, sun_term, usual_activity }
 import ./diary { Entry, InstrumentId }
 import ./distances { Row }
 import ./fading
+import ./grading { MeasuredNight }
 import ./magnitude { Hundredths, Magnitude, to_hundredths }
+import ./nights { Estimate, Night, max_days_apart }
 import ./offsets { Offset }
-import ./outbursts { Episode, Estimate, Night }
+import ./outbursts { Episode }
 import ./rises { GoodNight }
 import ./underlying
 
@@ -74,8 +76,8 @@ pub fn Stretch.of(span: Span, placed: [Placed], learned: Map<InstrumentId, Offse
   fitted = found else return Stretch { span, good_nights: good.size }
 
   measured = measure(by_night, learned, fitted, good)
-  proof good_nights_have_good_estimates(learned, placed, by_night, measured)
-  nights = outbursts.graded(measured, fitted.jump_hundredths())
+  nights = grading.graded(measured, fitted.jump_hundredths())
+  proof good_nights_have_good_estimates(learned, placed, by_night, measured, nights)
   episodes = outbursts.episodes(nights)
   latest_excesses = latest_without_haze(by_night).map(night => excess(night, learned, fitted))
   Stretch { span, good_nights: good.size, curve: fitted, nights, episodes, latest_excesses }
@@ -114,7 +116,7 @@ fn measure(
   learned: Map<InstrumentId, Offset>,
   fitted: Curve,
   good: [GoodNight],
-) -> List<Night> {
+) -> List<MeasuredNight> {
   proved require every group in by_night {
     not group.is_empty() and every it in group { it.entry.night == group[0].entry.night }
   }
@@ -122,12 +124,12 @@ fn measure(
   claim are_measured(result, by_night, learned)
 
   before_fading = fading.curve_before(good)
-  var nights = List<Night>()
+  var nights = List<MeasuredNight>()
   for at, group in by_night {
     invariant are_measured(nights, by_night[..at], learned)
 
     date = group[0].entry.night
-    nights.push(Night {
+    nights.push(MeasuredNight {
       date,
       excess: excess(group, learned, fitted),
       is_dependable: has_dependable(group, learned),
@@ -261,7 +263,7 @@ pub fn Stretch.is_open(self, episode: Episode) -> Bool {
   is_confirmed = episode.is_confirmed()
   @nights.all(night => {
     night.date <= last
-      or (not night.is_quiet() and time.days_between(last, night.date) <= outbursts.max_days_apart)
+      or (not night.is_quiet() and time.days_between(last, night.date) <= max_days_apart)
       or (is_confirmed and (not night.is_dependable or night.is_unusual()))
   })
 }

@@ -5,8 +5,10 @@
 // and lets the fit see only the first nights of an outburst, which it knows for outliers.
 import time { Date }
 import ./curve { Curve, Law, Point }
+import ./grading { MeasuredNight, quiet_nights_needed }
 import ./magnitude { to_hundredths }
-import ./outbursts { Episode, Estimate, Night, quiet_nights_needed }
+import ./nights { Estimate, Night, max_days_apart }
+import ./outbursts { Episode }
 import ./rises { GoodNight }
 
 // An outburst is taken to reach its height within this many days.
@@ -64,12 +66,12 @@ pub fn held_curve_of(nights: [GoodNight], activity: F64) -> Curve? {
 
 // These nights have no times, so that no time can move the curve.
 fn graded(nights: [GoodNight], fitted: Curve) -> List<Night> {
-  ungraded = nights.map(it => {
+  measured = nights.map(it => {
     excess = to_hundredths(fitted.law.excess(it.point))
-    Night { date: it.date, excess, is_dependable: true, estimates: [Estimate { excess }] }
+    MeasuredNight { date: it.date, excess, is_dependable: true, estimates: [Estimate { excess }] }
   })
 
-  outbursts.graded(ungraded, fitted.jump_hundredths())
+  grading.graded(measured, fitted.jump_hundredths())
 }
 
 fn confirmed_episodes(nights: [GoodNight], fitted: Curve) -> List<Episode> {
@@ -112,7 +114,7 @@ fn outburst_at(
   // After a gap, one faint night can set n by itself and make the quiet ones after it look bright.
   // So if it's back on this curve, the fit gets those to weigh against it.
   is_over = not by_fitted[at + 1].is_unusual()
-    and time.days_between(nights[at].date, nights[at + 1].date) > outbursts.max_days_apart
+    and time.days_between(nights[at].date, nights[at + 1].date) > max_days_apart
   Outburst { start, end: if is_over { at + 2 } else { max(at + 2, start + length) }, curve: fitted }
 }
 

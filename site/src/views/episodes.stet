@@ -1,5 +1,7 @@
 // The list of outbursts, and of the bright nights that fell short of being one.
 import locale
+import ../rules/grading
+import ../rules/nights
 import ../rules/outbursts { Episode }
 import ../rules/stretches { Stretch, Verdict }
 import ../shelf
@@ -24,7 +26,7 @@ pub view Episodes() {
 fn rule() -> Text {
   latest = shelf.analysis.latest()
   since = if latest.span.start is some(start) { " since {locale.date(start)}" } else { "" }
-  if latest.curve is some(fitted) and latest.good_nights >= outbursts.quiet_nights_needed {
+  if latest.curve is some(fitted) and latest.good_nights >= grading.quiet_nights_needed {
     opening = if shelf.analysis.episodes().is_empty() { "None so far. " } else { "" }
     "{opening}A night{since} is unusual if it jumps {fitted.jump_threshold().to_fixed(1)} magnitudes above both the curve and the quiet nights before it. It takes two good nights to confirm an outburst."
   } else {
@@ -64,7 +66,7 @@ fn evidence(episode: Episode, stretch: Stretch, verdict: Verdict) -> Text {
 
   latest = good_nights.last()
     else return "The sky was hazy or the instrument isn’t matched yet, so this confirms nothing."
-  if verdict == :awaiting and latest.date.plus_days(outbursts.max_days_apart) is some(deadline) {
+  if verdict == :awaiting and latest.date.plus_days(nights.max_days_apart) is some(deadline) {
     return "A second bright night by {locale.date(deadline)} would confirm it."
   }
 

@@ -14,7 +14,7 @@ spec fn are_nights_from(groups: [List<Placed>], placed: [Placed]) -> Bool {
 
 // Each group has become a night, which is good if any of its estimates is.
 spec fn are_measured(
-  nights: [Night],
+  nights: [MeasuredNight],
   groups: [List<Placed>],
   learned: Map<InstrumentId, Offset>,
 ) -> Bool {
@@ -22,7 +22,9 @@ spec fn are_measured(
     not groups[i].is_empty()
       and night.date == groups[i][0].entry.night
       and night.is_dependable == any it in groups[i] { is_sound(it.entry, learned) }
-      and has_times_of(night, groups[i], learned)
+      and every estimate in night.estimates {
+        any it in groups[i] { is_sound(it.entry, learned) and it.entry.ut == estimate.ut }
+      }
   }
 }
 
@@ -30,9 +32,11 @@ proof fn good_nights_have_good_estimates(
   learned: Map<InstrumentId, Offset>,
   placed: [Placed],
   groups: [List<Placed>],
+  measured: [MeasuredNight],
   nights: [Night],
 ) {
-  require are_nights_from(groups, placed) and are_measured(nights, groups, learned)
+  require are_nights_from(groups, placed) and are_measured(measured, groups, learned)
+  require grading.are_graded_from(nights, measured)
   require every it in placed {
     any group in groups { group.has(it) }
   }

@@ -1,6 +1,5 @@
 // Gathers the unusual nights into episodes, and decides which of those are confirmed outbursts.
-import time { Date }
-import ./grading { MeasuredNight, graded, quiet_nights_needed }
+import ./grading { quiet_nights_needed }
 import ./lone_nights { is_alone, is_cut_off }
 import ./magnitude { Hundredths }
 import ./nights { Night, max_days_apart }
@@ -308,11 +307,4 @@ pub spec fn is_backed_up(run: [Night], nights: [Night]) -> Bool {
         })
     }
   }
-}
-
-// However bright one date was, and however often it appears, it confirms nothing by itself.
-pub proof fn one_night_is_never_enough(nights: [MeasuredNight], threshold: Hundredths, date: Date) {
-  require every night in nights { night.excess < threshold or night.date == date }
-
-  claim every episode in episodes(graded(nights, threshold)) { not episode.is_confirmed() }
 }

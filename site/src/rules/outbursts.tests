@@ -1,4 +1,6 @@
+import time
 import ./fixtures
+import ./grading { MeasuredNight, graded }
 import ./nights { Estimate }
 
 fn good(number: Int, excess: Hundredths) -> MeasuredNight {

@@ -1,5 +1,72 @@
-// What the proofs in outbursts.stet say along the way, by position among the nights.
+// The words that the claims about episodes are written in. None of this runs. The public ones come
+// first, and the rest are for the proofs' way there, which goes by position among the nights.
 part of outbursts
+
+pub spec fn are_episodes_of(found: [Episode], nights: [Night]) -> Bool {
+  (every episode in found { is_drawn_from(episode.nights, nights) })
+    and (every episode in found {
+      not episode.is_confirmed() or is_backed_up(episode.nights, nights)
+    })
+    and every i in 1..nights.size {
+      not agree(nights[i - 1], nights[i]) or are_confirmed(found, nights[i - 1], nights[i])
+    }
+}
+
+// They're in one outburst, or else the second jumps by 1.5 and each is in its own.
+pub spec fn are_confirmed(found: [Episode], a: Night, b: Night) -> Bool {
+  (any episode in found { has_both(episode.nights, a, b) })
+    or (b.excess.units - a.excess.units >= 150
+      and is_confirmed_in(found, a)
+      and is_confirmed_in(found, b))
+}
+
+pub spec fn is_confirmed_in(found: [Episode], night: Night) -> Bool {
+  any episode in found { episode.is_confirmed() and episode.nights.has(night) }
+}
+
+// Each night is later than the one before, so no date comes twice.
+pub spec fn is_in_order(nights: [Night]) -> Bool {
+  every later in 0..nights.size {
+    every earlier in 0..later { nights[earlier].day() < nights[later].day() }
+  }
+}
+
+// Each episode is over before the next one starts.
+pub spec fn are_apart(found: [Episode]) -> Bool {
+  every later in 0..found.size {
+    every earlier in 0..later {
+      every a in found[earlier].nights {
+        every b in found[later].nights { a.day() < b.day() }
+      }
+    }
+  }
+}
+
+pub spec fn agree(a: Night, b: Night) -> Bool {
+  a.is_unusual() and b.is_unusual() and a.is_confirmed_by(b)
+}
+
+pub spec fn has_both(run: [Night], a: Night, b: Night) -> Bool { run.has(a) and run.has(b) }
+
+pub spec fn is_drawn_from(run: [Night], nights: [Night]) -> Bool {
+  every night in run { night.is_unusual() and nights.has(night) }
+}
+
+// No night of the run is alone, and each that's cut off from the bright nights before it is one of
+// a confirming pair in the run, or comes before one.
+pub spec fn is_backed_up(run: [Night], nights: [Night]) -> Bool {
+  every night in run {
+    any at in 0..nights.size {
+      nights[at] == night
+        and not is_alone(nights, at)
+        and (not is_cut_off(nights, at) or any a in at..nights.size {
+          any b in at..nights.size {
+            agree(nights[a], nights[b]) and has_both(run, nights[a], nights[b])
+          }
+        })
+    }
+  }
+}
 
 spec fn has_pair(nights: [Night], first: Int, last: Int) -> Bool {
   0 <= first and last < nights.size and any a in first..=last {

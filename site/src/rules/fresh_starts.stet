@@ -46,15 +46,16 @@ fn higher_across_gap(run: [Night]) -> Int? {
   claim result is not some(at) or may_part(run, 0, at, run.size)
 
   if run.all(night => night.is_dependable) { return none }
+
+  // A higher good night before the first confirming pair is left behind, as an episode of its own.
   opening = try run.find_where(night => run.any(later => night.pairs_with(later)))
   if run[..opening].any(night => night.is_dependable and night.excess > run[opening].excess) {
     return opening
   }
 
-  // The good nights alone would carry it from its first two as far as `reach`.
+  // After that pair, a higher night starts afresh unless the good ones alone would have joined it.
   second = opening + 1 + try run[opening + 1..].find_where(night => night.is_dependable)
-  good = run[opening..].filter(night => night.is_dependable)
-  reach = good[last_before(good, 0, good.size)].date
+  reach = last_date_by_good_nights(run[opening..])
   for at in second + 1..run.size {
     if run[at].date > reach and is_higher(run[..at], run[at]) { return at }
   }
@@ -62,12 +63,19 @@ fn higher_across_gap(run: [Night]) -> Int? {
   none
 }
 
+// Whether a night that the good ones don't reach is too high to be the fading of those before it.
 fn is_higher(before: [Night], night: Night) -> Bool {
+  // Only an unusual night can start an episode, and two in a row that confirm each other stay
+  // together.
   previous = before[before.size - 1]
   if not night.is_unusual() or previous.pairs_with(night) { return false }
+
+  // Only nights that are set aside have brought a good one this far, so it may not rise at all.
   latest = latest_good(before)
   if night.is_dependable { return night.excess > latest.excess }
-  not previous.is_dependable
-    and night.day() - latest.day() > max_days_apart
-    and night.excess >= max(latest.excess, previous.excess) + fresh_rise_in_haze
+
+  // One that's set aside owes its place to others like it only if no good night is just before it
+  // or near it. It then has to jump from both kinds, since either may be out by a little.
+  is_carried = not previous.is_dependable and night.day() - latest.day() > max_days_apart
+  is_carried and night.excess >= max(latest.excess, previous.excess) + fresh_rise_in_haze
 }

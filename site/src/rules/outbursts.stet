@@ -1,4 +1,8 @@
 // Gathers the unusual nights into episodes, and decides which of those are confirmed outbursts.
+//
+// Two rules end an episode. spells.stet says how far the comet stayed bright, and fresh_starts.stet
+// says where it jumped again in that time.
+import time { Date }
 import ./grading { quiet_nights_needed }
 import ./lone_nights { is_alone, is_cut_off }
 import ./magnitude { Hundredths }
@@ -85,15 +89,16 @@ pub fn episodes(nights: [Night]) -> List<Episode> {
 
 fn unusual_among(nights: [Night]) -> List<Night> { nights.filter(night => night.is_unusual()) }
 
-// A new jump cuts an episode short, and leaves it as it would be if the diary stopped there.
+// An episode that's cut short by a new jump ends as it would if the diary stopped there. That may
+// be sooner still, if it was only the jump's nights that backed up the ones before them.
 fn last_of_episode(nights: [Night], first: Int) -> Int {
   proved require 0 <= first < nights.size and nights[first].is_unusual()
   claim is_episode(nights, first, result)
 
-  var last = last_before(nights, first, nights.size)
+  var last = last_joined(nights, first, nights.size)
   while fresh_start(nights[first..=last]) is some(at) {
     prove may_part(nights, first, first + at, last + 1)
-    last = last_before(nights, first, first + at)
+    last = last_joined(nights, first, first + at)
   }
 
   last

@@ -11,9 +11,71 @@ const fresh_rise_after_quiet: Hundredths = 0.5
 const max_fading_gap = 30
 const max_fading_rise: Hundredths = 0.2
 
-// The positions of the first and the last of some unusual nights that have no quiet night or long
-// gap among them.
+// The first and the last of some unusual nights that have no quiet night or long gap among them.
 data Spell { first: Int, last: Int }
+
+// The spells of a confirmed outburst so far. Its nights from `first` to `kept` are in it for good.
+// Any after those, up to `reached`, may be flukes, and wait for a later spell to back them up.
+data Chain {
+  first: Int,
+  kept: Int,
+  reached: Int,
+  // A quiet night or a long gap has come since `kept`, so it takes a confirming pair to go on.
+  needs_pair: Bool = false,
+  // A quiet night may come next, since the last spell was kept or was only a slight rise.
+  may_dip: Bool = true,
+}
+
+// Returns the last night that's joined to the unusual one at `first`, among those before `end`.
+// Only a confirmed outburst goes on past its opening spell.
+fn last_joined(nights: [Night], first: Int, end: Int) -> Int {
+  proved require 0 <= first < end <= nights.size and nights[first].is_unusual()
+  claim first <= result < end and ends_spell(nights, result, end)
+  claim is_whole(nights, first, result) and keeps_pair(nights, first, result, end)
+
+  opening = next_spell(nights, first, end) else panic("the first night is unusual")
+  if not opening.confirms(nights) { return opening.last }
+
+  var chain = Chain { first, kept: opening.last, reached: opening.last }
+  while next_spell(nights, chain.reached + 1, end) is some(spell) {
+    invariant chain.first == first and opening.last <= chain.kept and chain.holds(nights)
+    invariant chain.reached < end and ends_spell(nights, chain.kept, end)
+
+    chain = chain.through(spell, nights) else break
+  }
+
+  chain.kept
+}
+
+// How far an outburst that starts this run would go, if no night that's set aside had been logged.
+fn last_date_by_good_nights(run: [Night]) -> Date {
+  proved require not run.is_empty() and run[0].is_dependable and run[0].is_unusual()
+
+  good = run.filter(night => night.is_dependable)
+  good[last_joined(good, 0, good.size)].date
+}
+
+// Returns the chain with the next spell, or none if the outburst was over before that. A spell is
+// kept if it has a confirming pair, or as far as it's plainly the outburst's fading, and then so
+// are the nights that were waiting.
+fn Chain.through(self, spell: Spell, nights: [Night]) -> Chain? {
+  proved require @holds(nights) and spell.is_next_after(@reached, nights)
+  claim result is not some(next) or (next.holds(nights) and next.extends(self, spell, nights))
+
+  link = Link.between(nights, @reached, spell)
+  if not link.may_continue(nights[@first..=@reached], @may_dip) { return none }
+  proof link_gives_reasons(self, spell, link, nights)
+  if spell.confirms(nights) {
+    return Chain { first: @first, kept: spell.last, reached: spell.last }
+  }
+
+  // A night that's set aside can be kept as a fading, but it backs up none that are waiting.
+  needs_pair = @needs_pair or link.cuts_off()
+  may_be_fading = not needs_pair and (@kept == @reached or nights[spell.first].is_dependable)
+  kept = if may_be_fading { spell.last_of_fading(nights, link.level) else @kept } else { @kept }
+  may_dip = kept == spell.last or link.is_slight()
+  Chain { first: @first, kept, reached: spell.last, needs_pair, may_dip }
+}
 
 fn next_spell(nights: [Night], from: Int, end: Int) -> Spell? {
   proved require 0 <= from <= end <= nights.size
@@ -54,68 +116,6 @@ fn Spell.last_of_fading(self, nights: [Night], level: Hundredths) -> Int? {
   if higher == 0 { none } else { @first + higher - 1 }
 }
 
-// Returns the last night of the episode that starts at `first`, among the nights before `end`.
-//
-// A confirmed outburst can go on through later spells. But one that has no confirming pair, and
-// isn't plainly the outburst's fading, may be a fluke. It's only taken in along with a later one.
-fn last_before(nights: [Night], first: Int, end: Int) -> Int {
-  proved require 0 <= first < end <= nights.size and nights[first].is_unusual()
-  claim first <= result < end and ends_spell(nights, result, end)
-  claim is_whole(nights, first, result) and keeps_pair(nights, first, result, end)
-
-  opening = next_spell(nights, first, end) else panic("the first night is unusual")
-  if not opening.confirms(nights) { return opening.last }
-
-  // The spells after `kept`, up to `reached`, are waiting to be backed up. Once a quiet night or a
-  // long gap is among them, that `needs_pair`. Unless the last of them was a slight rise, a quiet
-  // night after it ends the outburst.
-  var kept = opening.last, reached = opening.last, needs_pair = false, may_dip = true
-  while next_spell(nights, reached + 1, end) is some(spell) {
-    invariant opening.last <= kept <= reached < end
-    invariant ends_spell(nights, kept, end) and nights[reached].is_unusual()
-
-    // Each night that's been kept has its reason already.
-    invariant every at in opening.first..=kept {
-      not nights[at].is_unusual() or belongs(nights, at, kept)
-    }
-
-    invariant every at in kept + 1..reached {
-      not nights[at].is_unusual() or not is_alone(nights, at)
-    }
-
-    invariant needs_pair or every at in kept + 1..=reached {
-      not nights[at].is_unusual() or not is_cut_off(nights, at)
-    }
-
-    invariant kept == reached
-      or lone_nights.has_neighbor(nights, reached)
-      or lone_nights.rises_slightly(nights, reached)
-      or (not may_dip and lone_nights.follows_bright_night(nights, reached))
-
-    link = Link.between(nights, reached, spell)
-    if not link.may_continue(nights[opening.first..=reached], may_dip) { break }
-
-    prove kept == reached or not is_alone(nights, reached)
-    prove link.quiet > 0 or lone_nights.are_joined(nights, reached, spell.first)
-    prove lone_nights.rise(nights, spell.first) == link.rise.units
-    if link.quiet > 0 or link.days > max_fading_gap { needs_pair = true }
-    if spell.confirms(nights) {
-      (kept, needs_pair) = (spell.last, false)
-    } else if not needs_pair and (kept == reached or nights[spell.first].is_dependable) {
-      prove every at in kept + 1..=spell.last {
-        not nights[at].is_unusual() or not is_cut_off(nights, at)
-      }
-
-      kept = spell.last_of_fading(nights, link.level) else kept
-    }
-
-    may_dip = kept == spell.last or link.is_slight()
-    reached = spell.last
-  }
-
-  kept
-}
-
 // What parts a spell from the one before: so many days, and so many quiet nights. `level` is the
 // excess on the last good night before it, and `rise` is how much higher it starts.
 data Link { days: Int, quiet: Int, level: Hundredths, rise: Hundredths }
@@ -133,6 +133,8 @@ fn Link.between(nights: [Night], earlier: Int, spell: Spell) -> Link {
 fn latest_good(nights: [Night]) -> read Night {
   nights[nights.find_last_where(it => it.is_dependable) else panic("an outburst has a good night")]
 }
+
+fn Link.cuts_off(self) -> Bool { @quiet > 0 or @days > max_fading_gap }
 
 fn Link.is_slight(self) -> Bool { @days <= max_fading_gap and @rise < fresh_rise_after_quiet }
 

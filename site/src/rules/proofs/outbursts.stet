@@ -144,6 +144,52 @@ spec fn is_spell(nights: [Night], spell: Spell, end: Int) -> Bool {
   is_unbroken(nights, spell.first, spell.last) and ends_spell(nights, spell.last, end)
 }
 
+// Each night that's been kept has its reason already, and each that's waiting would have one if a
+// later spell were kept.
+spec fn Chain.holds(self, nights: [Night]) -> Bool {
+  0 <= @first <= @kept <= @reached < nights.size
+    and nights[@reached].is_unusual()
+    and (every at in @first..=@kept { not nights[at].is_unusual() or belongs(nights, at, @kept) })
+    and (every at in @kept + 1..@reached {
+      not nights[at].is_unusual() or not is_alone(nights, at)
+    })
+    and (@needs_pair or every at in @kept + 1..=@reached {
+      not nights[at].is_unusual() or not is_cut_off(nights, at)
+    })
+    and (@kept == @reached
+      or lone_nights.has_neighbor(nights, @reached)
+      or lone_nights.rises_slightly(nights, @reached)
+      or (not @may_dip and lone_nights.follows_bright_night(nights, @reached)))
+}
+
+spec fn Spell.is_next_after(self, earlier: Int, nights: [Night]) -> Bool {
+  0 <= earlier < @first
+    and is_unbroken(nights, @first, @last)
+    and every at in earlier + 1..@first { not nights[at].is_unusual() }
+}
+
+// It has reached the end of the spell, and has kept none of it, all of it, or as far as a rise.
+spec fn Chain.extends(self, before: Chain, spell: Spell, nights: [Night]) -> Bool {
+  @first == before.first
+    and @reached == spell.last
+    and before.kept <= @kept
+    and (@kept == before.kept or @kept == spell.last or ends_spell(nights, @kept, spell.last + 1))
+}
+
+// What a link that's crossed says of the nights on each side of it.
+proof fn link_gives_reasons(chain: Chain, spell: Spell, link: Link, nights: [Night]) {
+  require chain.holds(nights) and spell.is_next_after(chain.reached, nights)
+  require link == Link.between(nights, chain.reached, spell)
+  require link.quiet == 0 or (chain.may_dip and link.is_slight())
+
+  claim chain.kept == chain.reached or not is_alone(nights, chain.reached)
+  claim link.quiet > 0 or lone_nights.are_joined(nights, chain.reached, spell.first)
+  claim lone_nights.rise(nights, spell.first) == link.rise.units
+  claim chain.needs_pair or link.cuts_off() or every at in chain.kept + 1..=spell.last {
+    not nights[at].is_unusual() or not is_cut_off(nights, at)
+  }
+}
+
 proof fn range_is_backed_up(nights: [Night], first: Int, end: Int, run: [Night]) {
   require 0 <= first < end <= nights.size
   require run == nights[first..end].filter(night => night.is_unusual())

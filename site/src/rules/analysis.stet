@@ -8,7 +8,7 @@ import ./magnitude { Magnitude }
 import ./offsets { Look, Offset }
 import ./outbursts { Episode }
 import ./readings { Measurement }
-import ./stretches { Placed, Stretch, is_dependable, is_sound }
+import ./stretches { Placed, Stretch, is_good, counts_as_good }
 
 // Each stage takes one more effect out of an estimate.
 pub type Stage = as_judged | matched | without_earth | without_sun
@@ -62,8 +62,10 @@ pub fn Analysis.of(diary: Diary) -> Analysis {
   // A night is good just when the diary has a good estimate with its date.
   claim every stretch in result.stretches {
     every night in stretch.nights {
-      night.is_dependable == any _, entry in diary.entries {
-        entry.night == night.date and entry.sighting is :seen(_, _, _) and result.is_good(entry)
+      night.is_good == any _, entry in diary.entries {
+        entry.night == night.date
+          and entry.sighting is :seen(_, _, _)
+          and result.counts_as_good(entry)
       }
     }
   }
@@ -76,7 +78,7 @@ pub fn Analysis.of(diary: Diary) -> Analysis {
           entry.night == night.date
             and entry.ut == estimate.ut
             and entry.sighting is :seen(_, _, _)
-            and result.is_good(entry)
+            and result.counts_as_good(entry)
         }
       }
     }
@@ -162,8 +164,9 @@ fn analyse(
   claim result.stretches.map(it => it.span) == breaks.spans()
   claim every stretch in result.stretches {
     every night in stretch.nights {
-      night.is_dependable
-        == any it in measurements { it.entry.night == night.date and result.is_good(it.entry) }
+      night.is_good == any it in measurements {
+        it.entry.night == night.date and result.counts_as_good(it.entry)
+      }
     }
   }
 
@@ -171,7 +174,9 @@ fn analyse(
     every night in stretch.nights {
       every estimate in night.estimates {
         any it in measurements {
-          it.entry.night == night.date and it.entry.ut == estimate.ut and result.is_good(it.entry)
+          it.entry.night == night.date
+            and it.entry.ut == estimate.ut
+            and result.counts_as_good(it.entry)
         }
       }
     }
@@ -226,8 +231,9 @@ fn on_scale(
   claim result.stretches.map(it => it.span) == breaks.spans()
   claim every stretch in result.stretches {
     every night in stretch.nights {
-      night.is_dependable
-        == any it in placed { it.entry.night == night.date and is_sound(it.entry, learned) }
+      night.is_good == any it in placed {
+        it.entry.night == night.date and counts_as_good(it.entry, learned)
+      }
     }
   }
 
@@ -271,8 +277,8 @@ fn reference_for(
 }
 
 // A good estimate has distances, no haze, and an instrument whose offset is known.
-pub spec fn Analysis.is_good(self, entry: Entry) -> Bool {
-  @distances.at(entry.night) is not none and is_sound(entry, @offsets)
+pub spec fn Analysis.counts_as_good(self, entry: Entry) -> Bool {
+  @distances.at(entry.night) is not none and counts_as_good(entry, @offsets)
 }
 
 pub fn Analysis.offset(self, instrument: InstrumentId) -> F64 { @offsets[instrument].fainter_by() }
@@ -312,7 +318,7 @@ pub fn Analysis.excess(self, measurement: Measurement) -> F64? {
 
 // An estimate counts as an outburst just when it's good, and its night is in a confirmed one.
 pub spec fn Analysis.is_in_outburst(self, entry: Entry) -> Bool {
-  @is_good(entry) and any stretch in @stretches {
+  @counts_as_good(entry) and any stretch in @stretches {
     any episode in stretch.episodes {
       episode.is_confirmed() and any night in episode.nights { night.date == entry.night }
     }
@@ -325,7 +331,7 @@ pub fn Analysis.standing(self, measurement: Measurement) -> Standing {
   entry = measurement.entry
   if @distances.at(entry.night) is none { return :no_distances }
   if entry.sky == :hazy { return :hazy }
-  if not is_dependable(entry, @offsets) { return :unmatched }
+  if not is_good(entry, @offsets) { return :unmatched }
 
   stretch = @stretch_on(entry.night)
 

@@ -158,7 +158,7 @@ test "hazy estimates move neither the curve, an offset nor a night that has bett
 
   after = Analysis.of(desk.diary)
   expect (after.latest().curve, after.offsets) == (before.latest().curve, before.offsets)
-  expect after.latest().nights.filter(it => it.is_dependable) == before.latest().nights
+  expect after.latest().nights.filter(it => it.is_good) == before.latest().nights
 }
 
 test "the fading between two paired nights isn't taken for an offset" {

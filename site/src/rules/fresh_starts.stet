@@ -20,7 +20,7 @@ fn second_flare(run: [Night]) -> Int? {
 
   var peak = Hundredths(0), has_faded = false
   for at, night in run {
-    if not night.is_dependable { continue }
+    if not night.is_good { continue }
     if has_faded and is_flare(run, at) and has_confirming_pair(unusual_among(run[..at])) {
       return at
     }
@@ -34,7 +34,7 @@ fn second_flare(run: [Night]) -> Int? {
 
 fn is_flare(run: [Night], at: Int) -> Bool {
   level = latest_good(run[..at]).excess
-  second = run[at + 1..].first_where(night => night.is_dependable) else return false
+  second = run[at + 1..].first_where(night => night.is_good) else return false
   run[at].pairs_with(second)
     and run[at].excess >= level + flare_rise
     and second.excess >= level + flare_second_rise
@@ -45,16 +45,16 @@ fn is_flare(run: [Night], at: Int) -> Bool {
 fn higher_across_gap(run: [Night]) -> Int? {
   claim result is not some(at) or may_part(run, 0, at, run.size)
 
-  if run.all(night => night.is_dependable) { return none }
+  if run.all(night => night.is_good) { return none }
 
   // A higher good night before the first confirming pair is left behind, as an episode of its own.
   opening = try run.find_where(night => run.any(later => night.pairs_with(later)))
-  if run[..opening].any(night => night.is_dependable and night.excess > run[opening].excess) {
+  if run[..opening].any(night => night.is_good and night.excess > run[opening].excess) {
     return opening
   }
 
   // After that pair, a higher night starts afresh unless the good ones alone would have joined it.
-  second = opening + 1 + try run[opening + 1..].find_where(night => night.is_dependable)
+  second = opening + 1 + try run[opening + 1..].find_where(night => night.is_good)
   reach = last_date_by_good_nights(run[opening..])
   for at in second + 1..run.size {
     if run[at].date > reach and is_higher(run[..at], run[at]) { return at }
@@ -72,10 +72,10 @@ fn is_higher(before: [Night], night: Night) -> Bool {
 
   // Only nights that are set aside have brought a good one this far, so it may not rise at all.
   latest = latest_good(before)
-  if night.is_dependable { return night.excess > latest.excess }
+  if night.is_good { return night.excess > latest.excess }
 
   // One that's set aside owes its place to others like it only if no good night is just before it
   // or near it. It then has to jump from both kinds, since either may be out by a little.
-  is_carried = not previous.is_dependable and night.day() - latest.day() > max_days_apart
+  is_carried = not previous.is_good and night.day() - latest.day() > max_days_apart
   is_carried and night.excess >= max(latest.excess, previous.excess) + fresh_rise_in_haze
 }

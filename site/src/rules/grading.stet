@@ -11,7 +11,7 @@ pub const quiet_nights_needed = 3
 pub data MeasuredNight {
   date: Date,
   excess: Hundredths,
-  is_dependable: Bool,
+  is_good: Bool,
   estimates: List<Estimate>,
   // It may not if the comet has faded, and by the curve from before that it hadn't risen.
   may_start_episode: Bool = true,
@@ -30,7 +30,7 @@ pub fn graded(measured: [MeasuredNight], threshold: Hundredths) -> List<Night> {
     if night.is_quiet() {
       quiet.push(night.excess)
       bright.clear()
-    } else if night.is_dependable and night.is_unusual() {
+    } else if night.is_good and night.is_unusual() {
       // One night that has two dates is no outburst yet, and has no tail.
       if bright is not [only] or only.has_bright_estimate_apart_from(night) { bright.push(night) }
     }
@@ -40,13 +40,7 @@ pub fn graded(measured: [MeasuredNight], threshold: Hundredths) -> List<Night> {
 }
 
 fn MeasuredNight.with_grade(self, grade: Grade) -> Night {
-  Night {
-    date: @date,
-    excess: @excess,
-    is_dependable: @is_dependable,
-    estimates: @estimates,
-    grade,
-  }
+  Night { date: @date, excess: @excess, is_good: @is_good, estimates: @estimates, grade }
 }
 
 // `bright` has the unusual nights since the last quiet one. Without the grade of `fading`, a noisy
@@ -74,7 +68,7 @@ pub spec fn are_graded_from(all: [Night], measured: [MeasuredNight]) -> Bool {
   all.size == measured.size and every i, night in all {
     night.date == measured[i].date
       and night.excess == measured[i].excess
-      and night.is_dependable == measured[i].is_dependable
+      and night.is_good == measured[i].is_good
       and night.estimates == measured[i].estimates
   }
 }

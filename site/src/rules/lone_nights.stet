@@ -48,7 +48,7 @@ pub spec fn follows_within(nights: [Night], at: Int, limit: Int) -> Bool {
 // How many hundredths higher above the curve it stands than the good night before it did.
 pub spec fn rise(nights: [Night], at: Int) -> Int? {
   if not 0 <= at < nights.size { return none }
-  nights[at].excess.units - (try nights[..at].last_where(night => night.is_dependable)).excess.units
+  nights[at].excess.units - (try nights[..at].last_where(night => night.is_good)).excess.units
 }
 
 pub spec fn are_joined(nights: [Night], earlier: Int, later: Int) -> Bool {

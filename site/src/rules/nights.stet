@@ -21,15 +21,15 @@ pub data Night {
   date: Date,
   excess: Hundredths,
   // It isn't if it only had haze, or an instrument whose offset isn't known.
-  is_dependable: Bool,
+  is_good: Bool,
   estimates: List<Estimate>,
   grade: Grade,
 }
 
 pub fn Night.day(self) -> Int { @date.day_number() }
 
-// Only a dependable night can show that the comet was back to normal.
-pub fn Night.is_quiet(self) -> Bool { @is_dependable and @grade is :ordinary }
+// Only a good night can show that the comet was back to normal.
+pub fn Night.is_quiet(self) -> Bool { @is_good and @grade is :ordinary }
 
 pub fn Night.is_unusual(self) -> Bool { @grade is :unusual(_) }
 
@@ -38,8 +38,8 @@ pub fn Night.pairs_with(self, later: Night) -> Bool {
 }
 
 pub fn Night.is_confirmed_by(self, later: Night) -> Bool {
-  @is_dependable
-    and later.is_dependable
+  @is_good
+    and later.is_good
     and 0 < later.day() - @day() <= max_days_apart
     and @has_bright_estimate_apart_from(later)
 }

@@ -70,7 +70,7 @@ spec fn are_within_12_hours(first: UtTime?, second: UtTime?) -> Bool {
 
 spec fn shows(entry: Entry, episode: Episode, analysis: Analysis) -> Bool {
   entry.sighting is :seen(_, _, _)
-    and analysis.is_good(entry)
+    and analysis.counts_as_good(entry)
     and any night in episode.nights { night.date == entry.night and night.excess >= 0.5 }
 }
 
@@ -139,7 +139,7 @@ pub proof fn two_nights_in_a_row_are_enough(
 
   claim every line in log_lines.lines(diary, analysis) {
     if line.entry.sighting is :seen(_, _, _)
-        and analysis.is_good(line.entry)
+        and analysis.counts_as_good(line.entry)
         and (line.entry.night == nights[at - 1].date or line.entry.night == nights[at].date) {
       line.standing == Standing.outburst
     }

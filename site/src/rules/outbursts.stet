@@ -18,14 +18,14 @@ pub fn Episode.first(self) -> Night { @nights[0] }
 pub fn Episode.last(self) -> Night { @nights[@nights.size - 1] }
 
 pub fn Episode.peak(self) -> Night {
-  @nights.max_by(night => (night.is_dependable, night.excess)) else panic("an episode has a night")
+  @nights.max_by(night => (night.is_good, night.excess)) else panic("an episode has a night")
 }
 
 pub fn Episode.is_confirmed(self) -> Bool {
   claim result == any a in @nights {
     any b in @nights {
-      a.is_dependable
-        and b.is_dependable
+      a.is_good
+        and b.is_good
         and 1 <= b.date.day_number() - a.date.day_number() <= 10
         and a.has_bright_estimate_apart_from(b)
     }

@@ -7,13 +7,13 @@ fn good(number: Int, excess: Hundredths) -> MeasuredNight {
   MeasuredNight {
     date: fixtures.night(number),
     excess,
-    is_dependable: true,
+    is_good: true,
     estimates: [Estimate { excess }],
   }
 }
 
 fn hazy(number: Int, excess: Hundredths) -> MeasuredNight {
-  MeasuredNight { ..good(number, excess), is_dependable: false, estimates: [] }
+  MeasuredNight { ..good(number, excess), is_good: false, estimates: [] }
 }
 
 // Returns each episode's size and whether it's confirmed, when the nights follow three quiet ones.
@@ -199,7 +199,7 @@ test "whatever night is logged next, an outburst keeps its nights, and its fadin
     after = outbursts_among(nights)
     for i, outburst in before { expect after[i].nights.starts_with(outburst.nights) }
 
-    was_going = before[before.size - 1].last().date == latest.date and latest.is_dependable
+    was_going = before[before.size - 1].last().date == latest.date and latest.is_good
     is_fading = step.pause != :season and 0.5 <= next.excess <= latest.excess
     if was_going and is_fading and graded(nights, 0.5)[nights.size - 1].is_unusual() {
       expect after[before.size - 1].last().date == next.date
@@ -223,10 +223,10 @@ test "nights that are set aside bring no good one into an outburst, unless it's 
 
   // One that comes before the outburst's first pair is measured against that, and any other against
   // the good night before it.
-  clear = nights.filter(it => it.is_dependable)
+  clear = nights.filter(it => it.is_good)
   own = outbursts_among(clear).flat_map(it => it.nights.map(night => night.date))
   for outburst in outbursts_among(nights) {
-    members = outburst.nights.filter(it => it.is_dependable)
+    members = outburst.nights.filter(it => it.is_good)
     opening = members.first_where(it => members.any(later => it.is_confirmed_by(later)))
       else panic("it's confirmed")
     for night in members.filter(it => not own.has(it.date)) {
@@ -291,7 +291,7 @@ test "an outburst is parted at each new flare and nowhere else, whatever hazy ni
     }
   }
 
-  expect episodes(graded(nights, 0.5)).map(it => Int(it.nights.count(night => night.is_dependable)))
+  expect episodes(graded(nights, 0.5)).map(it => Int(it.nights.count(night => night.is_good)))
     == flare_sizes(heights)
 }
 

@@ -49,9 +49,9 @@ fn last_joined(nights: [Night], first: Int, end: Int) -> Int {
 
 // How far an outburst that starts this run would go, if no night that's set aside had been logged.
 fn last_date_by_good_nights(run: [Night]) -> Date {
-  proved require not run.is_empty() and run[0].is_dependable and run[0].is_unusual()
+  proved require not run.is_empty() and run[0].is_good and run[0].is_unusual()
 
-  good = run.filter(night => night.is_dependable)
+  good = run.filter(night => night.is_good)
   good[last_joined(good, 0, good.size)].date
 }
 
@@ -71,7 +71,7 @@ fn Chain.through(self, spell: Spell, nights: [Night]) -> Chain? {
 
   // A night that's set aside can be kept as a fading, but it backs up none that are waiting.
   needs_pair = @needs_pair or link.cuts_off()
-  may_be_fading = not needs_pair and (@kept == @reached or nights[spell.first].is_dependable)
+  may_be_fading = not needs_pair and (@kept == @reached or nights[spell.first].is_good)
   kept = if may_be_fading { spell.last_of_fading(nights, link.level) else @kept } else { @kept }
   may_dip = kept == spell.last or link.is_slight()
   Chain { first: @first, kept, reached: spell.last, needs_pair, may_dip }
@@ -131,7 +131,7 @@ fn Link.between(nights: [Night], earlier: Int, spell: Spell) -> Link {
 }
 
 fn latest_good(nights: [Night]) -> read Night {
-  nights[nights.find_last_where(it => it.is_dependable) else panic("an outburst has a good night")]
+  nights[nights.find_last_where(it => it.is_good) else panic("an outburst has a good night")]
 }
 
 fn Link.cuts_off(self) -> Bool { @quiet > 0 or @days > max_fading_gap }

@@ -54,8 +54,9 @@ pub fn Stretch.of(span: Span, placed: [Placed], learned: Map<InstrumentId, Offse
   proved require every it in placed { span.has(it.entry.night) }
   claim result.span == span
   claim every night in result.nights {
-    night.is_dependable
-      == any it in placed { it.entry.night == night.date and is_sound(it.entry, learned) }
+    night.is_good == any it in placed {
+      it.entry.night == night.date and counts_as_good(it.entry, learned)
+    }
   }
 
   claim every night in result.nights { has_times_of(night, placed, learned) }
@@ -64,9 +65,7 @@ pub fn Stretch.of(span: Span, placed: [Placed], learned: Map<InstrumentId, Offse
   }
 
   by_night = group_by_night(placed)
-  dependable = by_night.filter(night => has_dependable(night, learned))
-  good =
-    dependable.map(night => GoodNight { date: night[0].entry.night, point: point(night, learned) })
+  good = good_nights(by_night, learned)
   found = if span.held is some(held) {
     underlying.held_curve_of(good, F64(held))
   } else {
@@ -111,6 +110,11 @@ fn group_by_night(placed: [Placed]) -> List<List<Placed>> {
   groups
 }
 
+fn good_nights(by_night: [List<Placed>], learned: Map<InstrumentId, Offset>) -> List<GoodNight> {
+  good = by_night.filter(night => has_good_estimate(night, learned))
+  good.map(night => GoodNight { date: night[0].entry.night, point: point(night, learned) })
+}
+
 fn measure(
   by_night: [List<Placed>],
   learned: Map<InstrumentId, Offset>,
@@ -132,7 +136,7 @@ fn measure(
     nights.push(MeasuredNight {
       date,
       excess: excess(group, learned, fitted),
-      is_dependable: has_dependable(group, learned),
+      is_good: has_good_estimate(group, learned),
       estimates: good_estimates(group, learned, fitted),
       may_start_episode: before_fading is not some(before)
         or fading.has_risen(before, good, date, point(group, learned)),
@@ -152,10 +156,12 @@ fn good_estimates(
   fitted: Curve,
 ) -> List<Estimate> {
   claim every estimate in result {
-    any it in night { is_sound(it.entry, learned) and it.entry.ut == estimate.ut }
+    any it in night {
+      counts_as_good(it.entry, learned) and it.entry.ut == estimate.ut
+    }
   }
 
-  good = night.filter(it => is_dependable(it.entry, learned))
+  good = night.filter(it => is_good(it.entry, learned))
   good.map(it => Estimate { excess: excess([it], learned, fitted), ut: it.entry.ut })
 }
 
@@ -173,28 +179,33 @@ pub spec fn has_times_of(
 ) -> Bool {
   every estimate in night.estimates {
     any it in placed {
-      it.entry.night == night.date and is_sound(it.entry, learned) and it.entry.ut == estimate.ut
+      it.entry.night == night.date
+        and counts_as_good(it.entry, learned)
+        and it.entry.ut == estimate.ut
     }
   }
 }
 
-pub spec fn is_sound(entry: Entry, learned: Map<InstrumentId, Offset>) -> Bool {
+// What the claims mean by a good estimate. It's written apart from `is_good`, so that a slip in
+// that can't change them too.
+pub spec fn counts_as_good(entry: Entry, learned: Map<InstrumentId, Offset>) -> Bool {
   entry.sky != :hazy and learned.get(entry.instrument) is some(offset) and offset is not :unknown(_)
 }
 
-pub fn is_dependable(entry: Entry, learned: Map<InstrumentId, Offset>) -> Bool {
+// Whether an estimate that has distances is good. Any other is set aside.
+pub fn is_good(entry: Entry, learned: Map<InstrumentId, Offset>) -> Bool {
   entry.sky != :hazy and learned[entry.instrument].is_known()
 }
 
-fn has_dependable(night: [Placed], learned: Map<InstrumentId, Offset>) -> Bool {
-  night.any(it => is_dependable(it.entry, learned))
+fn has_good_estimate(night: [Placed], learned: Map<InstrumentId, Offset>) -> Bool {
+  night.any(it => is_good(it.entry, learned))
 }
 
-// A night is one point however many estimates it has, and its doubtful ones only count if it has no
-// others.
+// A night is one point however many estimates it has, and those that are set aside only count if it
+// has no others.
 fn point(night: [Placed], learned: Map<InstrumentId, Offset>) -> Point {
-  is_choosy = has_dependable(night, learned)
-  counted = night.filter(it => not is_choosy or is_dependable(it.entry, learned))
+  is_choosy = has_good_estimate(night, learned)
+  counted = night.filter(it => not is_choosy or is_good(it.entry, learned))
   matched = weighted_mean(
     counted,
     it => F64(it.magnitude) - learned[it.entry.instrument].fainter_by(),
@@ -237,7 +248,7 @@ pub fn Stretch.drift(self) -> Hundredths? {
 
 // Whether more of the good nights that aren't unusual are off the curve than on it.
 pub fn Stretch.is_mostly_off_curve(self) -> Bool {
-  judged = @nights.filter(night => night.is_dependable and not night.is_unusual())
+  judged = @nights.filter(night => night.is_good and not night.is_unusual())
   2 * judged.count(night => @is_off_curve(night.excess)) > judged.size
 }
 
@@ -264,7 +275,7 @@ pub fn Stretch.is_open(self, episode: Episode) -> Bool {
   @nights.all(night => {
     night.date <= last
       or (not night.is_quiet() and time.days_between(last, night.date) <= max_days_apart)
-      or (is_confirmed and (not night.is_dependable or night.is_unusual()))
+      or (is_confirmed and (not night.is_good or night.is_unusual()))
   })
 }
 
@@ -276,13 +287,13 @@ pub fn Stretch.outburst_in_progress(self) -> Night? {
       episode.is_confirmed()
         and @is_open(episode)
         and episode.nights.has(latest)
-        and latest.is_dependable
-        and every night in episode.nights { not night.is_dependable or night.date <= latest.date }
+        and latest.is_good
+        and every night in episode.nights { not night.is_good or night.date <= latest.date }
     }
   }
 
   episode = try @episodes.last_where(it => it.is_confirmed() and @is_open(it))
-  episode.nights.filter(night => night.is_dependable).max_by(night => night.date)
+  episode.nights.filter(night => night.is_good).max_by(night => night.date)
 }
 
 // The nights of the confirmed outbursts, and those that are set aside but too bright for an offset
@@ -290,6 +301,6 @@ pub fn Stretch.outburst_in_progress(self) -> Night? {
 pub fn Stretch.likely_outburst_nights(self) -> List<Night> {
   confirmed = @episodes.filter(it => it.is_confirmed()).flat_map(it => it.nights)
   too_bright =
-    @nights.filter(it => it.is_unusual() and not it.is_dependable and it.excess >= beyond_offsets)
+    @nights.filter(it => it.is_unusual() and not it.is_good and it.excess >= beyond_offsets)
   if too_bright.size < 2 { confirmed } else { confirmed + too_bright }
 }

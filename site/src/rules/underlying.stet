@@ -68,7 +68,7 @@ pub fn held_curve_of(nights: [GoodNight], activity: F64) -> Curve? {
 fn graded(nights: [GoodNight], fitted: Curve) -> List<Night> {
   measured = nights.map(it => {
     excess = to_hundredths(fitted.law.excess(it.point))
-    MeasuredNight { date: it.date, excess, is_dependable: true, estimates: [Estimate { excess }] }
+    MeasuredNight { date: it.date, excess, is_good: true, estimates: [Estimate { excess }] }
   })
 
   grading.graded(measured, fitted.jump_hundredths())

@@ -56,7 +56,7 @@ view EpisodeItem(episode: Episode, stretch: Stretch) {
 }
 
 fn evidence(episode: Episode, stretch: Stretch, verdict: Verdict) -> Text {
-  good_nights = episode.nights.filter(night => night.is_dependable)
+  good_nights = episode.nights.filter(night => night.is_good)
   if verdict == :confirmed {
     seen = "Seen on {good_nights.size} good nights"
     if not stretch.is_open(episode) { return "{seen}." }

@@ -77,7 +77,7 @@ spec fn has_pair(nights: [Night], first: Int, last: Int) -> Bool {
 // This night agrees with the next good one, which comes before `end`.
 spec fn starts_pair(nights: [Night], at: Int, end: Int) -> Bool {
   0 <= at and end <= nights.size and any next in at + 1..end {
-    agree(nights[at], nights[next]) and every i in at + 1..next { not nights[i].is_dependable }
+    agree(nights[at], nights[next]) and every i in at + 1..next { not nights[i].is_good }
   }
 }
 

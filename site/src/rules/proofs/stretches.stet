@@ -21,9 +21,11 @@ spec fn are_measured(
   nights.size == groups.size and every i, night in nights {
     not groups[i].is_empty()
       and night.date == groups[i][0].entry.night
-      and night.is_dependable == any it in groups[i] { is_sound(it.entry, learned) }
+      and night.is_good == any it in groups[i] { counts_as_good(it.entry, learned) }
       and every estimate in night.estimates {
-        any it in groups[i] { is_sound(it.entry, learned) and it.entry.ut == estimate.ut }
+        any it in groups[i] {
+          counts_as_good(it.entry, learned) and it.entry.ut == estimate.ut
+        }
       }
   }
 }
@@ -42,8 +44,9 @@ proof fn good_nights_have_good_estimates(
   }
 
   claim every night in nights {
-    night.is_dependable
-      == any it in placed { it.entry.night == night.date and is_sound(it.entry, learned) }
+    night.is_good == any it in placed {
+      it.entry.night == night.date and counts_as_good(it.entry, learned)
+    }
   }
 
   claim every night in nights { has_times_of(night, placed, learned) }

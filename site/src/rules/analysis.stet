@@ -10,6 +10,8 @@ import ./outbursts { Episode }
 import ./readings { Measurement }
 import ./stretches { Placed, Stretch, is_good, counts_as_good }
 
+part proofs/analysis
+
 // Each stage takes one more effect out of an estimate.
 pub type Stage = as_judged | matched | without_earth | without_sun
 
@@ -55,47 +57,15 @@ pub fn Analysis.outbursts_not_in(self, other: Analysis) -> List<Episode> {
 }
 
 pub fn Analysis.of(diary: Diary) -> Analysis {
-  claim identical(result.distances, diary.distances)
-  claim result.stretches.map(it => it.span) == diary.breaks.spans()
-  claim result.is_made_from(place(readings.measurements(diary), diary.distances))
-
-  // A night is good just when the diary has a good estimate with its date.
-  claim every stretch in result.stretches {
-    every night in stretch.nights {
-      night.is_good == any _, entry in diary.entries {
-        entry.night == night.date
-          and entry.sighting is :seen(_, _, _)
-          and result.counts_as_good(entry)
-      }
-    }
-  }
-
-  // A night's times are those of its good estimates.
-  claim every stretch in result.stretches {
-    every night in stretch.nights {
-      every estimate in night.estimates {
-        any _, entry in diary.entries {
-          entry.night == night.date
-            and entry.ut == estimate.ut
-            and entry.sighting is :seen(_, _, _)
-            and result.counts_as_good(entry)
-        }
-      }
-    }
-  }
-
-  // Once a stretch has a curve, none of its estimates that has distances is left out of its nights.
-  claim every stretch in result.stretches {
-    stretch.curve is none or every _, entry in diary.entries {
-      entry.sighting is :missed(_)
-        or diary.distances.at(entry.night) is none
-        or not stretch.span.has(entry.night)
-        or any night in stretch.nights { night.date == entry.night }
-    }
-  }
+  spec placed = place(readings.measurements(diary), diary.distances)
+  claim result.is_made_from(placed, diary.distances, diary.breaks)
+  claim every stretch in result.stretches { result.has_true_nights(stretch, diary) }
 
   measurements = readings.measurements(diary)
-  analyse(measurements, diary.distances, diary.breaks, diary.instruments.keys(), diary.reference)
+  found =
+    analyse(measurements, diary.distances, diary.breaks, diary.instruments.keys(), diary.reference)
+  proof stretches_have_true_nights(found, diary, placed)
+  found
 }
 
 // No miss, and no number of them, changes an offset, the curve, a night's grade or an outburst.
@@ -129,28 +99,6 @@ pub proof fn stretches_are_independent(a: Diary, b: Diary, span: Span) {
   placing_keeps_dates(span, readings.measurements(a), a.distances)
 }
 
-proof fn placing_keeps_dates(span: Span, measurements: [Measurement], distances: Table) {
-  claim place(measurements, distances).filter(it => span.has(it.entry.night))
-    == place(within(span, measurements), distances)
-
-  if not measurements.is_empty() {
-    placing_keeps_dates(span, measurements[..measurements.size - 1], distances)
-  }
-}
-
-spec fn Analysis.is_made_from(self, placed: [Placed]) -> Bool {
-  every stretch in @stretches {
-    identical(
-      stretch,
-      Stretch.of(stretch.span, placed.filter(it => stretch.span.has(it.entry.night)), @offsets),
-    )
-  }
-}
-
-spec fn within(span: Span, measurements: [Measurement]) -> [Measurement] {
-  measurements.filter(it => span.has(it.entry.night))
-}
-
 // This is never given the limits, so they can't move an offset, the curve or an outburst.
 fn analyse(
   measurements: [Measurement],
@@ -159,36 +107,7 @@ fn analyse(
   instruments: [InstrumentId],
   chosen: InstrumentId?,
 ) -> Analysis {
-  claim identical(result.distances, distances)
-  claim result.is_made_from(place(measurements, distances))
-  claim result.stretches.map(it => it.span) == breaks.spans()
-  claim every stretch in result.stretches {
-    every night in stretch.nights {
-      night.is_good == any it in measurements {
-        it.entry.night == night.date and result.counts_as_good(it.entry)
-      }
-    }
-  }
-
-  claim every stretch in result.stretches {
-    every night in stretch.nights {
-      every estimate in night.estimates {
-        any it in measurements {
-          it.entry.night == night.date
-            and it.entry.ut == estimate.ut
-            and result.counts_as_good(it.entry)
-        }
-      }
-    }
-  }
-
-  claim every stretch in result.stretches {
-    stretch.curve is none or every it in measurements {
-      distances.at(it.entry.night) is none
-        or not stretch.span.has(it.entry.night)
-        or any night in stretch.nights { night.date == it.entry.night }
-    }
-  }
+  claim result.is_made_from(place(measurements, distances), distances, breaks)
 
   placed = place(measurements, distances)
   looks = looks_of(placed)
@@ -226,27 +145,7 @@ fn on_scale(
   breaks: Breaks,
   learned: Map<InstrumentId, Offset>,
 ) -> Analysis {
-  claim identical(result.distances, distances) and identical(result.offsets, learned)
-  claim result.is_made_from(placed)
-  claim result.stretches.map(it => it.span) == breaks.spans()
-  claim every stretch in result.stretches {
-    every night in stretch.nights {
-      night.is_good == any it in placed {
-        it.entry.night == night.date and counts_as_good(it.entry, learned)
-      }
-    }
-  }
-
-  claim every stretch in result.stretches {
-    every night in stretch.nights { stretches.has_times_of(night, placed, learned) }
-  }
-
-  claim every stretch in result.stretches {
-    stretch.curve is none or every it in placed {
-      not stretch.span.has(it.entry.night)
-        or any night in stretch.nights { night.date == it.entry.night }
-    }
-  }
+  claim result.is_made_from(placed, distances, breaks)
 
   found = breaks.spans().map(span => {
     Stretch.of(span, placed.filter(it => span.has(it.entry.night)), learned)

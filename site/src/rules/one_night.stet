@@ -50,6 +50,14 @@ pub proof fn an_outburst_takes_two_nights(diary: Diary, analysis: Analysis, stre
     every night in episode.nights { stretch.nights.has(night) and night.excess >= 0.5 }
   }
 
+  prove every night in stretch.nights {
+    every estimate in night.estimates {
+      any _, entry in diary.entries {
+        analysis.is_good_estimate_on(night.date, entry) and entry.ut == estimate.ut
+      }
+    }
+  }
+
   // Each estimate of an episode's nights has a good entry behind it, with the same time.
   prove every episode in stretch.episodes {
     every night in episode.nights {

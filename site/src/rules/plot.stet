@@ -70,8 +70,8 @@ spec fn can_draw(entry: Entry, analysis: Analysis, stage: Stage) -> Bool {
   stage is :as_judged | :matched or analysis.distances.at(entry.night) is not none
 }
 
-// Each estimate that can be drawn has a dot, and nothing else does. As judged, it's at the
-// magnitude that its stars give now.
+// Each estimate that can be drawn has a dot, and nothing else does, so a night when the comet
+// wasn't seen never gets one. As judged, it's at the magnitude that its stars give now.
 spec fn has_the_dots(dots: [Dot], diary: Diary, analysis: Analysis, stage: Stage) -> Bool {
   dots.map(dot => dot.measurement)
       == readings.measurements(diary).filter(it => can_draw(it.entry, analysis, stage))
@@ -109,11 +109,6 @@ fn horizon(outlook: Forecast, logged_days: Int) -> Int {
 }
 
 fn dots_at(diary: Diary, analysis: Analysis, stage: Stage) -> List<Dot> {
-  // A night when the comet wasn't seen never gets a dot.
-  claim every dot in result {
-    diary.entries.get(dot.measurement.id) is some(entry) and entry.sighting is :seen(_, _, _)
-  }
-
   claim has_the_dots(result, diary, analysis, stage)
 
   var dots = List<Dot>()

@@ -52,17 +52,7 @@ pub fn Placed.day(self) -> Int { @entry.night.day_number() }
 
 pub fn Stretch.of(span: Span, placed: [Placed], learned: Map<InstrumentId, Offset>) -> Stretch {
   proved require every it in placed { span.has(it.entry.night) }
-  claim result.span == span
-  claim every night in result.nights {
-    night.is_good == any it in placed {
-      it.entry.night == night.date and counts_as_good(it.entry, learned)
-    }
-  }
-
-  claim every night in result.nights { has_times_of(night, placed, learned) }
-  claim result.curve is none or every it in placed {
-    any night in result.nights { night.date == it.entry.night }
-  }
+  claim result.span == span and result.is_true_to(placed, learned)
 
   by_night = group_by_night(placed)
   good = good_nights(by_night, learned)
@@ -76,7 +66,7 @@ pub fn Stretch.of(span: Span, placed: [Placed], learned: Map<InstrumentId, Offse
 
   measured = measure(by_night, learned, fitted, good)
   nights = grading.graded(measured, fitted.jump_hundredths())
-  proof good_nights_have_good_estimates(learned, placed, by_night, measured, nights)
+  proof nights_are_true_to_estimates(learned, placed, by_night, measured, nights)
   episodes = outbursts.episodes(nights)
   latest_excesses = latest_without_haze(by_night).map(night => excess(night, learned, fitted))
   Stretch { span, good_nights: good.size, curve: fitted, nights, episodes, latest_excesses }
@@ -168,22 +158,6 @@ fn good_estimates(
 fn latest_without_haze(by_night: [List<Placed>]) -> List<List<Placed>> {
   nights = by_night.filter(night => night.any(it => it.entry.sky != :hazy))
   nights[max(0, nights.size - 3)..].map(night => night.filter(it => it.entry.sky != :hazy))
-}
-
-// Each of the night's estimates has the time of a good one with its date, or has none as that
-// hasn't.
-pub spec fn has_times_of(
-  night: Night,
-  placed: [Placed],
-  learned: Map<InstrumentId, Offset>,
-) -> Bool {
-  every estimate in night.estimates {
-    any it in placed {
-      it.entry.night == night.date
-        and counts_as_good(it.entry, learned)
-        and it.entry.ut == estimate.ut
-    }
-  }
 }
 
 // What the claims mean by a good estimate. It's written apart from `is_good`, so that a slip in

@@ -1,6 +1,30 @@
 // What the proofs in stretches.stet say about the way from estimates to nights.
 part of stretches
 
+pub spec fn Stretch.is_true_to(self, placed: [Placed], learned: Map<InstrumentId, Offset>) -> Bool {
+  if @curve is none { @nights.is_empty() } else { are_true_to(@nights, placed, learned) }
+}
+
+// A night is good just when it has a good estimate, its times are those of its good estimates, and
+// no estimate is left without a night.
+spec fn are_true_to(nights: [Night], placed: [Placed], learned: Map<InstrumentId, Offset>) -> Bool {
+  (every night in nights {
+    night.is_good == (any it in placed {
+      it.entry.night == night.date and counts_as_good(it.entry, learned)
+    })
+      and every estimate in night.estimates {
+        any it in placed {
+          it.entry.night == night.date
+            and counts_as_good(it.entry, learned)
+            and it.entry.ut == estimate.ut
+        }
+      }
+  })
+    and every it in placed {
+      any night in nights { night.date == it.entry.night }
+    }
+}
+
 // Each group has the estimates of one date, and the dates only rise.
 spec fn are_nights_from(groups: [List<Placed>], placed: [Placed]) -> Bool {
   (every group in groups {
@@ -30,7 +54,7 @@ spec fn are_measured(
   }
 }
 
-proof fn good_nights_have_good_estimates(
+proof fn nights_are_true_to_estimates(
   learned: Map<InstrumentId, Offset>,
   placed: [Placed],
   groups: [List<Placed>],
@@ -43,16 +67,5 @@ proof fn good_nights_have_good_estimates(
     any group in groups { group.has(it) }
   }
 
-  claim every night in nights {
-    night.is_good == any it in placed {
-      it.entry.night == night.date and counts_as_good(it.entry, learned)
-    }
-  }
-
-  claim every night in nights { has_times_of(night, placed, learned) }
-  claim every it in placed {
-    any night in nights { night.date == it.entry.night }
-  }
-
-  claim outbursts.is_in_order(nights)
+  claim are_true_to(nights, placed, learned) and outbursts.is_in_order(nights)
 }

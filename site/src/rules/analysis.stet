@@ -5,12 +5,13 @@ import ./curve { earth_term, sun_term, usual_activity }
 import ./diary { Diary, Entry, InstrumentId }
 import ./distances { Row, Table }
 import ./magnitude { Magnitude }
+import ./nights { Night }
 import ./offsets { Look, Offset }
 import ./outbursts { Episode }
 import ./readings { Measurement }
-import ./stretches { Placed, Stretch, is_good, counts_as_good }
+import ./stretches { Placed, Stretch, beyond_offsets, counts_as_good, is_good }
 
-part proofs/analysis
+part references, proofs/analysis
 
 // Each stage takes one more effect out of an estimate.
 pub type Stage = as_judged | matched | without_earth | without_sun
@@ -110,27 +111,20 @@ fn analyse(
   claim result.is_made_from(place(measurements, distances), distances, breaks)
 
   placed = place(measurements, distances)
-  looks = looks_of(placed)
-  break_days = breaks.all.map(it => Int(it.date.day_number()))
+  sources = Sources { placed, looks: looks_of(placed), distances, breaks, instruments }
   reference =
-    reference_for(looks, instruments, chosen) else return on_scale(placed, distances, breaks, Map())
-  usual =
-    on_scale(placed, distances, breaks, offsets.learn(looks, instruments, reference, break_days))
-  if reference == chosen { return usual }
+    usual_reference(sources.looks, instruments, chosen) else return sources.on_scale(Map())
+  usual = sources.on_scale_of(reference)
+  if reference == chosen { usual } else { sources.by_kept_reference(usual) else usual }
+}
 
-  // Following an outburst in a new instrument mustn't set aside the nights that it rose from. So
-  // one that was the reference during an outburst stays so, until the two are matched.
-  for id in instruments {
-    if usual.offsets[id].is_known() { continue }
-    earlier = on_scale(placed, distances, breaks, offsets.learn(looks, instruments, id, break_days))
-    was_reference = earlier.stretches.flat_map(it => it.likely_outburst_nights()).any(night => {
-      reference_for(looks.filter(it => it.day <= night.date.day_number()), instruments, none) == id
-    })
-
-    if was_reference { return earlier }
-  }
-
-  usual
+// All that an analysis is made from, whichever instrument turns out to be the reference.
+data Sources {
+  placed: [Placed],
+  looks: List<Look>,
+  distances: read Table,
+  breaks: read Breaks,
+  instruments: [InstrumentId],
 }
 
 fn place(measurements: [Measurement], distances: Table) -> List<Placed> {
@@ -139,19 +133,19 @@ fn place(measurements: [Measurement], distances: Table) -> List<Placed> {
   })
 }
 
-fn on_scale(
-  placed: [Placed],
-  distances: Table,
-  breaks: Breaks,
-  learned: Map<InstrumentId, Offset>,
-) -> Analysis {
-  claim result.is_made_from(placed, distances, breaks)
+fn Sources.on_scale_of(self, reference: InstrumentId) -> Analysis {
+  break_days = @breaks.all.map(it => Int(it.date.day_number()))
+  @on_scale(offsets.learn(@looks, @instruments, reference, break_days))
+}
 
-  found = breaks.spans().map(span => {
-    Stretch.of(span, placed.filter(it => span.has(it.entry.night)), learned)
+fn Sources.on_scale(self, learned: Map<InstrumentId, Offset>) -> Analysis {
+  claim result.is_made_from(@placed, @distances, @breaks)
+
+  found = @breaks.spans().map(span => {
+    Stretch.of(span, @placed.filter(it => span.has(it.entry.night)), learned)
   })
 
-  Analysis { distances, offsets: learned, stretches: found }
+  Analysis { distances: @distances, offsets: learned, stretches: found }
 }
 
 // Over the few days that part two paired looks, the usual n removes distance well enough.
@@ -163,34 +157,12 @@ fn looks_of(placed: [Placed]) -> List<Look> {
   })
 }
 
-// The reference is the chosen instrument if it has been used, and otherwise the most used.
-fn reference_for(
-  looks: [Look],
-  instruments: [InstrumentId],
-  chosen: InstrumentId?,
-) -> InstrumentId? {
-  instruments.min_by(id => {
-    uses = looks.count(look => look.instrument == id)
-    (not (id == chosen and uses > 0), -uses)
-  })
-}
-
 // A good estimate has distances, no haze, and an instrument whose offset is known.
 pub spec fn Analysis.counts_as_good(self, entry: Entry) -> Bool {
   @distances.at(entry.night) is not none and counts_as_good(entry, @offsets)
 }
 
 pub fn Analysis.offset(self, instrument: InstrumentId) -> F64 { @offsets[instrument].fainter_by() }
-
-// Only an instrument that has an estimate to compare with can set the scale.
-pub fn Analysis.can_be_reference(self, diary: Diary, instrument: InstrumentId) -> Bool {
-  diary.entries.any((_, entry) => {
-    entry.instrument == instrument
-      and entry.sighting is :seen(_, _, _)
-      and entry.sky != :hazy
-      and @distances.at(entry.night) is not none
-  })
-}
 
 // Returns how much of a magnitude a stage puts down to distance.
 pub fn Analysis.distance_effect(self, row: Row, stage: Stage) -> F64 {

@@ -269,12 +269,3 @@ pub fn Stretch.outburst_in_progress(self) -> Night? {
   episode = try @episodes.last_where(it => it.is_confirmed() and @is_open(it))
   episode.nights.filter(night => night.is_good).max_by(night => night.date)
 }
-
-// The nights of the confirmed outbursts, and those that are set aside but too bright for an offset
-// to explain, if there's more than one.
-pub fn Stretch.likely_outburst_nights(self) -> List<Night> {
-  confirmed = @episodes.filter(it => it.is_confirmed()).flat_map(it => it.nights)
-  too_bright =
-    @nights.filter(it => it.is_unusual() and not it.is_good and it.excess >= beyond_offsets)
-  if too_bright.size < 2 { confirmed } else { confirmed + too_bright }
-}

@@ -30,9 +30,9 @@ pub live open_id = if @store.value.diaries.has(@chosen) { @chosen } else { examp
 pub live is_example = @open_id == example_id
 pub live diary: Diary = @store.value.diaries.get(@open_id) else @fresh_example
 pub live analysis = Analysis.of(@diary)
-pub live outlook = Forecast.of(@diary, @analysis)
+pub live forecast = Forecast.of(@diary, @analysis)
 
-pub live outburst_left_out = forecast.outburst_left_out(@outlook, @analysis)
+pub live outburst_left_out = forecast.outburst_left_out(@forecast, @analysis)
 pub live is_unreadable = @store.is_unreadable
 
 pub live has_save_failed = @store.has_failed

@@ -100,8 +100,8 @@ pub fn row_magnitudes(diary: Diary, analysis: Analysis) -> List<F64?> {
 }
 
 // Returns the night for the notice that a forecast leaves an outburst out.
-pub fn outburst_left_out(outlook: Forecast?, analysis: Analysis) -> Night? {
-  if outlook is none { none } else { analysis.latest().outburst_in_progress() }
+pub fn outburst_left_out(forecast: Forecast?, analysis: Analysis) -> Night? {
+  if forecast is none { none } else { analysis.latest().outburst_in_progress() }
 }
 
 // Returns the last spell when any instrument shows the comet.

@@ -27,7 +27,7 @@ pub data Plot {
 }
 
 // Returns none for a diary with no entries.
-pub fn Plot.of(diary: Diary, analysis: Analysis, outlook: Forecast?, stage: Stage) -> Plot? {
+pub fn Plot.of(diary: Diary, analysis: Analysis, forecast: Forecast?, stage: Stage) -> Plot? {
   claim (result is none) == diary.entries.is_empty()
   claim if result is some(plot) {
     has_the_dots(plot.dots, diary, analysis, stage)
@@ -38,7 +38,7 @@ pub fn Plot.of(diary: Diary, analysis: Analysis, outlook: Forecast?, stage: Stag
   (first, last) = (try days.min(), try days.max())
 
   // Once distance is taken out, a forecast would say nothing about what can be seen.
-  end = if stage.is_apparent() and outlook is some(found) {
+  end = if stage.is_apparent() and forecast is some(found) {
     horizon(found, last - first)
   } else {
     last
@@ -104,8 +104,8 @@ spec fn has_the_arrows(arrows: [Arrow], diary: Diary, analysis: Analysis, stage:
 }
 
 // The forecast gets little more room than the diary, so that it never crowds the estimates.
-fn horizon(outlook: Forecast, logged_days: Int) -> Int {
-  min(Int(outlook.last.day_number()), outlook.first.day_number() + max(21, logged_days * 6 / 5))
+fn horizon(forecast: Forecast, logged_days: Int) -> Int {
+  min(Int(forecast.last.day_number()), forecast.first.day_number() + max(21, logged_days * 6 / 5))
 }
 
 fn dots_at(diary: Diary, analysis: Analysis, stage: Stage) -> List<Dot> {

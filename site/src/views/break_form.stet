@@ -113,5 +113,5 @@ view Effects(diary: Diary) {
       <p>"You’d gain or lose no confirmed outburst."</p>
     }
   </div>
-  <LastChanceChange analysis={@after} outlook={Forecast.of(diary, @after)}/>
+  <LastChanceChange analysis={@after} forecast={Forecast.of(diary, @after)}/>
 }

@@ -32,8 +32,8 @@ pub view Chart() {
   // On a phone, the forecast would squeeze the estimates together.
   var shows_forecast = Window.size().0 >= 640
 
-  live outlook = if @shows_forecast { shelf.outlook } else { none }
-  live drawn = Plot.of(shelf.diary, shelf.analysis, @outlook, @stage)
+  live forecast = if @shows_forecast { shelf.forecast } else { none }
+  live drawn = Plot.of(shelf.diary, shelf.analysis, @forecast, @stage)
 
   <section class="panel" aria-label="Brightness curve">
     <div class="stages" role="group" aria-label="Corrections">
@@ -50,7 +50,7 @@ pub view Chart() {
     </div>
     <div class="intro">
       <p class="muted">{caption(@stage)}</p>
-      if shelf.outlook is not none and @stage.is_apparent() {
+      if shelf.forecast is not none and @stage.is_apparent() {
         <label>
           <input type="checkbox" role="switch" checked={edit @shows_forecast}/>"Show the forecast"
         </label>

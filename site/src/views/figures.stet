@@ -2,7 +2,7 @@
 import locale
 import ../rules/analysis { Analysis }
 import ../rules/curve
-import ../rules/forecast { Forecast }
+import ../rules/forecast { Forecast, outburst_left_out }
 import ../rules/log_lines
 import ../rules/stretches { Stretch }
 import ../shelf
@@ -14,15 +14,15 @@ pub view Figures() {
     <Latest/>
     <Absolute stretch={shelf.analysis.latest()}/>
     <Activity stretch={shelf.analysis.latest()}/>
-    <LastChance name="Visible until" analysis={shelf.analysis} outlook={shelf.outlook}/>
+    <LastChance name="Visible until" analysis={shelf.analysis} forecast={shelf.forecast}/>
   </dl>
 }
 
 // The last figure as it is now, beside what a change to the diary would make it.
-pub view LastChanceChange(analysis: Analysis, outlook: Forecast?) {
+pub view LastChanceChange(analysis: Analysis, forecast: Forecast?) {
   <dl class="compared">
-    <LastChance name="Visible until, before" analysis={shelf.analysis} outlook={shelf.outlook}/>
-    <LastChance name="Visible until, after" analysis={analysis} outlook={outlook}/>
+    <LastChance name="Visible until, before" analysis={shelf.analysis} forecast={shelf.forecast}/>
+    <LastChance name="Visible until, after" analysis={analysis} forecast={forecast}/>
   </dl>
 }
 
@@ -92,14 +92,14 @@ fn describe_activity(stretch: Stretch) -> Text {
   "Give or take {(2.0 * fitted.activity_error).to_fixed(1)}. Most are near 4"
 }
 
-view LastChance(name: Str, analysis: Analysis, outlook: Forecast?) {
+view LastChance(name: Str, analysis: Analysis, forecast: Forecast?) {
   <Figure
     name={name}
-    value={outlook?.last_window().map(((_, window)) => locale.date(window.last))}
-    remark={describe_last_chance(analysis, outlook)}
+    value={forecast?.last_window().map(((_, window)) => locale.date(window.last))}
+    remark={describe_last_chance(analysis, forecast)}
   >
     view caveats() {
-      if forecast.outburst_left_out(outlook, analysis) is not none {
+      if outburst_left_out(forecast, analysis) is not none {
         <dd class="caveat warning">"Leaves the outburst out"</dd>
       }
       if analysis.latest().has_low_activity() {
@@ -109,14 +109,14 @@ view LastChance(name: Str, analysis: Analysis, outlook: Forecast?) {
   </Figure>
 }
 
-fn describe_last_chance(analysis: Analysis, outlook: Forecast?) -> Text {
-  if outlook?.last_window() is some((instrument, window)) {
+fn describe_last_chance(analysis: Analysis, forecast: Forecast?) -> Text {
+  if forecast?.last_window() is some((instrument, window)) {
     opening = if window.ending == :forecast_ends { "Or later, in" } else { "In" }
     return "{opening} {instrument_name(instrument)}"
   }
 
   if analysis.latest().defies_distance() { return "Its brightness isn’t following its distance" }
-  ahead = outlook else return "No forecast yet"
+  ahead = forecast else return "No forecast yet"
   if ahead.outlooks.any(it => it.is_hidden_by_sun()) { return "Too near the Sun, or too faint" }
   "Out of every instrument’s reach"
 }

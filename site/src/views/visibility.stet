@@ -12,7 +12,7 @@ pub view Visibility() {
   <section class="panel">
     <h2>"How long it will stay visible"</h2>
     if not shelf.analysis.latest().defies_distance() { <Doubts/> }
-    if shelf.outlook is some(ahead) {
+    if shelf.forecast is some(ahead) {
       <ul class="outlooks">
         for outlook in ahead.outlooks key outlook.instrument { <OutlookItem outlook={outlook}/> }
       </ul>

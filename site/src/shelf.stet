@@ -9,6 +9,7 @@ import ./rules/evenings { LocalTime }
 import ./rules/example
 import ./rules/forecast { Forecast }
 import ./rules/names
+import ./rules/warnings { Warnings }
 
 // The example is only saved once it's been changed.
 const example_id = 0
@@ -31,8 +32,8 @@ pub live is_example = @open_id == example_id
 pub live diary: Diary = @store.value.diaries.get(@open_id) else @fresh_example
 pub live analysis = Analysis.of(@diary)
 pub live forecast = Forecast.of(@diary, @analysis)
+pub live warnings = Warnings.of(@diary, @analysis, @forecast)
 
-pub live outburst_left_out = forecast.outburst_left_out(@forecast, @analysis)
 pub live is_unreadable = @store.is_unreadable
 
 pub live has_save_failed = @store.has_failed

@@ -4,7 +4,7 @@ import ./breaks { Breaks, Span }
 import ./curve { earth_term, sun_term, usual_activity }
 import ./diary { Diary, Entry, InstrumentId }
 import ./distances { Row, Table }
-import ./magnitude { Magnitude }
+import ./magnitude { Hundredths, Magnitude }
 import ./nights { Night }
 import ./offsets { Look, Offset }
 import ./outbursts { Episode }
@@ -185,6 +185,13 @@ pub fn Analysis.reduce(self, entry: Entry, magnitude: Magnitude, stage: Stage) -
 pub fn Analysis.excess(self, measurement: Measurement) -> F64? {
   (try @stretch_on(measurement.entry.night).curve).law.absolute
     - try @reduce(measurement.entry, measurement.magnitude, :without_sun)
+}
+
+// The same for several estimates of one night, taken together.
+pub fn Analysis.night_excess(self, night: [Measurement]) -> Hundredths? {
+  placed = place(night, @distances)
+  fitted = try @stretch_on((try placed.first()).entry.night).curve
+  stretches.excess(placed, @offsets, fitted)
 }
 
 // An estimate counts as an outburst just when it's good, and its night is in a confirmed one.

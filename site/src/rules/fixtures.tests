@@ -181,3 +181,11 @@ pub fn breaking_up(nights: Int) -> Desk {
   desk.diary.correct_instrument(desk.binoculars, Instrument { name: "Binoculars", reach: 14 })
   desk
 }
+
+// The receding comet, until it's of magnitude 7.87 on night 40. It passes 10 between nights 95
+// and 96.
+pub fn every_other_night() -> Desk {
+  var desk = Desk.receding()
+  for number in 0..=40 by 2 { desk.judge(number, receding_magnitude(number)) }
+  desk
+}

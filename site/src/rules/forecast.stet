@@ -4,10 +4,6 @@ import ./analysis { Analysis }
 import ./curve { Curve }
 import ./diary { Diary, InstrumentId }
 import ./distances { Row, Table }
-import ./magnitude { to_hundredths }
-import ./nights { Night }
-import ./readings { Limit, Measurement }
-import ./stretches { beyond_offsets }
 
 // Nearer the Sun than this many degrees, a comet is lost in twilight.
 pub const least_elongation = 20.0
@@ -99,11 +95,6 @@ pub fn row_magnitudes(diary: Diary, analysis: Analysis) -> List<F64?> {
   })
 }
 
-// Returns the night for the notice that a forecast leaves an outburst out.
-pub fn outburst_left_out(forecast: Forecast?, analysis: Analysis) -> Night? {
-  if forecast is none { none } else { analysis.latest().outburst_in_progress() }
-}
-
 // Returns the last spell when any instrument shows the comet.
 pub fn Forecast.last_window(self) -> (InstrumentId, Window)? {
   @outlooks.filter_map(it => (it.instrument, try it.windows.last())).max_by(it => it.1.last)
@@ -127,7 +118,7 @@ pub fn uncertainty(fitted: Curve, row: Row) -> F64 {
 }
 
 // `reach` is on the reference instrument's scale, as the curve is.
-fn chance(fitted: Curve, row: Row, reach: F64) -> Chance {
+pub fn chance(fitted: Curve, row: Row, reach: F64) -> Chance {
   to_spare = reach - fitted.law.magnitude(row)
   doubt = uncertainty(fitted, row)
   if to_spare < -doubt { return :too_faint }
@@ -178,27 +169,4 @@ fn ending(visible: [Day], after: [Day]) -> Ending {
     after.find_where(day => day.chance != :unlikely) else return :fades(earliest.date, none)
   latest = if doubtful == 0 { visible[visible.size - 1] } else { after[doubtful - 1] }
   :fades(earliest.date, latest.date)
-}
-
-// Returns the latest miss in a clear sky that the curve can't explain, unless a later sighting is
-// reassuring. A limit never bends the curve, but this one is a reason to doubt the forecast.
-pub fn surprising_miss(diary: Diary, analysis: Analysis) -> Limit? {
-  fitted = try analysis.latest().curve
-  reassuring = readings.measurements(diary).filter(it => not is_far_too_faint(it, analysis))
-  last_seen = try reassuring.map(it => it.entry.night).max()
-  surprises = readings.limits(diary).filter(limit => {
-    entry = limit.entry
-    row = diary.distances.at(entry.night) else return false
-    reach = min(limit.fainter_than, diary.instruments[entry.instrument].reach)
-    entry.night > last_seen
-      and entry.sky == :clear
-      and chance(fitted, row, F64(reach) - analysis.offset(entry.instrument)) == :sure
-  })
-
-  surprises.max_by(limit => limit.entry.night)
-}
-
-// Finding the comet this far below its curve only bears a miss out.
-fn is_far_too_faint(measurement: Measurement, analysis: Analysis) -> Bool {
-  analysis.excess(measurement) is some(excess) and to_hundredths(excess) <= -beyond_offsets
 }

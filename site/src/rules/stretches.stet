@@ -22,15 +22,13 @@ pub const beyond_offsets: Hundredths = 1.5
 // What the page says of an episode. One that's `awaiting` may yet be confirmed.
 pub type Verdict = confirmed | awaiting | unconfirmed
 
-// `nights` is empty until there's a curve. `latest_excesses` are those of the last three nights
-// that saw the comet without haze, in any instrument.
+// `nights` is empty until there's a curve.
 pub type Stretch {
   pub readonly span: Span,
   pub readonly good_nights: Int,
   pub readonly curve: Curve? = none,
   pub readonly nights: List<Night> = [],
   pub readonly episodes: List<Episode> = [],
-  latest_excesses: List<Hundredths> = [],
 }
   claim (@curve is none) == (@good_nights < 3)
   // No night moves a held n.
@@ -68,8 +66,7 @@ pub fn Stretch.of(span: Span, placed: [Placed], learned: Map<InstrumentId, Offse
   nights = grading.graded(measured, fitted.jump_hundredths())
   proof nights_are_true_to_estimates(learned, placed, by_night, measured, nights)
   episodes = outbursts.episodes(nights)
-  latest_excesses = latest_without_haze(by_night).map(night => excess(night, learned, fitted))
-  Stretch { span, good_nights: good.size, curve: fitted, nights, episodes, latest_excesses }
+  Stretch { span, good_nights: good.size, curve: fitted, nights, episodes }
 }
 
 fn group_by_night(placed: [Placed]) -> List<List<Placed>> {
@@ -136,7 +133,8 @@ fn measure(
   nights
 }
 
-fn excess(night: [Placed], learned: Map<InstrumentId, Offset>, fitted: Curve) -> Hundredths {
+// How much brighter than the curve these estimates of one night were, taken together.
+pub fn excess(night: [Placed], learned: Map<InstrumentId, Offset>, fitted: Curve) -> Hundredths {
   to_hundredths(fitted.law.excess(point(night, learned)))
 }
 
@@ -153,11 +151,6 @@ fn good_estimates(
 
   good = night.filter(it => is_good(it.entry, learned))
   good.map(it => Estimate { excess: excess([it], learned, fitted), ut: it.entry.ut })
-}
-
-fn latest_without_haze(by_night: [List<Placed>]) -> List<List<Placed>> {
-  nights = by_night.filter(night => night.any(it => it.entry.sky != :hazy))
-  nights[max(0, nights.size - 3)..].map(night => night.filter(it => it.entry.sky != :hazy))
 }
 
 // What the claims mean by a good estimate. It's written apart from `is_good`, so that a slip in
@@ -199,31 +192,8 @@ pub fn Stretch.defies_distance(self) -> Bool {
   @curve is some(fitted) and not fitted.follows_distance()
 }
 
-pub fn Stretch.has_low_activity(self) -> Bool {
-  @curve is some(fitted) and fitted.is_activity_low()
-}
-
 pub fn Stretch.is_off_curve(self, excess: Hundredths) -> Bool {
   @curve is some(fitted) and excess.abs() >= to_hundredths(fitted.threshold())
-}
-
-// Returns how much brighter than the curve the latest quiet nights have been, if that's too much to
-// be chance. The comet has then left its law, and a forecast from that law is in doubt.
-pub fn Stretch.drift(self) -> Hundredths? {
-  // Nights that are too faint for any offset to explain count even in an unmatched instrument.
-  if @latest_excesses.sorted() is [_, middle, highest] and highest <= -beyond_offsets {
-    return middle
-  }
-
-  [.., a, b, c] = @nights.filter(night => night.is_quiet()) else return none
-  middle = [a.excess, b.excess, c.excess].sorted()[1]
-  if @is_off_curve(middle) { middle } else { none }
-}
-
-// Whether more of the good nights that aren't unusual are off the curve than on it.
-pub fn Stretch.is_mostly_off_curve(self) -> Bool {
-  judged = @nights.filter(night => night.is_good and not night.is_unusual())
-  2 * judged.count(night => @is_off_curve(night.excess)) > judged.size
 }
 
 pub fn Stretch.verdict(self, episode: Episode) -> Verdict {

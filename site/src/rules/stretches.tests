@@ -7,6 +7,7 @@ import ./fixtures {
 }
 import ./forecast { Forecast }
 import ./readings
+import ./warnings { Warnings }
 
 // Each stretch's good nights, and its H and n as they're shown.
 fn laws(desk: Desk) -> List<Text> {
@@ -188,8 +189,11 @@ test "each stretch gives just what a diary of its nights alone would" (steps: Li
   expect analysis.stretches.map(it => (it.good_nights, it.curve, it.nights, it.episodes))
     == alone.map(it => it.latest()).map(it => (it.good_nights, it.curve, it.nights, it.episodes))
   expect workings(whole.diary) == parts.flat_map(part => workings(part.diary))
-  expect Forecast.of(whole.diary, analysis)
-    == Forecast.of(parts[parts.size - 1].diary, alone[parts.size - 1])
+
+  (last, last_alone) = (parts[parts.size - 1].diary, alone[parts.size - 1])
+  ahead = Forecast.of(whole.diary, analysis)
+  expect ahead == Forecast.of(last, last_alone)
+  expect Warnings.of(whole.diary, analysis, ahead) == Warnings.of(last, last_alone, ahead)
 }
 
 // How each estimate counts, its height, and its magnitude with both distances out.

@@ -2,9 +2,11 @@
 import locale
 import ../rules/analysis { Analysis }
 import ../rules/curve
-import ../rules/forecast { Forecast, outburst_left_out }
+import ../rules/diary { Diary }
+import ../rules/forecast { Forecast }
 import ../rules/log_lines
 import ../rules/stretches { Stretch }
+import ../rules/warnings { Warnings }
 import ../shelf
 import ./swatch { instrument_name }
 import ./words
@@ -14,15 +16,23 @@ pub view Figures() {
     <Latest/>
     <Absolute stretch={shelf.analysis.latest()}/>
     <Activity stretch={shelf.analysis.latest()}/>
-    <LastChance name="Visible until" analysis={shelf.analysis} forecast={shelf.forecast}/>
+    <PresentLastChance name="Visible until"/>
   </dl>
 }
 
 // The last figure as it is now, beside what a change to the diary would make it.
-pub view LastChanceChange(analysis: Analysis, forecast: Forecast?) {
+pub view LastChanceChange(diary: Diary, analysis: Analysis) {
+  live forecast = Forecast.of(diary, analysis)
+  live warnings = Warnings.of(diary, analysis, @forecast)
+
   <dl class="compared">
-    <LastChance name="Visible until, before" analysis={shelf.analysis} forecast={shelf.forecast}/>
-    <LastChance name="Visible until, after" analysis={analysis} forecast={forecast}/>
+    <PresentLastChance name="Visible until, before"/>
+    <LastChance
+      name="Visible until, after"
+      analysis={analysis}
+      forecast={@forecast}
+      warnings={@warnings}
+    />
   </dl>
 }
 
@@ -92,17 +102,26 @@ fn describe_activity(stretch: Stretch) -> Text {
   "Give or take {(2.0 * fitted.activity_error).to_fixed(1)}. Most are near 4"
 }
 
-view LastChance(name: Str, analysis: Analysis, forecast: Forecast?) {
+view PresentLastChance(name: Str) {
+  <LastChance
+    name={name}
+    analysis={shelf.analysis}
+    forecast={shelf.forecast}
+    warnings={shelf.warnings}
+  />
+}
+
+view LastChance(name: Str, analysis: Analysis, forecast: Forecast?, warnings: Warnings) {
   <Figure
     name={name}
     value={forecast?.last_window().map(((_, window)) => locale.date(window.last))}
     remark={describe_last_chance(analysis, forecast)}
   >
     view caveats() {
-      if outburst_left_out(forecast, analysis) is not none {
+      if warnings.outburst is not none {
         <dd class="caveat warning">"Leaves the outburst out"</dd>
       }
-      if analysis.latest().has_low_activity() {
+      if warnings.is_activity_low {
         <dd class="caveat warning">"Doubtful: n is unusually low"</dd>
       }
     }

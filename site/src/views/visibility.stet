@@ -3,6 +3,7 @@ import locale
 import time { Date }
 import ../rules/forecast { Forecast, Outlook, Window }
 import ../rules/stretches { Stretch }
+import ../rules/warnings { Warnings }
 import ../shelf
 import ./editors
 import ./swatch { InstrumentLabel, instrument_name, tone }
@@ -11,7 +12,7 @@ import ./words
 pub view Visibility() {
   <section class="panel">
     <h2>"How long it will stay visible"</h2>
-    if not shelf.analysis.latest().defies_distance() { <Doubts/> }
+    <Doubts warnings={shelf.warnings}/>
     if shelf.forecast is some(ahead) {
       <ul class="outlooks">
         for outlook in ahead.outlooks key outlook.instrument { <OutlookItem outlook={outlook}/> }
@@ -41,29 +42,29 @@ fn describe_wait(latest: Stretch) -> Text {
   "There’s no forecast until the stretch since {locale.date(start)} has a curve. It needs {words.nights_lacking(latest)}."
 }
 
-view Doubts() {
-  if shelf.outburst_left_out is some(latest) {
+view Doubts(warnings: Warnings) {
+  if warnings.outburst is some(latest) {
     <p class="alert warning">
       "The comet is in outburst, and stood {F64(latest.excess).to_fixed(1)} magnitudes above its curve on {locale.date(latest.date)}. It may be visible when these dates say it isn’t."
     </p>
   }
-  if shelf.analysis.latest().has_low_activity() {
+  if warnings.is_activity_low {
     <LawWarning>
       "Its n is unusually low, as when a comet was found in outburst. It may be lost much sooner than its curve says."
     </LawWarning>
   }
-  if forecast.surprising_miss(shelf.diary, shelf.analysis) is some(miss) {
+  if warnings.miss is some(miss) {
     <p class="alert warning">
       "It wasn’t seen on {locale.date(miss.entry.night)}, when the curve says that it should have been. It may be fading faster than this."
     </p>
   }
-  if shelf.analysis.latest().drift() is some(drift) {
+  if warnings.drift is some(drift) {
     direction = if drift > 0 { "brighter" } else { "fainter" }
     <LawWarning>
       "Lately it has been {F64(drift.abs()).to_fixed(1)} magnitudes {direction} than its curve, so treat these dates with doubt."
     </LawWarning>
   }
-  if shelf.analysis.latest().is_mostly_off_curve() {
+  if warnings.is_mostly_off_curve {
     <LawWarning>
       "More of its good nights are off the curve than on it, so treat these dates with doubt."
     </LawWarning>

@@ -1,6 +1,5 @@
 import test_tabs { BrowserTab, css }
 import ../pages { open_with, quiet_comet, spreadsheet }
-import ../rules/analysis { Analysis }
 import ../rules/breakups { Watch }
 import ../rules/diary { Instrument, InstrumentId, Sky, Star }
 import ../rules/distance_text
@@ -80,7 +79,6 @@ test "a comet that's found fading has its dots but no forecast, and the page say
 test "a page that refuses a forecast casts no doubt on dates that it doesn't give" {
   var desk = every_fifth_night(found_fading)
   desk.log(approach_start + 40, :missed(desk.diary.add_star(Star { name: "Faint", magnitude: 12 })))
-  expect forecast.surprising_miss(desk.diary, Analysis.of(desk.diary)) is not none
   expect open_with(desk.diary).count(css(".alert.warning")) == 1
 }
 

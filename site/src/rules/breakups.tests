@@ -1,4 +1,4 @@
-// Generated comets that keep to a curve and then fade away from it.
+// Generated comets that keep to a curve and then break up.
 import random
 import ./analysis { Analysis, Standing }
 import ./curve { Law }
@@ -35,9 +35,9 @@ pub fn Watch.judge(edit self, excess: F64, sky: Sky = :clear, instrument: Instru
   @day += if @rng.chance(0.1) { @rng.between(10, 25) } else { @rng.between(1, @step + 2) }
 }
 
-// Returns the diary after each of ten nights of a fading. That may start with a drop, may go on at
-// any rate up to 0.12 magnitudes a day, and may level off.
-pub fn Watch.fade(edit self) -> List<Desk> {
+// Returns the diary after each of ten nights of a break-up. That may start with a drop, may go on
+// at any rate up to 0.12 magnitudes a day, and may level off.
+pub fn Watch.break_up(edit self) -> List<Desk> {
   drop = if @rng.chance(0.3) { 0.0 } else { 2.0 * @rng.float() }
   rate = if @rng.chance(0.2) { 0.0 } else { 0.12 * @rng.float() }
   (deepest, start) = (1.0 + 4.0 * @rng.float(), @day - 3)
@@ -50,31 +50,31 @@ pub fn Watch.fade(edit self) -> List<Desk> {
   desks
 }
 
-test "however a comet fades, at least three nights are on its curve" {
+test "however a comet breaks up, at least three nights are on its curve" {
   set_time_limit(120s)
   var watch = Watch(each(0..300), each(0.0, 0.15))
-  for desk in watch.fade() {
+  for desk in watch.break_up() {
     analysis = Analysis.of(desk.diary)
     standings = readings.measurements(desk.diary).map(it => analysis.standing(it))
     expect standings.count(it => it == Standing.ordinary) >= 3
   }
 }
 
-test "a comet that keeps to its curve and then only fades has no outburst, confirmed or not" {
+test "a comet that keeps to its curve and then breaks up has no outburst, confirmed or not" {
   set_time_limit(120s)
   var watch = Watch(each(0..600), each(0.0, 0.05))
-  for desk in watch.fade() { expect Analysis.of(desk.diary).episodes() == [] }
+  for desk in watch.break_up() { expect Analysis.of(desk.diary).episodes() == [] }
 }
 
-test "a fading makes no outburst of a night on the curve that was set aside" {
+test "a break-up makes no outburst of a night on the curve that was set aside" {
   set_time_limit(120s)
   var watch = Watch(each(0..300), 0.0)
   other = watch.desk.diary.add_instrument(Instrument { name: "Other", reach: 12 })
   if each(true, false) { watch.judge(0.0, sky: :hazy) } else { watch.judge(0.0, instrument: other) }
-  for desk in watch.fade() { expect Analysis.of(desk.diary).episodes() == [] }
+  for desk in watch.break_up() { expect Analysis.of(desk.diary).episodes() == [] }
 }
 
-test "a big outburst stays confirmed, however the comet fades after it" {
+test "a big outburst stays confirmed, however the comet breaks up after it" {
   set_time_limit(120s)
   var watch = Watch(each(0..300), each(0.0, 0.05))
   start = watch.day
@@ -84,7 +84,7 @@ test "a big outburst stays confirmed, however the comet fades after it" {
   }
 
   was_confirmed = is_confirmed_on(watch.desk, start)
-  for desk in watch.fade() { expect is_confirmed_on(desk, start) or not was_confirmed }
+  for desk in watch.break_up() { expect is_confirmed_on(desk, start) or not was_confirmed }
 }
 
 fn is_confirmed_on(desk: Desk, day: Int) -> Bool {

@@ -29,6 +29,20 @@ pub const least_threshold = F64(least_jump)
 // Doubt about the scatter never raises the threshold past this.
 const most_wary_threshold = 0.9
 
+// A few nights can agree by luck. The scatter of this many is doubled, and that of more by less.
+const wary_nights = 5.0
+
+// In the search for a law, a night that's far too bright costs `least_threshold`, and one that's
+// far too faint costs this. So the quiet level wins unless an outburst has 1.8 times as many
+// nights.
+const faint_night_cost = 0.9
+
+// Where the nights can't tell two laws apart, this cost for each unit of n picks the more usual.
+const odd_activity_cost = 0.1
+
+// The curve and the choice of quiet nights depend on each other, and settle within a few rounds.
+const settling_rounds = 4
+
 // `absolute` is H, the magnitude at 1 au from both Earth and the Sun, and `activity` is n.
 pub data Law { absolute: F64, activity: F64 }
 
@@ -94,18 +108,30 @@ pub fn Curve.is_activity_low(self) -> Bool { 0.0 <= @law.activity <= 1.95 }
 pub fn fit(points: [Point]) -> Curve? {
   if points.size < nights_needed { return none }
 
-  var curve = least_squares(quiet_points(points, rough_law(points), least_threshold))
+  // Leaning toward the faint nights can leave the curve on the last one or two of a break-up. Three
+  // others that agree are then the better evidence.
+  curve = curve_of_most(points)
+  others = points.filter(point => curve.law.excess(point).abs() > curve.threshold())
+  is_well_founded = points.size - others.size >= nights_needed
+  if is_well_founded { curve } else { curve_of_any_three(others, points) else curve }
+}
 
-  // The curve and the choice of quiet nights depend on each other, and settle within a few rounds.
-  for _ in 0..4 {
+// The curve that the most nights keep to, leaning toward the faint ones.
+fn curve_of_most(points: [Point]) -> Curve {
+  var curve = least_squares(quiet_points(points, rough_law(points), least_threshold))
+  for _ in 0..settling_rounds {
     curve = least_squares(quiet_points(points, curve.law, curve.threshold()))
   }
 
-  // Leaning toward the faint nights can leave the curve on the last one or two of a break-up.
-  others = points.filter(point => curve.law.excess(point).abs() > curve.threshold())
-  if points.size - others.size >= nights_needed { return curve }
-  agreed = agreed_laws(others).min_by(law => misfit(law, points, least_threshold)) else return curve
-  least_squares(quiet_points(points, agreed, least_threshold))
+  curve
+}
+
+// Of the laws that three of the `others` agree on, this fits the one that best suits all the
+// nights. A faint night costs no more than a bright one here, since that leaning is what went
+// wrong.
+fn curve_of_any_three(others: [Point], points: [Point]) -> Curve? {
+  law = try agreed_laws(others).min_by(it => misfit(it, points, least_threshold))
+  least_squares(quiet_points(points, law, least_threshold))
 }
 
 // The nearest night always counts as quiet, so that there's something to fit.
@@ -126,7 +152,8 @@ fn rough_law(points: [Point]) -> Law {
     }
   }
 
-  candidates.min_by(law => misfit(law, points, 0.9)) else panic("there are always candidates")
+  candidates.min_by(law => misfit(law, points, faint_night_cost))
+    else panic("there are always candidates")
 }
 
 // Returns laws that three of the nights are on, if any three agree.
@@ -152,7 +179,7 @@ fn sorted_levels(points: [Point], activity: F64) -> List<F64> {
 // A bright night that's far off costs no more than one that's just unusual, and a faint one no more
 // than `faint_cost`.
 fn misfit(law: Law, points: [Point], faint_cost: F64) -> F64 {
-  oddness = 0.1 * (law.activity - usual_activity).abs()
+  oddness = odd_activity_cost * (law.activity - usual_activity).abs()
   oddness + points.sum(it => it.weight * law.excess(it).clamp(-faint_cost, least_threshold).abs())
 }
 
@@ -172,7 +199,7 @@ pub fn least_squares(points: [Point]) -> Curve {
   // Fitting two numbers to a few nights makes them look closer to the curve than they are.
   seen_scatter = (variance * F64(points.size) / F64(max(1, points.size - 2))).sqrt()
   scatter = max(least_scatter, seen_scatter)
-  wary_scatter = seen_scatter * (1.0 + 5.0 / F64(points.size))
+  wary_scatter = seen_scatter * (1.0 + wary_nights / F64(points.size))
   level_error = scatter / points.sum(point => point.weight).sqrt()
   activity_error = scatter / (spread + activity_pull).sqrt()
   Curve { law, scatter, wary_scatter, pivot, level_error, activity_error }

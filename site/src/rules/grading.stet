@@ -13,7 +13,7 @@ pub data MeasuredNight {
   excess: Hundredths,
   is_good: Bool,
   estimates: List<Estimate>,
-  // It may not if the comet has faded, and by the curve from before that it hadn't risen.
+  // It may not if the comet has broken up, and by the curve from before that it hadn't risen.
   may_start_episode: Bool = true,
 }
 

@@ -3,6 +3,7 @@
 import time { Date }
 import ./averages { weighted_mean }
 import ./curve { Point, activity_pull, least_scatter, least_threshold, usual_activity }
+import ./grading { recent_nights }
 
 pub data GoodNight { date: Date, point: Point }
 
@@ -17,17 +18,24 @@ const fading_days: [F64] = [5.0, 15.0, 45.0, 135.0, 400.0]
 // Simulated quiet seasons very seldom give this much evidence.
 const evidence_needed = 24.0
 
+// A fit may find an n that's this far from the usual one, which is from -4 to 12.
+const activity_leeway = 8.0
+
+// Grading rounds two heights to hundredths, so a jump that's just under its threshold may pass.
+const rounding_allowance = 0.02
+
 // A night's level with the usual n taken out.
 fn usual_level(point: Point) -> F64 { point.level - usual_activity * point.sun_term }
 
-// Whether a night has jumped from the last few quiet ones, for any n from -4 to 12. This is much
-// quicker than a fit.
+// Whether a night has jumped from the last few quiet ones, for any likely n. This is much quicker
+// than a fit, and is only a reason to try one, so it errs toward yes.
 pub fn may_be_unusual(point: Point, quiet: [Point]) -> Bool {
-  jumps = quiet[max(0, quiet.size - 5)..].map(earlier => {
-    usual_level(earlier) - usual_level(point) + 8.0 * (earlier.sun_term - point.sun_term).abs()
+  jumps = quiet[max(0, quiet.size - recent_nights)..].map(earlier => {
+    by_another_activity = activity_leeway * (earlier.sun_term - point.sun_term).abs()
+    usual_level(earlier) - usual_level(point) + by_another_activity
   })
 
-  jumps.sorted()[jumps.size / 2] >= least_threshold - 0.02
+  jumps.sorted()[jumps.size / 2] >= least_threshold - rounding_allowance
 }
 
 // Whether a rise on the first of the `later` nights is far more than scatter or another n explains.

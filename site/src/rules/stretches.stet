@@ -5,7 +5,7 @@ import ./breaks { Span }
 import ./curve { Curve, Point, earth_term, sun_term, usual_activity }
 import ./diary { Entry, InstrumentId }
 import ./distances { Row }
-import ./fading
+import ./breakup
 import ./grading { MeasuredNight }
 import ./magnitude { Hundredths, Magnitude, to_hundredths }
 import ./nights { Estimate, Night, max_days_apart }
@@ -114,7 +114,7 @@ fn measure(
 
   claim are_measured(result, by_night, learned)
 
-  before_fading = fading.curve_before(good)
+  before_breakup = breakup.curve_before(good)
   var nights = List<MeasuredNight>()
   for at, group in by_night {
     invariant are_measured(nights, by_night[..at], learned)
@@ -125,8 +125,8 @@ fn measure(
       excess: excess(group, learned, fitted),
       is_good: has_good_estimate(group, learned),
       estimates: good_estimates(group, learned, fitted),
-      may_start_episode: before_fading is not some(before)
-        or fading.has_risen(before, good, date, point(group, learned)),
+      may_start_episode: before_breakup is not some(before)
+        or breakup.has_risen(before, good, date, point(group, learned)),
     })
   }
 

@@ -14,6 +14,24 @@ import ./rises { GoodNight }
 // An outburst is taken to reach its height within this many days.
 const rising_days = 10
 
+// A comet that climbs to this many times that height is no longer just fading.
+const renewed_height = 1.5
+
+// Neither scatter nor a poorly known n makes a rise of this many thresholds.
+const certain_thresholds = 3.0
+
+// A tail is back on the curve once it's under this share of the threshold. That's far less than it
+// takes to be unusual, since even a low tail would lift the curve if it were fitted.
+const settled_share = 0.1
+
+// Unusual nights from `start` on, which confirm an outburst by the `curve` as it stood then.
+// `nights` has all the good ones, graded by that curve.
+data Rise { start: Int, curve: Curve, nights: List<Night> }
+
+// What became of a rise: how high it stood, and for how many nights it lasted. It `only_fades` if
+// it has neither ended nor climbed again.
+data Course { height: F64, length: Int, only_fades: Bool }
+
 // The positions of an outburst's first night and of the one after its last, and the curve that it
 // rose from.
 data Outburst { start: Int, end: Int, curve: Curve }
@@ -88,34 +106,49 @@ fn outburst_at(
   counted: [Point],
   quiet: [Point],
 ) -> Outburst? {
+  rise = try rise_at(nights, at, counted, quiet)
+  if rise.start < earliest { return none }
+
+  (before, later) = (quiet[..quiet.size - (at - rise.start)], nights[rise.start..])
+  course = Course.of(later, rise.curve)
+  if not course.is_outburst(before, later, rise.curve) { return none }
+  Outburst { start: rise.start, end: rise.end(at, course.length), curve: rise.curve }
+}
+
+fn rise_at(nights: [GoodNight], at: Int, counted: [Point], quiet: [Point]) -> Rise? {
   if quiet.size < quiet_nights_needed or at + 1 == nights.size { return none }
   if not nights[at..at + 2].all(night => rises.may_be_unusual(night.point, quiet)) { return none }
 
   fitted = try curve.fit(counted + [nights[at + 1].point])
   by_fitted = graded(nights, fitted)
-  start = try confirmed_start(by_fitted, at)
-  if start < earliest { return none }
+  Rise { start: try confirmed_start(by_fitted, at), curve: fitted, nights: by_fitted }
+}
 
-  (before, later) = (quiet[..quiet.size - (at - start)], nights[start..])
-  threshold = fitted.jump_threshold()
+// Takes the nights from the rise's first on.
+fn Course.of(later: [GoodNight], fitted: Curve) -> Course {
   excesses = smoothed(later.map(night => fitted.law.excess(night.point)))
   rising = later.count(night => time.days_between(later[0].date, night.date) <= rising_days)
   height = excesses[..rising].max() else panic("the first night is among them")
-  length = fading_length(excesses, height, threshold)
+  length = fading_length(excesses, height, fitted.jump_threshold())
+  only_fades = length == later.size and excesses.all(excess => excess < renewed_height * height)
+  Course { height, length, only_fades }
+}
 
-  // While it only fades from a steady level, nothing has spoken against it. Otherwise it may have
-  // been scatter or a poorly known n, and unless it's beyond doubt the fit gets all its nights.
-  is_fading = length == later.size and excesses.all(excess => excess < 1.5 * height)
-  is_kept = (is_fading and was_steady(before, fitted))
-    or height >= 3.0 * threshold
+// While it only fades from a steady level, nothing has spoken against it. Otherwise it may have
+// been scatter or a poorly known n, and unless it's beyond doubt the fit gets all its nights.
+fn Course.is_outburst(self, before: [Point], later: [GoodNight], fitted: Curve) -> Bool {
+  (@only_fades and was_steady(before, fitted))
+    or @height >= certain_thresholds * fitted.jump_threshold()
     or rises.is_clear(before, later)
-  if not is_kept { return none }
+}
 
+// Returns the position after the outburst's last night, which is never before the two at `at`.
+fn Rise.end(self, at: Int, length: Int) -> Int {
   // After a gap, one faint night can set n by itself and make the quiet ones after it look bright.
   // So if it's back on this curve, the fit gets those to weigh against it.
-  is_over = not by_fitted[at + 1].is_unusual()
-    and time.days_between(nights[at].date, nights[at + 1].date) > max_days_apart
-  Outburst { start, end: if is_over { at + 2 } else { max(at + 2, start + length) }, curve: fitted }
+  (first, second) = (@nights[at], @nights[at + 1])
+  is_over = not second.is_unusual() and second.day() - first.day() > max_days_apart
+  if is_over { at + 2 } else { max(at + 2, @start + length) }
 }
 
 // Returns where the unusual nights around this one start, if they confirm an outburst.
@@ -149,7 +182,7 @@ fn smoothed(values: [F64]) -> List<F64> {
 fn fading_length(excesses: [F64], height: F64, threshold: F64) -> Int {
   var lowest = 1
   for i in 2..excesses.size {
-    if excesses[i] < 0.1 * threshold { return i }
+    if excesses[i] < settled_share * threshold { return i }
     has_flared = excesses[i] >= excesses[i - 1] + threshold
     if has_flared or excesses[i] < excesses[lowest] { lowest = i }
 

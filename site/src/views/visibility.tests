@@ -297,10 +297,10 @@ test "the forecast warns once more good nights are off the curve than on it" {
   expect warnings(desk) == [off_curve_warning]
 }
 
-test "however a comet fades, it's doubted just when more nights are off its curve than on it" {
+test "however a comet breaks up, it's doubted just when more nights are off its curve than on it" {
   set_time_limit(120s)
   var watch = Watch(each(0..12), 0.1)
-  tab = open_with(watch.fade()[each(3, 9)].diary)
+  tab = open_with(watch.break_up()[each(3, 9)].diary)
   rows = spreadsheet(tab)
   (off, on) = (rows.count(row => row.has("Off the curve")), rows.count(row => row.has("Ordinary")))
   expect tab.is_visible(off_curve_warning)

@@ -1,12 +1,12 @@
-// A comet that fades away from its curve, as when it breaks up, can bend that curve until ordinary
-// nights seem to have risen. So each rise is also weighed by the curve from before the fading.
+// A comet that falls away below its curve is taken to be breaking up. That can bend the curve until
+// ordinary nights seem to have risen, so each rise is also weighed by the curve from before.
 import time { Date }
 import ./curve { Curve, Point, nights_needed }
 import ./grading { recent_nights }
 import ./rises { GoodNight }
 
 // Takes the nights in order, and returns none unless the comet fell plainly below a curve that the
-// first ones kept to. A slow fading bends those too, so this takes the one that it's furthest
+// first ones kept to. A slow break-up bends those too, so this takes the one that it's furthest
 // below.
 pub fn curve_before(nights: [GoodNight]) -> Curve? {
   points = nights.map(night => night.point)
@@ -30,7 +30,7 @@ fn departure(fitted: Curve, point: Point) -> F64 {
   fitted.law.excess(point) / fitted.threshold().hypot(fitted.margin_at(point.sun_term))
 }
 
-// The lowest departure that the next night didn't take back, so that one slip is no fading.
+// The lowest departure that the next night didn't take back, so that one slip is no break-up.
 fn lowest(fitted: Curve, points: [Point]) -> F64 {
   all = points.map(point => departure(fitted, point))
   lasting = List.filled_by(all.size, i => max(all[i], all.get(i + 1) else all[i]))

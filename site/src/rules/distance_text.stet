@@ -10,9 +10,15 @@ const heading = "date        earth   sun"
 const earth_words: [Str] = ["earth", "delta", "δ", "∆", "geocentric", "地心距離"]
 const sun_words: [Str] = ["sun", "r", "heliocentric", "日心距離"]
 
-// A comment, or a line above the rows. Either may say which distance comes first. A comment is a
-// remark, unless it's above the rows and begins as a heading does.
-data Heading { number: Int, words: List<Text>, is_remark: Bool, is_above: Bool }
+type Order = earth_first | sun_first
+
+// What a line that isn't a row is taken for. A `second_heading` may be that of another table, or
+// only a remark, so it counts only if it names both distances.
+type Role = heading | second_heading | remark_above_rows | remark_below_rows
+
+// What such a line says of the distances' order, and the number of a line that says something.
+type Saying = states(Order) | leaves_doubt
+data Hint { number: Int, saying: Saying }
 
 pub fn write(table: Table) -> Text {
   if table.rows.is_empty() { return "" }
@@ -22,25 +28,21 @@ pub fn write(table: Table) -> Text {
 
 // Each line has a date and two distances. Earth's comes first, unless a heading says otherwise.
 pub fn read(text: Str) -> Table {
-  var rows = List<Row>(), headings = List<Heading>()
+  var rows = List<Row>(), hints = List<Hint>()
 
   // A Japanese keyboard types full-width digits, marks and spaces.
   plain = unicode.nfkc(text)
   for index, line in plain.lines() {
     cells = cells_of(line)
     if cells.is_empty() { continue }
-    is_comment = cells[0].starts_with("#")
-    is_above = rows.is_empty()
-    if is_comment or (is_above and not line.chars.any(c => unicode.is_digit(c))) {
-      is_remark = is_comment and not (is_above and begins_as_heading(line))
-      words = if is_remark { words_of(with_names_apart(line)) } else { words_of(line) }
-      headings.push(Heading { number: index + 1, words, is_remark, is_above })
+    if role_of(line, cells[0].starts_with("#"), rows.is_empty()) is some(role) {
+      hints.push(Hint { number: index + 1, saying: saying_of(line, role) else continue })
     } else {
       rows.push(read_row(cells) catch fault { fail BadLine { number: index + 1, fault } })
     }
   }
 
-  if not is_sun_first(headings) { return Table.of(rows) }
+  if settled_order(hints) == :earth_first { return Table.of(rows) }
   Table.of(rows.map(row => Row { date: row.date, earth: row.sun, sun: row.earth }))
 }
 
@@ -57,47 +59,60 @@ fn words_of(line: Str) -> List<Text> {
   parts.filter(part => not part.is_empty()).map(part => unicode.lower(part))
 }
 
-fn begins_as_heading(line: Str) -> Bool {
-  parts = unicode.split_where(line, c => not unicode.is_letter(c) and not unicode.is_digit(c))
-  first = unicode.lower(parts.first_where(part => not part.is_empty()) else return false)
-  first is "date" | "ut" or first.starts_with("日付")
-}
-
 // A Japanese sentence has no spaces between its words.
-fn with_names_apart(line: Str) -> Text {
-  line.replace("地心距離", " 地心距離 ").replace("日心距離", " 日心距離 ")
+fn sentence_words(line: Str) -> List<Text> {
+  words_of(line.replace("地心距離", " 地心距離 ").replace("日心距離", " 日心距離 "))
 }
 
-// Exchanged distances would look just as possible. So this fails if two headings disagree, or if it
-// understands none and a line above the rows leaves a doubt.
-fn is_sun_first(headings: [Heading]) -> Bool {
-  order = headings.filter_map(it => it.puts_sun_first()).first()
-  unclear = if order is some(stated) {
-    headings.first_where(it => it.puts_sun_first() == (not stated))?.number
-  } else {
-    headings.first_where(it => it.leaves_doubt())?.number
+// Returns none for a line that has to be a row.
+fn role_of(line: Str, is_comment: Bool, is_above_rows: Bool) -> Role? {
+  if is_comment { return role_of_comment(line, is_above_rows) }
+  if is_above_rows and not line.chars.any(c => unicode.is_digit(c)) { :heading } else { none }
+}
+
+// A comment is known by how it begins. To be a heading, it has to open with the date's name, so
+// "# 12:00 UT" isn't one. A second heading may have a number before its "date".
+fn role_of_comment(line: Str, is_above_rows: Bool) -> Role {
+  parts = unicode.split_where(line, c => not unicode.is_letter(c) and not unicode.is_digit(c))
+  opening = unicode.lower(parts.first_where(part => not part.is_empty()) else "")
+  if is_above_rows and (opening is "date" | "ut" or opening.starts_with("日付")) { return :heading }
+  if sentence_words(line).first() == "date" { return :second_heading }
+  if is_above_rows { :remark_above_rows } else { :remark_below_rows }
+}
+
+// Returns none for a line that's passed over, as a heading's underline is.
+fn saying_of(line: Str, role: Role) -> Saying? {
+  words = if role == :heading { words_of(line) } else { sentence_words(line) }
+  match (role, order_named(words)) {
+    (:heading | :second_heading, some(order)) => :states(order)
+    (:heading, none) if not words.is_empty() => :leaves_doubt
+    (:remark_above_rows, some(:sun_first)) => :leaves_doubt
+    else => none
+  }
+}
+
+// Returns none unless they name both distances.
+fn order_named(words: [Text]) -> Order? {
+  sun = try words.find_where(word => sun_words.has(word))
+  earth = try words.find_where(word => earth_words.has(word))
+  if sun < earth { :sun_first } else { :earth_first }
+}
+
+// Exchanged distances would look just as possible. So this fails if two lines state different
+// orders, or if none states one and some line leaves a doubt.
+fn settled_order(hints: [Hint]) -> Order {
+  stated =
+    hints.filter_map(it => if it.saying is :states(order) { some(order) } else { none }).first()
+  unclear = hints.first_where(it => match it.saying {
+    :states(order) => order != stated
+    :leaves_doubt => stated is none
+  })
+
+  if unclear is some(hint) {
+    fail BadLine { number: hint.number, fault: :unclear_heading }
   }
 
-  if unclear is some(number) { fail BadLine { number, fault: :unclear_heading } }
-
-  order else false
-}
-
-fn Heading.leaves_doubt(self) -> Bool {
-  if @is_remark { @is_above and @names_sun_first() == true } else { not @words.is_empty() }
-}
-
-// A remark sets no order, unless its first word is "date", as when a second table follows the
-// first.
-fn Heading.puts_sun_first(self) -> Bool? {
-  if @is_remark and @words.first() != "date" { none } else { @names_sun_first() }
-}
-
-// Returns none unless it names both distances.
-fn Heading.names_sun_first(self) -> Bool? {
-  sun = try @words.find_where(word => sun_words.has(word))
-  earth = try @words.find_where(word => earth_words.has(word))
-  sun < earth
+  stated else :earth_first
 }
 
 fn read_row(cells: [Text]) -> Row {

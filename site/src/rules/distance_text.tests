@@ -196,3 +196,19 @@ test "a table reads back as it was written" (rows: List<Row>) {
 test "no text makes the reader panic" (text: Text) {
   _ = read(text) catch _ { return }
 }
+
+test "a comment is a heading by its very first word, and a second one by the first that has letters" {
+  row = "2020-01-08 2 1.25"
+  for text in ["# 1. date r delta\n{row}", "{row}\n# date r delta", "{row}\n# 2. date r delta"] {
+    expect read(text).rows == [Row { date: night(7), earth: 1.25, sun: 2 }]
+  }
+
+  for text in ["# 1. date Sonne Erde\n{row}", "{row}\n# date Sonne Erde", "{row}\n# UT r delta"] {
+    expect read(text) == read(row)
+  }
+
+  expect read("date delta r\n{row}\n# date r delta") fails BadLine {
+    number: 3,
+    fault: :unclear_heading,
+  }
+}

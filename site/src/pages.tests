@@ -2,8 +2,7 @@
 import csv
 import json
 import test_tabs { BrowserTab, css, open_blank_tab, role }
-import ./rules/diary { Diary, Instrument }
-import ./rules/fixtures { Desk, receding_magnitude }
+import ./rules/diary { Diary }
 
 pub fn open_with(diary: Diary, zone: Str? = none, width: Int? = none) -> BrowserTab {
   tab = open_blank_tab()
@@ -39,19 +38,4 @@ pub fn draft_break(tab: BrowserTab, date: Str) {
   tab.click(role(:tab, "Stretches"))
   tab.click(css(".records button", text: "Add a break"))
   tab.type("Evening of", date)
-}
-
-// A quiet comet with H = 7 and n = 3, seen every fifth night from 1 January to 10 February 2020. On
-// three of those nights it's also seen in a reflector, which reads 0.5 fainter.
-pub fn quiet_comet() -> Desk {
-  var desk = Desk.receding()
-  reflector = desk.diary.add_instrument(Instrument { name: "Reflector", reach: 12 })
-  for number in 0..=40 by 5 {
-    desk.judge(number, receding_magnitude(number))
-    if number % 20 == 0 {
-      desk.judge(number, receding_magnitude(number) + 0.5, instrument: reflector)
-    }
-  }
-
-  desk
 }

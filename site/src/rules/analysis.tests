@@ -2,25 +2,14 @@ import random
 import time { Date }
 import ./diary { Instrument, Sky }
 import ./fixtures {
-  Desk, after_short_outburst, approach_start, every_fifth_night, long_outburst, night, night_of,
-  receding_magnitude, six_quiet_nights,
+  Desk, Reflector, after_short_outburst, approach_start, every_fifth_night, followed, long_outburst,
+  night, night_of, receding_magnitude, six_quiet_nights,
 }
 import ./forecast { Forecast }
 import ./ut { UtTime }
 
-// Binoculars every fourth night for 80 days, and every other time a reflector that reads 0.6
-// fainter.
-fn quiet_season() -> (Desk, InstrumentId) {
-  var desk = Desk.receding()
-  reflector = desk.diary.add_instrument(Instrument { name: "Reflector", reach: 12 })
-  for number in 0..=80 by 4 {
-    desk.judge(number, receding_magnitude(number))
-    if number % 8 == 0 {
-      desk.judge(number, receding_magnitude(number) + 0.6, instrument: reflector)
-    }
-  }
-
-  (desk, reflector)
+fn quiet_season() -> Desk {
+  followed(80, 4, reflector: Reflector { step: 8, fainter_by: 0.6 })
 }
 
 fn confirmed(desk: Desk) -> List<List<Date>> {
@@ -29,11 +18,11 @@ fn confirmed(desk: Desk) -> List<List<Date>> {
 }
 
 test "a quiet comet gives up its law and its offset, and has no outburst" {
-  (desk, reflector) = quiet_season()
+  desk = quiet_season()
   analysis = Analysis.of(desk.diary)
   law = analysis.latest().curve?.law else panic("no curve")
   expect law.absolute.is_near(7.0, 0.01) and law.activity.is_near(3.0, 0.02)
-  expect analysis.offset(reflector).is_near(0.6, 0.005)
+  expect analysis.offset(desk.reflector()).is_near(0.6, 0.005)
   expect analysis.latest().episodes.is_empty()
   for measurement in readings.measurements(desk.diary) {
     expect analysis.excess(measurement)?.abs().is_near(0.0, 0.015) == true
@@ -41,17 +30,17 @@ test "a quiet comet gives up its law and its offset, and has no outburst" {
 }
 
 test "choosing another reference moves the whole curve to its scale" {
-  var (desk, reflector) = quiet_season()
-  desk.diary.reference = reflector
+  var desk = quiet_season()
+  desk.diary.reference = desk.reflector()
   analysis = Analysis.of(desk.diary)
   expect analysis.latest().curve?.law.absolute.is_near(7.6, 0.01) == true
   expect analysis.offset(desk.binoculars).is_near(-0.6, 0.005)
 }
 
 test "an outburst is found though the comet looks fainter than it once did" {
-  var (desk, reflector) = quiet_season()
+  var desk = quiet_season()
   desk.judge(73, receding_magnitude(73) - 0.8)
-  desk.judge(74, receding_magnitude(74) - 0.8 + 0.6, instrument: reflector)
+  desk.judge(74, receding_magnitude(74) - 0.8 + 0.6, instrument: desk.reflector())
   expect confirmed(desk) == [[night(73), night(74)]]
 }
 
@@ -72,7 +61,7 @@ test "a sudden pass close to Earth isn't an outburst" {
 }
 
 test "a new instrument can't confirm an outburst before its offset is known" {
-  var (desk, _) = quiet_season()
+  var desk = quiet_season()
   eye = desk.diary.add_instrument(Instrument { name: "Eye", reach: 6 })
   for number in 84..90 {
     desk.judge(number, receding_magnitude(number) - 1.0, instrument: eye)
@@ -86,10 +75,10 @@ test "no estimates of a single night make a confirmed outburst" (
   when: u8,
   estimates: List<(i8, Bool, Sky)>,
 ) {
-  var (desk, reflector) = quiet_season()
+  var desk = quiet_season()
   number = Int(when) % 100
   for (error, is_reflector, sky) in estimates {
-    instrument = if is_reflector { reflector } else { desk.binoculars }
+    instrument = if is_reflector { desk.reflector() } else { desk.binoculars }
     desk.judge(
       number,
       receding_magnitude(number) + F64(error) / 20.0,
@@ -119,7 +108,7 @@ test "a noisy season has an outburst only if the comet did" {
 }
 
 test "missed nights change nothing in the analysis" (missed: List<u8>) {
-  var (desk, _) = quiet_season()
+  var desk = quiet_season()
   before = Analysis.of(desk.diary)
   for number in missed { desk.log(number, :missed(desk.a)) }
   expect Analysis.of(desk.diary) == before
@@ -127,7 +116,7 @@ test "missed nights change nothing in the analysis" (missed: List<u8>) {
 
 test "a bright night stays open until a quiet one or a long gap follows it" {
   (later, is_open) = each<(Int?, Bool)>((none, true), (some(82), false), (some(95), false))
-  var (desk, _) = quiet_season()
+  var desk = quiet_season()
   desk.judge(81, receding_magnitude(81) - 1.0)
   if later is some(number) { desk.judge(number, receding_magnitude(number)) }
   analysis = Analysis.of(desk.diary)
@@ -135,7 +124,7 @@ test "a bright night stays open until a quiet one or a long gap follows it" {
 }
 
 test "a hazy night after a long gap doesn't show that an outburst has ended" {
-  var (desk, _) = quiet_season()
+  var desk = quiet_season()
   for number in [81, 82] { desk.judge(number, receding_magnitude(number) - 1.0) }
   desk.judge(99, receding_magnitude(99), sky: :hazy)
   analysis = Analysis.of(desk.diary)
@@ -150,10 +139,10 @@ test "an empty diary has nothing to say" {
 }
 
 test "hazy estimates move neither the curve, an offset nor a night that has better ones" {
-  var (desk, reflector) = quiet_season()
+  var desk = quiet_season()
   before = Analysis.of(desk.diary)
   for number in 0..=80 by 2 {
-    desk.judge(number, receding_magnitude(number) + 0.3, instrument: reflector, sky: :hazy)
+    desk.judge(number, receding_magnitude(number) + 0.3, instrument: desk.reflector(), sky: :hazy)
   }
 
   after = Analysis.of(desk.diary)
@@ -419,7 +408,7 @@ test "one faint night after a long gap doesn't make an outburst of the quiet nig
 }
 
 test "an estimate in moonlight or twilight counts half beside a clear one on its night" {
-  var (desk, _) = quiet_season()
+  var desk = quiet_season()
   desk.judge(81, receding_magnitude(81) - 1.0)
   desk.judge(81, receding_magnitude(81) - 2.5, sky: each(Sky.moonlit, :twilight))
   expect F64(Analysis.of(desk.diary).latest().episodes[0].peak().excess).is_near(1.5, 0.015)

@@ -1,9 +1,11 @@
 // Helpers that the tests share.
 import time { Date, TimeOfDay }
 import ./breaks { HeldActivity }
+import ./curve { Point }
 import ./diary { Diary, Entry, EntryId, Instrument, InstrumentId, Sighting, Sky, Star, StarId }
 import ./distances { Au, Row, Table }
 import ./magnitude { Magnitude, to_hundredths }
+import ./rises { GoodNight }
 import ./ut { UtTime }
 
 // Returns the night that's `number` days after 1 January 2020.
@@ -74,6 +76,36 @@ pub fn receding_magnitude(number: Int) -> F64 {
   traveled = F64(number) / 100.0
   7.0 + 5.0 * (0.5 + traveled).log10() + 7.5 * (1.0 + traveled).log10()
 }
+
+// A second instrument that's used every `step` nights, and reads this much fainter.
+pub data Reflector { step: Int, fainter_by: F64 }
+
+// That comet keeping to its curve, seen every `step` nights from night 0 to `last`.
+pub fn followed(last: Int, step: Int, reflector: Reflector? = none) -> Desk {
+  var desk = Desk.receding()
+  if reflector is not none {
+    _ = desk.diary.add_instrument(Instrument { name: "Reflector", reach: 12 })
+  }
+
+  for number in 0..=last by step {
+    desk.judge(number, receding_magnitude(number))
+    if reflector is some(it) and number % it.step == 0 {
+      desk.judge(number, receding_magnitude(number) + it.fainter_by, instrument: desk.reflector())
+    }
+  }
+
+  desk
+}
+
+pub fn Desk.reflector(self) -> InstrumentId { @diary.instruments.keys()[1] }
+
+// It's followed until 10 February 2020, and on three of its nine nights in the reflector too.
+pub fn quiet_comet() -> Desk {
+  followed(40, 5, reflector: Reflector { step: 20, fainter_by: 0.5 })
+}
+
+// It's of magnitude 7.87 on the last of these nights, and passes 10 between nights 95 and 96.
+pub fn every_other_night() -> Desk { followed(40, 2) }
 
 // Returns the night of a date that's written as 2025-01-31.
 pub fn night_of(text: Str) -> Date { Date.parse(text) else panic("that's not a date") }
@@ -182,10 +214,15 @@ pub fn breaking_up(nights: Int) -> Desk {
   desk
 }
 
-// The receding comet, until it's of magnitude 7.87 on night 40. It passes 10 between nights 95
-// and 96.
-pub fn every_other_night() -> Desk {
-  var desk = Desk.receding()
-  for number in 0..=40 by 2 { desk.judge(number, receding_magnitude(number)) }
-  desk
+// Every fifth night of a comet with H = 6, each this far above its true curve. These go straight to
+// the fit, with no diary.
+pub fn season(activity: F64, excesses: [F64], is_receding: Bool = false) -> List<GoodNight> {
+  List.filled_by(excesses.size, i => {
+    sun_term = if is_receding { 0.3 + 0.04 * F64(i) } else { 0.75 - 0.02 * F64(i) }
+    level = 6.0 + activity * sun_term - excesses[i]
+    GoodNight { date: night(5 * i), point: Point { sun_term, level, weight: 1.0 } }
+  })
 }
+
+// The excesses of so many nights on the curve.
+pub fn quiet(nights: Int) -> List<F64> { List.filled(nights, 0.0) }

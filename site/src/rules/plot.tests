@@ -1,5 +1,5 @@
 import ./diary { Instrument, Sighting, Star }
-import ./fixtures { Desk, night, receding_magnitude, slow_fader }
+import ./fixtures { Desk, followed, night, receding_magnitude, slow_fader }
 import ./magnitude { Magnitude }
 
 fn plot(desk: Desk, stage: Stage) -> Plot {
@@ -7,14 +7,10 @@ fn plot(desk: Desk, stage: Stage) -> Plot {
   Plot.of(desk.diary, analysis, Forecast.of(desk.diary, analysis), stage) else panic("no plot")
 }
 
-fn followed() -> Desk {
-  var desk = Desk.receding()
-  for number in 0..=50 by 10 { desk.judge(number, receding_magnitude(number)) }
-  desk
-}
+fn six_nights() -> Desk { followed(50, 10) }
 
 test "at every stage, a quiet comet's dots lie on its curve" {
-  drawn = plot(followed(), each(Stage.as_judged, :matched, :without_earth, :without_sun))
+  drawn = plot(six_nights(), each(Stage.as_judged, :matched, :without_earth, :without_sun))
   expect drawn.dots.size == 6
   for dot in drawn.dots {
     sample =
@@ -24,14 +20,14 @@ test "at every stage, a quiet comet's dots lie on its curve" {
 }
 
 test "the forecast carries on from the last night, until distance is taken out" {
-  ahead = plot(followed(), :matched).ahead
+  ahead = plot(six_nights(), :matched).ahead
   expect (ahead[0].date, ahead[ahead.size - 1].date) == (night(50), night(110))
   expect ahead[ahead.size - 1].magnitude.is_near(receding_magnitude(110), 0.03)
-  expect plot(followed(), :without_earth).ahead.is_empty()
+  expect plot(six_nights(), :without_earth).ahead.is_empty()
 }
 
 test "a night outside the table is drawn only where distance isn't needed" {
-  var desk = followed()
+  var desk = six_nights()
   desk.judge(-5, 6.0)
   desk.log(300, :missed(desk.a))
   (before, after) = (plot(desk, :matched), plot(desk, :without_sun))
@@ -40,7 +36,7 @@ test "a night outside the table is drawn only where distance isn't needed" {
 }
 
 test "at every stage, each dot and arrow is inside the frame, however far it is from the curve" {
-  var desk = followed()
+  var desk = six_nights()
   desk.judge(25, each(-1.0, 20.0))
   desk.log(35, :missed(desk.diary.add_star(Star {
     name: "Limit",
@@ -57,7 +53,7 @@ test "at every stage, each dot and arrow is inside the frame, however far it is 
 }
 
 test "an arrow is corrected just as a dot of the same magnitude, night and instrument is" {
-  var desk = followed()
+  var desk = six_nights()
   reflector = desk.diary.add_instrument(Instrument { name: "Reflector", reach: 12 })
   for number in [0, 10, 20] {
     desk.judge(number, receding_magnitude(number) + 0.5, instrument: reflector)
@@ -91,17 +87,17 @@ test "at every stage, each stretch's curve runs over its own dates and through i
 }
 
 test "a stretch with no curve has no line and no forecast, and its Sun is taken out by an n of 4" {
-  drawn = plot(followed().with_break("2020-02-10"), each(Stage.matched, :without_sun))
+  drawn = plot(six_nights().with_break("2020-02-10"), each(Stage.matched, :without_sun))
   expect drawn.curves.map(it => ends(it)) == ["2020-01-01 to 2020-02-09"] and drawn.ahead.is_empty()
 
   // Its n is really 3, and on night 50 that leaves 2.5 log 1.5, which is 0.44.
-  dots = plot(followed().with_break("2020-02-10"), :without_sun).dots
+  dots = plot(six_nights().with_break("2020-02-10"), :without_sun).dots
   expect dots[5].magnitude.is_near(7.0 - 0.44, 0.01)
 }
 
 test "the frame has every break, but no curve runs past the logged nights to meet one" {
-  desk = followed().with_break(each("2019-06-01", "2020-06-01"))
+  desk = six_nights().with_break(each("2019-06-01", "2020-06-01"))
   drawn = plot(desk, :matched)
   expect 0.0 < drawn.frame.x(desk.diary.breaks.all[0].date) < 100.0
-  expect drawn.curves == plot(followed(), :matched).curves
+  expect drawn.curves == plot(six_nights(), :matched).curves
 }

@@ -1,17 +1,10 @@
-import ./fixtures
+import ./fixtures { season }
 
 fn point(sun_term: F64, level: F64) -> Point { Point { sun_term, level, weight: 1.0 } }
 
 // Whether the nights after the first five are clearly a rise. Each is this far above the usual law.
 fn is_clear_after_five(excesses: [F64]) -> Bool {
-  nights = List.filled_by(excesses.size, i => {
-    sun_term = 0.75 - 0.02 * F64(i)
-    GoodNight {
-      date: fixtures.night(5 * i),
-      point: point(sun_term, 6.0 + usual_activity * sun_term - excesses[i]),
-    }
-  })
-
+  nights = season(usual_activity, excesses)
   is_clear(nights[..5].map(night => night.point), nights[5..])
 }
 

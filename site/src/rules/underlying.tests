@@ -1,15 +1,4 @@
-import ./fixtures
-
-// Every fifth night of an approaching comet with H = 6, each this far above its true curve.
-fn season(activity: F64, excesses: [F64]) -> List<GoodNight> {
-  List.filled_by(excesses.size, i => {
-    sun_term = 0.75 - 0.02 * F64(i)
-    level = 6.0 + activity * sun_term - excesses[i]
-    GoodNight { date: fixtures.night(5 * i), point: Point { sun_term, level, weight: 1.0 } }
-  })
-}
-
-fn quiet(nights: Int) -> List<F64> { List.filled(nights, 0.0) }
+import ./fixtures { quiet, season }
 
 fn falling(from: F64, step: F64, nights: Int) -> List<F64> {
   List.filled_by(nights, i => from - step * F64(i))

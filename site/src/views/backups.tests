@@ -1,6 +1,8 @@
 import test_tabs { BrowserTab, css, open_blank_tab, open_tab }
-import ../pages { listed_stretches, open_with, quiet_comet, restore, spreadsheet }
-import ../rules/fixtures { every_fifth_night, receding_magnitude, six_quiet_nights, with_one_time }
+import ../pages { listed_stretches, open_with, restore, spreadsheet }
+import ../rules/fixtures {
+  every_fifth_night, quiet_comet, receding_magnitude, six_quiet_nights, with_one_time,
+}
 
 with test_tabs
 

@@ -1,6 +1,8 @@
 import test_tabs { BrowserTab, css, open_tab, role, wait }
-import ../pages { draft_break, listed_stretches, open_with, quiet_comet }
-import ../rules/fixtures { every_fifth_night, found_in_outburst, six_quiet_nights, slow_fader }
+import ../pages { draft_break, listed_stretches, open_with }
+import ../rules/fixtures {
+  every_fifth_night, found_in_outburst, quiet_comet, six_quiet_nights, slow_fader,
+}
 
 with test_tabs
 

@@ -1,7 +1,9 @@
 import test_tabs { BrowserTab, css }
-import ../pages { open_with, quiet_comet }
+import ../pages { open_with }
 import ../rules/diary { Instrument }
-import ../rules/fixtures { Desk, every_fifth_night, receding_magnitude, six_quiet_nights }
+import ../rules/fixtures {
+  Desk, every_fifth_night, quiet_comet, receding_magnitude, six_quiet_nights,
+}
 
 with test_tabs
 
@@ -97,8 +99,7 @@ test "a chart of more than a year says which year each date is in" {
 
 test "the forecast's band is its uncertainty, and a reach allows for the instrument's offset" {
   var desk = quiet_comet()
-  reflector = desk.diary.instruments.keys()[1]
-  desk.diary.correct_instrument(reflector, Instrument { name: "Reflector", reach: 9.5 })
+  desk.diary.correct_instrument(desk.reflector(), Instrument { name: "Reflector", reach: 9.5 })
   tab = open_with(desk.diary)
   expect height_of(tab, css(".reach.tone-1")).is_near(9.0, 0.01)
 

@@ -1,9 +1,10 @@
 import test_tabs { BrowserTab, css, role }
-import ../pages { open_with, quiet_comet }
+import ../pages { open_with }
 import ../rules/diary { Diary }
 import ../rules/distances
 import ../rules/fixtures {
-  Desk, approach_start, every_fifth_night, found_fading, found_in_outburst, night, six_quiet_nights,
+  Desk, approach_start, every_fifth_night, found_fading, found_in_outburst, night, quiet_comet,
+  six_quiet_nights,
 }
 
 with test_tabs

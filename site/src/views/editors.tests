@@ -1,5 +1,6 @@
 import test_tabs { BrowserTab, css, open_tab, role }
-import ../pages { open_with, quiet_comet }
+import ../pages { open_with }
+import ../rules/fixtures { quiet_comet }
 
 with test_tabs
 

@@ -1,6 +1,7 @@
 import test_tabs { BrowserTab, css, open_blank_tab, open_tab, wait }
 import time
-import ../pages { open_with, quiet_comet }
+import ../pages { open_with }
+import ../rules/fixtures { quiet_comet }
 
 with test_tabs
 

@@ -1,9 +1,9 @@
 import test_tabs { css }
-import ../pages { open_with, quiet_comet }
+import ../pages { open_with }
 import ../rules/diary { Instrument, Sky }
 import ../rules/fixtures {
-  Desk, after_short_outburst, approach_start, every_fifth_night, long_outburst, receding_magnitude,
-  six_quiet_nights,
+  Desk, after_short_outburst, approach_start, every_fifth_night, long_outburst, quiet_comet,
+  receding_magnitude, six_quiet_nights,
 }
 
 with test_tabs

@@ -1,8 +1,8 @@
 import test_tabs { css }
-import ../pages { open_with, quiet_comet }
+import ../pages { open_with }
 import ../rules/distances { Distance, Row, Table }
 import ../rules/fixtures {
-  Desk, approach_start, every_fifth_night, night, six_quiet_nights, slow_fader,
+  Desk, approach_start, every_fifth_night, night, quiet_comet, six_quiet_nights, slow_fader,
 }
 
 with test_tabs

@@ -1,6 +1,7 @@
 import test_tabs { BrowserTab, css, role }
-import ../pages { open_with, quiet_comet }
+import ../pages { open_with }
 import ../rules/diary { Diary }
+import ../rules/fixtures { quiet_comet }
 
 with test_tabs
 

@@ -1,7 +1,9 @@
 import test_tabs { css, wait }
-import ../pages { open_with, quiet_comet, spreadsheet }
+import ../pages { open_with, spreadsheet }
 import ../rules/diary { Instrument }
-import ../rules/fixtures { Desk, approach_start, receding_magnitude, ut_of, with_one_time }
+import ../rules/fixtures {
+  Desk, approach_start, quiet_comet, receding_magnitude, ut_of, with_one_time,
+}
 
 with test_tabs
 

@@ -1,7 +1,7 @@
 import test_tabs { BrowserTab, css, role }
-import ../pages { open_with, quiet_comet }
+import ../pages { open_with }
 import ../rules/diary { Star }
-import ../rules/fixtures { Desk }
+import ../rules/fixtures { Desk, quiet_comet }
 
 with test_tabs
 

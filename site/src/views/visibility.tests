@@ -1,11 +1,11 @@
 import test_tabs { BrowserTab, css }
-import ../pages { open_with, quiet_comet, spreadsheet }
+import ../pages { open_with, spreadsheet }
 import ../rules/breakups { Watch }
 import ../rules/diary { Instrument, InstrumentId, Sky, Star }
 import ../rules/distance_text
 import ../rules/fixtures {
   Desk, after_quiet_nights, approach_start, breaking_up, every_fifth_night, found_fading,
-  found_in_outburst, long_outburst, receding_magnitude, six_quiet_nights,
+  found_in_outburst, long_outburst, quiet_comet, receding_magnitude, six_quiet_nights,
 }
 import ../rules/magnitude { Magnitude }
 

@@ -1,6 +1,6 @@
 import test_tabs { css }
-import ../pages { open_with, quiet_comet }
-import ../rules/fixtures { slow_fader, with_one_time }
+import ../pages { open_with }
+import ../rules/fixtures { quiet_comet, slow_fader, with_one_time }
 
 with test_tabs
 

@@ -7,6 +7,7 @@ import ./fixtures {
 }
 import ./forecast { Forecast }
 import ./ut { UtTime }
+import ./watches { Watch }
 
 fn quiet_season() -> Desk {
   followed(80, 4, reflector: Reflector { step: 8, fainter_by: 0.6 })
@@ -230,29 +231,6 @@ test "a slow drift is no outburst, and has a forecast" {
   expect analysis.latest().episodes.is_empty() and Forecast.of(diary, analysis) is not none
 }
 
-// A comet that has H = 6 and n = 4, and an observer who follows it from the start of its table.
-type Season { desk: Desk, day: Int, noise: F64, rng: random.Rng, instrument: InstrumentId? = none }
-
-fn Season.new(is_approaching: Bool, noise: F64 = 0.0, seed: Int = 0) -> Season {
-  desk = if is_approaching { Desk.approaching() } else { Desk.receding() }
-  day = if is_approaching { approach_start } else { 0 }
-  Season { desk, day, noise, rng: random.new(u64(seed)) }
-}
-
-// Logs tonight, with the comet this far above its true curve.
-fn Season.judge(edit self, excess: F64, sky: Sky = :clear) {
-  row = @desk.diary.distances.at(night(@day)) else panic("the table has ended")
-  truth = curve.Law { absolute: 6.0, activity: 4.0 }.magnitude(row) - excess
-  @desk.judge(@day, truth + @noise * @rng.normal(), instrument: @instrument, sky: sky)
-}
-
-fn Season.log_quiet(edit self, nights: Int, days_apart: Int) {
-  for _ in 0..nights {
-    @judge(0.0)
-    @day += days_apart
-  }
-}
-
 type Fading = steady | slowing | late
 
 // The share of its height that an outburst still has, at a share of its whole length.
@@ -292,26 +270,26 @@ fn follow_fading(
   changes_instrument: Bool,
   seed: u8,
 ) {
-  var season = Season(is_approaching, seed: seed)
-  season.log_quiet(3 + more_quiet_nights, 3)
-  (start, quiet_curve) = (season.day, Analysis.of(season.desk.diary).latest().curve)
+  var watch = Watch(is_approaching, seed: seed)
+  watch.log_quiet(3 + more_quiet_nights, 3)
+  (start, quiet_curve) = (watch.day, Analysis.of(watch.desk.diary).latest().curve)
 
   var bright = List<Date>()
   for logged in 1..=30 {
-    elapsed = F64(season.day - start) / F64(60 + 30 * length)
+    elapsed = F64(watch.day - start) / F64(60 + 30 * length)
     excess = (1.0 + 0.5 * F64(height)) * fading.left(elapsed)
-    if excess < 0.05 or season.day - start > 150 { break }
-    season.judge(excess)
-    if excess > 0.6 { bright.push(night(season.day)) }
+    if excess < 0.05 or watch.day - start > 150 { break }
+    watch.judge(excess)
+    if excess > 0.6 { bright.push(night(watch.day)) }
 
     // Once it's confirmed, the Moon or the weather may close the diary for a fortnight.
-    season.day += if logged > 1 and season.rng.chance(0.1) { 14 } else { season.rng.between(1, 6) }
+    watch.day += if logged > 1 and watch.rng.chance(0.1) { 14 } else { watch.rng.between(1, 6) }
     if logged == 1 { continue }
     if logged == 2 and changes_instrument {
-      season.instrument = season.desk.diary.add_instrument(Instrument { name: "Eye", reach: 6 })
+      watch.instrument = watch.desk.diary.add_instrument(Instrument { name: "Eye", reach: 6 })
     }
 
-    analysis = Analysis.of(season.desk.diary)
+    analysis = Analysis.of(watch.desk.diary)
     expect analysis.latest().episodes.map(it => (it.first().date, it.is_confirmed()))
       == [(night(start), true)]
 
@@ -325,14 +303,14 @@ fn follow_fading(
 
 test "a big outburst that's judged with the usual scatter stays one outburst as it fades" {
   set_time_limit(120s)
-  var season = Season(each(true, false), noise: 0.15, seed: each(0..10))
-  season.log_quiet(6, 4)
-  start = season.day
+  var watch = Watch(each(true, false), noise: 0.15, seed: each(0..10))
+  watch.log_quiet(6, 4)
+  start = watch.day
   for logged in 1..=40 {
-    season.judge(2.5 * Fading.slowing.left(F64(logged) / 60.0))
-    season.day += 4
+    watch.judge(2.5 * Fading.slowing.left(F64(logged) / 60.0))
+    watch.day += 4
     if logged % 4 == 2 {
-      expect confirmed(season.desk).map(it => it[0]) == [night(start)]
+      expect confirmed(watch.desk).map(it => it[0]) == [night(start)]
     }
   }
 }
@@ -344,9 +322,9 @@ test "quiet seasons with scattered estimates seldom have a false outburst" {
   var fooled = 0
   for nights in [8, 15, 25, 40] {
     for seed in 0..1000 {
-      var season = Season(seed % 2 == 0, noise: noise, seed: seed)
-      season.log_quiet(nights, 5)
-      if not confirmed(season.desk).is_empty() { fooled += 1 }
+      var watch = Watch(seed % 2 == 0, noise: noise, seed: seed)
+      watch.log_quiet(nights, 5)
+      if not confirmed(watch.desk).is_empty() { fooled += 1 }
     }
   }
 
@@ -384,27 +362,27 @@ test "no estimates of one night, long after an outburst, lengthen it or make ano
   estimates: List<(i8, Sky)>,
   quiet_nights: Few,
 ) {
-  var season = Season(true)
-  (season.desk, season.day) = (after_short_outburst([]), approach_start + 71 + Int(days_later))
-  before = confirmed(season.desk)
-  for (excess, sky) in estimates { season.judge(F64(excess) / 25.0, sky: sky) }
-  season.day += 5
-  season.log_quiet(quiet_nights, 5)
+  var watch = Watch(true)
+  (watch.desk, watch.day) = (after_short_outburst([]), approach_start + 71 + Int(days_later))
+  before = confirmed(watch.desk)
+  for (excess, sky) in estimates { watch.judge(F64(excess) / 25.0, sky: sky) }
+  watch.day += 5
+  watch.log_quiet(quiet_nights, 5)
 
   // A distant night is evidence about n, so it may put the outburst's faintest night on the curve.
   expect before.map(it => it.size) == [3]
-  expect confirmed(season.desk) == before or confirmed(season.desk) == [before[0][..2]]
+  expect confirmed(watch.desk) == before or confirmed(watch.desk) == [before[0][..2]]
 }
 
 test "one faint night after a long gap doesn't make an outburst of the quiet nights after it" {
   // The comet is nearer the Sun than it was on the first of these nights, and further on the other.
-  var season = Season(true)
-  (season.desk, season.day) = (after_short_outburst([]), approach_start + each(103, 279))
-  season.judge(-1.3)
-  season.day += 5
-  season.log_quiet(3, 5)
-  expect confirmed(season.desk) == confirmed(after_short_outburst([]))
-  expect Analysis.of(season.desk.diary).latest().activity().is_near(4.0, 0.1)
+  var watch = Watch(true)
+  (watch.desk, watch.day) = (after_short_outburst([]), approach_start + each(103, 279))
+  watch.judge(-1.3)
+  watch.day += 5
+  watch.log_quiet(3, 5)
+  expect confirmed(watch.desk) == confirmed(after_short_outburst([]))
+  expect Analysis.of(watch.desk.diary).latest().activity().is_near(4.0, 0.1)
 }
 
 test "an estimate in moonlight or twilight counts half beside a clear one on its night" {
@@ -460,17 +438,17 @@ test "a big outburst never shapes the curve, on whichever night another instrume
   seed: u8,
 ) {
   set_time_limit(120s)
-  var season = Season(is_approaching, seed: seed)
-  season.log_quiet(3 + more_quiet_nights, 3)
-  (start, quiet_curve) = (season.day, Analysis.of(season.desk.diary).latest().curve)
-  eye = season.desk.diary.add_instrument(Instrument { name: "Eye", reach: 6 })
+  var watch = Watch(is_approaching, seed: seed)
+  watch.log_quiet(3 + more_quiet_nights, 3)
+  (start, quiet_curve) = (watch.day, Analysis.of(watch.desk.diary).latest().curve)
+  eye = watch.desk.diary.add_instrument(Instrument { name: "Eye", reach: 6 })
   for logged in 0..20 {
-    if logged == nights_before_change % 3 { season.instrument = eye }
-    season.judge((2.0 + 0.4 * F64(height)) * fading.left(F64(season.day - start) / 240.0))
-    season.day += season.rng.between(1, 5)
+    if logged == nights_before_change % 3 { watch.instrument = eye }
+    watch.judge((2.0 + 0.4 * F64(height)) * fading.left(F64(watch.day - start) / 240.0))
+    watch.day += watch.rng.between(1, 5)
   }
 
-  analysis = Analysis.of(season.desk.diary)
+  analysis = Analysis.of(watch.desk.diary)
   expect analysis.latest().curve == quiet_curve
   expect analysis.latest().episodes.map(it => it.first().date) == [night(start)]
 }

@@ -258,8 +258,10 @@ test "hazy nights still carry an outburst's fading, but not a jump in haze" {
 
 type Level = Int where 0 <= it <= 8
 
-// A slow model of the ticket's rule, for good nights in a row that are all unusual. It returns the
-// sizes of their outbursts.
+// A slow model of a second flare: once an outburst has faded by 1.0 from its peak, a night that
+// jumps by 1.5 starts another, if the next is still 0.5 above the one before the jump. It takes the
+// heights in hundredths of good nights in a row that are all unusual, and returns the sizes of
+// their outbursts.
 fn flare_sizes(heights: [Int]) -> List<Int> {
   var sizes = List<Int>(), start = 0, peak = 0, has_faded = false
   for i, height in heights {

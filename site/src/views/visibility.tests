@@ -1,6 +1,5 @@
 import test_tabs { BrowserTab, css }
 import ../pages { open_with, spreadsheet }
-import ../rules/breakups { Watch }
 import ../rules/diary { Instrument, InstrumentId, Sky, Star }
 import ../rules/distance_text
 import ../rules/fixtures {
@@ -8,6 +7,7 @@ import ../rules/fixtures {
   found_in_outburst, long_outburst, quiet_comet, receding_magnitude, six_quiet_nights,
 }
 import ../rules/magnitude { Magnitude }
+import ../rules/watches { Watch }
 
 with test_tabs
 
@@ -299,7 +299,7 @@ test "the forecast warns once more good nights are off the curve than on it" {
 
 test "however a comet breaks up, it's doubted just when more nights are off its curve than on it" {
   set_time_limit(120s)
-  var watch = Watch(each(0..12), 0.1)
+  var watch = Watch.at_random(each(0..12), 0.1)
   tab = open_with(watch.break_up()[each(3, 9)].diary)
   rows = spreadsheet(tab)
   (off, on) = (rows.count(row => row.has("Off the curve")), rows.count(row => row.has("Ordinary")))

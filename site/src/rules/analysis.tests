@@ -2,8 +2,8 @@ import random
 import time { Date }
 import ./diary { Instrument, Sky }
 import ./fixtures {
-  Desk, Reflector, after_short_outburst, approach_start, every_fifth_night, followed, long_outburst,
-  night, night_of, receding_magnitude, six_quiet_nights,
+  Desk, Reflector, after_short_outburst, day_of, every_fifth_night, followed, long_outburst, night,
+  night_of, receding_magnitude, six_quiet_nights,
 }
 import ./forecast { Forecast }
 import ./ut { UtTime }
@@ -187,7 +187,7 @@ test "an outburst outlasts the quiet nights before it, and shapes neither curve 
 test "entering a long outburst last night first changes nothing" {
   magnitudes = six_quiet_nights + long_outburst
   var desk = Desk.approaching()
-  for i, magnitude in reverse magnitudes { desk.judge(approach_start + 5 * i, magnitude) }
+  for i, magnitude in reverse magnitudes { desk.judge(day_of("2025-01-01") + 5 * i, magnitude) }
   expect Analysis.of(desk.diary) == Analysis.of(every_fifth_night(magnitudes).diary)
 }
 
@@ -335,8 +335,8 @@ test "an outburst stays when its fading is followed in an instrument that isn't 
   var desk = every_fifth_night(six_quiet_nights + long_outburst[..2])
   before = Analysis.of(desk.diary)
   eye = desk.diary.add_instrument(Instrument { name: "Eye", reach: 7 })
-  for i in 8..6 + long_outburst.size {
-    desk.judge(approach_start + 5 * i, long_outburst[i - 6], instrument: eye)
+  for i, magnitude in long_outburst[2..] {
+    desk.judge(day_of("2025-02-10") + 5 * i, magnitude, instrument: eye)
     expect confirmed(desk).map(it => it[0]) == [night_of("2025-01-31")]
     expect Analysis.of(desk.diary).latest().curve == before.latest().curve
   }
@@ -347,10 +347,14 @@ test "an unmatched instrument still becomes the reference if it's chosen, or the
   var desk =
     every_fifth_night(six_quiet_nights + if has_outburst { [6.9, 6.9] } else { [9.9, 9.8] })
   eye = desk.diary.add_instrument(Instrument { name: "Eye", reach: 7 })
-  for i in 8..20 {
+  for i in 0..12 {
     // Without the outburst, the eye only reads a magnitude brighter than the binoculars would.
-    quiet = 8.7 - 0.14 * F64(i - 8)
-    desk.judge(approach_start + 5 * i, if has_outburst { 6.8 } else { quiet }, instrument: eye)
+    quiet = 8.7 - 0.14 * F64(i)
+    desk.judge(
+      day_of("2025-02-10") + 5 * i,
+      if has_outburst { 6.8 } else { quiet },
+      instrument: eye,
+    )
   }
 
   if is_chosen { desk.diary.reference = eye }
@@ -363,7 +367,7 @@ test "no estimates of one night, long after an outburst, lengthen it or make ano
   quiet_nights: Few,
 ) {
   var watch = Watch(true)
-  (watch.desk, watch.day) = (after_short_outburst([]), approach_start + 71 + Int(days_later))
+  (watch.desk, watch.day) = (after_short_outburst([]), day_of("2025-03-13") + Int(days_later))
   before = confirmed(watch.desk)
   for (excess, sky) in estimates { watch.judge(F64(excess) / 25.0, sky: sky) }
   watch.day += 5
@@ -377,7 +381,7 @@ test "no estimates of one night, long after an outburst, lengthen it or make ano
 test "one faint night after a long gap doesn't make an outburst of the quiet nights after it" {
   // The comet is nearer the Sun than it was on the first of these nights, and further on the other.
   var watch = Watch(true)
-  (watch.desk, watch.day) = (after_short_outburst([]), approach_start + each(103, 279))
+  (watch.desk, watch.day) = (after_short_outburst([]), day_of(each("2025-04-14", "2025-10-07")))
   watch.judge(-1.3)
   watch.day += 5
   watch.log_quiet(3, 5)
@@ -461,7 +465,7 @@ data Timed { is_second_date: Bool, hour: HourOfThree?, is_bright: Bool, is_hazy:
 
 fn Timed.ut(self) -> UtTime? {
   hour = try @hour
-  UtTime { date: night(approach_start + 29 + hour / 24), hour: hour % 24, minute: 0 }
+  UtTime { date: night(day_of("2025-01-30") + hour / 24), hour: hour % 24, minute: 0 }
 }
 
 test "two dates confirm an outburst just if good, bright estimates of theirs are 12 hours apart" (
@@ -471,7 +475,7 @@ test "two dates confirm an outburst just if good, bright estimates of theirs are
   var desk = every_fifth_night(six_quiet_nights)
   for it in estimates {
     desk.judge(
-      approach_start + (if it.is_second_date { 30 } else { 29 }),
+      day_of(if it.is_second_date { "2025-01-31" } else { "2025-01-30" }),
       if it.is_bright { 5.0 } else { 9.9 },
       sky: if it.is_hazy { :hazy } else { :clear },
       ut: it.ut(),

@@ -13,6 +13,9 @@ pub fn night(number: Int) -> Date {
   Date { year: 2020, month: 1, day: 1 }.plus_days(number) else panic("that's not a date")
 }
 
+// Returns the number of the night whose date is written as 2025-01-31.
+pub fn day_of(text: Str) -> Int { time.days_between(night(0), night_of(text)) }
+
 // A diary that has one instrument, and three stars of magnitudes 7, 8 and 9.
 pub data Desk { diary: Diary, binoculars: InstrumentId, a: StarId, b: StarId, c: StarId }
 
@@ -61,6 +64,19 @@ pub fn Desk.judge(
   })
 }
 
+// Logs these estimates on every `step` nights, from a date that's written as 2025-01-31.
+pub fn Desk.judge_from(
+  edit self,
+  first: Str,
+  step: Int,
+  magnitudes: [F64],
+  instrument: InstrumentId? = none,
+) {
+  for i, magnitude in magnitudes {
+    @judge(day_of(first) + step * i, magnitude, instrument: instrument)
+  }
+}
+
 // Gives the diary a comet that leaves Earth and the Sun at a steady rate for 200 days.
 pub fn Desk.receding() -> Desk {
   var desk = Desk()
@@ -107,6 +123,12 @@ pub fn quiet_comet() -> Desk {
 // It's of magnitude 7.87 on the last of these nights, and passes 10 between nights 95 and 96.
 pub fn every_other_night() -> Desk { followed(40, 2) }
 
+// Logs an estimate that's this far above that comet's curve, on a date that's written as
+// 2020-01-31.
+pub fn Desk.judge_above(edit self, date: Str, excess: F64, sky: Sky = :clear) {
+  @judge(day_of(date), receding_magnitude(day_of(date)) - excess, sky: sky)
+}
+
 // Returns the night of a date that's written as 2025-01-31.
 pub fn night_of(text: Str) -> Date { Date.parse(text) else panic("that's not a date") }
 
@@ -129,13 +151,10 @@ pub fn Desk.approaching() -> Desk {
   desk
 }
 
-// The number of 1 January 2025, when that comet's table starts.
-pub const approach_start = 1827
-
 // That comet's diary, with an estimate on every fifth night from the start of its table.
 pub fn every_fifth_night(magnitudes: [F64]) -> Desk {
   var desk = Desk.approaching()
-  for i, magnitude in magnitudes { desk.judge(approach_start + 5 * i, magnitude) }
+  desk.judge_from("2025-01-01", 5, magnitudes)
   desk
 }
 
@@ -144,7 +163,7 @@ pub const six_quiet_nights: List<F64> = [10.5, 10.4, 10.3, 10.2, 10.1, 10.0]
 // Those nights, and then 9.9 at 14:52 UT on 31 January.
 pub fn with_one_time() -> Desk {
   var desk = every_fifth_night(six_quiet_nights)
-  desk.judge(approach_start + 30, 9.9, ut: ut_of("2025-01-31 14:52"))
+  desk.judge(day_of("2025-01-31"), 9.9, ut: ut_of("2025-01-31 14:52"))
   desk
 }
 
@@ -160,7 +179,7 @@ pub const found_fading: List<F64> = [8.5, 9.0, 9.3, 9.5, 9.6, 9.6, 9.6, 9.6]
 // 31 May.
 pub fn after_short_outburst(magnitudes: [F64]) -> Desk {
   var desk = every_fifth_night(six_quiet_nights + [8.0, 8.4, 8.8])
-  for i, magnitude in magnitudes { desk.judge(approach_start + 150 + 5 * i, magnitude) }
+  desk.judge_from("2025-05-31", 5, magnitudes)
   desk
 }
 
@@ -193,12 +212,10 @@ pub fn Desk.with_held(take self, held: HeldActivity) -> Desk {
 // brightened.
 pub fn slow_fader() -> Desk {
   var desk = Desk.approaching()
-  for i, magnitude in [
+  desk.judge_from("2025-01-01", 10, [
     11.5, 11.2, 10.9, 10.6, 10.3, 10.0, 9.7, 9.4, 9.0, 8.7, 8.3, 7.9, 7.5, 7.9, 8.3, 8.6, 8.9, 9.2,
     9.5, 9.7, 10.0, 10.2,
-  ] {
-    desk.judge(approach_start + 10 * i, magnitude)
-  }
+  ])
 
   desk
 }

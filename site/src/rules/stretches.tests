@@ -2,8 +2,8 @@ import ./analysis { Analysis, Standing }
 import ./breaks { Activity, HeldActivity }
 import ./diary { Diary, Instrument, Sky }
 import ./fixtures {
-  Desk, approach_start, every_fifth_night, long_outburst, new_level, night, night_of,
-  receding_magnitude, six_quiet_nights, slow_fader,
+  Desk, day_of, every_fifth_night, long_outburst, new_level, night, night_of, receding_magnitude,
+  six_quiet_nights, slow_fader,
 }
 import ./forecast { Forecast }
 import ./readings
@@ -60,8 +60,8 @@ test "a break withdraws a step, and the new stretch can have an outburst of its 
 
 test "there's no forecast until the last stretch has three good nights" {
   var desk = broken_after_quiet([8.9, 8.8], "2025-01-31")
-  desk.log(approach_start + 37, :missed(desk.a))
-  desk.judge(approach_start + 38, 8.8, sky: :hazy)
+  desk.log(day_of("2025-02-07"), :missed(desk.a))
+  desk.judge(day_of("2025-02-08"), 8.8, sky: :hazy)
   expect laws(desk) == ["6 nights, H 6.1, n 3.9", "2 nights"]
 
   analysis = Analysis.of(desk.diary)
@@ -70,7 +70,7 @@ test "there's no forecast until the last stretch has three good nights" {
     == List.filled(6, false) + List.filled(3, true)
   expect forecast.row_magnitudes(desk.diary, analysis).map(it => it is none) == [false, true, true]
 
-  desk.judge(approach_start + 40, 8.7)
+  desk.judge(day_of("2025-02-10"), 8.7)
   expect laws(desk)[1] == "3 nights, H 5.1, n 3.9" and visible_until(desk) == "2025-10-12"
 }
 
@@ -89,8 +89,8 @@ test "an outburst stays before a break, but no night after it confirms one" {
 test "an offset is shared by the stretches, but has no pair across a break" {
   var desk = every_fifth_night(six_quiet_nights)
   second = desk.diary.add_instrument(Instrument { name: "Second", reach: 12 })
-  for (day, magnitude) in [(0, 10.9), (5, 10.8), (27, 10.4)] {
-    desk.judge(approach_start + day, magnitude, instrument: second)
+  for (date, magnitude) in [("2025-01-01", 10.9), ("2025-01-06", 10.8), ("2025-01-28", 10.4)] {
+    desk.judge(day_of(date), magnitude, instrument: second)
   }
 
   expect Analysis.of(desk.with_break("2025-01-29").diary).offsets[second] is :learned(amount, 3)
@@ -104,7 +104,7 @@ test "an offset is shared by the stretches, but has no pair across a break" {
 test "an outburst before a break keeps its instrument as the reference" {
   var desk = broken_after_quiet([6.9, 6.9], "2025-02-10")
   eye = desk.diary.add_instrument(Instrument { name: "Eye", reach: 7 })
-  for i in 8..20 { desk.judge(approach_start + 5 * i, 6.8, instrument: eye) }
+  desk.judge_from("2025-02-10", 5, List.filled(12, 6.8), instrument: eye)
   expect listed(desk) == ["2025-01-31 2025-02-05 confirmed"]
 }
 

@@ -1,7 +1,6 @@
 import ./diary { Entry, Instrument, Sky, Star }
 import ./fixtures {
-  Desk, approach_start, every_fifth_night, every_other_night, found_fading, night,
-  receding_magnitude,
+  Desk, day_of, every_fifth_night, every_other_night, found_fading, night, receding_magnitude,
 }
 
 fn has_surprising_miss(desk: Desk) -> Bool {
@@ -15,7 +14,10 @@ fn drift_of(desk: Desk) -> Hundredths? {
 
 test "an n below 0 leaves no warnings, even of a miss that its curve can't explain" {
   var desk = every_fifth_night(found_fading)
-  desk.log(approach_start + 40, :missed(desk.diary.add_star(Star { name: "Faint", magnitude: 12 })))
+  desk.log(
+    day_of("2025-02-10"),
+    :missed(desk.diary.add_star(Star { name: "Faint", magnitude: 12 })),
+  )
   expect has_surprising_miss(desk)
   expect Warnings.of(desk.diary, Analysis.of(desk.diary), none) == Warnings {}
 }

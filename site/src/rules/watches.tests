@@ -2,7 +2,7 @@
 import random
 import ./curve { Law }
 import ./diary { InstrumentId, Sky }
-import ./fixtures { Desk, approach_start, night }
+import ./fixtures { Desk, day_of, night }
 
 // `day` is tonight's number, and `noise` is the scatter of his estimates. When he looks at random,
 // it's about every `step` nights.
@@ -19,7 +19,7 @@ pub type Watch {
 // Starts with an empty diary, on the first night of its table.
 pub fn Watch.new(is_approaching: Bool, noise: F64 = 0.0, seed: Int = 0) -> Watch {
   desk = if is_approaching { Desk.approaching() } else { Desk.receding() }
-  day = if is_approaching { approach_start } else { 0 }
+  day = if is_approaching { day_of("2025-01-01") } else { 0 }
   Watch { desk, day, noise, rng: random.new(seed) }
 }
 

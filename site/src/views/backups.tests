@@ -1,8 +1,6 @@
 import test_tabs { BrowserTab, css, open_blank_tab, open_tab }
 import ../pages { listed_stretches, open_with, restore, spreadsheet }
-import ../rules/fixtures {
-  every_fifth_night, quiet_comet, receding_magnitude, six_quiet_nights, with_one_time,
-}
+import ../rules/fixtures { day_of, every_fifth_night, quiet_comet, six_quiet_nights, with_one_time }
 
 with test_tabs
 
@@ -139,8 +137,8 @@ test "no backup takes a name that's in the menu, and one whose name is free keep
 
 test "the spreadsheet keeps limits out of the column of magnitudes" {
   var desk = quiet_comet()
-  desk.judge(41, receding_magnitude(41) + 0.4, sky: :hazy)
-  desk.log(42, :missed(desk.a))
+  desk.judge_above("2020-02-11", -0.4, sky: :hazy)
+  desk.log(day_of("2020-02-12"), :missed(desk.a))
   tab = open_with(desk.diary)
   tab.click("Diaries")
   tab.click("Download the log as CSV")

@@ -2,7 +2,7 @@ import test_tabs { BrowserTab, css }
 import ../pages { open_with }
 import ../rules/diary { Instrument }
 import ../rules/fixtures {
-  Desk, every_fifth_night, quiet_comet, receding_magnitude, six_quiet_nights,
+  Desk, day_of, every_fifth_night, quiet_comet, receding_magnitude, six_quiet_nights,
 }
 
 with test_tabs
@@ -49,7 +49,7 @@ test "each stage takes its own effect out of an estimate, and out of the curve" 
 
 test "a missed night is an arrow at its star's magnitude, and never a dot" {
   var desk = quiet_comet()
-  desk.log(27, :missed(desk.a))
+  desk.log(day_of("2020-01-28"), :missed(desk.a))
   tab = open_with(desk.diary)
   expect (tab.count(css(".estimate")), tab.count(css(".limit"))) == (12, 1)
   expect height_of(tab, css(".limit")).is_near(7.0, 0.01)
@@ -64,7 +64,7 @@ test "the forecast line follows the law for another 48 nights" {
 
 test "an outburst's band covers just its nights, and a hazy estimate is hollow" {
   var desk = quiet_comet()
-  for number in [31, 33] { desk.judge(number, receding_magnitude(number) - 1.0) }
+  for date in ["2020-02-01", "2020-02-03"] { desk.judge_above(date, 1.0) }
   desk.judge(38, 8.5, sky: :hazy)
   tab = open_with(desk.diary)
   left = percent(tab, css(".episode.confirmed"), "left")

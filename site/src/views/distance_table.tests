@@ -3,7 +3,7 @@ import ../pages { open_with }
 import ../rules/diary { Diary }
 import ../rules/distances
 import ../rules/fixtures {
-  Desk, approach_start, every_fifth_night, found_fading, found_in_outburst, night, quiet_comet,
+  Desk, day_of, every_fifth_night, found_fading, found_in_outburst, night_of, quiet_comet,
   six_quiet_nights,
 }
 
@@ -80,9 +80,9 @@ test "a comet that has no forecast isn't given one by the table, but one with a 
 // distances are `far` in its last row.
 fn with_daily_rows(magnitudes: [F64], far: Distance) -> Desk {
   var desk = every_fifth_night(magnitudes[..8])
-  rows =
-    [0, 34, 35, 36, 37, 38].filter_map(it => desk.diary.distances.at(night(approach_start + it)))
-  last = distances.Row { date: night(approach_start + 100), earth: far, sun: far }
+  dates = ["2025-01-01", "2025-02-04", "2025-02-05", "2025-02-06", "2025-02-07", "2025-02-08"]
+  rows = dates.filter_map(it => desk.diary.distances.at(night_of(it)))
+  last = distances.Row { date: night_of("2025-04-11"), earth: far, sun: far }
   desk.diary.distances = Table.of(rows + [last])
   desk
 }
@@ -91,9 +91,10 @@ test "just the rows after the latest night are blank, and only while n is below 
   (magnitudes, is_below_zero) = each((found_fading, true), (six_quiet_nights + [9.9, 9.8], false))
 
   // A miss is a night too, and the last one to be logged needn't be the latest.
-  (missed_on, known_rows) = each((2, 3), (35, 3), (37, 5), (100, 7))
+  (missed_on, known_rows) =
+    each(("2025-01-03", 3), ("2025-02-05", 3), ("2025-02-07", 5), ("2025-04-11", 7))
   var desk = with_daily_rows(magnitudes, 2)
-  desk.log(approach_start + missed_on, :missed(desk.a))
+  desk.log(day_of(missed_on), :missed(desk.a))
 
   (listed, is_explained) = listed_magnitudes(desk.diary)
   expect listed.map(it => it.is_empty())

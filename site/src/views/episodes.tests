@@ -2,18 +2,16 @@ import test_tabs { css }
 import ../pages { open_with }
 import ../rules/diary { Instrument, Sky }
 import ../rules/fixtures {
-  Desk, after_short_outburst, approach_start, every_fifth_night, long_outburst, quiet_comet,
-  receding_magnitude, six_quiet_nights,
+  Desk, after_short_outburst, day_of, every_fifth_night, long_outburst, quiet_comet,
+  six_quiet_nights,
 }
 
 with test_tabs
 
 // Returns the list after some more nights, each with how much too bright it was.
-fn listed_after(nights: [(Int, F64, Sky)]) -> List<Text> {
+fn listed_after(nights: [(Str, F64, Sky)]) -> List<Text> {
   var desk = quiet_comet()
-  for (number, excess, sky) in nights {
-    desk.judge(number, receding_magnitude(number) - excess, sky: sky)
-  }
+  for (date, excess, sky) in nights { desk.judge_above(date, excess, sky: sky) }
 
   open_with(desk.diary).texts(css(".episodes strong, .episodes .badge, .episodes p"))
 }
@@ -23,7 +21,7 @@ const one_magnitude = "Up to 1.0 magnitudes above the curve, or 2.5 times as bri
 test "a quiet comet has none" { expect listed_after([]) == [] }
 
 test "several estimates on the latest night only ask for another look" {
-  expect listed_after([(42, 1.0, :clear), (42, 1.0, :clear)]) == [
+  expect listed_after([("2020-02-12", 1.0, :clear), ("2020-02-12", 1.0, :clear)]) == [
     "Feb 12, 2020",
     "Needs another night",
     "{one_magnitude} A second bright night by Feb 22, 2020 would confirm it.",
@@ -31,7 +29,7 @@ test "several estimates on the latest night only ask for another look" {
 }
 
 test "a second night confirms it" {
-  expect listed_after([(42, 0.7, :clear), (44, 1.0, :moonlit)]) == [
+  expect listed_after([("2020-02-12", 0.7, :clear), ("2020-02-14", 1.0, :moonlit)]) == [
     "Feb 12 – Feb 14, 2020",
     "Confirmed outburst",
     "{one_magnitude} Seen on 2 good nights, and not yet seen to end.",
@@ -39,12 +37,14 @@ test "a second night confirms it" {
 }
 
 test "a quiet night after it leaves it unconfirmed" {
-  expect listed_after([(42, 1.0, :clear), (43, 0.0, :clear)])
+  expect listed_after([("2020-02-12", 1.0, :clear), ("2020-02-13", 0.0, :clear)])
     == ["Feb 12, 2020", "Unconfirmed", "{one_magnitude} No second good night backed it up."]
 }
 
 test "two hazy nights confirm nothing" {
-  expect listed_after([(41, 1.0, :hazy), (42, 1.0, :hazy), (43, 0.0, :clear)])[1] == "Unconfirmed"
+  expect listed_after([
+    ("2020-02-11", 1.0, :hazy), ("2020-02-12", 1.0, :hazy), ("2020-02-13", 0.0, :clear),
+  ])[1] == "Unconfirmed"
 }
 
 test "an outburst of two months is listed whole, beside the figures of the quiet comet" {
@@ -77,13 +77,16 @@ test "a bright night after a long gap asks for another, which carries the outbur
 }
 
 test "a hazy night in an outburst isn't counted among its good ones" {
-  expect listed_after([(41, 1.0, :clear), (42, 1.0, :hazy), (43, 1.0, :clear)])[2]
-    == "{one_magnitude} Seen on 2 good nights, and not yet seen to end."
+  expect listed_after([
+    ("2020-02-11", 1.0, :clear), ("2020-02-12", 1.0, :hazy), ("2020-02-13", 1.0, :clear),
+  ])[2] == "{one_magnitude} Seen on 2 good nights, and not yet seen to end."
 }
 
 test "an outburst is over once a fresh one is confirmed" {
-  listed =
-    listed_after([(41, 1.0, :clear), (42, 1.0, :clear), (60, 3.0, :clear), (61, 3.0, :clear)])
+  listed = listed_after([
+    ("2020-02-11", 1.0, :clear), ("2020-02-12", 1.0, :clear), ("2020-03-01", 3.0, :clear),
+    ("2020-03-02", 3.0, :clear),
+  ])
   expect listed[2].ends_with("Seen on 2 good nights, and not yet seen to end.")
   expect listed[5] == "{one_magnitude} Seen on 2 good nights."
 }
@@ -116,15 +119,15 @@ test "each stretch's outbursts are listed, latest first, and one that ended does
 test "a comet that only fades has no outburst listed, after any of its nights" {
   set_time_limit(120s)
 
-  // Each has its quiet nights, and then more that start on a day of the table and are so far apart.
-  (quiet, first, step, later) = each<(List<F64>, Int, Int, List<F64>)>(
-    ([], 130, 5, [8.0, 8.3, 8.5, 8.7, 9.0, 10.5, 11.0, 11.5, 12.0]),
-    (six_quiet_nights, 32, 7, [10.1, 11.1, 11.4, 11.5, 11.7, 11.8, 12.0]),
-    (six_quiet_nights, 30, 5, [11.5, 11.9, 12.3, 12.6, 12.9, 12.9]),
+  // Each has its quiet nights, and then more that start on a date and are so far apart.
+  (quiet, first, step, later) = each<(List<F64>, Str, Int, List<F64>)>(
+    ([], "2025-05-11", 5, [8.0, 8.3, 8.5, 8.7, 9.0, 10.5, 11.0, 11.5, 12.0]),
+    (six_quiet_nights, "2025-02-02", 7, [10.1, 11.1, 11.4, 11.5, 11.7, 11.8, 12.0]),
+    (six_quiet_nights, "2025-01-31", 5, [11.5, 11.9, 12.3, 12.6, 12.9, 12.9]),
   )
   var desk = every_fifth_night(quiet)
   for i, magnitude in later {
-    desk.judge(approach_start + first + step * i, magnitude)
+    desk.judge(day_of(first) + step * i, magnitude)
     expect open_with(desk.diary).texts(css(".episodes strong, .episode")) == []
   }
 }
@@ -135,12 +138,12 @@ fn findings(desk: Desk) -> List<Text> {
 
 test "a night that's set aside doesn't bring a far brighter one into an outburst" {
   var desk = after_short_outburst([])
-  desk.judge(approach_start + 56, 6.0)
+  desk.judge(day_of("2025-02-26"), 6.0)
   if each(true, false) {
-    desk.judge(approach_start + 48, 8.8, sky: :hazy)
+    desk.judge(day_of("2025-02-18"), 8.8, sky: :hazy)
   } else {
     other = desk.diary.add_instrument(Instrument { name: "Other", reach: 12 })
-    desk.judge(approach_start + 48, 8.8, instrument: other)
+    desk.judge(day_of("2025-02-18"), 8.8, instrument: other)
   }
 
   first = "Up to 1.9 magnitudes above the curve, or 5.7 times as bright. Seen on 3 good nights"
@@ -149,8 +152,9 @@ test "a night that's set aside doesn't bring a far brighter one into an outburst
     == ["Jan 31 – Feb 18, 2025", "Confirmed outburst", "{first}, and not yet seen to end."]
 
   // The second of these is within ten days of the night that was set aside.
-  (day, dates) = each((59, "Feb 26 – Mar 1, 2025"), (57, "Feb 26 – Feb 27, 2025"))
-  desk.judge(approach_start + day, 6.2)
+  (date, dates) =
+    each(("2025-03-01", "Feb 26 – Mar 1, 2025"), ("2025-02-27", "Feb 26 – Feb 27, 2025"))
+  desk.judge(day_of(date), 6.2)
   expect findings(desk)[..2] == [dates, "Confirmed outburst"]
   expect findings(desk)[3..] == ["Jan 31 – Feb 18, 2025", "Confirmed outburst", "{first}."]
 }
@@ -188,14 +192,14 @@ test "with a curve and no outburst, the page says how far a night has to jump" {
 
 test "a bright night in haze is said to confirm nothing, before and after a quiet one follows it" {
   var desk = every_fifth_night(six_quiet_nights)
-  desk.judge(approach_start + 30, 8.0, sky: :hazy)
+  desk.judge(day_of("2025-01-31"), 8.0, sky: :hazy)
   [dates, verdict, detail] = findings(desk) else panic("there's one")
   expect (dates, verdict) == ("Jan 31, 2025", "Needs another night")
   expect detail.starts_with("Up to 1.9 magnitudes above the curve")
   reason = "The sky was hazy or the instrument isn’t matched yet, so this confirms nothing."
   expect detail.ends_with(reason)
 
-  desk.judge(approach_start + 35, 9.8)
+  desk.judge(day_of("2025-02-05"), 9.8)
   expect findings(desk)[..2] == ["Jan 31, 2025", "Unconfirmed"]
   expect findings(desk)[2].ends_with(reason)
 }

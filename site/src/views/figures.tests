@@ -2,14 +2,14 @@ import test_tabs { css }
 import ../pages { open_with }
 import ../rules/distances { Distance, Row, Table }
 import ../rules/fixtures {
-  Desk, approach_start, every_fifth_night, night, quiet_comet, six_quiet_nights, slow_fader,
+  Desk, day_of, every_fifth_night, night, quiet_comet, six_quiet_nights, slow_fader,
 }
 
 with test_tabs
 
 test "the figures are the comet's own, and a later miss isn't the latest estimate" {
   var desk = quiet_comet()
-  desk.log(41, :missed(desk.a))
+  desk.log(day_of("2020-02-11"), :missed(desk.a))
   tab = open_with(desk.diary)
 
   // The reflector loses it when the curve reaches 12 less its offset, which is on night 149.
@@ -57,8 +57,8 @@ test "after a break the figures are the last stretch's, and say since when" {
 
 test "until the last stretch has a curve, the page counts the good nights that it still needs" {
   var desk = every_fifth_night(six_quiet_nights + [8.9, 8.8]).with_break("2025-01-31")
-  desk.log(approach_start + 37, :missed(desk.a))
-  desk.judge(approach_start + 38, 8.8, sky: :hazy)
+  desk.log(day_of("2025-02-07"), :missed(desk.a))
+  desk.judge(day_of("2025-02-08"), 8.8, sky: :hazy)
   tab = open_with(desk.diary)
   expect tab.texts(css(".figures .value"))[1..] == ["–", "–", "–"]
   expect tab.texts(css(".figures .muted"))[1..]
@@ -71,7 +71,7 @@ test "until the last stretch has a curve, the page counts the good nights that i
   // The new stretch's estimates are drawn, but only the first six have a height.
   expect (tab.count(css(".estimate")), tab.count(css(".excess"))) == (9, 6)
 
-  desk.judge(approach_start + 40, 8.7)
+  desk.judge(day_of("2025-02-10"), 8.7)
   expect open_with(desk.diary).texts(css(".figures .value"))[1..] == ["5.1", "3.9", "Oct 12, 2025"]
 }
 
@@ -84,8 +84,8 @@ test "with two nights, the figures, the outbursts and the forecast each say what
 
 test "nights over a range of distances measure n, and the page says how well" {
   var desk = every_fifth_night(six_quiet_nights)
-  for (day, magnitude) in [(59, 9.4), (90, 8.5), (120, 7.6)] {
-    desk.judge(approach_start + day, magnitude)
+  for (date, magnitude) in [("2025-03-01", 9.4), ("2025-04-01", 8.5), ("2025-05-01", 7.6)] {
+    desk.judge(day_of(date), magnitude)
   }
 
   tab = open_with(desk.diary)

@@ -1,9 +1,7 @@
 import test_tabs { css, wait }
 import ../pages { open_with, spreadsheet }
 import ../rules/diary { Instrument }
-import ../rules/fixtures {
-  Desk, approach_start, quiet_comet, receding_magnitude, ut_of, with_one_time,
-}
+import ../rules/fixtures { Desk, day_of, quiet_comet, receding_magnitude, ut_of, with_one_time }
 
 with test_tabs
 
@@ -48,14 +46,14 @@ test "sorting by magnitude never puts a limit among the measurements" {
 
 test "a night's entries go by their times, with none as earliest and ties in the order logged" {
   var desk = Desk.approaching()
-  desk.judge(approach_start + 30, 8.6, ut: ut_of("2025-02-01 00:10"))
-  desk.judge(approach_start + 30, 8.4, ut: ut_of("2025-01-31 23:50"))
-  desk.judge(approach_start + 30, 8.2)
-  desk.log(approach_start + 30, :missed(desk.a), ut: ut_of("2025-02-01 00:30"))
-  desk.judge(approach_start + 30, 8.7, ut: ut_of("2025-02-01 00:10"))
-  desk.judge(approach_start + 30, 8.5, ut: ut_of("2025-01-31 23:51"))
-  desk.judge(approach_start + 30, 8.3)
-  desk.judge(approach_start + 29, 8.1, ut: ut_of("2025-01-31 01:00"))
+  desk.judge(day_of("2025-01-31"), 8.6, ut: ut_of("2025-02-01 00:10"))
+  desk.judge(day_of("2025-01-31"), 8.4, ut: ut_of("2025-01-31 23:50"))
+  desk.judge(day_of("2025-01-31"), 8.2)
+  desk.log(day_of("2025-01-31"), :missed(desk.a), ut: ut_of("2025-02-01 00:30"))
+  desk.judge(day_of("2025-01-31"), 8.7, ut: ut_of("2025-02-01 00:10"))
+  desk.judge(day_of("2025-01-31"), 8.5, ut: ut_of("2025-01-31 23:51"))
+  desk.judge(day_of("2025-01-31"), 8.3)
+  desk.judge(day_of("2025-01-30"), 8.1, ut: ut_of("2025-01-31 01:00"))
   tab = open_with(desk.diary)
 
   estimates: List<Text> = ["8.10", "8.20", "8.30", "8.40", "8.50", "8.60", "8.70"]
@@ -66,9 +64,9 @@ test "a night's entries go by their times, with none as earliest and ties in the
 
 test "with the oldest night first, its times rise too, and entries with none keep their places" {
   var desk = Desk.approaching()
-  desk.judge(approach_start + 30, 8.4, ut: ut_of("2025-01-31 13:00"))
-  desk.judge(approach_start + 30, 8.3, ut: ut_of("2025-01-31 11:00"))
-  for magnitude in [8.2, 8.1] { desk.judge(approach_start + 29, magnitude) }
+  desk.judge(day_of("2025-01-31"), 8.4, ut: ut_of("2025-01-31 13:00"))
+  desk.judge(day_of("2025-01-31"), 8.3, ut: ut_of("2025-01-31 11:00"))
+  for magnitude in [8.2, 8.1] { desk.judge(day_of("2025-01-30"), magnitude) }
   tab = open_with(desk.diary)
   tab.click("Night")
   expect tab.texts(css(".reading")) == ["8.10", "8.20", "8.30", "8.40"]
@@ -76,7 +74,7 @@ test "with the oldest night first, its times rise too, and entries with none kee
 
 test "the log shows an entry's UT beside its night, on a phone too, and can be searched for it" {
   var desk = with_one_time()
-  desk.log(approach_start + 30, :missed(desk.a), ut: ut_of("2025-02-01 00:05"))
+  desk.log(day_of("2025-01-31"), :missed(desk.a), ut: ut_of("2025-02-01 00:05"))
   tab = open_with(desk.diary)
   tab.resize(each(1280, 390, 320), 800)
   expect tab.texts(css(".night"))[..3]

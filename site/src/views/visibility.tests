@@ -3,8 +3,8 @@ import ../pages { open_with, spreadsheet }
 import ../rules/diary { Instrument, InstrumentId, Sky, Star }
 import ../rules/distance_text
 import ../rules/fixtures {
-  Desk, after_quiet_nights, approach_start, breaking_up, every_fifth_night, found_fading,
-  found_in_outburst, long_outburst, quiet_comet, receding_magnitude, six_quiet_nights,
+  Desk, after_quiet_nights, breaking_up, day_of, every_fifth_night, found_fading, found_in_outburst,
+  long_outburst, quiet_comet, receding_magnitude, six_quiet_nights,
 }
 import ../rules/magnitude { Magnitude }
 import ../rules/watches { Watch }
@@ -29,7 +29,7 @@ test "a miss that the curve can't explain puts a warning on the forecast" {
   var desk = quiet_comet()
   expect open_with(desk.diary).count(css(".alert.warning")) == 0
   faint = desk.diary.add_star(Star { name: "Faint", magnitude: 11 })
-  desk.log(45, :missed(faint))
+  desk.log(day_of("2020-02-15"), :missed(faint))
   expect open_with(desk.diary).has_text(css(".alert.warning"), "It wasn’t seen on Feb 15, 2020")
 }
 
@@ -78,7 +78,10 @@ test "a comet that's found fading has its dots but no forecast, and the page say
 
 test "a page that refuses a forecast casts no doubt on dates that it doesn't give" {
   var desk = every_fifth_night(found_fading)
-  desk.log(approach_start + 40, :missed(desk.diary.add_star(Star { name: "Faint", magnitude: 12 })))
+  desk.log(
+    day_of("2025-02-10"),
+    :missed(desk.diary.add_star(Star { name: "Faint", magnitude: 12 })),
+  )
   expect open_with(desk.diary).count(css(".alert.warning")) == 1
 }
 
@@ -132,7 +135,7 @@ test "an n of 1.9 is low, and one of 2.0 isn't" {
     ([10.5, 10.4, 10.3, 10.1, 10.0, 9.8, 9.7, 9.5, 9.3, 9.1, 8.9, 8.7, 8.5], "2.0", false),
   )
   var desk = Desk.approaching()
-  for i, magnitude in magnitudes { desk.judge(approach_start + 10 * i, magnitude) }
+  desk.judge_from("2025-01-01", 10, magnitudes)
   tab = open_with(desk.diary)
   expect shown_activity(tab) == shown
   expect low_n_signs(tab) == (is_low, is_low)
@@ -225,7 +228,7 @@ test "the notice shows just while an outburst is listed as going on, with its la
 
 test "there's no notice of an outburst without a forecast" {
   var desk = after_quiet_nights([6.9, 6.9], 9)
-  desk.log(approach_start + 500, :missed(desk.a))
+  desk.log(day_of("2026-05-16"), :missed(desk.a))
   tab = open_with(desk.diary)
   expect tab.has_text(css(".episodes"), "not yet seen to end")
   expect tab.count(css(".verdict, .findings .alert, .caveat")) == 0
@@ -233,10 +236,10 @@ test "there's no notice of an outburst without a forecast" {
 
 test "the notice of an outburst shows alongside the other warnings" {
   var desk = every_fifth_night(found_in_outburst + [6.0, 6.0])
-  desk.log(approach_start + 106, :missed(desk.diary.add_star(Star {
-    name: "Faint",
-    magnitude: 12,
-  })))
+  desk.log(
+    day_of("2025-04-17"),
+    :missed(desk.diary.add_star(Star { name: "Faint", magnitude: 12 })),
+  )
 
   tab = open_with(desk.diary)
   expect tab.texts(css(".findings .alert")) == [
@@ -261,10 +264,7 @@ test "no warning of an earlier stretch is put on the forecast" {
   var desk = every_fifth_night(each(found_fading, found_in_outburst, drifted))
   expect open_with(desk.diary).count(css(".findings .alert")) == 1
 
-  for (day, magnitude) in [(150, 9.0), (155, 9.2), (160, 9.4)] {
-    desk.judge(approach_start + day, magnitude)
-  }
-
+  desk.judge_from("2025-05-31", 5, [9.0, 9.2, 9.4])
   tab = open_with(desk.with_break("2025-05-01").diary)
   expect (tab.count(css(".verdict")), tab.count(css(".alert, .caveat"))) == (1, 0)
 }
@@ -291,9 +291,9 @@ test "a comet that goes on breaking up keeps its curve and its warning" {
 test "the forecast warns once more good nights are off the curve than on it" {
   // The first three nights are off the curve, and the latest three are on it.
   var desk = every_fifth_night([8.0, 8.9, 8.4, 10.2, 10.1, 10.0])
-  desk.judge(approach_start + 1, 9.0, sky: :hazy)
+  desk.judge(day_of("2025-01-02"), 9.0, sky: :hazy)
   expect warnings(desk) == []
-  desk.judge(approach_start + 2, 6.0)
+  desk.judge(day_of("2025-01-03"), 6.0)
   expect warnings(desk) == [off_curve_warning]
 }
 
@@ -315,7 +315,7 @@ fn with_larger_instrument(is_missed: Bool) -> (Desk, InstrumentId) {
   var desk = every_fifth_night(six_quiet_nights)
   larger = desk.diary.add_instrument(Instrument { name: "Larger", reach: 14 })
   faint = desk.diary.add_star(Star { name: "Faint", magnitude: 12 })
-  if is_missed { desk.log(approach_start + 31, :missed(faint)) }
+  if is_missed { desk.log(day_of("2025-02-01"), :missed(faint)) }
   (desk, larger)
 }
 
@@ -323,7 +323,7 @@ test "finding it far too faint keeps a miss's warning, and three such nights bri
   is_missed = each(true, false)
   var (desk, larger) = with_larger_instrument(is_missed)
   for i, (magnitude, drift) in [(12.5, ""), (12.8, ""), (13.1, "3.0"), (13.4, "3.5")] {
-    desk.judge(approach_start + 31 + 5 * i, magnitude, instrument: larger)
+    desk.judge(day_of("2025-02-01") + 5 * i, magnitude, instrument: larger)
     tab = open_with(desk.diary)
     var expected = List<Text>()
     if is_missed { expected.push(miss_warning) }
@@ -337,16 +337,13 @@ test "finding it far too faint keeps a miss's warning, and three such nights bri
 test "only a sighting that's near the curve ends a miss's warning" {
   (magnitude, expected) = each<(F64, List<Text>)>((11.9, [miss_warning]), (9.8, []))
   var (desk, _) = with_larger_instrument(true)
-  desk.judge(approach_start + 36, magnitude)
+  desk.judge(day_of("2025-02-06"), magnitude)
   expect warnings(desk) == expected
 }
 
 test "an unmatched instrument that reads a little fainter brings no warning" {
   var (desk, larger) = with_larger_instrument(false)
-  for i, magnitude in [10.7, 10.6, 10.5] {
-    desk.judge(approach_start + 31 + 5 * i, magnitude, instrument: larger)
-  }
-
+  desk.judge_from("2025-02-01", 5, [10.7, 10.6, 10.5], instrument: larger)
   expect warnings(desk) == []
 }
 

@@ -39,3 +39,73 @@ pub fn draft_break(tab: BrowserTab, date: Str) {
   tab.click(css(".records button", text: "Add a break"))
   tab.type("Evening of", date)
 }
+
+pub const in_ut = "Give the time, in UT"
+
+// `when` is an evening, as 2025-01-31, or a time in UT, as 2025-01-31 14:52.
+pub fn give_date(tab: BrowserTab, when: Str) {
+  (date, of_day) = when.cut(' ')
+  if tab.is_checked(in_ut) == (of_day is none) { tab.click(in_ut) }
+  tab.type(if of_day is none { "Evening of" } else { "UT date" }, date)
+  if of_day is some(typed) { tab.type("UT time", typed) }
+}
+
+// `magnitudes` are the brighter star's and then the fainter's, for any that's new to the diary.
+pub fn give_stars(
+  tab: BrowserTab,
+  brighter: Str,
+  fainter: Str,
+  tenths: Int,
+  magnitudes: [Str] = [],
+) {
+  for i, (field, name) in [("Brighter star", brighter), ("Fainter star", fainter)] {
+    tab.type(field, name)
+    if magnitudes.get(i) is some(magnitude) and tab.is_enabled("{field}’s magnitude") {
+      tab.type("{field}’s magnitude", magnitude)
+    }
+  }
+
+  tab.type("Tenths from the brighter star", "{tenths}")
+}
+
+// Opens the form for a new entry and fills it in, but doesn't save it.
+pub fn draft_entry(
+  tab: BrowserTab,
+  when: Str,
+  brighter: Str,
+  fainter: Str,
+  tenths: Int,
+  magnitudes: [Str] = [],
+) {
+  tab.click("Log a night")
+  give_date(tab, when)
+  give_stars(tab, brighter, fainter, tenths, magnitudes: magnitudes)
+}
+
+pub fn log_night(
+  tab: BrowserTab,
+  when: Str,
+  brighter: Str,
+  fainter: Str,
+  tenths: Int,
+  magnitudes: [Str] = [],
+) {
+  draft_entry(tab, when, brighter, fainter, tenths, magnitudes: magnitudes)
+  tab.click("Save")
+}
+
+// One item under Outbursts.
+pub data Listed { dates: Text, verdict: Text, detail: Text }
+
+// The latest comes first.
+pub fn listed_outbursts(tab: BrowserTab) -> List<Listed> {
+  tab.texts(css(".episodes strong, .episodes .badge, .episodes p")).chunks(3).map(item => {
+    [dates, verdict, detail] = item else panic("an item lacks a part")
+    Listed { dates, verdict, detail }
+  })
+}
+
+// Just their dates and verdicts.
+pub fn verdicts(tab: BrowserTab) -> List<(Text, Text)> {
+  listed_outbursts(tab).map(it => (it.dates, it.verdict))
+}

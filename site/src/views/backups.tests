@@ -139,10 +139,7 @@ test "the spreadsheet keeps limits out of the column of magnitudes" {
   var desk = quiet_comet()
   desk.judge_above("2020-02-11", -0.4, sky: :hazy)
   desk.log(day_of("2020-02-12"), :missed(desk.a))
-  tab = open_with(desk.diary)
-  tab.click("Diaries")
-  tab.click("Download the log as CSV")
-  rows = csv.rows(tab.downloads()[0].text(), ',')
+  rows = spreadsheet(open_with(desk.diary))
   expect rows[0][1..3] == ["Magnitude", "Fainter than"]
   expect rows[13..].map(row => row.join("|")) == [
     "2020-02-11|8.31||Star 15 (0) comet (10) C|Binoculars|Hazy|-0.39|Set aside: haze||",
@@ -153,9 +150,7 @@ test "the spreadsheet keeps limits out of the column of magnitudes" {
 test "the spreadsheet gives heights by each stretch's curve, and none where there's no curve" {
   desk = every_fifth_night(six_quiet_nights + [8.9, 8.8, 8.7, 6.0])
   tab = open_with(desk.with_break("2025-01-31").with_break("2025-02-15").diary)
-  tab.click("Diaries")
-  tab.click("Download the log as CSV")
-  heights = csv.rows(tab.downloads()[0].text(), ',')[1..].map(row => row[6])
+  heights = spreadsheet(tab)[1..].map(row => row[6])
   expect heights[..9].all(it => it.to_float()?.is_near(0.0, 0.03) == true) and heights[9..] == [""]
 }
 

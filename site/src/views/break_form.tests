@@ -1,5 +1,5 @@
 import test_tabs { BrowserTab, css, open_tab, role, wait }
-import ../pages { draft_break, listed_stretches, open_with }
+import ../pages { draft_break, listed_stretches, open_with, verdicts }
 import ../rules/fixtures {
   every_fifth_night, found_in_outburst, quiet_comet, six_quiet_nights, slow_fader,
 }
@@ -23,7 +23,7 @@ test "a break is added at perihelion, and Undo brings the outburst back" {
   expect tab.count(css(".episodes, .alert")) == 0
 
   tab.click("Undo")
-  expect tab.texts(css(".episodes strong")) == ["May 31 – Jul 30, 2025"]
+  expect verdicts(tab) == [("May 31 – Jul 30, 2025", "Confirmed outburst")]
   expect tab.texts(css(".figures .value"))[2] == "6.3"
 }
 

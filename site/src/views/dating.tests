@@ -1,10 +1,9 @@
 import test_tabs { BrowserTab, css, open_tab, wait }
-import ../pages { open_with, spreadsheet }
+import ../pages { give_date, give_stars, in_ut, log_night, open_with, spreadsheet, verdicts }
 import ../rules/fixtures { every_fifth_night, six_quiet_nights, with_one_time }
 
 with test_tabs
 
-const in_ut = "Give the time, in UT"
 const last_row = "Edit Jan 26, 2025, Binoculars"
 const timed_row = "Edit Jan 31, 2025, Binoculars"
 
@@ -12,29 +11,9 @@ fn open_quiet(zone: Str = "Asia/Tokyo") -> BrowserTab {
   open_with(every_fifth_night(six_quiet_nights).diary, zone: zone)
 }
 
-// `when` is an evening, as 2025-01-31, or a time in UT, as 2025-01-31 14:52.
-fn give_date(tab: BrowserTab, when: Str) {
-  (date, of_day) = when.cut(' ')
-  if tab.is_checked(in_ut) == (of_day is none) { tab.click(in_ut) }
-  tab.type(if of_day is none { "Evening of" } else { "UT date" }, date)
-  if of_day is some(typed) { tab.type("UT time", typed) }
-}
-
-fn name_stars(tab: BrowserTab, magnitude: Str) {
-  tab.type("Brighter star", "HD {magnitude}")
-  if tab.is_enabled("Brighter star’s magnitude") {
-    tab.type("Brighter star’s magnitude", magnitude)
-  }
-
-  tab.type("Fainter star", "Star 3")
-  tab.type("Tenths from the brighter star", "0")
-}
-
-fn log(tab: BrowserTab, magnitude: Str, when: Str) {
-  tab.click("Log a night")
-  give_date(tab, when)
-  name_stars(tab, magnitude)
-  tab.click("Save")
+// Logs just this magnitude, against a star that's made for it.
+fn log_estimate(tab: BrowserTab, when: Str, magnitude: Str) {
+  log_night(tab, when, "HD {magnitude}", "Star 3", 0, magnitudes: [magnitude])
 }
 
 // Each row of the CSV from the sixth, as its night, magnitude and UT.
@@ -52,7 +31,7 @@ fn wait_until(moment: Str) {
 
 test "an estimate in UT is shown as typed and counts like any other, and the next opens in UT" {
   tab = open_quiet()
-  log(tab, "9.9", "2025-01-31 14:52")
+  log_estimate(tab, "2025-01-31 14:52", "9.9")
   expect tab.is_visible("Saved Jan 31, 2025 as 9.90.")
   expect tab.texts(css(".ut")) == ["Jan 31, 2025, 14:52 UT"]
   expect last_rows(tab) == ["2025-01-26|10.00|", "2025-01-31|9.90|2025 01 31.62"]
@@ -77,9 +56,9 @@ test "a miss takes a time too" {
 
 test "a new form follows the last entry that was added, and not the latest or the last edited" {
   tab = open_quiet()
-  log(tab, "9.8", "2025-01-31 13:00")
-  log(tab, "9.9", "2025-01-31 11:00")
-  log(tab, "10.0", "2025-01-31")
+  log_estimate(tab, "2025-01-31 13:00", "9.8")
+  log_estimate(tab, "2025-01-31 11:00", "9.9")
+  log_estimate(tab, "2025-01-31", "10.0")
   expect last_rows(tab)[1..]
     == ["2025-01-31|10.00|", "2025-01-31|9.90|2025 01 31.46", "2025-01-31|9.80|2025 01 31.54"]
   expect tab.texts(css(".reading"))[..3] == ["9.80", "9.90", "10.00"] and figures(tab)[0] == "9.80"
@@ -95,7 +74,7 @@ test "UT offers the present minute, and refuses the next or a missing part with 
   tab = open_quiet()
   before = tab.stored(:local, "comet-diaries")
   tab.click("Log a night")
-  name_stars(tab, "9.9")
+  give_stars(tab, "HD 9.9", "Star 3", 0, magnitudes: ["9.9"])
   wait_until("2027-03-03T12:00:30Z")
   tab.click(in_ut)
   expect typed_ut(tab) == "2027-03-03 12:00"
@@ -146,8 +125,8 @@ test "two bright estimates of one night never confirm an outburst, whichever mid
     ("America/Denver", "2025-01-31", "2025-02-01 04:00"),
   )
   tab = open_quiet(zone: zone)
-  log(tab, "8.0", first)
-  log(tab, "8.1", second)
+  log_estimate(tab, first, "8.0")
+  log_estimate(tab, second, "8.1")
   expect tab.texts(css(".standing"))[..2] == ["Unconfirmed", "Unconfirmed"]
   expect last_rows(tab)[1..].map(row => row[..10]) == ["2025-01-31", "2025-01-31"]
 }
@@ -173,7 +152,7 @@ test "a time's night goes by the clock as it was then, in summer or winter, and 
 test "a time that's changed across a change of the clocks goes by each one's own offset" {
   // The first is 14:30 in winter time, and would be 15:30 in the summer time of the second.
   tab = open_quiet(zone: "America/New_York")
-  log(tab, "9.9", "2025-03-08 19:30")
+  log_estimate(tab, "2025-03-08 19:30", "9.9")
   tab.click("Edit Mar 7, 2025, Binoculars")
   give_date(tab, "2025-03-09 08:00")
   tab.click("Save")
@@ -246,19 +225,17 @@ test "a form that was left open doesn't erase the time that another tab has give
   expect first.is_disabled("Save") and first.has_text(css("dialog [role=alert]"), "another tab")
 }
 
-fn episodes(tab: BrowserTab) -> List<Text> { tab.texts(css(".episodes strong, .episodes .badge")) }
-
 test "on a clock that's set to UT, one night that gets two dates doesn't confirm itself" {
   tab = open_quiet(zone: "UTC")
-  log(tab, "8.0", "2025-01-31 14:30")
-  log(tab, "8.0", "2025-01-31 15:30")
-  expect episodes(tab) == ["Jan 30 – Jan 31, 2025", "Needs another night"]
+  log_estimate(tab, "2025-01-31 14:30", "8.0")
+  log_estimate(tab, "2025-01-31 15:30", "8.0")
+  expect verdicts(tab) == [("Jan 30 – Jan 31, 2025", "Needs another night")]
   expect tab.count(css(".findings .alert, .caveat")) == 0
   expect figures(tab) == ["8.00", "6.1", "3.9", "Sep 1, 2025"]
   expect last_rows(tab)[1..] == ["2025-01-30|8.00|2025 01 31.60", "2025-01-31|8.00|2025 01 31.65"]
 
-  log(tab, "8.0", "2025-02-02 14:30")
-  expect episodes(tab) == ["Jan 30 – Feb 1, 2025", "Confirmed outburst"]
+  log_estimate(tab, "2025-02-02 14:30", "8.0")
+  expect verdicts(tab) == [("Jan 30 – Feb 1, 2025", "Confirmed outburst")]
 }
 
 test "two dates confirm each other from 12 hours apart, or if one has no time" {
@@ -268,7 +245,7 @@ test "two dates confirm each other from 12 hours apart, or if one has no time" {
     ("2025-01-30", "Confirmed outburst"),
   )
   tab = open_quiet(zone: "UTC")
-  log(tab, "8.0", first)
-  log(tab, "8.0", "2025-01-31 15:30")
-  expect episodes(tab) == ["Jan 30 – Jan 31, 2025", verdict]
+  log_estimate(tab, first, "8.0")
+  log_estimate(tab, "2025-01-31 15:30", "8.0")
+  expect verdicts(tab) == [("Jan 30 – Jan 31, 2025", verdict)]
 }

@@ -1,20 +1,11 @@
 import test_tabs { BrowserTab, css, open_tab, role }
-import ../pages { open_with }
+import ../pages { log_night, open_with }
 import ../rules/fixtures { quiet_comet }
 
 with test_tabs
 
 fn click_if_offered(tab: BrowserTab, button: Str) {
   if tab.is_visible(button) and tab.is_enabled(button) { tab.click(button) }
-}
-
-fn log_night(tab: BrowserTab, night: Str, tenths: Int) {
-  tab.click("Log a night")
-  tab.type("Evening of", night)
-  tab.type("Brighter star", "A")
-  tab.type("Fainter star", "C")
-  tab.type("Tenths from the brighter star", "{tenths}")
-  tab.click("Save")
 }
 
 test "a form that was left open doesn't erase the note that another tab has added" {
@@ -32,10 +23,10 @@ test "a form that was left open doesn't erase the note that another tab has adde
 test "a form for an entry that was undone doesn't replace or delete the next one that's logged" {
   first = open_with(quiet_comet().diary)
   second = open_tab("/")
-  log_night(second, "2020-02-12", 1)
+  log_night(second, "2020-02-12", "A", "C", 1)
   first.click("Edit Feb 12, 2020, Reflector")
   second.click("Undo")
-  log_night(second, "2020-02-20", 9)
+  log_night(second, "2020-02-20", "A", "C", 9)
   click_if_offered(first, each("Save", "Delete"))
   expect second.texts(css(".reading"))[..2] == ["8.80", "8.37"]
 }

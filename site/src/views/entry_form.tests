@@ -1,23 +1,15 @@
 import test_tabs { BrowserTab, css, open_blank_tab, open_tab, wait }
 import time
-import ../pages { open_with }
+import ../pages { draft_entry, open_with }
 import ../rules/fixtures { quiet_comet }
 
 with test_tabs
-
-fn compare(tab: BrowserTab, night: Str, brighter: Str, fainter: Str, tenths: Int) {
-  tab.click("Log a night")
-  tab.type("Evening of", night)
-  tab.type("Brighter star", brighter)
-  tab.type("Fainter star", fainter)
-  tab.type("Tenths from the brighter star", "{tenths}")
-}
 
 fn latest(tab: BrowserTab) -> Text { tab.texts(css(".reading"))[0] }
 
 test "a comparison becomes a magnitude, and is still there after a reload" {
   tab = open_with(quiet_comet().diary)
-  compare(tab, "2020-02-12", "A", "C", 4)
+  draft_entry(tab, "2020-02-12", "A", "C", 4)
   tab.type("Instrument", "Binoculars")
   tab.type("Sky", "Moonlit")
   tab.type("Notes", "A short tail")
@@ -32,14 +24,14 @@ test "a comparison becomes a magnitude, and is still there after a reload" {
 
 test "a new star needs its magnitude, and is known from then on" {
   tab = open_with(quiet_comet().diary)
-  compare(tab, "2020-02-12", "B", "HD 1", 5)
+  draft_entry(tab, "2020-02-12", "B", "HD 1", 5)
   tab.click("Save")
   expect tab.is_visible("HD 1 is new to this diary, so give its magnitude.")
   tab.type("Fainter star’s magnitude", "8.5")
   tab.click("Save")
   expect latest(tab) == "8.25"
 
-  compare(tab, "2020-02-13", "hd 1", "B", 5)
+  draft_entry(tab, "2020-02-13", "hd 1", "B", 5)
   expect tab.value("Brighter star’s magnitude") == "8.50"
   expect tab.has_text(css("dialog"), "These stars look swapped.")
 }
@@ -47,7 +39,7 @@ test "a new star needs its magnitude, and is known from then on" {
 test "a miss is saved as a limit, even if a comparison was begun" {
   tab = open_with(quiet_comet().diary)
   figures = tab.texts(css(".figures .value"))
-  compare(tab, "2020-02-12", "A", "B", 5)
+  draft_entry(tab, "2020-02-12", "A", "B", 5)
   tab.click("I couldn’t see it")
   tab.type("Faintest star you could see", "A")
   tab.click("Save")
@@ -64,7 +56,7 @@ test "a mistake is explained, and nothing is saved" {
     ("2020-02-12", "a", "Choose two different stars."),
   )
   tab = open_with(quiet_comet().diary)
-  compare(tab, night, "A", fainter, 5)
+  draft_entry(tab, night, "A", fainter, 5)
   tab.click("Save")
   expect tab.texts(css("dialog [role=alert]")) == [message]
   tab.click("Cancel")
@@ -97,7 +89,7 @@ test "today's date is refused until 15:00 on the observer's clock, even when the
   expect time.Date.parse(tab.value("Evening of"))?.plus_days(1) == time.Date.parse(today)
   tab.click("Cancel")
 
-  compare(tab, today, "A", "B", 5)
+  draft_entry(tab, today, "A", "B", 5)
   tab.click("Save")
   expect tab.texts(css("dialog [role=alert]"))
     == ["That night hasn’t come yet. After midnight, give the date of the evening before."]
@@ -115,7 +107,7 @@ test "last night, written up after lunch, can't be given today's date" {
   expect tab.value("Evening of") == "2027-03-02"
   tab.click("Cancel")
 
-  compare(tab, "2027-03-03", "A", "B", 5)
+  draft_entry(tab, "2027-03-03", "A", "B", 5)
   tab.click("Save")
   expect tab.has_text(css("dialog [role=alert]"), "That night hasn’t come yet.")
 }
@@ -139,8 +131,8 @@ test "an entry can be corrected or deleted, and each can be undone" {
 test "two tabs can log at once, and neither can undo the other's work" {
   first = open_with(quiet_comet().diary)
   second = open_tab("/")
-  compare(first, "2020-02-12", "A", "B", 9)
-  compare(second, "2020-02-13", "B", "C", 1)
+  draft_entry(first, "2020-02-12", "A", "B", 9)
+  draft_entry(second, "2020-02-13", "B", "C", 1)
   first.click("Save")
   second.click("Save")
   expect first.texts(css(".reading"))[..2] == ["8.10", "7.90"]
@@ -159,7 +151,7 @@ test "an entry that another tab has deleted isn't brought back" {
 test "an entry that the browser couldn't keep isn't called saved, and can still be backed up" {
   tab = open_with(quiet_comet().diary)
   tab.set_storage_full(true)
-  compare(tab, "2020-02-12", "A", "C", 4)
+  draft_entry(tab, "2020-02-12", "A", "C", 4)
   tab.click("Save")
   expect tab.is_visible(css(".unsaved")) and not tab.is_visible("Saved Feb 12, 2020 as 7.80.")
   tab.click("Diaries")
@@ -169,7 +161,7 @@ test "an entry that the browser couldn't keep isn't called saved, and can still 
 
 test "a star that's picked from the list is used, and Escape closes only the list" {
   tab = open_with(quiet_comet().diary)
-  compare(tab, "2020-02-12", "A", "Star 1", 0)
+  draft_entry(tab, "2020-02-12", "A", "Star 1", 0)
   tab.type("Fainter star", "Star 13")
   tab.press("escape")
   expect tab.count(css("dialog")) == 1
@@ -180,7 +172,7 @@ test "a star that's picked from the list is used, and Escape closes only the lis
 
 test "a magnitude that's out of range is never saved" {
   tab = open_with(quiet_comet().diary)
-  compare(tab, "2020-02-12", "A", "HD 1", 5)
+  draft_entry(tab, "2020-02-12", "A", "HD 1", 5)
   tab.type("Fainter star’s magnitude", each("85", "eight"))
   tab.click("Save")
   expect tab.count(css("dialog")) == 1
@@ -190,7 +182,7 @@ test "a magnitude that's out of range is never saved" {
 
 test "a new entry starts with the instrument that was used last" {
   tab = open_with(quiet_comet().diary)
-  compare(tab, "2020-02-12", "A", "C", 4)
+  draft_entry(tab, "2020-02-12", "A", "C", 4)
   tab.click("Save")
   expect tab.is_visible("Feb 12, Reflector")
 }

@@ -1,5 +1,5 @@
-import test_tabs { css }
-import ../pages { open_with }
+import test_tabs { BrowserTab, css }
+import ../pages { Listed, listed_outbursts, open_with, verdicts }
 import ../rules/diary { Instrument, Sky }
 import ../rules/fixtures {
   Desk, after_short_outburst, day_of, every_fifth_night, long_outburst, quiet_comet,
@@ -8,109 +8,110 @@ import ../rules/fixtures {
 
 with test_tabs
 
-// Returns the list after some more nights, each with how much too bright it was.
-fn listed_after(nights: [(Str, F64, Sky)]) -> List<Text> {
+// Opens the quiet comet with some more nights, each with how much too bright it was.
+fn open_after(nights: [(Str, F64, Sky)]) -> BrowserTab {
   var desk = quiet_comet()
   for (date, excess, sky) in nights { desk.judge_above(date, excess, sky: sky) }
+  open_with(desk.diary)
+}
 
-  open_with(desk.diary).texts(css(".episodes strong, .episodes .badge, .episodes p"))
+fn confirmed(dates: Str, detail: Str) -> Listed {
+  Listed { dates, verdict: "Confirmed outburst", detail }
 }
 
 const one_magnitude = "Up to 1.0 magnitudes above the curve, or 2.5 times as bright."
 
-test "a quiet comet has none" { expect listed_after([]) == [] }
+test "a quiet comet has none" { expect listed_outbursts(open_after([])) == [] }
 
 test "several estimates on the latest night only ask for another look" {
-  expect listed_after([("2020-02-12", 1.0, :clear), ("2020-02-12", 1.0, :clear)]) == [
-    "Feb 12, 2020",
-    "Needs another night",
-    "{one_magnitude} A second bright night by Feb 22, 2020 would confirm it.",
-  ]
+  tab = open_after([("2020-02-12", 1.0, :clear), ("2020-02-12", 1.0, :clear)])
+  detail = "{one_magnitude} A second bright night by Feb 22, 2020 would confirm it."
+  expect listed_outbursts(tab)
+    == [Listed { dates: "Feb 12, 2020", verdict: "Needs another night", detail }]
 }
 
 test "a second night confirms it" {
-  expect listed_after([("2020-02-12", 0.7, :clear), ("2020-02-14", 1.0, :moonlit)]) == [
-    "Feb 12 – Feb 14, 2020",
-    "Confirmed outburst",
-    "{one_magnitude} Seen on 2 good nights, and not yet seen to end.",
-  ]
+  tab = open_after([("2020-02-12", 0.7, :clear), ("2020-02-14", 1.0, :moonlit)])
+  detail = "{one_magnitude} Seen on 2 good nights, and not yet seen to end."
+  expect listed_outbursts(tab) == [confirmed("Feb 12 – Feb 14, 2020", detail)]
 }
 
 test "a quiet night after it leaves it unconfirmed" {
-  expect listed_after([("2020-02-12", 1.0, :clear), ("2020-02-13", 0.0, :clear)])
-    == ["Feb 12, 2020", "Unconfirmed", "{one_magnitude} No second good night backed it up."]
+  tab = open_after([("2020-02-12", 1.0, :clear), ("2020-02-13", 0.0, :clear)])
+  detail = "{one_magnitude} No second good night backed it up."
+  expect listed_outbursts(tab) == [Listed { dates: "Feb 12, 2020", verdict: "Unconfirmed", detail }]
 }
 
 test "two hazy nights confirm nothing" {
-  expect listed_after([
+  tab = open_after([
     ("2020-02-11", 1.0, :hazy), ("2020-02-12", 1.0, :hazy), ("2020-02-13", 0.0, :clear),
-  ])[1] == "Unconfirmed"
+  ])
+  expect listed_outbursts(tab)[0].verdict == "Unconfirmed"
 }
 
 test "an outburst of two months is listed whole, beside the figures of the quiet comet" {
   tab = open_with(every_fifth_night(six_quiet_nights + long_outburst).diary)
-  expect tab.texts(css(".episodes strong, .episodes .badge, .episodes p")) == [
-    "Jan 31 – Apr 6, 2025",
-    "Confirmed outburst",
-    "Up to 3.0 magnitudes above the curve, or 15.7 times as bright. Seen on 14 good nights, and not yet seen to end.",
-  ]
+  detail = "Up to 3.0 magnitudes above the curve, or 15.7 times as bright. Seen on 14 good nights, and not yet seen to end."
+  expect listed_outbursts(tab) == [confirmed("Jan 31 – Apr 6, 2025", detail)]
   expect tab.texts(css(".figures .value")) == ["6.60", "6.1", "3.9", "Sep 1, 2025"]
   expect (tab.count(css(".estimate")), tab.count(css(".bursting"))) == (20, 14)
 }
 
 test "a lone bright night months after an outburst is listed by itself, as unconfirmed" {
   tab = open_with(after_short_outburst([7.5, 9.2, 9.4, 9.6]).diary)
-  expect tab.texts(css(".episodes strong, .episodes .badge"))
-    == ["May 31, 2025", "Unconfirmed", "Jan 31 – Feb 10, 2025", "Confirmed outburst"]
+  expect verdicts(tab)
+    == [("May 31, 2025", "Unconfirmed"), ("Jan 31 – Feb 10, 2025", "Confirmed outburst")]
   expect tab.texts(css(".standing"))[3..7] == ["Unconfirmed", "Outburst", "Outburst", "Outburst"]
   expect (tab.texts(css(".episode")), tab.count(css(".bursting"))) == (["Outburst", "?"], 3)
 }
 
 test "a bright night after a long gap asks for another, which carries the outburst on" {
-  listed = css(".episodes strong, .episodes .badge")
   tab = open_with(after_short_outburst([7.5]).diary)
-  expect tab.texts(listed)
-    == ["May 31, 2025", "Needs another night", "Jan 31 – Feb 10, 2025", "Confirmed outburst"]
+  expect verdicts(tab)
+    == [("May 31, 2025", "Needs another night"), ("Jan 31 – Feb 10, 2025", "Confirmed outburst")]
   expect tab.has_text(css(".episodes"), "Seen on 3 good nights, and not yet seen to end.")
-  expect open_with(after_short_outburst([7.5, 7.7]).diary).texts(listed)
-    == ["Jan 31 – Jun 5, 2025", "Confirmed outburst"]
+  expect verdicts(open_with(after_short_outburst([7.5, 7.7]).diary))
+    == [("Jan 31 – Jun 5, 2025", "Confirmed outburst")]
 }
 
 test "a hazy night in an outburst isn't counted among its good ones" {
-  expect listed_after([
+  tab = open_after([
     ("2020-02-11", 1.0, :clear), ("2020-02-12", 1.0, :hazy), ("2020-02-13", 1.0, :clear),
-  ])[2] == "{one_magnitude} Seen on 2 good nights, and not yet seen to end."
+  ])
+  expect listed_outbursts(tab)[0].detail
+    == "{one_magnitude} Seen on 2 good nights, and not yet seen to end."
 }
 
 test "an outburst is over once a fresh one is confirmed" {
-  listed = listed_after([
-    ("2020-02-11", 1.0, :clear), ("2020-02-12", 1.0, :clear), ("2020-03-01", 3.0, :clear),
-    ("2020-03-02", 3.0, :clear),
+  tab = open_after([
+    ("2020-02-11", 1.0, :clear), ("2020-02-12", 1.0, :clear),
+    ("2020-03-01", 3.0, :clear), ("2020-03-02", 3.0, :clear),
   ])
-  expect listed[2].ends_with("Seen on 2 good nights, and not yet seen to end.")
-  expect listed[5] == "{one_magnitude} Seen on 2 good nights."
+  [second, first] = listed_outbursts(tab) else panic("there are two")
+  expect second.detail.ends_with("Seen on 2 good nights, and not yet seen to end.")
+  expect first.detail == "{one_magnitude} Seen on 2 good nights."
 }
 
 test "an outburst runs until a break, with no notice, and a lone night before one asks for nothing" {
-  listed = css(".episodes strong, .episodes .badge, .episodes p")
   desk = every_fifth_night(six_quiet_nights + [6.9, 6.9, 6.8, 6.7, 6.6])
   tab = open_with(desk.with_break("2025-02-10").diary)
-  expect tab.texts(listed)[..2] == ["Jan 31 – Feb 5, 2025", "Confirmed outburst"]
-  expect tab.texts(listed)[2]
+  expect verdicts(tab) == [("Jan 31 – Feb 5, 2025", "Confirmed outburst")]
+  expect listed_outbursts(tab)[0].detail
     .ends_with("Seen on 2 good nights, and running until the break on Feb 10, 2025.")
   expect tab.count(css(".findings .alert, .caveat")) == 0
   expect tab.texts(css(".figures .value"))[1] == "3.3"
 
   moved = open_with(desk.with_break("2025-02-05").diary)
-  expect moved.texts(listed)[..2] == ["Jan 31, 2025", "Unconfirmed"]
-  expect moved.texts(listed)[2].ends_with("No second good night backed it up.")
+  expect verdicts(moved) == [("Jan 31, 2025", "Unconfirmed")]
+  expect listed_outbursts(moved)[0].detail.ends_with("No second good night backed it up.")
 }
 
 test "each stretch's outbursts are listed, latest first, and one that ended doesn't run on" {
   magnitudes = six_quiet_nights + [6.9, 6.9, 9.7, 9.6] + [8.5, 8.4, 8.3, 6.3, 6.3]
   tab = open_with(every_fifth_night(magnitudes).with_break("2025-02-20").diary)
-  expect tab.texts(css(".episodes strong")) == ["Mar 7 – Mar 12, 2025", "Jan 31 – Feb 5, 2025"]
-  expect tab.texts(css(".episodes p")).map(it => it.cut_text("Seen on ").1 else "")
+  expect listed_outbursts(tab).map(it => it.dates)
+    == ["Mar 7 – Mar 12, 2025", "Jan 31 – Feb 5, 2025"]
+  expect listed_outbursts(tab).map(it => it.detail.cut_text("Seen on ").1 else "")
     == ["2 good nights, and not yet seen to end.", "2 good nights."]
   expect tab.has_text(css(".findings .alert"), "above its curve on Mar 12, 2025")
   expect tab.screen().contains("A night since Feb 20, 2025 is unusual if it jumps 0.5")
@@ -132,10 +133,6 @@ test "a comet that only fades has no outburst listed, after any of its nights" {
   }
 }
 
-fn findings(desk: Desk) -> List<Text> {
-  open_with(desk.diary).texts(css(".episodes strong, .episodes .badge, .episodes p"))
-}
-
 test "a night that's set aside doesn't bring a far brighter one into an outburst" {
   var desk = after_short_outburst([])
   desk.judge(day_of("2025-02-26"), 6.0)
@@ -147,42 +144,47 @@ test "a night that's set aside doesn't bring a far brighter one into an outburst
   }
 
   first = "Up to 1.9 magnitudes above the curve, or 5.7 times as bright. Seen on 3 good nights"
-  expect findings(desk)[..2] == ["Feb 26, 2025", "Needs another night"]
-  expect findings(desk)[3..]
-    == ["Jan 31 – Feb 18, 2025", "Confirmed outburst", "{first}, and not yet seen to end."]
+  tab = open_with(desk.diary)
+  expect verdicts(tab)[0] == ("Feb 26, 2025", "Needs another night")
+  expect listed_outbursts(tab)[1..]
+    == [confirmed("Jan 31 – Feb 18, 2025", "{first}, and not yet seen to end.")]
 
   // The second of these is within ten days of the night that was set aside.
   (date, dates) =
     each(("2025-03-01", "Feb 26 – Mar 1, 2025"), ("2025-02-27", "Feb 26 – Feb 27, 2025"))
   desk.judge(day_of(date), 6.2)
-  expect findings(desk)[..2] == [dates, "Confirmed outburst"]
-  expect findings(desk)[3..] == ["Jan 31 – Feb 18, 2025", "Confirmed outburst", "{first}."]
+  later = open_with(desk.diary)
+  expect verdicts(later)[0] == (dates, "Confirmed outburst")
+  expect listed_outbursts(later)[1..] == [confirmed("Jan 31 – Feb 18, 2025", "{first}.")]
 }
 
 test "a second flare is an outburst of its own, and moves neither the curve nor the date" {
   flares: List<F64> = [6.9, 8.2, 8.9, 6.6, 7.9, 8.7, 9.1, 9.1, 9.0]
   desk = every_fifth_night(six_quiet_nights + flares)
-  [second, second_badge, second_text, first, first_badge, first_text] =
-    findings(desk) else panic("there are two")
-  expect [first, second] == ["Jan 31 – Feb 10, 2025", "Feb 15 – Feb 25, 2025"]
-  for (badge, text) in [(first_badge, first_text), (second_badge, second_text)] {
-    expect badge == "Confirmed outburst"
-    expect text.starts_with("Up to 3.0 magnitudes") and text.ends_with("Seen on 3 good nights.")
+  tab = open_with(desk.diary)
+  expect verdicts(tab) == [
+    ("Feb 15 – Feb 25, 2025", "Confirmed outburst"),
+    ("Jan 31 – Feb 10, 2025", "Confirmed outburst"),
+  ]
+  for it in listed_outbursts(tab) {
+    expect it.detail.starts_with("Up to 3.0 magnitudes")
+      and it.detail.ends_with("Seen on 3 good nights.")
   }
 
-  expect open_with(desk.diary).texts(css(".figures .value"))[1..] == ["6.2", "3.8", "Sep 2, 2025"]
+  expect tab.texts(css(".figures .value"))[1..] == ["6.2", "3.8", "Sep 2, 2025"]
 
   // The first is over as soon as the second is confirmed.
-  so_far = findings(every_fifth_night(six_quiet_nights + flares[..5]))
-  expect so_far[2].ends_with("Seen on 2 good nights, and not yet seen to end.")
-  expect so_far[5].ends_with("Seen on 3 good nights.")
+  so_far = open_with(every_fifth_night(six_quiet_nights + flares[..5]).diary)
+  [second, first] = listed_outbursts(so_far) else panic("there are two")
+  expect second.detail.ends_with("Seen on 2 good nights, and not yet seen to end.")
+  expect first.detail.ends_with("Seen on 3 good nights.")
 }
 
 test "a flare that its next night doesn't bear out, or a rise in two steps, is one outburst" {
   magnitudes =
     each<List<F64>>([6.9, 8.2, 8.9, 6.6, 8.8, 8.7, 9.1, 9.1, 9.0], [8.9, 8.8, 6.7, 6.9, 7.4])
-  expect findings(every_fifth_night(six_quiet_nights + magnitudes))[..2]
-    == ["Jan 31 – Feb {if magnitudes.size == 5 { 20 } else { 25 }}, 2025", "Confirmed outburst"]
+  expect verdicts(open_with(every_fifth_night(six_quiet_nights + magnitudes).diary))
+    == [("Jan 31 – Feb {if magnitudes.size == 5 { 20 } else { 25 }}, 2025", "Confirmed outburst")]
 }
 
 test "with a curve and no outburst, the page says how far a night has to jump" {
@@ -193,13 +195,14 @@ test "with a curve and no outburst, the page says how far a night has to jump" {
 test "a bright night in haze is said to confirm nothing, before and after a quiet one follows it" {
   var desk = every_fifth_night(six_quiet_nights)
   desk.judge(day_of("2025-01-31"), 8.0, sky: :hazy)
-  [dates, verdict, detail] = findings(desk) else panic("there's one")
-  expect (dates, verdict) == ("Jan 31, 2025", "Needs another night")
-  expect detail.starts_with("Up to 1.9 magnitudes above the curve")
+  [awaiting] = listed_outbursts(open_with(desk.diary)) else panic("there's one")
+  expect (awaiting.dates, awaiting.verdict) == ("Jan 31, 2025", "Needs another night")
+  expect awaiting.detail.starts_with("Up to 1.9 magnitudes above the curve")
   reason = "The sky was hazy or the instrument isn’t matched yet, so this confirms nothing."
-  expect detail.ends_with(reason)
+  expect awaiting.detail.ends_with(reason)
 
   desk.judge(day_of("2025-02-05"), 9.8)
-  expect findings(desk)[..2] == ["Jan 31, 2025", "Unconfirmed"]
-  expect findings(desk)[2].ends_with(reason)
+  [settled] = listed_outbursts(open_with(desk.diary)) else panic("there's one")
+  expect (settled.dates, settled.verdict) == ("Jan 31, 2025", "Unconfirmed")
+  expect settled.detail.ends_with(reason)
 }

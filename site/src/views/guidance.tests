@@ -1,19 +1,8 @@
-import test_tabs { BrowserTab, css, open_blank_tab, open_tab }
-import ../pages { open_with }
+import test_tabs { css, open_blank_tab, open_tab }
+import ../pages { listed_outbursts, log_night, open_with }
 import ../rules/fixtures { quiet_comet }
 
 with test_tabs
-
-fn log_night(tab: BrowserTab, night: Str, tenths: Int) {
-  tab.click("Log a night")
-  tab.type("Evening of", night)
-  tab.type("Brighter star", "Eight")
-  if tab.is_enabled("Brighter star’s magnitude") { tab.type("Brighter star’s magnitude", "8") }
-  tab.type("Fainter star", "Ten")
-  if tab.is_enabled("Fainter star’s magnitude") { tab.type("Fainter star’s magnitude", "10") }
-  tab.type("Tenths from the brighter star", "{tenths}")
-  tab.click("Save")
-}
 
 test "the first steps lead from nothing to a curve, and on to an outburst" {
   set_time_limit(120s)
@@ -32,15 +21,18 @@ test "the first steps lead from nothing to a curve, and on to an outburst" {
   tab.click("Save")
   expect tab.count(css(".steps .done")) == 2
 
-  for night in ["2020-01-01", "2020-01-02", "2020-01-03"] { log_night(tab, night, 5) }
+  for night in ["2020-01-01", "2020-01-02", "2020-01-03"] {
+    log_night(tab, night, "Eight", "Ten", 5, magnitudes: ["8", "10"])
+  }
+
   expect tab.count(css(".steps")) == 0
   expect tab.texts(css(".figures .value")) == ["9.00", "9.0", "4.0", "Jan 31, 2020"]
   expect tab.is_visible("Or later, in Binoculars")
 
-  log_night(tab, "2020-01-04", 0)
-  expect tab.texts(css(".episodes .badge")) == ["Needs another night"]
-  log_night(tab, "2020-01-05", 1)
-  expect tab.texts(css(".episodes .badge")) == ["Confirmed outburst"]
+  log_night(tab, "2020-01-04", "Eight", "Ten", 0)
+  expect listed_outbursts(tab).map(it => it.verdict) == ["Needs another night"]
+  log_night(tab, "2020-01-05", "Eight", "Ten", 1)
+  expect listed_outbursts(tab).map(it => it.verdict) == ["Confirmed outburst"]
 }
 
 test "an estimate that the table leaves out is pointed out" {

@@ -109,3 +109,18 @@ pub fn listed_outbursts(tab: BrowserTab) -> List<Listed> {
 pub fn verdicts(tab: BrowserTab) -> List<(Text, Text)> {
   listed_outbursts(tab).map(it => (it.dates, it.verdict))
 }
+
+// Something that's said of each of the four figures above the chart.
+pub data PerFigure { latest: Text, h: Text, n: Text, until: Text }
+
+pub fn figures(tab: BrowserTab) -> PerFigure { by_figure(tab, tab.texts(css(".figures .value"))) }
+
+// The line under each figure.
+pub fn remarks(tab: BrowserTab) -> PerFigure { by_figure(tab, tab.texts(css(".figures .muted"))) }
+
+fn by_figure(tab: BrowserTab, texts: [Text]) -> PerFigure {
+  expect tab.texts(css(".figures dt"))
+    == ["Latest estimate", "Own brightness, H", "Response to the Sun, n", "Visible until"]
+  [latest, h, n, until] = texts else panic("there are four figures")
+  PerFigure { latest, h, n, until }
+}

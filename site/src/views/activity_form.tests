@@ -1,5 +1,5 @@
 import test_tabs { BrowserTab, css, open_tab, role }
-import ../pages { draft_break, listed_stretches, open_with, restore }
+import ../pages { PerFigure, draft_break, figures, listed_stretches, open_with, remarks, restore }
 import ../rules/fixtures { every_fifth_night, new_level, six_quiet_nights }
 
 with test_tabs
@@ -20,12 +20,12 @@ const whole = "The whole diary"
 test "n is held, with the usual warnings, and is freed, and each step can be undone" {
   tab = open_with(every_fifth_night(six_quiet_nights).diary)
   hold(tab, whole, "3")
-  expect tab.texts(css(".figures .value"))[1..3] == ["6.7", "3.0"]
-  expect tab.texts(css(".figures .muted"))[2] == "Held, and not fitted"
+  expect figures(tab) is PerFigure { h: "6.7", n: "3.0", .. }
+  expect remarks(tab).n == "Held, and not fitted"
   expect tab.count(css(".findings .alert, .caveat")) == 0
 
   hold(tab, whole, "1.5")
-  expect tab.texts(css(".figures .value"))[1..] == ["7.8", "1.5", "Oct 22, 2025"]
+  expect figures(tab) is PerFigure { h: "7.8", n: "1.5", until: "Oct 22, 2025", .. }
   expect tab.has_text(css(".findings .alert"), "Its n is unusually low")
   expect tab.is_visible("Doubtful: n is unusually low")
 
@@ -50,15 +50,15 @@ test "n can be held from 0.0 to 12.0 in tenths, and anything else is refused" {
   expect tab.is_disabled("Undo")
   for (typed, shown) in [("0", "0.0"), ("12.0", "12.0"), ("３.２", "3.2"), ("1e1", "10.0")] {
     hold(tab, whole, typed)
-    expect tab.texts(css(".figures .value"))[2] == shown
+    expect figures(tab).n == shown
   }
 }
 
 test "before there's a curve, the page says what n is held at and gives no figure" {
   desk = every_fifth_night(six_quiet_nights + [8.9]).with_break("2025-01-31").with_held(1.5)
   tab = open_with(desk.diary)
-  expect tab.texts(css(".figures .value"))[1..] == ["–", "–", "–"]
-  expect tab.texts(css(".figures .muted"))[2] == "Held at 1.5. Needs 2 more good nights"
+  expect figures(tab) is PerFigure { h: "–", n: "–", until: "–", .. }
+  expect remarks(tab).n == "Held at 1.5. Needs 2 more good nights"
 }
 
 test "each stretch keeps its own setting, through a reload, a backup and a break's removal" {

@@ -1,5 +1,5 @@
 import test_tabs { BrowserTab, css, open_blank_tab, open_tab }
-import ../pages { listed_stretches, open_with, restore, spreadsheet }
+import ../pages { PerFigure, figures, listed_stretches, open_with, restore, spreadsheet, verdicts }
 import ../rules/fixtures { day_of, every_fifth_night, quiet_comet, six_quiet_nights, with_one_time }
 
 with test_tabs
@@ -13,7 +13,7 @@ test "a backup opens in another browser just as it was" {
   expect phone.texts(css("main")) == home.texts(css("main"))
 }
 
-// The page wrote this before it had breaks, and gave these answers for it.
+// The page wrote this before it had breaks, and gave the answers in the test below.
 const old_backup = `{"comet":"Test","distances":{"rows":[`
   + `{"date":"2025-01-01","earth":2.0000,"sun":2.0000},`
   + `{"date":"2025-05-01","earth":1.2000,"sun":1.3000},`
@@ -30,15 +30,6 @@ const old_backup = `{"comet":"Test","distances":{"rows":[`
   + `[14,{"night":"2025-01-21","instrument":1,"sky":"clear","sighting":{"seen":[13,4,0]},"note":""}]],`
   + `"next_id":15}`
 
-const old_answers: List<Text> = [
-  "8.00",
-  "6.0",
-  "4.0",
-  "Aug 31, 2025",
-  "Jan 16 – Jan 21, 2025",
-  "Until about Aug 31, 2025 (Aug 7 to Dec 26).",
-]
-
 test "a diary that was saved or backed up before breaks and times has none, and the same answers" {
   tab = open_blank_tab()
   is_saved = each(true, false)
@@ -48,7 +39,9 @@ test "a diary that was saved or backed up before breaks and times has none, and 
 
   tab.visit("/")
   if not is_saved { restore(tab, old_backup.bytes) }
-  expect tab.texts(css(".figures .value, .episodes strong, .verdict")) == old_answers
+  expect figures(tab) == PerFigure { latest: "8.00", h: "6.0", n: "4.0", until: "Aug 31, 2025" }
+  expect verdicts(tab) == [("Jan 16 – Jan 21, 2025", "Confirmed outburst")]
+  expect tab.texts(css(".verdict")) == ["Until about Aug 31, 2025 (Aug 7 to Dec 26)."]
   expect listed_stretches(tab) == ["The whole diary||5|6.0|4.0"]
   expect spreadsheet(tab).map(row => row[9]) == ["UT", "", "", "", "", ""]
 }

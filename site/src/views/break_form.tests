@@ -1,5 +1,5 @@
 import test_tabs { BrowserTab, css, open_tab, role, wait }
-import ../pages { draft_break, listed_stretches, open_with, verdicts }
+import ../pages { draft_break, figures, listed_stretches, open_with, verdicts }
 import ../rules/fixtures {
   every_fifth_night, found_in_outburst, quiet_comet, six_quiet_nights, slow_fader,
 }
@@ -24,7 +24,7 @@ test "a break is added at perihelion, and Undo brings the outburst back" {
 
   tab.click("Undo")
   expect verdicts(tab) == [("May 31 – Jul 30, 2025", "Confirmed outburst")]
-  expect tab.texts(css(".figures .value"))[2] == "6.3"
+  expect figures(tab).n == "6.3"
 }
 
 test "no perihelion is offered for a comet that only leaves the Sun" {

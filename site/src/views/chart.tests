@@ -1,5 +1,5 @@
 import test_tabs { BrowserTab, css }
-import ../pages { open_with }
+import ../pages { figures, open_with }
 import ../rules/diary { Instrument }
 import ../rules/fixtures {
   Desk, day_of, every_fifth_night, quiet_comet, receding_magnitude, six_quiet_nights,
@@ -152,7 +152,7 @@ test "a break is marked on its own night, between two curves, and an earlier out
 test "on a phone the chart starts without the forecast, though its date is given" {
   tab = open_with(every_fifth_night(six_quiet_nights).diary, width: 390)
   expect not tab.is_checked("Show the forecast") and tab.count(css(".ahead")) == 0
-  expect tab.texts(css(".figures .value"))[3] == "Sep 1, 2025"
+  expect figures(tab).until == "Sep 1, 2025"
   tab.click("Show the forecast")
   expect tab.count(css(".ahead")) == 1
 }

@@ -1,5 +1,7 @@
 import test_tabs { BrowserTab, css, open_tab, wait }
-import ../pages { give_date, give_stars, in_ut, log_night, open_with, spreadsheet, verdicts }
+import ../pages {
+  PerFigure, figures, give_date, give_stars, in_ut, log_night, open_with, spreadsheet, verdicts,
+}
 import ../rules/fixtures { every_fifth_night, six_quiet_nights, with_one_time }
 
 with test_tabs
@@ -21,8 +23,6 @@ fn last_rows(tab: BrowserTab) -> List<Text> {
   spreadsheet(tab)[6..].map(row => "{row[0]}|{row[1]}|{row[9]}")
 }
 
-fn figures(tab: BrowserTab) -> List<Text> { tab.texts(css(".figures .value")) }
-
 fn typed_ut(tab: BrowserTab) -> Text { "{tab.value("UT date")} {tab.value("UT time")}" }
 
 fn wait_until(moment: Str) {
@@ -35,7 +35,7 @@ test "an estimate in UT is shown as typed and counts like any other, and the nex
   expect tab.is_visible("Saved Jan 31, 2025 as 9.90.")
   expect tab.texts(css(".ut")) == ["Jan 31, 2025, 14:52 UT"]
   expect last_rows(tab) == ["2025-01-26|10.00|", "2025-01-31|9.90|2025 01 31.62"]
-  expect figures(tab) == ["9.90", "6.1", "3.8", "Sep 2, 2025"]
+  expect figures(tab) == PerFigure { latest: "9.90", h: "6.1", n: "3.8", until: "Sep 2, 2025" }
 
   wait_until("2027-03-03T22:07:30Z")
   tab.click("Log a night")
@@ -61,7 +61,8 @@ test "a new form follows the last entry that was added, and not the latest or th
   log_estimate(tab, "2025-01-31", "10.0")
   expect last_rows(tab)[1..]
     == ["2025-01-31|10.00|", "2025-01-31|9.90|2025 01 31.46", "2025-01-31|9.80|2025 01 31.54"]
-  expect tab.texts(css(".reading"))[..3] == ["9.80", "9.90", "10.00"] and figures(tab)[0] == "9.80"
+  expect tab.texts(css(".reading"))[..3] == ["9.80", "9.90", "10.00"]
+    and figures(tab).latest == "9.80"
 
   tab.click(last_row)
   give_date(tab, "2025-01-26 12:00")
@@ -102,7 +103,7 @@ test "an old entry is given a time, keeps it through an edit, and loses it, whic
   expect typed_ut(tab) == "2025-01-26 "
   tab.type("UT time", "12:00")
   tab.click("Save")
-  expect figures(tab) == ["10.00", "6.1", "3.9", "Sep 1, 2025"]
+  expect figures(tab) == PerFigure { latest: "10.00", h: "6.1", n: "3.9", until: "Sep 1, 2025" }
 
   tab.click(last_row)
   tab.type("Notes", "A short tail")
@@ -231,7 +232,7 @@ test "on a clock that's set to UT, one night that gets two dates doesn't confirm
   log_estimate(tab, "2025-01-31 15:30", "8.0")
   expect verdicts(tab) == [("Jan 30 – Jan 31, 2025", "Needs another night")]
   expect tab.count(css(".findings .alert, .caveat")) == 0
-  expect figures(tab) == ["8.00", "6.1", "3.9", "Sep 1, 2025"]
+  expect figures(tab) == PerFigure { latest: "8.00", h: "6.1", n: "3.9", until: "Sep 1, 2025" }
   expect last_rows(tab)[1..] == ["2025-01-30|8.00|2025 01 31.60", "2025-01-31|8.00|2025 01 31.65"]
 
   log_estimate(tab, "2025-02-02 14:30", "8.0")

@@ -1,5 +1,5 @@
 import test_tabs { BrowserTab, css, role }
-import ../pages { open_with }
+import ../pages { PerFigure, figures, open_with }
 import ../rules/diary { Diary }
 import ../rules/distances
 import ../rules/fixtures {
@@ -35,7 +35,7 @@ test "a new table is previewed, and changes what's worked out" {
     "Some rows are 200 days apart, so the nights between them will be rough.",
   ]
   tab.click("Save")
-  expect tab.texts(css(".figures .value"))[1..3] == ["5.5", "3.0"]
+  expect figures(tab) is PerFigure { h: "5.5", n: "3.0", .. }
 }
 
 test "a table with a mistake stays in the form, and the old one is kept" {
@@ -150,15 +150,15 @@ test "a heading after # says which distance comes first, and a remark doesn't" {
     ("# UT delta r", "8.2", "Mar 13, 2025"),
     ("# From the circular of 2019", "8.2", "Mar 13, 2025"),
   )
-  figures = paste_under(heading).texts(css(".figures .value"))
-  expect figures[1] == absolute and figures[3] == last_day
+  shown = figures(paste_under(heading))
+  expect shown.h == absolute and shown.until == last_day
 }
 
 test "a line after # that leaves the order unclear is refused, and the old table stays" {
   tab = paste_under(each("# date Sonne Erde", "# JD r delta", "# Distances from the Sun and Earth"))
   expect tab.has_text(css("dialog [role=alert]"), "Line 1 leaves it unclear which distance comes")
   tab.click("Cancel")
-  expect tab.is_disabled("Undo") and tab.texts(css(".figures .value"))[1] == "6.1"
+  expect tab.is_disabled("Undo") and figures(tab).h == "6.1"
 }
 
 fn save_with_second_line(line: Str) -> BrowserTab {

@@ -1,6 +1,6 @@
 import test_tabs { BrowserTab, css, open_blank_tab, open_tab, wait }
 import time
-import ../pages { draft_entry, open_with }
+import ../pages { draft_entry, figures, open_with }
 import ../rules/fixtures { quiet_comet }
 
 with test_tabs
@@ -38,14 +38,14 @@ test "a new star needs its magnitude, and is known from then on" {
 
 test "a miss is saved as a limit, even if a comparison was begun" {
   tab = open_with(quiet_comet().diary)
-  figures = tab.texts(css(".figures .value"))
+  before = figures(tab)
   draft_entry(tab, "2020-02-12", "A", "B", 5)
   tab.click("I couldn’t see it")
   tab.type("Faintest star you could see", "A")
   tab.click("Save")
   expect latest(tab) == "fainter than 7.00"
   expect (tab.count(css(".estimate")), tab.count(css(".limit"))) == (12, 1)
-  expect tab.texts(css(".figures .value")) == figures
+  expect figures(tab) == before
 }
 
 test "a mistake is explained, and nothing is saved" {

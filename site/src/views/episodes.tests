@@ -1,5 +1,5 @@
 import test_tabs { BrowserTab, css }
-import ../pages { Listed, listed_outbursts, open_with, verdicts }
+import ../pages { Listed, PerFigure, figures, listed_outbursts, open_with, verdicts }
 import ../rules/diary { Instrument, Sky }
 import ../rules/fixtures {
   Desk, after_short_outburst, day_of, every_fifth_night, long_outburst, quiet_comet,
@@ -53,7 +53,7 @@ test "an outburst of two months is listed whole, beside the figures of the quiet
   tab = open_with(every_fifth_night(six_quiet_nights + long_outburst).diary)
   detail = "Up to 3.0 magnitudes above the curve, or 15.7 times as bright. Seen on 14 good nights, and not yet seen to end."
   expect listed_outbursts(tab) == [confirmed("Jan 31 – Apr 6, 2025", detail)]
-  expect tab.texts(css(".figures .value")) == ["6.60", "6.1", "3.9", "Sep 1, 2025"]
+  expect figures(tab) == PerFigure { latest: "6.60", h: "6.1", n: "3.9", until: "Sep 1, 2025" }
   expect (tab.count(css(".estimate")), tab.count(css(".bursting"))) == (20, 14)
 }
 
@@ -99,7 +99,7 @@ test "an outburst runs until a break, with no notice, and a lone night before on
   expect listed_outbursts(tab)[0].detail
     .ends_with("Seen on 2 good nights, and running until the break on Feb 10, 2025.")
   expect tab.count(css(".findings .alert, .caveat")) == 0
-  expect tab.texts(css(".figures .value"))[1] == "3.3"
+  expect figures(tab).h == "3.3"
 
   moved = open_with(desk.with_break("2025-02-05").diary)
   expect verdicts(moved) == [("Jan 31, 2025", "Unconfirmed")]
@@ -171,7 +171,7 @@ test "a second flare is an outburst of its own, and moves neither the curve nor 
       and it.detail.ends_with("Seen on 3 good nights.")
   }
 
-  expect tab.texts(css(".figures .value"))[1..] == ["6.2", "3.8", "Sep 2, 2025"]
+  expect figures(tab) is PerFigure { h: "6.2", n: "3.8", until: "Sep 2, 2025", .. }
 
   // The first is over as soon as the second is confirmed.
   so_far = open_with(every_fifth_night(six_quiet_nights + flares[..5]).diary)

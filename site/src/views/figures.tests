@@ -1,5 +1,5 @@
 import test_tabs { css }
-import ../pages { open_with }
+import ../pages { PerFigure, figures, open_with, remarks }
 import ../rules/distances { Distance, Row, Table }
 import ../rules/fixtures {
   Desk, day_of, every_fifth_night, night, quiet_comet, six_quiet_nights, slow_fader,
@@ -13,7 +13,7 @@ test "the figures are the comet's own, and a later miss isn't the latest estimat
   tab = open_with(desk.diary)
 
   // The reflector loses it when the curve reaches 12 less its offset, which is on night 149.
-  expect tab.texts(css(".figures .value")) == ["8.37", "7.0", "3.0", "May 29, 2020"]
+  expect figures(tab) == PerFigure { latest: "8.37", h: "7.0", n: "3.0", until: "May 29, 2020" }
   expect tab.is_visible("Feb 10, Reflector") and tab.is_visible("In Reflector")
 }
 
@@ -26,7 +26,7 @@ test "a few nights close together can't measure n, and the page says so" {
 test "a diary with only a miss has no figures" {
   var desk = Desk.receding()
   desk.log(0, :missed(desk.a))
-  expect open_with(desk.diary).texts(css(".figures .value")) == ["–", "–", "–", "–"]
+  expect figures(open_with(desk.diary)) == PerFigure { latest: "–", h: "–", n: "–", until: "–" }
 }
 
 // What's said under "Visible until" of a steady comet that's 1 au from Earth, in binoculars that
@@ -35,7 +35,7 @@ fn last_chance(magnitude: F64, sun: Distance) -> Text {
   var desk = Desk()
   desk.diary.distances = Table.of([0, 30].map(it => Row { date: night(it), earth: 1, sun }))
   for number in 0..3 { desk.judge(number, magnitude) }
-  open_with(desk.diary).texts(css(".figures .muted"))[3]
+  remarks(open_with(desk.diary)).until
 }
 
 test "a brilliant comet beside the Sun isn't said to be out of reach" {
@@ -50,7 +50,7 @@ test "a comet is called out of reach just when it's too faint, wherever the Sun 
 test "after a break the figures are the last stretch's, and say since when" {
   expect open_with(slow_fader().diary).count(css(".since")) == 0
   tab = open_with(slow_fader().with_break("2025-05-01").diary)
-  expect tab.texts(css(".figures .value")) == ["10.20", "6.4", "2.5", "Oct 31, 2025"]
+  expect figures(tab) == PerFigure { latest: "10.20", h: "6.4", n: "2.5", until: "Oct 31, 2025" }
   expect tab.texts(css(".figures .since")) == ["Since May 1, 2025", "Since May 1, 2025"]
   expect tab.count(css(".episodes, .alert, .caveat")) == 0
 }
@@ -60,9 +60,14 @@ test "until the last stretch has a curve, the page counts the good nights that i
   desk.log(day_of("2025-02-07"), :missed(desk.a))
   desk.judge(day_of("2025-02-08"), 8.8, sky: :hazy)
   tab = open_with(desk.diary)
-  expect tab.texts(css(".figures .value"))[1..] == ["–", "–", "–"]
-  expect tab.texts(css(".figures .muted"))[1..]
-    == ["Needs 1 more good night", "Needs 1 more good night", "No forecast yet"]
+  expect figures(tab) is PerFigure { h: "–", n: "–", until: "–", .. }
+  expect remarks(tab) is PerFigure {
+    h: "Needs 1 more good night",
+    n: "Needs 1 more good night",
+    until: "No forecast yet",
+    ..,
+  }
+
   expect tab.is_visible(
     "There’s no forecast until the stretch since Jan 31, 2025 has a curve. It needs 1 more good night."
   )
@@ -72,12 +77,13 @@ test "until the last stretch has a curve, the page counts the good nights that i
   expect (tab.count(css(".estimate")), tab.count(css(".excess"))) == (9, 6)
 
   desk.judge(day_of("2025-02-10"), 8.7)
-  expect open_with(desk.diary).texts(css(".figures .value"))[1..] == ["5.1", "3.9", "Oct 12, 2025"]
+  expect figures(open_with(desk.diary))
+    is PerFigure { h: "5.1", n: "3.9", until: "Oct 12, 2025", .. }
 }
 
 test "with two nights, the figures, the outbursts and the forecast each say what they wait for" {
   tab = open_with(every_fifth_night(six_quiet_nights[..2]).diary)
-  expect tab.texts(css(".figures .muted"))[1..3] == ["Needs 3 good nights", "Needs 3 good nights"]
+  expect remarks(tab) is PerFigure { h: "Needs 3 good nights", n: "Needs 3 good nights", .. }
   expect tab.is_visible("Outbursts can be told from ordinary nights once there’s a curve.")
   expect tab.is_visible("A forecast follows from the curve, once there is one.")
 }
@@ -89,6 +95,6 @@ test "nights over a range of distances measure n, and the page says how well" {
   }
 
   tab = open_with(desk.diary)
-  expect tab.texts(css(".figures .value"))[1..3] == ["6.2", "3.7"]
-  expect tab.texts(css(".figures .muted"))[2] == "Give or take 0.4. Most are near 4"
+  expect figures(tab) is PerFigure { h: "6.2", n: "3.7", .. }
+  expect remarks(tab).n == "Give or take 0.4. Most are near 4"
 }

@@ -1,5 +1,5 @@
 import test_tabs { css, open_blank_tab, open_tab }
-import ../pages { listed_outbursts, log_night, open_with }
+import ../pages { PerFigure, figures, listed_outbursts, log_night, open_with }
 import ../rules/fixtures { quiet_comet }
 
 with test_tabs
@@ -26,7 +26,7 @@ test "the first steps lead from nothing to a curve, and on to an outburst" {
   }
 
   expect tab.count(css(".steps")) == 0
-  expect tab.texts(css(".figures .value")) == ["9.00", "9.0", "4.0", "Jan 31, 2020"]
+  expect figures(tab) == PerFigure { latest: "9.00", h: "9.0", n: "4.0", until: "Jan 31, 2020" }
   expect tab.is_visible("Or later, in Binoculars")
 
   log_night(tab, "2020-01-04", "Eight", "Ten", 0)

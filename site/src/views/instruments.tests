@@ -1,5 +1,5 @@
 import test_tabs { BrowserTab, css, role }
-import ../pages { open_with }
+import ../pages { PerFigure, figures, open_with }
 import ../rules/diary { Diary }
 import ../rules/fixtures { quiet_comet }
 
@@ -25,7 +25,7 @@ test "an offset is shown against the reference, whichever that is" {
   expect tab.texts(css(".offset")) == ["Reads 0.50 brighter, from 3 pairs.", reference]
 
   // H is on the new scale, and the forecast doesn't depend on which that is.
-  expect tab.texts(css(".figures .value"))[1..] == ["7.5", "3.0", "May 29, 2020"]
+  expect figures(tab) is PerFigure { h: "7.5", n: "3.0", until: "May 29, 2020", .. }
 }
 
 test "a new instrument has no offset, can't be the reference, and can be removed" {

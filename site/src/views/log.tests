@@ -1,5 +1,5 @@
 import test_tabs { css, wait }
-import ../pages { open_with, spreadsheet }
+import ../pages { figures, open_with, spreadsheet }
 import ../rules/diary { Instrument }
 import ../rules/fixtures { Desk, day_of, quiet_comet, receding_magnitude, ut_of, with_one_time }
 
@@ -59,7 +59,7 @@ test "a night's entries go by their times, with none as earliest and ties in the
   estimates: List<Text> = ["8.10", "8.20", "8.30", "8.40", "8.50", "8.60", "8.70"]
   expect spreadsheet(tab)[1..].map(row => row[1]) == estimates + [""]
   expect tab.texts(css(".reading")).reversed() == estimates + ["fainter than 7.00"]
-  expect tab.texts(css(".figures .value"))[0] == "8.70"
+  expect figures(tab).latest == "8.70"
 }
 
 test "with the oldest night first, its times rise too, and entries with none keep their places" {

@@ -1,5 +1,5 @@
 import test_tabs { BrowserTab, css }
-import ../pages { open_with, spreadsheet }
+import ../pages { PerFigure, figures, listed_outbursts, open_with, remarks, spreadsheet }
 import ../rules/diary { Instrument, InstrumentId, Sky, Star }
 import ../rules/distance_text
 import ../rules/fixtures {
@@ -64,9 +64,13 @@ test "an instrument's bar has a part for each chance, as long as its nights" {
 
 test "a comet that's found fading has its dots but no forecast, and the page says why" {
   tab = open_with(every_fifth_night(found_fading).diary)
-  expect tab.texts(css(".figures .value"))[2..] == ["-2.2", "–"]
-  expect tab.texts(css(".figures .muted"))[2..]
-    == ["Below 0. Most are near 4", "Its brightness isn’t following its distance"]
+  expect figures(tab) is PerFigure { n: "-2.2", until: "–", .. }
+  expect remarks(tab) is PerFigure {
+    n: "Below 0. Most are near 4",
+    until: "Its brightness isn’t following its distance",
+    ..,
+  }
+
   expect tab.count(css(".estimate")) == 8
   expect tab.count(css(".verdict, .ends, .ahead, .doubt, .future")) == 0
   expect not tab.is_visible("Show the forecast")
@@ -87,22 +91,22 @@ test "a page that refuses a forecast casts no doubt on dates that it doesn't giv
 
 test "deleting the quiet nights takes the outburst and the forecast away, until that's undone" {
   tab = open_with(every_fifth_night(six_quiet_nights + long_outburst).diary)
-  findings = css(".figures .value, .episodes p, .verdict")
-  before = tab.texts(findings)
+  before = (figures(tab), listed_outbursts(tab), tab.texts(css(".verdict")))
   for day in [1, 6, 11, 16, 21, 26] {
     tab.click(css(`.estimate[data-tip^="Jan ` + "{day},\"]"))
     tab.click("Delete")
   }
 
-  expect tab.texts(findings)[2..] == ["-1.0", "–"]
+  expect figures(tab) is PerFigure { n: "-1.0", until: "–", .. }
+  expect listed_outbursts(tab) == [] and tab.count(css(".verdict")) == 0
   for _ in 0..6 { tab.click("Undo") }
-  expect tab.texts(findings) == before
+  expect (figures(tab), listed_outbursts(tab), tab.texts(css(".verdict"))) == before
 }
 
 test "the page forecasts, and calls n assumed, just when the n that it shows isn't below 0" {
   // Each hundredth on the last night takes 0.06 from n, which goes from 0.2 to -0.3.
   tab = open_with(every_fifth_night([9.5, 9.5, 9.5, 9.4, 9.4, F64(each(952..=961)) / 100.0]).diary)
-  [_, _, activity, last_day] = tab.texts(css(".figures .value")) else panic("there are four")
+  (activity, last_day) = (figures(tab).n, figures(tab).until)
   is_forecast = not activity.starts_with("-")
   expect activity != "-0.0"
   expect (last_day != "–") == is_forecast
@@ -116,13 +120,11 @@ const low_n_mark = "Doubtful: n is unusually low"
 
 test "a comet that was found in outburst keeps its dates, with a warning of its low n" {
   tab = open_with(every_fifth_night(found_in_outburst).diary)
-  expect tab.texts(css(".figures .value"))[2..] == ["0.4", "May 1, 2026"]
+  expect figures(tab) is PerFigure { n: "0.4", until: "May 1, 2026", .. }
   expect tab.texts(css(".verdict")) == ["Until at least May 1, 2026, where the forecast ends."]
   expect tab.texts(css(".findings .alert")) == [low_n_warning]
   expect tab.texts(css(".figures .caveat")) == [low_n_mark]
 }
-
-fn shown_activity(tab: BrowserTab) -> Text { tab.texts(css(".figures .value"))[2] }
 
 // Whether the forecast has the warning of a low n, and whether the figure has its mark.
 fn low_n_signs(tab: BrowserTab) -> (Bool, Bool) {
@@ -137,7 +139,7 @@ test "an n of 1.9 is low, and one of 2.0 isn't" {
   var desk = Desk.approaching()
   desk.judge_from("2025-01-01", 10, magnitudes)
   tab = open_with(desk.diary)
-  expect shown_activity(tab) == shown
+  expect figures(tab).n == shown
   expect low_n_signs(tab) == (is_low, is_low)
 }
 
@@ -157,7 +159,7 @@ test "the page warns just when the n that it shows is from 0.0 to 1.9, whatever 
 
   tab = open_with(desk.diary)
   is_low = shown.starts_with("0.") or shown.starts_with("1.")
-  expect shown_activity(tab) == shown
+  expect figures(tab).n == shown
   expect low_n_signs(tab) == (is_low, is_low)
 }
 
@@ -173,7 +175,7 @@ test "a comet in outburst keeps the dates of its curve, under a notice that it m
     (7.2, "Out of every instrument’s reach", "Probably too faint."),
   )
   tab = open_with(after_quiet_nights([6.9, 6.9], reach).diary)
-  expect tab.texts(css(".figures .muted"))[3] == remark
+  expect remarks(tab).until == remark
   expect tab.texts(css(".verdict"))[0].starts_with(verdict)
   expect tab.texts(css(".findings .alert, .verdict"))[0] == outburst_notice("2.9", "Feb 5, 2025")
   expect tab.texts(css(".figures .caveat")) == [outburst_mark]
@@ -303,8 +305,7 @@ test "however a comet breaks up, it's doubted just when more nights are off its 
   tab = open_with(watch.break_up()[each(3, 9)].diary)
   rows = spreadsheet(tab)
   (off, on) = (rows.count(row => row.has("Off the curve")), rows.count(row => row.has("Ordinary")))
-  expect tab.is_visible(off_curve_warning)
-    == (off > on and not shown_activity(tab).starts_with("-"))
+  expect tab.is_visible(off_curve_warning) == (off > on and not figures(tab).n.starts_with("-"))
 }
 
 const miss_warning = "It wasn’t seen on Feb 1, 2025, when the curve says that it should have been. It may be fading faster than this."
@@ -329,7 +330,7 @@ test "finding it far too faint keeps a miss's warning, and three such nights bri
     if is_missed { expected.push(miss_warning) }
     if not drift.is_empty() { expected.push(fainter_warning(drift)) }
     expect tab.texts(css(".findings .alert")) == expected
-    expect tab.texts(css(".figures .value"))[1..3] == ["6.1", "3.9"]
+    expect figures(tab) is PerFigure { h: "6.1", n: "3.9", .. }
     expect tab.texts(css(".verdict"))[0] == "Until about Sep 1, 2025 (Aug 12 to Oct 24)."
   }
 }
@@ -355,7 +356,7 @@ test "a range that outlasts the forecast has only its first day" {
 test "a comet that drifts above its held curve has no outburst, but a warning that offers a break" {
   brightening: List<F64> = [9.9, 9.8, 9.7, 9.5, 9.3, 9.0, 8.7, 8.4, 8.1, 7.9]
   tab = open_with(every_fifth_night(six_quiet_nights + brightening).with_held(3.9).diary)
-  expect tab.count(css(".episodes")) == 0 and tab.texts(css(".figures .value"))[1] == "6.0"
+  expect tab.count(css(".episodes")) == 0 and figures(tab).h == "6.0"
   expect tab.texts(css(".alert, .caveat")) == [
     "Lately it has been 0.8 magnitudes brighter than its curve, so treat these dates with doubt. Add a break",
   ]

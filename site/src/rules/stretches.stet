@@ -98,8 +98,10 @@ fn group_by_night(placed: [Placed]) -> List<List<Placed>> {
 }
 
 fn good_nights(by_night: [List<Placed>], learned: Map<InstrumentId, Offset>) -> List<GoodNight> {
-  good = by_night.filter(night => has_good_estimate(night, learned))
-  good.map(night => GoodNight { date: night[0].entry.night, point: point(night, learned) })
+  by_night.filter_map(night => {
+    if not has_good_estimate(night, learned) { return none }
+    GoodNight { date: night[0].entry.night, point: point(night, learned) }
+  })
 }
 
 fn measure(
@@ -149,8 +151,10 @@ fn good_estimates(
     }
   }
 
-  good = night.filter(it => is_good(it.entry, learned))
-  good.map(it => Estimate { excess: excess([it], learned, fitted), ut: it.entry.ut })
+  night.filter_map(it => {
+    if not is_good(it.entry, learned) { return none }
+    Estimate { excess: excess([it], learned, fitted), ut: it.entry.ut }
+  })
 }
 
 // What the claims mean by a good estimate. It's written apart from `is_good`, so that a slip in

@@ -8,15 +8,27 @@ import ./nights { Night }
 import ./readings { Limit, Measurement }
 import ./stretches { Stretch, beyond_offsets }
 
-pub data Warnings {
+// The warnings that mark "Visible until" too. A break's preview needs only these.
+pub data Caveats {
   // The latest good night of an outburst that's going on, which the forecast leaves out.
   outburst: Night? = none,
   is_activity_low: Bool = false,
+}
+
+pub data Warnings {
+  caveats: Caveats = Caveats {},
   // A night when the comet wasn't seen, though by its curve it should have been.
   miss: Limit? = none,
   // How much brighter than its curve the comet has lately been, if that's too much to be chance.
   drift: Hundredths? = none,
   is_mostly_off_curve: Bool = false,
+}
+
+pub fn Caveats.of(latest: Stretch, forecast: Forecast?) -> Caveats {
+  Caveats {
+    outburst: if forecast is none { none } else { latest.outburst_in_progress() },
+    is_activity_low: latest.curve is some(fitted) and fitted.is_activity_low(),
+  }
 }
 
 pub fn Warnings.of(diary: Diary, analysis: Analysis, forecast: Forecast?) -> Warnings {
@@ -28,8 +40,7 @@ pub fn Warnings.of(diary: Diary, analysis: Analysis, forecast: Forecast?) -> War
 
   seen = readings.measurements(diary)
   Warnings {
-    outburst: if forecast is none { none } else { latest.outburst_in_progress() },
-    is_activity_low: fitted.is_activity_low(),
+    caveats: Caveats.of(latest, forecast),
     miss: surprising_miss(diary, seen, analysis),
     drift: drift(seen, analysis),
     is_mostly_off_curve: is_mostly_off_curve(latest),

@@ -5,6 +5,7 @@ import time { Date }
 import ../rules/analysis { Analysis }
 import ../rules/break_draft { BreakDraft }
 import ../rules/diary { Diary }
+import ../rules/forecast { Forecast }
 import ../shelf
 import ./editors { FormDialog }
 import ./figures { LastChanceChange }
@@ -112,5 +113,5 @@ view Effects(diary: Diary) {
       <p>"You’d gain or lose no confirmed outburst."</p>
     }
   </div>
-  <LastChanceChange diary={diary} analysis={@after}/>
+  <LastChanceChange analysis={@after} forecast={Forecast.of(diary, @after)}/>
 }

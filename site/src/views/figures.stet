@@ -2,11 +2,10 @@
 import locale
 import ../rules/analysis { Analysis }
 import ../rules/curve
-import ../rules/diary { Diary }
 import ../rules/forecast { Forecast }
 import ../rules/log_lines
 import ../rules/stretches { Stretch }
-import ../rules/warnings { Warnings }
+import ../rules/warnings { Caveats }
 import ../shelf
 import ./swatch { instrument_name }
 import ./words
@@ -21,17 +20,14 @@ pub view Figures() {
 }
 
 // The last figure as it is now, beside what a change to the diary would make it.
-pub view LastChanceChange(diary: Diary, analysis: Analysis) {
-  live forecast = Forecast.of(diary, analysis)
-  live warnings = Warnings.of(diary, analysis, @forecast)
-
+pub view LastChanceChange(analysis: Analysis, forecast: Forecast?) {
   <dl class="compared">
     <PresentLastChance name="Visible until, before"/>
     <LastChance
       name="Visible until, after"
       analysis={analysis}
-      forecast={@forecast}
-      warnings={@warnings}
+      forecast={forecast}
+      marks={Caveats.of(analysis.latest(), forecast)}
     />
   </dl>
 }
@@ -107,21 +103,21 @@ view PresentLastChance(name: Str) {
     name={name}
     analysis={shelf.analysis}
     forecast={shelf.forecast}
-    warnings={shelf.warnings}
+    marks={shelf.warnings.caveats}
   />
 }
 
-view LastChance(name: Str, analysis: Analysis, forecast: Forecast?, warnings: Warnings) {
+view LastChance(name: Str, analysis: Analysis, forecast: Forecast?, marks: Caveats) {
   <Figure
     name={name}
     value={forecast?.last_window().map(((_, window)) => locale.date(window.last))}
     remark={describe_last_chance(analysis, forecast)}
   >
     view caveats() {
-      if warnings.outburst is not none {
+      if marks.outburst is not none {
         <dd class="caveat warning">"Leaves the outburst out"</dd>
       }
-      if warnings.is_activity_low {
+      if marks.is_activity_low {
         <dd class="caveat warning">"Doubtful: n is unusually low"</dd>
       }
     }

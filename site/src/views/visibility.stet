@@ -43,12 +43,12 @@ fn describe_wait(latest: Stretch) -> Text {
 }
 
 view Doubts(warnings: Warnings) {
-  if warnings.outburst is some(latest) {
+  if warnings.caveats.outburst is some(latest) {
     <p class="alert warning">
       "The comet is in outburst, and stood {F64(latest.excess).to_fixed(1)} magnitudes above its curve on {locale.date(latest.date)}. It may be visible when these dates say it isn’t."
     </p>
   }
-  if warnings.is_activity_low {
+  if warnings.caveats.is_activity_low {
     <LawWarning>
       "Its n is unusually low, as when a comet was found in outburst. It may be lost much sooner than its curve says."
     </LawWarning>

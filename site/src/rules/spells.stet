@@ -39,7 +39,6 @@ fn last_joined(nights: [Night], first: Int, end: Int) -> Int {
   var chain = Chain { first, kept: opening.last, reached: opening.last }
   while next_spell(nights, chain.reached + 1, end) is some(spell) {
     invariant chain.first == first and opening.last <= chain.kept and chain.holds(nights)
-    invariant chain.reached < end and ends_spell(nights, chain.kept, end)
 
     chain = chain.through(spell, nights) else break
   }

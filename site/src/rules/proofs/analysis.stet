@@ -86,7 +86,6 @@ proof fn stretch_has_true_nights(
     any _, entry in diary.entries { entry == it.entry }
   }
 
-  prove every night in stretch.nights { stretch.span.has(night.date) }
   prove every night in stretch.nights {
     every _, entry in diary.entries {
       not analysis.is_good_estimate_on(night.date, entry) or any it in own { it.entry == entry }

@@ -139,7 +139,7 @@ fn Sources.on_scale_of(self, reference: InstrumentId) -> Analysis {
 }
 
 fn Sources.on_scale(self, learned: Map<InstrumentId, Offset>) -> Analysis {
-  claim result.is_made_from(@placed, @distances, @breaks)
+  claim result.is_made_from(@placed, @distances, @breaks) and identical(result.offsets, learned)
 
   found = @breaks.spans().map(span => {
     Stretch.of(span, @placed.filter(it => span.has(it.entry.night)), learned)

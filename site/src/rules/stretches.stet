@@ -2,10 +2,10 @@
 import time
 import ./averages { weighted_mean }
 import ./breaks { Span }
+import ./breakup
 import ./curve { Curve, Point, earth_term, sun_term, usual_activity }
 import ./diary { Entry, InstrumentId }
 import ./distances { Row }
-import ./breakup
 import ./grading { MeasuredNight }
 import ./magnitude { Hundredths, Magnitude, to_hundredths }
 import ./nights { Estimate, Night, max_days_apart }
